@@ -1,0 +1,2 @@
+# backnames
+Builds and edits DNS messages, whose names share their endings through backward pointers.
