@@ -3,6 +3,10 @@
 pub module
 
 import ./core/name
+import ./core/record
 
 pub type Name = name.Name
 pub type BadName = name.BadName
+pub type Question = record.Question
+pub type Record = record.Record
+pub type BadRecord = record.BadRecord
