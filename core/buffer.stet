@@ -1,0 +1,164 @@
+// A message's bytes, and the one edit that changes them, which replaces a run of entries.
+//
+// An edit first places the names from that point on, which finds the new size without changing a
+// byte. Only if that fits does it write them. The bytes before the edit are left alone, so adding
+// to the end costs the same however long the message is.
+
+import ./endings { Ending, Endings }
+import ./entry { Entry, Part, header_size, place_all }
+import ./layout { layout_of }
+import ./name { whole_name_end }
+import ./record { Question, Record }
+
+pub const max_message_size = 65_535
+
+// The most bytes that a message may have, counting its header.
+pub type Limit = Int where header_size <= it <= max_message_size
+
+// The message would have needed this many bytes.
+pub data NoRoom { needed: Size, limit: Size }
+
+NoRoom is Shown {
+  fn text(self) -> Text {
+    "the message needs {@needed} bytes, but its limit is {@limit}"
+  }
+}
+
+pub type Buffer {
+  pub readonly bytes: List<u8>,
+  pub readonly limit: Limit,
+  pub readonly entries: List<Entry>,
+  pub endings: Endings,
+
+  // An edit takes heads and tails from here. Those that are in `bytes` are copied to the same
+  // offsets, and those of new entries are staged after them.
+  source: List<u8>,
+}
+
+pub fn Buffer.new(id: u16, flags: u16, limit: Limit) -> Buffer {
+  header = List.filled(header_size, u8(0))
+  var buffer = Buffer { bytes: header, limit, entries: [], endings: Endings(), source: header }
+  buffer.set_id(id)
+  buffer.set_flags(flags)
+  buffer
+}
+
+pub fn Buffer.set_id(edit self, id: u16) { @bytes.store_be16(0, id) }
+
+pub fn Buffer.set_flags(edit self, flags: u16) { @bytes.store_be16(2, flags) }
+
+// Returns where the header counts a part's entries.
+pub fn count_at(part: Part) -> Size { 4 + 2 * Int(part) }
+
+pub fn Buffer.count(self, part: Part) -> Size { @bytes.load_be16(count_at(part)) }
+
+// Returns the position in `entries` at which a part begins.
+pub fn Buffer.first_of(self, part: Part) -> Size {
+  var position: Size = 0
+  for earlier in Part.all[..Int(part)] { position += @count(earlier) }
+  position
+}
+
+// Returns an entry for the next splice.
+pub fn Buffer.stage_question(edit self, question: Question) -> Entry {
+  owner = @endings.add(question.name.wire)
+  head_at = @source.size
+  @source.put_be16(question.kind)
+  @source.put_be16(question.class)
+  @staged(:question, owner, head_at)
+}
+
+// Returns an entry for the next splice.
+pub fn Buffer.stage_record(edit self, part: Part, record: Record) -> Entry {
+  owner = @endings.add(record.owner.wire)
+  head_at = @source.size
+  @source.put_be16(record.kind)
+  @source.put_be16(record.class)
+  @source.put_be32(record.ttl)
+  @source.put_be16(0)  // The data's size is filled in as the entry is written.
+
+  data = record.data[..]
+  layout = layout_of(record.kind, record.class)
+  if not (layout.is_compressed and layout.has_names(data)) {
+    @source.extend(data)
+    return @staged(part, owner, head_at)
+  }
+
+  var at: Size = layout.fixed_bytes
+  @source.extend(data[..at])
+  var entry = @staged(part, owner, head_at)
+  for i in 0..layout.names {
+    end = whole_name_end(data, at) else panic("a record's data was checked")
+    entry.names[i] = @endings.add(data[at..end])
+    at = end
+  }
+
+  @source.extend(data[at..])
+  Entry { ..entry, name_count: layout.names, tail_size: u8(data.size - at), end: @source.size }
+}
+
+// Returns an entry whose head is all that was staged from `head_at` on.
+fn Buffer.staged(self, part: Part, owner: Ending, head_at: Size) -> Entry {
+  Entry { part, owner, head_at, head_size: u32(@source.size - head_at), end: @source.size }
+}
+
+// Replaces the entries from `start` up to `end` with `fresh`, or else fails and changes nothing.
+pub fn Buffer.splice(edit self, start: Size, end: Size, fresh: [Entry]) fails NoRoom {
+  require start <= end <= @entries.size
+
+  offset = @offset_of(start)
+  @endings.forget_from(offset)
+  size = place_all(@entries[end..], edit @endings, place_all(fresh, edit @endings, offset))
+  if size > @limit {
+    @abandon_edit()
+    fail NoRoom { needed: size, limit: @limit }
+  }
+
+  @replace_entries(start, end, fresh)
+  @write_from(start, size)
+}
+
+fn Buffer.offset_of(self, position: Size) -> Size {
+  if position == 0 { header_size } else { @entries[position - 1].end }
+}
+
+fn Buffer.replace_entries(edit self, start: Size, end: Size, fresh: [Entry]) {
+  for entry in @entries[start..end] { add_to_count(edit @bytes, entry.part, -1) }
+  for entry in fresh { add_to_count(edit @bytes, entry.part, 1) }
+
+  later = @entries.size - end
+  fresh_end = start + fresh.size
+  if fresh_end > end { @entries.extend(fresh[..fresh_end - end]) }
+  @entries.copy_items(end, fresh_end, later)
+  @entries.truncate(fresh_end + later)
+  @entries[start..fresh_end].copy_from(fresh)
+}
+
+fn add_to_count(edit header: [u8], part: Part, change: Int) {
+  header.store_be16(count_at(part), u16(Int(header.load_be16(count_at(part))) + change))
+}
+
+// Writes the entries from `start` on, which have been placed and end at `size`.
+fn Buffer.write_from(edit self, start: Size, size: Size) {
+  var at = @offset_of(start)
+  @source[at..@bytes.size].copy_from(@bytes[at..])
+  resize(edit @bytes, size)
+  for edit entry in @entries[start..] {
+    entry.move_to(@endings, @source, edit @bytes, at)
+    at = entry.end
+  }
+
+  resize(edit @source, size)
+}
+
+// Places the names back where the bytes have them, and discards what was staged.
+fn Buffer.abandon_edit(edit self) {
+  @endings.forget_from(0)
+  _ = place_all(@entries, edit @endings, header_size)
+  @source.truncate(@bytes.size)
+}
+
+fn resize(edit bytes: List<u8>, size: Size) {
+  bytes.truncate(size)
+  bytes.grow_to(size, 0)
+}
