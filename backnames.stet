@@ -3,7 +3,8 @@
 pub module
 
 import ./core/buffer { Buffer }
-import ./core/entry { Entry, Part }
+import ./core/entry { Entry, Part, part_of }
+import ./core/group { Group }
 import ./core/name
 import ./core/record
 
@@ -12,6 +13,9 @@ pub type BadName = name.BadName
 pub type Question = record.Question
 pub type Record = record.Record
 pub type BadRecord = record.BadRecord
+pub type Section = entry.Section
+pub type Need = group.Need
+pub type LeftOut = buffer.LeftOut
 pub type Limit = buffer.Limit
 pub type NoRoom = buffer.NoRoom
 
@@ -21,16 +25,9 @@ BadIndex is Shown {
   fn text(self) -> Text { "there's no index {@index} in a section of {@count}" }
 }
 
-pub type Section = answer | authority | additional
-
-table part_of(section: Section) -> Part {
-  :answer     => :answer
-  :authority  => :authority
-  :additional => :additional
-}
-
-// A message that's ready to send after every edit. An edit that fails changes nothing.
-pub type Message { buffer: Buffer }
+// A message that's ready to send after every edit. Each edit returns the optional groups that it
+// had to drop, and one that fails changes nothing.
+pub type Message { buffer: Buffer, last_group_id: Int = 0 }
 
 pub fn Message.new(id: u16, flags: u16, limit: Limit) -> Message {
   Message { buffer: Buffer(id, flags, limit) }
@@ -39,6 +36,10 @@ pub fn Message.new(id: u16, flags: u16, limit: Limit) -> Message {
 pub fn Message.bytes(self) -> [u8] { @buffer.bytes }
 
 pub fn Message.limit(self) -> Limit { @buffer.limit }
+
+pub fn Message.set_limit(edit self, limit: Limit) -> List<LeftOut> fails NoRoom {
+  @buffer.set_limit(limit)
+}
 
 pub fn Message.id(self) -> u16 { @buffer.bytes.load_be16(0) }
 
@@ -70,57 +71,73 @@ pub fn Message.kind(self, section: Section, index: Int) -> u16? {
   entry.kind(@buffer.bytes)
 }
 
-pub fn Message.add_question(edit self, question: Question) fails NoRoom {
+pub fn Message.add_question(edit self, question: Question) -> List<LeftOut> fails NoRoom {
   position = @buffer.count(:question)
   entry = @buffer.stage_question(question)
   @buffer.splice(position, position, [entry])
 }
 
-pub fn Message.rename_question(edit self, index: Int, name: Name) fails NoRoom | BadIndex {
+pub fn Message.rename_question(edit self, index: Int, name: Name) -> List<LeftOut>
+    fails NoRoom | BadIndex {
   @rename_at(@position(:question, index), name)
 }
 
-// Adds records to the end of a section.
-pub fn Message.add(edit self, section: Section, records: [Record]) fails NoRoom {
-  @insert_at(section, @count(section), records)
+// Adds records to the end of a section, as one new group.
+pub fn Message.add(edit self, section: Section, records: [Record], need: Need) -> List<LeftOut>
+    fails NoRoom {
+  @insert_at(section, @count(section), records, need)
 }
 
-// Inserts records so that the first has this index, which may be the section's count.
-pub fn Message.insert(edit self, section: Section, index: Int, records: [Record])
-    fails NoRoom | BadIndex {
+// Inserts records as one new group. The first gets this index, which may be the section's count.
+pub fn Message.insert(
+  edit self,
+  section: Section,
+  index: Int,
+  records: [Record],
+  need: Need,
+) -> List<LeftOut> fails NoRoom | BadIndex {
   if not 0 <= index <= @count(section) { fail BadIndex { index, count: @count(section) } }
-  @insert_at(section, index, records)
+  @insert_at(section, index, records, need)
 }
 
 // Removes one record. Even this can need room, in a message of over 16,384 bytes: an ending whose
 // next user is beyond a pointer's reach has to be spelled out by every user.
-pub fn Message.remove(edit self, section: Section, index: Int) fails NoRoom | BadIndex {
+pub fn Message.remove(edit self, section: Section, index: Int) -> List<LeftOut>
+    fails NoRoom | BadIndex {
   position = @position(part_of(section), index)
   @buffer.splice(position, position + 1, [])
 }
 
 // Gives one record a new owner. Names that shared the old one's bytes read as they did.
-pub fn Message.rename(edit self, section: Section, index: Int, owner: Name)
+pub fn Message.rename(edit self, section: Section, index: Int, owner: Name) -> List<LeftOut>
     fails NoRoom | BadIndex {
   @rename_at(@position(part_of(section), index), owner)
 }
 
-// Puts a record in another's place, such as to change a name in its data.
-pub fn Message.replace(edit self, section: Section, index: Int, record: Record)
+// Puts a record in another's place and group, such as to change a name in its data.
+pub fn Message.replace(edit self, section: Section, index: Int, record: Record) -> List<LeftOut>
     fails NoRoom | BadIndex {
   position = @position(part_of(section), index)
-  entry = @buffer.stage_record(part_of(section), record)
+  entry = @buffer.stage_record(part_of(section), @buffer.entries[position].group, record)
   @buffer.splice(position, position + 1, [entry])
 }
 
-fn Message.insert_at(edit self, section: Section, index: Size, records: [Record]) fails NoRoom {
+fn Message.insert_at(
+  edit self,
+  section: Section,
+  index: Size,
+  records: [Record],
+  need: Need,
+) -> List<LeftOut> fails NoRoom {
   part = part_of(section)
   position = @buffer.first_of(part) + index
-  fresh = records.map(record => @buffer.stage_record(part, record))
+  @last_group_id += 1
+  group = Group { id: @last_group_id, need }
+  fresh = records.map(record => @buffer.stage_record(part, group, record))
   @buffer.splice(position, position, fresh)
 }
 
-fn Message.rename_at(edit self, position: Size, name: Name) fails NoRoom {
+fn Message.rename_at(edit self, position: Size, name: Name) -> List<LeftOut> fails NoRoom {
   owner = @buffer.endings.add(name.wire)
   @buffer.splice(position, position + 1, [Entry { ..@buffer.entries[position], owner }])
 }

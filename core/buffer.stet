@@ -5,7 +5,9 @@
 // to the end costs the same however long the message is.
 
 import ./endings { Ending, Endings }
-import ./entry { Entry, Part, header_size, place_all }
+import ./entry { Entry, Part, Section, header_size, place_all, section_of }
+import ./fitting
+import ./group { Group, questions }
 import ./layout { layout_of }
 import ./name { whole_name_end }
 import ./record { Question, Record }
@@ -15,7 +17,11 @@ pub const max_message_size = 65_535
 // The most bytes that a message may have, counting its header.
 pub type Limit = Int where header_size <= it <= max_message_size
 
-// The message would have needed this many bytes.
+// A group that was dropped for lack of space, with all its records as the edit would have left
+// them.
+pub data LeftOut { section: Section, priority: Int, records: List<Record> }
+
+// The questions and the required groups alone would have needed this many bytes.
 pub data NoRoom { needed: Size, limit: Size }
 
 NoRoom is Shown {
@@ -65,11 +71,11 @@ pub fn Buffer.stage_question(edit self, question: Question) -> Entry {
   head_at = @source.size
   @source.put_be16(question.kind)
   @source.put_be16(question.class)
-  @staged(:question, owner, head_at)
+  @staged(:question, questions, owner, head_at)
 }
 
 // Returns an entry for the next splice.
-pub fn Buffer.stage_record(edit self, part: Part, record: Record) -> Entry {
+pub fn Buffer.stage_record(edit self, part: Part, group: Group, record: Record) -> Entry {
   owner = @endings.add(record.owner.wire)
   head_at = @source.size
   @source.put_be16(record.kind)
@@ -81,12 +87,12 @@ pub fn Buffer.stage_record(edit self, part: Part, record: Record) -> Entry {
   layout = layout_of(record.kind, record.class)
   if not (layout.is_compressed and layout.has_names(data)) {
     @source.extend(data)
-    return @staged(part, owner, head_at)
+    return @staged(part, group, owner, head_at)
   }
 
   var at: Size = layout.fixed_bytes
   @source.extend(data[..at])
-  var entry = @staged(part, owner, head_at)
+  var entry = @staged(part, group, owner, head_at)
   for i in 0..layout.names {
     end = whole_name_end(data, at) else panic("a record's data was checked")
     entry.names[i] = @endings.add(data[at..end])
@@ -98,24 +104,59 @@ pub fn Buffer.stage_record(edit self, part: Part, record: Record) -> Entry {
 }
 
 // Returns an entry whose head is all that was staged from `head_at` on.
-fn Buffer.staged(self, part: Part, owner: Ending, head_at: Size) -> Entry {
-  Entry { part, owner, head_at, head_size: u32(@source.size - head_at), end: @source.size }
+fn Buffer.staged(self, part: Part, group: Group, owner: Ending, head_at: Size) -> Entry {
+  Entry { part, group, owner, head_at, head_size: u32(@source.size - head_at), end: @source.size }
 }
 
-// Replaces the entries from `start` up to `end` with `fresh`, or else fails and changes nothing.
-pub fn Buffer.splice(edit self, start: Size, end: Size, fresh: [Entry]) fails NoRoom {
+// Replaces the entries from `start` up to `end` with `fresh`, and drops optional groups if it has
+// to. If the required groups don't fit, it fails and changes nothing.
+pub fn Buffer.splice(edit self, start: Size, end: Size, fresh: [Entry]) -> List<LeftOut>
+    fails NoRoom {
   require start <= end <= @entries.size
 
   offset = @offset_of(start)
   @endings.forget_from(offset)
   size = place_all(@entries[end..], edit @endings, place_all(fresh, edit @endings, offset))
   if size > @limit {
-    @abandon_edit()
-    fail NoRoom { needed: size, limit: @limit }
+    return @refit(@entries[..start] + fresh + @entries[end..], @limit)
   }
 
   @replace_entries(start, end, fresh)
   @write_from(start, size)
+  []
+}
+
+pub fn Buffer.set_limit(edit self, limit: Limit) -> List<LeftOut> fails NoRoom {
+  if @bytes.size > limit { return @refit(copy @entries, limit) }
+  @limit = limit
+  []
+}
+
+// Replaces all the entries with as many of `wanted` as fit a new limit.
+fn Buffer.refit(edit self, wanted: [Entry], limit: Limit) -> List<LeftOut> fails NoRoom {
+  (kept, left_out) =
+    fitting.split(wanted, fitting.choose_groups_to_drop(wanted, edit @endings, limit))
+  @endings.forget_from(0)
+  size = place_all(kept, edit @endings, header_size)
+  if size > limit {
+    @abandon_edit()
+    fail NoRoom { needed: size, limit }
+  }
+
+  @source[..@bytes.size].copy_from(@bytes)
+  report = @report(left_out)
+  @replace_entries(0, @entries.size, kept)
+  @write_from(0, size)
+  @limit = limit
+  report
+}
+
+fn Buffer.report(self, left_out: [Entry]) -> List<LeftOut> {
+  left_out.group_by(entry => entry.group).map((group, members) => {
+    :optional(priority) = group.need else panic("a required group is never dropped")
+    section = section_of(members[0].part)
+    LeftOut { section, priority, records: members.map(entry => entry.record(@endings, @source)) }
+  })
 }
 
 fn Buffer.offset_of(self, position: Size) -> Size {

@@ -5,6 +5,7 @@
 // The head and the tail are plain bytes, which an edit only moves. The names are written afresh.
 
 import ./endings { Ending, Endings, root }
+import ./group { Group }
 import ./record { Question, Record }
 
 pub const header_size = 12
@@ -14,8 +15,15 @@ pub const record_head_size = 10   // Those, a time to live, and the data's size.
 // The four parts of a message, in order.
 pub type Part = question | answer | authority | additional
 
+pub type Section = answer | authority | additional
+
+pub fn part_of(section: Section) -> Part { Part.all[Int(section) + 1] }
+
+pub fn section_of(part: Part) -> Section { Section.all[Int(part) - 1] }
+
 pub data Entry {
   part: Part,
+  group: Group,
   owner: Ending,
   head_at: Size,
   head_size: u32,  // This includes any data that comes before the names.

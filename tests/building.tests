@@ -14,7 +14,7 @@ test "an empty message is its header" {
 
 test "owners and data point to earlier endings" {
   var message = asking("w.ex")
-  message.add(:answer, [alias("w.ex", "c.ex"), address("c.ex")])
+  expect message.add(:answer, [alias("w.ex", "c.ex"), address("c.ex")], :required) == []
   expect codec.hex(message.bytes())
     == "123481800001000200000000"
       + "01770265780000010001"
@@ -25,7 +25,7 @@ test "owners and data point to earlier endings" {
 test "a name in a newer type's data is spelled out, and nothing points into it" {
   var message = asking("ex")
   service = Record(Name("ex"), kinds.srv, 0, concat([[u8(0); 6], Name("s.ex").wire]))
-  message.add(:answer, [service, address("s.ex")])
+  expect message.add(:answer, [service, address("s.ex")], :required) == []
   expect codec.hex(message.bytes()[20..])
     == "c00c0021000100000000000c000000000000017302657800" + "0173c00c000100010000003c0004c0000201"
 }
@@ -36,10 +36,10 @@ test "sections can be filled in any order, and read back" {
     Record(Name("ex"), kinds.soa, 5, concat([Name("n.ex").wire, Name("h.n.ex").wire, [u8(7); 20]]))
   question = Question { name: Name("ex"), kind: kinds.mx }
   var message = Message(1, 0, 512)
-  message.add(:additional, [address("mail.ex")])
-  message.add(:authority, [zone])
-  message.add(:answer, [mail])
-  message.add_question(question)
+  expect message.add(:additional, [address("mail.ex")], :required) == []
+  expect message.add(:authority, [zone], :required) == []
+  expect message.add(:answer, [mail], :required) == []
+  expect message.add_question(question) == []
   expect message.questions() == [question]
   expect message.records(:answer) == [mail] and message.records(:authority) == [zone]
   expect message.record(:additional, 0) == address("mail.ex")
@@ -50,8 +50,12 @@ test "sections can be filled in any order, and read back" {
 test "a message can fill its limit exactly, and a refusal leaves no trace" {
   var message = asking("ex", 38)
   before = copy message.bytes()
-  expect message.add(:answer, [address("a.ex"), filler(0)]) fails NoRoom { needed: 49, limit: 38 }
+  expect message.add(:answer, [address("a.ex"), filler(0)], :required) fails NoRoom {
+    needed: 49,
+    limit: 38,
+  }
+
   expect message.bytes() == before
-  message.add(:answer, [address("a.ex")])
+  expect message.add(:answer, [address("a.ex")], :required) == []
   expect codec.hex(message.bytes()[20..]) == "0161c00c000100010000003c0004c0000201"
 }

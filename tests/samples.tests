@@ -12,6 +12,6 @@ pub fn filler(size: Size) -> Record { Record(Name("."), kinds.txt, 0, List.fille
 
 pub fn asking(name: Str, limit: Limit = 512) -> Message {
   var message = Message(0x1234, 0x8180, limit)
-  message.add_question(Question { name: Name(name), kind: kinds.a })
+  expect message.add_question(Question { name: Name(name), kind: kinds.a }) == []
   message
 }

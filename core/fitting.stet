@@ -1,0 +1,104 @@
+// Chooses which groups to drop from a message that's too large.
+//
+// Shared endings make a group's size depend on what else is kept, so each choice is measured.
+
+import ./endings { Endings }
+import ./entry { Entry, header_size }
+import ./group { Group }
+
+type Candidate { group: Group, priority: Int, positions: List<u32> }
+
+// Takes the optional groups by priority, and then in the message's order, and keeps each one that
+// fits beside the required groups and those kept so far. Returns the others. It leaves the names
+// placed in no useful way.
+pub fn choose_groups_to_drop(entries: [Entry], edit endings: Endings, limit: Size) -> Set<Group> {
+  var trial = Trial { kept: [], ends: [] }, by_group = Map<Group, Candidate>()
+  for position, entry in entries {
+    match entry.group.need {
+      :required => trial.kept.push(u32(position))
+      :optional(priority) => {
+        edit candidate = by_group.get_or_insert(entry.group, Candidate {
+          group: entry.group,
+          priority,
+          positions: [],
+        })
+
+        candidate.positions.push(u32(position))
+      }
+    }
+  }
+
+  var candidates = by_group.values()
+  candidates.sort_with((a, b) => a.priority > b.priority)
+
+  // Groups are tried in batches that double while they fit, so a message that's only a little too
+  // large is measured a few times. A group is only dropped after it's been tried alone.
+  var dropped = Set<Group>(), next = 0, batch_size = 1
+  while next < candidates.size {
+    batch = candidates[next..min(next + batch_size, candidates.size)]
+    if trial.keep_if_room(batch, entries, edit endings, limit) {
+      next += batch.size
+      batch_size *= 2
+    } else if batch.size > 1 {
+      batch_size = batch.size / 2
+    } else {
+      dropped.add(batch[0].group)
+      next += 1
+    }
+  }
+
+  dropped
+}
+
+// The positions of the entries that are kept so far, in order, and where the first few of them end.
+// Only the rest have to be placed again to measure them all.
+type Trial { kept: List<u32>, ends: List<Size> }
+
+fn Trial.keep_if_room(
+  edit self,
+  batch: [Candidate],
+  entries: [Entry],
+  edit endings: Endings,
+  limit: Size,
+) -> Bool {
+  for candidate in batch {
+    for position in candidate.positions { @kept.insert(@prepare_change(position), position) }
+  }
+
+  if @fits(entries, edit endings, limit) { return true }
+  for candidate in reverse batch {
+    for position in reverse candidate.positions { @kept.remove(@prepare_change(position)) }
+  }
+
+  false
+}
+
+// Returns where a position belongs in `kept`, and discards the ends that a change there would move.
+fn Trial.prepare_change(edit self, position: u32) -> Size {
+  index = @kept.partition_point(other => other < position)
+  @ends.truncate(index)
+  index
+}
+
+fn Trial.fits(edit self, entries: [Entry], edit endings: Endings, limit: Size) -> Bool {
+  var at: Size = @ends.last() else header_size
+  endings.forget_from(at)
+  for position in @kept[@ends.size..] {
+    at = entries[position].place(edit endings, at)
+    if at > limit { return false }
+    @ends.push(at)
+  }
+
+  true
+}
+
+// Splits the entries into those that stay and those that go.
+pub fn split(entries: [Entry], dropped: Set<Group>) -> (List<Entry>, List<Entry>) {
+  var kept = List<Entry>(), left_out = List<Entry>()
+  for entry in entries {
+    is_dropped = entry.group.need != :required and dropped.has(entry.group)
+    if is_dropped { left_out.push(entry) } else { kept.push(entry) }
+  }
+
+  (kept, left_out)
+}
