@@ -71,6 +71,17 @@ pub fn Message.kind(self, section: Section, index: Int) -> u16? {
   entry.kind(@buffer.bytes)
 }
 
+pub fn Message.need(self, section: Section, index: Int) -> Need? {
+  entry = try @entries(part_of(section)).get(index)
+  entry.group.need
+}
+
+// Changes the need of a record's whole group.
+pub fn Message.set_need(edit self, section: Section, index: Int, need: Need) fails BadIndex {
+  group = @buffer.entries[@position(part_of(section), index)].group
+  @buffer.set_need(group, need)
+}
+
 pub fn Message.add_question(edit self, question: Question) -> List<LeftOut> fails NoRoom {
   position = @buffer.count(:question)
   entry = @buffer.stage_question(question)
@@ -100,12 +111,34 @@ pub fn Message.insert(
   @insert_at(section, index, records, need)
 }
 
+// Inserts a record after the one at this index, and in its group.
+pub fn Message.add_to_group(
+  edit self,
+  section: Section,
+  index: Int,
+  record: Record,
+) -> List<LeftOut> fails NoRoom | BadIndex {
+  position = @position(part_of(section), index)
+  entry = @buffer.stage_record(part_of(section), @buffer.entries[position].group, record)
+  @buffer.splice(position + 1, position + 1, [entry])
+}
+
 // Removes one record. Even this can need room, in a message of over 16,384 bytes: an ending whose
 // next user is beyond a pointer's reach has to be spelled out by every user.
 pub fn Message.remove(edit self, section: Section, index: Int) -> List<LeftOut>
     fails NoRoom | BadIndex {
   position = @position(part_of(section), index)
   @buffer.splice(position, position + 1, [])
+}
+
+// Removes a record and the rest of its group.
+pub fn Message.remove_group(edit self, section: Section, index: Int) -> List<LeftOut>
+    fails NoRoom | BadIndex {
+  position = @position(part_of(section), index)
+  group = @buffer.entries[position].group
+  start = @buffer.entries[..position].find_where(entry => entry.group == group) else position
+  others = @buffer.entries[start..].filter(entry => entry.group != group)
+  @buffer.splice(start, @buffer.entries.size, others)
 }
 
 // Gives one record a new owner. Names that shared the old one's bytes read as they did.

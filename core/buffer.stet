@@ -7,7 +7,7 @@
 import ./endings { Ending, Endings }
 import ./entry { Entry, Part, Section, header_size, place_all, section_of }
 import ./fitting
-import ./group { Group, questions }
+import ./group { Group, Need, questions }
 import ./layout { layout_of }
 import ./name { whole_name_end }
 import ./record { Question, Record }
@@ -157,6 +157,12 @@ fn Buffer.report(self, left_out: [Entry]) -> List<LeftOut> {
     section = section_of(members[0].part)
     LeftOut { section, priority, records: members.map(entry => entry.record(@endings, @source)) }
   })
+}
+
+pub fn Buffer.set_need(edit self, group: Group, need: Need) {
+  for edit entry in @entries {
+    if entry.group == group { entry.group.need = need }
+  }
 }
 
 fn Buffer.offset_of(self, position: Size) -> Size {

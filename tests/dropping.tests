@@ -72,3 +72,28 @@ test "an empty group adds nothing" {
   expect message.add(:answer, [], each(:required, :optional(0))) == []
   expect message.bytes().size == 19
 }
+
+test "a group that's split by another still acts as one" {
+  var message = asking("q")
+  pair = [address("q", 1), address("q", 2)]
+  expect message.add(:additional, [pair[0]], :required) == []
+  expect message.add_to_group(:additional, 0, pair[1]) == []
+  expect message.insert(:additional, 1, [address("q", 3)], :optional(5)) == []
+  message.set_need(:additional, 2, :optional(4))
+  expect message.need(:additional, 0) == :optional(4) and message.need(:additional, 3) is none
+  if each(true, false) {
+    expect message.set_limit(message.bytes().size - 1) == [left_out(4, pair)]
+  } else {
+    expect message.remove_group(:additional, each(0, 2)) == []
+  }
+
+  expect message.records(:additional) == [address("q", 3)]
+}
+
+test "a record that doesn't fit takes its group with it" {
+  var message = asking("q", 19 + 16)
+  expect message.add(:additional, [address("q", 1)], :optional(1)) == []
+  expect message.add_to_group(:additional, 0, address("q", 2))
+    == [left_out(1, [address("q", 1), address("q", 2)])]
+  expect message.count(:additional) == 0
+}
