@@ -171,7 +171,7 @@ fn Message.insert_at(
 }
 
 fn Message.rename_at(edit self, position: Size, name: Name) -> List<LeftOut> fails NoRoom {
-  owner = @buffer.endings.add(name.wire)
+  owner = @buffer.endings.add(name)
   @buffer.splice(position, position + 1, [Entry { ..@buffer.entries[position], owner }])
 }
 

@@ -4,7 +4,7 @@
 // byte. Only if that fits does it write them. The bytes before the edit are left alone, so adding
 // to the end costs the same however long the message is.
 
-import ./endings { Ending, Endings }
+import ./endings { Ending, Endings, root }
 import ./entry { Entry, Part, Section, header_size, place_all, section_of }
 import ./fitting
 import ./group { Group, Need, questions }
@@ -67,7 +67,7 @@ pub fn Buffer.first_of(self, part: Part) -> Size {
 
 // Returns an entry for the next splice.
 pub fn Buffer.stage_question(edit self, question: Question) -> Entry {
-  owner = @endings.add(question.name.wire)
+  owner = @endings.add(question.name)
   head_at = @source.size
   @source.put_be16(question.kind)
   @source.put_be16(question.class)
@@ -76,7 +76,7 @@ pub fn Buffer.stage_question(edit self, question: Question) -> Entry {
 
 // Returns an entry for the next splice.
 pub fn Buffer.stage_record(edit self, part: Part, group: Group, record: Record) -> Entry {
-  owner = @endings.add(record.owner.wire)
+  owner = @endings.add(record.owner)
   head_at = @source.size
   @source.put_be16(record.kind)
   @source.put_be16(record.class)
@@ -95,7 +95,7 @@ pub fn Buffer.stage_record(edit self, part: Part, group: Group, record: Record) 
   var entry = @staged(part, group, owner, head_at)
   for i in 0..layout.names {
     end = whole_name_end(data, at) else panic("a record's data was checked")
-    entry.names[i] = @endings.add(data[at..end])
+    entry.names[i] = @endings.add_labels(data[at..end - 1], root)
     at = end
   }
 

@@ -54,10 +54,11 @@ fn Endings.label(self, ending: Ending) -> [u8] {
   @labels[start..start + node.label_size]
 }
 
-// Returns the ending for a name that's spelled out in full.
-pub fn Endings.add(edit self, wire: [u8]) -> Ending { @add_labels(wire[..wire.size - 1], root) }
+pub fn Endings.add(edit self, name: Name) -> Ending {
+  @add_labels(name.wire[..name.wire.size - 1], root)
+}
 
-// Returns the ending that has these whole labels and then `rest`.
+// Returns the ending that has these labels, which the caller has checked, and then `rest`.
 pub fn Endings.add_labels(edit self, labels: [u8], rest: Ending) -> Ending {
   require labels.size + @name_size(rest) <= max_name_size
 

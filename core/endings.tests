@@ -1,6 +1,6 @@
 // Places the names one after another from `start`, and returns the bytes from there on.
 fn written(edit endings: Endings, start: Size, names: [Str]) -> List<u8> {
-  added = names.map(text => endings.add(Name(text).wire))
+  added = names.map(text => endings.add(Name(text)))
   var at = start
   for ending in added { at = endings.place(ending, at) }
   var bytes = List.filled(at, u8(0xee))
@@ -37,8 +37,8 @@ test "a pointer reaches offset 16,383 and no further" {
 test "each of many names is stored once, and reads back" {
   var endings = Endings()
   names = List.filled_by(3000, i => Name("a-long-host-name-{i / 3}.zone{i % 3}"))
-  added = names.map(name => endings.add(name.wire))
-  expect names.map(name => endings.add(name.wire)) == added
+  added = names.map(name => endings.add(name))
+  expect names.map(name => endings.add(name)) == added
   expect added.map(ending => endings.name(ending)) == names
   expect endings.count() == 1 + 3 + 3000
 }
@@ -46,6 +46,6 @@ test "each of many names is stored once, and reads back" {
 test "the name with the most labels reads back" {
   var endings = Endings()
   name = Name("a.".repeat(127))
-  ending = endings.add(name.wire)
+  ending = endings.add(name)
   expect endings.name(ending) == name and endings.name_size(ending) == 255
 }
