@@ -126,6 +126,7 @@ fn follow(bytes: [u8], start: Int) -> Labels {
   while bytes[at] != 0 {
     if bytes[at] >= 0xc0 {
       at = Int(bytes.load_be16(at)) - 0xc000
+      expect labels.size <= 127
     } else {
       labels.push(bytes[at + 1..at + 1 + Int(bytes[at])].utf8_lossy())
       at += 1 + Int(bytes[at])

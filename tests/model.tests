@@ -1,0 +1,197 @@
+// Makes random edits to a message and to a plain list, and checks every rule after each one.
+
+import backnames { LeftOut, Limit, Message, Name, Need, NoRoom, Question, Record, Section }
+import random { Rng }
+import ./plain { Item, Labels }
+
+data Row { item: Item, group: Int, need: Need }
+
+// Each record's time to live is the number of the edit that made it, and so identifies it.
+type Model { rows: List<Row>, limit: Limit, serial: u32 = 0 }
+
+fn pick(edit rng: Rng, low: Int, high: Int) -> Int { low + rng.below(high - low + 1) }
+
+// There are few labels, so endings are often shared.
+fn any_name(edit rng: Rng) -> Labels {
+  labels: List<Text> = ["a", "a", "b", "B", "ex", "a-label-of-some-length"]
+  List.filled_by(rng.below(5), _ => labels[rng.below(labels.size)])
+}
+
+fn any_need(edit rng: Rng) -> Need {
+  if rng.below(4) == 0 { :required } else { :optional(rng.below(3)) }
+}
+
+// The bytes around the names look like pointers, which an edit mustn't touch.
+fn Model.any_item(edit self, part: Size, edit rng: Rng) -> Item {
+  @serial += 1
+  item = Item { part, owner: any_name(edit rng), kind: 16, ttl: @serial }
+  decoy: List<u8> = [0xc0, 12]
+  match rng.below(5) {
+    0 => Item { ..item, kind: 5, names: [any_name(edit rng)] }
+    1 => Item { ..item, kind: 15, leading: decoy, names: [any_name(edit rng)] }
+    2 => Item { ..item, kind: 33, leading: decoy.repeat(3), names: [any_name(edit rng)] }
+    3 => Item {
+      ..item,
+      kind: 6,
+      names: [any_name(edit rng), any_name(edit rng)],
+      trailing: decoy.repeat(10),
+    }
+    else => Item { ..item, leading: decoy.repeat(rng.below(8)) }
+  }
+}
+
+fn to_name(labels: Labels) -> Name { Name.from_wire(plain.spelled(labels)) }
+
+fn to_record(item: Item) -> Record {
+  data = item.leading + item.names.flat_map(name => plain.spelled(name)) + item.trailing
+  Record(to_name(item.owner), item.kind, item.ttl, data)
+}
+
+// Makes one edit to the model, with no regard for space, and then the same one to the message.
+fn any_edit(edit model: Model, edit message: Message, base: Int, edit rng: Rng) -> List<LeftOut> {
+  part = pick(edit rng, 1, 3)
+  section = Section.all[part - 1]
+  first = model.rows.count(row => row.item.part < part)
+  count = model.rows.count(row => row.item.part == part)
+  choice = rng.below(if count == 0 { 7 } else { 15 })
+  if choice < 5 {
+    index = rng.below(count + 1)
+    need = any_need(edit rng)
+    items = List.filled_by(pick(edit rng, 1, 3), _ => model.any_item(part, edit rng))
+    rows = items.map(item => Row { item, group: model.serial, need })
+    model.rows.replace_range(first + index, first + index, rows)
+    return message.insert(section, index, items.map(item => to_record(item)), need)
+  }
+
+  if choice == 5 {
+    model.limit = base + pick(edit rng, 20, 900)
+    return message.set_limit(model.limit)
+  }
+
+  if choice == 6 {
+    model.rows[0].item.owner = any_name(edit rng)
+    return message.rename_question(0, to_name(model.rows[0].item.owner))
+  }
+
+  index = rng.below(count)
+  at = first + index
+  row = model.rows[at]
+
+  // The filler stays, or the message would leave the end of a pointer's reach behind.
+  if row.group == filler_group { return [] }
+  match choice {
+    7 | 8 => {
+      model.rows.remove(at)
+      message.remove(section, index)
+    }
+    9 => {
+      model.rows.retain(other => other.group != row.group)
+      message.remove_group(section, index)
+    }
+    10 | 11 => {
+      model.rows[at].item.owner = any_name(edit rng)
+      message.rename(section, index, to_name(model.rows[at].item.owner))
+    }
+    12 => {
+      item = model.any_item(part, edit rng)
+      model.rows[at].item = item
+      message.replace(section, index, to_record(item))
+    }
+    13 => {
+      item = model.any_item(part, edit rng)
+      model.rows.insert(at + 1, Row { ..row, item })
+      message.add_to_group(section, index, to_record(item))
+    }
+    else => {
+      need = any_need(edit rng)
+      for edit other in model.rows {
+        if other.group == row.group { other.need = need }
+      }
+
+      message.set_need(section, index, need)
+      []
+    }
+  }
+}
+
+fn size_of(rows: [Row]) -> Size { plain.write(rows.map(row => row.item)).size }
+
+// Checks that each group in the report is optional, whole and had to go. Returns the other rows.
+fn check_report(wanted: [Row], limit: Limit, report: [LeftOut]) -> List<Row> {
+  if size_of(wanted) <= limit { expect report.is_empty() }
+  leaders = report.map(left_out => {
+    wanted.find_where(row => row.item.ttl == left_out.records[0].ttl) else panic("unknown record")
+  })
+
+  expect leaders.is_sorted() and Set.of(leaders).size == leaders.size
+  kept = wanted.filter(row => not leaders.any(at => wanted[at].group == row.group))
+  for i, left_out in report {
+    leader = wanted[leaders[i]]
+    members = wanted.filter(row => row.group == leader.group)
+    expect leader.need == :optional(left_out.priority)
+    expect left_out.section == Section.all[leader.item.part - 1]
+    expect left_out.records == members.map(row => to_record(row.item))
+
+    betters = wanted.filter(row => {
+      if row.group == leader.group { return true }
+      :optional(priority) = row.need else return true
+      is_earlier = wanted[..leaders[i]].any(other => other.group == row.group)
+      outranks = priority > left_out.priority or (priority == left_out.priority and is_earlier)
+      outranks and kept.has(row)
+    })
+
+    expect size_of(betters) > limit
+  }
+
+  kept
+}
+
+fn check_message(message: Message, model: Model) {
+  items = model.rows.map(row => row.item)
+  expect message.limit() == model.limit and message.bytes().size <= model.limit
+  expect plain.read_items(message.bytes()) == items
+  expect message.bytes() == plain.write(items)
+  expect Section.all.flat_map(section => message.records(section))
+    == items[1..].map(item => to_record(item))
+}
+
+const filler_group = -1
+
+// With a `base` above 0, the message has a record of that size, which moves the rest along.
+fn run_edits(seed: u64, base: Int, steps: Int) {
+  var rng = random.new(seed), message = Message(0, 0, base + 500)
+  question = Row { item: Item { part: 0, owner: ["ex"], kind: 1 }, group: 0, need: :required }
+  var model = Model { rows: [question], limit: base + 500 }
+  expect message.add_question(Question { name: Name("ex"), kind: 1 }) == []
+  if base > 0 {
+    item = Item { part: 1, owner: [], kind: 16, leading: List.filled(base, u8(0xc0)) }
+    model.rows.push(Row { item, group: filler_group, need: :required })
+    expect message.add(:answer, [to_record(item)], :required) == []
+  }
+
+  for _ in 0..steps {
+    before = copy model
+    var is_refused = false
+    report = any_edit(edit model, edit message, base, edit rng) catch NoRoom(refusal) {
+      expect size_of(model.rows) > model.limit
+      needed = size_of(model.rows.filter(row => row.need == :required))
+      expect refusal == NoRoom { needed, limit: model.limit } and needed > model.limit
+      is_refused = true
+      []
+    }
+
+    if is_refused {
+      model = before
+    } else {
+      model.rows = check_report(model.rows, model.limit, report)
+    }
+
+    check_message(message, model)
+  }
+}
+
+test "a small message agrees with a plain list" (seed: u64) { run_edits(seed, 0, 80) }
+
+test "so does one that crosses the end of a pointer's reach" (seed: u64) {
+  run_edits(seed, 16_100 + Int(seed % 250), 40)
+}
