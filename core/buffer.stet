@@ -13,6 +13,7 @@ import ./name { whole_name_end }
 import ./record { Question, Record }
 
 pub const max_message_size = 65_535
+const min_sweep_count = 1024
 
 // The most bytes that a message may have, counting its header.
 pub type Limit = Int where header_size <= it <= max_message_size
@@ -39,6 +40,9 @@ pub type Buffer {
   // An edit takes heads and tails from here. Those that are in `bytes` are copied to the same
   // offsets, and those of new entries are staged after them.
   source: List<u8>,
+
+  // Removed names leave their endings behind, which are swept out once there are this many in all.
+  sweep_at: Size = min_sweep_count,
 }
 
 pub fn Buffer.new(id: u16, flags: u16, limit: Limit) -> Buffer {
@@ -195,14 +199,37 @@ fn Buffer.write_from(edit self, start: Size, size: Size) {
     at = entry.end
   }
 
-  resize(edit @source, size)
+  @finish_edit()
 }
 
-// Places the names back where the bytes have them, and discards what was staged.
+// Places the names back where the bytes have them.
 fn Buffer.abandon_edit(edit self) {
+  @place_again()
+  @finish_edit()
+}
+
+fn Buffer.place_again(edit self) {
   @endings.forget_from(0)
   _ = place_all(@entries, edit @endings, header_size)
-  @source.truncate(@bytes.size)
+}
+
+fn Buffer.finish_edit(edit self) {
+  resize(edit @source, @bytes.size)
+  if @endings.count() >= @sweep_at { @sweep() }
+}
+
+// Keeps only the endings that are in use, so that a message's memory doesn't grow with its edits.
+fn Buffer.sweep(edit self) {
+  previous = replace(edit @endings, Endings())
+  for edit entry in @entries {
+    entry.owner = @endings.add(previous.name(entry.owner))
+    for edit name in entry.names[..entry.name_count] { name = @endings.add(previous.name(name)) }
+  }
+
+  @place_again()
+
+  // A sweep visits every entry, so the next one waits longer if there are many.
+  @sweep_at = 2 * @endings.count() + @entries.size + min_sweep_count
 }
 
 fn resize(edit bytes: List<u8>, size: Size) {
