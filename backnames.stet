@@ -6,6 +6,7 @@ import ./core/buffer { Buffer }
 import ./core/entry { Entry, Part, part_of }
 import ./core/group { Group }
 import ./core/name
+import ./core/reader
 import ./core/record
 
 pub type Name = name.Name
@@ -18,6 +19,7 @@ pub type Need = group.Need
 pub type LeftOut = buffer.LeftOut
 pub type Limit = buffer.Limit
 pub type NoRoom = buffer.NoRoom
+pub type Malformed = reader.Malformed
 
 pub data BadIndex { index: Int, count: Size }
 
@@ -31,6 +33,12 @@ pub type Message { buffer: Buffer, last_group_id: Int = 0 }
 
 pub fn Message.new(id: u16, flags: u16, limit: Limit) -> Message {
   Message { buffer: Buffer(id, flags, limit) }
+}
+
+// Reads a packet, and compresses its names afresh. The limit starts at 65,535, and nothing is
+// dropped.
+pub fn Message.parse(packet: [u8]) -> Message fails Malformed | NoRoom {
+  Message { buffer: reader.read_packet(packet) }
 }
 
 pub fn Message.bytes(self) -> [u8] { @buffer.bytes }

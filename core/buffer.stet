@@ -6,6 +6,7 @@
 
 import ./endings { Ending, Endings, root }
 import ./entry { Entry, Part, Section, header_size, place_all, section_of }
+import ./entry { question_head_size, record_head_size }
 import ./fitting
 import ./group { Group, Need, questions }
 import ./layout { layout_of }
@@ -69,47 +70,90 @@ pub fn Buffer.first_of(self, part: Part) -> Size {
   position
 }
 
-// Returns an entry for the next splice.
-pub fn Buffer.stage_question(edit self, question: Question) -> Entry {
-  owner = @endings.add(question.name)
+// Returns an entry for the next splice, as do the other `stage` methods.
+pub fn Buffer.stage(edit self, part: Part, group: Group, owner: Ending, head: [u8]) -> Entry {
   head_at = @source.size
-  @source.put_be16(question.kind)
-  @source.put_be16(question.class)
-  @staged(:question, questions, owner, head_at)
+  @source.extend(head)
+  Entry { part, group, owner, head_at, head_size: u32(head.size), end: @source.size }
 }
 
-// Returns an entry for the next splice.
+// Adds bytes to the head of the entry that was staged last.
+fn Buffer.stage_more(edit self, edit entry: Entry, bytes: [u8]) {
+  @source.extend(bytes)
+  entry.end = @source.size
+  entry.head_size = u32(entry.end - entry.head_at)
+}
+
+// Finishes the entry that was staged last. Names that mustn't have pointers just join its head.
+pub fn Buffer.stage_names(
+  edit self,
+  edit entry: Entry,
+  names: [Ending],
+  tail: [u8],
+  is_compressed: Bool,
+) {
+  if not is_compressed {
+    for name in names { @endings.spell(name, edit @source) }
+    @stage_more(edit entry, tail)
+    return
+  }
+
+  for i, name in names { entry.names[i] = name }
+  entry.name_count = u8(names.size)
+  @source.extend(tail)
+  entry.tail_size = u8(tail.size)
+  entry.end = @source.size
+}
+
+pub fn Buffer.stage_question(edit self, question: Question) -> Entry {
+  var head = [u8(0); question_head_size]
+  head.store_be16(0, question.kind)
+  head.store_be16(2, question.class)
+  owner = @endings.add(question.name)
+  @stage(:question, questions, owner, head)
+}
+
 pub fn Buffer.stage_record(edit self, part: Part, group: Group, record: Record) -> Entry {
+  // The data's size is filled in as the entry is written.
+  var head = [u8(0); record_head_size]
+  head.store_be16(0, record.kind)
+  head.store_be16(2, record.class)
+  head.store_be32(4, record.ttl)
   owner = @endings.add(record.owner)
-  head_at = @source.size
-  @source.put_be16(record.kind)
-  @source.put_be16(record.class)
-  @source.put_be32(record.ttl)
-  @source.put_be16(0)  // The data's size is filled in as the entry is written.
+  var entry = @stage(part, group, owner, head)
 
   data = record.data[..]
   layout = layout_of(record.kind, record.class)
   if not (layout.is_compressed and layout.has_names(data)) {
-    @source.extend(data)
-    return @staged(part, group, owner, head_at)
+    @stage_more(edit entry, data)
+    return entry
   }
 
-  var at: Size = layout.fixed_bytes
-  @source.extend(data[..at])
-  var entry = @staged(part, group, owner, head_at)
+  var names = [root; 2], at: Size = layout.fixed_bytes
+  @stage_more(edit entry, data[..at])
   for i in 0..layout.names {
     end = whole_name_end(data, at) else panic("a record's data was checked")
-    entry.names[i] = @endings.add_labels(data[at..end - 1], root)
+    names[i] = @endings.add_labels(data[at..end - 1], root)
     at = end
   }
 
-  @source.extend(data[at..])
-  Entry { ..entry, name_count: layout.names, tail_size: u8(data.size - at), end: @source.size }
+  @stage_names(edit entry, names[..layout.names], data[at..], true)
+  entry
 }
 
-// Returns an entry whose head is all that was staged from `head_at` on.
-fn Buffer.staged(self, part: Part, group: Group, owner: Ending, head_at: Size) -> Entry {
-  Entry { part, group, owner, head_at, head_size: u32(@source.size - head_at), end: @source.size }
+// Gives an empty buffer all these entries, or else fails.
+pub fn Buffer.fill(edit self, take entries: List<Entry>) fails NoRoom {
+  require @entries.is_empty()
+
+  size = place_all(entries, edit @endings, header_size)
+  if size > @limit {
+    @abandon_edit()
+    fail NoRoom { needed: size, limit: @limit }
+  }
+
+  for entry in entries { add_to_count(edit @bytes, entry.part, 1) }
+  @entries = entries
+  @write_from(0, size)
 }
 
 // Replaces the entries from `start` up to `end` with `fresh`, and drops optional groups if it has

@@ -151,6 +151,7 @@ fn check_message(message: Message, model: Model) {
   expect message.limit() == model.limit and message.bytes().size <= model.limit
   expect plain.read_items(message.bytes()) == items
   expect message.bytes() == plain.write(items)
+  expect Message.parse(message.bytes()).bytes() == message.bytes()
   expect Section.all.flat_map(section => message.records(section))
     == items[1..].map(item => to_record(item))
 }

@@ -1,0 +1,133 @@
+// Reads a packet from outside into a buffer.
+//
+// It never follows a pointer. It notes which ending starts at each offset that it has passed, and
+// looks a pointer up there, so no packet can make it loop or read a name twice.
+
+import ./buffer { Buffer, NoRoom, count_at, max_message_size }
+import ./endings { Ending, max_target, pointer_bits, root }
+import ./entry { Entry, Part, header_size, question_head_size, record_head_size }
+import ./group { Group, questions }
+import ./layout { layout_of }
+import ./name { labels_end, max_name_size }
+
+// Each case has the offset of the item that's at fault.
+pub type Malformed =
+  | truncated(Size)
+  | bad_label(Size)
+  | bad_pointer(Size)
+  | long_name(Size)
+  | bad_data(Size)
+  | trailing_bytes(Size)
+
+Malformed is Shown {
+  fn text(self) -> Text {
+    match self {
+      :truncated(at) => "the item at byte {at} is cut short"
+      :bad_label(at) => "the name part at byte {at} is of an unknown kind"
+      :bad_pointer(at) => "the pointer at byte {at} doesn't lead to a part of an earlier name"
+      :long_name(at) => "the name at byte {at} takes more than 255 bytes"
+      :bad_data(at) => "the data at byte {at} doesn't suit its record's type"
+      :trailing_bytes(at) => "there's more after the last record, at byte {at}"
+    }
+  }
+}
+
+type Reader {
+  buffer: Buffer,
+  at: Size = header_size,
+  ending_at: List<Ending?>,  // This has an item for each offset within a pointer's reach.
+}
+
+pub fn read_packet(packet: [u8]) -> Buffer fails Malformed | NoRoom {
+  if packet.size < header_size { fail Malformed.truncated(0) }
+  if packet.size > max_message_size { fail NoRoom { needed: packet.size, limit: max_message_size } }
+  var reader = Reader {
+    buffer: Buffer(packet.load_be16(0), packet.load_be16(2), max_message_size),
+    ending_at: List.filled(min(packet.size, max_target + 1), none),
+  }
+
+  var entries = List<Entry>()
+  for part in Part.all {
+    for _ in 0..packet.load_be16(count_at(part)) {
+      entries.push(
+        if part == :question { reader.question(packet) } else { reader.record(packet, part) }
+      )
+    }
+  }
+
+  if reader.at < packet.size { fail Malformed.trailing_bytes(reader.at) }
+  reader.buffer.fill(entries)
+  take reader.buffer
+}
+
+fn Reader.question(edit self, packet: [u8]) -> Entry fails Malformed {
+  owner = @name(packet)
+  head = packet.slice(@at, @at + question_head_size) else fail Malformed.truncated(@at)
+  @at += question_head_size
+  @buffer.stage(:question, questions, owner, head)
+}
+
+fn Reader.record(edit self, packet: [u8], part: Part) -> Entry fails Malformed {
+  owner = @name(packet)
+  head_at = @at
+  data_at = head_at + record_head_size
+  if data_at > packet.size { fail Malformed.truncated(head_at) }
+  end = data_at + packet.load_be16(data_at - 2)
+  data = packet.slice(data_at, end) else fail Malformed.truncated(data_at)
+
+  layout = layout_of(packet.load_be16(head_at), packet.load_be16(head_at + 2))
+  group = Group { id: 0, need: :required }
+  if not layout.has_names(data) {
+    @at = end
+    return @buffer.stage(part, group, owner, packet[head_at..end])
+  }
+
+  names_at = data_at + (layout.names_start(data) else fail Malformed.bad_data(data_at))
+  @at = names_at
+  var names = [root; 2]
+  for i in 0..layout.names { names[i] = @name(packet[..end]) }
+  tail = packet[@at..end]
+  if not layout.allows_trailing(tail.size) { fail Malformed.bad_data(data_at) }
+  @at = end
+
+  var entry = @buffer.stage(part, group, owner, packet[head_at..names_at])
+  @buffer.stage_names(edit entry, names[..layout.names], tail, layout.is_compressed)
+  entry
+}
+
+// Reads a name that has to end within `bytes`.
+fn Reader.name(edit self, bytes: [u8]) -> Ending fails Malformed {
+  start = @at
+  last = labels_end(bytes, start) else fail Malformed.truncated(start)
+  var rest = root
+  if bytes[last] == 0 {
+    @at = last + 1
+  } else {
+    rest = @pointer_target(bytes, last)
+    @at = last + 2
+  }
+
+  if last - start + @buffer.endings.name_size(rest) > max_name_size {
+    fail Malformed.long_name(start)
+  }
+
+  name = @buffer.endings.add_labels(bytes[start..last], rest)
+
+  // Some senders point at a final zero or at another pointer, so `last` is noted too.
+  var ending = name, at = start
+  while at <= last and at < @ending_at.size {
+    @ending_at[at] = ending
+    ending = @buffer.endings.without_first_label(ending)
+    at += 1 + Int(bytes[at])
+  }
+
+  name
+}
+
+fn Reader.pointer_target(self, bytes: [u8], at: Size) -> Ending fails Malformed {
+  if bytes[at] < pointer_bits >> 8 { fail Malformed.bad_label(at) }
+  pointer = bytes.be16(at) else fail Malformed.truncated(at)
+  target = pointer - pointer_bits
+  if target >= at { fail Malformed.bad_pointer(at) }
+  @ending_at[target] else fail Malformed.bad_pointer(at)
+}
