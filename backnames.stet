@@ -36,9 +36,10 @@ pub fn Message.new(id: u16, flags: u16, limit: Limit) -> Message {
 }
 
 // Reads a packet, and compresses its names afresh. The limit starts at 65,535, and nothing is
-// dropped.
+// dropped. Each set of records becomes a group, and most additional ones are `:optional(0)`.
 pub fn Message.parse(packet: [u8]) -> Message fails Malformed | NoRoom {
-  Message { buffer: reader.read_packet(packet) }
+  buffer = reader.read_packet(packet)
+  Message { last_group_id: buffer.entries.size, buffer }
 }
 
 pub fn Message.bytes(self) -> [u8] { @buffer.bytes }

@@ -15,4 +15,5 @@ pub const srv: u16 = 33
 pub const naptr: u16 = 35
 pub const opt: u16 = 41
 pub const rrsig: u16 = 46
+pub const tkey: u16 = 249
 pub const tsig: u16 = 250

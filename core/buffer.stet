@@ -40,7 +40,7 @@ pub type Buffer {
 
   // An edit takes heads and tails from here. Those that are in `bytes` are copied to the same
   // offsets, and those of new entries are staged after them.
-  source: List<u8>,
+  pub readonly source: List<u8>,
 
   // Removed names leave their endings behind, which are swept out once there are this many in all.
   sweep_at: Size = min_sweep_count,

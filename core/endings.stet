@@ -22,6 +22,7 @@ type Node {
   label_at: u32,
   label_size: u8,  // This counts the label's size byte.
   name_size: u8,
+  has_capitals: Bool = false,  // This covers the whole ending.
   spelled_at: Target? = none,
 
   // The nodes also form a search tree, in which two bits of a hash choose each branch. It costs
@@ -89,7 +90,15 @@ fn Endings.add_label(edit self, label: [u8], rest: Ending) -> Ending {
       added = Ending(@nodes.size)
       @nodes[current].branches[branch] = added
       name_size = u8(label.size + @name_size(rest))
-      @nodes.push(Node { rest, label_at: u32(@labels.size), label_size: u8(label.size), name_size })
+      has_capitals = @nodes[rest].has_capitals or label.any(byte => byte is 'A'..='Z')
+      @nodes.push(Node {
+        rest,
+        label_at: u32(@labels.size),
+        label_size: u8(label.size),
+        name_size,
+        has_capitals,
+      })
+
       @labels.extend(label)
       return added
     }
@@ -112,6 +121,20 @@ fn hash(label: [u8], rest: Ending, salt: Int) -> u64 {
 fn mix(word: u64) -> u64 {
   product = word *% 0x9e37_79b9_7f4a_7c15
   product ^ (product >> 32)
+}
+
+pub fn Endings.lower_case(edit self, ending: Ending) -> Ending {
+  if not @nodes[ending].has_capitals { return ending }
+  var wire = List<u8>()
+  @spell(ending, edit wire)
+  @add_labels(wire[..wire.size - 1].lower_ascii(), root)
+}
+
+// Whether the name is `ending` or ends with it, in the same case.
+pub fn Endings.is_within(self, name: Ending, ending: Ending) -> Bool {
+  var current = name
+  while current != ending and current != root { current = @nodes[current].rest }
+  current == ending
 }
 
 // Appends the ending in full, with no pointer.

@@ -63,13 +63,13 @@ pub fn Entry.move_to(edit self, endings: Endings, source: [u8], edit bytes: [u8]
   @end = end
 }
 
-fn Entry.head(self, source: [u8]) -> [u8] { source[@head_at..@head_at + @head_size] }
+pub fn Entry.head(self, source: [u8]) -> [u8] { source[@head_at..@head_at + @head_size] }
 
 fn Entry.tail(self, source: [u8]) -> [u8] { source[@end - @tail_size..@end] }
 
 pub fn Entry.kind(self, source: [u8]) -> u16 { source.load_be16(@head_at) }
 
-fn Entry.class(self, source: [u8]) -> u16 { source.load_be16(@head_at + 2) }
+pub fn Entry.class(self, source: [u8]) -> u16 { source.load_be16(@head_at + 2) }
 
 pub fn Entry.question(self, endings: Endings, source: [u8]) -> Question {
   Question { name: endings.name(@owner), kind: @kind(source), class: @class(source) }

@@ -9,6 +9,7 @@ import ./entry { Entry, Part, header_size, question_head_size, record_head_size 
 import ./group { Group, questions }
 import ./layout { layout_of }
 import ./name { labels_end, max_name_size }
+import ./record_sets
 
 // Each case has the offset of the item that's at fault.
 pub type Malformed =
@@ -31,6 +32,9 @@ Malformed is Shown {
     }
   }
 }
+
+// A record has this group until the whole packet has been read.
+const ungrouped = Group { id: 0, need: :required }
 
 type Reader {
   buffer: Buffer,
@@ -56,6 +60,7 @@ pub fn read_packet(packet: [u8]) -> Buffer fails Malformed | NoRoom {
   }
 
   if reader.at < packet.size { fail Malformed.trailing_bytes(reader.at) }
+  record_sets.assign_groups(edit entries, edit reader.buffer.endings, reader.buffer.source)
   reader.buffer.fill(entries)
   take reader.buffer
 }
@@ -76,10 +81,9 @@ fn Reader.record(edit self, packet: [u8], part: Part) -> Entry fails Malformed {
   data = packet.slice(data_at, end) else fail Malformed.truncated(data_at)
 
   layout = layout_of(packet.load_be16(head_at), packet.load_be16(head_at + 2))
-  group = Group { id: 0, need: :required }
   if not layout.has_names(data) {
     @at = end
-    return @buffer.stage(part, group, owner, packet[head_at..end])
+    return @buffer.stage(part, ungrouped, owner, packet[head_at..end])
   }
 
   names_at = data_at + (layout.names_start(data) else fail Malformed.bad_data(data_at))
@@ -90,7 +94,7 @@ fn Reader.record(edit self, packet: [u8], part: Part) -> Entry fails Malformed {
   if not layout.allows_trailing(tail.size) { fail Malformed.bad_data(data_at) }
   @at = end
 
-  var entry = @buffer.stage(part, group, owner, packet[head_at..names_at])
+  var entry = @buffer.stage(part, ungrouped, owner, packet[head_at..names_at])
   @buffer.stage_names(edit entry, names[..layout.names], tail, layout.is_compressed)
   entry
 }

@@ -1,0 +1,56 @@
+// Sorts a packet's records into groups, and says which are required, since a packet marks neither.
+
+import ../kinds
+import ./endings { Ending, Endings }
+import ./entry { Entry, Part, record_head_size }
+import ./group { Group, Need }
+
+// A set has to be sent whole or not at all (RFC 2181, section 9). Its owner is in lower case.
+type SetKey { part: Part, owner: Ending, kind: u16, class: u16 }
+
+// Gives each set of records a group, with an id from 1 up to the number of entries.
+pub fn assign_groups(edit entries: [Entry], edit endings: Endings, source: [u8]) {
+  var zone = referral_zone(entries, source)
+  if zone is some(name) { zone = endings.lower_case(name) }
+
+  var groups = Map<SetKey, Group>()
+  for position, edit entry in entries {
+    if entry.part == :question { continue }
+    owner = endings.lower_case(entry.owner)
+    key = SetKey {
+      part: entry.part,
+      owner,
+      kind: set_kind(entry, source),
+      class: entry.class(source),
+    }
+
+    entry.group = groups.get_or_insert_by(key, () => {
+      is_in_zone = zone is some(name) and endings.is_within(owner, name)
+      Group { id: position + 1, need: need_of(entry.part, key.kind, is_in_zone) }
+    })
+  }
+}
+
+// A signature belongs with the set that it signs, whose type begins its data.
+fn set_kind(entry: Entry, source: [u8]) -> u16 {
+  kind = entry.kind(source)
+  if kind == kinds.rrsig and entry.head(source).be16(record_head_size) is some(signed) {
+    signed
+  } else {
+    kind
+  }
+}
+
+// If the message has no answer and names other servers to ask, returns the zone that they serve.
+fn referral_zone(entries: [Entry], source: [u8]) -> Ending? {
+  if entries.any(entry => entry.part == :answer) { return none }
+  entries.first_where(entry => entry.part == :authority and entry.kind(source) == kinds.ns)?.owner
+}
+
+fn need_of(part: Part, kind: u16, is_in_referral_zone: Bool) -> Need {
+  is_about_message = [kinds.opt, kinds.sig, kinds.tkey, kinds.tsig].has(kind)
+
+  // Nobody could reach a server that's inside its own zone without its address (RFC 9471).
+  is_glue = is_in_referral_zone and (kind == kinds.a or kind == kinds.aaaa)
+  if part != :additional or is_about_message or is_glue { :required } else { :optional(0) }
+}

@@ -1,0 +1,65 @@
+import backnames { Message, Name, Need, Record, Section }
+import backnames/kinds
+import ./samples { address, asking }
+
+// Returns the message as a relay would get it, with no trace of the groups that it was built with.
+fn received(answer: [Record], authority: [Record], additional: [Record]) -> Message {
+  var message = asking("w.ex")
+  expect message.add(:answer, answer, :required) == []
+  expect message.add(:authority, authority, :required) == []
+  expect message.add(:additional, additional, :required) == []
+  Message.parse(message.bytes())
+}
+
+fn needs(message: Message, section: Section) -> List<Need?> {
+  List.filled_by(message.count(section), index => message.need(section, index))
+}
+
+fn signature(owner: Str, signed: u16) -> Record {
+  Record(Name(owner), kinds.rrsig, 60, concat([signed.be_bytes(), [u8(0); 16], Name("ex").wire]))
+}
+
+test "a group is the records with one section, name, type and class, and their signatures" {
+  set = [address("n.ex", 1), address("N.eX", 2), signature("n.ex", kinds.a)]
+  others = [
+    Record.aaaa(Name("n.ex"), 60, [1; 16]),
+    address("m.ex"),
+    signature("n.ex", kinds.aaaa),
+    Record(Name("n.ex"), kinds.a, 60, [1, 2, 3, 4], class: 4),
+  ]
+  var message =
+    received([address("n.ex")], [], [set[0], others[0], set[1]] + others[1..] + [set[2]])
+  var smaller = copy message
+  expect message.remove_group(:additional, 0) == []
+  expect message.records(:additional) == others and message.count(:answer) == 1
+
+  groups = smaller.set_limit(22 + 18).map(left_out => left_out.records)
+  expect groups == [set, [others[0], others[2]], [others[1]], [others[3]]]
+}
+
+test "answers, authority and records about the message itself are required" {
+  about = [kinds.opt, kinds.sig, kinds.tkey, kinds.tsig].map(kind => Record(Name("."), kind, 0, []))
+  server = Record.ns(Name("ex"), 60, Name("n.ex"))
+  message = received([address("w.ex")], [server], [address("n.ex")] + about)
+  expect needs(message, :answer) == [:required] and needs(message, :authority) == [:required]
+  expect needs(message, :additional) == [:optional(0), :required, :required, :required, :required]
+}
+
+test "a referral requires the addresses of servers inside its zone" {
+  servers = ["n.ex", "n.other"].map(server => Record.ns(Name("Ex"), 60, Name(server)))
+  glue = [address("n.EX"), Record.aaaa(Name("ex"), 60, [1; 16])]
+  others = [address("n.other"), Record(Name("n.ex"), kinds.txt, 60, [0])]
+  message = received([], servers, glue[..] + others)
+  expect needs(message, :additional) == [:required, :required, :optional(0), :optional(0)]
+}
+
+test "a group that's added after parsing is a new one" {
+  var message = received([], [], [address("a"), address("b")])
+  for host in 0..4 {
+    expect message.add(:additional, [address("c", u8(host))], :optional(0)) == []
+  }
+
+  for count in reverse 0..6 {
+    expect message.remove_group(:additional, 0) == [] and message.count(:additional) == count
+  }
+}
