@@ -1,5 +1,6 @@
-import backnames { Malformed, Message, Name, NoRoom, Question, Record }
+import backnames { Malformed, Message, Name, NoRoom, Question, Record, Section }
 import codec
+import random
 import backnames/kinds
 import ./samples { address, alias }
 
@@ -103,4 +104,39 @@ test "every type that has names keeps them when their ending is removed" {
     if count == 1 { List<u8>() } else if kind is 6 | 14 { [0xc0, 23] } else { Name("ex").wire },
     List.filled(after, u8(0xc0)),
   ])
+}
+
+fn all_records(message: Message) -> List<List<Record>> {
+  Section.all.map(section => message.records(section))
+}
+
+test "a damaged packet is refused, or else can be edited like any other" (seed: u64) {
+  sample = parse_hex(
+    "1234 8180 0001 0002 0001 0003  0177 026578 00 0001 0001"
+      + "c00c 0005 0001 0000003c 0004 0143 c00e"
+      + "c022 000f 0001 0000003c 0006 000a 016d c022"
+      + "c00e 0006 0001 0000003c 001a 016e c00e c034 {"00".repeat(20)}"
+      + "c034 {address_rest}"
+      + "c00e 0023 0001 0000003c 000a 00010002 0175 00 00 c00c"
+      + "00 0029 04d0 00000000 0000"
+  )
+  var rng = random.new(seed)
+  for _ in 0..300 {
+    var packet = copy sample.bytes()
+    for _ in 0..1 + rng.below(3) {
+      packet[rng.below(packet.size)] = u8(rng.below(if rng.below(2) == 0 { 256 } else { 67 }))
+    }
+
+    var message = Message.parse(packet) catch _ { continue }
+    var expected = all_records(message)
+    if not expected[0].is_empty() {
+      expected[0].remove(0)
+      expect message.remove(:answer, 0) == []
+    }
+
+    expect all_records(Message.parse(message.bytes())) == expected
+    left_out = message.set_limit(max(message.bytes().size - 1, 12)) catch _ { continue }
+    expect message.count(:additional) + left_out.sum(group => group.records.size)
+      == expected[2].size
+  }
 }
