@@ -2,7 +2,7 @@
 //
 // Shared endings make a group's size depend on what else is kept, so each choice is measured.
 
-import ./endings { Endings }
+import ./endings { Endings, max_target }
 import ./entry { Entry, header_size }
 import ./group { Group }
 
@@ -12,10 +12,11 @@ type Candidate { group: Group, priority: Int, positions: List<u32> }
 // fits beside the required groups and those kept so far. Returns the others. It leaves the names
 // placed in no useful way.
 pub fn choose_groups_to_drop(entries: [Entry], edit endings: Endings, limit: Size) -> Set<Group> {
-  var trial = Trial { kept: [], ends: [] }, by_group = Map<Group, Candidate>()
+  var required = List<u32>(), by_group = Map<Group, Candidate>()
+  required.reserve(entries.size)
   for position, entry in entries {
     match entry.group.need {
-      :required => trial.kept.push(u32(position))
+      :required => required.push(u32(position))
       :optional(priority) => {
         edit candidate = by_group.get_or_insert(entry.group, Candidate {
           group: entry.group,
@@ -30,6 +31,51 @@ pub fn choose_groups_to_drop(entries: [Entry], edit endings: Endings, limit: Siz
 
   var candidates = by_group.values()
   candidates.sort_with((a, b) => a.priority > b.priority)
+  if limit <= max_target + 1 {
+    choose_within_reach(required, candidates, entries, edit endings, limit)
+  } else {
+    choose_beyond_reach(required, candidates, entries, edit endings, limit)
+  }
+}
+
+// Where a pointer can reach every byte, each ending is spelled out once, and the order of the
+// records doesn't change their total size. So each group is measured once, as if it came last.
+fn choose_within_reach(
+  required: [u32],
+  candidates: [Candidate],
+  entries: [Entry],
+  edit endings: Endings,
+  limit: Size,
+) -> Set<Group> {
+  endings.forget_from(0)
+  var dropped = Set<Group>(), size: Size = header_size
+  for position in required { size = entries[position].place(edit endings, size) }
+  for candidate in candidates {
+    var end = size
+    for position in candidate.positions {
+      if end <= limit { end = entries[position].place(edit endings, end) }
+    }
+
+    if end <= limit {
+      size = end
+    } else {
+      endings.forget_from(size)
+      dropped.add(candidate.group)
+    }
+  }
+
+  dropped
+}
+
+// Here a group can push an ending out of reach, so all that follows it has to be measured again.
+fn choose_beyond_reach(
+  take required: List<u32>,
+  candidates: [Candidate],
+  entries: [Entry],
+  edit endings: Endings,
+  limit: Size,
+) -> Set<Group> {
+  var trial = Trial { kept: required, ends: [] }
 
   // Groups are tried in batches that double while they fit, so a message that's only a little too
   // large is measured a few times. A group is only dropped after it's been tried alone.
