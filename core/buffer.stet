@@ -47,11 +47,25 @@ pub type Buffer {
 }
 
 pub fn Buffer.new(id: u16, flags: u16, limit: Limit) -> Buffer {
-  header = List.filled(header_size, u8(0))
-  var buffer = Buffer { bytes: header, limit, entries: [], endings: Endings(), source: header }
+  var buffer = Buffer {
+    bytes: empty_header(limit),
+    limit,
+    entries: [],
+    endings: Endings(),
+    source: empty_header(limit),
+  }
+
   buffer.set_id(id)
   buffer.set_flags(flags)
   buffer
+}
+
+// There's room for a typical message from the start, and a larger one grows as it needs to.
+fn empty_header(limit: Limit) -> List<u8> {
+  var bytes = List<u8>()
+  bytes.reserve(min(limit, 512))
+  bytes.grow_to(header_size, 0)
+  bytes
 }
 
 pub fn Buffer.set_id(edit self, id: u16) { @bytes.store_be16(0, id) }

@@ -22,7 +22,7 @@ type Node {
   label_at: u32,
   label_size: u8,  // This counts the label's size byte.
   name_size: u8,
-  has_capitals: Bool = false,  // This covers the whole ending.
+  in_lower_case: Ending = root,  // This is `root` until it's first asked for.
   spelled_at: Target? = none,
 
   // The nodes also form a search tree, in which two bits of a hash choose each branch. It costs
@@ -38,6 +38,11 @@ pub type Endings {
 
 pub fn Endings.new() -> Endings {
   var endings = Endings { nodes: [], labels: [], spelled: [] }
+
+  // A typical message then needs no more allocations.
+  endings.nodes.reserve(32)
+  endings.labels.reserve(256)
+  endings.spelled.reserve(32)
   endings.nodes.push(Node { rest: root, label_at: 0, label_size: 0, name_size: 1 })
   endings
 }
@@ -87,25 +92,21 @@ fn Endings.add_label(edit self, label: [u8], rest: Ending) -> Ending {
     branch = path >> 62
     next = @nodes[current].branches[branch]
     if next == root {
-      added = Ending(@nodes.size)
+      added = @push_node(label, rest)
       @nodes[current].branches[branch] = added
-      name_size = u8(label.size + @name_size(rest))
-      has_capitals = @nodes[rest].has_capitals or label.any(byte => byte is 'A'..='Z')
-      @nodes.push(Node {
-        rest,
-        label_at: u32(@labels.size),
-        label_size: u8(label.size),
-        name_size,
-        has_capitals,
-      })
-
-      @labels.extend(label)
       return added
     }
 
     if @nodes[next].rest == rest and @label(next) == label { return next }
     (current, depth, path) = (next, depth + 1, path <<% 2)
   }
+}
+
+fn Endings.push_node(edit self, label: [u8], rest: Ending) -> Ending {
+  name_size = u8(label.size + @name_size(rest))
+  @nodes.push(Node { rest, label_at: u32(@labels.size), label_size: u8(label.size), name_size })
+  @labels.extend(label)
+  Ending(@nodes.size - 1)
 }
 
 fn hash(label: [u8], rest: Ending, salt: Int) -> u64 {
@@ -123,11 +124,15 @@ fn mix(word: u64) -> u64 {
   product ^ (product >> 32)
 }
 
+// Each ending is converted only once, however many names share it. This recurses once for each
+// label.
 pub fn Endings.lower_case(edit self, ending: Ending) -> Ending {
-  if not @nodes[ending].has_capitals { return ending }
-  var wire = List<u8>()
-  @spell(ending, edit wire)
-  @add_labels(wire[..wire.size - 1].lower_ascii(), root)
+  if ending == root or @nodes[ending].in_lower_case != root { return @nodes[ending].in_lower_case }
+  rest = @lower_case(@nodes[ending].rest)
+  is_lower = rest == @nodes[ending].rest and not @label(ending).any(byte => byte is 'A'..='Z')
+  lower = if is_lower { ending } else { @add_label(@label(ending).lower_ascii(), rest) }
+  @nodes[ending].in_lower_case = lower
+  lower
 }
 
 // Whether the name is `ending` or ends with it, in the same case.

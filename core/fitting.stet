@@ -4,22 +4,22 @@
 
 import ./endings { Endings, max_target }
 import ./entry { Entry, header_size }
-import ./group { Group }
 
-type Candidate { group: Group, priority: Int, positions: List<u32> }
+type Candidate { id: Int, priority: Int, positions: List<u32> }
 
 // Takes the optional groups by priority, and then in the message's order, and keeps each one that
-// fits beside the required groups and those kept so far. Returns the others. It leaves the names
-// placed in no useful way.
-pub fn choose_groups_to_drop(entries: [Entry], edit endings: Endings, limit: Size) -> Set<Group> {
-  var required = List<u32>(), by_group = Map<Group, Candidate>()
+// fits beside the required groups and those kept so far. Returns the others' ids. It leaves the
+// names placed in no useful way.
+pub fn choose_groups_to_drop(entries: [Entry], edit endings: Endings, limit: Size) -> Set<Int> {
+  var required = List<u32>(), by_group = Map<Int, Candidate>()
   required.reserve(entries.size)
+  by_group.reserve(entries.size)
   for position, entry in entries {
     match entry.group.need {
       :required => required.push(u32(position))
       :optional(priority) => {
-        edit candidate = by_group.get_or_insert(entry.group, Candidate {
-          group: entry.group,
+        edit candidate = by_group.get_or_insert(entry.group.id, Candidate {
+          id: entry.group.id,
           priority,
           positions: [],
         })
@@ -29,7 +29,9 @@ pub fn choose_groups_to_drop(entries: [Entry], edit endings: Endings, limit: Siz
     }
   }
 
-  var candidates = by_group.values()
+  var candidates = List<Candidate>()
+  candidates.reserve(by_group.size)
+  for (_, candidate) in take by_group.into_list() { candidates.push(candidate) }
   candidates.sort_with((a, b) => a.priority > b.priority)
   if limit <= max_target + 1 {
     choose_within_reach(required, candidates, entries, edit endings, limit)
@@ -46,9 +48,9 @@ fn choose_within_reach(
   entries: [Entry],
   edit endings: Endings,
   limit: Size,
-) -> Set<Group> {
+) -> Set<Int> {
   endings.forget_from(0)
-  var dropped = Set<Group>(), size: Size = header_size
+  var dropped = Set<Int>(), size: Size = header_size
   for position in required { size = entries[position].place(edit endings, size) }
   for candidate in candidates {
     var end = size
@@ -60,7 +62,7 @@ fn choose_within_reach(
       size = end
     } else {
       endings.forget_from(size)
-      dropped.add(candidate.group)
+      dropped.add(candidate.id)
     }
   }
 
@@ -74,12 +76,12 @@ fn choose_beyond_reach(
   entries: [Entry],
   edit endings: Endings,
   limit: Size,
-) -> Set<Group> {
+) -> Set<Int> {
   var trial = Trial { kept: required, ends: [] }
 
   // Groups are tried in batches that double while they fit, so a message that's only a little too
   // large is measured a few times. A group is only dropped after it's been tried alone.
-  var dropped = Set<Group>(), next = 0, batch_size = 1
+  var dropped = Set<Int>(), next = 0, batch_size = 1
   while next < candidates.size {
     batch = candidates[next..min(next + batch_size, candidates.size)]
     if trial.keep_if_room(batch, entries, edit endings, limit) {
@@ -88,7 +90,7 @@ fn choose_beyond_reach(
     } else if batch.size > 1 {
       batch_size = batch.size / 2
     } else {
-      dropped.add(batch[0].group)
+      dropped.add(batch[0].id)
       next += 1
     }
   }
@@ -139,10 +141,11 @@ fn Trial.fits(edit self, entries: [Entry], edit endings: Endings, limit: Size) -
 }
 
 // Splits the entries into those that stay and those that go.
-pub fn split(entries: [Entry], dropped: Set<Group>) -> (List<Entry>, List<Entry>) {
+pub fn split(entries: [Entry], dropped: Set<Int>) -> (List<Entry>, List<Entry>) {
   var kept = List<Entry>(), left_out = List<Entry>()
+  kept.reserve(entries.size)
   for entry in entries {
-    is_dropped = entry.group.need != :required and dropped.has(entry.group)
+    is_dropped = entry.group.need != :required and dropped.has(entry.group.id)
     if is_dropped { left_out.push(entry) } else { kept.push(entry) }
   }
 

@@ -50,7 +50,10 @@ pub fn read_packet(packet: [u8]) -> Buffer fails Malformed | NoRoom {
     ending_at: List.filled(min(packet.size, max_target + 1), none),
   }
 
+  // The header's counts aren't trusted further than the packet's size can bear them out.
   var entries = List<Entry>()
+  count = Part.all.sum(part => Int(packet.load_be16(count_at(part))))
+  entries.reserve(min(count, packet.size / record_head_size))
   for part in Part.all {
     for _ in 0..packet.load_be16(count_at(part)) {
       entries.push(

@@ -14,6 +14,7 @@ pub fn assign_groups(edit entries: [Entry], edit endings: Endings, source: [u8])
   if zone is some(name) { zone = endings.lower_case(name) }
 
   var groups = Map<SetKey, Group>()
+  groups.reserve(entries.size)
   for position, edit entry in entries {
     if entry.part == :question { continue }
     owner = endings.lower_case(entry.owner)
