@@ -30,6 +30,11 @@ BadIndex is Shown {
 // A message that's ready to send after every edit. Each edit returns the optional groups that it
 // had to drop, and one that fails changes nothing.
 pub type Message { buffer: Buffer, last_group_id: Int = 0 }
+  claim every pub method {
+    if fails {
+      @bytes() == (old self).bytes() and @limit() == (old self).limit()
+    }
+  }
 
 pub fn Message.new(id: u16, flags: u16, limit: Limit) -> Message {
   Message { buffer: Buffer(id, flags, limit) }
@@ -42,7 +47,11 @@ pub fn Message.parse(packet: [u8]) -> Message fails Malformed | NoRoom {
   Message { last_group_id: buffer.entries.size, buffer }
 }
 
-pub fn Message.bytes(self) -> [u8] { @buffer.bytes }
+pub fn Message.bytes(self) -> [u8] {
+  claim result.size <= @limit()
+
+  @buffer.bytes
+}
 
 pub fn Message.limit(self) -> Limit { @buffer.limit }
 

@@ -6,9 +6,9 @@
 
 import ./endings { Ending, Endings, root }
 import ./entry { Entry, Part, Section, header_size, place_all, section_of }
-import ./entry { question_head_size, record_head_size }
+import ./entry { groups_of, question_head_size, record_head_size }
 import ./fitting
-import ./group { Group, Need, questions }
+import ./group { Group, Need, is_fair_cut, questions }
 import ./layout { layout_of }
 import ./name { whole_name_end }
 import ./record { Question, Record }
@@ -45,6 +45,7 @@ pub type Buffer {
   // Removed names leave their endings behind, which are swept out once there are this many in all.
   sweep_at: Size = min_sweep_count,
 }
+  claim @bytes.size <= @limit
 
 pub fn Buffer.new(id: u16, flags: u16, limit: Limit) -> Buffer {
   var buffer = Buffer {
@@ -175,6 +176,12 @@ pub fn Buffer.fill(edit self, take entries: List<Entry>) fails NoRoom {
 pub fn Buffer.splice(edit self, start: Size, end: Size, fresh: [Entry]) -> List<LeftOut>
     fails NoRoom {
   require start <= end <= @entries.size
+  spec wanted = groups_of((old @entries)[..start] + fresh + (old @entries)[end..])
+
+  claim if succeeds { is_fair_cut(wanted, groups_of(@entries)) }
+  claim if succeeds and result.is_empty() { groups_of(@entries) == wanted }
+  claim if fails { @bytes == old @bytes }
+  claim @limit == old @limit
 
   offset = @offset_of(start)
   @endings.forget_from(offset)
@@ -189,6 +196,10 @@ pub fn Buffer.splice(edit self, start: Size, end: Size, fresh: [Entry]) -> List<
 }
 
 pub fn Buffer.set_limit(edit self, limit: Limit) -> List<LeftOut> fails NoRoom {
+  claim if succeeds { is_fair_cut(groups_of(old @entries), groups_of(@entries)) }
+  claim if succeeds and result.is_empty() { groups_of(@entries) == groups_of(old @entries) }
+  claim if succeeds { @limit == limit } else { @limit == old @limit and @bytes == old @bytes }
+
   if @bytes.size > limit { return @refit(copy @entries, limit) }
   @limit = limit
   []
@@ -196,6 +207,11 @@ pub fn Buffer.set_limit(edit self, limit: Limit) -> List<LeftOut> fails NoRoom {
 
 // Replaces all the entries with as many of `wanted` as fit a new limit.
 fn Buffer.refit(edit self, wanted: [Entry], limit: Limit) -> List<LeftOut> fails NoRoom {
+  proved require limit <= @limit
+  claim if succeeds { is_fair_cut(groups_of(wanted), groups_of(@entries)) }
+  claim if succeeds and result.is_empty() { groups_of(@entries) == groups_of(wanted) }
+  claim if succeeds { @limit == limit } else { @limit == old @limit and @bytes == old @bytes }
+
   (kept, left_out) =
     fitting.split(wanted, fitting.choose_groups_to_drop(wanted, edit @endings, limit))
   @endings.forget_from(0)
@@ -214,6 +230,8 @@ fn Buffer.refit(edit self, wanted: [Entry], limit: Limit) -> List<LeftOut> fails
 }
 
 fn Buffer.report(self, left_out: [Entry]) -> List<LeftOut> {
+  claim result.is_empty() == left_out.is_empty()
+
   left_out.group_by(entry => entry.group).map((group, members) => {
     :optional(priority) = group.need else panic("a required group is never dropped")
     section = section_of(members[0].part)
@@ -232,6 +250,8 @@ fn Buffer.offset_of(self, position: Size) -> Size {
 }
 
 fn Buffer.replace_entries(edit self, start: Size, end: Size, fresh: [Entry]) {
+  claim @entries == (old @entries)[..start] + fresh + (old @entries)[end..]
+
   for entry in @entries[start..end] { add_to_count(edit @bytes, entry.part, -1) }
   for entry in fresh { add_to_count(edit @bytes, entry.part, 1) }
 
@@ -249,6 +269,10 @@ fn add_to_count(edit header: [u8], part: Part, change: Int) {
 
 // Writes the entries from `start` on, which have been placed and end at `size`.
 fn Buffer.write_from(edit self, start: Size, size: Size) {
+  proved require size <= @limit
+  claim @bytes.size == size
+  claim groups_of(@entries) == groups_of(old @entries)
+
   var at = @offset_of(start)
   @source[at..@bytes.size].copy_from(@bytes[at..])
   resize(edit @bytes, size)
@@ -278,6 +302,8 @@ fn Buffer.finish_edit(edit self) {
 
 // Keeps only the endings that are in use, so that a message's memory doesn't grow with its edits.
 fn Buffer.sweep(edit self) {
+  claim groups_of(@entries) == groups_of(old @entries)
+
   previous = replace(edit @endings, Endings())
   for edit entry in @entries {
     entry.owner = @endings.add(previous.name(entry.owner))

@@ -124,10 +124,11 @@ fn mix(word: u64) -> u64 {
   product ^ (product >> 32)
 }
 
-// Each ending is converted only once, however many names share it. This recurses once for each
-// label.
+// Each ending is converted only once, however many names share it.
 pub fn Endings.lower_case(edit self, ending: Ending) -> Ending {
   if ending == root or @nodes[ending].in_lower_case != root { return @nodes[ending].in_lower_case }
+
+  // allow(may-not-terminate): each call takes a label off a name, which has at most 127.
   rest = @lower_case(@nodes[ending].rest)
   is_lower = rest == @nodes[ending].rest and not @label(ending).any(byte => byte is 'A'..='Z')
   lower = if is_lower { ending } else { @add_label(@label(ending).lower_ascii(), rest) }
@@ -209,6 +210,8 @@ pub fn Endings.write(self, ending: Ending, edit bytes: [u8], start: Size) -> Siz
 
 // Returns where the name at `start` can point for this ending, if anywhere.
 fn Endings.earlier_spelling(self, ending: Ending, start: Size) -> Target? {
+  claim if result is some(target) { target < start and target < 16_384 }
+
   target = try @nodes[ending].spelled_at
   if target < start { target } else { none }
 }

@@ -33,6 +33,8 @@ pub data Entry {
   end: Size,
 }
 
+pub spec fn groups_of(entries: [Entry]) -> [Group] { entries.map(entry => entry.group) }
+
 // Places the entries one after another from `start`, and returns where the last one will end.
 pub fn place_all(entries: [Entry], edit endings: Endings, start: Size) -> Size {
   var at = start

@@ -3,7 +3,8 @@
 // Shared endings make a group's size depend on what else is kept, so each choice is measured.
 
 import ./endings { Endings, max_target }
-import ./entry { Entry, header_size }
+import ./entry { Entry, groups_of, header_size }
+import ./group { Group, is_fair_cut, size_in }
 
 type Candidate { id: Int, priority: Int, positions: List<u32> }
 
@@ -142,9 +143,22 @@ fn Trial.fits(edit self, entries: [Entry], edit endings: Endings, limit: Size) -
 
 // Splits the entries into those that stay and those that go.
 pub fn split(entries: [Entry], dropped: Set<Int>) -> (List<Entry>, List<Entry>) {
+  // These hold whichever groups were chosen.
+  claim is_fair_cut(groups_of(entries), groups_of(result.0))
+  claim if result.1.is_empty() { result.0 == entries }
+
   var kept = List<Entry>(), left_out = List<Entry>()
   kept.reserve(entries.size)
-  for entry in entries {
+  for done, entry in entries {
+    invariant every group: Group {
+      size_in(groups_of(kept), group)
+        == if group.need != :required and dropped.has(group.id) {
+          0
+        } else {
+          size_in(groups_of(entries[..done]), group)
+        }
+    }
+
     is_dropped = entry.group.need != :required and dropped.has(entry.group.id)
     if is_dropped { left_out.push(entry) } else { kept.push(entry) }
   }
