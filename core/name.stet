@@ -3,7 +3,7 @@
 // On the wire a name is a run of labels, each a size byte and then that many bytes. It ends in a
 // zero, or inside a message in a pointer to an earlier ending.
 
-pub const max_label_size = 63
+const max_label_size = 63
 pub const max_name_size = 255  // This counts the size bytes and the final zero.
 
 pub type BadName = empty_label | long_label | long_name | bad_escape | bad_wire
@@ -30,6 +30,8 @@ pub fn Name.root() -> Name { Name { wire: [0] } }
 // Reads a dotted name, whose final dot is optional. As in a zone file, `\.` is a dot inside a part
 // and `\007` is a byte in decimal.
 pub fn Name.new(text: Str) -> Name fails BadName {
+  claim never panics
+
   if text == "." { return Name.root() }
   var wire = List<u8>(), at: Size = 0
   wire.reserve(min(text.size + 2, max_name_size))
@@ -66,6 +68,8 @@ fn unescape(text: [u8]) -> (u8, Size)? {
 }
 
 pub fn Name.from_wire(wire: [u8]) -> Name fails BadName {
+  claim never panics
+
   if whole_name_end(wire, 0) != wire.size { fail BadName.bad_wire }
   Name { wire }
 }

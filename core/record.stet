@@ -39,6 +39,8 @@ pub fn Record.new(
   take data: List<u8>,
   class: u16 = internet_class,
 ) -> Record fails BadRecord {
+  claim never panics
+
   if data.size > max_data_size { fail BadRecord.long_data }
   if not has_sound_names(kind, class, data) { fail BadRecord.bad_data }
   Record { owner, kind, class, ttl, data }
