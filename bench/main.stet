@@ -47,6 +47,20 @@ fn deep() -> Message {
   Message.parse(message.bytes())
 }
 
+// Thousands of sets that compete for space, followed by required names beyond a pointer's reach.
+fn crowded_and_deep() -> Message {
+  var message = Message(1, 0, 65_535)
+  for kind in 1000..3900 {
+    _ = message.add(:additional, [Record(Name("."), u16(kind), 0, [])], :required)
+  }
+
+  for _ in 0..120 {
+    _ = message.add(:additional, [Record(Name("a.".repeat(127)), kinds.opt, 0, [])], :required)
+  }
+
+  Message.parse(message.bytes())
+}
+
 fn time_edits(edit bench: timing.Bench, title: Str, message: Message, limit: Limit) {
   inputs = timing.inputs([message])
   name = "{title}, {message.bytes().size} B"
@@ -88,6 +102,7 @@ fn main() {
 
     time_edits(edit bench, "crowded", crowded(), 40_000)
     time_edits(edit bench, "deep", deep(), 32_768)
+    time_edits(edit bench, "both", crowded_and_deep(), 50_000)
   })
 
   Console.print(report.text())

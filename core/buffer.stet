@@ -168,6 +168,7 @@ pub fn Buffer.fill(edit self, take entries: List<Entry>) fails NoRoom {
 
   for entry in entries { add_to_count(edit @bytes, entry.part, 1) }
   @entries = entries
+  @postpone_sweep()
   @write_from(0, size)
 }
 
@@ -311,8 +312,11 @@ fn Buffer.sweep(edit self) {
   }
 
   @place_again()
+  @postpone_sweep()
+}
 
-  // A sweep visits every entry, so the next one waits longer if there are many.
+// A sweep visits every entry, so the next one waits longer if there are many.
+fn Buffer.postpone_sweep(edit self) {
   @sweep_at = 2 * @endings.count() + @entries.size + min_sweep_count
 }
 
