@@ -69,24 +69,24 @@ pub fn Message.flags(self) -> u16 { @buffer.bytes.load_be16(2) }
 pub fn Message.set_flags(edit self, flags: u16) { @buffer.set_flags(flags) }
 
 pub fn Message.questions(self) -> List<Question> {
-  @entries(:question).map(entry => entry.question(@buffer.endings, @buffer.bytes))
+  @entries(:question).map(entry => @buffer.question(entry))
 }
 
 pub fn Message.count(self, section: Section) -> Size { @buffer.count(part_of(section)) }
 
 pub fn Message.records(self, section: Section) -> List<Record> {
-  @entries(part_of(section)).map(entry => entry.record(@buffer.endings, @buffer.bytes))
+  @entries(part_of(section)).map(entry => @buffer.record(entry))
 }
 
 pub fn Message.record(self, section: Section, index: Int) -> Record? {
   entry = try @entries(part_of(section)).get(index)
-  entry.record(@buffer.endings, @buffer.bytes)
+  @buffer.record(entry)
 }
 
 // Returns a record's type, without the cost of copying the record out.
 pub fn Message.kind(self, section: Section, index: Int) -> u16? {
   entry = try @entries(part_of(section)).get(index)
-  entry.kind(@buffer.bytes)
+  @buffer.kind(entry)
 }
 
 pub fn Message.need(self, section: Section, index: Int) -> Need? {

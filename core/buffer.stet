@@ -85,6 +85,13 @@ pub fn Buffer.first_of(self, part: Part) -> Size {
   position
 }
 
+// Reads one of `entries`, as do the next two methods.
+pub fn Buffer.record(self, entry: Entry) -> Record { entry.record(@endings, @bytes) }
+
+pub fn Buffer.question(self, entry: Entry) -> Question { entry.question(@endings, @bytes) }
+
+pub fn Buffer.kind(self, entry: Entry) -> u16 { entry.kind(@bytes) }
+
 // Returns an entry for the next splice, as do the other `stage` methods.
 pub fn Buffer.stage(edit self, part: Part, group: Group, owner: Ending, head: [u8]) -> Entry {
   head_at = @source.size
