@@ -14,3 +14,18 @@
 5. A required group is never dropped. If it can't fit, the edit is refused and my message is as it was.
 6. An optional group is dropped only if it doesn't fit beside the required groups and the more important ones that are kept.
 7. No packet that someone sends me can crash or hang my program.
+
+## Other rules
+- Endings are shared only if their bytes are equal, so `Example.com` doesn't point to `example.com`. Grouping ignores case.
+- The bytes depend only on the header and the records, and not on the edits that led to them.
+- Only owners, questions and the data of RFC 1035's types are written with pointers, or pointed to. Pointers in and into the data of the other types in core/layout.stet are read, and then spelled out.
+- The data of any other type is plain bytes. A packet with a pointer into such data is refused, as is one with a pointer forward, into the header or into the middle of a label.
+- A packet may point to a name's final zero or to another pointer. The package never writes either.
+- A packet is refused if it's cut short, even with the TC flag set, or has bytes after its last record. So is one that would pass 65,535 bytes once it's compressed by these rules.
+- A referral is a message with no answer and an NS record in its authority section. Its zone is the first such record's owner.
+- The package never sets the TC flag. A caller that gets `NoRoom` decides what to send.
+- In a message of over 16,384 bytes, even a removal can need room, and so drop groups or be refused.
+- A dropped group doesn't come back when there's room again. The caller can add it from the report.
+- Dropped groups are reported in the message's order.
+- Removing a required record or group on purpose is allowed, and isn't reported.
+- A name's text is ASCII with zone-file escapes. Other characters are stored as their UTF-8 bytes, with no IDNA conversion.

@@ -1,2 +1,75 @@
 # backnames
-Builds and edits DNS messages, whose names share their endings through backward pointers.
+Builds and edits DNS messages inside a size limit. A name in one can finish with a pointer to an earlier ending, so removing a record can destroy bytes that others rely on. This package hands such an ending to its next user, and keeps the message ready to send after every edit. When space runs short, it drops optional groups of records by priority, and returns them.
+
+Add it to a program with `stet add PATH/TO/THIS/FOLDER dns/backnames`.
+
+```stet
+import dns/backnames { Message, Name, Question, Record }
+import dns/backnames/kinds
+
+fn main() {
+  www = Name("www.example.com")
+  host = Name("host.example.net")
+  var message = Message(id: 1, flags: 0x8180, limit: 512)
+
+  // Every edit returns the groups that it dropped. These can't drop any, as none is optional yet.
+  _ = message.add_question(Question { name: www, kind: kinds.a })
+  _ = message.add(:answer, [Record.cname(www, 300, host)], :required)
+  _ = message.add(:answer, [Record.a(host, 300, [192, 0, 2, 1])], :required)
+
+  // The address points into the alias, and takes over that ending when the alias goes.
+  _ = message.remove(:answer, 0)
+
+  var left_out = message.add(:additional, [Record.ns(host, 300, www)], :optional(1))
+  left_out += message.set_limit(70)
+  for group in left_out { Console.print("left out {group.records[0].owner}") }
+  Console.print("{message.bytes().size} bytes to send")
+}
+```
+This prints `left out host.example.net` and `65 bytes to send`. demo/main.stet is a relay that shows the pointers after each edit: `stet build demo/main.stet -o tmp/demo && tmp/demo`.
+
+## Calls
+A record is named by its section (`:answer`, `:authority` or `:additional`) and its index there. Indexes shift when an earlier record is inserted, removed or dropped.
+
+| Call on a Message | What it does |
+|-|-|
+| `Message(id, flags, limit)` | Makes an empty one. The limit is from 12 to 65,535 bytes, and `Limit.of(n)` checks one that came from outside. |
+| `Message.parse(packet)` | Reads one, with a limit of 65,535, or fails with `Malformed` or `NoRoom`. |
+| `add(section, records, need)`, `insert(section, index, records, need)` | Adds records as one group, whose need is `:required` or `:optional(priority)`. |
+| `add_to_group(section, index, record)` | Adds a record after another, in its group. |
+| `remove(section, index)`, `remove_group(section, index)` | Removes one record, or its whole group. |
+| `rename(section, index, owner)`, `replace(section, index, record)` | Changes one record's owner, or all of it. It stays in its group. |
+| `add_question(question)`, `rename_question(index, name)` | Questions are always required. |
+| `set_limit(limit)` | Changes the limit. |
+| `set_need(section, index, need)`, `set_id(id)`, `set_flags(flags)` | These take no space, so they return nothing. |
+| `bytes()`, `limit()`, `id()`, `flags()`, `questions()`, `count(section)`, `records(section)` | Read the message. |
+| `record(section, index)`, `kind(section, index)`, `need(section, index)` | Read one record, or return none. |
+
+`Record(owner, kind, ttl, data)` makes a record of any type from its wire data, with names spelled out, as in `Name("a.b").wire`. `Record.a`, `aaaa`, `ns`, `cname` and `mx` are short forms, and `data_names()` returns the names in a record's data.
+
+**When an edit doesn't fit,** the required groups stay. Then each optional group is kept if it still fits, from the highest priority down, and in the message's order within a priority. The edit returns a `LeftOut` for each of the others, with its records, and that may include the group that was just added. If the required groups don't fit, the edit fails with `NoRoom` and changes nothing. An index outside its section fails with `BadIndex`.
+
+**In a parsed message,** a group is the records with one section, name, type and class, with their RRSIG signatures. Additional groups are `:optional(0)`, except for OPT, SIG, TKEY and TSIG records and the addresses inside a referral's zone. All the rest are required.
+
+Parsing and editing compress the names afresh, so check a TSIG or SIG(0) signature on the original packet, and sign last.
+
+## What's proved
+- A message is never larger than its limit.
+- An edit that fails leaves the bytes and the limit as they were.
+- In the list of records that a message is written from, making room never drops a record of a required group, or only some of a group. If an edit reports no group, it dropped none.
+- No input can crash `Name(text)`, `Name.from_wire` or `Record(…)`.
+
+## What's only tested
+- That names read back exactly, and that pointers lead backward to the start of a name part within reach. Random edits are compared, byte for byte, with a plain writer and reader, both in small messages and across the end of a pointer's reach.
+- That each call edits the record that it names, that the report has the right records, that priorities are followed, and that nothing is dropped or refused without need. The same random edits check these.
+- That no packet crashes or hangs `parse`, and how it groups records. Indexes and sums in the parser and the editor that aren't proved are checked at run time.
+
+## Speed
+An edit rewrites the message only from the record that it changes, unless it has to drop groups. These times are from one core of a development machine: `stet build bench/main.stet -o tmp/bench && tmp/bench`.
+
+| Message | Build | Parse | Remove the first record | Cut by a fifth |
+|-|-|-|-|-|
+| 20 records, 487 bytes | 2.1 µs | 1.4 µs | 0.3 µs | 1.7 µs |
+| 1,680 records, 41 KB | 290 µs | 130 µs | 20 µs | 2 ms |
+
+With a limit over 16,384, choosing what to drop can take time in proportion to the groups times the records. The slowest of the benchmark's hostile messages takes 42 ms. With a smaller limit, each record is measured only once while choosing.
