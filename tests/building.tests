@@ -59,3 +59,13 @@ test "a message can fill its limit exactly, and a refusal leaves no trace" {
   expect message.add(:answer, [address("a.ex")], :required) == []
   expect codec.hex(message.bytes()[20..]) == "0161c00c000100010000003c0004c0000201"
 }
+
+test "every bit of a type, a class and a time to live is kept" {
+  var message = Message(0, 0, 512)
+  question = Question { name: Name.root(), kind: 0xfffe, class: 0xfffd }
+  record = Record(Name.root(), 0xfffc, 0xffff_fffa, [], class: 0xfffb)
+  expect message.add_question(question) == [] and message.add(:answer, [record], :required) == []
+  expect codec.hex(message.bytes()[12..]) == "00fffefffd" + "00fffcfffbfffffffa0000"
+  parsed = Message.parse(message.bytes())
+  expect parsed.questions() == [question] and parsed.records(:answer) == [record]
+}

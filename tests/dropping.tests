@@ -1,4 +1,4 @@
-import backnames { LeftOut, Name, NoRoom, Record }
+import backnames { LeftOut, Name, NoRoom, Question, Record }
 import ./samples { address, asking, filler }
 
 fn left_out(priority: Int, records: [Record]) -> LeftOut {
@@ -96,4 +96,11 @@ test "a record that doesn't fit takes its group with it" {
   expect message.add_to_group(:additional, 0, address("q", 2))
     == [left_out(1, [address("q", 1), address("q", 2)])]
   expect message.count(:additional) == 0
+}
+
+test "a question can push out a group, which is reported" {
+  var message = asking("q", 19 + 16)
+  expect message.add(:additional, [address("q")], :optional(1)) == []
+  expect message.add_question(Question { name: Name("q"), kind: 2 })
+    == [left_out(1, [address("q")])]
 }

@@ -1,5 +1,6 @@
-import backnames { BadIndex, Name, NoRoom }
+import backnames { BadIndex, Name, NoRoom, Question, Record }
 import codec
+import backnames/kinds
 import ./plain
 import ./samples { address, alias, asking, filler }
 
@@ -85,4 +86,28 @@ test "an index outside its section is refused" {
     index,
     count: 0,
   }
+}
+
+test "a rename changes the question that it names" {
+  var message = asking("a")
+  for name in ["b", "c"] {
+    expect message.add_question(Question { name: Name(name), kind: 1 }) == []
+  }
+
+  expect message.rename_question(1, Name("x.c")) == []
+  expect message.questions().map(question => "{question.name}") == ["a", "x.c", "c"]
+}
+
+test "both names in a record's data outlast thousands of renames" {
+  var message = asking("q")
+  data = concat([Name("n.ex").wire, Name("h.other").wire, [u8(7); 20]])
+  zone = Record(Name("ex"), kinds.soa, 5, data)
+  expect message.add(:authority, [zone], :required) == []
+  for number in 0..3000 {
+    expect message.rename_question(0, Name("q{number}.other")) == []
+    expect message.records(:authority) == [zone]
+  }
+
+  expect plain.read_items(message.bytes())[1].names.map(name => name.join("."))
+    == ["n.ex", "h.other"]
 }

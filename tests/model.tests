@@ -6,7 +6,7 @@ import ./plain { Item, Labels }
 
 data Row { item: Item, group: Int, need: Need }
 
-// Each record's time to live is the number of the edit that made it, and so identifies it.
+// The low half of each record's time to live is a serial number, and so identifies it.
 type Model { rows: List<Row>, limit: Limit, serial: u32 = 0 }
 
 fn pick(edit rng: Rng, low: Int, high: Int) -> Int { low + rng.below(high - low + 1) }
@@ -17,6 +17,9 @@ fn any_name(edit rng: Rng) -> Labels {
   List.filled_by(rng.below(5), _ => labels[rng.below(labels.size)])
 }
 
+// Any bit may be set, as the top one of a class is in multicast DNS.
+fn any_word(edit rng: Rng) -> u16 { u16(rng.below(65_536)) }
+
 fn any_need(edit rng: Rng) -> Need {
   if rng.below(4) == 0 { :required } else { :optional(rng.below(3)) }
 }
@@ -24,10 +27,13 @@ fn any_need(edit rng: Rng) -> Need {
 // The bytes around the names look like pointers, which an edit mustn't touch.
 fn Model.any_item(edit self, part: Size, edit rng: Rng) -> Item {
   @serial += 1
-  item = Item { part, owner: any_name(edit rng), kind: 16, ttl: @serial }
+  ttl = (u32(any_word(edit rng)) << 16) | @serial
+  kind = u16(pick(edit rng, 251, 65_535))  // None of these types has a name in its data.
+  item = Item { part, owner: any_name(edit rng), kind, class: any_word(edit rng), ttl }
   decoy: List<u8> = [0xc0, 12]
-  match rng.below(5) {
-    0 => Item { ..item, kind: 5, names: [any_name(edit rng)] }
+  one_name = [u16(2), 3, 4, 5, 7, 8, 9, 12]
+  match rng.below(6) {
+    0 => Item { ..item, kind: one_name[rng.below(one_name.size)], names: [any_name(edit rng)] }
     1 => Item { ..item, kind: 15, leading: decoy, names: [any_name(edit rng)] }
     2 => Item { ..item, kind: 33, leading: decoy.repeat(3), names: [any_name(edit rng)] }
     3 => Item {
@@ -36,6 +42,7 @@ fn Model.any_item(edit self, part: Size, edit rng: Rng) -> Item {
       names: [any_name(edit rng), any_name(edit rng)],
       trailing: decoy.repeat(10),
     }
+    4 => Item { ..item, kind: 14, names: [any_name(edit rng), any_name(edit rng)] }
     else => Item { ..item, leading: decoy.repeat(rng.below(8)) }
   }
 }
@@ -44,7 +51,25 @@ fn to_name(labels: Labels) -> Name { Name.from_wire(plain.spelled(labels)) }
 
 fn to_record(item: Item) -> Record {
   data = item.leading + item.names.flat_map(name => plain.spelled(name)) + item.trailing
-  Record(to_name(item.owner), item.kind, item.ttl, data)
+  Record(to_name(item.owner), item.kind, item.ttl, data, item.class)
+}
+
+fn to_question(item: Item) -> Question {
+  Question { name: to_name(item.owner), kind: item.kind, class: item.class }
+}
+
+fn any_question_edit(edit model: Model, edit message: Message, edit rng: Rng) -> List<LeftOut> {
+  count = model.rows.count(row => row.item.part == 0)
+  owner = any_name(edit rng)
+  if rng.below(2) == 0 {
+    index = rng.below(count)
+    model.rows[index].item.owner = owner
+    return message.rename_question(index, to_name(owner))
+  }
+
+  item = Item { part: 0, owner, kind: any_word(edit rng), class: any_word(edit rng) }
+  model.rows.insert(count, Row { item, group: 0, need: :required })
+  message.add_question(to_question(item))
 }
 
 // Makes one edit to the model, with no regard for space, and then the same one to the message.
@@ -60,7 +85,9 @@ fn any_edit(edit model: Model, edit message: Message, base: Int, edit rng: Rng) 
     items = List.filled_by(pick(edit rng, 1, 3), _ => model.any_item(part, edit rng))
     rows = items.map(item => Row { item, group: model.serial, need })
     model.rows.replace_range(first + index, first + index, rows)
-    return message.insert(section, index, items.map(item => to_record(item)), need)
+    records = items.map(item => to_record(item))
+    if index == count and choice < 3 { return message.add(section, records, need) }
+    return message.insert(section, index, records, need)
   }
 
   if choice == 5 {
@@ -68,10 +95,7 @@ fn any_edit(edit model: Model, edit message: Message, base: Int, edit rng: Rng) 
     return message.set_limit(model.limit)
   }
 
-  if choice == 6 {
-    model.rows[0].item.owner = any_name(edit rng)
-    return message.rename_question(0, to_name(model.rows[0].item.owner))
-  }
+  if choice == 6 { return any_question_edit(edit model, edit message, edit rng) }
 
   index = rng.below(count)
   at = first + index
@@ -152,8 +176,29 @@ fn check_message(message: Message, model: Model) {
   expect plain.read_items(message.bytes()) == items
   expect message.bytes() == plain.write(items)
   expect Message.parse(message.bytes()).bytes() == message.bytes()
-  expect Section.all.flat_map(section => message.records(section))
-    == items[1..].map(item => to_record(item))
+  expect message.questions() == items.filter(item => item.part == 0).map(item => to_question(item))
+  for section in Section.all {
+    rows = model.rows.filter(row => row.item.part == Int(section) + 1)
+    expect message.records(section) == rows.map(row => to_record(row.item))
+    expect message.count(section) == rows.size
+    for index, row in rows {
+      expect message.record(section, index) == to_record(row.item)
+      expect message.kind(section, index) == row.item.kind
+      expect message.need(section, index) == row.need
+    }
+  }
+}
+
+// Offers a group that can't fit. That changes nothing, but leaves so many unused endings behind
+// that they're swept out, by a refused edit or by one that drops the group.
+fn cause_sweep(edit message: Message, edit rng: Rng) {
+  records = List.filled_by(15, i => Record.a(Name("x.".repeat(120) + "n{i}"), 0, [0; 4]))
+  if rng.below(2) == 0 {
+    expect message.add(:additional, records, :required) fails NoRoom { .. }
+  } else {
+    expect message.add(:additional, records, :optional(-1))
+      == [LeftOut { section: :additional, priority: -1, records }]
+  }
 }
 
 const filler_group = -1
@@ -187,6 +232,7 @@ fn run_edits(seed: u64, base: Int, steps: Int) {
       model.rows = check_report(model.rows, model.limit, report)
     }
 
+    if rng.below(16) == 0 { cause_sweep(edit message, edit rng) }
     check_message(message, model)
   }
 }

@@ -8,6 +8,7 @@ pub data Item {
   part: Size,
   owner: Labels,
   kind: u16,
+  class: u16 = 1,
   ttl: u32 = 0,
   leading: List<u8> = [],
   names: List<Labels> = [],
@@ -30,7 +31,7 @@ pub fn write(items: [Item]) -> List<u8> {
   for item in items {
     write_name(item.owner, edit offsets, edit bytes)
     bytes.put_be16(item.kind)
-    bytes.put_be16(1)
+    bytes.put_be16(item.class)
     if item.part == 0 { continue }
     bytes.put_be32(item.ttl)
     bytes.put_be16(0)
@@ -71,15 +72,15 @@ pub fn read_items(bytes: [u8]) -> List<Item> {
   for part in 0..4 {
     for _ in 0..bytes.load_be16(4 + 2 * part) {
       owner = read_name(bytes, edit at, edit label_starts)
-      var item = Item { part, owner, kind: bytes.load_be16(at) }
+      var item = Item { part, owner, kind: bytes.load_be16(at), class: bytes.load_be16(at + 2) }
       at += 4
       if part > 0 {
         item.ttl = bytes.load_be32(at)
         end = at + 6 + bytes.load_be16(at + 4)
         at += 6
         (leading_size, name_count) = match item.kind {
-          2 | 5 => (0, 1)
-          6 => (0, 2)
+          2..=5 | 7..=9 | 12 => (0, 1)
+          6 | 14 => (0, 2)
           15 => (2, 1)
           33 => (6, 1)
           else => (end - at, 0)
