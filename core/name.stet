@@ -3,6 +3,8 @@
 // On the wire a name is a run of labels, each a size byte and then that many bytes. It ends in a
 // zero, or inside a message in a pointer to an earlier ending.
 
+import ./labels { are_labels, is_wire, one_more_label, wire_is_labels }
+
 const max_label_size = 63
 pub const max_name_size = 255  // This counts the size bytes and the final zero.
 
@@ -22,6 +24,7 @@ BadName is Shown {
 
 // A name keeps its capital letters, and == tells them apart. `matches` ignores them, as DNS does.
 pub type Name { pub readonly wire: List<u8> } where 1 <= wire.size <= max_name_size
+  claim is_wire(@wire)
 
 Name is Equal
 
@@ -36,9 +39,14 @@ pub fn Name.new(text: Str) -> Name fails BadName {
   var wire = List<u8>(), at: Size = 0
   wire.reserve(min(text.size + 2, max_name_size))
   loop {
+    invariant are_labels(wire)
+
+    spec done = wire
     start = wire.size
     wire.push(0)
     while at < text.size and text[at] != '.' {
+      invariant wire.size > start and wire[..start] == done
+
       (byte, width) = unescape(text.bytes[at..]) else fail BadName.bad_escape
       wire.push(byte)
       at += width
@@ -49,11 +57,16 @@ pub fn Name.new(text: Str) -> Name fails BadName {
     if size > max_label_size { fail BadName.long_label }
     if wire.size >= max_name_size { fail BadName.long_name }
     wire[start] = u8(size)
+    prove wire == done + wire[start..]
+    proof one_more_label(done, wire[start..])
     at += 1
     if at >= text.size { break }
   }
 
+  spec labels = wire
   wire.push(0)
+  prove wire[..wire.size - 1] == labels
+  proof wire_is_labels(wire)
   Name { wire }
 }
 
@@ -69,6 +82,8 @@ fn unescape(text: [u8]) -> (u8, Size)? {
 
 pub fn Name.from_wire(wire: [u8]) -> Name fails BadName {
   claim never panics
+  claim succeeds == (is_wire(wire) and wire.size <= max_name_size)
+  claim if succeeds { result.wire == wire }
 
   if whole_name_end(wire, 0) != wire.size { fail BadName.bad_wire }
   Name { wire }
@@ -77,10 +92,29 @@ pub fn Name.from_wire(wire: [u8]) -> Name fails BadName {
 // Returns the offset of the first byte from `start` that isn't in a label, or none if the bytes
 // run out first. In a sound name, that byte is a zero or begins a pointer.
 pub fn labels_end(bytes: [u8], start: Size) -> Size? {
+  claim if result is some(last) {
+    start <= last < bytes.size and are_labels(bytes[start..last])
+  }
+
+  claim if result is some(last) { bytes[last] == 0 or bytes[last] > max_label_size }
+  claim every end in start..=bytes.size {
+    if is_wire(bytes[start..end]) { result == end - 1 and bytes[end - 1] == 0 }
+  }
+
   var at = start
   while at < bytes.size {
+    invariant start <= at and if at <= bytes.size { are_labels(bytes[start..at]) }
+    invariant every end in start..=bytes.size {
+      if is_wire(bytes[start..end]) { at < end and is_wire(bytes[at..end]) }
+    }
+
     size = bytes[at]
     if size == 0 or size > max_label_size { return at }
+    proof if at + 1 + size <= bytes.size {
+      one_more_label(bytes[start..at], bytes[at..at + 1 + size])
+      prove bytes[start..at + 1 + size] == bytes[start..at] + bytes[at..at + 1 + size]
+    }
+
     at += 1 + Int(size)
   }
 
@@ -89,7 +123,16 @@ pub fn labels_end(bytes: [u8], start: Size) -> Size? {
 
 // Returns the offset after the name at `start`, or none unless it's sound and has no pointer.
 pub fn whole_name_end(bytes: [u8], start: Size) -> Size? {
+  claim if result is some(end) {
+    start < end <= bytes.size and end - start <= max_name_size and is_wire(bytes[start..end])
+  }
+
+  claim every end in start..=bytes.size {
+    if is_wire(bytes[start..end]) and end - start <= max_name_size { result == end }
+  }
+
   last = try labels_end(bytes, start)
+  proof wire_is_labels(bytes[start..last + 1])
   if bytes[last] == 0 and last - start < max_name_size { last + 1 } else { none }
 }
 
