@@ -4,6 +4,10 @@
 // or hash the names that they move. To hand an ending to its next user, an edit forgets where it
 // was spelled out, and the next name that's placed with it spells it out instead.
 
+import ./labels {
+  after_label, are_labels, first_label, has_label, is_label, is_wire, one_more_label,
+}
+import ./labels { wire_is_labels }
 import ./name { Name, max_name_size }
 
 // A pointer is two bytes: two set bits, and then 14 bits of offset.
@@ -34,20 +38,83 @@ pub type Endings {
   nodes: List<Node>,
   labels: List<u8>,
   spelled: List<Ending>,  // These are the nodes that have a `spelled_at`, in its order.
+
+  // Each node's ending in full, and the nodes that a search passes on its way there.
+  pub readonly wires: ProofOnly<List<List<u8>>> = proof_only([[0]]),
+  trails: ProofOnly<List<List<Ending>>> = proof_only([[root]]),
+}
+  claim 1 <= @nodes.size <= 1 << 32 and @wires.size == @nodes.size and @trails.size == @nodes.size
+  claim @wires[root] == [0] and @nodes[root].rest == root
+  claim every i, node in @nodes { is_wire(@wires[i]) and node.name_size == @wires[i].size }
+  claim every i in 1..@nodes.size { stands_for(@nodes[i], i, @labels, @wires) }
+  claim every node in @nodes { node.in_lower_case < @nodes.size }
+  // Branches lead to later nodes, so a search ends.
+  claim every i, node in @nodes {
+    every next in node.branches { next == root or i < next < @nodes.size }
+  }
+  // A search for an ending finds its node, and so no ending is stored twice.
+  claim every i in 1..@nodes.size { leads_to(@trails[i], i, @nodes, @wires[i]) }
+  claim every j in 0..@nodes.size {
+    every i in 0..j { @wires[i] != @wires[j] }
+  }
+
+spec fn stands_for(node: Node, ending: Int, labels: [u8], wires: [[u8]]) -> Bool {
+  end = Int(node.label_at) + Int(node.label_size)
+  node.rest < ending < wires.size
+    and end <= labels.size
+    and has_label(wires[ending])
+    and first_label(wires[ending]) == labels[node.label_at..end]
+    and after_label(wires[ending]) == wires[node.rest]
+}
+
+spec fn leads_to(trail: [Ending], ending: Int, nodes: [Node], wire: [u8]) -> Bool {
+  0 <= ending < nodes.size
+    and trail.size >= 2
+    and trail[trail.size - 1] == ending
+    and is_trail(trail, nodes, first_label(wire), nodes[ending].rest)
+}
+
+spec fn is_trail(trail: [Ending], nodes: [Node], label: [u8], rest: Ending) -> Bool {
+  trail.size >= 1 and trail[0] == root and every depth in 0..trail.size - 1 {
+    trail[depth] < nodes.size
+      and trail[depth + 1] != root
+      and nodes[trail[depth]].branches[path_at(label, rest, depth) >> 62] == trail[depth + 1]
+  }
+}
+
+spec fn path_at(label: [u8], rest: Ending, depth: Int) -> u64 {
+  opaque
+
+  decreases depth
+
+  if label.size > 64 or not 0 <= depth <= 1 << 32 { return 0 }
+  if depth % 32 == 0 { hash(label, rest, depth) } else { path_at(label, rest, depth - 1) <<% 2 }
 }
 
 pub fn Endings.new() -> Endings {
-  var endings = Endings { nodes: [], labels: [], spelled: [] }
+  claim result.wires.size == 1
 
   // A typical message then needs no more allocations.
-  endings.nodes.reserve(32)
-  endings.labels.reserve(256)
-  endings.spelled.reserve(32)
-  endings.nodes.push(Node { rest: root, label_at: 0, label_size: 0, name_size: 1 })
-  endings
+  var nodes = List<Node>(), labels = List<u8>(), spelled = List<Ending>()
+  nodes.reserve(32)
+  labels.reserve(256)
+  spelled.reserve(32)
+  nodes.push(Node { rest: root, label_at: 0, label_size: 0, name_size: 1 })
+  Endings { nodes, labels, spelled }
 }
 
 pub fn Endings.count(self) -> Size { @nodes.size }
+
+// Whether this number stands for this ending.
+pub spec fn Endings.holds(self, ending: Ending, wire: [u8]) -> Bool {
+  ending < @wires.size and @wires[ending] == wire
+}
+
+// Whether the only change since `earlier` is that some endings were added.
+pub spec fn Endings.grew_from(self, earlier: Endings) -> Bool {
+  earlier.wires.size <= @wires.size
+    and every i in 0..earlier.wires.size { @wires[i] == earlier.wires[i] }
+}
 
 // Returns the bytes that the ending takes when it's spelled out in full.
 pub fn Endings.name_size(self, ending: Ending) -> Size { @nodes[ending].name_size }
@@ -55,28 +122,44 @@ pub fn Endings.name_size(self, ending: Ending) -> Size { @nodes[ending].name_siz
 pub fn Endings.without_first_label(self, ending: Ending) -> Ending { @nodes[ending].rest }
 
 fn Endings.label(self, ending: Ending) -> [u8] {
+  claim if ending != root { result == first_label(@wires[ending]) }
+
   node = @nodes[ending]
   start: Int = node.label_at
   @labels[start..start + node.label_size]
 }
 
 pub fn Endings.add(edit self, name: Name) -> Ending {
+  claim @grew_from(old self) and @holds(result, name.wire)
+
+  proof wire_is_labels(name.wire)
+  prove name.wire == name.wire[..name.wire.size - 1] + [0]
   @add_labels(name.wire[..name.wire.size - 1], root)
 }
 
 // Returns the ending that has these labels, which the caller has checked, and then `rest`.
 pub fn Endings.add_labels(edit self, labels: [u8], rest: Ending) -> Ending {
   require labels.size + @name_size(rest) <= max_name_size
+  proved require are_labels(labels)
+  claim @grew_from(old self) and @holds(result, labels + (old @wires)[rest])
 
   var starts = [u8(0); 128], count = 0, at = 0
   while at < labels.size {
+    invariant 0 <= 2 * count <= at <= labels.size and are_labels(labels[at..])
+    invariant are_starts(labels, starts, count, at)
+
     starts[count] = u8(at)
     count += 1
     at += 1 + Int(labels[at])
   }
 
   var ending = rest
-  for start in reverse starts[..count] {
+  for i in reverse 0..count {
+    invariant at <= labels.size and are_starts(labels, starts, i, at)
+    invariant @grew_from(old self) and @holds(ending, labels[at..] + (old @wires)[rest])
+
+    start = starts[i]
+    prove labels[start..] + (old @wires)[rest] == labels[start..at] + @wires[ending]
     ending = @add_label(labels[start..at], ending)
     at = start
   }
@@ -84,32 +167,99 @@ pub fn Endings.add_labels(edit self, labels: [u8], rest: Ending) -> Ending {
   ending
 }
 
+// Whether the first few starts are those of the labels before `end`.
+spec fn are_starts(labels: [u8], starts: [u8; 128], count: Int, end: Int) -> Bool {
+  0 <= count <= 128
+    and (if count == 0 { end == 0 } else { starts[0] == 0 })
+    and every i in 0..count {
+      next = if i + 1 < count { Int(starts[i + 1]) } else { end }
+      starts[i] < next <= labels.size
+        and 1 <= labels[starts[i]] <= 63
+        and next == 1 + Int(starts[i]) + Int(labels[starts[i]])
+    }
+}
+
 fn Endings.add_label(edit self, label: [u8], rest: Ending) -> Ending {
+  spec wire = label + (old @wires)[rest]
+
+  proved require is_label(label) and rest < @wires.size
+  claim @grew_from(old self) and @holds(result, wire)
+
+  prove has_label(wire) and first_label(wire) == label and after_label(wire) == @wires[rest]
+  prove every i in 1..@nodes.size {
+    if @wires[i] == wire { @nodes[i].rest == rest }
+  }
+
   var current = root, depth = 0, path = u64(0)
+  spec var trail: [Ending] = [root]
   loop {
-    // A path that runs out is hashed afresh, so names that were chosen to collide soon part ways.
-    if depth % 32 == 0 { path = hash(label, rest, depth) }
-    branch = path >> 62
-    next = @nodes[current].branches[branch]
-    if next == root {
-      added = @push_node(label, rest)
-      @nodes[current].branches[branch] = added
-      return added
+    invariant 0 <= depth <= current < @nodes.size
+    invariant depth % 32 == 0 or path == path_at(label, rest, depth)
+    invariant trail.size == depth + 1 and trail[depth] == current
+    invariant is_trail(trail, @nodes, label, rest)
+    invariant every i in 1..@nodes.size {
+      if @wires[i] == wire { depth + 1 < @trails[i].size and @trails[i][depth] == current }
     }
 
-    if @nodes[next].rest == rest and @label(next) == label { return next }
+    decreases @nodes.size - current
+
+    // A path that runs out is hashed afresh, so names that were chosen to collide soon part ways.
+    if depth % 32 == 0 { path = hash(label, rest, depth) }
+    prove path == path_at(label, rest, depth)
+    branch = path >> 62
+    next = @nodes[current].branches[branch]
+    prove every i in 1..@nodes.size {
+      if @wires[i] == wire { @trails[i][depth + 1] == next and next != root }
+    }
+
+    if next == root {
+      return @push_node(label, rest, current, branch, proof_only(trail))
+    }
+
+    if @nodes[next].rest == rest and @label(next) == label {
+      prove @wires[next] == first_label(@wires[next]) + after_label(@wires[next])
+      return next
+    }
+
+    prove @wires[next] != wire
+    spec trail = trail + [next]
     (current, depth, path) = (next, depth + 1, path <<% 2)
   }
 }
 
-fn Endings.push_node(edit self, label: [u8], rest: Ending) -> Ending {
+// Adds a node on the empty branch at which the search for it ended.
+inline fn Endings.push_node(
+  edit self,
+  label: [u8],
+  rest: Ending,
+  parent: Ending,
+  branch: u64,
+  trail: ProofOnly<List<Ending>>,
+) -> Ending {
+  spec wire = label + (old @wires)[rest]
+
+  proved require is_label(label) and rest < @wires.size and every other in @wires { other != wire }
+  proved require is_trail(trail, @nodes, label, rest) and trail[trail.size - 1] == parent
+  proved require parent < @nodes.size and branch == path_at(label, rest, trail.size - 1) >> 62
+  proved require @nodes[parent].branches[branch] == root
+  claim @wires == old @wires + [wire] and result == old @wires.size
+
+  prove has_label(wire) and first_label(wire) == label and after_label(wire) == @wires[rest]
+  added = Ending(@nodes.size)
   name_size = u8(label.size + @name_size(rest))
   @nodes.push(Node { rest, label_at: u32(@labels.size), label_size: u8(label.size), name_size })
+  @nodes[parent].branches[branch] = added
   @labels.extend(label)
-  Ending(@nodes.size - 1)
+  @wires = proof_only(@wires + [wire])
+  @trails = proof_only(@trails + [trail + [added]])
+  added
 }
 
 fn hash(label: [u8], rest: Ending, salt: Int) -> u64 {
+  require salt >= 0
+  claim never panics
+  claim terminates
+
   var state = mix(u64(rest) | (u64(salt) <<% 32)), at = 0
   while at + 8 < label.size {
     state = mix(state ^ label.load_le64(at))
@@ -126,6 +276,8 @@ fn mix(word: u64) -> u64 {
 
 // Each ending is converted only once, however many names share it.
 pub fn Endings.lower_case(edit self, ending: Ending) -> Ending {
+  claim @grew_from(old self) and result < @wires.size
+
   if ending == root or @nodes[ending].in_lower_case != root { return @nodes[ending].in_lower_case }
 
   // allow(may-not-terminate): each call takes a label off a name, which has at most 127.
@@ -145,8 +297,14 @@ pub fn Endings.is_within(self, name: Ending, ending: Ending) -> Bool {
 
 // Appends the ending in full, with no pointer.
 pub fn Endings.spell(self, ending: Ending, edit output: List<u8>) {
+  require ending < @count()
+  claim output == old output + @wires[ending]
+
   var current = ending
   while current != root {
+    invariant current < @nodes.size and output + @wires[current] == old output + @wires[ending]
+
+    prove @wires[current] == first_label(@wires[current]) + after_label(@wires[current])
     output.extend(@label(current))
     current = @nodes[current].rest
   }
@@ -155,6 +313,8 @@ pub fn Endings.spell(self, ending: Ending, edit output: List<u8>) {
 }
 
 pub fn Endings.name(self, ending: Ending) -> Name {
+  claim @holds(ending, result.wire)
+
   var wire = List<u8>()
   wire.reserve(@name_size(ending))
   @spell(ending, edit wire)
