@@ -9,6 +9,7 @@ import ./labels {
 }
 import ./labels { wire_is_labels }
 import ./name { Name, max_name_size }
+import ./plan { Plan, Spot, name_bytes, name_spots, offset_of, word_bytes }
 
 // A pointer is two bytes: two set bits, and then 14 bits of offset.
 pub const pointer_bits: u16 = 0xc000
@@ -42,6 +43,9 @@ pub type Endings {
   // Each node's ending in full, and the nodes that a search passes on its way there.
   pub readonly wires: ProofOnly<List<List<u8>>> = proof_only([[0]]),
   trails: ProofOnly<List<List<Ending>>> = proof_only([[root]]),
+
+  // This is `spelled`, as the plain writer has it.
+  pub readonly spots: ProofOnly<List<Spot>> = proof_only([]),
 }
   claim 1 <= @nodes.size <= 1 << 32 and @wires.size == @nodes.size and @trails.size == @nodes.size
   claim @wires[root] == [0] and @nodes[root].rest == root
@@ -57,6 +61,30 @@ pub type Endings {
   claim every j in 0..@nodes.size {
     every i in 0..j { @wires[i] != @wires[j] }
   }
+  claim are_spots(@spots, @spelled, @nodes, @wires)
+
+spec fn are_spots(spots: [Spot], spelled: [Ending], nodes: [Node], wires: [[u8]]) -> Bool {
+  spots.size == spelled.size
+    and wires.size == nodes.size
+    and (every i, ending in spelled {
+      root < ending < nodes.size
+        and spots[i].wire == wires[ending]
+        and nodes[ending].spelled_at is some(at)
+        and at == spots[i].at
+    })
+    and (every j in 0..spelled.size {
+      every i in 0..j { spelled[i] != spelled[j] }
+    })
+    and every ending, node in nodes {
+      node.spelled_at is none or any i in 0..spelled.size { spelled[i] == ending }
+    }
+}
+
+// Whether the nodes differ only in where they're spelled out.
+spec fn are_alike(nodes: [Node], earlier: [Node]) -> Bool {
+  nodes.size == earlier.size
+    and every i, node in nodes { node == Node { ..earlier[i], spelled_at: node.spelled_at } }
+}
 
 spec fn stands_for(node: Node, ending: Int, labels: [u8], wires: [[u8]]) -> Bool {
   end = Int(node.label_at) + Int(node.label_size)
@@ -92,7 +120,7 @@ spec fn path_at(label: [u8], rest: Ending, depth: Int) -> u64 {
 }
 
 pub fn Endings.new() -> Endings {
-  claim result.wires.size == 1
+  claim result.wires.size == 1 and result.spots == []
 
   // A typical message then needs no more allocations.
   var nodes = List<Node>(), labels = List<u8>(), spelled = List<Ending>()
@@ -112,7 +140,8 @@ pub spec fn Endings.holds(self, ending: Ending, wire: [u8]) -> Bool {
 
 // Whether the only change since `earlier` is that some endings were added.
 pub spec fn Endings.grew_from(self, earlier: Endings) -> Bool {
-  earlier.wires.size <= @wires.size
+  @spots == earlier.spots
+    and earlier.wires.size <= @wires.size
     and every i in 0..earlier.wires.size { @wires[i] == earlier.wires[i] }
 }
 
@@ -242,7 +271,7 @@ inline fn Endings.push_node(
   proved require is_trail(trail, @nodes, label, rest) and trail[trail.size - 1] == parent
   proved require parent < @nodes.size and branch == path_at(label, rest, trail.size - 1) >> 62
   proved require @nodes[parent].branches[branch] == root
-  claim @wires == old @wires + [wire] and result == old @wires.size
+  claim @wires == old @wires + [wire] and result == old @wires.size and @spots == old @spots
 
   prove has_label(wire) and first_label(wire) == label and after_label(wire) == @wires[rest]
   added = Ending(@nodes.size)
@@ -321,25 +350,79 @@ pub fn Endings.name(self, ending: Ending) -> Name {
   Name.from_wire(wire) catch _ { panic("an ending is made from a sound name") }
 }
 
+// Whether the names have been placed by this plan as far as it goes, whatever came after.
+pub spec fn Endings.has_placed(self, plan: Plan) -> Bool {
+  plan.spots.size <= @spots.size
+    and (every i, spot in plan.spots { spot.at < plan.end and @spots[i] == spot })
+    and every i in plan.spots.size..@spots.size { plan.end <= @spots[i].at }
+}
+
+pub spec fn Endings.plan_at(self, start: Int) -> Plan { Plan { end: start, spots: @spots } }
+
+pub spec fn Endings.spots_before(self, start: Int) -> [Spot] {
+  @spots.filter(spot => spot.at < start)
+}
+
+pub proof fn placed_before(endings: Endings, plan: Plan) {
+  require endings.has_placed(plan)
+  claim endings.spots_before(plan.end) == plan.spots
+
+  later = endings.spots[plan.spots.size..]
+  prove endings.spots == plan.spots + later
+  filter_join(plan.spots, later, spot => spot.at < plan.end)
+  filter_all(plan.spots, spot => spot.at < plan.end)
+  filter_none(later, spot => spot.at < plan.end)
+}
+
 // Forgets the endings that are spelled out from `offset` on, before the names there are placed
 // again.
 pub fn Endings.forget_from(edit self, offset: Size) {
+  claim @wires == old @wires
+  claim @spots.size <= old @spots.size and every i, spot in @spots { spot == (old @spots)[i] }
+  claim every i in @spots.size..old @spots.size { offset <= (old @spots)[i].at }
+  claim if @spots.last() is some(last) { 0 <= last.at < offset }
+
   while @spelled.last() is some(last) and @nodes[last].spelled_at is some(at) and at >= offset {
+    invariant are_alike(@nodes, old @nodes) and are_spots(@spots, @spelled, @nodes, @wires)
+    invariant @spots.size <= old @spots.size and every i, spot in @spots { spot == (old @spots)[i] }
+    invariant every i in @spots.size..old @spots.size { offset <= (old @spots)[i].at }
+
     @nodes[last].spelled_at = none
     @spelled.pop()
+    @spots = proof_only(@spots[..@spots.size - 1])
   }
 }
 
 // Notes that a name will stand at `start`, after all those placed so far, and returns where it will
 // end. It spells out labels until it comes to an ending that it can point to.
 pub fn Endings.place(edit self, ending: Ending, start: Size) -> Size {
+  spec known = old @spots
+  spec wire = (old @wires)[ending]
+
+  require ending < @count()
+  claim @wires == old @wires
+  claim @plan_at(result) == (old self).plan_at(start).after_name(wire)
+
   var current = ending, at = start
   while current != root {
+    invariant are_alike(@nodes, old @nodes) and are_spots(@spots, @spelled, @nodes, @wires)
+    invariant current < @nodes.size
+    invariant every other in 0..=current {
+      @nodes[other].spelled_at == (old @nodes)[other].spelled_at
+    }
+
+    invariant @spots + name_spots(known, @wires[current], at)
+      == known + name_spots(known, wire, start)
+    invariant at + name_bytes(known, @wires[current]).size == start + name_bytes(known, wire).size
+    decreases current
+
+    proof spot_is_known(old self, current)
     edit node = @nodes[current]
     if node.spelled_at is not none { return at + 2 }
     if at <= max_target {
       node.spelled_at = Target(at)
       @spelled.push(current)
+      @spots = proof_only(@spots + [Spot { wire: @wires[current], at }])
     }
 
     at += node.label_size
@@ -349,12 +432,34 @@ pub fn Endings.place(edit self, ending: Ending, start: Size) -> Size {
   at + 1
 }
 
+proof fn spot_is_known(endings: Endings, ending: Ending) {
+  require ending < endings.nodes.size
+  claim (offset_of(endings.spots, endings.wires[ending]) is none)
+    == (endings.nodes[ending].spelled_at is none)
+}
+
 // Writes a name where it was placed, and returns where it ends.
 pub fn Endings.write(self, ending: Ending, edit bytes: [u8], start: Size) -> Size {
+  spec known = @spots_before(start)
+  spec written = name_bytes(known, @wires[ending])
+
+  require ending < @count()
+  claim result == start + written.size and result <= bytes.size and bytes[start..result] == written
+  claim every i in 0..start { bytes[i] == (old bytes)[i] }
+
   var current = ending, at = start
   while current != root {
+    invariant current < @nodes.size and start <= at
+    invariant if at > start { at <= bytes.size }
+    invariant (if at > start { bytes[start..at] } else { [] }) + name_bytes(known, @wires[current])
+      == written
+    invariant every i in 0..min(start, bytes.size) { bytes[i] == (old bytes)[i] }
+    decreases current
+
     if @earlier_spelling(current, start) is some(target) {
+      prove pointer_bits | target == 0xc000 + Int(target)
       bytes.store_be16(at, pointer_bits | target)
+      prove bytes[at..at + 2] == word_bytes(0xc000 + Int(target))
       return at + 2
     }
 
@@ -371,6 +476,11 @@ pub fn Endings.write(self, ending: Ending, edit bytes: [u8], start: Size) -> Siz
 // Returns where the name at `start` can point for this ending, if anywhere.
 fn Endings.earlier_spelling(self, ending: Ending, start: Size) -> Target? {
   claim if result is some(target) { target < start and target < 16_384 }
+  claim if offset_of(@spots_before(start), @wires[ending]) is some(at) {
+    result is some(target) and target == at
+  } else {
+    result is none
+  }
 
   target = try @nodes[ending].spelled_at
   if target < start { target } else { none }
