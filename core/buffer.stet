@@ -11,6 +11,7 @@ import ./fitting
 import ./group { Group, Need, is_fair_cut, questions }
 import ./layout { layout_of }
 import ./name { whole_name_end }
+import ./plan { Item, empty_plan }
 import ./record { Question, Record }
 
 pub const max_message_size = 65_535
@@ -96,7 +97,8 @@ pub fn Buffer.kind(self, entry: Entry) -> u16 { entry.kind(@bytes) }
 pub fn Buffer.stage(edit self, part: Part, group: Group, owner: Ending, head: [u8]) -> Entry {
   head_at = @source.size
   @source.extend(head)
-  Entry { part, group, owner, head_at, head_size: u32(head.size), end: @source.size }
+  item: ProofOnly<Item> = proof_only(Item { part, owner: [], fixed: [] })
+  Entry { part, group, owner, head_at, head_size: u32(head.size), end: @source.size, item }
 }
 
 // Adds bytes to the head of the entry that was staged last.
@@ -285,7 +287,7 @@ fn Buffer.write_from(edit self, start: Size, size: Size) {
   @source[at..@bytes.size].copy_from(@bytes[at..])
   resize(edit @bytes, size)
   for edit entry in @entries[start..] {
-    entry.move_to(@endings, @source, edit @bytes, at)
+    entry.move_to(@endings, @source, edit @bytes, at, proof_only(empty_plan()))
     at = entry.end
   }
 

@@ -374,6 +374,13 @@ pub proof fn placed_before(endings: Endings, plan: Plan) {
   filter_none(later, spot => spot.at < plan.end)
 }
 
+pub proof fn placed_earlier(endings: Endings, earlier: Plan, later: Plan) {
+  require earlier.is_tidy(), later.extends(earlier), endings.has_placed(later)
+  claim endings.has_placed(earlier) and endings.spots_before(earlier.end) == earlier.spots
+
+  placed_before(endings, earlier)
+}
+
 // Forgets the endings that are spelled out from `offset` on, before the names there are placed
 // again.
 pub fn Endings.forget_from(edit self, offset: Size) {

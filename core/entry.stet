@@ -4,8 +4,10 @@
 //
 // The head and the tail are plain bytes, which an edit only moves. The names are written afresh.
 
-import ./endings { Ending, Endings, root }
+import ./endings { Ending, Endings, placed_earlier, root }
 import ./group { Group }
+import ./meaning { Content }
+import ./plan { Item, Plan, joined, more_names_extend, name_bytes, word_bytes }
 import ./record { Question, Record }
 
 pub const header_size = 12
@@ -31,38 +33,170 @@ pub data Entry {
   name_count: u8 = 0,
   tail_size: u8 = 0,
   end: Size,
+  item: ProofOnly<Item>,  // This is what the entry stands for.
+}
+
+// Whether the entry has its item's sizes, and numbers that stand for its item's names.
+pub spec fn Entry.is_named_by(self, wires: [[u8]]) -> Bool {
+  @part == @item.part
+    and @head_size == @item.head_size()
+    and @tail_size == @item.tail.size
+    and @owner < wires.size
+    and wires[@owner] == @item.owner
+    and @name_count == @item.names.size
+    and @name_count <= 2
+    and every i in 0..@name_count {
+      @names[i] < wires.size and wires[@names[i]] == @item.names[i]
+    }
+}
+
+// Whether these bytes have the item's head and tail where the entry says.
+pub spec fn Entry.is_in(self, source: [u8]) -> Bool {
+  @head_at + @head_size <= @end - @tail_size
+    and @end <= source.size
+    and appears_at(source, @item.fixed, @head_at)
+    and appears_at(source, @item.leading, @head_at + @head_size - @item.leading.size)
+    and appears_at(source, @item.tail, @end - @tail_size)
+}
+
+pub spec fn items_of(entries: [Entry]) -> [Item] { entries.map(entry => entry.item) }
+
+pub spec fn are_named_by(entries: [Entry], wires: [[u8]]) -> Bool {
+  every entry in entries { entry.item.is_sound() and entry.is_named_by(wires) }
 }
 
 pub spec fn groups_of(entries: [Entry]) -> [Group] { entries.map(entry => entry.group) }
 
 // Places the entries one after another from `start`, and returns where the last one will end.
 pub fn place_all(entries: [Entry], edit endings: Endings, start: Size) -> Size {
+  spec before = (old endings).plan_at(start)
+
+  proved require are_named_by(entries, endings.wires)
+  claim endings.wires == old endings.wires
+  claim endings.plan_at(result) == before.after_items(items_of(entries))
+
   var at = start
-  for entry in entries { at = entry.place(edit endings, at) }
+  for done, entry in entries {
+    invariant endings.wires == old endings.wires
+    invariant endings.plan_at(at) == before.after_items(items_of(entries[..done]))
+
+    prove items_of(entries[..done + 1])[..done] == items_of(entries[..done])
+    at = entry.place(edit endings, at)
+  }
+
   at
 }
 
 pub fn Entry.place(self, edit endings: Endings, start: Size) -> Size {
+  spec before = (old endings).plan_at(start)
+
+  proved require @is_named_by(endings.wires)
+  claim endings.wires == old endings.wires
+  claim endings.plan_at(result) == before.after_item(@item)
+
   var at = endings.place(@owner, start) + @head_size
-  for name in @names[..@name_count] { at = endings.place(name, at) }
+  for done, name in @names[..@name_count] {
+    invariant endings.wires == old endings.wires
+    invariant endings.plan_at(at) == before.after_head(@item).after_names(@item.names[..done])
+
+    prove @item.names[..done + 1][..done] == @item.names[..done]
+    at = endings.place(name, at)
+  }
+
+  prove @item.names[..@name_count] == @item.names
+  proof unfold before.after_item(@item)
   at + @tail_size
 }
 
 // Writes the entry where it was placed in `bytes`, taking its head and tail from `source`.
-pub fn Entry.move_to(edit self, endings: Endings, source: [u8], edit bytes: [u8], start: Size) {
+pub fn Entry.move_to(
+  edit self,
+  endings: Endings,
+  source: [u8],
+  edit bytes: [u8],
+  start: Size,
+  plan: ProofOnly<Plan>,
+) {
+  proved require @item.is_sound() and @is_named_by(endings.wires) and @is_in(source)
+  proved require plan.end == start and plan.is_tidy() and endings.has_placed(plan.after_item(@item))
+  claim self == Entry { ..old self, head_at: @head_at, end: @end }
+  claim @end == plan.after_item(@item).end and start < @head_at and @is_in(bytes)
+  claim bytes[start..@end] == plan.item_bytes(@item)
+  claim every i in 0..start { bytes[i] == (old bytes)[i] }
+
+  spec item = @item
+  spec owner = name_bytes(plan.spots, item.owner)
+  spec at_names = plan.after_head(item)
+  proof {
+    unfold plan.after_item(item)
+    placed_earlier(endings, plan, plan.after_item(item))
+    placed_earlier(endings, at_names.after_names(item.names), plan.after_item(item))
+  }
+
   head_at = endings.write(@owner, edit bytes, start)
-  var at = head_at + @head_size
-  bytes[head_at..at].copy_from(@head(source))
-  for name in @names[..@name_count] { at = endings.write(name, edit bytes, at) }
+  names_at = head_at + @head_size
+  bytes[head_at..names_at].copy_from(@head(source))
+  prove appears_at(bytes, item.fixed, head_at)
+  prove appears_at(bytes, item.leading, names_at - item.leading.size)
+  spec with_head = bytes
+  at = @write_names(endings, edit bytes, names_at, proof_only(at_names))
   end = at + @tail_size
   if end > at { bytes[at..end].copy_from(@tail(source)) }
   if @part != :question {
     data_at = head_at + record_head_size
     bytes.store_be16(data_at - 2, u16(end - data_at))
+    prove bytes[data_at - 2..data_at] == word_bytes(end - data_at)
   }
 
   @head_at = head_at
   @end = end
+  proof {
+    leading_at = names_at - item.leading.size
+    size_at = head_at + item.fixed.size
+    prove bytes[start..head_at] == owner
+    prove bytes[head_at..size_at] == item.fixed
+    prove bytes[leading_at..names_at] == item.leading
+    prove bytes[names_at..at] == at_names.names_bytes(item.names)
+    prove bytes[at..end] == item.tail
+    data = item.leading + at_names.names_bytes(item.names) + item.tail
+    prove bytes[leading_at..end] == data
+    prove bytes[start..end] == owner + item.fixed + bytes[size_at..leading_at] + data
+    unfold plan.item_bytes(item)
+  }
+}
+
+inline fn Entry.write_names(
+  self,
+  endings: Endings,
+  edit bytes: [u8],
+  start: Size,
+  plan: ProofOnly<Plan>,
+) -> Size {
+  proved require @is_named_by(endings.wires) and start <= bytes.size
+  proved require plan.end == start
+    and plan.is_tidy()
+    and endings.has_placed(plan.after_names(@item.names))
+  claim result == plan.after_names(@item.names).end and result <= bytes.size
+  claim bytes[start..result] == plan.names_bytes(@item.names)
+  claim every i in 0..start { bytes[i] == (old bytes)[i] }
+
+  var at = start
+  for done, name in @names[..@name_count] {
+    invariant at == plan.after_names(@item.names[..done]).end and at <= bytes.size
+    invariant bytes[start..at] == plan.names_bytes(@item.names[..done])
+    invariant every i in 0..start { bytes[i] == (old bytes)[i] }
+
+    proof {
+      prove @item.names[..done + 1][..done] == @item.names[..done]
+      more_names_extend(plan, @item.names, done)
+      placed_earlier(endings, plan.after_names(@item.names[..done]), plan.after_names(@item.names))
+    }
+
+    at = endings.write(name, edit bytes, at)
+  }
+
+  prove @item.names[..@name_count] == @item.names
+  at
 }
 
 pub fn Entry.head(self, source: [u8]) -> [u8] { source[@head_at..@head_at + @head_size] }
@@ -74,15 +208,51 @@ pub fn Entry.kind(self, source: [u8]) -> u16 { source.load_be16(@head_at) }
 pub fn Entry.class(self, source: [u8]) -> u16 { source.load_be16(@head_at + 2) }
 
 pub fn Entry.question(self, endings: Endings, source: [u8]) -> Question {
+  proved require @item.is_sound() and @is_named_by(endings.wires) and @is_in(source)
+  claim if @part == :question { question_content(result) == @item.content() }
+
   Question { name: endings.name(@owner), kind: @kind(source), class: @class(source) }
 }
 
 pub fn Entry.record(self, endings: Endings, source: [u8]) -> Record {
+  proved require @item.is_sound() and @is_named_by(endings.wires) and @is_in(source)
+  claim record_content(@part, result) == @item.content()
+
   head = @head(source)
   var data = copy head[record_head_size..]
-  for name in @names[..@name_count] { endings.spell(name, edit data) }
+  prove data == @item.leading
+  for done, name in @names[..@name_count] {
+    invariant data == @item.leading + joined(@item.names[..done])
+
+    prove @item.names[..done + 1][..done] == @item.names[..done]
+    endings.spell(name, edit data)
+  }
+
+  prove @item.names[..@name_count] == @item.names and @tail(source) == @item.tail
   data.extend(@tail(source))
   Record(endings.name(@owner), @kind(source), head.load_be32(4), data, @class(source)) catch _ {
     panic("an entry is made from a sound record")
+  }
+}
+
+pub spec fn question_content(question: Question) -> Content {
+  Content {
+    part: :question,
+    owner: question.name.wire,
+    kind: question.kind,
+    class: question.class,
+    ttl: 0,
+    data: [],
+  }
+}
+
+pub spec fn record_content(part: Part, record: Record) -> Content {
+  Content {
+    part,
+    owner: record.owner.wire,
+    kind: record.kind,
+    class: record.class,
+    ttl: record.ttl,
+    data: record.data,
   }
 }

@@ -27,6 +27,10 @@ pub spec fn empty_plan() -> Plan { Plan { end: 12, spots: [] } }
 
 pub spec fn Plan.skip(self, size: Int) -> Plan { Plan { end: @end + size, spots: @spots } }
 
+pub spec fn Plan.is_tidy(self) -> Bool {
+  every spot in @spots { spot.at < @end }
+}
+
 // Whether this plan carries on from an earlier one.
 pub spec fn Plan.extends(self, earlier: Plan) -> Bool {
   earlier.end <= @end
@@ -179,5 +183,38 @@ pub spec fn Item.content(self) -> Content {
     class: @word(2),
     ttl: 65_536 * @word(4) + @word(6),
     data: @leading + joined(@names) + @tail,
+  }
+}
+
+pub proof fn more_names_extend(plan: Plan, names: [[u8]], count: Int) {
+  require 0 <= count <= names.size
+  decreases names.size
+  claim plan.after_names(names).extends(plan.after_names(names[..count]))
+
+  if count < names.size {
+    more_names_extend(plan, names[..names.size - 1], count)
+    prove names[..names.size - 1][..count] == names[..count]
+  }
+}
+
+pub proof fn items_in_turn(plan: Plan, first: [Item], second: [Item]) {
+  decreases second.size
+  claim plan.after_items(first + second) == plan.after_items(first).after_items(second)
+
+  if second.size > 0 {
+    items_in_turn(plan, first, second[..second.size - 1])
+    prove (first + second)[..first.size + second.size - 1] == first + second[..second.size - 1]
+  }
+}
+
+pub proof fn more_items_extend(items: [Item], count: Int) {
+  require 0 <= count <= items.size
+  decreases items.size
+  claim plan_of(items).extends(plan_of(items[..count]))
+  claim appears_at(body_of(items), body_of(items[..count]), 0)
+
+  if count < items.size {
+    more_items_extend(items[..items.size - 1], count)
+    prove items[..items.size - 1][..count] == items[..count]
   }
 }

@@ -40,6 +40,11 @@ pub fn Record.new(
   class: u16 = internet_class,
 ) -> Record fails BadRecord {
   claim never panics
+  claim if succeeds {
+    result.owner == owner and result.kind == kind and result.class == class
+  }
+
+  claim if succeeds { result.ttl == ttl and result.data == data }
 
   if data.size > max_data_size { fail BadRecord.long_data }
   if not has_sound_names(kind, class, data) { fail BadRecord.bad_data }
