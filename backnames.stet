@@ -69,29 +69,29 @@ pub fn Message.flags(self) -> u16 { @buffer.bytes.load_be16(2) }
 pub fn Message.set_flags(edit self, flags: u16) { @buffer.set_flags(flags) }
 
 pub fn Message.questions(self) -> List<Question> {
-  @entries(:question).map(entry => @buffer.question(entry))
+  var questions = List<Question>()
+  for position in 0..@buffer.count(:question) { questions.push(@buffer.question(position)) }
+  questions
 }
 
 pub fn Message.count(self, section: Section) -> Size { @buffer.count(part_of(section)) }
 
 pub fn Message.records(self, section: Section) -> List<Record> {
-  @entries(part_of(section)).map(entry => @buffer.record(entry))
+  first = @buffer.first_of(part_of(section))
+  @buffer.records(first, first + @count(section))
 }
 
 pub fn Message.record(self, section: Section, index: Int) -> Record? {
-  entry = try @entries(part_of(section)).get(index)
-  @buffer.record(entry)
+  @buffer.record(try @find(part_of(section), index))
 }
 
 // Returns a record's type, without the cost of copying the record out.
 pub fn Message.kind(self, section: Section, index: Int) -> u16? {
-  entry = try @entries(part_of(section)).get(index)
-  @buffer.kind(entry)
+  @buffer.kind(try @find(part_of(section), index))
 }
 
 pub fn Message.need(self, section: Section, index: Int) -> Need? {
-  entry = try @entries(part_of(section)).get(index)
-  entry.group.need
+  @buffer.entries[try @find(part_of(section), index)].group.need
 }
 
 // Changes the need of a record's whole group.
@@ -194,12 +194,9 @@ fn Message.rename_at(edit self, position: Size, name: Name) -> List<LeftOut> fai
 }
 
 fn Message.position(self, part: Part, index: Int) -> Size fails BadIndex {
-  count = @buffer.count(part)
-  if not 0 <= index < count { fail BadIndex { index, count } }
-  @buffer.first_of(part) + index
+  @find(part, index) else fail BadIndex { index, count: @buffer.count(part) }
 }
 
-fn Message.entries(self, part: Part) -> [Entry] {
-  first = @buffer.first_of(part)
-  @buffer.entries[first..first + @buffer.count(part)]
+fn Message.find(self, part: Part, index: Int) -> Size? {
+  if 0 <= index < @buffer.count(part) { @buffer.first_of(part) + index } else { none }
 }

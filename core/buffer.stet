@@ -6,12 +6,19 @@
 
 import ./endings { Ending, Endings, root }
 import ./entry { Entry, Part, Section, header_size, place_all, section_of }
-import ./entry { groups_of, question_head_size, record_head_size }
+import ./entry { question_content, record_content, records_of }
+import ./entry { are_named_by, groups_of, items_of, question_head_size, record_head_size }
 import ./fitting
 import ./group { Group, Need, is_fair_cut, questions }
+import ./laid_out { are_counted, are_laid_out, are_unmoved, count_in, end_of, first_stay_laid_out }
+import ./laid_out {
+  header_count, laid_out_around, none_are_laid_out, one_more_is_laid_out, unmoved_stay_laid_out,
+}
 import ./layout { layout_of }
+import ./labels { is_wire, wire_is_labels }
+import ./meaning { bytes_before_names, names_in }
 import ./name { whole_name_end }
-import ./plan { Item, empty_plan }
+import ./plan { Item, body_of, empty_plan, items_in_turn, joined, more_items_extend, plan_of }
 import ./record { Question, Record }
 
 pub const max_message_size = 65_535
@@ -48,7 +55,43 @@ pub type Buffer {
 }
   claim @bytes.size <= @limit
 
+// Whether the bytes are what the plain writer makes of the entries. This holds even once an edit
+// has begun to place names.
+pub spec fn Buffer.is_written(self) -> Bool {
+  are_named_by(@entries, @endings.wires)
+    and are_laid_out(@entries, @bytes)
+    and are_counted(items_of(@entries), @bytes)
+    and @bytes.size == plan_of(items_of(@entries)).end
+}
+
+// This holds between edits.
+pub spec fn Buffer.is_ready(self) -> Bool {
+  @is_written() and @is_placed() and @bytes.size <= @source.size
+}
+
+spec fn Buffer.is_placed(self) -> Bool { @endings.spots == plan_of(items_of(@entries)).spots }
+
+// Whether an edit that begins at `offset` can take the entry's head and tail from where they are.
+pub spec fn Buffer.can_move(self, entry: Entry, offset: Int) -> Bool {
+  (offset <= entry.head_at and entry.is_in(@bytes))
+    or (@bytes.size <= entry.head_at and entry.is_in(@source))
+}
+
+// Whether each entry has the same item and group as before.
+pub spec fn are_like(entries: [Entry], earlier: [Entry]) -> Bool {
+  entries.size == earlier.size and every i, entry in entries {
+    entry.item == earlier[i].item and entry.group == earlier[i].group
+  }
+}
+
+pub spec fn Buffer.keeps_id_and_flags(self, earlier: Buffer) -> Bool {
+  @bytes.size >= 4 and earlier.bytes.size >= 4 and every i in 0..4 { @bytes[i] == earlier.bytes[i] }
+}
+
 pub fn Buffer.new(id: u16, flags: u16, limit: Limit) -> Buffer {
+  claim result.is_ready() and result.entries == [] and result.limit == limit
+  claim result.bytes.load_be16(0) == id and result.bytes.load_be16(2) == flags
+
   var buffer = Buffer {
     bytes: empty_header(limit),
     limit,
@@ -57,6 +100,7 @@ pub fn Buffer.new(id: u16, flags: u16, limit: Limit) -> Buffer {
     source: empty_header(limit),
   }
 
+  proof none_are_laid_out(buffer.entries, buffer.bytes)
   buffer.set_id(id)
   buffer.set_flags(flags)
   buffer
@@ -64,15 +108,37 @@ pub fn Buffer.new(id: u16, flags: u16, limit: Limit) -> Buffer {
 
 // There's room for a typical message from the start, and a larger one grows as it needs to.
 fn empty_header(limit: Limit) -> List<u8> {
+  claim result.size == header_size and every byte in result { byte == 0 }
+
   var bytes = List<u8>()
   bytes.reserve(min(limit, 512))
   bytes.grow_to(header_size, 0)
   bytes
 }
 
-pub fn Buffer.set_id(edit self, id: u16) { @bytes.store_be16(0, id) }
+pub fn Buffer.set_id(edit self, id: u16) {
+  proved require @is_ready()
 
-pub fn Buffer.set_flags(edit self, flags: u16) { @bytes.store_be16(2, flags) }
+  @set_word(0, id)
+}
+
+pub fn Buffer.set_flags(edit self, flags: u16) {
+  proved require @is_ready()
+
+  @set_word(2, flags)
+}
+
+fn Buffer.set_word(edit self, at: Size, word: u16) {
+  proved require @is_ready() and at <= 2
+  claim @is_ready()
+
+  @bytes.store_be16(at, word)
+  proof {
+    laid_out_around(@entries, old @bytes, @entries.size)
+    first_stay_laid_out(@entries, old @bytes, @entries.size, @bytes)
+    prove @entries[..@entries.size] == @entries
+  }
+}
 
 // Returns where the header counts a part's entries.
 pub fn count_at(part: Part) -> Size { 4 + 2 * Int(part) }
@@ -86,26 +152,95 @@ pub fn Buffer.first_of(self, part: Part) -> Size {
   position
 }
 
-// Reads one of `entries`, as do the next two methods.
-pub fn Buffer.record(self, entry: Entry) -> Record { entry.record(@endings, @bytes) }
+pub fn Buffer.records(self, start: Size, end: Size) -> List<Record> {
+  proved require @is_ready()
+  claim result.size == end - start and end <= @entries.size
+  claim every i, entry in @entries[start..end] {
+    record_content(entry.part, result[i]) == entry.item.content()
+  }
 
-pub fn Buffer.question(self, entry: Entry) -> Question { entry.question(@endings, @bytes) }
+  proof laid_out_around(@entries, @bytes, 0)
+  records_of(@entries[start..end], @endings, @bytes)
+}
 
-pub fn Buffer.kind(self, entry: Entry) -> u16 { entry.kind(@bytes) }
+pub fn Buffer.record(self, position: Size) -> Record {
+  proved require @is_ready()
+  claim record_content(@entries[position].part, result) == @entries[position].item.content()
+
+  proof laid_out_around(@entries, @bytes, 0)
+  @entries[position].record(@endings, @bytes)
+}
+
+pub fn Buffer.question(self, position: Size) -> Question {
+  proved require @is_ready()
+  claim if @entries[position].part == :question {
+    question_content(result) == @entries[position].item.content()
+  }
+
+  proof laid_out_around(@entries, @bytes, 0)
+  @entries[position].question(@endings, @bytes)
+}
+
+pub fn Buffer.kind(self, position: Size) -> u16 {
+  proved require @is_ready()
+  claim result == @entries[position].item.content().kind
+
+  proof laid_out_around(@entries, @bytes, 0)
+  @entries[position].kind(@bytes)
+}
+
+// Whether the only change since `earlier` is that some entries were staged.
+pub spec fn Buffer.only_staged(self, earlier: Buffer) -> Bool {
+  @bytes == earlier.bytes
+    and @limit == earlier.limit
+    and @entries == earlier.entries
+    and @endings.grew_from(earlier.endings)
+    and earlier.source.size <= @source.size
+    and every i in 0..earlier.source.size { @source[i] == earlier.source[i] }
+}
+
+pub spec fn Buffer.has_staged(self, entry: Entry) -> Bool {
+  entry.is_named_by(@endings.wires) and entry.is_in(@source) and @bytes.size <= entry.head_at
+}
+
+// Whether the entry was staged last, and has nothing after its head.
+pub spec fn Buffer.is_staging(self, entry: Entry) -> Bool {
+  @has_staged(entry)
+    and entry.name_count == 0
+    and entry.head_at + entry.head_size == entry.end == @source.size
+}
 
 // Returns an entry for the next splice, as do the other `stage` methods.
 pub fn Buffer.stage(edit self, part: Part, group: Group, owner: Ending, head: [u8]) -> Entry {
+  proved require @bytes.size <= @source.size and owner < @endings.wires.size
+  proved require if part == :question {
+    head.size == question_head_size
+  } else {
+    head.size >= record_head_size
+  }
+
+  claim @only_staged(old self) and @is_staging(result) and result.group == group
+  claim result.item == item_with_head(part, @endings.wires[owner], head)
+
   head_at = @source.size
   @source.extend(head)
-  item: ProofOnly<Item> = proof_only(Item { part, owner: [], fixed: [] })
+  item: ProofOnly<Item> = proof_only(item_with_head(part, @endings.wires[owner], head))
   Entry { part, group, owner, head_at, head_size: u32(head.size), end: @source.size, item }
+}
+
+pub spec fn item_with_head(part: Part, owner: [u8], head: [u8]) -> Item {
+  if head.size < record_head_size { return Item { part, owner, fixed: head } }
+  Item { part, owner, fixed: head[..record_head_size - 2], leading: head[record_head_size..] }
 }
 
 // Adds bytes to the head of the entry that was staged last.
 fn Buffer.stage_more(edit self, edit entry: Entry, bytes: [u8]) {
+  proved require @is_staging(entry)
+  claim @only_staged(old self) and @is_staging(entry) and entry.group == old entry.group
+  claim entry.item == Item { ..old entry.item, leading: old entry.item.leading + bytes }
+
   @source.extend(bytes)
-  entry.end = @source.size
-  entry.head_size = u32(entry.end - entry.head_at)
+  entry.grow_head(@source.size, proof_only(bytes))
 }
 
 // Finishes the entry that was staged last. Names that mustn't have pointers just join its head.
@@ -116,8 +251,27 @@ pub fn Buffer.stage_names(
   tail: [u8],
   is_compressed: Bool,
 ) {
+  spec wires = (old @endings).wires_of(names)
+
+  proved require @is_staging(entry) and every name in names { name < @endings.wires.size }
+  claim @only_staged(old self) and @has_staged(entry) and entry.group == old entry.group
+  claim entry.item
+    == if is_compressed {
+      Item { ..old entry.item, names: wires, tail }
+    } else {
+      Item { ..old entry.item, leading: old entry.item.leading + joined(wires) + tail }
+    }
+
   if not is_compressed {
-    for name in names { @endings.spell(name, edit @source) }
+    for done, name in names {
+      invariant @source == old @source + joined(wires[..done])
+
+      prove wires[..done + 1][..done] == wires[..done]
+      @endings.spell(name, edit @source)
+    }
+
+    prove wires[..names.size] == wires
+    entry.grow_head(@source.size, proof_only(joined(wires)))
     @stage_more(edit entry, tail)
     return
   }
@@ -127,9 +281,14 @@ pub fn Buffer.stage_names(
   @source.extend(tail)
   entry.tail_size = u8(tail.size)
   entry.end = @source.size
+  entry.item = proof_only(Item { ..entry.item, names: wires, tail })
 }
 
 pub fn Buffer.stage_question(edit self, question: Question) -> Entry {
+  proved require @bytes.size <= @source.size
+  claim @only_staged(old self) and @has_staged(result) and result.item.is_sound()
+  claim result.item.content() == question_content(question) and result.group == questions
+
   var head = [u8(0); question_head_size]
   head.store_be16(0, question.kind)
   head.store_be16(2, question.class)
@@ -138,6 +297,10 @@ pub fn Buffer.stage_question(edit self, question: Question) -> Entry {
 }
 
 pub fn Buffer.stage_record(edit self, part: Part, group: Group, record: Record) -> Entry {
+  proved require @bytes.size <= @source.size and part != :question
+  claim @only_staged(old self) and @has_staged(result) and result.item.is_sound()
+  claim result.item.content() == record_content(part, record) and result.group == group
+
   // The data's size is filled in as the entry is written.
   var head = [u8(0); record_head_size]
   head.store_be16(0, record.kind)
@@ -145,6 +308,8 @@ pub fn Buffer.stage_record(edit self, part: Part, group: Group, record: Record) 
   head.store_be32(4, record.ttl)
   owner = @endings.add(record.owner)
   var entry = @stage(part, group, owner, head)
+  prove entry.item.word(0) == record.kind and entry.item.word(2) == record.class
+  prove 65_536 * entry.item.word(4) + entry.item.word(6) == record.ttl
 
   data = record.data[..]
   layout = layout_of(record.kind, record.class)
@@ -155,19 +320,34 @@ pub fn Buffer.stage_record(edit self, part: Part, group: Group, record: Record) 
 
   var names = [root; 2], at: Size = layout.fixed_bytes
   @stage_more(edit entry, data[..at])
+  spec staged = self
   for i in 0..layout.names {
+    invariant @only_staged(staged) and @is_staging(entry) and layout.fixed_bytes <= at <= data.size
+    invariant every name in names { name < @endings.wires.size }
+    invariant joined(@endings.wires_of(names[..i])) == data[layout.fixed_bytes..at]
+
+    spec earlier = @endings.wires_of(names[..i])
     end = whole_name_end(data, at) else panic("a record's data was checked")
+    proof wire_is_labels(data[at..end])
+    prove data[at..end][..end - at - 1] == data[at..end - 1]
+      and data[at..end] == data[at..end - 1] + [0]
     names[i] = @endings.add_labels(data[at..end - 1], root)
+    prove @endings.wires_of(names[..i + 1])[..i] == earlier
     at = end
   }
 
   @stage_names(edit entry, names[..layout.names], data[at..], true)
+  prove data == data[..layout.fixed_bytes] + data[layout.fixed_bytes..at] + data[at..]
   entry
 }
 
 // Gives an empty buffer all these entries, or else fails.
 pub fn Buffer.fill(edit self, take entries: List<Entry>) fails NoRoom {
   require @entries.is_empty()
+  proved require @is_ready() and are_named_by(entries, @endings.wires)
+  proved require every entry in entries { @can_move(entry, header_size) }
+  claim if succeeds { @is_ready() and are_like(@entries, entries) }
+  claim @limit == old @limit and @keeps_id_and_flags(old self)
 
   size = place_all(entries, edit @endings, header_size)
   if size > @limit {
@@ -175,9 +355,10 @@ pub fn Buffer.fill(edit self, take entries: List<Entry>) fails NoRoom {
     fail NoRoom { needed: size, limit: @limit }
   }
 
-  for entry in entries { add_to_count(edit @bytes, entry.part, 1) }
+  add_to_counts(edit @bytes, entries, 1)
   @entries = entries
   @postpone_sweep()
+  proof none_are_laid_out(@entries[..0], @bytes)
   @write_from(0, size)
 }
 
@@ -186,30 +367,57 @@ pub fn Buffer.fill(edit self, take entries: List<Entry>) fails NoRoom {
 pub fn Buffer.splice(edit self, start: Size, end: Size, fresh: [Entry]) -> List<LeftOut>
     fails NoRoom {
   require start <= end <= @entries.size
-  spec wanted = groups_of((old @entries)[..start] + fresh + (old @entries)[end..])
+  spec wanted = (old @entries)[..start] + fresh + (old @entries)[end..]
 
-  claim if succeeds { is_fair_cut(wanted, groups_of(@entries)) }
-  claim if succeeds and result.is_empty() { groups_of(@entries) == wanted }
-  claim if fails { @bytes == old @bytes }
+  proved require @is_ready() and are_named_by(fresh, @endings.wires)
+  proved require every entry in fresh { @can_move(entry, end_of(@entries[..start])) }
+  claim @is_ready() and @keeps_id_and_flags(old self)
+  claim if succeeds { is_fair_cut(groups_of(wanted), groups_of(@entries)) }
+  claim if succeeds and result.is_empty() { groups_of(@entries) == groups_of(wanted) }
+  claim if fails { @bytes == old @bytes and are_like(@entries, old @entries) }
   claim @limit == old @limit
+
+  spec earlier = items_of(@entries[..start])
+  proof {
+    laid_out_around(@entries, @bytes, start)
+    more_items_extend(items_of(@entries), start)
+    prove items_of(@entries)[..start] == earlier
+    prove items_of(wanted) == earlier + items_of(fresh) + items_of(@entries[end..])
+    items_in_turn(empty_plan(), earlier + items_of(fresh), items_of(@entries[end..]))
+    items_in_turn(empty_plan(), earlier, items_of(fresh))
+    prove plan_of(earlier).is_tidy()
+  }
 
   offset = @offset_of(start)
   @endings.forget_from(offset)
+  prove @endings.plan_at(offset) == plan_of(earlier)
   size = place_all(@entries[end..], edit @endings, place_all(fresh, edit @endings, offset))
+  prove @endings.plan_at(size) == plan_of(items_of(wanted))
+  prove every entry in wanted[start..] { @can_move(entry, offset) }
   if size > @limit {
     return @refit(@entries[..start] + fresh + @entries[end..], @limit)
   }
 
   @replace_entries(start, end, fresh)
+  proof {
+    first_stay_laid_out(old @entries, old @bytes, start, @bytes)
+    prove @entries[..start] == (old @entries)[..start]
+    prove every entry in @entries[start..] { @can_move(entry, offset) }
+  }
+
   @write_from(start, size)
   []
 }
 
 pub fn Buffer.set_limit(edit self, limit: Limit) -> List<LeftOut> fails NoRoom {
+  proved require @is_ready()
+  claim @is_ready() and @keeps_id_and_flags(old self)
   claim if succeeds { is_fair_cut(groups_of(old @entries), groups_of(@entries)) }
   claim if succeeds and result.is_empty() { groups_of(@entries) == groups_of(old @entries) }
   claim if succeeds { @limit == limit } else { @limit == old @limit and @bytes == old @bytes }
+  claim if fails { are_like(@entries, old @entries) }
 
+  proof laid_out_around(@entries, @bytes, 0)
   if @bytes.size > limit { return @refit(copy @entries, limit) }
   @limit = limit
   []
@@ -217,13 +425,16 @@ pub fn Buffer.set_limit(edit self, limit: Limit) -> List<LeftOut> fails NoRoom {
 
 // Replaces all the entries with as many of `wanted` as fit a new limit.
 fn Buffer.refit(edit self, wanted: [Entry], limit: Limit) -> List<LeftOut> fails NoRoom {
-  proved require limit <= @limit
+  proved require limit <= @limit and @is_written() and are_named_by(wanted, @endings.wires)
+  proved require every entry in wanted { @can_move(entry, header_size) }
+  claim @is_ready() and @keeps_id_and_flags(old self)
   claim if succeeds { is_fair_cut(groups_of(wanted), groups_of(@entries)) }
   claim if succeeds and result.is_empty() { groups_of(@entries) == groups_of(wanted) }
   claim if succeeds { @limit == limit } else { @limit == old @limit and @bytes == old @bytes }
+  claim if fails { are_like(@entries, old @entries) }
 
-  (kept, left_out) =
-    fitting.split(wanted, fitting.choose_groups_to_drop(wanted, edit @endings, limit))
+  dropped = fitting.choose_groups_to_drop(wanted, edit @endings, limit)
+  (kept, left_out) = fitting.split(wanted, dropped)
   @endings.forget_from(0)
   size = place_all(kept, edit @endings, header_size)
   if size > limit {
@@ -231,28 +442,46 @@ fn Buffer.refit(edit self, wanted: [Entry], limit: Limit) -> List<LeftOut> fails
     fail NoRoom { needed: size, limit }
   }
 
-  @source[..@bytes.size].copy_from(@bytes)
+  @copy_to_source(0)
+  prove every entry in wanted { entry.is_in(@source) and @can_move(entry, header_size) }
   report = @report(left_out)
   @replace_entries(0, @entries.size, kept)
+  prove @entries == kept
+  proof none_are_laid_out(@entries[..0], @bytes)
   @write_from(0, size)
   @limit = limit
   report
 }
 
 fn Buffer.report(self, left_out: [Entry]) -> List<LeftOut> {
+  proved require are_named_by(left_out, @endings.wires)
+  proved require every entry in left_out { entry.is_in(@source) }
   claim result.is_empty() == left_out.is_empty()
 
-  left_out.group_by(entry => entry.group).map((group, members) => {
+  groups = left_out.group_by(entry => entry.group)
+  var report = List<LeftOut>()
+  report.reserve(groups.size)
+  for group, members in groups {
     :optional(priority) = group.need else panic("a required group is never dropped")
     section = section_of(members[0].part)
-    LeftOut { section, priority, records: members.map(entry => entry.record(@endings, @source)) }
-  })
+    report.push(LeftOut { section, priority, records: records_of(members, @endings, @source) })
+  }
+
+  report
 }
 
 pub fn Buffer.set_need(edit self, group: Group, need: Need) {
+  proved require @is_ready()
+  claim @is_ready() and are_unmoved(@entries, old @entries)
+  claim every i, entry in old @entries {
+    @entries[i].group == if entry.group == group { Group { ..group, need } } else { entry.group }
+  }
+
   for edit entry in @entries {
     if entry.group == group { entry.group.need = need }
   }
+
+  proof unmoved_stay_laid_out(@entries, old @entries, @bytes)
 }
 
 fn Buffer.offset_of(self, position: Size) -> Size {
@@ -260,66 +489,160 @@ fn Buffer.offset_of(self, position: Size) -> Size {
 }
 
 fn Buffer.replace_entries(edit self, start: Size, end: Size, fresh: [Entry]) {
+  proved require are_counted(items_of(@entries), @bytes)
+  proved require are_named_by(@entries, @endings.wires) and are_named_by(fresh, @endings.wires)
   claim @entries == (old @entries)[..start] + fresh + (old @entries)[end..]
+  claim are_counted(items_of(@entries), @bytes) and differ_only_in_counts(@bytes, old @bytes)
 
-  for entry in @entries[start..end] { add_to_count(edit @bytes, entry.part, -1) }
-  for entry in fresh { add_to_count(edit @bytes, entry.part, 1) }
+  add_to_counts(edit @bytes, @entries[start..end], -1)
+  add_to_counts(edit @bytes, fresh, 1)
 
+  spec (earlier, removed, following) = (@entries[..start], @entries[start..end], @entries[end..])
+  prove items_of(@entries) == items_of(earlier) + items_of(removed) + items_of(following)
   later = @entries.size - end
   fresh_end = start + fresh.size
   if fresh_end > end { @entries.extend(fresh[..fresh_end - end]) }
   @entries.copy_items(end, fresh_end, later)
   @entries.truncate(fresh_end + later)
   @entries[start..fresh_end].copy_from(fresh)
+  prove @entries == earlier + fresh + following
+  prove items_of(@entries) == items_of(earlier) + items_of(fresh) + items_of(following)
 }
 
-fn add_to_count(edit header: [u8], part: Part, change: Int) {
-  header.store_be16(count_at(part), u16(Int(header.load_be16(count_at(part))) + change))
+spec fn differ_only_in_counts(bytes: [u8], earlier: [u8]) -> Bool {
+  bytes.size == earlier.size
+    and every i in 0..bytes.size { 4 <= i < header_size or bytes[i] == earlier[i] }
+}
+
+inline fn add_to_counts(edit header: [u8], entries: [Entry], change: Int) {
+  proved require header.size >= header_size and (change == 1 or change == -1)
+  proved require every entry in entries { entry.part == entry.item.part }
+  claim differ_only_in_counts(header, old header)
+  claim every part: Part {
+    header_count(header, part)
+      == header_count(old header, part) + change * count_in(items_of(entries), part)
+  }
+
+  for done, entry in entries {
+    invariant differ_only_in_counts(header, old header)
+    invariant every part: Part {
+      header_count(header, part)
+        == header_count(old header, part) + change * count_in(items_of(entries[..done]), part)
+    }
+
+    prove items_of(entries[..done + 1]) == items_of(entries[..done]) + [entry.item]
+    at = count_at(entry.part)
+    header.store_be16(at, u16(Int(header.load_be16(at)) + change))
+  }
+
+  prove entries[..entries.size] == entries
+}
+
+// Copies the bytes from `offset` on to where an edit takes them from.
+inline fn Buffer.copy_to_source(edit self, offset: Size) {
+  claim @source.size == old @source.size and @bytes.size <= @source.size
+  claim every i in offset..@source.size {
+    @source[i] == if i < @bytes.size { @bytes[i] } else { (old @source)[i] }
+  }
+
+  @source[offset..@bytes.size].copy_from(@bytes[offset..])
 }
 
 // Writes the entries from `start` on, which have been placed and end at `size`.
 fn Buffer.write_from(edit self, start: Size, size: Size) {
-  proved require size <= @limit
+  proved require size <= @limit and start <= @entries.size and @bytes.size <= @source.size
+  proved require are_named_by(@entries, @endings.wires) and are_counted(items_of(@entries), @bytes)
+  proved require are_laid_out(@entries[..start], @bytes)
+  proved require every entry in @entries[start..] { @can_move(entry, end_of(@entries[..start])) }
+  proved require @endings.plan_at(size) == plan_of(items_of(@entries))
   claim @bytes.size == size
   claim groups_of(@entries) == groups_of(old @entries)
+  claim @is_ready() and are_like(@entries, old @entries) and @keeps_id_and_flags(old self)
 
-  var at = @offset_of(start)
-  @source[at..@bytes.size].copy_from(@bytes[at..])
-  resize(edit @bytes, size)
-  for edit entry in @entries[start..] {
-    entry.move_to(@endings, @source, edit @bytes, at, proof_only(empty_plan()))
-    at = entry.end
+  spec items = items_of(@entries)
+  proof {
+    laid_out_around(@entries[..start], @bytes, start)
+    more_items_extend(items, start)
+    prove @entries[..start][..start] == @entries[..start]
+      and items_of(@entries[..start]) == items[..start]
   }
 
+  var at = @offset_of(start)
+  @copy_to_source(at)
+  prove every i in start..@entries.size { @entries[i].is_in(@source) }
+  resize(edit @bytes, size)
+  proof first_stay_laid_out(@entries[..start], old @bytes, start, @bytes)
+  for position in start..@entries.size {
+    invariant are_like(@entries, old @entries) and are_named_by(@entries, @endings.wires)
+    invariant every i in position..@entries.size { @entries[i] == (old @entries)[i] }
+    invariant @bytes.size == size and every i in 0..header_size { @bytes[i] == (old @bytes)[i] }
+    invariant are_laid_out(@entries[..position], @bytes) and at == plan_of(items[..position]).end
+
+    spec (done, before) = (@entries[..position], @bytes)
+    proof {
+      more_items_extend(items, position + 1)
+      prove items[..position + 1][..position] == items[..position]
+        and items_of(done) == items[..position]
+      prove plan_of(items[..position + 1]).is_tidy()
+      prove done[..position] == done
+      laid_out_around(done, before, position)
+    }
+
+    edit entry = @entries[position]
+    entry.move_to(@endings, @source, edit @bytes, at, proof_only(plan_of(items[..position])))
+    at = entry.end
+    proof {
+      first_stay_laid_out(done, before, position, @bytes)
+      one_more_is_laid_out(done, @entries[position], @bytes)
+      prove @entries[..position + 1] == done + [@entries[position]]
+    }
+  }
+
+  prove @entries[..@entries.size] == @entries and items_of(@entries) == items
   @finish_edit()
 }
 
 // Places the names back where the bytes have them.
 fn Buffer.abandon_edit(edit self) {
+  proved require @is_written()
+  claim @is_ready() and are_like(@entries, old @entries)
+
   @place_again()
   @finish_edit()
 }
 
 fn Buffer.place_again(edit self) {
+  proved require @is_written()
+  claim @is_placed() and @endings.wires == old @endings.wires
+
   @endings.forget_from(0)
   _ = place_all(@entries, edit @endings, header_size)
 }
 
 fn Buffer.finish_edit(edit self) {
+  proved require @is_written() and @is_placed()
+  claim @is_ready() and are_like(@entries, old @entries)
+
   resize(edit @source, @bytes.size)
   if @endings.count() >= @sweep_at { @sweep() }
 }
 
 // Keeps only the endings that are in use, so that a message's memory doesn't grow with its edits.
 fn Buffer.sweep(edit self) {
+  proved require @is_written() and @bytes.size <= @source.size
   claim groups_of(@entries) == groups_of(old @entries)
+  claim @is_ready() and are_like(@entries, old @entries)
 
   previous = replace(edit @endings, Endings())
-  for edit entry in @entries {
-    entry.owner = @endings.add(previous.name(entry.owner))
-    for edit name in entry.names[..entry.name_count] { name = @endings.add(previous.name(name)) }
+  for position in 0..@entries.size {
+    invariant are_unmoved(@entries, old @entries) and are_like(@entries, old @entries)
+    invariant every i in 0..position { @entries[i].is_named_by(@endings.wires) }
+    invariant every i in position..@entries.size { @entries[i] == (old @entries)[i] }
+
+    @entries[position].carry_over(previous, edit @endings)
   }
 
+  proof unmoved_stay_laid_out(@entries, old @entries, @bytes)
   @place_again()
   @postpone_sweep()
 }
@@ -330,6 +653,9 @@ fn Buffer.postpone_sweep(edit self) {
 }
 
 fn resize(edit bytes: List<u8>, size: Size) {
+  claim bytes.size == size
+    and every i in 0..min(size, old bytes.size) { bytes[i] == (old bytes)[i] }
+
   bytes.truncate(size)
   bytes.grow_to(size, 0)
 }

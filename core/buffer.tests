@@ -23,6 +23,6 @@ test "endless edits, even refused ones, use bounded memory and keep the names ri
     expect put(edit fresh, 0, 0, alias(0)) == []
     expect put(edit fresh, 1, 1, alias(if is_refused { 1 } else { number })) == []
     expect buffer.bytes == fresh.bytes
-    expect buffer.record(buffer.entries[0]) == alias(0)
+    expect buffer.record(0) == alias(0)
   }
 }

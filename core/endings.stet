@@ -138,6 +138,10 @@ pub spec fn Endings.holds(self, ending: Ending, wire: [u8]) -> Bool {
   ending < @wires.size and @wires[ending] == wire
 }
 
+pub spec fn Endings.wires_of(self, endings: [Ending]) -> [[u8]] {
+  endings.map(ending => @wires.get(ending) else [])
+}
+
 // Whether the only change since `earlier` is that some endings were added.
 pub spec fn Endings.grew_from(self, earlier: Endings) -> Bool {
   @spots == earlier.spots

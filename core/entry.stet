@@ -52,7 +52,9 @@ pub spec fn Entry.is_named_by(self, wires: [[u8]]) -> Bool {
 
 // Whether these bytes have the item's head and tail where the entry says.
 pub spec fn Entry.is_in(self, source: [u8]) -> Bool {
-  @head_at + @head_size <= @end - @tail_size
+  @item.head_size() == @head_size
+    and @item.tail.size == @tail_size
+    and @head_at + @head_size <= @end - @tail_size
     and @end <= source.size
     and appears_at(source, @item.fixed, @head_at)
     and appears_at(source, @item.leading, @head_at + @head_size - @item.leading.size)
@@ -199,6 +201,29 @@ inline fn Entry.write_names(
   at
 }
 
+// Has the head of an entry with no names take in the bytes up to `end`.
+pub fn Entry.grow_head(edit self, end: Size, added: ProofOnly<List<u8>>) {
+  @end = end
+  @head_size = u32(end - @head_at)
+  @item = proof_only(Item { ..@item, leading: @item.leading + added })
+}
+
+// Gives the entry's names their numbers in a new set of endings.
+pub fn Entry.carry_over(edit self, previous: Endings, edit endings: Endings) {
+  proved require @is_named_by(previous.wires)
+  claim @is_named_by(endings.wires) and endings.grew_from(old endings)
+  claim self == Entry { ..old self, owner: @owner, names: @names }
+
+  @owner = endings.add(previous.name(@owner))
+  for i in 0..@name_count {
+    invariant endings.grew_from(old endings) and endings.holds(@owner, @item.owner)
+    invariant every done in 0..i { endings.holds(@names[done], @item.names[done]) }
+    invariant every later in i..@name_count { @names[later] == (old @names)[later] }
+
+    @names[i] = endings.add(previous.name(@names[i]))
+  }
+}
+
 pub fn Entry.head(self, source: [u8]) -> [u8] { source[@head_at..@head_at + @head_size] }
 
 fn Entry.tail(self, source: [u8]) -> [u8] { source[@end - @tail_size..@end] }
@@ -233,6 +258,20 @@ pub fn Entry.record(self, endings: Endings, source: [u8]) -> Record {
   Record(endings.name(@owner), @kind(source), head.load_be32(4), data, @class(source)) catch _ {
     panic("an entry is made from a sound record")
   }
+}
+
+pub fn records_of(entries: [Entry], endings: Endings, source: [u8]) -> List<Record> {
+  proved require are_named_by(entries, endings.wires)
+    and every entry in entries { entry.is_in(source) }
+  claim result.size == entries.size
+  claim every i, entry in entries {
+    record_content(entry.part, result[i]) == entry.item.content()
+  }
+
+  var records = List<Record>()
+  records.reserve(entries.size)
+  for entry in entries { records.push(entry.record(endings, source)) }
+  records
 }
 
 pub spec fn question_content(question: Question) -> Content {

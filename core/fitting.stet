@@ -3,7 +3,7 @@
 // Shared endings make a group's size depend on what else is kept, so each choice is measured.
 
 import ./endings { Endings, max_target }
-import ./entry { Entry, groups_of, header_size }
+import ./entry { Entry, are_named_by, groups_of, header_size }
 import ./group { Group, is_fair_cut, size_in }
 
 type Candidate { id: Int, priority: Int, positions: List<u32> }
@@ -12,6 +12,9 @@ type Candidate { id: Int, priority: Int, positions: List<u32> }
 // fits beside the required groups and those kept so far. Returns the others' ids. It leaves the
 // names placed in no useful way.
 pub fn choose_groups_to_drop(entries: [Entry], edit endings: Endings, limit: Size) -> Set<Int> {
+  proved require are_named_by(entries, endings.wires)
+  claim endings.wires == old endings.wires
+
   var required = List<u32>(), by_group = Map<Int, Candidate>()
   required.reserve(entries.size)
   by_group.reserve(entries.size)
@@ -50,6 +53,9 @@ fn choose_within_reach(
   edit endings: Endings,
   limit: Size,
 ) -> Set<Int> {
+  proved require are_named_by(entries, endings.wires)
+  claim endings.wires == old endings.wires
+
   endings.forget_from(0)
   var dropped = Set<Int>(), size: Size = header_size
   for position in required { size = entries[position].place(edit endings, size) }
@@ -78,6 +84,9 @@ fn choose_beyond_reach(
   edit endings: Endings,
   limit: Size,
 ) -> Set<Int> {
+  proved require are_named_by(entries, endings.wires)
+  claim endings.wires == old endings.wires
+
   var trial = Trial { kept: required, ends: [] }
 
   // Groups are tried in batches that double while they fit, so a message that's only a little too
@@ -110,6 +119,9 @@ fn Trial.keep_if_room(
   edit endings: Endings,
   limit: Size,
 ) -> Bool {
+  proved require are_named_by(entries, endings.wires)
+  claim endings.wires == old endings.wires
+
   for candidate in batch {
     for position in candidate.positions { @kept.insert(@prepare_change(position), position) }
   }
@@ -130,6 +142,9 @@ fn Trial.prepare_change(edit self, position: u32) -> Size {
 }
 
 fn Trial.fits(edit self, entries: [Entry], edit endings: Endings, limit: Size) -> Bool {
+  proved require are_named_by(entries, endings.wires)
+  claim endings.wires == old endings.wires
+
   var at: Size = @ends.last() else header_size
   endings.forget_from(at)
   for position in @kept[@ends.size..] {
@@ -141,15 +156,23 @@ fn Trial.fits(edit self, entries: [Entry], edit endings: Endings, limit: Size) -
   true
 }
 
+pub spec fn is_dropped(group: Group, dropped: Set<Int>) -> Bool {
+  group.need != :required and dropped.has(group.id)
+}
+
 // Splits the entries into those that stay and those that go.
 pub fn split(entries: [Entry], dropped: Set<Int>) -> (List<Entry>, List<Entry>) {
   // These hold whichever groups were chosen.
   claim is_fair_cut(groups_of(entries), groups_of(result.0))
   claim if result.1.is_empty() { result.0 == entries }
+  claim result.0 == entries.filter(entry => not is_dropped(entry.group, dropped))
+  claim result.1 == entries.filter(entry => is_dropped(entry.group, dropped))
 
   var kept = List<Entry>(), left_out = List<Entry>()
   kept.reserve(entries.size)
   for done, entry in entries {
+    invariant kept == entries[..done].filter(other => not is_dropped(other.group, dropped))
+    invariant left_out == entries[..done].filter(other => is_dropped(other.group, dropped))
     invariant every group: Group {
       size_in(groups_of(kept), group)
         == if group.need != :required and dropped.has(group.id) {
@@ -159,8 +182,8 @@ pub fn split(entries: [Entry], dropped: Set<Int>) -> (List<Entry>, List<Entry>) 
         }
     }
 
-    is_dropped = entry.group.need != :required and dropped.has(entry.group.id)
-    if is_dropped { left_out.push(entry) } else { kept.push(entry) }
+    goes = entry.group.need != :required and dropped.has(entry.group.id)
+    if goes { left_out.push(entry) } else { kept.push(entry) }
   }
 
   (kept, left_out)
