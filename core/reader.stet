@@ -10,6 +10,7 @@ import ./group { Group, questions }
 import ./layout { layout_of }
 import ./name { labels_end, max_name_size }
 import ./record_sets
+import ./rows { are_orderly, rows_of }
 
 // Each case has the offset of the item that's at fault.
 pub type Malformed =
@@ -42,7 +43,23 @@ type Reader {
   ending_at: List<Ending?>,  // This has an item for each offset within a pointer's reach.
 }
 
+spec fn Reader.is_sound(self) -> Bool {
+  @buffer.bytes.size <= @buffer.source.size and every noted in @ending_at {
+    if noted is some(ending) { ending < @buffer.endings.wires.size }
+  }
+}
+
+// Whether the entry is ready for the buffer, apart from its group.
+spec fn Reader.has_read(self, entry: Entry) -> Bool {
+  @buffer.has_staged(entry) and entry.item.is_sound() and entry.group == ungrouped
+}
+
 pub fn read_packet(packet: [u8]) -> Buffer fails Malformed | NoRoom {
+  claim if succeeds { result.is_ready() and are_orderly(rows_of(result.entries)) }
+  claim if succeeds {
+    every entry in result.entries { entry.group.id <= result.entries.size }
+  }
+
   if packet.size < header_size { fail Malformed.truncated(0) }
   if packet.size > max_message_size { fail NoRoom { needed: packet.size, limit: max_message_size } }
   var reader = Reader {
@@ -54,8 +71,17 @@ pub fn read_packet(packet: [u8]) -> Buffer fails Malformed | NoRoom {
   var entries = List<Entry>()
   count = Part.all.sum(part => Int(packet.load_be16(count_at(part))))
   entries.reserve(min(count, packet.size / record_head_size))
-  for part in Part.all {
+  spec empty = reader.buffer
+  for done, part in Part.all {
+    invariant reader.is_sound() and reader.buffer.only_staged(empty)
+    invariant every entry in entries { reader.has_read(entry) and Int(entry.part) < done }
+    invariant are_in_order(entries)
+
     for _ in 0..packet.load_be16(count_at(part)) {
+      invariant reader.is_sound() and reader.buffer.only_staged(empty)
+      invariant every entry in entries { reader.has_read(entry) and Int(entry.part) <= done }
+      invariant are_in_order(entries)
+
       entries.push(
         if part == :question { reader.question(packet) } else { reader.record(packet, part) }
       )
@@ -64,11 +90,24 @@ pub fn read_packet(packet: [u8]) -> Buffer fails Malformed | NoRoom {
 
   if reader.at < packet.size { fail Malformed.trailing_bytes(reader.at) }
   record_sets.assign_groups(edit entries, edit reader.buffer.endings, reader.buffer.source)
+  spec rows = rows_of(entries)
+  prove are_orderly(rows)
   reader.buffer.fill(entries)
+  prove rows_of(reader.buffer.entries) == rows
   take reader.buffer
 }
 
+spec fn are_in_order(entries: [Entry]) -> Bool {
+  every j in 0..entries.size {
+    every i in 0..j { Int(entries[i].part) <= Int(entries[j].part) }
+  }
+}
+
 fn Reader.question(edit self, packet: [u8]) -> Entry fails Malformed {
+  proved require @is_sound()
+  claim @is_sound() and @buffer.only_staged(old @buffer)
+  claim if succeeds { @has_read(result) and result.part == :question }
+
   owner = @name(packet)
   head = packet.slice(@at, @at + question_head_size) else fail Malformed.truncated(@at)
   @at += question_head_size
@@ -76,6 +115,10 @@ fn Reader.question(edit self, packet: [u8]) -> Entry fails Malformed {
 }
 
 fn Reader.record(edit self, packet: [u8], part: Part) -> Entry fails Malformed {
+  proved require @is_sound() and part != :question
+  claim @is_sound() and @buffer.only_staged(old @buffer)
+  claim if succeeds { @has_read(result) and result.part == part }
+
   owner = @name(packet)
   head_at = @at
   data_at = head_at + record_head_size
@@ -92,7 +135,14 @@ fn Reader.record(edit self, packet: [u8], part: Part) -> Entry fails Malformed {
   names_at = data_at + (layout.names_start(data) else fail Malformed.bad_data(data_at))
   @at = names_at
   var names = [root; 2]
-  for i in 0..layout.names { names[i] = @name(packet[..end]) }
+  for i in 0..layout.names {
+    invariant @is_sound() and @buffer.only_staged(old @buffer)
+    invariant owner < @buffer.endings.wires.size
+      and every name in names { name < @buffer.endings.wires.size }
+
+    names[i] = @name(packet[..end])
+  }
+
   tail = packet[@at..end]
   if not layout.allows_trailing(tail.size) { fail Malformed.bad_data(data_at) }
   @at = end
@@ -104,6 +154,10 @@ fn Reader.record(edit self, packet: [u8], part: Part) -> Entry fails Malformed {
 
 // Reads a name that has to end within `bytes`.
 fn Reader.name(edit self, bytes: [u8]) -> Ending fails Malformed {
+  proved require @is_sound()
+  claim @is_sound() and @buffer.only_staged(old @buffer)
+  claim if succeeds { result < @buffer.endings.wires.size }
+
   start = @at
   last = labels_end(bytes, start) else fail Malformed.truncated(start)
   var rest = root
@@ -123,6 +177,8 @@ fn Reader.name(edit self, bytes: [u8]) -> Ending fails Malformed {
   // Some senders point at a final zero or at another pointer, so `last` is noted too.
   var ending = name, at = start
   while at <= last and at < @ending_at.size {
+    invariant @is_sound() and ending < @buffer.endings.wires.size
+
     @ending_at[at] = ending
     ending = @buffer.endings.without_first_label(ending)
     at += 1 + Int(bytes[at])

@@ -10,12 +10,38 @@ type SetKey { part: Part, owner: Ending, kind: u16, class: u16 }
 
 // Gives each set of records a group, with an id from 1 up to the number of entries.
 pub fn assign_groups(edit entries: [Entry], edit endings: Endings, source: [u8]) {
+  proved require every entry in entries { entry.owner < endings.wires.size }
+  claim endings.grew_from(old endings) and entries.size == old entries.size
+  claim every i, entry in entries { entry == Entry { ..(old entries)[i], group: entry.group } }
+  claim every i, entry in entries {
+    if entry.part == :question {
+      entry.group == (old entries)[i].group
+    } else {
+      has_leader(entries, entry.part, entry.group, entries.size)
+    }
+  }
+
   var zone = referral_zone(entries, source)
   if zone is some(name) { zone = endings.lower_case(name) }
 
   var groups = Map<SetKey, Group>()
   groups.reserve(entries.size)
   for position, edit entry in entries {
+    invariant endings.grew_from(old endings) and entries.size == old entries.size
+    invariant every i, other in entries {
+      other == Entry { ..(old entries)[i], group: other.group }
+    }
+
+    invariant every i, other in entries {
+      if i >= position or other.part == :question {
+        other.group == (old entries)[i].group
+      } else {
+        has_leader(entries, other.part, other.group, position)
+      }
+    }
+
+    invariant every key, group in groups { has_leader(entries, key.part, group, position) }
+
     if entry.part == :question { continue }
     owner = endings.lower_case(entry.owner)
     key = SetKey {
@@ -30,6 +56,13 @@ pub fn assign_groups(edit entries: [Entry], edit endings: Endings, source: [u8])
       Group { id: position + 1, need: need_of(entry.part, key.kind, is_in_zone) }
     })
   }
+}
+
+// A group's id is one more than the position of its first entry, which is among the first few.
+pub spec fn has_leader(entries: [Entry], part: Part, group: Group, count: Int) -> Bool {
+  1 <= group.id <= min(count, entries.size)
+    and entries[group.id - 1].group == group
+    and entries[group.id - 1].part == part
 }
 
 // A signature belongs with the set that it signs, whose type begins its data.
