@@ -18,8 +18,13 @@ import ./layout { layout_of }
 import ./labels { is_wire, wire_is_labels }
 import ./meaning { bytes_before_names, names_in }
 import ./name { whole_name_end }
+import ./outcome {
+  dropping_is_an_outcome, is_outcome, keeping_all_is_an_outcome, reports_the_rest, rows_of_some,
+  tells_of,
+}
 import ./plan { Item, body_of, empty_plan, items_in_turn, joined, more_items_extend, plan_of }
 import ./record { Question, Record }
+import ./rows { are_orderly, rows_of, some_are_orderly }
 
 pub const max_message_size = 65_535
 const min_sweep_count = 1024
@@ -371,7 +376,9 @@ pub fn Buffer.splice(edit self, start: Size, end: Size, fresh: [Entry]) -> List<
 
   proved require @is_ready() and are_named_by(fresh, @endings.wires)
   proved require every entry in fresh { @can_move(entry, end_of(@entries[..start])) }
+  proved require are_orderly(rows_of(wanted))
   claim @is_ready() and @keeps_id_and_flags(old self)
+  claim if succeeds { is_outcome(rows_of(wanted), rows_of(@entries), result) }
   claim if succeeds { is_fair_cut(groups_of(wanted), groups_of(@entries)) }
   claim if succeeds and result.is_empty() { groups_of(@entries) == groups_of(wanted) }
   claim if fails { @bytes == old @bytes and are_like(@entries, old @entries) }
@@ -406,12 +413,15 @@ pub fn Buffer.splice(edit self, start: Size, end: Size, fresh: [Entry]) -> List<
   }
 
   @write_from(start, size)
+  prove rows_of(@entries) == rows_of(wanted)
+  proof keeping_all_is_an_outcome(rows_of(wanted))
   []
 }
 
 pub fn Buffer.set_limit(edit self, limit: Limit) -> List<LeftOut> fails NoRoom {
-  proved require @is_ready()
+  proved require @is_ready() and are_orderly(rows_of(@entries))
   claim @is_ready() and @keeps_id_and_flags(old self)
+  claim if succeeds { is_outcome(rows_of(old @entries), rows_of(@entries), result) }
   claim if succeeds { is_fair_cut(groups_of(old @entries), groups_of(@entries)) }
   claim if succeeds and result.is_empty() { groups_of(@entries) == groups_of(old @entries) }
   claim if succeeds { @limit == limit } else { @limit == old @limit and @bytes == old @bytes }
@@ -420,6 +430,7 @@ pub fn Buffer.set_limit(edit self, limit: Limit) -> List<LeftOut> fails NoRoom {
   proof laid_out_around(@entries, @bytes, 0)
   if @bytes.size > limit { return @refit(copy @entries, limit) }
   @limit = limit
+  proof keeping_all_is_an_outcome(rows_of(@entries))
   []
 }
 
@@ -427,7 +438,9 @@ pub fn Buffer.set_limit(edit self, limit: Limit) -> List<LeftOut> fails NoRoom {
 fn Buffer.refit(edit self, wanted: [Entry], limit: Limit) -> List<LeftOut> fails NoRoom {
   proved require limit <= @limit and @is_written() and are_named_by(wanted, @endings.wires)
   proved require every entry in wanted { @can_move(entry, header_size) }
+  proved require are_orderly(rows_of(wanted))
   claim @is_ready() and @keeps_id_and_flags(old self)
+  claim if succeeds { is_outcome(rows_of(wanted), rows_of(@entries), result) }
   claim if succeeds { is_fair_cut(groups_of(wanted), groups_of(@entries)) }
   claim if succeeds and result.is_empty() { groups_of(@entries) == groups_of(wanted) }
   claim if succeeds { @limit == limit } else { @limit == old @limit and @bytes == old @bytes }
@@ -444,11 +457,22 @@ fn Buffer.refit(edit self, wanted: [Entry], limit: Limit) -> List<LeftOut> fails
 
   @copy_to_source(0)
   prove every entry in wanted { entry.is_in(@source) and @can_move(entry, header_size) }
+  proof {
+    rows_of_some(wanted, group => fitting.is_dropped(group, dropped))
+    rows_of_some(wanted, group => not fitting.is_dropped(group, dropped))
+    some_are_orderly(rows_of(wanted), row => fitting.is_dropped(row.group, dropped))
+  }
+
   report = @report(left_out)
+  prove is_outcome(rows_of(wanted), rows_of(kept), report) by {
+    dropping_is_an_outcome(rows_of(wanted), group => fitting.is_dropped(group, dropped), report)
+  }
+
   @replace_entries(0, @entries.size, kept)
   prove @entries == kept
   proof none_are_laid_out(@entries[..0], @bytes)
   @write_from(0, size)
+  prove rows_of(@entries) == rows_of(kept)
   @limit = limit
   report
 }
@@ -456,17 +480,35 @@ fn Buffer.refit(edit self, wanted: [Entry], limit: Limit) -> List<LeftOut> fails
 fn Buffer.report(self, left_out: [Entry]) -> List<LeftOut> {
   proved require are_named_by(left_out, @endings.wires)
   proved require every entry in left_out { entry.is_in(@source) }
+  proved require are_orderly(rows_of(left_out))
+    and every entry in left_out { entry.group.need != :required }
   claim result.is_empty() == left_out.is_empty()
+  claim reports_the_rest(rows_of(left_out), [], result)
 
-  groups = left_out.group_by(entry => entry.group)
+  spec rows = rows_of(left_out)
+  groups = left_out.group_by(entry => entry.group).into_list()
+  prove every pair in groups {
+    pair.1.size > 0 and pair.1 == left_out.filter(entry => entry.group == pair.0)
+  }
+
+  prove every entry in left_out {
+    any pair in groups { pair.0 == entry.group }
+  }
+
   var report = List<LeftOut>()
   report.reserve(groups.size)
-  for group, members in groups {
+  for done, (group, members) in groups {
+    invariant report.size == done and every i in 0..done { tells_of(report[i], groups[i].0, rows) }
+
+    proof rows_of_some(left_out, other => other == group)
+    prove every entry in members { left_out.has(entry) and entry.group == group }
+    prove every entry in members { entry.part == members[0].part and entry.part != :question }
     :optional(priority) = group.need else panic("a required group is never dropped")
     section = section_of(members[0].part)
     report.push(LeftOut { section, priority, records: records_of(members, @endings, @source) })
   }
 
+  prove every pair in groups { left_out.has(pair.1[0]) and pair.1[0].group == pair.0 }
   report
 }
 
