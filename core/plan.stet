@@ -186,6 +186,81 @@ pub spec fn Item.content(self) -> Content {
   }
 }
 
+// Takes a question or a record apart where its type has names.
+pub spec fn item_of(content: Content) -> Item {
+  opaque
+
+  fixed = word_bytes(content.kind) + word_bytes(content.class)
+  if content.part == :question { return Item { part: :question, owner: content.owner, fixed } }
+  ttl = word_bytes(content.ttl / 65_536) + word_bytes(content.ttl % 65_536)
+  item = Item {
+    part: content.part,
+    owner: content.owner,
+    fixed: fixed + ttl,
+    leading: content.data,
+  }
+
+  start = bytes_before_names(content.kind)
+  if names_in(content.kind) == 0 or content.data.size <= start { return item }
+  leading = content.data[..start]
+  (first, after_first) = cut_name(content.data[start..])
+  if names_in(content.kind) == 1 {
+    return Item { ..item, leading, names: [first], tail: after_first }
+  }
+
+  (second, tail) = cut_name(after_first)
+  Item { ..item, leading, names: [first, second], tail }
+}
+
+// Returns the name that the bytes begin with, and what follows it.
+spec fn cut_name(bytes: [u8]) -> ([u8], [u8]) {
+  decreases bytes.size
+
+  if bytes.size == 0 or bytes[0] == 0 or not has_label(bytes) {
+    return (bytes[..min(1, bytes.size)], bytes[min(1, bytes.size)..])
+  }
+
+  (name, rest) = cut_name(after_label(bytes))
+  (first_label(bytes) + name, rest)
+}
+
+proof fn name_is_cut(wire: [u8], rest: [u8]) {
+  require is_wire(wire)
+  decreases wire.size
+  claim cut_name(wire + rest) == (wire, rest)
+
+  if wire[0] != 0 {
+    name_is_cut(after_label(wire), rest)
+    prove after_label(wire + rest) == after_label(wire) + rest
+    prove first_label(wire + rest) + after_label(wire) == wire
+  }
+}
+
+pub proof fn content_gives_item(item: Item) {
+  require item.is_sound()
+  claim item_of(item.content()) == item
+
+  content = item.content()
+  prove word_bytes(content.kind) + word_bytes(content.class) == item.fixed[..4]
+  if item.part != :question {
+    prove content.ttl / 65_536 == item.word(4) and content.ttl % 65_536 == item.word(6)
+    prove item.fixed[..4] + (word_bytes(item.word(4)) + word_bytes(item.word(6))) == item.fixed
+  }
+
+  if item.names.size == 1 {
+    name_is_cut(item.names[0], item.tail)
+    prove joined(item.names) == item.names[0] by { unfold joined(item.names) 2 }
+    prove content.data[item.leading.size..] == item.names[0] + item.tail
+  } else if item.names.size == 2 {
+    name_is_cut(item.names[0], item.names[1] + item.tail)
+    name_is_cut(item.names[1], item.tail)
+    prove joined(item.names) == item.names[0] + item.names[1] by { unfold joined(item.names) 3 }
+    prove content.data[item.leading.size..] == item.names[0] + (item.names[1] + item.tail)
+  }
+
+  unfold item_of(content)
+}
+
 pub proof fn more_names_extend(plan: Plan, names: [[u8]], count: Int) {
   require 0 <= count <= names.size
   decreases names.size

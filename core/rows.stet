@@ -4,6 +4,7 @@ import ./entry { Entry, Part, items_of }
 import ./group { Group }
 import ./laid_out { are_counted, count_in }
 import ./meaning { Content, count_before, part_at }
+import ./plan { Item, content_gives_item, item_of, plan_of }
 
 pub spec data Row { content: Content, group: Group }
 
@@ -12,6 +13,20 @@ pub spec fn rows_of(entries: [Entry]) -> [Row] {
 }
 
 pub spec fn contents_of(rows: [Row]) -> [Content] { rows.map(row => row.content) }
+
+pub spec fn plain_items(rows: [Row]) -> [Item] { rows.map(row => item_of(row.content)) }
+
+// Returns the size of a message that has just these rows.
+pub spec fn size_of(rows: [Row]) -> Int { plan_of(plain_items(rows)).end }
+
+pub proof fn rows_give_items(entries: [Entry]) {
+  require every entry in entries { entry.item.is_sound() }
+  claim plain_items(rows_of(entries)) == items_of(entries)
+
+  prove every entry in entries { item_of(entry.item.content()) == entry.item } by {
+    content_gives_item(entry.item)
+  }
+}
 
 pub spec fn count_of(rows: [Row], part: Part) -> Int { rows.count(row => row.content.part == part) }
 
