@@ -23,8 +23,10 @@ import ./outcome {
   tells_of,
 }
 import ./plan { Item, body_of, empty_plan, items_in_turn, joined, more_items_extend, plan_of }
+import ./outcome { is_refusal }
+import ./ranking { is_dropped }
 import ./record { Question, Record }
-import ./rows { are_orderly, rows_of, some_are_orderly }
+import ./rows { are_orderly, rows_give_items, rows_of, size_of, some_are_orderly }
 
 pub const max_message_size = 65_535
 const min_sweep_count = 1024
@@ -378,7 +380,11 @@ pub fn Buffer.splice(edit self, start: Size, end: Size, fresh: [Entry]) -> List<
   proved require every entry in fresh { @can_move(entry, end_of(@entries[..start])) }
   proved require are_orderly(rows_of(wanted))
   claim @is_ready() and @keeps_id_and_flags(old self)
-  claim if succeeds { is_outcome(rows_of(wanted), rows_of(@entries), result) }
+  claim if succeeds {
+    is_outcome(rows_of(wanted), @limit, rows_of(@entries), result)
+  }
+
+  claim if fails NoRoom(refusal) { is_refusal(rows_of(wanted), @limit, refusal) }
   claim if succeeds { is_fair_cut(groups_of(wanted), groups_of(@entries)) }
   claim if succeeds and result.is_empty() { groups_of(@entries) == groups_of(wanted) }
   claim if fails { @bytes == old @bytes and are_like(@entries, old @entries) }
@@ -401,6 +407,7 @@ pub fn Buffer.splice(edit self, start: Size, end: Size, fresh: [Entry]) -> List<
   size = place_all(@entries[end..], edit @endings, place_all(fresh, edit @endings, offset))
   prove @endings.plan_at(size) == plan_of(items_of(wanted))
   prove every entry in wanted[start..] { @can_move(entry, offset) }
+  proof rows_give_items(wanted)
   if size > @limit {
     return @refit(@entries[..start] + fresh + @entries[end..], @limit)
   }
@@ -414,23 +421,28 @@ pub fn Buffer.splice(edit self, start: Size, end: Size, fresh: [Entry]) -> List<
 
   @write_from(start, size)
   prove rows_of(@entries) == rows_of(wanted)
-  proof keeping_all_is_an_outcome(rows_of(wanted))
+  proof keeping_all_is_an_outcome(rows_of(wanted), @limit)
   []
 }
 
 pub fn Buffer.set_limit(edit self, limit: Limit) -> List<LeftOut> fails NoRoom {
   proved require @is_ready() and are_orderly(rows_of(@entries))
   claim @is_ready() and @keeps_id_and_flags(old self)
-  claim if succeeds { is_outcome(rows_of(old @entries), rows_of(@entries), result) }
+  claim if succeeds {
+    is_outcome(rows_of(old @entries), limit, rows_of(@entries), result)
+  }
+
+  claim if fails NoRoom(refusal) { is_refusal(rows_of(old @entries), limit, refusal) }
   claim if succeeds { is_fair_cut(groups_of(old @entries), groups_of(@entries)) }
   claim if succeeds and result.is_empty() { groups_of(@entries) == groups_of(old @entries) }
   claim if succeeds { @limit == limit } else { @limit == old @limit and @bytes == old @bytes }
   claim if fails { are_like(@entries, old @entries) }
 
   proof laid_out_around(@entries, @bytes, 0)
+  proof rows_give_items(@entries)
   if @bytes.size > limit { return @refit(copy @entries, limit) }
   @limit = limit
-  proof keeping_all_is_an_outcome(rows_of(@entries))
+  proof keeping_all_is_an_outcome(rows_of(@entries), limit)
   []
 }
 
@@ -438,9 +450,13 @@ pub fn Buffer.set_limit(edit self, limit: Limit) -> List<LeftOut> fails NoRoom {
 fn Buffer.refit(edit self, wanted: [Entry], limit: Limit) -> List<LeftOut> fails NoRoom {
   proved require limit <= @limit and @is_written() and are_named_by(wanted, @endings.wires)
   proved require every entry in wanted { @can_move(entry, header_size) }
-  proved require are_orderly(rows_of(wanted))
+  proved require are_orderly(rows_of(wanted)) and size_of(rows_of(wanted)) > limit
   claim @is_ready() and @keeps_id_and_flags(old self)
-  claim if succeeds { is_outcome(rows_of(wanted), rows_of(@entries), result) }
+  claim if succeeds {
+    is_outcome(rows_of(wanted), limit, rows_of(@entries), result)
+  }
+
+  claim if fails NoRoom(refusal) { is_refusal(rows_of(wanted), limit, refusal) }
   claim if succeeds { is_fair_cut(groups_of(wanted), groups_of(@entries)) }
   claim if succeeds and result.is_empty() { groups_of(@entries) == groups_of(wanted) }
   claim if succeeds { @limit == limit } else { @limit == old @limit and @bytes == old @bytes }
@@ -450,6 +466,12 @@ fn Buffer.refit(edit self, wanted: [Entry], limit: Limit) -> List<LeftOut> fails
   (kept, left_out) = fitting.split(wanted, dropped)
   @endings.forget_from(0)
   size = place_all(kept, edit @endings, header_size)
+  proof {
+    rows_of_some(wanted, group => not is_dropped(group, dropped))
+    rows_give_items(kept)
+    prove size == size_of(rows_of(kept))
+  }
+
   if size > limit {
     @abandon_edit()
     fail NoRoom { needed: size, limit }
@@ -458,14 +480,13 @@ fn Buffer.refit(edit self, wanted: [Entry], limit: Limit) -> List<LeftOut> fails
   @copy_to_source(0)
   prove every entry in wanted { entry.is_in(@source) and @can_move(entry, header_size) }
   proof {
-    rows_of_some(wanted, group => fitting.is_dropped(group, dropped))
-    rows_of_some(wanted, group => not fitting.is_dropped(group, dropped))
-    some_are_orderly(rows_of(wanted), row => fitting.is_dropped(row.group, dropped))
+    rows_of_some(wanted, group => is_dropped(group, dropped))
+    some_are_orderly(rows_of(wanted), row => is_dropped(row.group, dropped))
   }
 
   report = @report(left_out)
-  prove is_outcome(rows_of(wanted), rows_of(kept), report) by {
-    dropping_is_an_outcome(rows_of(wanted), group => fitting.is_dropped(group, dropped), report)
+  prove is_outcome(rows_of(wanted), limit, rows_of(kept), report) by {
+    dropping_is_an_outcome(rows_of(wanted), group => is_dropped(group, dropped), report)
   }
 
   @replace_entries(0, @entries.size, kept)

@@ -392,6 +392,9 @@ pub fn Endings.forget_from(edit self, offset: Size) {
   claim @spots.size <= old @spots.size and every i, spot in @spots { spot == (old @spots)[i] }
   claim every i in @spots.size..old @spots.size { offset <= (old @spots)[i].at }
   claim if @spots.last() is some(last) { 0 <= last.at < offset }
+  claim every plan: Plan {
+    if plan.end == offset and (old self).has_placed(plan) { @spots == plan.spots }
+  }
 
   while @spelled.last() is some(last) and @nodes[last].spelled_at is some(at) and at >= offset {
     invariant are_alike(@nodes, old @nodes) and are_spots(@spots, @spelled, @nodes, @wires)

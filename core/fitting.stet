@@ -2,46 +2,136 @@
 //
 // Shared endings make a group's size depend on what else is kept, so each choice is measured.
 
-import ./endings { Endings, max_target }
+import ./any_order { order_is_ignored }
+import ./endings { Endings, max_target, placed_earlier }
 import ./entry { Entry, are_named_by, groups_of, header_size }
 import ./group { Group, is_fair_cut, size_in }
+import ./outcome { start_of }
+import ./plan { Item, Plan, item_of, more_items_extend, plan_of }
+import ./ranking {
+  Progress, are_positions, are_ranked, are_rising, chosen, dropping_is_fair, fair_is_good,
+}
+import ./ranking {
+  group_can_come_last, is_chosen, is_dropped, is_good_choice, items_at, keeping_is_fair,
+  positions_pick_rows,
+}
+import ./rows { Row, are_orderly, plain_items, rows_give_items, rows_of, size_of }
 
 type Candidate { id: Int, priority: Int, positions: List<u32> }
+
+spec fn Candidate.group(self) -> Group { Group { id: @id, need: :optional(@priority) } }
+
+spec fn Candidate.is_in(self, rows: [Row]) -> Bool {
+  @positions.size > 0 and are_positions(@positions, rows, group => group == @group())
+}
+
+spec fn groups_in(candidates: [Candidate]) -> [Group] {
+  candidates.map(candidate => candidate.group())
+}
+
+// Whether these have the positions of all the rows, with the candidates in the order to try them.
+spec fn are_sorted_out(rows: [Row], required: [u32], candidates: [Candidate]) -> Bool {
+  are_positions(required, rows, group => is_chosen(group, []))
+    and (every candidate in candidates { candidate.is_in(rows) })
+    and are_ranked(rows, groups_in(candidates))
+}
+
+// Whether placing an entry does what the plain writer would do for its row.
+spec fn can_place(entries: [Entry], wires: [[u8]]) -> Bool {
+  every i, entry in entries {
+    entry.is_named_by(wires) and entry.item == item_of(rows_of(entries)[i].content)
+  }
+}
 
 // Takes the optional groups by priority, and then in the message's order, and keeps each one that
 // fits beside the required groups and those kept so far. Returns the others' ids. It leaves the
 // names placed in no useful way.
 pub fn choose_groups_to_drop(entries: [Entry], edit endings: Endings, limit: Size) -> Set<Int> {
-  proved require are_named_by(entries, endings.wires)
+  proved require are_named_by(entries, endings.wires) and are_orderly(rows_of(entries))
   claim endings.wires == old endings.wires
+  claim is_good_choice(rows_of(entries), result, limit)
 
-  var required = List<u32>(), by_group = Map<Int, Candidate>()
-  required.reserve(entries.size)
-  by_group.reserve(entries.size)
-  for position, entry in entries {
-    match entry.group.need {
-      :required => required.push(u32(position))
-      :optional(priority) => {
-        edit candidate = by_group.get_or_insert(entry.group.id, Candidate {
-          id: entry.group.id,
-          priority,
-          positions: [],
-        })
-
-        candidate.positions.push(u32(position))
-      }
-    }
-  }
-
-  var candidates = List<Candidate>()
-  candidates.reserve(by_group.size)
-  for (_, candidate) in take by_group.into_list() { candidates.push(candidate) }
-  candidates.sort_with((a, b) => a.priority > b.priority)
+  proof rows_give_items(entries)
+  prove every i, entry in entries { entry.item == plain_items(rows_of(entries))[i] }
+  (required, candidates) = sort_out(entries)
   if limit <= max_target + 1 {
     choose_within_reach(required, candidates, entries, edit endings, limit)
   } else {
     choose_beyond_reach(required, candidates, entries, edit endings, limit)
   }
+}
+
+// Returns the positions of the required entries, and the optional groups in the order to try them.
+fn sort_out(entries: [Entry]) -> (List<u32>, List<Candidate>) {
+  spec rows = rows_of(entries)
+
+  proved require are_orderly(rows)
+  claim are_sorted_out(rows, result.0, result.1)
+
+  // `slots` says where each group is among the candidates.
+  var required = List<u32>(), candidates = List<Candidate>(), slots = Map<Int, Size>()
+  required.reserve(entries.size)
+  candidates.reserve(entries.size)
+  slots.reserve(entries.size)
+  for position, entry in entries {
+    invariant are_positions(required, rows[..position], group => is_chosen(group, []))
+    invariant every candidate in candidates { candidate.is_in(rows[..position]) }
+    invariant every id, slot in slots { slot < candidates.size and candidates[slot].id == id }
+    invariant every slot, candidate in candidates { slots.get(candidate.id) == slot }
+    invariant every i in 0..position {
+      rows[i].group.need == :required or slots.has(rows[i].group.id)
+    }
+
+    invariant every j in 0..candidates.size {
+      every i in 0..j { candidates[i].positions[0] < candidates[j].positions[0] }
+    }
+
+    prove every candidate in candidates {
+      candidate.id != entry.group.id or candidate.group() == entry.group
+    } by {
+      prove rows[candidate.positions[0]].may_precede(rows[position])
+    }
+
+    match entry.group.need {
+      :required => required.push(u32(position))
+      :optional(priority) => {
+        slot = slots.get_or_insert(entry.group.id, candidates.size)
+        if slot == candidates.size {
+          candidates.push(Candidate { id: entry.group.id, priority, positions: [] })
+        }
+
+        candidates[slot].positions.push(u32(position))
+      }
+    }
+  }
+
+  prove rows[..entries.size] == rows
+  prove every candidate in candidates {
+    start_of(rows, candidate.group()) == candidate.positions[0]
+  }
+
+  prove every row in rows {
+    row.group.need == :required or any candidate in candidates { candidate.group() == row.group }
+  }
+
+  candidates.sort_with((a, b) => a.priority > b.priority)
+  prove every candidate in candidates {
+    candidate.is_in(rows) and start_of(rows, candidate.group()) == candidate.positions[0]
+  }
+
+  prove every j in 0..candidates.size {
+    every i in 0..j { candidates[i].id != candidates[j].id }
+  }
+
+  prove every j in 0..candidates.size {
+    every i in 0..j {
+      candidates[i].priority > candidates[j].priority
+        or (candidates[i].priority == candidates[j].priority
+          and candidates[i].positions[0] < candidates[j].positions[0])
+    }
+  }
+
+  (required, candidates)
 }
 
 // Where a pointer can reach every byte, each ending is spelled out once, and the order of the
@@ -53,27 +143,85 @@ fn choose_within_reach(
   edit endings: Endings,
   limit: Size,
 ) -> Set<Int> {
-  proved require are_named_by(entries, endings.wires)
-  claim endings.wires == old endings.wires
+  spec rows = rows_of(entries)
 
+  proved require can_place(entries, endings.wires) and are_sorted_out(rows, required, candidates)
+  proved require limit <= max_target + 1
+  claim endings.wires == old endings.wires and is_good_choice(rows, result, limit)
+
+  spec ranked = groups_in(candidates)
+  spec var kept: [Group] = []
+  spec var placed = items_at(rows, required)
+  proof positions_pick_rows(required, rows, group => is_chosen(group, []))
   endings.forget_from(0)
-  var dropped = Set<Int>(), size: Size = header_size
-  for position in required { size = entries[position].place(edit endings, size) }
-  for candidate in candidates {
-    var end = size
-    for position in candidate.positions {
-      if end <= limit { end = entries[position].place(edit endings, end) }
+  var dropped = Set<Int>()
+  var size = place_up_to(limit, required, entries, edit endings, header_size, proof_only([]))
+  for tried, candidate in candidates {
+    invariant endings.wires == old endings.wires
+    invariant Progress { tried, kept }.is_fair(rows, ranked, dropped, limit)
+    invariant is_permutation(placed, plain_items(chosen(rows, kept)))
+    invariant is_measured(placed, endings, size, limit)
+
+    spec (group, before) = (candidate.group(), dropped)
+    spec members = items_at(rows, candidate.positions)
+    proof {
+      positions_pick_rows(candidate.positions, rows, other => other == group)
+      group_can_come_last(rows, kept, group, placed)
+      order_is_ignored(placed + members, plain_items(chosen(rows, kept + [group])), limit)
+      more_items_extend(placed + members, placed.size)
+      prove (placed + members)[..placed.size] == placed and ranked[tried..tried + 1] == [group]
     }
 
+    end = place_up_to(limit, candidate.positions, entries, edit endings, size, proof_only(placed))
     if end <= limit {
       size = end
+      proof keeping_is_fair(Progress { tried, kept }, rows, ranked, dropped, limit, 1)
+      spec kept = kept + [group]
+      spec placed = placed + members
     } else {
+      prove size > limit or endings.has_placed(plan_of(placed))
       endings.forget_from(size)
       dropped.add(candidate.id)
+      proof dropping_is_fair(Progress { tried, kept }, rows, ranked, before, limit, dropped)
     }
   }
 
+  proof fair_is_good(Progress { tried: candidates.size, kept }, rows, ranked, dropped, limit)
   dropped
+}
+
+// Whether the items are placed and end at `end`, unless both that and they are past the limit.
+spec fn is_measured(items: [Item], endings: Endings, end: Int, limit: Int) -> Bool {
+  if end <= limit { endings.plan_at(end) == plan_of(items) } else { plan_of(items).end > limit }
+}
+
+// Places some entries after those that end at `start`, but stops once they pass the limit.
+inline fn place_up_to(
+  limit: Size,
+  positions: [u32],
+  entries: [Entry],
+  edit endings: Endings,
+  start: Size,
+  placed: ProofOnly<List<Item>>,
+) -> Size {
+  spec items = placed + items_at(rows_of(entries), positions)
+
+  proved require can_place(entries, endings.wires) and is_measured(placed, endings, start, limit)
+  claim endings.wires == old endings.wires and is_measured(items, endings, result, limit)
+  claim endings.plan_at(result).extends((old endings).plan_at(start))
+
+  var end = start
+  for done, position in positions {
+    invariant endings.wires == old endings.wires
+    invariant is_measured(items[..placed.size + done], endings, end, limit)
+    invariant endings.plan_at(end).extends((old endings).plan_at(start))
+
+    prove items[..placed.size + done + 1][..placed.size + done] == items[..placed.size + done]
+    if end <= limit { end = entries[position].place(edit endings, end) }
+  }
+
+  prove items[..placed.size + positions.size] == items
+  end
 }
 
 // Here a group can push an ending out of reach, so all that follows it has to be measured again.
@@ -84,27 +232,50 @@ fn choose_beyond_reach(
   edit endings: Endings,
   limit: Size,
 ) -> Set<Int> {
-  proved require are_named_by(entries, endings.wires)
-  claim endings.wires == old endings.wires
+  spec rows = rows_of(entries)
 
+  proved require can_place(entries, endings.wires) and are_sorted_out(rows, required, candidates)
+  proved require limit >= header_size
+  claim endings.wires == old endings.wires and is_good_choice(rows, result, limit)
+
+  spec ranked = groups_in(candidates)
+  spec var kept: [Group] = []
+  endings.forget_from(0)
   var trial = Trial { kept: required, ends: [] }
 
   // Groups are tried in batches that double while they fit, so a message that's only a little too
   // large is measured a few times. A group is only dropped after it's been tried alone.
   var dropped = Set<Int>(), next = 0, batch_size = 1
   while next < candidates.size {
+    invariant endings.wires == old endings.wires and batch_size >= 1
+    invariant Progress { tried: next, kept }.is_fair(rows, ranked, dropped, limit)
+    invariant are_positions(trial.kept, rows, group => is_chosen(group, kept))
+    invariant trial.is_measured(rows, endings, limit)
+    decreases (candidates.size - next, batch_size)
+
     batch = candidates[next..min(next + batch_size, candidates.size)]
-    if trial.keep_if_room(batch, entries, edit endings, limit) {
+    spec (progress, before) = (Progress { tried: next, kept }, dropped)
+    prove groups_in(batch) == ranked[next..next + batch.size]
+    prove every i, candidate in batch {
+      candidate.group() == ranked[next + i] and not kept.has(ranked[next + i])
+    }
+
+    if trial.keep_if_room(batch, entries, edit endings, limit, proof_only(kept)) {
+      proof keeping_is_fair(progress, rows, ranked, dropped, limit, batch.size)
+      spec kept = kept + groups_in(batch)
       next += batch.size
       batch_size *= 2
     } else if batch.size > 1 {
       batch_size = batch.size / 2
     } else {
       dropped.add(batch[0].id)
+      prove groups_in(batch) == [ranked[next]]
+      proof dropping_is_fair(progress, rows, ranked, before, limit, dropped)
       next += 1
     }
   }
 
+  proof fair_is_good(Progress { tried: next, kept }, rows, ranked, dropped, limit)
   dropped
 }
 
@@ -112,52 +283,196 @@ fn choose_beyond_reach(
 // Only the rest have to be placed again to measure them all.
 type Trial { kept: List<u32>, ends: List<Size> }
 
+spec fn Trial.plan_after(self, rows: [Row], count: Int) -> Plan {
+  plan_of(items_at(rows, @kept[..count.clamp(0, @kept.size)]))
+}
+
+spec fn Trial.is_measured(self, rows: [Row], endings: Endings, limit: Int) -> Bool {
+  @ends.size <= @kept.size
+    and endings.has_placed(@plan_after(rows, @ends.size))
+    and every i, end in @ends { end == @plan_after(rows, i + 1).end and end <= limit }
+}
+
+// Whether each end that's left is as it was, along with the position that it's for.
+spec fn Trial.is_cut_back_from(self, earlier: Trial) -> Bool {
+  @ends.size <= min(@kept.size, earlier.ends.size)
+    and @ends.size <= earlier.kept.size
+    and every i, end in @ends { end == earlier.ends[i] and @kept[i] == earlier.kept[i] }
+}
+
+proof fn cut_back_is_measured(
+  trial: Trial,
+  earlier: Trial,
+  rows: [Row],
+  endings: Endings,
+  limit: Int,
+) {
+  require earlier.is_measured(rows, endings, limit), trial.is_cut_back_from(earlier)
+  claim trial.is_measured(rows, endings, limit)
+
+  count = trial.ends.size
+  items = items_at(rows, earlier.kept[..earlier.ends.size])
+  prove every i in 0..=count { trial.kept[..i] == earlier.kept[..i] }
+  prove items[..count] == items_at(rows, trial.kept[..count])
+  more_items_extend(items, count)
+  placed_earlier(endings, plan_of(items[..count]), plan_of(items))
+}
+
 fn Trial.keep_if_room(
   edit self,
   batch: [Candidate],
   entries: [Entry],
   edit endings: Endings,
   limit: Size,
+  groups: ProofOnly<List<Group>>,
 ) -> Bool {
-  proved require are_named_by(entries, endings.wires)
-  claim endings.wires == old endings.wires
+  spec rows = rows_of(entries)
+  spec more = groups + groups_in(batch)
 
-  for candidate in batch {
-    for position in candidate.positions { @kept.insert(@prepare_change(position), position) }
+  proved require can_place(entries, endings.wires)
+    and @is_measured(rows, endings, limit)
+    and limit >= header_size
+  proved require are_positions(@kept, rows, group => is_chosen(group, groups))
+  proved require every candidate in batch {
+    candidate.is_in(rows) and not groups.has(candidate.group())
+  }
+
+  proved require every j in 0..batch.size {
+    every i in 0..j { batch[i].id != batch[j].id }
+  }
+
+  claim endings.wires == old endings.wires and @is_measured(rows, endings, limit)
+  claim result == (size_of(chosen(rows, more)) <= limit)
+  claim if result {
+    are_positions(@kept, rows, group => is_chosen(group, more))
+  } else {
+    are_positions(@kept, rows, group => is_chosen(group, groups))
+  }
+
+  for done, candidate in batch {
+    invariant @is_cut_back_from(old self)
+    invariant are_positions(
+      @kept,
+      rows,
+      group => is_chosen(group, groups + groups_in(batch[..done])),
+    )
+
+    prove groups + groups_in(batch[..done + 1])
+      == groups + groups_in(batch[..done]) + [candidate.group()]
+    @add(candidate.positions)
+  }
+
+  proof {
+    prove batch[..batch.size] == batch
+    cut_back_is_measured(self, old self, rows, endings, limit)
+    positions_pick_rows(@kept, rows, group => is_chosen(group, more))
   }
 
   if @fits(entries, edit endings, limit) { return true }
-  for candidate in reverse batch {
-    for position in reverse candidate.positions { @kept.remove(@prepare_change(position)) }
+  spec tried = self
+  for left in reverse 0..batch.size {
+    invariant @is_cut_back_from(tried)
+    invariant are_positions(
+      @kept,
+      rows,
+      group => is_chosen(group, groups + groups_in(batch[..left])),
+    )
+
+    prove groups + groups_in(batch[..left + 1])
+      == groups + groups_in(batch[..left]) + [batch[left].group()]
+    prove not is_chosen(batch[left].group(), groups + groups_in(batch[..left]))
+    spec before = @kept
+    @remove(batch[left].positions)
+    prove every i, row in rows {
+      not is_chosen(row.group, groups + groups_in(batch[..left]))
+        or (any position in before {
+          position == i and not batch[left].positions.has(position) and @kept.has(position)
+        })
+    }
   }
 
+  prove groups + groups_in(batch[..0]) == groups
+  proof cut_back_is_measured(self, tried, rows, endings, limit)
   false
+}
+
+inline fn Trial.add(edit self, positions: [u32]) {
+  proved require are_rising(@kept) and are_rising(positions) and @is_cut_back_from(self)
+  proved require every position in positions { not @kept.has(position) }
+  claim are_rising(@kept) and @is_cut_back_from(old self)
+  claim every position: u32 {
+    @kept.has(position) == ((old @kept).has(position) or positions.has(position))
+  }
+
+  for done, position in positions {
+    invariant are_rising(@kept) and @is_cut_back_from(old self)
+    invariant every other: u32 {
+      @kept.has(other) == ((old @kept).has(other) or positions[..done].has(other))
+    }
+
+    @kept.insert(@prepare_change(position), position)
+  }
+}
+
+inline fn Trial.remove(edit self, positions: [u32]) {
+  proved require are_rising(@kept) and are_rising(positions) and @is_cut_back_from(self)
+  proved require every position in positions { @kept.has(position) }
+  claim are_rising(@kept) and @is_cut_back_from(old self)
+  claim every position: u32 {
+    @kept.has(position) == ((old @kept).has(position) and not positions.has(position))
+  }
+
+  for left, position in reverse positions {
+    invariant are_rising(@kept) and @is_cut_back_from(old self)
+    invariant every other: u32 {
+      @kept.has(other) == ((old @kept).has(other) and not positions[left..].has(other))
+    }
+
+    @kept.remove(@prepare_change(position))
+  }
 }
 
 // Returns where a position belongs in `kept`, and discards the ends that a change there would move.
 fn Trial.prepare_change(edit self, position: u32) -> Size {
+  proved require are_rising(@kept)
+  claim result <= @kept.size and every i, other in @kept { (i < result) == (other < position) }
+  claim @ends == (old @ends)[..min(result, old @ends.size)]
+
   index = @kept.partition_point(other => other < position)
   @ends.truncate(index)
   index
 }
 
 fn Trial.fits(edit self, entries: [Entry], edit endings: Endings, limit: Size) -> Bool {
-  proved require are_named_by(entries, endings.wires)
-  claim endings.wires == old endings.wires
+  spec rows = rows_of(entries)
 
+  proved require can_place(entries, endings.wires)
+    and @is_measured(rows, endings, limit)
+    and limit >= header_size
+  claim endings.wires == old endings.wires and @is_measured(rows, endings, limit)
+  claim result == (plan_of(items_at(rows, @kept)).end <= limit)
+
+  spec items = items_at(rows, @kept)
   var at: Size = @ends.last() else header_size
   endings.forget_from(at)
-  for position in @kept[@ends.size..] {
-    at = entries[position].place(edit endings, at)
+  for index in @ends.size..@kept.size {
+    invariant endings.wires == old endings.wires and @ends.size == index and at <= limit
+    invariant endings.plan_at(at) == @plan_after(rows, index)
+    invariant every i, end in @ends { end == @plan_after(rows, i + 1).end and end <= limit }
+
+    proof {
+      prove items[..index + 1] == items_at(rows, @kept[..index + 1])
+      prove items[..index + 1][..index] == items_at(rows, @kept[..index])
+      more_items_extend(items, index + 1)
+    }
+
+    at = entries[@kept[index]].place(edit endings, at)
     if at > limit { return false }
     @ends.push(at)
   }
 
+  prove @kept[..@kept.size] == @kept
   true
-}
-
-pub spec fn is_dropped(group: Group, dropped: Set<Int>) -> Bool {
-  group.need != :required and dropped.has(group.id)
 }
 
 // Splits the entries into those that stay and those that go.

@@ -1,10 +1,10 @@
 // What an edit may do when space runs short, for claims. `wanted` has the rows as the edit would
 // leave them if there were no limit, and `kept` has them as it does leave them.
 
-import ./buffer { LeftOut }
+import ./buffer { LeftOut, NoRoom }
 import ./entry { Entry, part_of, record_content }
 import ./group { Group }
-import ./rows { Row, rows_of }
+import ./rows { Row, are_orderly, rows_of, size_of, some_are_orderly }
 
 pub spec fn has_group(rows: [Row], group: Group) -> Bool {
   any row in rows { row.group == group }
@@ -38,16 +38,70 @@ pub spec fn tells_of(left_out: LeftOut, group: Group, rows: [Row]) -> Bool {
     }
 }
 
-pub spec fn is_outcome(wanted: [Row], kept: [Row], report: [LeftOut]) -> Bool {
-  opaque
-
-  keeps_whole_groups(wanted, kept) and reports_the_rest(wanted, kept, report)
+// A group is dropped only if it doesn't fit beside its rivals.
+pub spec fn follows_priority(wanted: [Row], kept: [Row], limit: Int) -> Bool {
+  every row in wanted {
+    has_group(kept, row.group)
+      or has_no_room(wanted, kept.map(other => other.group), row.group, limit)
+  }
 }
 
-pub proof fn keeping_all_is_an_outcome(rows: [Row]) {
-  claim is_outcome(rows, rows, [])
+pub spec fn has_no_room(rows: [Row], kept: [Group], group: Group, limit: Int) -> Bool {
+  opaque
+
+  size_of(rows.filter(row => is_rival(rows, kept, row.group, group))) > limit
+}
+
+// A group has to fit together with the required groups, and the more important ones that are kept.
+pub spec fn is_rival(rows: [Row], kept: [Group], other: Group, group: Group) -> Bool {
+  other == group or other.need == :required or (kept.has(other) and outranks(rows, other, group))
+}
+
+// Of two optional groups with one priority, the one that begins first is more important.
+pub spec fn outranks(rows: [Row], group: Group, other: Group) -> Bool {
+  group.need is :optional(ours)
+    and other.need is :optional(theirs)
+    and (ours > theirs or (ours == theirs and start_of(rows, group) < start_of(rows, other)))
+}
+
+pub spec fn start_of(rows: [Row], group: Group) -> Int {
+  rows.find_where(row => row.group == group) else rows.size
+}
+
+pub spec fn required_rows(rows: [Row]) -> [Row] { rows.filter(row => row.group.need == :required) }
+
+// This is all that an edit which succeeds promises. It drops nothing if everything fits.
+pub spec fn is_outcome(wanted: [Row], limit: Int, kept: [Row], report: [LeftOut]) -> Bool {
+  opaque
+
+  keeps_whole_groups(wanted, kept)
+    and reports_the_rest(wanted, kept, report)
+    and follows_priority(wanted, kept, limit)
+    and (size_of(wanted) > limit or kept == wanted)
+}
+
+// An edit is refused only if it doesn't fit, and nor would its required groups alone.
+pub spec fn is_refusal(wanted: [Row], limit: Int, refusal: NoRoom) -> Bool {
+  opaque
+
+  size_of(wanted) > limit
+    and refusal.limit == limit
+    and refusal.needed == size_of(required_rows(wanted))
+    and refusal.needed > limit
+}
+
+pub proof fn keeping_all_is_an_outcome(rows: [Row], limit: Int) {
+  claim is_outcome(rows, limit, rows, [])
 
   filter_all(rows, row => has_group(rows, row.group))
+}
+
+pub proof fn outcome_is_orderly(wanted: [Row], limit: Int, kept: [Row], report: [LeftOut]) {
+  require are_orderly(wanted), is_outcome(wanted, limit, kept, report)
+  claim are_orderly(kept) and every row in kept { wanted.has(row) }
+
+  unfold is_outcome(wanted, limit, kept, report)
+  some_are_orderly(wanted, row => has_group(kept, row.group))
 }
 
 pub proof fn rows_of_some(entries: [Entry], keeps: fn(Group) -> Bool) {

@@ -1,0 +1,264 @@
+// Proves that trying the optional groups in order of rank, and keeping each that fits, follows
+// their priorities. core/fitting.stet has two ways of doing that, which share these lemmas.
+
+import ./group { Group }
+import ./outcome { follows_priority, has_group, has_no_room, is_rival, outranks, required_rows }
+import ./plan { Item, item_of }
+import ./rows { Row, plain_items, size_of }
+
+pub spec fn is_dropped(group: Group, dropped: Set<Int>) -> Bool {
+  group.need != :required and dropped.has(group.id)
+}
+
+// Whether dropping the groups with these ids follows the priorities, and makes room if any is kept.
+pub spec fn is_good_choice(rows: [Row], dropped: Set<Int>, limit: Int) -> Bool {
+  kept = rows.filter(row => not is_dropped(row.group, dropped))
+  follows_priority(rows, kept, limit) and (size_of(kept) <= limit or kept == required_rows(rows))
+}
+
+// Whether these are the rows' optional groups, from the most important down.
+pub spec fn are_ranked(rows: [Row], groups: [Group]) -> Bool {
+  (every row in rows { row.group.need == :required or groups.has(row.group) })
+    and (every group in groups { group.need != :required })
+    and every j in 0..groups.size {
+      every i in 0..j {
+        groups[i].id != groups[j].id and outranks(rows, groups[i], groups[j])
+      }
+    }
+}
+
+pub spec fn is_chosen(group: Group, kept: [Group]) -> Bool {
+  group.need == :required or kept.has(group)
+}
+
+// Returns the rows that are required or in one of these groups.
+pub spec fn chosen(rows: [Row], kept: [Group]) -> [Row] {
+  rows.filter(row => is_chosen(row.group, kept))
+}
+
+// The first few of the ranked groups have been tried.
+pub spec data Progress { tried: Int, kept: [Group] }
+
+pub spec fn Progress.is_fair(
+  self,
+  rows: [Row],
+  ranked: [Group],
+  dropped: Set<Int>,
+  limit: Int,
+) -> Bool {
+  0 <= @tried <= ranked.size
+    and (every group in @kept {
+      any i in 0..@tried { ranked[i] == group }
+    })
+    and (every i, group in ranked {
+      dropped.has(group.id) == (i < @tried and not @kept.has(group))
+    })
+    and (every i in 0..@tried {
+      @kept.has(ranked[i]) or has_no_room(rows, @kept, ranked[i], limit)
+    })
+    and (@kept.size == 0 or size_of(chosen(rows, @kept)) <= limit)
+}
+
+pub proof fn keeping_is_fair(
+  progress: Progress,
+  rows: [Row],
+  ranked: [Group],
+  dropped: Set<Int>,
+  limit: Int,
+  count: Int,
+) {
+  spec tried = progress.tried + count
+  spec kept = progress.kept + ranked[progress.tried..tried]
+
+  require are_ranked(rows, ranked), progress.is_fair(rows, ranked, dropped, limit)
+  require count >= 0, tried <= ranked.size, size_of(chosen(rows, kept)) <= limit
+
+  claim Progress { tried, kept }.is_fair(rows, ranked, dropped, limit)
+
+  prove every i in progress.tried..tried {
+    kept[progress.kept.size + i - progress.tried] == ranked[i]
+  }
+
+  prove every i in 0..progress.tried {
+    progress.kept.has(ranked[i]) or has_no_room(rows, kept, ranked[i], limit)
+  } by {
+    same_rivals(rows, progress.kept, kept, ranked[i], limit)
+  }
+}
+
+pub proof fn dropping_is_fair(
+  progress: Progress,
+  rows: [Row],
+  ranked: [Group],
+  dropped: Set<Int>,
+  limit: Int,
+  more: Set<Int>,
+) {
+  spec group = ranked[progress.tried]
+
+  require are_ranked(rows, ranked),
+    progress.is_fair(rows, ranked, dropped, limit),
+    progress.tried < ranked.size
+  require size_of(chosen(rows, progress.kept + [group])) > limit
+  require every other in ranked {
+    more.has(other.id) == (dropped.has(other.id) or other.id == group.id)
+  }
+
+  claim Progress { tried: progress.tried + 1, kept: progress.kept }.is_fair(
+    rows, ranked, more, limit,
+  )
+
+  prove every other in progress.kept { outranks(rows, other, group) }
+  filter_same(
+    rows,
+    row => is_chosen(row.group, progress.kept + [group]),
+    row => is_rival(rows, progress.kept, row.group, group),
+  )
+  prove has_no_room(rows, progress.kept, group, limit)
+}
+
+pub proof fn fair_is_good(
+  progress: Progress,
+  rows: [Row],
+  ranked: [Group],
+  dropped: Set<Int>,
+  limit: Int,
+) {
+  require are_ranked(rows, ranked),
+    progress.is_fair(rows, ranked, dropped, limit),
+    progress.tried == ranked.size
+  claim is_good_choice(rows, dropped, limit)
+
+  kept = rows.filter(row => not is_dropped(row.group, dropped))
+  groups = kept.map(row => row.group)
+  prove every row in rows {
+    is_chosen(row.group, progress.kept) == not is_dropped(row.group, dropped)
+  }
+
+  filter_same(
+    rows,
+    row => is_chosen(row.group, progress.kept),
+    row => not is_dropped(row.group, dropped),
+  )
+  prove every row in rows {
+    has_group(kept, row.group) == not is_dropped(row.group, dropped)
+  }
+
+  prove every row in rows { groups.has(row.group) == has_group(kept, row.group) }
+  prove every row in rows {
+    has_group(kept, row.group) or has_no_room(rows, groups, row.group, limit)
+  } by {
+    same_rivals(rows, progress.kept, groups, row.group, limit)
+  }
+
+  if progress.kept.size == 0 {
+    filter_same(
+      rows,
+      row => is_chosen(row.group, progress.kept),
+      row => row.group.need == :required,
+    )
+  }
+}
+
+proof fn same_rivals(rows: [Row], kept: [Group], others: [Group], group: Group, limit: Int) {
+  require every row in rows {
+    is_rival(rows, kept, row.group, group) == is_rival(rows, others, row.group, group)
+  }
+
+  claim has_no_room(rows, kept, group, limit) == has_no_room(rows, others, group, limit)
+
+  filter_same(
+    rows,
+    row => is_rival(rows, kept, row.group, group),
+    row => is_rival(rows, others, row.group, group),
+  )
+}
+
+// Whether these are the positions of the rows that pass a test, in order.
+pub spec fn are_positions(positions: [u32], rows: [Row], test: fn(Group) -> Bool) -> Bool {
+  are_rising(positions)
+    and (every position in positions { position < rows.size and test(rows[position].group) })
+    and every i, row in rows {
+      not test(row.group) or any position in positions { position == i }
+    }
+}
+
+pub spec fn are_rising(positions: [u32]) -> Bool {
+  every j in 0..positions.size {
+    every i in 0..j { positions[i] < positions[j] }
+  }
+}
+
+pub spec fn items_at(rows: [Row], positions: [u32]) -> [Item] {
+  positions.map(position => if position < rows.size {
+    item_of(rows[position].content)
+  } else {
+    Item { part: :question, owner: [], fixed: [] }
+  })
+}
+
+pub proof fn positions_pick_rows(positions: [u32], rows: [Row], test: fn(Group) -> Bool) {
+  require are_positions(positions, rows, test)
+  decreases rows.size
+  claim items_at(rows, positions) == plain_items(rows.filter(row => test(row.group)))
+
+  if rows.last() is some(last) {
+    earlier = rows[..rows.size - 1]
+    prove rows == earlier + [last]
+    filter_join(earlier, [last], row => test(row.group))
+    if test(last.group) {
+      prove positions.size > 0 and positions[positions.size - 1] == earlier.size
+      others = positions[..positions.size - 1]
+      positions_pick_rows(others, earlier, test)
+      prove items_at(rows, positions) == items_at(earlier, others) + [item_of(last.content)]
+    } else {
+      positions_pick_rows(positions, earlier, test)
+      prove items_at(rows, positions) == items_at(earlier, positions)
+    }
+  }
+}
+
+// Putting one more group after those that were chosen only reorders their rows.
+pub proof fn group_can_come_last(rows: [Row], kept: [Group], group: Group, placed: [Item]) {
+  spec members = rows.filter(row => row.group == group)
+
+  require not is_chosen(group, kept), is_permutation(placed, plain_items(chosen(rows, kept)))
+
+  claim is_permutation(placed + plain_items(members), plain_items(chosen(rows, kept + [group])))
+
+  members_add_up(rows, kept, group)
+  permutation_transitive(
+    placed + plain_items(members),
+    plain_items(chosen(rows, kept)) + plain_items(members),
+    plain_items(chosen(rows, kept + [group])),
+  )
+}
+
+proof fn members_add_up(rows: [Row], kept: [Group], group: Group) {
+  spec members = rows.filter(row => row.group == group)
+
+  require not is_chosen(group, kept)
+
+  claim is_permutation(
+    plain_items(chosen(rows, kept)) + plain_items(members),
+    plain_items(chosen(rows, kept + [group])),
+  )
+
+  all = chosen(rows, kept + [group])
+  permutation_partition(all, row => row.group != group, row => row.group == group)
+  prove all.filter(row => row.group != group) == chosen(rows, kept) by {
+    two_filters(rows, kept, group)
+  }
+
+  prove all.filter(row => row.group == group) == members by { two_filters(rows, kept, group) }
+  permutation_map(chosen(rows, kept) + members, all, row => item_of(row.content))
+  prove plain_items(chosen(rows, kept) + members)
+    == plain_items(chosen(rows, kept)) + plain_items(members)
+}
+
+proof fn two_filters(rows: [Row], kept: [Group], group: Group) {
+  require not is_chosen(group, kept)
+  claim chosen(rows, kept + [group]).filter(row => row.group != group) == chosen(rows, kept)
+  claim chosen(rows, kept + [group]).filter(row => row.group == group)
+    == rows.filter(row => row.group == group)
+}
