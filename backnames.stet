@@ -3,11 +3,19 @@
 pub module
 
 import ./core/buffer { Buffer }
-import ./core/entry { Entry, Part, part_of }
-import ./core/group { Group }
+import ./core/entry {
+  Entry, Part, are_named_by, items_of, part_of, question_content, record_content,
+}
+import ./core/group { Group, questions }
+import ./core/laid_out { end_of, laid_out_around }
+import ./core/meaning { Content, read_message }
 import ./core/name
+import ./core/outcome { is_outcome, is_refusal, outcome_is_orderly, rows_of_some }
 import ./core/reader
 import ./core/record
+import ./core/round_trip { message_reads_back }
+import ./core/rows { Row, are_orderly, contents_of, count_of, header_finds_parts, part_is_together }
+import ./core/rows { position_of, rows_of, some_are_orderly, splice_is_orderly }
 
 pub type Name = name.Name
 pub type BadName = name.BadName
@@ -30,13 +38,49 @@ BadIndex is Shown {
 // A message that's ready to send after every edit. Each edit returns the optional groups that it
 // had to drop, and one that fails changes nothing.
 pub type Message { buffer: Buffer, last_group_id: Int = 0 }
+  claim @buffer.is_ready() and are_orderly(rows_of(@buffer.entries))
+  claim @last_group_id >= 0 and every entry in @buffer.entries { entry.group.id <= @last_group_id }
   claim every pub method {
     if fails {
-      @bytes() == (old self).bytes() and @limit() == (old self).limit()
+      @bytes() == (old self).bytes()
+        and @limit() == (old self).limit()
+        and @rows() == (old self).rows()
     }
   }
+  claim every pub method except [set_limit] { @limit() == (old self).limit() }
+  claim every pub method except [set_id] { @id() == (old self).id() }
+  claim every pub method except [set_flags] { @flags() == (old self).flags() }
+
+// The claims here speak of a message's rows, which are its questions and records with their groups.
+// core/outcome.stet says what an edit may do when the rows that it wants don't fit.
+spec fn Message.rows(self) -> [Row] { rows_of(@buffer.entries) }
+
+spec fn Message.has_index(self, part: Part, index: Int) -> Bool {
+  0 <= index < count_of(@rows(), part)
+}
+
+spec fn Message.position_of(self, part: Part, index: Int) -> Int {
+  position_of(@rows(), part, index)
+}
+
+spec fn Message.row(self, part: Part, index: Int) -> Row? {
+  if @has_index(part, index) { @rows().get(@position_of(part, index)) } else { none }
+}
+
+spec fn Message.next_group_id(self) -> Int { min(@last_group_id + 1, Int.max_value()) }
+
+// Returns the rows that these records would have, as a new group.
+spec fn Message.new_rows(self, section: Section, records: [Record], need: Need) -> [Row] {
+  group = Group { id: @next_group_id(), need }
+  records.map(record => Row { content: record_content(part_of(section), record), group })
+}
 
 pub fn Message.new(id: u16, flags: u16, limit: Limit) -> Message {
+  claim result.rows() == []
+    and result.id() == id
+    and result.flags() == flags
+    and result.limit() == limit
+
   Message { buffer: Buffer(id, flags, limit) }
 }
 
@@ -50,70 +94,189 @@ pub fn Message.parse(packet: [u8]) -> Message fails Malformed | NoRoom {
 pub fn Message.bytes(self) -> [u8] {
   claim result.size <= @limit()
 
+  // A reader that checks every pointer finds exactly the message's questions and records.
+  claim read_message(result) == contents_of(@rows())
+
+  proof {
+    laid_out_around(@buffer.entries, @buffer.bytes, 0)
+    header_finds_parts(@buffer.entries, @buffer.bytes)
+    prove every i, item in items_of(@buffer.entries) { item.part == @rows()[i].content.part }
+    message_reads_back(@buffer.bytes, items_of(@buffer.entries))
+  }
+
   @buffer.bytes
 }
 
 pub fn Message.limit(self) -> Limit { @buffer.limit }
 
 pub fn Message.set_limit(edit self, limit: Limit) -> List<LeftOut> fails NoRoom {
-  @buffer.set_limit(limit)
+  claim if succeeds { @limit() == limit }
+  claim if succeeds { is_outcome((old self).rows(), limit, @rows(), result) }
+  claim if fails NoRoom(refusal) { is_refusal((old self).rows(), limit, refusal) }
+
+  report = @buffer.set_limit(limit)
+  proof outcome_is_orderly((old self).rows(), limit, rows_of(@buffer.entries), report)
+  prove every i in 0..@buffer.entries.size {
+    rows_of(@buffer.entries)[i].group.id <= @last_group_id
+  }
+
+  report
 }
 
 pub fn Message.id(self) -> u16 { @buffer.bytes.load_be16(0) }
 
-pub fn Message.set_id(edit self, id: u16) { @buffer.set_id(id) }
+pub fn Message.set_id(edit self, id: u16) {
+  claim @id() == id and @rows() == (old self).rows()
+
+  @buffer.set_id(id)
+}
 
 // The header's second word, which has the flags, the opcode and the response code.
 pub fn Message.flags(self) -> u16 { @buffer.bytes.load_be16(2) }
 
-pub fn Message.set_flags(edit self, flags: u16) { @buffer.set_flags(flags) }
+pub fn Message.set_flags(edit self, flags: u16) {
+  claim @flags() == flags and @rows() == (old self).rows()
 
-pub fn Message.questions(self) -> List<Question> {
-  var questions = List<Question>()
-  for position in 0..@buffer.count(:question) { questions.push(@buffer.question(position)) }
-  questions
+  @buffer.set_flags(flags)
 }
 
-pub fn Message.count(self, section: Section) -> Size { @buffer.count(part_of(section)) }
+pub fn Message.questions(self) -> List<Question> {
+  claim result.size == count_of(@rows(), :question)
+  claim every index, question in result {
+    @row(:question, index)?.content == question_content(question)
+  }
+
+  (_, end) = @span(:question)
+  var found = List<Question>()
+  found.reserve(end)
+  for position in 0..end {
+    invariant found.size == position
+    invariant every i, question in found { @rows()[i].content == question_content(question) }
+
+    prove @rows()[position].content.part == :question
+    found.push(@buffer.question(position))
+  }
+
+  found
+}
+
+pub fn Message.count(self, section: Section) -> Size {
+  claim result == count_of(@rows(), part_of(section))
+
+  proof header_finds_parts(@buffer.entries, @buffer.bytes)
+  @buffer.count(part_of(section))
+}
 
 pub fn Message.records(self, section: Section) -> List<Record> {
-  first = @buffer.first_of(part_of(section))
-  @buffer.records(first, first + @count(section))
+  spec part = part_of(section)
+
+  claim result.size == count_of(@rows(), part)
+  claim every index, found in result { @row(part, index)?.content == record_content(part, found) }
+
+  (start, end) = @span(part_of(section))
+  prove every i in start..end {
+    @rows()[i].content.part == part and @buffer.entries[i].part == part
+  }
+
+  @buffer.records(start, end)
 }
 
 pub fn Message.record(self, section: Section, index: Int) -> Record? {
+  claim if @row(part_of(section), index) is some(row) {
+    result is some(found) and record_content(part_of(section), found) == row.content
+  } else {
+    result is none
+  }
+
   @buffer.record(try @find(part_of(section), index))
 }
 
 // Returns a record's type, without the cost of copying the record out.
 pub fn Message.kind(self, section: Section, index: Int) -> u16? {
+  claim if @row(part_of(section), index) is some(row) {
+    result is some(kind) and kind == row.content.kind
+  } else {
+    result is none
+  }
+
   @buffer.kind(try @find(part_of(section), index))
 }
 
 pub fn Message.need(self, section: Section, index: Int) -> Need? {
+  claim result == @row(part_of(section), index)?.group.need
+
   @buffer.entries[try @find(part_of(section), index)].group.need
 }
 
 // Changes the need of a record's whole group.
 pub fn Message.set_need(edit self, section: Section, index: Int, need: Need) fails BadIndex {
+  spec before = (old self).rows()
+  spec at = position_of(before, part_of(section), index)
+
+  claim fails == not (old self).has_index(part_of(section), index)
+  claim if succeeds {
+    group = before[at].group
+    @rows() == before.map(row => if row.group == group {
+      Row { ..row, group: Group { ..group, need } }
+    } else {
+      row
+    })
+  }
+
   group = @buffer.entries[@position(part_of(section), index)].group
+  prove every row in before {
+    row.group.id != group.id or (row.group == group and row.content.part != :question)
+  }
+
   @buffer.set_need(group, need)
+  prove every i, row in before {
+    rows_of(@buffer.entries)[i]
+      == if row.group == group { Row { ..row, group: Group { ..group, need } } } else { row }
+  }
 }
 
 pub fn Message.add_question(edit self, question: Question) -> List<LeftOut> fails NoRoom {
-  position = @buffer.count(:question)
+  spec before = (old self).rows()
+  spec at = count_of(before, :question)
+  spec wanted =
+    before[..at] + [Row { content: question_content(question), group: questions }] + before[at..]
+
+  claim if succeeds { is_outcome(wanted, @limit(), @rows(), result) }
+  claim if fails NoRoom(refusal) { is_refusal(wanted, @limit(), refusal) }
+
+  (_, position) = @span(:question)
   entry = @buffer.stage_question(question)
-  @buffer.splice(position, position, [entry])
+  proof {
+    laid_out_around(@buffer.entries, @buffer.bytes, position)
+    splice_is_orderly(before, :question, at, at, rows_of([entry]), questions)
+  }
+
+  @splice(position, position, [entry], proof_only(wanted))
 }
 
 pub fn Message.rename_question(edit self, index: Int, name: Name) -> List<LeftOut>
     fails NoRoom | BadIndex {
+  spec wanted = renamed((old self).rows(), index, name)
+
+  claim (fails BadIndex) == not (old self).has_index(:question, index)
+  claim if succeeds { is_outcome(wanted, @limit(), @rows(), result) }
+  claim if fails NoRoom(refusal) { is_refusal(wanted, @limit(), refusal) }
+
   @rename_at(@position(:question, index), name)
 }
 
 // Adds records to the end of a section, as one new group.
 pub fn Message.add(edit self, section: Section, records: [Record], need: Need) -> List<LeftOut>
     fails NoRoom {
+  spec before = (old self).rows()
+  spec at = position_of(before, part_of(section), count_of(before, part_of(section)))
+  spec wanted = before[..at] + (old self).new_rows(section, records, need) + before[at..]
+
+  claim every row in before { row.group.id != (old self).next_group_id() }
+  claim if succeeds { is_outcome(wanted, @limit(), @rows(), result) }
+  claim if fails NoRoom(refusal) { is_refusal(wanted, @limit(), refusal) }
+
+  proof part_is_together(before, part_of(section))
   @insert_at(section, @count(section), records, need)
 }
 
@@ -125,6 +288,19 @@ pub fn Message.insert(
   records: [Record],
   need: Need,
 ) -> List<LeftOut> fails NoRoom | BadIndex {
+  spec before = (old self).rows()
+  spec at = position_of(before, part_of(section), index)
+  spec wanted = before[..at] + (old self).new_rows(section, records, need) + before[at..]
+
+  claim if succeeds {
+    every row in before { row.group.id != (old self).next_group_id() }
+  }
+
+  claim (fails BadIndex) == not 0 <= index <= count_of(before, part_of(section))
+  claim if succeeds { is_outcome(wanted, @limit(), @rows(), result) }
+  claim if fails NoRoom(refusal) { is_refusal(wanted, @limit(), refusal) }
+
+  proof part_is_together(before, part_of(section))
   if not 0 <= index <= @count(section) { fail BadIndex { index, count: @count(section) } }
   @insert_at(section, index, records, need)
 }
@@ -136,41 +312,117 @@ pub fn Message.add_to_group(
   index: Int,
   record: Record,
 ) -> List<LeftOut> fails NoRoom | BadIndex {
+  spec before = (old self).rows()
+  spec at = position_of(before, part_of(section), index)
+  spec added = Row { content: record_content(part_of(section), record), group: before[at].group }
+  spec wanted = before[..at + 1] + [added] + before[at + 1..]
+
+  claim (fails BadIndex) == not (old self).has_index(part_of(section), index)
+  claim if succeeds { is_outcome(wanted, @limit(), @rows(), result) }
+  claim if fails NoRoom(refusal) { is_refusal(wanted, @limit(), refusal) }
+
   position = @position(part_of(section), index)
   entry = @buffer.stage_record(part_of(section), @buffer.entries[position].group, record)
-  @buffer.splice(position + 1, position + 1, [entry])
+  proof {
+    laid_out_around(@buffer.entries, @buffer.bytes, position + 1)
+    splice_is_orderly(before, part_of(section), at + 1, at + 1, [added], added.group)
+  }
+
+  @splice(position + 1, position + 1, [entry], proof_only(wanted))
 }
 
 // Removes one record. Even this can need room, in a message of over 16,384 bytes: an ending whose
 // next user is beyond a pointer's reach has to be spelled out by every user.
 pub fn Message.remove(edit self, section: Section, index: Int) -> List<LeftOut>
     fails NoRoom | BadIndex {
+  spec before = (old self).rows()
+  spec at = position_of(before, part_of(section), index)
+  spec wanted = before[..at] + before[at + 1..]
+
+  claim (fails BadIndex) == not (old self).has_index(part_of(section), index)
+  claim if succeeds { is_outcome(wanted, @limit(), @rows(), result) }
+  claim if fails NoRoom(refusal) { is_refusal(wanted, @limit(), refusal) }
+
   position = @position(part_of(section), index)
-  @buffer.splice(position, position + 1, [])
+  @splice(position, position + 1, [], proof_only(wanted))
 }
 
 // Removes a record and the rest of its group.
 pub fn Message.remove_group(edit self, section: Section, index: Int) -> List<LeftOut>
     fails NoRoom | BadIndex {
+  spec before = (old self).rows()
+  spec at = position_of(before, part_of(section), index)
+  spec wanted = before.filter(row => row.group != before[at].group)
+
+  claim (fails BadIndex) == not (old self).has_index(part_of(section), index)
+  claim if succeeds { is_outcome(wanted, @limit(), @rows(), result) }
+  claim if fails NoRoom(refusal) { is_refusal(wanted, @limit(), refusal) }
+
   position = @position(part_of(section), index)
   group = @buffer.entries[position].group
   start = @buffer.entries[..position].find_where(entry => entry.group == group) else position
   others = @buffer.entries[start..].filter(entry => entry.group != group)
-  @buffer.splice(start, @buffer.entries.size, others)
+  proof {
+    laid_out_around(@buffer.entries, @buffer.bytes, start)
+    some_are_orderly(before, row => row.group != group)
+    rows_of_some(@buffer.entries[start..], other => other != group)
+    prove before == before[..start] + rows_of(@buffer.entries[start..])
+    filter_join(before[..start], rows_of(@buffer.entries[start..]), row => row.group != group)
+    filter_all(before[..start], row => row.group != group)
+    filter_same(before, row => row.group != group, row => row.group != before[at].group)
+  }
+
+  @splice(start, @buffer.entries.size, others, proof_only(wanted))
 }
 
 // Gives one record a new owner. Names that shared the old one's bytes read as they did.
 pub fn Message.rename(edit self, section: Section, index: Int, owner: Name) -> List<LeftOut>
     fails NoRoom | BadIndex {
+  spec wanted = renamed((old self).rows(), (old self).position_of(part_of(section), index), owner)
+
+  claim (fails BadIndex) == not (old self).has_index(part_of(section), index)
+  claim if succeeds { is_outcome(wanted, @limit(), @rows(), result) }
+  claim if fails NoRoom(refusal) { is_refusal(wanted, @limit(), refusal) }
+
   @rename_at(@position(part_of(section), index), owner)
 }
 
 // Puts a record in another's place and group, such as to change a name in its data.
 pub fn Message.replace(edit self, section: Section, index: Int, record: Record) -> List<LeftOut>
     fails NoRoom | BadIndex {
+  spec before = (old self).rows()
+  spec at = position_of(before, part_of(section), index)
+  spec added = Row { content: record_content(part_of(section), record), group: before[at].group }
+  spec wanted = before[..at] + [added] + before[at + 1..]
+
+  claim (fails BadIndex) == not (old self).has_index(part_of(section), index)
+  claim if succeeds { is_outcome(wanted, @limit(), @rows(), result) }
+  claim if fails NoRoom(refusal) { is_refusal(wanted, @limit(), refusal) }
+
   position = @position(part_of(section), index)
   entry = @buffer.stage_record(part_of(section), @buffer.entries[position].group, record)
-  @buffer.splice(position, position + 1, [entry])
+  proof {
+    laid_out_around(@buffer.entries, @buffer.bytes, position)
+    splice_is_orderly(before, part_of(section), at, at + 1, [added], added.group)
+  }
+
+  @splice(position, position + 1, [entry], proof_only(wanted))
+}
+
+spec fn renamed(rows: [Row], at: Int, owner: Name) -> [Row] {
+  row = rows.get(at) else return rows
+  rows.with_item_at(at, Row { ..row, content: Content { ..row.content, owner: owner.wire } })
+}
+
+// Whether an edit left all but the rows as they were, and those too if it was refused.
+spec fn Message.follows(self, earlier: Message, is_refused: Bool) -> Bool {
+  @buffer.keeps_id_and_flags(earlier.buffer)
+    and @buffer.limit == earlier.buffer.limit
+    and if is_refused {
+      @buffer.bytes == earlier.buffer.bytes and @rows() == earlier.rows()
+    } else {
+      true
+    }
 }
 
 fn Message.insert_at(
@@ -180,23 +432,109 @@ fn Message.insert_at(
   records: [Record],
   need: Need,
 ) -> List<LeftOut> fails NoRoom {
+  spec before = (old self).rows()
+  spec at = position_of(before, part_of(section), index)
+  spec wanted = before[..at] + (old self).new_rows(section, records, need) + before[at..]
+
+  proved require index <= count_of(@rows(), part_of(section))
+  claim @follows(old self, fails)
+    and @last_group_id == (old self).next_group_id() > old @last_group_id
+  claim if succeeds { is_outcome(wanted, @limit(), @rows(), result) }
+  claim if fails NoRoom(refusal) { is_refusal(wanted, @limit(), refusal) }
+
   part = part_of(section)
-  position = @buffer.first_of(part) + index
+  position = @span(part).0 + index
   @last_group_id += 1
   group = Group { id: @last_group_id, need }
-  fresh = records.map(record => @buffer.stage_record(part, group, record))
-  @buffer.splice(position, position, fresh)
+  fresh = @buffer.stage_records(part, group, records)
+  proof {
+    laid_out_around(@buffer.entries, @buffer.bytes, position)
+    splice_is_orderly(before, part, at, at, rows_of(fresh), group)
+    prove every i, entry in fresh { rows_of(fresh)[i].group == group }
+  }
+
+  @splice(position, position, fresh, proof_only(before[..at] + rows_of(fresh) + before[at..]))
 }
 
 fn Message.rename_at(edit self, position: Size, name: Name) -> List<LeftOut> fails NoRoom {
-  owner = @buffer.endings.add(name)
-  @buffer.splice(position, position + 1, [Entry { ..@buffer.entries[position], owner }])
+  spec wanted = renamed((old self).rows(), position, name)
+
+  proved require position < @buffer.entries.size
+  claim @follows(old self, fails)
+  claim if succeeds { is_outcome(wanted, @limit(), @rows(), result) }
+  claim if fails NoRoom(refusal) { is_refusal(wanted, @limit(), refusal) }
+
+  entry = @buffer.stage_renamed(position, name)
+  @splice(position, position + 1, [entry], proof_only(wanted))
+}
+
+// Every edit but `set_limit` ends here.
+fn Message.splice(
+  edit self,
+  start: Size,
+  end: Size,
+  fresh: [Entry],
+  wanted: ProofOnly<List<Row>>,
+) -> List<LeftOut> fails NoRoom {
+  proved require start <= end <= @buffer.entries.size and are_orderly(wanted)
+  proved require wanted == @rows()[..start] + rows_of(fresh) + @rows()[end..]
+  proved require are_named_by(fresh, @buffer.endings.wires)
+  proved require every entry in fresh {
+    entry.group.id <= @last_group_id and @buffer.can_move(entry, end_of(@buffer.entries[..start]))
+  }
+
+  claim @follows(old self, fails) and @last_group_id == old @last_group_id
+  claim if succeeds { is_outcome(wanted, @limit(), @rows(), result) }
+  claim if fails NoRoom(refusal) { is_refusal(wanted, @limit(), refusal) }
+
+  prove rows_of(@buffer.entries[..start] + fresh + @buffer.entries[end..]) == wanted
+  prove every row in wanted { row.group.id <= @last_group_id }
+  report = @buffer.splice(start, end, fresh)
+  proof outcome_is_orderly(wanted, @buffer.limit, rows_of(@buffer.entries), report)
+  prove every i in 0..@buffer.entries.size {
+    rows_of(@buffer.entries)[i].group.id <= @last_group_id
+  }
+
+  report
 }
 
 fn Message.position(self, part: Part, index: Int) -> Size fails BadIndex {
+  claim succeeds == @has_index(part, index)
+  claim if succeeds { @is_at(result, part, index) }
+
   @find(part, index) else fail BadIndex { index, count: @buffer.count(part) }
 }
 
 fn Message.find(self, part: Part, index: Int) -> Size? {
-  if 0 <= index < @buffer.count(part) { @buffer.first_of(part) + index } else { none }
+  claim if result is some(position) {
+    @is_at(position, part, index)
+  } else {
+    not @has_index(part, index)
+  }
+
+  (start, end) = @span(part)
+  if 0 <= index < end - start { start + index } else { none }
+}
+
+spec fn Message.is_at(self, position: Int, part: Part, index: Int) -> Bool {
+  @has_index(part, index)
+    and position == @position_of(part, index)
+    and (part != :question or position == index)
+    and 0 <= position < @rows().size
+    and @rows()[position].content.part == part
+}
+
+// Returns where a part's entries begin and end.
+fn Message.span(self, part: Part) -> (Size, Size) {
+  claim result.0 == @position_of(part, 0) and result.1 == result.0 + count_of(@rows(), part)
+  claim result.1 <= @rows().size and (part != :question or result.0 == 0)
+  claim every i in result.0..result.1 { @rows()[i].content.part == part }
+
+  proof {
+    header_finds_parts(@buffer.entries, @buffer.bytes)
+    part_is_together(@rows(), part)
+  }
+
+  start = @buffer.first_of(part)
+  (start, start + @buffer.count(part))
 }

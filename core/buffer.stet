@@ -16,8 +16,8 @@ import ./laid_out {
 }
 import ./layout { layout_of }
 import ./labels { is_wire, wire_is_labels }
-import ./meaning { bytes_before_names, names_in }
-import ./name { whole_name_end }
+import ./meaning { Content, bytes_before_names, count_before, names_in }
+import ./name { Name, whole_name_end }
 import ./outcome {
   dropping_is_an_outcome, is_outcome, keeping_all_is_an_outcome, reports_the_rest, rows_of_some,
   tells_of,
@@ -26,7 +26,7 @@ import ./plan { Item, body_of, empty_plan, items_in_turn, joined, more_items_ext
 import ./outcome { is_refusal }
 import ./ranking { is_dropped }
 import ./record { Question, Record }
-import ./rows { are_orderly, rows_give_items, rows_of, size_of, some_are_orderly }
+import ./rows { Row, are_orderly, rows_give_items, rows_of, size_of, some_are_orderly }
 
 pub const max_message_size = 65_535
 const min_sweep_count = 1024
@@ -137,7 +137,8 @@ pub fn Buffer.set_flags(edit self, flags: u16) {
 
 fn Buffer.set_word(edit self, at: Size, word: u16) {
   proved require @is_ready() and at <= 2
-  claim @is_ready()
+  claim @is_ready() and @bytes.load_be16(at) == word and @bytes.size == old @bytes.size
+  claim every i in 0..@bytes.size { at <= i < at + 2 or @bytes[i] == (old @bytes)[i] }
 
   @bytes.store_be16(at, word)
   proof {
@@ -154,8 +155,16 @@ pub fn Buffer.count(self, part: Part) -> Size { @bytes.load_be16(count_at(part))
 
 // Returns the position in `entries` at which a part begins.
 pub fn Buffer.first_of(self, part: Part) -> Size {
+  proved require @bytes.size >= header_size
+  claim result == count_before(@bytes, Int(part))
+
   var position: Size = 0
-  for earlier in Part.all[..Int(part)] { position += @count(earlier) }
+  for done, earlier in Part.all[..Int(part)] {
+    invariant position == count_before(@bytes, done)
+
+    position += @count(earlier)
+  }
+
   position
 }
 
@@ -346,6 +355,46 @@ pub fn Buffer.stage_record(edit self, part: Part, group: Group, record: Record) 
   @stage_names(edit entry, names[..layout.names], data[at..], true)
   prove data == data[..layout.fixed_bytes] + data[layout.fixed_bytes..at] + data[at..]
   entry
+}
+
+pub fn Buffer.stage_records(edit self, part: Part, group: Group, records: [Record]) -> List<Entry> {
+  proved require @bytes.size <= @source.size and part != :question
+  claim @only_staged(old self)
+    and every entry in result { @has_staged(entry) and entry.item.is_sound() }
+  claim rows_of(result)
+    == records.map(record => Row { content: record_content(part, record), group })
+
+  var entries = List<Entry>()
+  entries.reserve(records.size)
+  for done, record in records {
+    invariant @only_staged(old self) and entries.size == done
+    invariant every i, entry in entries {
+      @has_staged(entry)
+        and entry.item.is_sound()
+        and entry.group == group
+        and entry.item.content() == record_content(part, records[i])
+    }
+
+    entries.push(@stage_record(part, group, record))
+  }
+
+  entries
+}
+
+// Returns a copy of one of `entries`, with another owner.
+pub fn Buffer.stage_renamed(edit self, position: Size, owner: Name) -> Entry {
+  spec earlier = (old @entries)[position]
+
+  require position < @entries.size
+  proved require @is_ready()
+  claim @only_staged(old self) and result.is_named_by(@endings.wires) and result.item.is_sound()
+  claim @can_move(result, end_of(@entries[..position])) and result.group == earlier.group
+  claim result.item.content() == Content { ..earlier.item.content(), owner: owner.wire }
+
+  proof laid_out_around(@entries, @bytes, position)
+  ending = @endings.add(owner)
+  entry = @entries[position]
+  Entry { ..entry, owner: ending, item: proof_only(Item { ..entry.item, owner: owner.wire }) }
 }
 
 // Gives an empty buffer all these entries, or else fails.

@@ -89,6 +89,55 @@ pub proof fn parts_in_order(rows: [Row], parts: Int) {
   }
 }
 
+pub proof fn part_is_together(rows: [Row], part: Part) {
+  spec start = position_of(rows, part, 0)
+  spec end = position_of(rows, part, count_of(rows, part))
+
+  require are_orderly(rows)
+
+  claim 0 <= start <= end <= rows.size
+  claim every i, row in rows {
+    (Int(row.content.part) < Int(part)) == (i < start)
+      and (row.content.part == part) == (start <= i < end)
+  }
+
+  prove end == rows.count(row => Int(row.content.part) < Int(part) + 1) by {
+    one_more_part(rows, part)
+  }
+
+  parts_in_order(rows, Int(part))
+  parts_in_order(rows, Int(part) + 1)
+}
+
+proof fn one_more_part(rows: [Row], part: Part) {
+  claim position_of(rows, part, count_of(rows, part))
+    == rows.count(row => Int(row.content.part) < Int(part) + 1)
+}
+
+// Rows stay orderly if some in one part give way to others, in one group that suits that part.
+pub proof fn splice_is_orderly(
+  rows: [Row],
+  part: Part,
+  start: Int,
+  end: Int,
+  fresh: [Row],
+  group: Group,
+) {
+  require are_orderly(rows),
+    position_of(rows, part, 0) <= start <= end <= position_of(rows, part, count_of(rows, part))
+  require every row in fresh {
+    row.content.part == part and row.group == group and row.is_grouped()
+  }
+
+  require every row in rows {
+    row.group.id != group.id or (row.group == group and row.content.part == part)
+  }
+
+  claim end <= rows.size and are_orderly(rows[..start] + fresh + rows[end..])
+
+  part_is_together(rows, part)
+}
+
 // The header's counts say where each part's rows are.
 pub proof fn header_finds_parts(entries: [Entry], header: [u8]) {
   spec rows = rows_of(entries)
