@@ -2,7 +2,7 @@
 
 pub module
 
-import ./core/buffer { Buffer }
+import ./core/buffer { Buffer, max_edit_size }
 import ./core/entry {
   Entry, Part, are_named_by, items_of, part_of, question_content, record_content,
 }
@@ -87,6 +87,9 @@ pub fn Message.new(id: u16, flags: u16, limit: Limit) -> Message {
 // Reads a packet, and compresses its names afresh. The limit starts at 65,535, and nothing is
 // dropped. Each set of records becomes a group, and most additional ones are `:optional(0)`.
 pub fn Message.parse(packet: [u8]) -> Message fails Malformed | NoRoom {
+  claim never panics
+  claim terminates
+
   buffer = reader.read_packet(packet)
   Message { last_group_id: buffer.entries.size, buffer }
 }
@@ -478,7 +481,7 @@ fn Message.splice(
 ) -> List<LeftOut> fails NoRoom {
   proved require start <= end <= @buffer.entries.size and are_orderly(wanted)
   proved require wanted == @rows()[..start] + rows_of(fresh) + @rows()[end..]
-  proved require are_named_by(fresh, @buffer.endings.wires)
+  proved require are_named_by(fresh, @buffer.endings.wires) and fresh.size <= max_edit_size
   proved require every entry in fresh {
     entry.group.id <= @last_group_id and @buffer.can_move(entry, end_of(@buffer.entries[..start]))
   }

@@ -7,22 +7,24 @@
 import ./endings { Ending, Endings, root }
 import ./entry { Entry, Part, Section, header_size, place_all, section_of }
 import ./entry { question_content, record_content, records_of }
-import ./entry { are_named_by, groups_of, items_of, question_head_size, record_head_size }
+import ./entry {
+  are_named_by, groups_of, items_of, max_head_size, question_head_size, record_head_size,
+}
 import ./fitting
 import ./group { Group, Need, is_fair_cut, questions }
 import ./laid_out { are_counted, are_laid_out, are_unmoved, count_in, end_of, first_stay_laid_out }
 import ./laid_out {
   header_count, laid_out_around, none_are_laid_out, one_more_is_laid_out, unmoved_stay_laid_out,
 }
-import ./layout { layout_of }
-import ./labels { is_wire, wire_is_labels }
+import ./layout { is_sound_data, layout_of }
+import ./labels { joined, wire_is_labels }
 import ./meaning { Content, bytes_before_names, count_before, names_in }
-import ./name { Name, whole_name_end }
+import ./name { Name, max_name_size, whole_name_end }
 import ./outcome {
   dropping_is_an_outcome, is_outcome, keeping_all_is_an_outcome, reports_the_rest, rows_of_some,
   tells_of,
 }
-import ./plan { Item, body_of, empty_plan, items_in_turn, joined, more_items_extend, plan_of }
+import ./plan { Item, body_of, empty_plan, items_in_turn, more_items_extend, plan_of }
 import ./outcome { is_refusal }
 import ./ranking { is_dropped }
 import ./record { Question, Record }
@@ -30,6 +32,9 @@ import ./rows { Row, are_orderly, rows_give_items, rows_of, size_of, some_are_or
 
 pub const max_message_size = 65_535
 const min_sweep_count = 1024
+
+// Positions in an edit's entries have 32 bits.
+pub const max_edit_size = 1 << 31
 
 // The most bytes that a message may have, counting its header.
 pub type Limit = Int where header_size <= it <= max_message_size
@@ -96,6 +101,7 @@ pub spec fn Buffer.keeps_id_and_flags(self, earlier: Buffer) -> Bool {
 }
 
 pub fn Buffer.new(id: u16, flags: u16, limit: Limit) -> Buffer {
+  claim result.endings.used() == 0
   claim result.is_ready() and result.entries == [] and result.limit == limit
   claim result.bytes.load_be16(0) == id and result.bytes.load_be16(2) == flags
 
@@ -232,7 +238,7 @@ pub fn Buffer.stage(edit self, part: Part, group: Group, owner: Ending, head: [u
   proved require if part == :question {
     head.size == question_head_size
   } else {
-    head.size >= record_head_size
+    record_head_size <= head.size <= max_head_size
   }
 
   claim @only_staged(old self) and @is_staging(result) and result.group == group
@@ -251,7 +257,7 @@ pub spec fn item_with_head(part: Part, owner: [u8], head: [u8]) -> Item {
 
 // Adds bytes to the head of the entry that was staged last.
 fn Buffer.stage_more(edit self, edit entry: Entry, bytes: [u8]) {
-  proved require @is_staging(entry)
+  proved require @is_staging(entry) and entry.head_size + bytes.size <= max_head_size
   claim @only_staged(old self) and @is_staging(entry) and entry.group == old entry.group
   claim entry.item == Item { ..old entry.item, leading: old entry.item.leading + bytes }
 
@@ -270,6 +276,9 @@ pub fn Buffer.stage_names(
   spec wires = (old @endings).wires_of(names)
 
   proved require @is_staging(entry) and every name in names { name < @endings.wires.size }
+  proved require names.size <= 2
+    and entry.head_size + 2 * max_name_size + tail.size <= max_head_size
+  proved require tail.size <= 255 or not is_compressed
   claim @only_staged(old self) and @has_staged(entry) and entry.group == old entry.group
   claim entry.item
     == if is_compressed {
@@ -281,6 +290,7 @@ pub fn Buffer.stage_names(
   if not is_compressed {
     for done, name in names {
       invariant @source == old @source + joined(wires[..done])
+      invariant @source.size <= old @source.size + done * max_name_size
 
       prove wires[..done + 1][..done] == wires[..done]
       @endings.spell(name, edit @source)
@@ -300,6 +310,16 @@ pub fn Buffer.stage_names(
   entry.item = proof_only(Item { ..entry.item, names: wires, tail })
 }
 
+// Makes sure that there's room for a record's names, of which there are at most three.
+fn Buffer.check_room(self) {
+  claim @endings.has_room_for(3)
+
+  if not @endings.has_room_for(3) { too_much_at_once() }
+}
+
+// Only an edit that's given gigabytes of records gets here, since endings are swept between edits.
+pub fn too_much_at_once() -> never { panic("an edit was given gigabytes of records") }
+
 pub fn Buffer.stage_question(edit self, question: Question) -> Entry {
   proved require @bytes.size <= @source.size
   claim @only_staged(old self) and @has_staged(result) and result.item.is_sound()
@@ -308,6 +328,7 @@ pub fn Buffer.stage_question(edit self, question: Question) -> Entry {
   var head = [u8(0); question_head_size]
   head.store_be16(0, question.kind)
   head.store_be16(2, question.class)
+  @check_room()
   owner = @endings.add(question.name)
   @stage(:question, questions, owner, head)
 }
@@ -322,11 +343,13 @@ pub fn Buffer.stage_record(edit self, part: Part, group: Group, record: Record) 
   head.store_be16(0, record.kind)
   head.store_be16(2, record.class)
   head.store_be32(4, record.ttl)
+  @check_room()
   owner = @endings.add(record.owner)
   var entry = @stage(part, group, owner, head)
   prove entry.item.word(0) == record.kind and entry.item.word(2) == record.class
   prove 65_536 * entry.item.word(4) + entry.item.word(6) == record.ttl
 
+  proof unfold is_sound_data(record.kind, record.class, record.data)
   data = record.data[..]
   layout = layout_of(record.kind, record.class)
   if not (layout.is_compressed and layout.has_names(data)) {
@@ -340,6 +363,8 @@ pub fn Buffer.stage_record(edit self, part: Part, group: Group, record: Record) 
   for i in 0..layout.names {
     invariant @only_staged(staged) and @is_staging(entry) and layout.fixed_bytes <= at <= data.size
     invariant every name in names { name < @endings.wires.size }
+    invariant @endings.used() <= (old @endings).used() + (i + 1) * max_name_size
+    invariant layout.has_names_from(data, at, layout.names - i)
     invariant joined(@endings.wires_of(names[..i])) == data[layout.fixed_bytes..at]
 
     spec earlier = @endings.wires_of(names[..i])
@@ -361,9 +386,11 @@ pub fn Buffer.stage_records(edit self, part: Part, group: Group, records: [Recor
   proved require @bytes.size <= @source.size and part != :question
   claim @only_staged(old self)
     and every entry in result { @has_staged(entry) and entry.item.is_sound() }
+  claim result.size <= max_edit_size
   claim rows_of(result)
     == records.map(record => Row { content: record_content(part, record), group })
 
+  if records.size > max_edit_size { too_much_at_once() }
   var entries = List<Entry>()
   entries.reserve(records.size)
   for done, record in records {
@@ -392,6 +419,7 @@ pub fn Buffer.stage_renamed(edit self, position: Size, owner: Name) -> Entry {
   claim result.item.content() == Content { ..earlier.item.content(), owner: owner.wire }
 
   proof laid_out_around(@entries, @bytes, position)
+  @check_room()
   ending = @endings.add(owner)
   entry = @entries[position]
   Entry { ..entry, owner: ending, item: proof_only(Item { ..entry.item, owner: owner.wire }) }
@@ -402,6 +430,7 @@ pub fn Buffer.fill(edit self, take entries: List<Entry>) fails NoRoom {
   require @entries.is_empty()
   proved require @is_ready() and are_named_by(entries, @endings.wires)
   proved require every entry in entries { @can_move(entry, header_size) }
+  proved require entries.size <= max_edit_size
   claim if succeeds { @is_ready() and are_like(@entries, entries) }
   claim @limit == old @limit and @keeps_id_and_flags(old self)
 
@@ -428,6 +457,7 @@ pub fn Buffer.splice(edit self, start: Size, end: Size, fresh: [Entry]) -> List<
   proved require @is_ready() and are_named_by(fresh, @endings.wires)
   proved require every entry in fresh { @can_move(entry, end_of(@entries[..start])) }
   proved require are_orderly(rows_of(wanted))
+  proved require fresh.size <= max_edit_size
   claim @is_ready() and @keeps_id_and_flags(old self)
   claim if succeeds {
     is_outcome(rows_of(wanted), @limit, rows_of(@entries), result)
@@ -500,6 +530,7 @@ fn Buffer.refit(edit self, wanted: [Entry], limit: Limit) -> List<LeftOut> fails
   proved require limit <= @limit and @is_written() and are_named_by(wanted, @endings.wires)
   proved require every entry in wanted { @can_move(entry, header_size) }
   proved require are_orderly(rows_of(wanted)) and size_of(rows_of(wanted)) > limit
+  proved require wanted.size <= max_edit_size + max_message_size and @bytes.size <= @source.size
   claim @is_ready() and @keeps_id_and_flags(old self)
   claim if succeeds {
     is_outcome(rows_of(wanted), limit, rows_of(@entries), result)
@@ -603,14 +634,16 @@ fn Buffer.offset_of(self, position: Size) -> Size {
 fn Buffer.replace_entries(edit self, start: Size, end: Size, fresh: [Entry]) {
   proved require are_counted(items_of(@entries), @bytes)
   proved require are_named_by(@entries, @endings.wires) and are_named_by(fresh, @endings.wires)
+  proved require start <= end <= @entries.size
+    and @entries.size - (end - start) + fresh.size <= max_message_size
   claim @entries == (old @entries)[..start] + fresh + (old @entries)[end..]
   claim are_counted(items_of(@entries), @bytes) and differ_only_in_counts(@bytes, old @bytes)
 
+  spec (earlier, removed, following) = (@entries[..start], @entries[start..end], @entries[end..])
+  prove items_of(@entries) == items_of(earlier) + items_of(removed) + items_of(following)
   add_to_counts(edit @bytes, @entries[start..end], -1)
   add_to_counts(edit @bytes, fresh, 1)
 
-  spec (earlier, removed, following) = (@entries[..start], @entries[start..end], @entries[end..])
-  prove items_of(@entries) == items_of(earlier) + items_of(removed) + items_of(following)
   later = @entries.size - end
   fresh_end = start + fresh.size
   if fresh_end > end { @entries.extend(fresh[..fresh_end - end]) }
@@ -629,6 +662,10 @@ spec fn differ_only_in_counts(bytes: [u8], earlier: [u8]) -> Bool {
 inline fn add_to_counts(edit header: [u8], entries: [Entry], change: Int) {
   proved require header.size >= header_size and (change == 1 or change == -1)
   proved require every entry in entries { entry.part == entry.item.part }
+  proved require every part: Part {
+    0 <= header_count(header, part) + change * count_in(items_of(entries), part) <= 65_535
+  }
+
   claim differ_only_in_counts(header, old header)
   claim every part: Part {
     header_count(header, part)
@@ -643,6 +680,7 @@ inline fn add_to_counts(edit header: [u8], entries: [Entry], change: Int) {
     }
 
     prove items_of(entries[..done + 1]) == items_of(entries[..done]) + [entry.item]
+    prove items_of(entries) == items_of(entries[..done + 1]) + items_of(entries[done + 1..])
     at = count_at(entry.part)
     header.store_be16(at, u16(Int(header.load_be16(at)) + change))
   }
@@ -652,6 +690,7 @@ inline fn add_to_counts(edit header: [u8], entries: [Entry], change: Int) {
 
 // Copies the bytes from `offset` on to where an edit takes them from.
 inline fn Buffer.copy_to_source(edit self, offset: Size) {
+  proved require offset <= @bytes.size <= @source.size
   claim @source.size == old @source.size and @bytes.size <= @source.size
   claim every i in offset..@source.size {
     @source[i] == if i < @bytes.size { @bytes[i] } else { (old @source)[i] }
@@ -749,6 +788,7 @@ fn Buffer.sweep(edit self) {
   for position in 0..@entries.size {
     invariant are_unmoved(@entries, old @entries) and are_like(@entries, old @entries)
     invariant every i in 0..position { @entries[i].is_named_by(@endings.wires) }
+    invariant @endings.used() <= position * 3 * max_name_size
     invariant every i in position..@entries.size { @entries[i] == (old @entries)[i] }
 
     @entries[position].carry_over(previous, edit @endings)

@@ -51,7 +51,11 @@ pub type Endings {
   claim @wires[root] == [0] and @nodes[root].rest == root
   claim every i, node in @nodes { is_wire(@wires[i]) and node.name_size == @wires[i].size }
   claim every i in 1..@nodes.size { stands_for(@nodes[i], i, @labels, @wires) }
-  claim every node in @nodes { node.in_lower_case < @nodes.size }
+  claim every i, node in @nodes {
+    node.in_lower_case < @nodes.size
+      and (node.in_lower_case == root or @wires[node.in_lower_case].size == @wires[i].size)
+  }
+  claim 2 * (@nodes.size - 1) <= @labels.size
   // Branches lead to later nodes, so a search ends.
   claim every i, node in @nodes {
     every next in node.branches { next == root or i < next < @nodes.size }
@@ -120,7 +124,7 @@ spec fn path_at(label: [u8], rest: Ending, depth: Int) -> u64 {
 }
 
 pub fn Endings.new() -> Endings {
-  claim result.wires.size == 1 and result.spots == []
+  claim result.wires.size == 1 and result.spots == [] and result.used() == 0
 
   // A typical message then needs no more allocations.
   var nodes = List<Node>(), labels = List<u8>(), spelled = List<Ending>()
@@ -132,6 +136,13 @@ pub fn Endings.new() -> Endings {
 }
 
 pub fn Endings.count(self) -> Size { @nodes.size }
+
+pub spec fn Endings.used(self) -> Int { @labels.size }
+
+// Whether this many more names can be added. Labels are found by offsets of 32 bits.
+pub fn Endings.has_room_for(self, names: u8) -> Bool {
+  @labels.size + Int(names) * max_name_size < 1 << 32
+}
 
 // Whether this number stands for this ending.
 pub spec fn Endings.holds(self, ending: Ending, wire: [u8]) -> Bool {
@@ -163,7 +174,9 @@ fn Endings.label(self, ending: Ending) -> [u8] {
 }
 
 pub fn Endings.add(edit self, name: Name) -> Ending {
+  proved require @has_room_for(1)
   claim @grew_from(old self) and @holds(result, name.wire)
+  claim @used() <= (old self).used() + max_name_size
 
   proof wire_is_labels(name.wire)
   prove name.wire == name.wire[..name.wire.size - 1] + [0]
@@ -173,7 +186,8 @@ pub fn Endings.add(edit self, name: Name) -> Ending {
 // Returns the ending that has these labels, which the caller has checked, and then `rest`.
 pub fn Endings.add_labels(edit self, labels: [u8], rest: Ending) -> Ending {
   require labels.size + @name_size(rest) <= max_name_size
-  proved require are_labels(labels)
+  proved require are_labels(labels) and @has_room_for(1)
+  claim @used() <= (old self).used() + labels.size
   claim @grew_from(old self) and @holds(result, labels + (old @wires)[rest])
 
   var starts = [u8(0); 128], count = 0, at = 0
@@ -189,6 +203,7 @@ pub fn Endings.add_labels(edit self, labels: [u8], rest: Ending) -> Ending {
   var ending = rest
   for i in reverse 0..count {
     invariant at <= labels.size and are_starts(labels, starts, i, at)
+    invariant @used() <= (old self).used() + labels.size - at
     invariant @grew_from(old self) and @holds(ending, labels[at..] + (old @wires)[rest])
 
     start = starts[i]
@@ -216,7 +231,8 @@ fn Endings.add_label(edit self, label: [u8], rest: Ending) -> Ending {
   spec wire = label + (old @wires)[rest]
 
   proved require is_label(label) and rest < @wires.size
-  claim @grew_from(old self) and @holds(result, wire)
+  proved require label.size + @wires[rest].size <= max_name_size and @used() + label.size < 1 << 32
+  claim @grew_from(old self) and @holds(result, wire) and @used() <= (old self).used() + label.size
 
   prove has_label(wire) and first_label(wire) == label and after_label(wire) == @wires[rest]
   prove every i in 1..@nodes.size {
@@ -272,10 +288,12 @@ inline fn Endings.push_node(
   spec wire = label + (old @wires)[rest]
 
   proved require is_label(label) and rest < @wires.size and every other in @wires { other != wire }
+  proved require label.size + @wires[rest].size <= max_name_size and @used() + label.size < 1 << 32
   proved require is_trail(trail, @nodes, label, rest) and trail[trail.size - 1] == parent
   proved require parent < @nodes.size and branch == path_at(label, rest, trail.size - 1) >> 62
   proved require @nodes[parent].branches[branch] == root
   claim @wires == old @wires + [wire] and result == old @wires.size and @spots == old @spots
+  claim @used() == (old self).used() + label.size
 
   prove has_label(wire) and first_label(wire) == label and after_label(wire) == @wires[rest]
   added = Ending(@nodes.size)
@@ -309,22 +327,63 @@ fn mix(word: u64) -> u64 {
 
 // Each ending is converted only once, however many names share it.
 pub fn Endings.lower_case(edit self, ending: Ending) -> Ending {
-  claim @grew_from(old self) and result < @wires.size
+  proved require ending < @wires.size and @has_room_for(1)
+  claim @grew_from(old self)
+    and result < @wires.size
+    and @used() <= (old self).used() + max_name_size
 
   if ending == root or @nodes[ending].in_lower_case != root { return @nodes[ending].in_lower_case }
 
-  // allow(may-not-terminate): each call takes a label off a name, which has at most 127.
-  rest = @lower_case(@nodes[ending].rest)
-  is_lower = rest == @nodes[ending].rest and not @label(ending).any(byte => byte is 'A'..='Z')
-  lower = if is_lower { ending } else { @add_label(@label(ending).lower_ascii(), rest) }
-  @nodes[ending].in_lower_case = lower
+  spec wires = @wires
+  var pending = [root; 128], count = 0, current = ending
+  while current != root and @nodes[current].in_lower_case == root {
+    invariant current < wires.size and 0 <= 2 * count <= wires[ending].size - wires[current].size
+    invariant is_chain(pending[..count], current, @nodes) and (count > 0 or current == ending)
+    decreases current
+
+    pending[count] = current
+    count += 1
+    current = @nodes[current].rest
+  }
+
+  var lower = @nodes[current].in_lower_case
+  spec nodes = @nodes
+  for i in reverse 0..count {
+    invariant @grew_from(old self) and lower < @wires.size
+    invariant current < wires.size and @wires[lower].size == wires[current].size
+    invariant is_chain(pending[..i], current, nodes)
+    invariant @used() <= (old self).used() + wires[current].size
+
+    next = pending[i]
+    prove wires[next].size == first_label(wires[next]).size + wires[current].size
+    is_lower = lower == current and not @label(next).any(byte => byte is 'A'..='Z')
+    lower = if is_lower { next } else { @add_label(@label(next).lower_ascii(), lower) }
+    @nodes[next].in_lower_case = lower
+    current = next
+  }
+
   lower
+}
+
+// Whether taking a label off each of these endings gives the next, or for the last one, `rest`.
+spec fn is_chain(endings: [Ending], rest: Ending, nodes: [Node]) -> Bool {
+  every i, ending in endings {
+    root < ending < nodes.size and nodes[ending].rest == (endings.get(i + 1) else rest)
+  }
 }
 
 // Whether the name is `ending` or ends with it, in the same case.
 pub fn Endings.is_within(self, name: Ending, ending: Ending) -> Bool {
+  require name < @count()
+
   var current = name
-  while current != ending and current != root { current = @nodes[current].rest }
+  while current != ending and current != root {
+    invariant current < @nodes.size
+    decreases current
+
+    current = @nodes[current].rest
+  }
+
   current == ending
 }
 
@@ -336,6 +395,7 @@ pub fn Endings.spell(self, ending: Ending, edit output: List<u8>) {
   var current = ending
   while current != root {
     invariant current < @nodes.size and output + @wires[current] == old output + @wires[ending]
+    decreases current
 
     prove @wires[current] == first_label(@wires[current]) + after_label(@wires[current])
     output.extend(@label(current))
@@ -346,6 +406,7 @@ pub fn Endings.spell(self, ending: Ending, edit output: List<u8>) {
 }
 
 pub fn Endings.name(self, ending: Ending) -> Name {
+  proved require ending < @wires.size
   claim @holds(ending, result.wire)
 
   var wire = List<u8>()
@@ -414,7 +475,8 @@ pub fn Endings.place(edit self, ending: Ending, start: Size) -> Size {
   spec wire = (old @wires)[ending]
 
   require ending < @count()
-  claim @wires == old @wires
+  proved require start <= 1 << 55
+  claim @wires == old @wires and result <= start + max_name_size
   claim @plan_at(result) == (old self).plan_at(start).after_name(wire)
 
   var current = ending, at = start
@@ -458,6 +520,7 @@ pub fn Endings.write(self, ending: Ending, edit bytes: [u8], start: Size) -> Siz
   spec written = name_bytes(known, @wires[ending])
 
   require ending < @count()
+  proved require start + written.size <= bytes.size
   claim result == start + written.size and result <= bytes.size and bytes[start..result] == written
   claim every i in 0..start { bytes[i] == (old bytes)[i] }
 

@@ -6,13 +6,17 @@
 
 import ./endings { Ending, Endings, placed_earlier, root }
 import ./group { Group }
+import ./labels { joined }
 import ./meaning { Content }
-import ./plan { Item, Plan, joined, more_names_extend, name_bytes, word_bytes }
+import ./plan { Item, Plan, more_names_extend, name_bytes, word_bytes }
 import ./record { Question, Record }
 
 pub const header_size = 12
 pub const question_head_size = 4  // A type and a class.
 pub const record_head_size = 10   // Those, a time to live, and the data's size.
+
+// Even with its names spelled out, no head is as large as this, and so no entry is twice as large.
+pub const max_head_size = 1 << 17
 
 // The four parts of a message, in order.
 pub type Part = question | answer | authority | additional
@@ -45,6 +49,7 @@ pub spec fn Entry.is_named_by(self, wires: [[u8]]) -> Bool {
     and wires[@owner] == @item.owner
     and @name_count == @item.names.size
     and @name_count <= 2
+    and @head_size <= max_head_size
     and every i in 0..@name_count {
       @names[i] < wires.size and wires[@names[i]] == @item.names[i]
     }
@@ -74,12 +79,13 @@ pub fn place_all(entries: [Entry], edit endings: Endings, start: Size) -> Size {
   spec before = (old endings).plan_at(start)
 
   proved require are_named_by(entries, endings.wires)
-  claim endings.wires == old endings.wires
+    and start + 2 * max_head_size * entries.size <= 1 << 55
+  claim endings.wires == old endings.wires and result <= start + 2 * max_head_size * entries.size
   claim endings.plan_at(result) == before.after_items(items_of(entries))
 
   var at = start
   for done, entry in entries {
-    invariant endings.wires == old endings.wires
+    invariant endings.wires == old endings.wires and at <= start + 2 * max_head_size * done
     invariant endings.plan_at(at) == before.after_items(items_of(entries[..done]))
 
     prove items_of(entries[..done + 1])[..done] == items_of(entries[..done])
@@ -92,13 +98,13 @@ pub fn place_all(entries: [Entry], edit endings: Endings, start: Size) -> Size {
 pub fn Entry.place(self, edit endings: Endings, start: Size) -> Size {
   spec before = (old endings).plan_at(start)
 
-  proved require @is_named_by(endings.wires)
-  claim endings.wires == old endings.wires
+  proved require @is_named_by(endings.wires) and start + 2 * max_head_size <= 1 << 55
+  claim endings.wires == old endings.wires and result <= start + 2 * max_head_size
   claim endings.plan_at(result) == before.after_item(@item)
 
   var at = endings.place(@owner, start) + @head_size
   for done, name in @names[..@name_count] {
-    invariant endings.wires == old endings.wires
+    invariant endings.wires == old endings.wires and at <= start + @head_size + 255 * (done + 1)
     invariant endings.plan_at(at) == before.after_head(@item).after_names(@item.names[..done])
 
     prove @item.names[..done + 1][..done] == @item.names[..done]
@@ -121,6 +127,7 @@ pub fn Entry.move_to(
 ) {
   proved require @item.is_sound() and @is_named_by(endings.wires) and @is_in(source)
   proved require plan.end == start and plan.is_tidy() and endings.has_placed(plan.after_item(@item))
+  proved require plan.after_item(@item).end <= bytes.size <= 65_535
   claim self == Entry { ..old self, head_at: @head_at, end: @end }
   claim @end == plan.after_item(@item).end and start < @head_at and @is_in(bytes)
   claim bytes[start..@end] == plan.item_bytes(@item)
@@ -174,7 +181,7 @@ inline fn Entry.write_names(
   start: Size,
   plan: ProofOnly<Plan>,
 ) -> Size {
-  proved require @is_named_by(endings.wires) and start <= bytes.size
+  proved require @is_named_by(endings.wires) and plan.after_names(@item.names).end <= bytes.size
   proved require plan.end == start
     and plan.is_tidy()
     and endings.has_placed(plan.after_names(@item.names))
@@ -191,6 +198,7 @@ inline fn Entry.write_names(
     proof {
       prove @item.names[..done + 1][..done] == @item.names[..done]
       more_names_extend(plan, @item.names, done)
+      more_names_extend(plan, @item.names, done + 1)
       placed_earlier(endings, plan.after_names(@item.names[..done]), plan.after_names(@item.names))
     }
 
@@ -210,13 +218,15 @@ pub fn Entry.grow_head(edit self, end: Size, added: ProofOnly<List<u8>>) {
 
 // Gives the entry's names their numbers in a new set of endings.
 pub fn Entry.carry_over(edit self, previous: Endings, edit endings: Endings) {
-  proved require @is_named_by(previous.wires)
+  proved require @is_named_by(previous.wires) and endings.has_room_for(3)
+  claim endings.used() <= (old endings).used() + 3 * 255
   claim @is_named_by(endings.wires) and endings.grew_from(old endings)
   claim self == Entry { ..old self, owner: @owner, names: @names }
 
   @owner = endings.add(previous.name(@owner))
   for i in 0..@name_count {
     invariant endings.grew_from(old endings) and endings.holds(@owner, @item.owner)
+    invariant endings.used() <= (old endings).used() + (i + 1) * 255
     invariant every done in 0..i { endings.holds(@names[done], @item.names[done]) }
     invariant every later in i..@name_count { @names[later] == (old @names)[later] }
 

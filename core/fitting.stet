@@ -48,6 +48,7 @@ spec fn can_place(entries: [Entry], wires: [[u8]]) -> Bool {
 // names placed in no useful way.
 pub fn choose_groups_to_drop(entries: [Entry], edit endings: Endings, limit: Size) -> Set<Int> {
   proved require are_named_by(entries, endings.wires) and are_orderly(rows_of(entries))
+  proved require entries.size < 1 << 32 and header_size <= limit <= 65_535
   claim endings.wires == old endings.wires
   claim is_good_choice(rows_of(entries), result, limit)
 
@@ -66,6 +67,7 @@ fn sort_out(entries: [Entry]) -> (List<u32>, List<Candidate>) {
   spec rows = rows_of(entries)
 
   proved require are_orderly(rows)
+  proved require entries.size < 1 << 32
   claim are_sorted_out(rows, result.0, result.1)
 
   // `slots` says where each group is among the candidates.
@@ -207,6 +209,7 @@ inline fn place_up_to(
   spec items = placed + items_at(rows_of(entries), positions)
 
   proved require can_place(entries, endings.wires) and is_measured(placed, endings, start, limit)
+  proved require limit <= 65_535 and every position in positions { position < entries.size }
   claim endings.wires == old endings.wires and is_measured(items, endings, result, limit)
   claim endings.plan_at(result).extends((old endings).plan_at(start))
 
@@ -235,7 +238,7 @@ fn choose_beyond_reach(
   spec rows = rows_of(entries)
 
   proved require can_place(entries, endings.wires) and are_sorted_out(rows, required, candidates)
-  proved require limit >= header_size
+  proved require header_size <= limit <= 65_535
   claim endings.wires == old endings.wires and is_good_choice(rows, result, limit)
 
   spec ranked = groups_in(candidates)
@@ -247,7 +250,7 @@ fn choose_beyond_reach(
   // large is measured a few times. A group is only dropped after it's been tried alone.
   var dropped = Set<Int>(), next = 0, batch_size = 1
   while next < candidates.size {
-    invariant endings.wires == old endings.wires and batch_size >= 1
+    invariant endings.wires == old endings.wires and 1 <= batch_size <= 2 * candidates.size + 1
     invariant Progress { tried: next, kept }.is_fair(rows, ranked, dropped, limit)
     invariant are_positions(trial.kept, rows, group => is_chosen(group, kept))
     invariant trial.is_measured(rows, endings, limit)
@@ -264,7 +267,7 @@ fn choose_beyond_reach(
       proof keeping_is_fair(progress, rows, ranked, dropped, limit, batch.size)
       spec kept = kept + groups_in(batch)
       next += batch.size
-      batch_size *= 2
+      batch_size = 2 * batch.size
     } else if batch.size > 1 {
       batch_size = batch.size / 2
     } else {
@@ -331,7 +334,7 @@ fn Trial.keep_if_room(
 
   proved require can_place(entries, endings.wires)
     and @is_measured(rows, endings, limit)
-    and limit >= header_size
+    and header_size <= limit <= 65_535
   proved require are_positions(@kept, rows, group => is_chosen(group, groups))
   proved require every candidate in batch {
     candidate.is_in(rows) and not groups.has(candidate.group())
@@ -448,7 +451,8 @@ fn Trial.fits(edit self, entries: [Entry], edit endings: Endings, limit: Size) -
 
   proved require can_place(entries, endings.wires)
     and @is_measured(rows, endings, limit)
-    and limit >= header_size
+    and header_size <= limit <= 65_535
+  proved require every position in @kept { position < entries.size }
   claim endings.wires == old endings.wires and @is_measured(rows, endings, limit)
   claim result == (plan_of(items_at(rows, @kept)).end <= limit)
 

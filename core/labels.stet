@@ -52,3 +52,21 @@ pub proof fn wire_is_labels(wire: [u8]) {
     prove rest[..rest.size - 1] == wire[..wire.size - 1][1 + Int(wire[0])..]
   }
 }
+
+pub spec fn joined(names: [[u8]]) -> [u8] {
+  decreases names.size
+
+  last = names.last() else return []
+  joined(names[..names.size - 1]) + last
+}
+
+pub proof fn both_appear(bytes: [u8], first: [u8], second: [u8], at: Int) {
+  require appears_at(bytes, first + second, at)
+  claim appears_at(bytes, first, at) and appears_at(bytes, second, at + first.size)
+  claim bytes[at..at + first.size] == first
+  claim bytes[at + first.size..at + first.size + second.size] == second
+
+  prove every k in 0..second.size {
+    bytes[at + first.size + k] == (first + second)[first.size + k]
+  }
+}

@@ -2,6 +2,8 @@
 //
 // In every type here, the data is some leading bytes, then its names, and then some trailing bytes.
 
+import ./labels { both_appear, is_wire, joined }
+
 pub const internet_class: u16 = 1
 const chaos_class: u16 = 3
 
@@ -46,11 +48,104 @@ pub fn Layout.has_names(self, data: [u8]) -> Bool { @names > 0 and not data.is_e
 
 // Returns the offset of the first name, or none if the data ends before it.
 pub fn Layout.names_start(self, data: [u8]) -> Size? {
+  spec start = strings_end(data, @fixed_bytes, @strings)
+
+  claim if start < data.size { result is some(at) and at == start } else { result is none }
+
   var at: Size = @fixed_bytes
-  for _ in 0..@strings { at += 1 + Int(try data.get(at)) }
+  for done in 0..@strings {
+    invariant at == strings_end(data, @fixed_bytes, done)
+
+    proof more_strings_end_later(data, @fixed_bytes, done, @strings)
+    at += 1 + Int(try data.get(at))
+  }
+
   if at < data.size { at } else { none }
 }
 
 pub fn Layout.allows_trailing(self, size: Int) -> Bool {
   if @trailing_bytes is some(exact) { size == exact } else { true }
+}
+
+// Whether the data has whole names where its type calls for them.
+pub spec fn is_sound_data(kind: Int, class: Int, data: [u8]) -> Bool {
+  opaque
+
+  if not (0 <= kind < 65_536 and 0 <= class < 65_536) { return false }
+  layout = layout_of(u16(kind), u16(class))
+  if layout.names == 0 or data.size == 0 { return true }
+  start = strings_end(data, layout.fixed_bytes, layout.strings)
+  start < data.size and layout.has_names_from(data, start, layout.names)
+}
+
+// Whether this many names stand at `at`, and the right number of bytes follow them.
+pub spec fn Layout.has_names_from(self, data: [u8], at: Int, count: Int) -> Bool {
+  decreases count
+
+  if not 0 <= at <= data.size { return false }
+  if count <= 0 {
+    return if @trailing_bytes is some(exact) { data.size - at == exact } else { true }
+  }
+
+  any end in at..=data.size {
+    end - at <= 255 and is_wire(data[at..end]) and @has_names_from(data, end, count - 1)
+  }
+}
+
+pub spec fn strings_end(data: [u8], start: Int, count: Int) -> Int {
+  decreases count
+  claim result >= start
+
+  if count <= 0 { return start }
+  at = strings_end(data, start, count - 1)
+  at + 1 + Int(data.get(at) else 0)
+}
+
+proof fn more_strings_end_later(data: [u8], start: Int, count: Int, more: Int) {
+  require count <= more
+  claim strings_end(data, start, count) <= strings_end(data, start, more)
+}
+
+// Data is sound if it begins as some other data does, and has whole names where that has its own.
+pub proof fn spelled_data_is_sound(kind: u16, class: u16, other: [u8], names: [[u8]], tail: [u8]) {
+  spec layout = layout_of(kind, class)
+  spec start = strings_end(other, layout.fixed_bytes, layout.strings)
+  spec data = other[..start] + joined(names) + tail
+
+  require start < other.size, names.size == layout.names > 0
+  require every name in names { is_wire(name) and name.size <= 255 }
+  require if layout.trailing_bytes is some(exact) { tail.size == exact } else { true }
+
+  claim is_sound_data(kind, class, data)
+
+  strings_end_alike(other, data, layout.fixed_bytes, layout.strings)
+  names_are_found(layout, data, start, names, 0)
+  prove joined(names).size > 0
+}
+
+proof fn strings_end_alike(data: [u8], other: [u8], start: Int, count: Int) {
+  spec end = strings_end(data, start, count)
+
+  require 0 <= start, end <= min(data.size, other.size), every i in 0..end { data[i] == other[i] }
+  decreases count
+
+  claim strings_end(other, start, count) == end
+
+  if count > 0 { strings_end_alike(data, other, start, count - 1) }
+}
+
+proof fn names_are_found(layout: Layout, data: [u8], at: Int, names: [[u8]], later: Int) {
+  require every name in names { is_wire(name) and name.size <= 255 }
+  require appears_at(data, joined(names), at),
+    later >= 0,
+    layout.has_names_from(data, at + joined(names).size, later)
+  decreases names.size
+  claim layout.has_names_from(data, at, names.size + later)
+
+  if names.last() is some(last) {
+    earlier = names[..names.size - 1]
+    both_appear(data, joined(earlier), last, at)
+    prove layout.has_names_from(data, at + joined(earlier).size, later + 1)
+    names_are_found(layout, data, at, earlier, later + 1)
+  }
 }

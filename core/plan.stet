@@ -3,7 +3,8 @@
 // what it writes reads back.
 
 import ./entry { Part }
-import ./labels { after_label, first_label, has_label, is_wire }
+import ./labels { after_label, first_label, has_label, is_wire, joined }
+import ./layout { is_sound_data }
 import ./meaning { Content, bytes_before_names, names_in, word_at }
 
 // A question or a record. `fixed` has its type, its class and any time to live. Its data is
@@ -130,7 +131,7 @@ pub spec fn Plan.item_bytes(self, item: Item) -> [u8] {
 
 pub spec fn Plan.after_items(self, items: [Item]) -> Plan {
   decreases items.size
-  claim result.extends(self)
+  claim result.extends(self) and result.end >= @end + items.size
 
   last = items.last() else return self
   @after_items(items[..items.size - 1]).after_item(last)
@@ -157,18 +158,12 @@ pub spec fn Item.is_sound(self) -> Bool {
 
   if @fixed.size != 8 { return false }
   kind = word_at(@fixed, 0)
+  if not is_sound_data(kind, word_at(@fixed, 2), @leading + joined(@names) + @tail) { return false }
   if @names.size == 0 {
     return @tail.size == 0 and (names_in(kind) == 0 or @leading.size == 0)
   }
 
   @names.size == names_in(kind) and @leading.size == bytes_before_names(kind)
-}
-
-pub spec fn joined(names: [[u8]]) -> [u8] {
-  decreases names.size
-
-  last = names.last() else return []
-  joined(names[..names.size - 1]) + last
 }
 
 pub spec fn Item.word(self, at: Int) -> Int {

@@ -7,7 +7,7 @@ import ./buffer { Buffer, NoRoom, count_at, max_message_size }
 import ./endings { Ending, max_target, pointer_bits, root }
 import ./entry { Entry, Part, header_size, question_head_size, record_head_size }
 import ./group { Group, questions }
-import ./layout { layout_of }
+import ./layout { is_sound_data, layout_of, spelled_data_is_sound }
 import ./name { labels_end, max_name_size }
 import ./record_sets
 import ./rows { are_orderly, rows_of }
@@ -43,10 +43,13 @@ type Reader {
   ending_at: List<Ending?>,  // This has an item for each offset within a pointer's reach.
 }
 
-spec fn Reader.is_sound(self) -> Bool {
-  @buffer.bytes.size <= @buffer.source.size and every noted in @ending_at {
-    if noted is some(ending) { ending < @buffer.endings.wires.size }
-  }
+spec fn Reader.is_sound(self, packet_size: Int) -> Bool {
+  @buffer.bytes.size <= @buffer.source.size
+    and @buffer.endings.used() <= @at <= packet_size <= max_message_size
+    and @ending_at.size == min(packet_size, max_target + 1)
+    and every noted in @ending_at {
+      if noted is some(ending) { ending < @buffer.endings.wires.size }
+    }
 }
 
 // Whether the entry is ready for the buffer, apart from its group.
@@ -73,12 +76,14 @@ pub fn read_packet(packet: [u8]) -> Buffer fails Malformed | NoRoom {
   entries.reserve(min(count, packet.size / record_head_size))
   spec empty = reader.buffer
   for done, part in Part.all {
-    invariant reader.is_sound() and reader.buffer.only_staged(empty)
+    invariant entries.size <= reader.at
+    invariant reader.is_sound(packet.size) and reader.buffer.only_staged(empty)
     invariant every entry in entries { reader.has_read(entry) and Int(entry.part) < done }
     invariant are_in_order(entries)
 
     for _ in 0..packet.load_be16(count_at(part)) {
-      invariant reader.is_sound() and reader.buffer.only_staged(empty)
+      invariant entries.size <= reader.at
+      invariant reader.is_sound(packet.size) and reader.buffer.only_staged(empty)
       invariant every entry in entries { reader.has_read(entry) and Int(entry.part) <= done }
       invariant are_in_order(entries)
 
@@ -104,30 +109,38 @@ spec fn are_in_order(entries: [Entry]) -> Bool {
 }
 
 fn Reader.question(edit self, packet: [u8]) -> Entry fails Malformed {
-  proved require @is_sound()
-  claim @is_sound() and @buffer.only_staged(old @buffer)
+  proved require @is_sound(packet.size)
+  claim if succeeds {
+    @is_sound(packet.size) and @buffer.only_staged(old @buffer) and @at > old @at
+  }
+
   claim if succeeds { @has_read(result) and result.part == :question }
 
-  owner = @name(packet)
+  owner = @name(packet, packet.size)
   head = packet.slice(@at, @at + question_head_size) else fail Malformed.truncated(@at)
   @at += question_head_size
   @buffer.stage(:question, questions, owner, head)
 }
 
 fn Reader.record(edit self, packet: [u8], part: Part) -> Entry fails Malformed {
-  proved require @is_sound() and part != :question
-  claim @is_sound() and @buffer.only_staged(old @buffer)
+  proved require @is_sound(packet.size) and part != :question
+  claim if succeeds {
+    @is_sound(packet.size) and @buffer.only_staged(old @buffer) and @at > old @at
+  }
+
   claim if succeeds { @has_read(result) and result.part == part }
 
-  owner = @name(packet)
+  owner = @name(packet, packet.size)
   head_at = @at
   data_at = head_at + record_head_size
   if data_at > packet.size { fail Malformed.truncated(head_at) }
   end = data_at + packet.load_be16(data_at - 2)
   data = packet.slice(data_at, end) else fail Malformed.truncated(data_at)
 
-  layout = layout_of(packet.load_be16(head_at), packet.load_be16(head_at + 2))
+  (kind, class) = (packet.load_be16(head_at), packet.load_be16(head_at + 2))
+  layout = layout_of(kind, class)
   if not layout.has_names(data) {
+    prove is_sound_data(kind, class, data) and packet[head_at..end][record_head_size..] == data
     @at = end
     return @buffer.stage(part, ungrouped, owner, packet[head_at..end])
   }
@@ -136,11 +149,12 @@ fn Reader.record(edit self, packet: [u8], part: Part) -> Entry fails Malformed {
   @at = names_at
   var names = [root; 2]
   for i in 0..layout.names {
-    invariant @is_sound() and @buffer.only_staged(old @buffer)
+    invariant @is_sound(packet.size) and @buffer.only_staged(old @buffer)
+    invariant names_at <= @at <= end
     invariant owner < @buffer.endings.wires.size
       and every name in names { name < @buffer.endings.wires.size }
 
-    names[i] = @name(packet[..end])
+    names[i] = @name(packet, end)
   }
 
   tail = packet[@at..end]
@@ -148,16 +162,30 @@ fn Reader.record(edit self, packet: [u8], part: Part) -> Entry fails Malformed {
   @at = end
 
   var entry = @buffer.stage(part, ungrouped, owner, packet[head_at..names_at])
+  prove entry.item.leading == data[..names_at - data_at]
+    and entry.item.word(0) == kind
+    and entry.item.word(2) == class
+  proof spelled_data_is_sound(
+    kind,
+    class,
+    data,
+    @buffer.endings.wires_of(names[..layout.names]),
+    tail,
+  )
   @buffer.stage_names(edit entry, names[..layout.names], tail, layout.is_compressed)
   entry
 }
 
-// Reads a name that has to end within `bytes`.
-fn Reader.name(edit self, bytes: [u8]) -> Ending fails Malformed {
-  proved require @is_sound()
-  claim @is_sound() and @buffer.only_staged(old @buffer)
-  claim if succeeds { result < @buffer.endings.wires.size }
+// Reads a name that has to end by `end`.
+fn Reader.name(edit self, packet: [u8], end: Size) -> Ending fails Malformed {
+  proved require @is_sound(packet.size) and end <= packet.size
+  claim if succeeds {
+    @is_sound(packet.size) and @buffer.only_staged(old @buffer) and @at > old @at
+  }
 
+  claim if succeeds { result < @buffer.endings.wires.size and @at <= end }
+
+  bytes = packet[..end]
   start = @at
   last = labels_end(bytes, start) else fail Malformed.truncated(start)
   var rest = root
@@ -177,7 +205,7 @@ fn Reader.name(edit self, bytes: [u8]) -> Ending fails Malformed {
   // Some senders point at a final zero or at another pointer, so `last` is noted too.
   var ending = name, at = start
   while at <= last and at < @ending_at.size {
-    invariant @is_sound() and ending < @buffer.endings.wires.size
+    invariant @is_sound(packet.size) and ending < @buffer.endings.wires.size
 
     @ending_at[at] = ending
     ending = @buffer.endings.without_first_label(ending)

@@ -1,7 +1,7 @@
 // Questions and records, as values that stand apart from any message.
 
 import ../kinds
-import ./layout { internet_class, layout_of }
+import ./layout { internet_class, is_sound_data, layout_of }
 import ./name { Name, whole_name_end }
 
 const max_data_size = 65_535
@@ -16,6 +16,7 @@ pub type Record {
   pub ttl: u32,
   pub readonly data: List<u8>,
 }
+  claim @data.size <= max_data_size and is_sound_data(@kind, @class, @data)
 
 Record is Equal
 
@@ -40,6 +41,7 @@ pub fn Record.new(
   class: u16 = internet_class,
 ) -> Record fails BadRecord {
   claim never panics
+  claim succeeds == (data.size <= max_data_size and is_sound_data(kind, class, data))
   claim if succeeds {
     result.owner == owner and result.kind == kind and result.class == class
   }
@@ -52,10 +54,20 @@ pub fn Record.new(
 }
 
 fn has_sound_names(kind: u16, class: u16, data: [u8]) -> Bool {
+  claim result == is_sound_data(kind, class, data)
+
+  proof unfold is_sound_data(kind, class, data)
   layout = layout_of(kind, class)
   if not layout.has_names(data) { return true }
   var at = layout.names_start(data) else return false
-  for _ in 0..layout.names { at = whole_name_end(data, at) else return false }
+  for done in 0..layout.names {
+    invariant at <= data.size
+    invariant is_sound_data(kind, class, data)
+      == layout.has_names_from(data, at, layout.names - done)
+
+    at = whole_name_end(data, at) else return false
+  }
+
   layout.allows_trailing(data.size - at)
 }
 
@@ -68,25 +80,34 @@ pub fn Record.aaaa(take owner: Name, ttl: u32, address: [u8; 16]) -> Record {
 }
 
 pub fn Record.ns(take owner: Name, ttl: u32, server: Name) -> Record {
+  prove server.wire[0..server.wire.size] == server.wire
   Record { owner, kind: kinds.ns, class: internet_class, ttl, data: server.wire }
 }
 
 pub fn Record.cname(take owner: Name, ttl: u32, target: Name) -> Record {
+  prove target.wire[0..target.wire.size] == target.wire
   Record { owner, kind: kinds.cname, class: internet_class, ttl, data: target.wire }
 }
 
 pub fn Record.mx(take owner: Name, ttl: u32, preference: u16, host: Name) -> Record {
   data = concat([preference.be_bytes(), host.wire])
+  prove data[2..data.size] == host.wire
   Record { owner, kind: kinds.mx, class: internet_class, ttl, data }
 }
 
 // Returns the names inside the data, such as an MX record's host.
 pub fn Record.data_names(self) -> List<Name> {
+  claim never panics
+  claim terminates
+
+  proof unfold is_sound_data(@kind, @class, @data)
   var names = List<Name>()
   layout = layout_of(@kind, @class)
   if not layout.has_names(@data) { return names }
   var at = layout.names_start(@data) else panic("a record's data was checked")
-  for _ in 0..layout.names {
+  for done in 0..layout.names {
+    invariant layout.has_names_from(@data, at, layout.names - done)
+
     end = whole_name_end(@data, at) else panic("a record's data was checked")
     names.push(Name.from_wire(@data[at..end]) catch _ { panic("a record's data was checked") })
     at = end

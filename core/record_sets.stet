@@ -4,13 +4,18 @@ import ../kinds
 import ./endings { Ending, Endings }
 import ./entry { Entry, Part, record_head_size }
 import ./group { Group, Need }
+import ./name { max_name_size }
 
 // A set has to be sent whole or not at all (RFC 2181, section 9). Its owner is in lower case.
 type SetKey { part: Part, owner: Ending, kind: u16, class: u16 }
 
 // Gives each set of records a group, with an id from 1 up to the number of entries.
 pub fn assign_groups(edit entries: [Entry], edit endings: Endings, source: [u8]) {
-  proved require every entry in entries { entry.owner < endings.wires.size }
+  proved require every entry in entries {
+    entry.owner < endings.wires.size and entry.is_in(source) and entry.item.is_sound()
+  }
+
+  proved require entries.size <= 65_535 and endings.used() <= 65_535
   claim endings.grew_from(old endings) and entries.size == old entries.size
   claim every i, entry in entries { entry == Entry { ..(old entries)[i], group: entry.group } }
   claim every i, entry in entries {
@@ -40,6 +45,7 @@ pub fn assign_groups(edit entries: [Entry], edit endings: Endings, source: [u8])
       }
     }
 
+    invariant endings.used() <= 65_535 + (position + 1) * max_name_size
     invariant every key, group in groups { has_leader(entries, key.part, group, position) }
 
     if entry.part == :question { continue }

@@ -1,12 +1,10 @@
 // Proves that the reader in core/meaning.stet gets back all that the writer in core/plan.stet
 // wrote.
 
-import ./labels { after_label, first_label, has_label, is_wire }
+import ./labels { after_label, both_appear, first_label, has_label, is_wire, joined }
 import ./meaning { Cursor, count_before, follow, part_at, read_content, read_contents, read_data }
 import ./meaning { read_message, read_name, read_names, word_at, pointer_at }
-import ./plan {
-  Item, Plan, Spot, body_of, joined, name_bytes, name_spots, offset_of, plan_of, word_bytes,
-}
+import ./plan { Item, Plan, Spot, body_of, name_bytes, name_spots, offset_of, plan_of, word_bytes }
 
 pub proof fn message_reads_back(bytes: [u8], items: [Item]) {
   require 12 <= bytes.size <= 65_535, bytes[12..] == body_of(items)
@@ -174,16 +172,5 @@ proof fn items_read_back(bytes: [u8], items: [Item]) {
     if read_contents(bytes, earlier.size) is some((_, cursor)) {
       item_reads_back(bytes, plan_of(earlier), cursor, last)
     }
-  }
-}
-
-pub proof fn both_appear(bytes: [u8], first: [u8], second: [u8], at: Int) {
-  require appears_at(bytes, first + second, at)
-  claim appears_at(bytes, first, at) and appears_at(bytes, second, at + first.size)
-  claim bytes[at..at + first.size] == first
-  claim bytes[at + first.size..at + first.size + second.size] == second
-
-  prove every k in 0..second.size {
-    bytes[at + first.size + k] == (first + second)[first.size + k]
   }
 }
