@@ -2,9 +2,9 @@
 
 pub module
 
-import ./core/buffer { Buffer, max_edit_size }
+import ./core/buffer { Buffer, max_edit_size, too_much }
 import ./core/entry {
-  Entry, Part, are_named_by, items_of, part_of, question_content, record_content,
+  Entry, Part, are_named_by, items_of, max_record_head, part_of, question_content, record_content,
 }
 import ./core/group { Group, questions }
 import ./core/laid_out { end_of, laid_out_around }
@@ -76,6 +76,8 @@ spec fn Message.new_rows(self, section: Section, records: [Record], need: Need) 
 }
 
 pub fn Message.new(id: u16, flags: u16, limit: Limit) -> Message {
+  claim never panics
+  claim terminates
   claim result.rows() == []
     and result.id() == id
     and result.flags() == flags
@@ -95,6 +97,8 @@ pub fn Message.parse(packet: [u8]) -> Message fails Malformed | NoRoom {
 }
 
 pub fn Message.bytes(self) -> [u8] {
+  claim never panics
+  claim terminates
   claim result.size <= @limit()
 
   // A reader that checks every pointer finds exactly the message's questions and records.
@@ -113,6 +117,8 @@ pub fn Message.bytes(self) -> [u8] {
 pub fn Message.limit(self) -> Limit { @buffer.limit }
 
 pub fn Message.set_limit(edit self, limit: Limit) -> List<LeftOut> fails NoRoom {
+  claim never panics
+  claim terminates
   claim if succeeds { @limit() == limit }
   claim if succeeds { is_outcome((old self).rows(), limit, @rows(), result) }
   claim if fails NoRoom(refusal) { is_refusal((old self).rows(), limit, refusal) }
@@ -126,24 +132,40 @@ pub fn Message.set_limit(edit self, limit: Limit) -> List<LeftOut> fails NoRoom 
   report
 }
 
-pub fn Message.id(self) -> u16 { @buffer.bytes.load_be16(0) }
+pub fn Message.id(self) -> u16 {
+  claim never panics
+  claim terminates
+
+  @buffer.bytes.load_be16(0)
+}
 
 pub fn Message.set_id(edit self, id: u16) {
+  claim never panics
+  claim terminates
   claim @id() == id and @rows() == (old self).rows()
 
   @buffer.set_id(id)
 }
 
 // The header's second word, which has the flags, the opcode and the response code.
-pub fn Message.flags(self) -> u16 { @buffer.bytes.load_be16(2) }
+pub fn Message.flags(self) -> u16 {
+  claim never panics
+  claim terminates
+
+  @buffer.bytes.load_be16(2)
+}
 
 pub fn Message.set_flags(edit self, flags: u16) {
+  claim never panics
+  claim terminates
   claim @flags() == flags and @rows() == (old self).rows()
 
   @buffer.set_flags(flags)
 }
 
 pub fn Message.questions(self) -> List<Question> {
+  claim never panics
+  claim terminates
   claim result.size == count_of(@rows(), :question)
   claim every index, question in result {
     @row(:question, index)?.content == question_content(question)
@@ -164,6 +186,8 @@ pub fn Message.questions(self) -> List<Question> {
 }
 
 pub fn Message.count(self, section: Section) -> Size {
+  claim never panics
+  claim terminates
   claim result == count_of(@rows(), part_of(section))
 
   proof header_finds_parts(@buffer.entries, @buffer.bytes)
@@ -173,6 +197,8 @@ pub fn Message.count(self, section: Section) -> Size {
 pub fn Message.records(self, section: Section) -> List<Record> {
   spec part = part_of(section)
 
+  claim never panics
+  claim terminates
   claim result.size == count_of(@rows(), part)
   claim every index, found in result { @row(part, index)?.content == record_content(part, found) }
 
@@ -185,6 +211,8 @@ pub fn Message.records(self, section: Section) -> List<Record> {
 }
 
 pub fn Message.record(self, section: Section, index: Int) -> Record? {
+  claim never panics
+  claim terminates
   claim if @row(part_of(section), index) is some(row) {
     result is some(found) and record_content(part_of(section), found) == row.content
   } else {
@@ -196,6 +224,8 @@ pub fn Message.record(self, section: Section, index: Int) -> Record? {
 
 // Returns a record's type, without the cost of copying the record out.
 pub fn Message.kind(self, section: Section, index: Int) -> u16? {
+  claim never panics
+  claim terminates
   claim if @row(part_of(section), index) is some(row) {
     result is some(kind) and kind == row.content.kind
   } else {
@@ -206,6 +236,8 @@ pub fn Message.kind(self, section: Section, index: Int) -> u16? {
 }
 
 pub fn Message.need(self, section: Section, index: Int) -> Need? {
+  claim never panics
+  claim terminates
   claim result == @row(part_of(section), index)?.group.need
 
   @buffer.entries[try @find(part_of(section), index)].group.need
@@ -216,6 +248,8 @@ pub fn Message.set_need(edit self, section: Section, index: Int, need: Need) fai
   spec before = (old self).rows()
   spec at = position_of(before, part_of(section), index)
 
+  claim never panics
+  claim terminates
   claim fails == not (old self).has_index(part_of(section), index)
   claim if succeeds {
     group = before[at].group
@@ -244,6 +278,8 @@ pub fn Message.add_question(edit self, question: Question) -> List<LeftOut> fail
   spec wanted =
     before[..at] + [Row { content: question_content(question), group: questions }] + before[at..]
 
+  claim never panics except [too_much]
+  claim terminates
   claim if succeeds { is_outcome(wanted, @limit(), @rows(), result) }
   claim if fails NoRoom(refusal) { is_refusal(wanted, @limit(), refusal) }
 
@@ -261,6 +297,8 @@ pub fn Message.rename_question(edit self, index: Int, name: Name) -> List<LeftOu
     fails NoRoom | BadIndex {
   spec wanted = renamed((old self).rows(), index, name)
 
+  claim never panics except [too_much]
+  claim terminates
   claim (fails BadIndex) == not (old self).has_index(:question, index)
   claim if succeeds { is_outcome(wanted, @limit(), @rows(), result) }
   claim if fails NoRoom(refusal) { is_refusal(wanted, @limit(), refusal) }
@@ -275,6 +313,8 @@ pub fn Message.add(edit self, section: Section, records: [Record], need: Need) -
   spec at = position_of(before, part_of(section), count_of(before, part_of(section)))
   spec wanted = before[..at] + (old self).new_rows(section, records, need) + before[at..]
 
+  claim never panics except [too_much]
+  claim terminates
   claim every row in before { row.group.id != (old self).next_group_id() }
   claim if succeeds { is_outcome(wanted, @limit(), @rows(), result) }
   claim if fails NoRoom(refusal) { is_refusal(wanted, @limit(), refusal) }
@@ -295,6 +335,8 @@ pub fn Message.insert(
   spec at = position_of(before, part_of(section), index)
   spec wanted = before[..at] + (old self).new_rows(section, records, need) + before[at..]
 
+  claim never panics except [too_much]
+  claim terminates
   claim if succeeds {
     every row in before { row.group.id != (old self).next_group_id() }
   }
@@ -320,6 +362,8 @@ pub fn Message.add_to_group(
   spec added = Row { content: record_content(part_of(section), record), group: before[at].group }
   spec wanted = before[..at + 1] + [added] + before[at + 1..]
 
+  claim never panics except [too_much]
+  claim terminates
   claim (fails BadIndex) == not (old self).has_index(part_of(section), index)
   claim if succeeds { is_outcome(wanted, @limit(), @rows(), result) }
   claim if fails NoRoom(refusal) { is_refusal(wanted, @limit(), refusal) }
@@ -342,6 +386,8 @@ pub fn Message.remove(edit self, section: Section, index: Int) -> List<LeftOut>
   spec at = position_of(before, part_of(section), index)
   spec wanted = before[..at] + before[at + 1..]
 
+  claim never panics
+  claim terminates
   claim (fails BadIndex) == not (old self).has_index(part_of(section), index)
   claim if succeeds { is_outcome(wanted, @limit(), @rows(), result) }
   claim if fails NoRoom(refusal) { is_refusal(wanted, @limit(), refusal) }
@@ -357,6 +403,8 @@ pub fn Message.remove_group(edit self, section: Section, index: Int) -> List<Lef
   spec at = position_of(before, part_of(section), index)
   spec wanted = before.filter(row => row.group != before[at].group)
 
+  claim never panics
+  claim terminates
   claim (fails BadIndex) == not (old self).has_index(part_of(section), index)
   claim if succeeds { is_outcome(wanted, @limit(), @rows(), result) }
   claim if fails NoRoom(refusal) { is_refusal(wanted, @limit(), refusal) }
@@ -383,6 +431,8 @@ pub fn Message.rename(edit self, section: Section, index: Int, owner: Name) -> L
     fails NoRoom | BadIndex {
   spec wanted = renamed((old self).rows(), (old self).position_of(part_of(section), index), owner)
 
+  claim never panics except [too_much]
+  claim terminates
   claim (fails BadIndex) == not (old self).has_index(part_of(section), index)
   claim if succeeds { is_outcome(wanted, @limit(), @rows(), result) }
   claim if fails NoRoom(refusal) { is_refusal(wanted, @limit(), refusal) }
@@ -398,6 +448,8 @@ pub fn Message.replace(edit self, section: Section, index: Int, record: Record) 
   spec added = Row { content: record_content(part_of(section), record), group: before[at].group }
   spec wanted = before[..at] + [added] + before[at + 1..]
 
+  claim never panics except [too_much]
+  claim terminates
   claim (fails BadIndex) == not (old self).has_index(part_of(section), index)
   claim if succeeds { is_outcome(wanted, @limit(), @rows(), result) }
   claim if fails NoRoom(refusal) { is_refusal(wanted, @limit(), refusal) }
@@ -447,7 +499,7 @@ fn Message.insert_at(
 
   part = part_of(section)
   position = @span(part).0 + index
-  @last_group_id += 1
+  @last_group_id = @last_group_id.checked_add(1) else too_much()
   group = Group { id: @last_group_id, need }
   fresh = @buffer.stage_records(part, group, records)
   proof {
@@ -483,7 +535,9 @@ fn Message.splice(
   proved require wanted == @rows()[..start] + rows_of(fresh) + @rows()[end..]
   proved require are_named_by(fresh, @buffer.endings.wires) and fresh.size <= max_edit_size
   proved require every entry in fresh {
-    entry.group.id <= @last_group_id and @buffer.can_move(entry, end_of(@buffer.entries[..start]))
+    entry.group.id <= @last_group_id
+      and entry.head_size <= max_record_head
+      and @buffer.can_move(entry, end_of(@buffer.entries[..start]))
   }
 
   claim @follows(old self, fails) and @last_group_id == old @last_group_id

@@ -8,7 +8,8 @@ import ./endings { Ending, Endings, root }
 import ./entry { Entry, Part, Section, header_size, place_all, section_of }
 import ./entry { question_content, record_content, records_of }
 import ./entry {
-  are_named_by, groups_of, items_of, max_head_size, question_head_size, record_head_size,
+  are_named_by, groups_of, items_of, max_head_size, max_record_head, question_head_size,
+  record_head_size,
 }
 import ./fitting
 import ./group { Group, Need, is_fair_cut, questions }
@@ -176,6 +177,8 @@ pub fn Buffer.first_of(self, part: Part) -> Size {
 
 pub fn Buffer.records(self, start: Size, end: Size) -> List<Record> {
   proved require @is_ready()
+  proved require start <= end <= @entries.size
+    and every i in start..end { @entries[i].part != :question }
   claim result.size == end - start and end <= @entries.size
   claim every i, entry in @entries[start..end] {
     record_content(entry.part, result[i]) == entry.item.content()
@@ -187,6 +190,7 @@ pub fn Buffer.records(self, start: Size, end: Size) -> List<Record> {
 
 pub fn Buffer.record(self, position: Size) -> Record {
   proved require @is_ready()
+  proved require position < @entries.size and @entries[position].part != :question
   claim record_content(@entries[position].part, result) == @entries[position].item.content()
 
   proof laid_out_around(@entries, @bytes, 0)
@@ -195,6 +199,7 @@ pub fn Buffer.record(self, position: Size) -> Record {
 
 pub fn Buffer.question(self, position: Size) -> Question {
   proved require @is_ready()
+  proved require position < @entries.size
   claim if @entries[position].part == :question {
     question_content(result) == @entries[position].item.content()
   }
@@ -205,6 +210,7 @@ pub fn Buffer.question(self, position: Size) -> Question {
 
 pub fn Buffer.kind(self, position: Size) -> u16 {
   proved require @is_ready()
+  proved require position < @entries.size
   claim result == @entries[position].item.content().kind
 
   proof laid_out_around(@entries, @bytes, 0)
@@ -314,11 +320,12 @@ pub fn Buffer.stage_names(
 fn Buffer.check_room(self) {
   claim @endings.has_room_for(3)
 
-  if not @endings.has_room_for(3) { too_much_at_once() }
+  if not @endings.has_room_for(3) { too_much() }
 }
 
-// Only an edit that's given gigabytes of records gets here, since endings are swept between edits.
-pub fn too_much_at_once() -> never { panic("an edit was given gigabytes of records") }
+// This is the only panic that an edit can reach. It takes gigabytes of records in one call, since
+// endings are swept between edits, or else 2^63 calls.
+pub fn too_much() -> never { panic("a message was given more than it can number") }
 
 pub fn Buffer.stage_question(edit self, question: Question) -> Entry {
   proved require @bytes.size <= @source.size
@@ -337,6 +344,7 @@ pub fn Buffer.stage_record(edit self, part: Part, group: Group, record: Record) 
   proved require @bytes.size <= @source.size and part != :question
   claim @only_staged(old self) and @has_staged(result) and result.item.is_sound()
   claim result.item.content() == record_content(part, record) and result.group == group
+  claim result.head_size <= max_record_head
 
   // The data's size is filled in as the entry is written.
   var head = [u8(0); record_head_size]
@@ -387,10 +395,11 @@ pub fn Buffer.stage_records(edit self, part: Part, group: Group, records: [Recor
   claim @only_staged(old self)
     and every entry in result { @has_staged(entry) and entry.item.is_sound() }
   claim result.size <= max_edit_size
+    and every entry in result { entry.head_size <= max_record_head }
   claim rows_of(result)
     == records.map(record => Row { content: record_content(part, record), group })
 
-  if records.size > max_edit_size { too_much_at_once() }
+  if records.size > max_edit_size { too_much() }
   var entries = List<Entry>()
   entries.reserve(records.size)
   for done, record in records {
@@ -399,6 +408,7 @@ pub fn Buffer.stage_records(edit self, part: Part, group: Group, records: [Recor
       @has_staged(entry)
         and entry.item.is_sound()
         and entry.group == group
+        and entry.head_size <= max_record_head
         and entry.item.content() == record_content(part, records[i])
     }
 
@@ -416,6 +426,7 @@ pub fn Buffer.stage_renamed(edit self, position: Size, owner: Name) -> Entry {
   proved require @is_ready()
   claim @only_staged(old self) and result.is_named_by(@endings.wires) and result.item.is_sound()
   claim @can_move(result, end_of(@entries[..position])) and result.group == earlier.group
+  claim result.head_size <= max_record_head
   claim result.item.content() == Content { ..earlier.item.content(), owner: owner.wire }
 
   proof laid_out_around(@entries, @bytes, position)
@@ -458,6 +469,7 @@ pub fn Buffer.splice(edit self, start: Size, end: Size, fresh: [Entry]) -> List<
   proved require every entry in fresh { @can_move(entry, end_of(@entries[..start])) }
   proved require are_orderly(rows_of(wanted))
   proved require fresh.size <= max_edit_size
+    and every entry in fresh { entry.head_size <= max_record_head }
   claim @is_ready() and @keeps_id_and_flags(old self)
   claim if succeeds {
     is_outcome(rows_of(wanted), @limit, rows_of(@entries), result)
@@ -528,7 +540,10 @@ pub fn Buffer.set_limit(edit self, limit: Limit) -> List<LeftOut> fails NoRoom {
 // Replaces all the entries with as many of `wanted` as fit a new limit.
 fn Buffer.refit(edit self, wanted: [Entry], limit: Limit) -> List<LeftOut> fails NoRoom {
   proved require limit <= @limit and @is_written() and are_named_by(wanted, @endings.wires)
-  proved require every entry in wanted { @can_move(entry, header_size) }
+  proved require every entry in wanted {
+    @can_move(entry, header_size) and entry.head_size <= max_record_head
+  }
+
   proved require are_orderly(rows_of(wanted)) and size_of(rows_of(wanted)) > limit
   proved require wanted.size <= max_edit_size + max_message_size and @bytes.size <= @source.size
   claim @is_ready() and @keeps_id_and_flags(old self)
@@ -580,7 +595,10 @@ fn Buffer.refit(edit self, wanted: [Entry], limit: Limit) -> List<LeftOut> fails
 
 fn Buffer.report(self, left_out: [Entry]) -> List<LeftOut> {
   proved require are_named_by(left_out, @endings.wires)
-  proved require every entry in left_out { entry.is_in(@source) }
+  proved require every entry in left_out {
+    entry.is_in(@source) and entry.head_size <= max_record_head
+  }
+
   proved require are_orderly(rows_of(left_out))
     and every entry in left_out { entry.group.need != :required }
   claim result.is_empty() == left_out.is_empty()

@@ -15,6 +15,9 @@ pub const header_size = 12
 pub const question_head_size = 4  // A type and a class.
 pub const record_head_size = 10   // Those, a time to live, and the data's size.
 
+// A head that has all of a record's data is at most this large.
+pub const max_record_head = record_head_size + 65_535
+
 // Even with its names spelled out, no head is as large as this, and so no entry is twice as large.
 pub const max_head_size = 1 << 17
 
@@ -251,6 +254,7 @@ pub fn Entry.question(self, endings: Endings, source: [u8]) -> Question {
 
 pub fn Entry.record(self, endings: Endings, source: [u8]) -> Record {
   proved require @item.is_sound() and @is_named_by(endings.wires) and @is_in(source)
+  proved require @part != :question and @head_size <= max_record_head
   claim record_content(@part, result) == @item.content()
 
   head = @head(source)
@@ -258,6 +262,7 @@ pub fn Entry.record(self, endings: Endings, source: [u8]) -> Record {
   prove data == @item.leading
   for done, name in @names[..@name_count] {
     invariant data == @item.leading + joined(@item.names[..done])
+    invariant data.size <= @item.leading.size + 255 * done
 
     prove @item.names[..done + 1][..done] == @item.names[..done]
     endings.spell(name, edit data)
@@ -273,6 +278,10 @@ pub fn Entry.record(self, endings: Endings, source: [u8]) -> Record {
 pub fn records_of(entries: [Entry], endings: Endings, source: [u8]) -> List<Record> {
   proved require are_named_by(entries, endings.wires)
     and every entry in entries { entry.is_in(source) }
+  proved require every entry in entries {
+    entry.part != :question and entry.head_size <= max_record_head
+  }
+
   claim result.size == entries.size
   claim every i, entry in entries {
     record_content(entry.part, result[i]) == entry.item.content()

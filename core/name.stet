@@ -137,21 +137,39 @@ pub fn whole_name_end(bytes: [u8], start: Size) -> Size? {
 }
 
 // Size bytes are all below 'A', so whole wire forms can be compared without regard to case.
-pub fn Name.matches(self, other: Name) -> Bool { @wire.equals_no_case_ascii(other.wire) }
+pub fn Name.matches(self, other: Name) -> Bool {
+  claim never panics
+  claim terminates
+
+  @wire.equals_no_case_ascii(other.wire)
+}
 
 // Whether this is `zone` or a name below it, ignoring case.
 pub fn Name.is_within(self, zone: Name) -> Bool {
+  claim never panics
+  claim terminates
+
   var at = 0
-  while @wire.size - at > zone.wire.size { at += 1 + Int(@wire[at]) }
+  while @wire.size - at > zone.wire.size {
+    invariant 0 <= at < @wire.size and is_wire(@wire[at..])
+
+    at += 1 + Int(@wire[at])
+  }
+
   @wire[at..].equals_no_case_ascii(zone.wire)
 }
 
 // The text has no final dot, except for the root's, and `Name.new` reads it back exactly.
 Name is Shown {
   fn text(self) -> Text {
+    claim never panics
+    claim terminates
+
     if @wire.size == 1 { return "." }
     var text = "", at = 0
     while @wire[at] != 0 {
+      invariant 0 <= at < @wire.size and is_wire(@wire[at..])
+
       if at > 0 { text.push('.') }
       end = at + 1 + Int(@wire[at])
       for byte in @wire[at + 1..end] {
