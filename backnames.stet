@@ -12,6 +12,7 @@ import ./core/meaning { Content, read_message }
 import ./core/name
 import ./core/outcome { is_outcome, is_refusal, outcome_is_orderly, rows_of_some }
 import ./core/reader
+import ./core/received { packet_contents }
 import ./core/record
 import ./core/round_trip { message_reads_back }
 import ./core/rows { Row, are_orderly, contents_of, count_of, header_finds_parts, part_is_together }
@@ -91,6 +92,12 @@ pub fn Message.new(id: u16, flags: u16, limit: Limit) -> Message {
 pub fn Message.parse(packet: [u8]) -> Message fails Malformed | NoRoom {
   claim never panics
   claim terminates
+
+  // What it accepts, it reads as a reader that follows the pointers would.
+  claim if succeeds { packet_contents(packet) == contents_of(result.rows()) }
+  claim if succeeds {
+    result.bytes()[..4] == packet[..4] and result.limit() == 65_535
+  }
 
   buffer = reader.read_packet(packet)
   Message { last_group_id: buffer.entries.size, buffer }

@@ -26,7 +26,15 @@ pub type Part = question | answer | authority | additional
 
 pub type Section = answer | authority | additional
 
-pub fn part_of(section: Section) -> Part { Part.all[Int(section) + 1] }
+pub fn part_of(section: Section) -> Part {
+  claim result == match section {
+    :answer => Part.answer
+    :authority => Part.authority
+    :additional => Part.additional
+  }
+
+  Part.all[Int(section) + 1]
+}
 
 pub fn section_of(part: Part) -> Section { Section.all[Int(part) - 1] }
 

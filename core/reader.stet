@@ -7,10 +7,15 @@ import ./buffer { Buffer, NoRoom, count_at, max_message_size }
 import ./endings { Ending, max_target, pointer_bits, root }
 import ./entry { Entry, Part, header_size, question_head_size, record_head_size }
 import ./group { Group, questions }
+import ./labels { after_label, are_labels, joined }
 import ./layout { is_sound_data, layout_of, spelled_data_is_sound }
+import ./meaning { count_before, follow, part_at }
 import ./name { labels_end, max_name_size }
+import ./received {
+  content_at, first_contents, labels_are_followed, name_at, read_data, read_names, packet_contents,
+}
 import ./record_sets
-import ./rows { are_orderly, rows_of }
+import ./rows { are_orderly, contents_of, rows_of }
 
 // Each case has the offset of the item that's at fault.
 pub type Malformed =
@@ -43,13 +48,18 @@ type Reader {
   ending_at: List<Ending?>,  // This has an item for each offset within a pointer's reach.
 }
 
-spec fn Reader.is_sound(self, packet_size: Int) -> Bool {
+spec fn Reader.is_sound(self, packet: [u8]) -> Bool {
   @buffer.bytes.size <= @buffer.source.size
-    and @buffer.endings.used() <= @at <= packet_size <= max_message_size
-    and @ending_at.size == min(packet_size, max_target + 1)
-    and every noted in @ending_at {
-      if noted is some(ending) { ending < @buffer.endings.wires.size }
+    and @buffer.endings.used() <= @at <= packet.size <= max_message_size
+    and @ending_at.size == min(packet.size, max_target + 1)
+    and every offset, noted in @ending_at {
+      if noted is some(ending) { offset < @at and @has_ending_at(packet, offset, ending) }
     }
+}
+
+spec fn Reader.has_ending_at(self, packet: [u8], offset: Int, ending: Ending) -> Bool {
+  ending < @buffer.endings.wires.size
+    and follow(packet, offset, offset) == @buffer.endings.wires[ending]
 }
 
 // Whether the entry is ready for the buffer, apart from its group.
@@ -61,6 +71,14 @@ pub fn read_packet(packet: [u8]) -> Buffer fails Malformed | NoRoom {
   claim if succeeds { result.is_ready() and are_orderly(rows_of(result.entries)) }
   claim if succeeds {
     every entry in result.entries { entry.group.id <= result.entries.size }
+  }
+
+  claim if succeeds {
+    packet_contents(packet) == contents_of(rows_of(result.entries))
+  }
+
+  claim if succeeds {
+    result.limit == max_message_size and packet.size >= 4 and result.bytes[..4] == packet[..4]
   }
 
   if packet.size < header_size { fail Malformed.truncated(0) }
@@ -77,26 +95,33 @@ pub fn read_packet(packet: [u8]) -> Buffer fails Malformed | NoRoom {
   spec empty = reader.buffer
   for done, part in Part.all {
     invariant entries.size <= reader.at
-    invariant reader.is_sound(packet.size) and reader.buffer.only_staged(empty)
+    invariant reader.is_sound(packet) and reader.buffer.only_staged(empty)
     invariant every entry in entries { reader.has_read(entry) and Int(entry.part) < done }
-    invariant are_in_order(entries)
+    invariant are_in_order(entries) and entries.size == count_before(packet, done)
+    invariant first_contents(packet, entries.size)
+      == (contents_of(rows_of(entries)), Int(reader.at))
 
-    for _ in 0..packet.load_be16(count_at(part)) {
+    for index in 0..packet.load_be16(count_at(part)) {
       invariant entries.size <= reader.at
-      invariant reader.is_sound(packet.size) and reader.buffer.only_staged(empty)
+      invariant reader.is_sound(packet) and reader.buffer.only_staged(empty)
       invariant every entry in entries { reader.has_read(entry) and Int(entry.part) <= done }
-      invariant are_in_order(entries)
+      invariant are_in_order(entries) and entries.size == count_before(packet, done) + index
+      invariant first_contents(packet, entries.size)
+        == (contents_of(rows_of(entries)), Int(reader.at))
 
-      entries.push(
-        if part == :question { reader.question(packet) } else { reader.record(packet, part) }
-      )
+      prove part_at(packet, entries.size) == part
+      entry = if part == :question { reader.question(packet) } else { reader.record(packet, part) }
+      prove contents_of(rows_of(entries + [entry]))
+        == contents_of(rows_of(entries)) + [entry.item.content()]
+      entries.push(entry)
     }
   }
 
   if reader.at < packet.size { fail Malformed.trailing_bytes(reader.at) }
+  spec contents = contents_of(rows_of(entries))
   record_sets.assign_groups(edit entries, edit reader.buffer.endings, reader.buffer.source)
   spec rows = rows_of(entries)
-  prove are_orderly(rows)
+  prove are_orderly(rows) and contents_of(rows) == contents
   reader.buffer.fill(entries)
   prove rows_of(reader.buffer.entries) == rows
   take reader.buffer
@@ -109,12 +134,15 @@ spec fn are_in_order(entries: [Entry]) -> Bool {
 }
 
 fn Reader.question(edit self, packet: [u8]) -> Entry fails Malformed {
-  proved require @is_sound(packet.size)
+  proved require @is_sound(packet)
   claim if succeeds {
-    @is_sound(packet.size) and @buffer.only_staged(old @buffer) and @at > old @at
+    @is_sound(packet) and @buffer.only_staged(old @buffer) and @at > old @at
   }
 
   claim if succeeds { @has_read(result) and result.part == :question }
+  claim if succeeds {
+    content_at(packet, :question, old @at) == (result.item.content(), Int(@at))
+  }
 
   owner = @name(packet, packet.size)
   head = packet.slice(@at, @at + question_head_size) else fail Malformed.truncated(@at)
@@ -123,14 +151,18 @@ fn Reader.question(edit self, packet: [u8]) -> Entry fails Malformed {
 }
 
 fn Reader.record(edit self, packet: [u8], part: Part) -> Entry fails Malformed {
-  proved require @is_sound(packet.size) and part != :question
+  proved require @is_sound(packet) and part != :question
   claim if succeeds {
-    @is_sound(packet.size) and @buffer.only_staged(old @buffer) and @at > old @at
+    @is_sound(packet) and @buffer.only_staged(old @buffer) and @at > old @at
   }
 
   claim if succeeds { @has_read(result) and result.part == part }
+  claim if succeeds {
+    content_at(packet, part, old @at) == (result.item.content(), Int(@at))
+  }
 
   owner = @name(packet, packet.size)
+  spec owner_wire = @buffer.endings.wires[owner]
   head_at = @at
   data_at = head_at + record_head_size
   if data_at > packet.size { fail Malformed.truncated(head_at) }
@@ -141,6 +173,7 @@ fn Reader.record(edit self, packet: [u8], part: Part) -> Entry fails Malformed {
   layout = layout_of(kind, class)
   if not layout.has_names(data) {
     prove is_sound_data(kind, class, data) and packet[head_at..end][record_head_size..] == data
+    prove read_data(packet, kind, class, data_at, end) == data
     @at = end
     return @buffer.stage(part, ungrouped, owner, packet[head_at..end])
   }
@@ -149,12 +182,16 @@ fn Reader.record(edit self, packet: [u8], part: Part) -> Entry fails Malformed {
   @at = names_at
   var names = [root; 2]
   for i in 0..layout.names {
-    invariant @is_sound(packet.size) and @buffer.only_staged(old @buffer)
-    invariant names_at <= @at <= end
+    invariant @is_sound(packet) and @buffer.only_staged(old @buffer)
+    invariant names_at <= @at <= end and @buffer.endings.holds(owner, owner_wire)
+    invariant read_names(packet, names_at, i)
+      == (joined(@buffer.endings.wires_of(names[..i])), Int(@at))
     invariant owner < @buffer.endings.wires.size
       and every name in names { name < @buffer.endings.wires.size }
 
+    spec earlier = @buffer.endings.wires_of(names[..i])
     names[i] = @name(packet, end)
+    prove @buffer.endings.wires_of(names[..i + 1])[..i] == earlier
   }
 
   tail = packet[@at..end]
@@ -173,17 +210,25 @@ fn Reader.record(edit self, packet: [u8], part: Part) -> Entry fails Malformed {
     tail,
   )
   @buffer.stage_names(edit entry, names[..layout.names], tail, layout.is_compressed)
+  prove read_data(packet, kind, class, data_at, end) == entry.item.content().data by {
+    prove data[..names_at - data_at] == packet[data_at..names_at]
+    unfold read_data(packet, kind, class, data_at, end)
+  }
+
   entry
 }
 
 // Reads a name that has to end by `end`.
 fn Reader.name(edit self, packet: [u8], end: Size) -> Ending fails Malformed {
-  proved require @is_sound(packet.size) and end <= packet.size
+  proved require @is_sound(packet) and end <= packet.size
   claim if succeeds {
-    @is_sound(packet.size) and @buffer.only_staged(old @buffer) and @at > old @at
+    @is_sound(packet) and @buffer.only_staged(old @buffer) and @at > old @at
   }
 
   claim if succeeds { result < @buffer.endings.wires.size and @at <= end }
+  claim if succeeds {
+    name_at(packet, old @at) == (@buffer.endings.wires[result], Int(@at))
+  }
 
   bytes = packet[..end]
   start = @at
@@ -200,12 +245,29 @@ fn Reader.name(edit self, packet: [u8], end: Size) -> Ending fails Malformed {
     fail Malformed.long_name(start)
   }
 
+  spec after = @buffer.endings.wires[rest]
+  prove every bound in start..=last { follow(packet, bound, last) == after }
+  prove bytes[start..last] == packet[start..last]
+  proof labels_are_followed(packet, start, start, last, after)
   name = @buffer.endings.add_labels(bytes[start..last], rest)
 
   // Some senders point at a final zero or at another pointer, so `last` is noted too.
   var ending = name, at = start
   while at <= last and at < @ending_at.size {
-    invariant @is_sound(packet.size) and ending < @buffer.endings.wires.size
+    invariant @is_sound(packet) and ending < @buffer.endings.wires.size
+    invariant start <= at
+      and if at <= last {
+        are_labels(packet[at..last]) and @buffer.endings.wires[ending] == packet[at..last] + after
+      }
+
+    proof {
+      labels_are_followed(packet, at, at, last, after)
+      next = at + 1 + Int(packet[at])
+      if at < last {
+        prove packet[at..last][next - at..] == packet[next..last]
+        prove after_label(packet[at..last] + after) == packet[next..last] + after
+      }
+    }
 
     @ending_at[at] = ending
     ending = @buffer.endings.without_first_label(ending)
