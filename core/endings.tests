@@ -1,3 +1,5 @@
+import random
+
 // Places the names one after another from `start`, and returns the bytes from there on.
 fn written(edit endings: Endings, start: Size, names: [Str]) -> List<u8> {
   added = names.map(text => endings.add(Name(text)))
@@ -48,4 +50,19 @@ test "the name with the most labels reads back" {
   name = Name("a.".repeat(127))
   ending = endings.add(name)
   expect endings.name(ending) == name and endings.name_size(ending) == 255
+}
+
+test "names are put in lower case, whichever of their endings were converted before" (seed: u64) {
+  var endings = Endings(), rng = random.new(seed)
+  labels: List<Text> = ["a", "A", "Zz", "zz", "@[", "`\{"]
+  for _ in 0..50 {
+    text = List.filled_by(1 + rng.below(4), _ => labels[rng.below(labels.size)]).join(".")
+    ending = endings.add(Name(text))
+    lower = endings.lower_case(ending)
+    expect lower == endings.add(Name(text.lower_ascii())) and endings.name(ending) == Name(text)
+  }
+
+  longest = endings.add(Name("A.".repeat(127)))
+  lower = endings.lower_case(longest)
+  expect endings.name(lower) == Name("a.".repeat(127)) and endings.lower_case(root) == root
 }

@@ -1,4 +1,5 @@
 import backnames { Message, Name, Need, Record, Section }
+import random { Rng }
 import backnames/kinds
 import ./samples { address, asking }
 
@@ -61,5 +62,50 @@ test "a group that's added after parsing is a new one" {
 
   for count in reverse 0..6 {
     expect message.remove_group(:additional, 0) == [] and message.count(:additional) == count
+  }
+}
+
+// There are few names and types, so sets often have several records.
+fn any_record(edit rng: Rng) -> Record {
+  owners: List<Text> = ["ex", "EX", "n.ex", "N.ex", "nex", "n.other", "."]
+  owner = owners[rng.below(owners.size)]
+  kind = [kinds.a, kinds.aaaa, kinds.ns, kinds.txt, kinds.opt][rng.below(5)]
+  if rng.below(5) == 0 { return signature(owner, kind) }
+  Record(Name(owner), kind, u32(rng.below(100)), [], class: [u16(1), 1, 4][rng.below(3)])
+}
+
+fn set_kind(record: Record) -> u16 {
+  if record.kind == kinds.rrsig { record.data.load_be16(0) } else { record.kind }
+}
+
+test "random records get the groups and needs that the README gives" (seed: u64) {
+  var rng = random.new(seed)
+  answer = List.filled_by(rng.below(2), _ => any_record(edit rng))
+  authority = List.filled_by(rng.below(4), _ => any_record(edit rng))
+  additional = List.filled_by(8, _ => any_record(edit rng))
+  message = received(answer, authority, additional)
+  zone = if answer.is_empty() {
+    authority.first_where(record => record.kind == kinds.ns)?.owner
+  } else {
+    none
+  }
+
+  expect (needs(message, :answer) + needs(message, :authority)).all(need => need == :required)
+  for index, record in additional {
+    kind = set_kind(record)
+    is_glue = (kind == kinds.a or kind == kinds.aaaa)
+      and zone is some(name)
+      and record.owner.is_within(name)
+    expect message.need(:additional, index)
+      == if is_glue or kind == kinds.opt { :required } else { :optional(0) }
+
+    var rest = copy message
+    expect rest.remove_group(:additional, index) == []
+    expect rest.records(:answer) == answer and rest.records(:authority) == authority
+    expect rest.records(:additional) == additional.filter(other => {
+      not (other.owner.matches(record.owner)
+        and set_kind(other) == kind
+        and other.class == record.class)
+    })
   }
 }
