@@ -7,16 +7,18 @@ import ./core/entry {
   Entry, Part, are_named_by, items_of, max_record_head, part_of, question_content, record_content,
 }
 import ./core/group { Group, questions }
-import ./core/laid_out { end_of, laid_out_around }
-import ./core/meaning { Content, read_message }
 import ./core/name
-import ./core/outcome { is_outcome, is_refusal, outcome_is_orderly, rows_of_some }
 import ./core/reader
-import ./core/received { packet_contents }
 import ./core/record
-import ./core/round_trip { message_reads_back }
-import ./core/rows { Row, are_orderly, contents_of, count_of, header_finds_parts, part_is_together }
-import ./core/rows { position_of, rows_of, some_are_orderly, splice_is_orderly }
+import ./proofs/laid_out { end_of, laid_out_around }
+import ./proofs/round_trip { message_reads_back }
+import ./specs/meaning { Content, read_message }
+import ./specs/outcome { is_outcome, is_refusal, outcome_is_orderly, rows_of_some }
+import ./specs/received { packet_contents }
+import ./specs/rows {
+  Row, are_orderly, contents_of, count_of, header_finds_parts, part_is_together, position_of,
+  rows_of, some_are_orderly, splice_is_orderly,
+}
 
 pub type Name = name.Name
 pub type BadName = name.BadName
@@ -53,7 +55,7 @@ pub type Message { buffer: Buffer, last_group_id: Int = 0 }
   claim every pub method except [set_flags] { @flags() == (old self).flags() }
 
 // The claims here speak of a message's rows, which are its questions and records with their groups.
-// core/outcome.stet says what an edit may do when the rows that it wants don't fit.
+// specs/outcome.stet says what an edit may do when the rows that it wants don't fit.
 spec fn Message.rows(self) -> [Row] { rows_of(@buffer.entries) }
 
 spec fn Message.has_index(self, part: Part, index: Int) -> Bool {

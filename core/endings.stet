@@ -4,12 +4,11 @@
 // or hash the names that they move. To hand an ending to its next user, an edit forgets where it
 // was spelled out, and the next name that's placed with it spells it out instead.
 
-import ./labels {
-  after_label, are_labels, first_label, has_label, is_label, is_wire, one_more_label,
+import ../specs/labels {
+  after_label, are_labels, first_label, has_label, is_label, is_wire, wire_is_labels,
 }
-import ./labels { wire_is_labels }
+import ../specs/plan { Plan, Spot, name_bytes, name_spots, offset_of, word_bytes }
 import ./name { Name, max_name_size }
-import ./plan { Plan, Spot, name_bytes, name_spots, offset_of, word_bytes }
 
 // A pointer is two bytes: two set bits, and then 14 bits of offset.
 pub const pointer_bits: u16 = 0xc000

@@ -4,11 +4,11 @@
 //
 // The head and the tail are plain bytes, which an edit only moves. The names are written afresh.
 
+import ../specs/labels { joined }
+import ../specs/meaning { Content }
+import ../specs/plan { Item, Plan, more_names_extend, name_bytes, word_bytes }
 import ./endings { Ending, Endings, placed_earlier, root }
 import ./group { Group }
-import ./labels { joined }
-import ./meaning { Content }
-import ./plan { Item, Plan, more_names_extend, name_bytes, word_bytes }
 import ./record { Question, Record }
 
 pub const header_size = 12

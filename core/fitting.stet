@@ -2,20 +2,18 @@
 //
 // Shared endings make a group's size depend on what else is kept, so each choice is measured.
 
-import ./any_order { order_is_ignored }
-import ./endings { Endings, max_target, placed_earlier }
-import ./entry { Entry, are_named_by, groups_of, header_size }
-import ./group { Group, is_fair_cut, size_in }
-import ./outcome { start_of }
-import ./plan { Item, Plan, item_of, more_items_extend, plan_of }
-import ./ranking {
+import ../proofs/any_order { order_is_ignored }
+import ../proofs/ranking {
   Progress, are_positions, are_ranked, are_rising, chosen, dropping_is_fair, fair_is_good,
-}
-import ./ranking {
   group_can_come_last, is_chosen, is_dropped, is_good_choice, items_at, keeping_is_fair,
   positions_pick_rows,
 }
-import ./rows { Row, are_orderly, plain_items, rows_give_items, rows_of, size_of }
+import ../specs/outcome { start_of }
+import ../specs/plan { Item, Plan, item_of, more_items_extend, plan_of }
+import ../specs/rows { Row, are_orderly, plain_items, rows_give_items, rows_of, size_of }
+import ./endings { Endings, max_target, placed_earlier }
+import ./entry { Entry, are_named_by, groups_of, header_size }
+import ./group { Group, is_fair_cut, size_in }
 
 type Candidate { id: Int, priority: Int, positions: List<u32> }
 

@@ -2,7 +2,7 @@
 //
 // In every type here, the data is some leading bytes, then its names, and then some trailing bytes.
 
-import ./labels { both_appear, is_wire, joined }
+import ../specs/labels { both_appear, is_wire, joined }
 
 pub const internet_class: u16 = 1
 const chaos_class: u16 = 3

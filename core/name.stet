@@ -3,7 +3,7 @@
 // On the wire a name is a run of labels, each a size byte and then that many bytes. It ends in a
 // zero, or inside a message in a pointer to an earlier ending.
 
-import ./labels { are_labels, is_wire, one_more_label, wire_is_labels }
+import ../specs/labels { are_labels, is_wire, one_more_label, wire_is_labels }
 
 const max_label_size = 63
 pub const max_name_size = 255  // This counts the size bytes and the final zero.

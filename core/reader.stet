@@ -3,19 +3,19 @@
 // It never follows a pointer. It notes which ending starts at each offset that it has passed, and
 // looks a pointer up there, so no packet can make it loop or read a name twice.
 
+import ../specs/labels { after_label, are_labels, joined }
+import ../specs/meaning { count_before, follow, part_at }
+import ../specs/received {
+  content_at, first_contents, labels_are_followed, name_at, packet_contents, read_data, read_names,
+}
+import ../specs/rows { are_orderly, contents_of, rows_of }
 import ./buffer { Buffer, NoRoom, count_at, max_message_size }
 import ./endings { Ending, max_target, pointer_bits, root }
 import ./entry { Entry, Part, header_size, question_head_size, record_head_size }
 import ./group { Group, questions }
-import ./labels { after_label, are_labels, joined }
 import ./layout { is_sound_data, layout_of, spelled_data_is_sound }
-import ./meaning { count_before, follow, part_at }
 import ./name { labels_end, max_name_size }
-import ./received {
-  content_at, first_contents, labels_are_followed, name_at, read_data, read_names, packet_contents,
-}
 import ./record_sets
-import ./rows { are_orderly, contents_of, rows_of }
 
 // Each case has the offset of the item that's at fault.
 pub type Malformed =

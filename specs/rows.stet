@@ -1,8 +1,8 @@
 // A message as its user sees it, for claims: a list of questions and records, each with its group.
 
-import ./entry { Entry, Part, items_of }
-import ./group { Group }
-import ./laid_out { are_counted, count_in }
+import ../core/entry { Entry, Part, items_of }
+import ../core/group { Group }
+import ../proofs/laid_out { are_counted, count_in }
 import ./meaning { Content, count_before, part_at }
 import ./plan { Item, content_gives_item, item_of, plan_of }
 

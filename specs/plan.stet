@@ -1,10 +1,10 @@
 // The bytes that some questions and records should have, for claims: a slow writer that knows
-// nothing of edits. The editor is proved to agree with it, and core/round_trip.stet proves that
+// nothing of edits. The editor is proved to agree with it, and proofs/round_trip.stet proves that
 // what it writes reads back.
 
-import ./entry { Part }
+import ../core/entry { Part }
+import ../core/layout { is_sound_data }
 import ./labels { after_label, first_label, has_label, is_wire, joined }
-import ./layout { is_sound_data }
 import ./meaning { Content, bytes_before_names, names_in, word_at }
 
 // A question or a record. `fixed` has its type, its class and any time to live. Its data is

@@ -1,8 +1,8 @@
 // Proves that while a pointer can reach every byte, the order of the items doesn't change their
 // total size. That's then a fixed amount for each item, and an amount for each different ending.
 
-import ./labels { after_label, first_label, has_label }
-import ./plan { Item, Plan, Spot, name_bytes, name_spots, offset_of, plan_of }
+import ../specs/labels { after_label, first_label, has_label }
+import ../specs/plan { Item, Plan, Spot, name_bytes, name_spots, offset_of, plan_of }
 
 const reach = 16_384
 

@@ -1,8 +1,8 @@
 // Words and lemmas for claims that some entries agree with a message's bytes.
 
-import ./entry { Entry, Part, header_size, items_of }
-import ./meaning { count_before, part_at, word_at }
-import ./plan { Item, body_of, more_items_extend, plan_of }
+import ../core/entry { Entry, Part, header_size, items_of }
+import ../specs/meaning { word_at }
+import ../specs/plan { Item, body_of, more_items_extend, plan_of }
 
 // Whether the plain writer's bytes for the entries follow the header, and each entry knows where
 // its own are.

@@ -1,10 +1,10 @@
 // What a packet from outside means, for claims. This slow reader is more lenient than the one in
-// core/meaning.stet, as the parser is: it follows any pointer that leads backward, and does so in
+// specs/meaning.stet, as the parser is: it follows any pointer that leads backward, and does so in
 // the data of every type that core/layout.stet knows.
 
-import ./entry { Part }
+import ../core/entry { Part }
+import ../core/layout { layout_of, strings_end }
 import ./labels { are_labels }
-import ./layout { layout_of, strings_end }
 import ./meaning { Content, count_before, follow, part_at, word_at }
 
 pub spec fn packet_contents(packet: [u8]) -> [Content]? {

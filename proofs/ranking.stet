@@ -1,10 +1,12 @@
 // Proves that trying the optional groups in order of rank, and keeping each that fits, follows
 // their priorities. core/fitting.stet has two ways of doing that, which share these lemmas.
 
-import ./group { Group }
-import ./outcome { follows_priority, has_group, has_no_room, is_rival, outranks, required_rows }
-import ./plan { Item, item_of }
-import ./rows { Row, plain_items, size_of }
+import ../core/group { Group }
+import ../specs/outcome {
+  follows_priority, has_group, has_no_room, is_rival, outranks, required_rows,
+}
+import ../specs/plan { Item, item_of }
+import ../specs/rows { Row, plain_items, size_of }
 
 pub spec fn is_dropped(group: Group, dropped: Set<Int>) -> Bool {
   group.need != :required and dropped.has(group.id)

@@ -1,9 +1,9 @@
 // What an edit may do when space runs short, for claims. `wanted` has the rows as the edit would
 // leave them if there were no limit, and `kept` has them as it does leave them.
 
-import ./buffer { LeftOut, NoRoom }
-import ./entry { Entry, part_of, record_content }
-import ./group { Group }
+import ../core/buffer { LeftOut, NoRoom }
+import ../core/entry { Entry, part_of, record_content }
+import ../core/group { Group }
 import ./rows { Row, are_orderly, rows_of, size_of, some_are_orderly }
 
 pub spec fn has_group(rows: [Row], group: Group) -> Bool {

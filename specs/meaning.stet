@@ -3,7 +3,7 @@
 //
 // It refuses a pointer unless that leads backward, to the start of a label of an earlier name.
 
-import ./entry { Part }
+import ../core/entry { Part }
 
 // A question or a record, with its names spelled out. A question's ttl is 0, and its data is empty.
 pub spec data Content { part: Part, owner: [u8], kind: Int, class: Int, ttl: Int, data: [u8] }

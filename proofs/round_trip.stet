@@ -1,10 +1,14 @@
-// Proves that the reader in core/meaning.stet gets back all that the writer in core/plan.stet
+// Proves that the reader in specs/meaning.stet gets back all that the writer in specs/plan.stet
 // wrote.
 
-import ./labels { after_label, both_appear, first_label, has_label, is_wire, joined }
-import ./meaning { Cursor, count_before, follow, part_at, read_content, read_contents, read_data }
-import ./meaning { read_message, read_name, read_names, word_at, pointer_at }
-import ./plan { Item, Plan, Spot, body_of, name_bytes, name_spots, offset_of, plan_of, word_bytes }
+import ../specs/labels { after_label, both_appear, first_label, has_label, is_wire, joined }
+import ../specs/meaning {
+  Cursor, count_before, follow, part_at, pointer_at, read_content, read_contents, read_data,
+  read_message, read_name, read_names, word_at,
+}
+import ../specs/plan {
+  Item, Plan, Spot, body_of, name_bytes, name_spots, offset_of, plan_of, word_bytes,
+}
 
 pub proof fn message_reads_back(bytes: [u8], items: [Item]) {
   require 12 <= bytes.size <= 65_535, bytes[12..] == body_of(items)
