@@ -16,8 +16,8 @@ import ./specs/meaning { Content, read_message }
 import ./specs/outcome { is_outcome, is_refusal, outcome_is_orderly, rows_of_some }
 import ./specs/received { packet_contents }
 import ./specs/rows {
-  Row, are_orderly, contents_of, count_of, header_finds_parts, part_is_together, position_of,
-  rows_of, some_are_orderly, splice_is_orderly,
+  Row, are_orderly, contents_of, count_of, header_finds_parts, position_of, rows_of,
+  some_are_orderly, splice_is_orderly,
 }
 
 pub type Name = name.Name
@@ -116,7 +116,6 @@ pub fn Message.bytes(self) -> [u8] {
   proof {
     laid_out_around(@buffer.entries, @buffer.bytes, 0)
     header_finds_parts(@buffer.entries, @buffer.bytes)
-    prove every i, item in items_of(@buffer.entries) { item.part == @rows()[i].content.part }
     message_reads_back(@buffer.bytes, items_of(@buffer.entries))
   }
 
@@ -183,13 +182,7 @@ pub fn Message.questions(self) -> List<Question> {
   (_, end) = @span(:question)
   var found = List<Question>()
   found.reserve(end)
-  for position in 0..end {
-    invariant found.size == position
-    invariant every i, question in found { @rows()[i].content == question_content(question) }
-
-    prove @rows()[position].content.part == :question
-    found.push(@buffer.question(position))
-  }
+  for position in 0..end { found.push(@buffer.question(position)) }
 
   found
 }
@@ -212,9 +205,6 @@ pub fn Message.records(self, section: Section) -> List<Record> {
   claim every index, found in result { @row(part, index)?.content == record_content(part, found) }
 
   (start, end) = @span(part_of(section))
-  prove every i in start..end {
-    @rows()[i].content.part == part and @buffer.entries[i].part == part
-  }
 
   @buffer.records(start, end)
 }
@@ -294,10 +284,6 @@ pub fn Message.add_question(edit self, question: Question) -> List<LeftOut> fail
 
   (_, position) = @span(:question)
   entry = @buffer.stage_question(question)
-  proof {
-    laid_out_around(@buffer.entries, @buffer.bytes, position)
-    splice_is_orderly(before, :question, at, at, rows_of([entry]), questions)
-  }
 
   @splice(position, position, [entry], proof_only(wanted))
 }
@@ -328,7 +314,6 @@ pub fn Message.add(edit self, section: Section, records: [Record], need: Need) -
   claim if succeeds { is_outcome(wanted, @limit(), @rows(), result) }
   claim if fails NoRoom(refusal) { is_refusal(wanted, @limit(), refusal) }
 
-  proof part_is_together(before, part_of(section))
   @insert_at(section, @count(section), records, need)
 }
 
@@ -354,7 +339,6 @@ pub fn Message.insert(
   claim if succeeds { is_outcome(wanted, @limit(), @rows(), result) }
   claim if fails NoRoom(refusal) { is_refusal(wanted, @limit(), refusal) }
 
-  proof part_is_together(before, part_of(section))
   if not 0 <= index <= @count(section) { fail BadIndex { index, count: @count(section) } }
   @insert_at(section, index, records, need)
 }
@@ -512,7 +496,6 @@ fn Message.insert_at(
   group = Group { id: @last_group_id, need }
   fresh = @buffer.stage_records(part, group, records)
   proof {
-    laid_out_around(@buffer.entries, @buffer.bytes, position)
     splice_is_orderly(before, part, at, at, rows_of(fresh), group)
     prove every i, entry in fresh { rows_of(fresh)[i].group == group }
   }
@@ -554,7 +537,6 @@ fn Message.splice(
   claim if fails NoRoom(refusal) { is_refusal(wanted, @limit(), refusal) }
 
   prove rows_of(@buffer.entries[..start] + fresh + @buffer.entries[end..]) == wanted
-  prove every row in wanted { row.group.id <= @last_group_id }
   report = @buffer.splice(start, end, fresh)
   proof outcome_is_orderly(wanted, @buffer.limit, rows_of(@buffer.entries), report)
   prove every i in 0..@buffer.entries.size {
@@ -596,10 +578,7 @@ fn Message.span(self, part: Part) -> (Size, Size) {
   claim result.1 <= @rows().size and (part != :question or result.0 == 0)
   claim every i in result.0..result.1 { @rows()[i].content.part == part }
 
-  proof {
-    header_finds_parts(@buffer.entries, @buffer.bytes)
-    part_is_together(@rows(), part)
-  }
+  proof { header_finds_parts(@buffer.entries, @buffer.bytes) }
 
   start = @buffer.first_of(part)
   (start, start + @buffer.count(part))

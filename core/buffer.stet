@@ -114,7 +114,6 @@ pub fn Buffer.new(id: u16, flags: u16, limit: Limit) -> Buffer {
     source: empty_header(limit),
   }
 
-  proof none_are_laid_out(buffer.entries, buffer.bytes)
   buffer.set_id(id)
   buffer.set_flags(flags)
   buffer
@@ -148,11 +147,7 @@ fn Buffer.set_word(edit self, at: Size, word: u16) {
   claim every i in 0..@bytes.size { at <= i < at + 2 or @bytes[i] == (old @bytes)[i] }
 
   @bytes.store_be16(at, word)
-  proof {
-    laid_out_around(@entries, old @bytes, @entries.size)
-    first_stay_laid_out(@entries, old @bytes, @entries.size, @bytes)
-    prove @entries[..@entries.size] == @entries
-  }
+  proof { laid_out_around(@entries, old @bytes, @entries.size) }
 }
 
 // Returns where the header counts a part's entries.
@@ -166,11 +161,7 @@ pub fn Buffer.first_of(self, part: Part) -> Size {
   claim result == count_before(@bytes, Int(part))
 
   var position: Size = 0
-  for done, earlier in Part.all[..Int(part)] {
-    invariant position == count_before(@bytes, done)
-
-    position += @count(earlier)
-  }
+  for earlier in Part.all[..Int(part)] { position += @count(earlier) }
 
   position
 }
@@ -184,7 +175,6 @@ pub fn Buffer.records(self, start: Size, end: Size) -> List<Record> {
     record_content(entry.part, result[i]) == entry.item.content()
   }
 
-  proof laid_out_around(@entries, @bytes, 0)
   records_of(@entries[start..end], @endings, @bytes)
 }
 
@@ -193,7 +183,6 @@ pub fn Buffer.record(self, position: Size) -> Record {
   proved require position < @entries.size and @entries[position].part != :question
   claim record_content(@entries[position].part, result) == @entries[position].item.content()
 
-  proof laid_out_around(@entries, @bytes, 0)
   @entries[position].record(@endings, @bytes)
 }
 
@@ -204,7 +193,6 @@ pub fn Buffer.question(self, position: Size) -> Question {
     question_content(result) == @entries[position].item.content()
   }
 
-  proof laid_out_around(@entries, @bytes, 0)
   @entries[position].question(@endings, @bytes)
 }
 
@@ -213,7 +201,6 @@ pub fn Buffer.kind(self, position: Size) -> u16 {
   proved require position < @entries.size
   claim result == @entries[position].item.content().kind
 
-  proof laid_out_around(@entries, @bytes, 0)
   @entries[position].kind(@bytes)
 }
 
@@ -310,11 +297,9 @@ pub fn Buffer.set_limit(edit self, limit: Limit) -> List<LeftOut> fails NoRoom {
   claim if succeeds { @limit == limit } else { @limit == old @limit and @bytes == old @bytes }
   claim if fails { are_like(@entries, old @entries) }
 
-  proof laid_out_around(@entries, @bytes, 0)
   proof rows_give_items(@entries)
   if @bytes.size > limit { return @refit(copy @entries, limit) }
   @limit = limit
-  proof keeping_all_is_an_outcome(rows_of(@entries), limit)
   []
 }
 
@@ -449,7 +434,6 @@ fn Buffer.replace_entries(edit self, start: Size, end: Size, fresh: [Entry]) {
   @entries.copy_items(end, fresh_end, later)
   @entries.truncate(fresh_end + later)
   @entries[start..fresh_end].copy_from(fresh)
-  prove @entries == earlier + fresh + following
   prove items_of(@entries) == items_of(earlier) + items_of(fresh) + items_of(following)
 }
 
@@ -478,13 +462,9 @@ inline fn add_to_counts(edit header: [u8], entries: [Entry], change: Int) {
         == header_count(old header, part) + change * count_in(items_of(entries[..done]), part)
     }
 
-    prove items_of(entries[..done + 1]) == items_of(entries[..done]) + [entry.item]
-    prove items_of(entries) == items_of(entries[..done + 1]) + items_of(entries[done + 1..])
     at = count_at(entry.part)
     header.store_be16(at, u16(Int(header.load_be16(at)) + change))
   }
-
-  prove entries[..entries.size] == entries
 }
 
 // Copies the bytes from `offset` on to where an edit takes them from.
@@ -534,7 +514,6 @@ fn Buffer.write_from(edit self, start: Size, size: Size) {
       prove items[..position + 1][..position] == items[..position]
         and items_of(done) == items[..position]
       prove plan_of(items[..position + 1]).is_tidy()
-      prove done[..position] == done
       laid_out_around(done, before, position)
     }
 
@@ -544,7 +523,6 @@ fn Buffer.write_from(edit self, start: Size, size: Size) {
     proof {
       first_stay_laid_out(done, before, position, @bytes)
       one_more_is_laid_out(done, @entries[position], @bytes)
-      prove @entries[..position + 1] == done + [@entries[position]]
     }
   }
 
@@ -585,10 +563,8 @@ fn Buffer.sweep(edit self) {
 
   previous = replace(edit @endings, Endings())
   for position in 0..@entries.size {
-    invariant are_unmoved(@entries, old @entries) and are_like(@entries, old @entries)
     invariant every i in 0..position { @entries[i].is_named_by(@endings.wires) }
     invariant @endings.used() <= position * 3 * max_name_size
-    invariant every i in position..@entries.size { @entries[i] == (old @entries)[i] }
 
     @entries[position].carry_over(previous, edit @endings)
   }

@@ -178,7 +178,6 @@ pub fn Endings.add(edit self, name: Name) -> Ending {
   claim @used() <= (old self).used() + max_name_size
 
   proof wire_is_labels(name.wire)
-  prove name.wire == name.wire[..name.wire.size - 1] + [0]
   @add_labels(name.wire[..name.wire.size - 1], root)
 }
 
@@ -206,7 +205,6 @@ pub fn Endings.add_labels(edit self, labels: [u8], rest: Ending) -> Ending {
     invariant @grew_from(old self) and @holds(ending, labels[at..] + (old @wires)[rest])
 
     start = starts[i]
-    prove labels[start..] + (old @wires)[rest] == labels[start..at] + @wires[ending]
     ending = @add_label(labels[start..at], ending)
     at = start
   }
@@ -234,9 +232,6 @@ fn Endings.add_label(edit self, label: [u8], rest: Ending) -> Ending {
   claim @grew_from(old self) and @holds(result, wire) and @used() <= (old self).used() + label.size
 
   prove has_label(wire) and first_label(wire) == label and after_label(wire) == @wires[rest]
-  prove every i in 1..@nodes.size {
-    if @wires[i] == wire { @nodes[i].rest == rest }
-  }
 
   var current = root, depth = 0, path = u64(0)
   spec var trail: [Ending] = [root]
@@ -244,6 +239,8 @@ fn Endings.add_label(edit self, label: [u8], rest: Ending) -> Ending {
     invariant 0 <= depth <= current < @nodes.size
     invariant depth % 32 == 0 or path == path_at(label, rest, depth)
     invariant trail.size == depth + 1 and trail[depth] == current
+
+    // A node that has this ending was reached by this same trail, so the search can't miss it.
     invariant is_trail(trail, @nodes, label, rest)
     invariant every i in 1..@nodes.size {
       if @wires[i] == wire { depth + 1 < @trails[i].size and @trails[i][depth] == current }
@@ -264,12 +261,8 @@ fn Endings.add_label(edit self, label: [u8], rest: Ending) -> Ending {
       return @push_node(label, rest, current, branch, proof_only(trail))
     }
 
-    if @nodes[next].rest == rest and @label(next) == label {
-      prove @wires[next] == first_label(@wires[next]) + after_label(@wires[next])
-      return next
-    }
+    if @nodes[next].rest == rest and @label(next) == label { return next }
 
-    prove @wires[next] != wire
     spec trail = trail + [next]
     (current, depth, path) = (next, depth + 1, path <<% 2)
   }
@@ -337,7 +330,6 @@ pub fn Endings.lower_case(edit self, ending: Ending) -> Ending {
   var pending = [root; 128], count = 0, current = ending
   while current != root and @nodes[current].in_lower_case == root {
     invariant current < wires.size and 0 <= 2 * count <= wires[ending].size - wires[current].size
-    invariant is_chain(pending[..count], current, @nodes) and (count > 0 or current == ending)
     decreases current
 
     pending[count] = current
@@ -377,7 +369,6 @@ pub fn Endings.is_within(self, name: Ending, ending: Ending) -> Bool {
 
   var current = name
   while current != ending and current != root {
-    invariant current < @nodes.size
     decreases current
 
     current = @nodes[current].rest
@@ -393,10 +384,8 @@ pub fn Endings.spell(self, ending: Ending, edit output: List<u8>) {
 
   var current = ending
   while current != root {
-    invariant current < @nodes.size and output + @wires[current] == old output + @wires[ending]
     decreases current
 
-    prove @wires[current] == first_label(@wires[current]) + after_label(@wires[current])
     output.extend(@label(current))
     current = @nodes[current].rest
   }
@@ -433,9 +422,6 @@ pub proof fn placed_before(endings: Endings, plan: Plan) {
 
   later = endings.spots[plan.spots.size..]
   prove endings.spots == plan.spots + later
-  filter_join(plan.spots, later, spot => spot.at < plan.end)
-  filter_all(plan.spots, spot => spot.at < plan.end)
-  filter_none(later, spot => spot.at < plan.end)
 }
 
 pub proof fn placed_earlier(endings: Endings, earlier: Plan, later: Plan) {
@@ -458,8 +444,6 @@ pub fn Endings.forget_from(edit self, offset: Size) {
 
   while @spelled.last() is some(last) and @nodes[last].spelled_at is some(at) and at >= offset {
     invariant are_alike(@nodes, old @nodes) and are_spots(@spots, @spelled, @nodes, @wires)
-    invariant @spots.size <= old @spots.size and every i, spot in @spots { spot == (old @spots)[i] }
-    invariant every i in @spots.size..old @spots.size { offset <= (old @spots)[i].at }
 
     @nodes[last].spelled_at = none
     @spelled.pop()

@@ -6,7 +6,7 @@
 
 import ../specs/labels { joined }
 import ../specs/meaning { Content }
-import ../specs/plan { Item, Plan, more_names_extend, name_bytes, word_bytes }
+import ../specs/plan { Item, Plan, more_names_extend, word_bytes }
 import ./endings { Ending, Endings, placed_earlier, root }
 import ./group { Group }
 import ./record { Question, Record }
@@ -96,7 +96,6 @@ pub fn place_all(entries: [Entry], edit endings: Endings, start: Size) -> Size {
 
   var at = start
   for done, entry in entries {
-    invariant endings.wires == old endings.wires and at <= start + 2 * max_head_size * done
     invariant endings.plan_at(at) == before.after_items(items_of(entries[..done]))
 
     prove items_of(entries[..done + 1])[..done] == items_of(entries[..done])
@@ -115,15 +114,11 @@ pub fn Entry.place(self, edit endings: Endings, start: Size) -> Size {
 
   var at = endings.place(@owner, start) + @head_size
   for done, name in @names[..@name_count] {
-    invariant endings.wires == old endings.wires and at <= start + @head_size + 255 * (done + 1)
     invariant endings.plan_at(at) == before.after_head(@item).after_names(@item.names[..done])
 
-    prove @item.names[..done + 1][..done] == @item.names[..done]
     at = endings.place(name, at)
   }
 
-  prove @item.names[..@name_count] == @item.names
-  proof unfold before.after_item(@item)
   at + @tail_size
 }
 
@@ -145,20 +140,12 @@ pub fn Entry.move_to(
   claim every i in 0..start { bytes[i] == (old bytes)[i] }
 
   spec item = @item
-  spec owner = name_bytes(plan.spots, item.owner)
   spec at_names = plan.after_head(item)
-  proof {
-    unfold plan.after_item(item)
-    placed_earlier(endings, plan, plan.after_item(item))
-    placed_earlier(endings, at_names.after_names(item.names), plan.after_item(item))
-  }
+  proof { placed_earlier(endings, plan, plan.after_item(item)) }
 
   head_at = endings.write(@owner, edit bytes, start)
   names_at = head_at + @head_size
   bytes[head_at..names_at].copy_from(@head(source))
-  prove appears_at(bytes, item.fixed, head_at)
-  prove appears_at(bytes, item.leading, names_at - item.leading.size)
-  spec with_head = bytes
   at = @write_names(endings, edit bytes, names_at, proof_only(at_names))
   end = at + @tail_size
   if end > at { bytes[at..end].copy_from(@tail(source)) }
@@ -170,19 +157,6 @@ pub fn Entry.move_to(
 
   @head_at = head_at
   @end = end
-  proof {
-    leading_at = names_at - item.leading.size
-    size_at = head_at + item.fixed.size
-    prove bytes[start..head_at] == owner
-    prove bytes[head_at..size_at] == item.fixed
-    prove bytes[leading_at..names_at] == item.leading
-    prove bytes[names_at..at] == at_names.names_bytes(item.names)
-    prove bytes[at..end] == item.tail
-    data = item.leading + at_names.names_bytes(item.names) + item.tail
-    prove bytes[leading_at..end] == data
-    prove bytes[start..end] == owner + item.fixed + bytes[size_at..leading_at] + data
-    unfold plan.item_bytes(item)
-  }
 }
 
 inline fn Entry.write_names(
@@ -203,12 +177,9 @@ inline fn Entry.write_names(
   var at = start
   for done, name in @names[..@name_count] {
     invariant at == plan.after_names(@item.names[..done]).end and at <= bytes.size
-    invariant bytes[start..at] == plan.names_bytes(@item.names[..done])
-    invariant every i in 0..start { bytes[i] == (old bytes)[i] }
 
     proof {
       prove @item.names[..done + 1][..done] == @item.names[..done]
-      more_names_extend(plan, @item.names, done)
       more_names_extend(plan, @item.names, done + 1)
       placed_earlier(endings, plan.after_names(@item.names[..done]), plan.after_names(@item.names))
     }
@@ -216,7 +187,6 @@ inline fn Entry.write_names(
     at = endings.write(name, edit bytes, at)
   }
 
-  prove @item.names[..@name_count] == @item.names
   at
 }
 
@@ -239,7 +209,6 @@ pub fn Entry.carry_over(edit self, previous: Endings, edit endings: Endings) {
     invariant endings.grew_from(old endings) and endings.holds(@owner, @item.owner)
     invariant endings.used() <= (old endings).used() + (i + 1) * 255
     invariant every done in 0..i { endings.holds(@names[done], @item.names[done]) }
-    invariant every later in i..@name_count { @names[later] == (old @names)[later] }
 
     @names[i] = endings.add(previous.name(@names[i]))
   }
@@ -267,16 +236,12 @@ pub fn Entry.record(self, endings: Endings, source: [u8]) -> Record {
 
   head = @head(source)
   var data = copy head[record_head_size..]
-  prove data == @item.leading
   for done, name in @names[..@name_count] {
     invariant data == @item.leading + joined(@item.names[..done])
-    invariant data.size <= @item.leading.size + 255 * done
 
-    prove @item.names[..done + 1][..done] == @item.names[..done]
     endings.spell(name, edit data)
   }
 
-  prove @item.names[..@name_count] == @item.names and @tail(source) == @item.tail
   data.extend(@tail(source))
   Record(endings.name(@owner), @kind(source), head.load_be32(4), data, @class(source)) catch _ {
     panic("an entry is made from a sound record")

@@ -11,7 +11,7 @@ import ../proofs/ranking {
 import ../specs/outcome { start_of }
 import ../specs/plan { Item, Plan, item_of, more_items_extend, plan_of }
 import ../specs/rows { Row, are_orderly, plain_items, rows_give_items, rows_of, size_of }
-import ./endings { Endings, max_target, placed_earlier }
+import ./endings { Endings, max_target }
 import ./entry { Entry, are_named_by, groups_of, header_size }
 import ./group { Group, is_fair_cut, size_in }
 
@@ -51,7 +51,6 @@ pub fn choose_groups_to_drop(entries: [Entry], edit endings: Endings, limit: Siz
   claim is_good_choice(rows_of(entries), result, limit)
 
   proof rows_give_items(entries)
-  prove every i, entry in entries { entry.item == plain_items(rows_of(entries))[i] }
   (required, candidates) = sort_out(entries)
   if limit <= max_target + 1 {
     choose_within_reach(required, candidates, entries, edit endings, limit)
@@ -157,8 +156,9 @@ fn choose_within_reach(
   var dropped = Set<Int>()
   var size = place_up_to(limit, required, entries, edit endings, header_size, proof_only([]))
   for tried, candidate in candidates {
-    invariant endings.wires == old endings.wires
     invariant Progress { tried, kept }.is_fair(rows, ranked, dropped, limit)
+
+    // The groups kept so far were placed out of order, which doesn't change whether they fit.
     invariant is_permutation(placed, plain_items(chosen(rows, kept)))
     invariant is_measured(placed, endings, size, limit)
 
@@ -168,7 +168,6 @@ fn choose_within_reach(
       positions_pick_rows(candidate.positions, rows, other => other == group)
       group_can_come_last(rows, kept, group, placed)
       order_is_ignored(placed + members, plain_items(chosen(rows, kept + [group])), limit)
-      more_items_extend(placed + members, placed.size)
       prove (placed + members)[..placed.size] == placed and ranked[tried..tried + 1] == [group]
     }
 
@@ -213,15 +212,11 @@ inline fn place_up_to(
 
   var end = start
   for done, position in positions {
-    invariant endings.wires == old endings.wires
     invariant is_measured(items[..placed.size + done], endings, end, limit)
-    invariant endings.plan_at(end).extends((old endings).plan_at(start))
 
-    prove items[..placed.size + done + 1][..placed.size + done] == items[..placed.size + done]
     if end <= limit { end = entries[position].place(edit endings, end) }
   }
 
-  prove items[..placed.size + positions.size] == items
   end
 }
 
@@ -250,8 +245,9 @@ fn choose_beyond_reach(
   while next < candidates.size {
     invariant endings.wires == old endings.wires and 1 <= batch_size <= 2 * candidates.size + 1
     invariant Progress { tried: next, kept }.is_fair(rows, ranked, dropped, limit)
+
+    // The trial has just the required rows and those of the groups kept so far.
     invariant are_positions(trial.kept, rows, group => is_chosen(group, kept))
-    invariant trial.is_measured(rows, endings, limit)
     decreases (candidates.size - next, batch_size)
 
     batch = candidates[next..min(next + batch_size, candidates.size)]
@@ -313,10 +309,8 @@ proof fn cut_back_is_measured(
 
   count = trial.ends.size
   items = items_at(rows, earlier.kept[..earlier.ends.size])
-  prove every i in 0..=count { trial.kept[..i] == earlier.kept[..i] }
   prove items[..count] == items_at(rows, trial.kept[..count])
   more_items_extend(items, count)
-  placed_earlier(endings, plan_of(items[..count]), plan_of(items))
 }
 
 fn Trial.keep_if_room(
@@ -364,7 +358,6 @@ fn Trial.keep_if_room(
   }
 
   proof {
-    prove batch[..batch.size] == batch
     cut_back_is_measured(self, old self, rows, endings, limit)
     positions_pick_rows(@kept, rows, group => is_chosen(group, more))
   }
@@ -393,7 +386,6 @@ fn Trial.keep_if_room(
   }
 
   prove groups + groups_in(batch[..0]) == groups
-  proof cut_back_is_measured(self, tried, rows, endings, limit)
   false
 }
 
@@ -423,14 +415,7 @@ inline fn Trial.remove(edit self, positions: [u32]) {
     @kept.has(position) == ((old @kept).has(position) and not positions.has(position))
   }
 
-  for left, position in reverse positions {
-    invariant are_rising(@kept) and @is_cut_back_from(old self)
-    invariant every other: u32 {
-      @kept.has(other) == ((old @kept).has(other) and not positions[left..].has(other))
-    }
-
-    @kept.remove(@prepare_change(position))
-  }
+  for position in reverse positions { @kept.remove(@prepare_change(position)) }
 }
 
 // Returns where a position belongs in `kept`, and discards the ends that a change there would move.

@@ -2,7 +2,7 @@
 //
 // In every type here, the data is some leading bytes, then its names, and then some trailing bytes.
 
-import ../specs/labels { both_appear, is_wire, joined }
+import ../specs/labels { is_wire, joined }
 
 pub const internet_class: u16 = 1
 const chaos_class: u16 = 3
@@ -56,7 +56,6 @@ pub fn Layout.names_start(self, data: [u8]) -> Size? {
   for done in 0..@strings {
     invariant at == strings_end(data, @fixed_bytes, done)
 
-    proof more_strings_end_later(data, @fixed_bytes, done, @strings)
     at += 1 + Int(try data.get(at))
   }
 
@@ -101,11 +100,6 @@ pub spec fn strings_end(data: [u8], start: Int, count: Int) -> Int {
   at + 1 + Int(data.get(at) else 0)
 }
 
-proof fn more_strings_end_later(data: [u8], start: Int, count: Int, more: Int) {
-  require count <= more
-  claim strings_end(data, start, count) <= strings_end(data, start, more)
-}
-
 // Data is sound if it begins as some other data does, and has whole names where that has its own.
 pub proof fn spelled_data_is_sound(kind: u16, class: u16, other: [u8], names: [[u8]], tail: [u8]) {
   spec layout = layout_of(kind, class)
@@ -118,20 +112,7 @@ pub proof fn spelled_data_is_sound(kind: u16, class: u16, other: [u8], names: [[
 
   claim is_sound_data(kind, class, data)
 
-  strings_end_alike(other, data, layout.fixed_bytes, layout.strings)
   names_are_found(layout, data, start, names, 0)
-  prove joined(names).size > 0
-}
-
-proof fn strings_end_alike(data: [u8], other: [u8], start: Int, count: Int) {
-  spec end = strings_end(data, start, count)
-
-  require 0 <= start, end <= min(data.size, other.size), every i in 0..end { data[i] == other[i] }
-  decreases count
-
-  claim strings_end(other, start, count) == end
-
-  if count > 0 { strings_end_alike(data, other, start, count - 1) }
 }
 
 proof fn names_are_found(layout: Layout, data: [u8], at: Int, names: [[u8]], later: Int) {
@@ -144,8 +125,6 @@ proof fn names_are_found(layout: Layout, data: [u8], at: Int, names: [[u8]], lat
 
   if names.last() is some(last) {
     earlier = names[..names.size - 1]
-    both_appear(data, joined(earlier), last, at)
-    prove layout.has_names_from(data, at + joined(earlier).size, later + 1)
     names_are_found(layout, data, at, earlier, later + 1)
   }
 }

@@ -39,14 +39,13 @@ pub fn Name.new(text: Str) -> Name fails BadName {
   var wire = List<u8>(), at: Size = 0
   wire.reserve(min(text.size + 2, max_name_size))
   loop {
+    // Each pass adds one whole label.
     invariant are_labels(wire)
 
     spec done = wire
     start = wire.size
     wire.push(0)
     while at < text.size and text[at] != '.' {
-      invariant wire.size > start and wire[..start] == done
-
       (byte, width) = unescape(text.bytes[at..]) else fail BadName.bad_escape
       wire.push(byte)
       at += width
@@ -57,15 +56,12 @@ pub fn Name.new(text: Str) -> Name fails BadName {
     if size > max_label_size { fail BadName.long_label }
     if wire.size >= max_name_size { fail BadName.long_name }
     wire[start] = u8(size)
-    prove wire == done + wire[start..]
     proof one_more_label(done, wire[start..])
     at += 1
     if at >= text.size { break }
   }
 
-  spec labels = wire
   wire.push(0)
-  prove wire[..wire.size - 1] == labels
   proof wire_is_labels(wire)
   Name { wire }
 }
@@ -103,7 +99,6 @@ pub fn labels_end(bytes: [u8], start: Size) -> Size? {
 
   var at = start
   while at < bytes.size {
-    invariant start <= at and if at <= bytes.size { are_labels(bytes[start..at]) }
     invariant every end in start..=bytes.size {
       if is_wire(bytes[start..end]) { at < end and is_wire(bytes[at..end]) }
     }
@@ -112,7 +107,6 @@ pub fn labels_end(bytes: [u8], start: Size) -> Size? {
     if size == 0 or size > max_label_size { return at }
     proof if at + 1 + size <= bytes.size {
       one_more_label(bytes[start..at], bytes[at..at + 1 + size])
-      prove bytes[start..at + 1 + size] == bytes[start..at] + bytes[at..at + 1 + size]
     }
 
     at += 1 + Int(size)

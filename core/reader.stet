@@ -3,7 +3,7 @@
 // It never follows a pointer. It notes which ending starts at each offset that it has passed, and
 // looks a pointer up there, so no packet can make it loop or read a name twice.
 
-import ../specs/labels { after_label, are_labels, joined }
+import ../specs/labels { are_labels, joined }
 import ../specs/meaning { count_before, follow, part_at }
 import ../specs/received {
   content_at, first_contents, labels_are_followed, name_at, packet_contents, read_data, read_names,
@@ -13,7 +13,7 @@ import ./buffer { Buffer, NoRoom, count_at, max_message_size }
 import ./endings { Ending, max_target, pointer_bits, root }
 import ./entry { Entry, Part, header_size, question_head_size, record_head_size }
 import ./group { Group, questions }
-import ./layout { is_sound_data, layout_of, spelled_data_is_sound }
+import ./layout { layout_of, spelled_data_is_sound }
 import ./name { labels_end, max_name_size }
 import ./record_sets
 
@@ -92,18 +92,14 @@ pub fn read_packet(packet: [u8]) -> Buffer fails Malformed | NoRoom {
   var entries = List<Entry>()
   count = Part.all.sum(part => Int(packet.load_be16(count_at(part))))
   entries.reserve(min(count, packet.size / record_head_size))
-  spec empty = reader.buffer
   for done, part in Part.all {
     invariant entries.size <= reader.at
-    invariant reader.is_sound(packet) and reader.buffer.only_staged(empty)
     invariant every entry in entries { reader.has_read(entry) and Int(entry.part) < done }
     invariant are_in_order(entries) and entries.size == count_before(packet, done)
     invariant first_contents(packet, entries.size)
       == (contents_of(rows_of(entries)), Int(reader.at))
 
     for index in 0..packet.load_be16(count_at(part)) {
-      invariant entries.size <= reader.at
-      invariant reader.is_sound(packet) and reader.buffer.only_staged(empty)
       invariant every entry in entries { reader.has_read(entry) and Int(entry.part) <= done }
       invariant are_in_order(entries) and entries.size == count_before(packet, done) + index
       invariant first_contents(packet, entries.size)
@@ -123,7 +119,6 @@ pub fn read_packet(packet: [u8]) -> Buffer fails Malformed | NoRoom {
   spec rows = rows_of(entries)
   prove are_orderly(rows) and contents_of(rows) == contents
   reader.buffer.fill(entries)
-  prove rows_of(reader.buffer.entries) == rows
   take reader.buffer
 }
 
@@ -172,7 +167,6 @@ fn Reader.record(edit self, packet: [u8], part: Part) -> Entry fails Malformed {
   (kind, class) = (packet.load_be16(head_at), packet.load_be16(head_at + 2))
   layout = layout_of(kind, class)
   if not layout.has_names(data) {
-    prove is_sound_data(kind, class, data) and packet[head_at..end][record_head_size..] == data
     prove read_data(packet, kind, class, data_at, end) == data
     @at = end
     return @buffer.stage(part, ungrouped, owner, packet[head_at..end])
@@ -182,7 +176,6 @@ fn Reader.record(edit self, packet: [u8], part: Part) -> Entry fails Malformed {
   @at = names_at
   var names = [root; 2]
   for i in 0..layout.names {
-    invariant @is_sound(packet) and @buffer.only_staged(old @buffer)
     invariant names_at <= @at <= end and @buffer.endings.holds(owner, owner_wire)
     invariant read_names(packet, names_at, i)
       == (joined(@buffer.endings.wires_of(names[..i])), Int(@at))
@@ -246,28 +239,18 @@ fn Reader.name(edit self, packet: [u8], end: Size) -> Ending fails Malformed {
   }
 
   spec after = @buffer.endings.wires[rest]
-  prove every bound in start..=last { follow(packet, bound, last) == after }
-  prove bytes[start..last] == packet[start..last]
   proof labels_are_followed(packet, start, start, last, after)
   name = @buffer.endings.add_labels(bytes[start..last], rest)
 
   // Some senders point at a final zero or at another pointer, so `last` is noted too.
   var ending = name, at = start
   while at <= last and at < @ending_at.size {
-    invariant @is_sound(packet) and ending < @buffer.endings.wires.size
     invariant start <= at
       and if at <= last {
         are_labels(packet[at..last]) and @buffer.endings.wires[ending] == packet[at..last] + after
       }
 
-    proof {
-      labels_are_followed(packet, at, at, last, after)
-      next = at + 1 + Int(packet[at])
-      if at < last {
-        prove packet[at..last][next - at..] == packet[next..last]
-        prove after_label(packet[at..last] + after) == packet[next..last] + after
-      }
-    }
+    proof { labels_are_followed(packet, at, at, last, after) }
 
     @ending_at[at] = ending
     ending = @buffer.endings.without_first_label(ending)

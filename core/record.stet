@@ -56,7 +56,6 @@ pub fn Record.new(
 fn has_sound_names(kind: u16, class: u16, data: [u8]) -> Bool {
   claim result == is_sound_data(kind, class, data)
 
-  proof unfold is_sound_data(kind, class, data)
   layout = layout_of(kind, class)
   if not layout.has_names(data) { return true }
   var at = layout.names_start(data) else return false
@@ -100,7 +99,6 @@ pub fn Record.data_names(self) -> List<Name> {
   claim never panics
   claim terminates
 
-  proof unfold is_sound_data(@kind, @class, @data)
   var names = List<Name>()
   layout = layout_of(@kind, @class)
   if not layout.has_names(@data) { return names }

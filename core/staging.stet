@@ -81,13 +81,10 @@ pub fn Buffer.stage_names(
   if not is_compressed {
     for done, name in names {
       invariant @source == old @source + joined(wires[..done])
-      invariant @source.size <= old @source.size + done * max_name_size
 
-      prove wires[..done + 1][..done] == wires[..done]
       @endings.spell(name, edit @source)
     }
 
-    prove wires[..names.size] == wires
     entry.grow_head(@source.size, proof_only(joined(wires)))
     @stage_more(edit entry, tail)
     return
@@ -189,13 +186,6 @@ pub fn Buffer.stage_records(edit self, part: Part, group: Group, records: [Recor
   entries.reserve(records.size)
   for done, record in records {
     invariant @only_staged(old self) and entries.size == done
-    invariant every i, entry in entries {
-      @has_staged(entry)
-        and entry.item.is_sound()
-        and entry.group == group
-        and entry.head_size <= max_record_head
-        and entry.item.content() == record_content(part, records[i])
-    }
 
     entries.push(@stage_record(part, group, record))
   }
@@ -214,7 +204,6 @@ pub fn Buffer.stage_renamed(edit self, position: Size, owner: Name) -> Entry {
   claim result.head_size <= max_record_head
   claim result.item.content() == Content { ..earlier.item.content(), owner: owner.wire }
 
-  proof laid_out_around(@entries, @bytes, position)
   @check_room()
   ending = @endings.add(owner)
   entry = @entries[position]

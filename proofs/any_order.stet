@@ -12,9 +12,6 @@ pub proof fn order_is_ignored(items: [Item], others: [Item], limit: Int) {
 
   items_are_tallied(items)
   items_are_tallied(others)
-  permutation_sum(items, others, item => item_cost(item))
-  prove every item in items { others.has(item) }
-  prove every item in others { items.has(item) }
   fewer_cost_less(endings_of_items(items), endings_of_items(others))
   fewer_cost_less(endings_of_items(others), endings_of_items(items))
 }
@@ -88,10 +85,7 @@ proof fn cost_without(endings: [[u8]], wire: [u8]) {
   if endings.last() is some(last) {
     earlier = endings[..endings.size - 1]
     cost_without(earlier, wire)
-    prove endings == earlier + [last]
-    filter_join(earlier, [last], other => other != wire)
     others = earlier.filter(other => other != wire)
-    prove (others + [last])[..others.size] == others
     prove last == wire or others.has(last) == earlier.has(last)
   }
 }
@@ -176,11 +170,6 @@ proof fn name_is_tallied(plan: Plan, fixed: Int, endings: [[u8]], wire: [u8]) {
   unfold is_tallied(plan.after_name(wire), fixed + name_cost(wire), endings + endings_of(wire))
 }
 
-proof fn skip_is_tallied(plan: Plan, fixed: Int, endings: [[u8]], size: Int) {
-  require is_tallied(plan, fixed, endings), size >= 0
-  claim is_tallied(plan.skip(size), fixed + size, endings)
-}
-
 proof fn names_are_tallied(plan: Plan, fixed: Int, endings: [[u8]], names: [[u8]]) {
   require is_tallied(plan, fixed, endings)
   decreases names.size
@@ -200,7 +189,6 @@ proof fn names_are_tallied(plan: Plan, fixed: Int, endings: [[u8]], names: [[u8]
       seen,
       last,
     )
-    prove names == earlier + [last] and seen + endings_of(last) == endings + endings_of_names(names)
   }
 }
 
@@ -215,27 +203,11 @@ proof fn items_are_tallied(items: [Item]) {
     items_are_tallied(earlier)
     name_is_tallied(plan, fixed, endings_of_items(earlier), last.owner)
     seen = endings_of_items(earlier) + endings_of(last.owner)
-    skip_is_tallied(
-      plan.after_name(last.owner),
-      fixed + name_cost(last.owner),
-      seen,
-      last.head_size(),
-    )
     names_are_tallied(
       plan.after_head(last),
       fixed + name_cost(last.owner) + last.head_size(),
       seen,
       last.names,
     )
-    prove seen + endings_of_names(last.names) == endings_of_items(items)
-      and items == earlier + [last]
-    before_tail = plan.after_head(last).after_names(last.names)
-    skip_is_tallied(
-      before_tail,
-      fixed + item_cost(last) - last.tail.size,
-      endings_of_items(items),
-      last.tail.size,
-    )
-    unfold plan.after_item(last)
   }
 }

@@ -46,9 +46,6 @@ pub proof fn laid_out_around(entries: [Entry], bytes: [u8], count: Int) {
         offset <= entry.head_at
       }
   }
-
-  unfold are_laid_out(entries, bytes)
-  prove items_of(entries[..count]) == items_of(entries)[..count]
 }
 
 // The first entries stay laid out, whatever happens to the header and to the bytes after them.
@@ -58,15 +55,7 @@ pub proof fn first_stay_laid_out(entries: [Entry], bytes: [u8], count: Int, late
   require every i in header_size..end_of(entries[..count]) { later[i] == bytes[i] }
   claim are_laid_out(entries[..count], later)
 
-  first = entries[..count]
-  laid_out_around(entries, bytes, count)
-  unfold are_laid_out(entries, bytes)
   more_items_extend(items_of(entries), count)
-  prove items_of(first) == items_of(entries)[..count]
-  prove every i in 0..count { items_of(first)[..i + 1] == items_of(entries)[..i + 1] }
-  prove appears_at(later, body_of(items_of(first)), header_size)
-  prove every entry in first { entry.is_in(later) }
-  unfold are_laid_out(first, later)
 }
 
 pub proof fn one_more_is_laid_out(entries: [Entry], entry: Entry, bytes: [u8]) {
@@ -79,13 +68,7 @@ pub proof fn one_more_is_laid_out(entries: [Entry], entry: Entry, bytes: [u8]) {
   claim are_laid_out(entries + [entry], bytes)
 
   items = items_of(entries + [entry])
-  laid_out_around(entries, bytes, entries.size)
-  unfold are_laid_out(entries, bytes)
   prove entries[..entries.size] == entries and items[..entries.size] == items_of(entries)
-  prove items[..entries.size + 1] == items
-  prove every i in 0..entries.size { items[..i + 1] == items_of(entries)[..i + 1] }
-  prove body_of(items) == body_of(items_of(entries)) + bytes[plan.end..entry.end]
-  unfold are_laid_out(entries + [entry], bytes)
 }
 
 // Whether each entry has the same item and the same place in the bytes as before.
@@ -98,11 +81,6 @@ pub spec fn are_unmoved(entries: [Entry], earlier: [Entry]) -> Bool {
 pub proof fn unmoved_stay_laid_out(entries: [Entry], earlier: [Entry], bytes: [u8]) {
   require are_unmoved(entries, earlier), are_laid_out(earlier, bytes)
   claim are_laid_out(entries, bytes) and items_of(entries) == items_of(earlier)
-
-  prove items_of(entries) == items_of(earlier)
-
-  unfold are_laid_out(earlier, bytes)
-  unfold are_laid_out(entries, bytes)
 }
 
 pub spec fn count_in(items: [Item], part: Part) -> Int { items.count(item => item.part == part) }

@@ -77,10 +77,6 @@ pub proof fn keeping_is_fair(
 
   claim Progress { tried, kept }.is_fair(rows, ranked, dropped, limit)
 
-  prove every i in progress.tried..tried {
-    kept[progress.kept.size + i - progress.tried] == ranked[i]
-  }
-
   prove every i in 0..progress.tried {
     progress.kept.has(ranked[i]) or has_no_room(rows, kept, ranked[i], limit)
   } by {
@@ -110,13 +106,11 @@ pub proof fn dropping_is_fair(
     rows, ranked, more, limit,
   )
 
-  prove every other in progress.kept { outranks(rows, other, group) }
   filter_same(
     rows,
     row => is_chosen(row.group, progress.kept + [group]),
     row => is_rival(rows, progress.kept, row.group, group),
   )
-  prove has_no_room(rows, progress.kept, group, limit)
 }
 
 pub proof fn fair_is_good(
@@ -137,16 +131,6 @@ pub proof fn fair_is_good(
     is_chosen(row.group, progress.kept) == not is_dropped(row.group, dropped)
   }
 
-  filter_same(
-    rows,
-    row => is_chosen(row.group, progress.kept),
-    row => not is_dropped(row.group, dropped),
-  )
-  prove every row in rows {
-    has_group(kept, row.group) == not is_dropped(row.group, dropped)
-  }
-
-  prove every row in rows { groups.has(row.group) == has_group(kept, row.group) }
   prove every row in rows {
     has_group(kept, row.group) or has_no_room(rows, groups, row.group, limit)
   } by {
@@ -206,8 +190,6 @@ pub proof fn positions_pick_rows(positions: [u32], rows: [Row], test: fn(Group) 
 
   if rows.last() is some(last) {
     earlier = rows[..rows.size - 1]
-    prove rows == earlier + [last]
-    filter_join(earlier, [last], row => test(row.group))
     if test(last.group) {
       prove positions.size > 0 and positions[positions.size - 1] == earlier.size
       others = positions[..positions.size - 1]
@@ -229,11 +211,6 @@ pub proof fn group_can_come_last(rows: [Row], kept: [Group], group: Group, place
   claim is_permutation(placed + plain_items(members), plain_items(chosen(rows, kept + [group])))
 
   members_add_up(rows, kept, group)
-  permutation_transitive(
-    placed + plain_items(members),
-    plain_items(chosen(rows, kept)) + plain_items(members),
-    plain_items(chosen(rows, kept + [group])),
-  )
 }
 
 proof fn members_add_up(rows: [Row], kept: [Group], group: Group) {
@@ -252,8 +229,6 @@ proof fn members_add_up(rows: [Row], kept: [Group], group: Group) {
     two_filters(rows, kept, group)
   }
 
-  prove all.filter(row => row.group == group) == members by { two_filters(rows, kept, group) }
-  permutation_map(chosen(rows, kept) + members, all, row => item_of(row.content))
   prove plain_items(chosen(rows, kept) + members)
     == plain_items(chosen(rows, kept)) + plain_items(members)
 }

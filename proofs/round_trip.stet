@@ -4,11 +4,9 @@
 import ../specs/labels { after_label, both_appear, first_label, has_label, is_wire, joined }
 import ../specs/meaning {
   Cursor, count_before, follow, part_at, pointer_at, read_content, read_contents, read_data,
-  read_message, read_name, read_names, word_at,
+  read_message, read_name, read_names,
 }
-import ../specs/plan {
-  Item, Plan, Spot, body_of, name_bytes, name_spots, offset_of, plan_of, word_bytes,
-}
+import ../specs/plan { Item, Plan, Spot, body_of, name_bytes, name_spots, offset_of, plan_of }
 
 pub proof fn message_reads_back(bytes: [u8], items: [Item]) {
   require 12 <= bytes.size <= 65_535, bytes[12..] == body_of(items)
@@ -38,17 +36,10 @@ proof fn name_follows(bytes: [u8], spots: [Spot], targets: [Int], bound: Int, wi
   decreases wire.size
   claim follow(bytes, bound, at) == wire
 
-  prove bytes[at] == name_bytes(spots, wire)[0]
-
   if has_label(wire) {
-    if offset_of(spots, wire) is some(target) {
-      prove bytes[at + 1] == name_bytes(spots, wire)[1]
-      prove pointer_at(bytes, at) == target
-    } else {
+    if offset_of(spots, wire) is some(target) {} else {
       label = first_label(wire)
-      both_appear(bytes, label, name_bytes(spots, after_label(wire)), at)
       name_follows(bytes, spots, targets, bound, after_label(wire), at + label.size)
-      prove wire == label + after_label(wire)
     }
   }
 }
@@ -103,7 +94,6 @@ proof fn names_read_back(bytes: [u8], plan: Plan, cursor: Cursor, names: [[u8]])
   if names.last() is some(last) {
     earlier = names[..names.size - 1]
     middle = plan.after_names(earlier)
-    both_appear(bytes, plan.names_bytes(earlier), name_bytes(middle.spots, last), plan.end)
     names_read_back(bytes, plan, cursor, earlier)
     if read_names(bytes, earlier.size, cursor) is some((_, next)) {
       next_name_reads_back(bytes, middle, next, last)
@@ -123,12 +113,7 @@ proof fn data_reads_back(bytes: [u8], plan: Plan, cursor: Cursor, item: Item) {
     and spelled == item.content().data
     and is_at(bytes, next, before_names.after_names(item.names).skip(item.tail.size))
 
-  names = before_names.names_bytes(item.names)
-  both_appear(bytes, item.leading + names, item.tail, plan.end)
-  both_appear(bytes, item.leading, names, plan.end)
   names_read_back(bytes, before_names, Cursor { ..cursor, at: before_names.end }, item.names)
-  unfold read_data(bytes, item.word(0), data.size, cursor)
-  cases item.names.size == 0
 }
 
 proof fn item_reads_back(bytes: [u8], plan: Plan, cursor: Cursor, item: Item) {
@@ -139,26 +124,13 @@ proof fn item_reads_back(bytes: [u8], plan: Plan, cursor: Cursor, item: Item) {
     and is_at(bytes, next, plan.after_item(item))
 
   owner = name_bytes(plan.spots, item.owner)
-  data = item.leading + plan.after_head(item).names_bytes(item.names) + item.tail
-  data_size = if item.part == :question { [] } else { word_bytes(data.size) }
-  unfold plan.item_bytes(item)
-  unfold plan.after_item(item)
-  both_appear(bytes, owner + item.fixed + data_size, data, plan.end)
-  both_appear(bytes, owner + item.fixed, data_size, plan.end)
-  both_appear(bytes, owner, item.fixed, plan.end)
   next_name_reads_back(bytes, plan, cursor, item.owner)
   at = plan.end + owner.size
-  prove word_at(bytes, at) == item.word(0) and word_at(bytes, at + 2) == item.word(2)
   if item.part != :question
       and read_name(bytes, cursor.label_starts, cursor.at) is some((_, head)) {
-    prove word_at(bytes, at + 4) == item.word(4) and word_at(bytes, at + 6) == item.word(6)
-    prove word_at(bytes, at + 8) == data.size
     at_data = Cursor { at: at + 10, label_starts: cursor.label_starts + head.label_starts }
     data_reads_back(bytes, plan.after_name(item.owner).skip(10), at_data, item)
   }
-
-  unfold read_content(bytes, item.part, cursor)
-  cases item.part == :question
 }
 
 proof fn items_read_back(bytes: [u8], items: [Item]) {
@@ -171,7 +143,6 @@ proof fn items_read_back(bytes: [u8], items: [Item]) {
 
   if items.last() is some(last) {
     earlier = items[..items.size - 1]
-    both_appear(bytes, body_of(earlier), plan_of(earlier).item_bytes(last), 12)
     items_read_back(bytes, earlier)
     if read_contents(bytes, earlier.size) is some((_, cursor)) {
       item_reads_back(bytes, plan_of(earlier), cursor, last)

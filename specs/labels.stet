@@ -35,10 +35,7 @@ pub proof fn one_more_label(labels: [u8], label: [u8]) {
   decreases labels.size
   claim are_labels(labels + label)
 
-  if labels.size > 0 {
-    one_more_label(labels[1 + Int(labels[0])..], label)
-    prove (labels + label)[1 + Int(labels[0])..] == labels[1 + Int(labels[0])..] + label
-  }
+  if labels.size > 0 { one_more_label(labels[1 + Int(labels[0])..], label) }
 }
 
 pub proof fn wire_is_labels(wire: [u8]) {
@@ -49,7 +46,6 @@ pub proof fn wire_is_labels(wire: [u8]) {
   if has_label(wire) {
     rest = after_label(wire)
     wire_is_labels(rest)
-    prove rest[..rest.size - 1] == wire[..wire.size - 1][1 + Int(wire[0])..]
   }
 }
 
@@ -65,8 +61,4 @@ pub proof fn both_appear(bytes: [u8], first: [u8], second: [u8], at: Int) {
   claim appears_at(bytes, first, at) and appears_at(bytes, second, at + first.size)
   claim bytes[at..at + first.size] == first
   claim bytes[at + first.size..at + first.size + second.size] == second
-
-  prove every k in 0..second.size {
-    bytes[at + first.size + k] == (first + second)[first.size + k]
-  }
 }

@@ -92,15 +92,12 @@ pub spec fn is_refusal(wanted: [Row], limit: Int, refusal: NoRoom) -> Bool {
 
 pub proof fn keeping_all_is_an_outcome(rows: [Row], limit: Int) {
   claim is_outcome(rows, limit, rows, [])
-
-  filter_all(rows, row => has_group(rows, row.group))
 }
 
 pub proof fn outcome_is_orderly(wanted: [Row], limit: Int, kept: [Row], report: [LeftOut]) {
   require are_orderly(wanted), is_outcome(wanted, limit, kept, report)
   claim are_orderly(kept) and every row in kept { wanted.has(row) }
 
-  unfold is_outcome(wanted, limit, kept, report)
   some_are_orderly(wanted, row => has_group(kept, row.group))
 }
 

@@ -224,11 +224,7 @@ proof fn name_is_cut(wire: [u8], rest: [u8]) {
   decreases wire.size
   claim cut_name(wire + rest) == (wire, rest)
 
-  if wire[0] != 0 {
-    name_is_cut(after_label(wire), rest)
-    prove after_label(wire + rest) == after_label(wire) + rest
-    prove first_label(wire + rest) + after_label(wire) == wire
-  }
+  if wire[0] != 0 { name_is_cut(after_label(wire), rest) }
 }
 
 pub proof fn content_gives_item(item: Item) {
@@ -249,11 +245,7 @@ pub proof fn content_gives_item(item: Item) {
   } else if item.names.size == 2 {
     name_is_cut(item.names[0], item.names[1] + item.tail)
     name_is_cut(item.names[1], item.tail)
-    prove joined(item.names) == item.names[0] + item.names[1] by { unfold joined(item.names) 3 }
-    prove content.data[item.leading.size..] == item.names[0] + (item.names[1] + item.tail)
   }
-
-  unfold item_of(content)
 }
 
 pub proof fn more_names_extend(plan: Plan, names: [[u8]], count: Int) {
@@ -261,20 +253,14 @@ pub proof fn more_names_extend(plan: Plan, names: [[u8]], count: Int) {
   decreases names.size
   claim plan.after_names(names).extends(plan.after_names(names[..count]))
 
-  if count < names.size {
-    more_names_extend(plan, names[..names.size - 1], count)
-    prove names[..names.size - 1][..count] == names[..count]
-  }
+  if count < names.size { more_names_extend(plan, names[..names.size - 1], count) }
 }
 
 pub proof fn items_in_turn(plan: Plan, first: [Item], second: [Item]) {
   decreases second.size
   claim plan.after_items(first + second) == plan.after_items(first).after_items(second)
 
-  if second.size > 0 {
-    items_in_turn(plan, first, second[..second.size - 1])
-    prove (first + second)[..first.size + second.size - 1] == first + second[..second.size - 1]
-  }
+  if second.size > 0 { items_in_turn(plan, first, second[..second.size - 1]) }
 }
 
 pub proof fn more_items_extend(items: [Item], count: Int) {
@@ -283,8 +269,5 @@ pub proof fn more_items_extend(items: [Item], count: Int) {
   claim plan_of(items).extends(plan_of(items[..count]))
   claim appears_at(body_of(items), body_of(items[..count]), 0)
 
-  if count < items.size {
-    more_items_extend(items[..items.size - 1], count)
-    prove items[..items.size - 1][..count] == items[..count]
-  }
+  if count < items.size { more_items_extend(items[..items.size - 1], count) }
 }

@@ -88,8 +88,6 @@ pub proof fn labels_are_followed(packet: [u8], bound: Int, start: Int, last: Int
 
   if start < last {
     next = start + 1 + Int(packet[start])
-    prove packet[start..last][next - start..] == packet[next..last]
     labels_are_followed(packet, bound, next, last, rest)
-    prove packet[start..last] + rest == packet[start..next] + (packet[next..last] + rest)
   }
 }

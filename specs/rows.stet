@@ -65,8 +65,6 @@ pub proof fn some_are_orderly(rows: [Row], keeps: fn(Row) -> Bool) {
   if rows.last() is some(last) {
     earlier = rows[..rows.size - 1]
     some_are_orderly(earlier, keeps)
-    prove rows == earlier + [last]
-    filter_join(earlier, [last], keeps)
     prove every row in earlier.filter(keeps) { row.may_precede(last) }
   }
 }
@@ -82,36 +80,7 @@ pub proof fn parts_in_order(rows: [Row], parts: Int) {
   if rows.last() is some(last) {
     earlier = rows[..rows.size - 1]
     parts_in_order(earlier, parts)
-    prove rows == earlier + [last]
-    if Int(last.content.part) < parts {
-      prove earlier.count(other => Int(other.content.part) < parts) == earlier.size
-    }
   }
-}
-
-pub proof fn part_is_together(rows: [Row], part: Part) {
-  spec start = position_of(rows, part, 0)
-  spec end = position_of(rows, part, count_of(rows, part))
-
-  require are_orderly(rows)
-
-  claim 0 <= start <= end <= rows.size
-  claim every i, row in rows {
-    (Int(row.content.part) < Int(part)) == (i < start)
-      and (row.content.part == part) == (start <= i < end)
-  }
-
-  prove end == rows.count(row => Int(row.content.part) < Int(part) + 1) by {
-    one_more_part(rows, part)
-  }
-
-  parts_in_order(rows, Int(part))
-  parts_in_order(rows, Int(part) + 1)
-}
-
-proof fn one_more_part(rows: [Row], part: Part) {
-  claim position_of(rows, part, count_of(rows, part))
-    == rows.count(row => Int(row.content.part) < Int(part) + 1)
 }
 
 // Rows stay orderly if some in one part give way to others, in one group that suits that part.
@@ -134,8 +103,6 @@ pub proof fn splice_is_orderly(
   }
 
   claim end <= rows.size and are_orderly(rows[..start] + fresh + rows[end..])
-
-  part_is_together(rows, part)
 }
 
 // The header's counts say where each part's rows are.
