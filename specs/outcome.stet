@@ -28,6 +28,11 @@ pub spec fn reports_the_rest(wanted: [Row], kept: [Row], report: [LeftOut]) -> B
     }
 }
 
+// Each dropped record is in the report once, even if another group has the same records.
+pub spec fn adds_up(wanted: [Row], kept: [Row], report: [LeftOut]) -> Bool {
+  kept.size + report.sum(left_out => left_out.records.size) == wanted.size
+}
+
 // Whether this has the group's section and priority, and all its records in order.
 pub spec fn tells_of(left_out: LeftOut, group: Group, rows: [Row]) -> Bool {
   members = rows.filter(row => row.group == group)
@@ -76,6 +81,7 @@ pub spec fn is_outcome(wanted: [Row], limit: Int, kept: [Row], report: [LeftOut]
 
   keeps_whole_groups(wanted, kept)
     and reports_the_rest(wanted, kept, report)
+    and adds_up(wanted, kept, report)
     and follows_priority(wanted, kept, limit)
     and (size_of(wanted) > limit or kept == wanted)
 }
@@ -121,9 +127,10 @@ pub proof fn dropping_is_an_outcome(wanted: [Row], goes: fn(Group) -> Bool, repo
   spec gone = wanted.filter(row => goes(row.group))
 
   require every row in wanted { row.group.need != :required or not goes(row.group) }
-  require reports_the_rest(gone, [], report)
+  require reports_the_rest(gone, [], report), adds_up(gone, [], report)
 
   claim keeps_whole_groups(wanted, kept) and reports_the_rest(wanted, kept, report)
+  claim adds_up(wanted, kept, report)
 
   prove every row in wanted { has_group(kept, row.group) == not goes(row.group) }
   filter_same(wanted, row => not goes(row.group), row => has_group(kept, row.group))
