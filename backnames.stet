@@ -14,10 +14,11 @@ import ./proofs/laid_out { end_of, laid_out_around }
 import ./proofs/round_trip { message_reads_back }
 import ./specs/meaning { Content, read_message }
 import ./specs/outcome { is_outcome, is_refusal, outcome_is_orderly, rows_of_some }
+import ./specs/plan { body_of }
 import ./specs/received { packet_contents }
 import ./specs/rows {
-  Row, are_orderly, contents_of, count_of, header_finds_parts, position_of, rows_of,
-  some_are_orderly, splice_is_orderly,
+  Row, are_orderly, contents_of, count_of, header_finds_parts, plain_items, position_of,
+  rows_give_items, rows_of, size_of, some_are_orderly, splice_is_orderly,
 }
 
 pub type Name = name.Name
@@ -113,7 +114,11 @@ pub fn Message.bytes(self) -> [u8] {
   // A reader that checks every pointer finds exactly the message's questions and records.
   claim read_message(result) == contents_of(@rows())
 
+  // They're what a plain writer makes of them, whichever edits led here.
+  claim result.size == size_of(@rows()) and result[12..] == body_of(plain_items(@rows()))
+
   proof {
+    rows_give_items(@buffer.entries)
     laid_out_around(@buffer.entries, @buffer.bytes, 0)
     header_finds_parts(@buffer.entries, @buffer.bytes)
     message_reads_back(@buffer.bytes, items_of(@buffer.entries))
