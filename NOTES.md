@@ -28,4 +28,5 @@
 - A dropped group doesn't come back when there's room again. The caller can add it from the report.
 - Dropped groups are reported in the message's order.
 - Removing a required record or group on purpose is allowed, and isn't reported.
+- An edit panics if it's given more than 2^31 records, or about 4 GB of different name parts, at once. No packet is that large.
 - A name's text is ASCII with zone-file escapes. Other characters are stored as their UTF-8 bytes, with no IDNA conversion.

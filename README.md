@@ -54,15 +54,29 @@ A record is named by its section (`:answer`, `:authority` or `:additional`) and 
 Parsing and editing compress the names afresh, so check a TSIG or SIG(0) signature on the original packet, and sign last.
 
 ## What's proved
-- A message is never larger than its limit.
-- An edit that fails leaves the bytes and the limit as they were.
-- In the list of records that a message is written from, making room never drops a record of a required group, or only some of a group. If an edit reports no group, it dropped none.
-- No input can crash `Name(text)`, `Name.from_wire` or `Record(…)`.
+These hold for every message, whether it was built or parsed, after any edits. The claims are on the calls in backnames.stet, and the words that they use are defined in specs/.
+- **Names read back.** A separate, slow reader finds exactly the message's questions and records in `bytes()`: each name down to its capital letters, and each type, class, time to live and byte of data. `questions()`, `records()` and the other calls that read a message agree with it.
+- **Pointers are right.** That reader refuses any pointer that doesn't lead backward, to the start of a part of an earlier name.
+- **Each edit makes just the change that it's asked for,** apart from the groups that it drops. After the header, the bytes depend only on the questions and records, and not on the edits that led to them.
+- **A message is never larger than its limit.**
+- **Groups are kept or dropped whole, and a required one is never dropped.** The edit returns each dropped group once, with its section, its priority and all its records, and returns no other.
+- **Priorities are followed.** Nothing is dropped if everything fits. A group is dropped only if it doesn't fit beside the required groups and the more important ones that are kept.
+- **An edit is refused only for a bad index, or if the required groups alone don't fit.** It then leaves the bytes, the limit, the groups and their needs as they were.
+- **No packet can crash `parse` or make it loop forever.** If it accepts one, the message has the packet's id and flags, and the questions and records that a reader which follows the pointers would find.
+- **Nor can reading or editing a message,** with one exception. An edit that adds a record or a name panics if it's given gigabytes of records at once, or after 2^63 groups have been added.
+- No input can crash `Name(text)`, `Name.from_wire`, `Record(…)`, `data_names()`, or comparing and printing names.
+
+The proofs assume that memory doesn't run out. They show that each call ends, but not how soon.
 
 ## What's only tested
-- That names read back exactly, and that pointers lead backward to the start of a name part within reach. Random edits are compared, byte for byte, with a plain writer and reader, both in small messages and across the end of a pointer's reach.
-- That each call edits the record that it names, that the report has the right records, that priorities are followed, and that nothing is dropped or refused without need. The same random edits check these.
-- That no packet crashes or hangs `parse`, and how it groups records. Indexes and sums in the parser and the editor that aren't proved are checked at run time.
+- Which packets `parse` accepts, and what it says of the others. The proofs would allow it to refuse them all.
+- How `parse` groups records, and which groups it makes required. The proofs take those groups as given.
+- Where the names are in the data of types outside RFC 1035. The parser and its claim share one table for that, in core/layout.stet.
+- That `Name(text)` and a name's text convert correctly, that `matches`, `is_within` and `data_names()` give the right answers, and that `Record.a` and the other short forms make the right data. The proofs start from a name's and a record's wire bytes.
+- That dropped groups are reported in the message's order, and the numbers in a `BadIndex`.
+- That a message's memory doesn't grow with its edits.
+
+The slow reader and writer in the claims never run. So the tests also compare random edits, byte for byte, with another plain writer and reader, both in small messages and across the end of a pointer's reach.
 
 ## Speed
 An edit rewrites the message only from the record that it changes, unless it has to drop groups. These times are from one core of a development machine: `stet build bench/main.stet -o tmp/bench && tmp/bench`.
