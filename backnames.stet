@@ -127,7 +127,12 @@ pub fn Message.bytes(self) -> [u8] {
   @buffer.bytes
 }
 
-pub fn Message.limit(self) -> Limit { @buffer.limit }
+pub fn Message.limit(self) -> Limit {
+  claim never panics
+  claim terminates
+
+  @buffer.limit
+}
 
 pub fn Message.set_limit(edit self, limit: Limit) -> List<LeftOut> fails NoRoom {
   claim never panics
