@@ -79,6 +79,13 @@ spec fn Message.new_rows(self, section: Section, records: [Record], need: Need) 
   records.map(record => Row { content: record_content(part_of(section), record), group })
 }
 
+// Offering an optional group must never cost one of a higher priority.
+spec fn Message.keeps_all_above(self, earlier: Message, priority: Int) -> Bool {
+  every row in earlier.rows() {
+    if row.group.need is :optional(its) and its > priority { @rows().has(row) }
+  }
+}
+
 pub fn Message.new(id: u16, flags: u16, limit: Limit) -> Message {
   claim never panics
   claim terminates
@@ -323,6 +330,7 @@ pub fn Message.add(edit self, section: Section, records: [Record], need: Need) -
   claim every row in before { row.group.id != (old self).next_group_id() }
   claim if succeeds { is_outcome(wanted, @limit(), @rows(), result) }
   claim if fails NoRoom(refusal) { is_refusal(wanted, @limit(), refusal) }
+  claim if need is :optional(priority) { succeeds and @keeps_all_above(old self, priority) }
 
   @insert_at(section, @count(section), records, need)
 }
@@ -348,6 +356,9 @@ pub fn Message.insert(
   claim (fails BadIndex) == not 0 <= index <= count_of(before, part_of(section))
   claim if succeeds { is_outcome(wanted, @limit(), @rows(), result) }
   claim if fails NoRoom(refusal) { is_refusal(wanted, @limit(), refusal) }
+  claim if need is :optional(priority) {
+    not (fails NoRoom) and @keeps_all_above(old self, priority)
+  }
 
   if not 0 <= index <= @count(section) { fail BadIndex { index, count: @count(section) } }
   @insert_at(section, index, records, need)
@@ -499,6 +510,7 @@ fn Message.insert_at(
     and @last_group_id == (old self).next_group_id() > old @last_group_id
   claim if succeeds { is_outcome(wanted, @limit(), @rows(), result) }
   claim if fails NoRoom(refusal) { is_refusal(wanted, @limit(), refusal) }
+  claim if need is :optional(priority) { succeeds and @keeps_all_above(old self, priority) }
 
   part = part_of(section)
   position = @span(part).0 + index

@@ -73,6 +73,27 @@ pub spec fn start_of(rows: [Row], group: Group) -> Int {
   rows.find_where(row => row.group == group) else rows.size
 }
 
+// Whether it would make room to drop an optional group, alone or with all the less important ones.
+pub spec fn is_enough_to_drop(rows: [Row], group: Group, limit: Int) -> Bool {
+  opaque
+
+  group.need != :required
+    and (size_of(rows.filter(row => row.group != group)) <= limit
+      or size_of(rows.filter(row => row.group != group and not outranks(rows, group, row.group)))
+        <= limit)
+}
+
+// No group is dropped if a less important one would have been enough. `follows_priority` doesn't
+// say that, since a message can be larger without a group that lends an ending to the others.
+pub spec fn drops_lesser_first(wanted: [Row], kept: [Row], limit: Int) -> Bool {
+  every row in wanted {
+    has_group(kept, row.group) or every lesser in wanted {
+      not (outranks(wanted, row.group, lesser.group)
+        and is_enough_to_drop(wanted, lesser.group, limit))
+    }
+  }
+}
+
 pub spec fn required_rows(rows: [Row]) -> [Row] { rows.filter(row => row.group.need == :required) }
 
 // This is all that an edit which succeeds promises. It drops nothing if everything fits.
@@ -83,10 +104,12 @@ pub spec fn is_outcome(wanted: [Row], limit: Int, kept: [Row], report: [LeftOut]
     and reports_the_rest(wanted, kept, report)
     and adds_up(wanted, kept, report)
     and follows_priority(wanted, kept, limit)
+    and drops_lesser_first(wanted, kept, limit)
     and (size_of(wanted) > limit or kept == wanted)
 }
 
-// An edit is refused only if it doesn't fit, and nor would its required groups alone.
+// An edit is refused only if it doesn't fit, nor would its required groups alone, and no group is
+// enough to drop.
 pub spec fn is_refusal(wanted: [Row], limit: Int, refusal: NoRoom) -> Bool {
   opaque
 
@@ -94,6 +117,7 @@ pub spec fn is_refusal(wanted: [Row], limit: Int, refusal: NoRoom) -> Bool {
     and refusal.limit == limit
     and refusal.needed == size_of(required_rows(wanted))
     and refusal.needed > limit
+    and every row in wanted { not is_enough_to_drop(wanted, row.group, limit) }
 }
 
 pub proof fn keeping_all_is_an_outcome(rows: [Row], limit: Int) {

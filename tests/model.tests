@@ -140,6 +140,32 @@ fn any_edit(edit model: Model, edit message: Message, base: Int, edit rng: Rng) 
 
 fn size_of(rows: [Row]) -> Size { plain.write(rows.map(row => row.item)).size }
 
+// Whether `row` is in an optional group that's more important than the group of `other`.
+fn outranks(rows: [Row], row: Row, other: Row) -> Bool {
+  :optional(ours) = row.need else return false
+  :optional(theirs) = other.need else return false
+  first = rows.first_where(each_row => [row.group, other.group].has(each_row.group))
+  ours > theirs or (ours == theirs and first?.group != other.group)
+}
+
+// Returns a row of each group that would make room if it were dropped, alone or with all below it.
+fn enough_to_drop(rows: [Row], limit: Limit) -> List<Row> {
+  leaders = rows.group_by(row => row.group).values().map(members => members[0])
+  leaders.filter(leader => {
+    if leader.need == :required { return false }
+    others = rows.filter(row => row.group != leader.group)
+    size_of(others) <= limit
+      or size_of(others.filter(row => not outranks(rows, leader, row))) <= limit
+  })
+}
+
+fn check_refusal(wanted: [Row], limit: Limit, refusal: NoRoom) {
+  needed = size_of(wanted.filter(row => row.need == :required))
+  expect size_of(wanted) > limit
+  expect refusal == NoRoom { needed, limit } and needed > limit
+  expect enough_to_drop(wanted, limit).is_empty()
+}
+
 // Checks that each group in the report is optional, whole and had to go. Returns the other rows.
 fn check_report(wanted: [Row], limit: Limit, report: [LeftOut]) -> List<Row> {
   if size_of(wanted) <= limit { expect report.is_empty() }
@@ -149,6 +175,7 @@ fn check_report(wanted: [Row], limit: Limit, report: [LeftOut]) -> List<Row> {
 
   expect leaders.is_sorted() and Set.of(leaders).size == leaders.size
   kept = wanted.filter(row => not leaders.any(at => wanted[at].group == row.group))
+  enough = if report.is_empty() { List<Row>() } else { enough_to_drop(wanted, limit) }
   for i, left_out in report {
     leader = wanted[leaders[i]]
     members = wanted.filter(row => row.group == leader.group)
@@ -157,14 +184,13 @@ fn check_report(wanted: [Row], limit: Limit, report: [LeftOut]) -> List<Row> {
     expect left_out.records == members.map(row => to_record(row.item))
 
     betters = wanted.filter(row => {
-      if row.group == leader.group { return true }
-      :optional(priority) = row.need else return true
-      is_earlier = wanted[..leaders[i]].any(other => other.group == row.group)
-      outranks = priority > left_out.priority or (priority == left_out.priority and is_earlier)
-      outranks and kept.has(row)
+      row.group == leader.group
+        or row.need == :required
+        or (outranks(wanted, row, leader) and kept.has(row))
     })
 
     expect size_of(betters) > limit
+    expect not enough.any(lesser => outranks(wanted, leader, lesser))
   }
 
   kept
@@ -219,9 +245,7 @@ fn run_edits(seed: u64, base: Int, steps: Int) {
     before = copy model
     var is_refused = false
     report = any_edit(edit model, edit message, base, edit rng) catch NoRoom(refusal) {
-      expect size_of(model.rows) > model.limit
-      needed = size_of(model.rows.filter(row => row.need == :required))
-      expect refusal == NoRoom { needed, limit: model.limit } and needed > model.limit
+      check_refusal(model.rows, model.limit, refusal)
       is_refused = true
       []
     }
@@ -241,4 +265,45 @@ test "a small message agrees with a plain list" (seed: u64) { run_edits(seed, 0,
 
 test "so does one that crosses the end of a pointer's reach" (seed: u64) {
   run_edits(seed, 16_100 + Int(seed % 250), 40)
+}
+
+// A few groups stand before the filler, and spell out long names for the groups after it.
+fn any_lending_rows(edit rng: Rng) -> List<Row> {
+  var rows = List<Row>()
+  for group in 0..9 {
+    if group == 4 {
+      item = Item { part: 2, owner: [], kind: 16, leading: List.filled(16_250, u8(0)) }
+      rows.push(Row { item: Item { ..item, ttl: u32(rows.size) }, group, need: :required })
+      continue
+    }
+
+    owner: Labels = [["a", "b", "c", "d"][rng.below(4)].repeat(40)]
+    need = any_need(edit rng)
+    for _ in 0..if group < 4 { 1 } else { pick(edit rng, 1, 4) } {
+      item = Item { part: if group < 4 { 1 } else { 3 }, owner, kind: 16, ttl: u32(rows.size) }
+      rows.push(Row { item, group, need })
+    }
+  }
+
+  rows
+}
+
+test "a message that's cut down keeps the important groups, whichever lend them names" (seed: u64) {
+  var rng = random.new(seed), whole = Message(0, 0, 65_535)
+  rows = any_lending_rows(edit rng)
+  for _, members in rows.group_by(row => row.group) {
+    records = members.map(row => to_record(row.item))
+    expect whole.add(Section.all[members[0].item.part - 1], records, members[0].need) == []
+  }
+
+  for _ in 0..10 {
+    var message = copy whole
+    limit: Limit = whole.bytes().size - pick(edit rng, 1, 200)
+    report = message.set_limit(limit) catch refusal {
+      check_refusal(rows, limit, refusal)
+      continue
+    }
+
+    check_message(message, Model { rows: check_report(rows, limit, report), limit })
+  }
 }
