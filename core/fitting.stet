@@ -11,6 +11,7 @@ import ../proofs/ranking {
 import ../specs/outcome { start_of }
 import ../specs/plan { Item, Plan, item_of, more_items_extend, plan_of }
 import ../specs/rows { Row, are_orderly, plain_items, rows_give_items, rows_of, size_of }
+import ./buffer { max_message_size }
 import ./endings { Endings, max_target }
 import ./entry { Entry, are_named_by, groups_of, header_size }
 import ./group { Group, is_fair_cut, size_in }
@@ -55,7 +56,7 @@ pub fn choose_groups_to_drop(entries: [Entry], edit endings: Endings, limit: Siz
   if limit <= max_target + 1 {
     choose_within_reach(required, candidates, entries, edit endings, limit)
   } else {
-    choose_beyond_reach(required, candidates, entries, edit endings, limit)
+    choose_beyond_reach(candidates, entries, edit endings, limit)
   }
 }
 
@@ -220,65 +221,111 @@ inline fn place_up_to(
   end
 }
 
-// Here a group can push an ending out of reach, so all that follows it has to be measured again.
+// Here a group can push an ending out of reach, or lend one to groups that are beyond it, which may
+// then fit with it and not without. So this first looks for room from the least important group up,
+// and only then tries the groups that were dropped, from the top down.
 fn choose_beyond_reach(
-  take required: List<u32>,
   candidates: [Candidate],
   entries: [Entry],
   edit endings: Endings,
   limit: Size,
 ) -> Set<Int> {
-  spec rows = rows_of(entries)
+  var cut = Cut { rank: 0, dropped: Set.of(candidates.map(candidate => candidate.id)) }
+  for way in Way.all { cut.raise(way, candidates, entries, edit endings, limit) }
+  refill(cut, candidates, entries, edit endings, limit)
+}
 
-  proved require can_place(entries, endings.wires) and are_sorted_out(rows, required, candidates)
-  proved require header_size <= limit <= 65_535
-  claim endings.wires == old endings.wires and is_good_choice(rows, result, limit)
+// Some groups to drop, none of which is among the first `rank` candidates.
+type Cut { rank: Size, dropped: Set<Int> }
 
-  spec ranked = groups_in(candidates)
-  spec var kept: [Group] = []
-  endings.forget_from(0)
-  var trial = Trial { kept: required, ends: [] }
+// Trying every set of groups would take too long, so these say which lesser groups go with each
+// one. A later way wins a tie, since it drops fewer.
+type Way = with_all_below | sparing_lenders | alone
 
-  // Groups are tried in batches that double while they fit, so a message that's only a little too
-  // large is measured a few times. A group is only dropped after it's been tried alone.
-  var dropped = Set<Int>(), next = 0, batch_size = 1
-  while next < candidates.size {
-    invariant endings.wires == old endings.wires and 1 <= batch_size <= 2 * candidates.size + 1
-    invariant Progress { tried: next, kept }.is_fair(rows, ranked, dropped, limit)
+// Measuring stops here, so that one huge group doesn't make every other slow to measure.
+const max_compared_size = 2 * max_message_size
 
-    // The trial has just the required rows and those of the groups kept so far.
-    invariant are_positions(trial.kept, rows, group => is_chosen(group, kept))
-    decreases (candidates.size - next, batch_size)
-
-    batch = candidates[next..min(next + batch_size, candidates.size)]
-    spec (progress, before) = (Progress { tried: next, kept }, dropped)
-    prove groups_in(batch) == ranked[next..next + batch.size]
-    prove every i, candidate in batch {
-      candidate.group() == ranked[next + i] and not kept.has(ranked[next + i])
+// Takes the cut that this way finds, if it makes room and keeps at least as many leading groups.
+fn Cut.raise(
+  edit self,
+  way: Way,
+  candidates: [Candidate],
+  entries: [Entry],
+  edit endings: Endings,
+  limit: Size,
+) {
+  var trial = Trial(entries, Set(), edit endings)
+  bound = if way == :sparing_lenders { max_compared_size } else { limit }
+  var size = trial.size_up_to(bound, entries, edit endings)
+  for rank in reverse @rank..candidates.size {
+    trial.drop(candidates[rank])
+    without = trial.size_up_to(bound, entries, edit endings)
+    if without <= limit {
+      self = Cut { rank, dropped: take trial.dropped }
+      return
     }
 
-    if trial.keep_if_room(batch, entries, edit endings, limit, proof_only(kept)) {
-      proof keeping_is_fair(progress, rows, ranked, dropped, limit, batch.size)
-      spec kept = kept + groups_in(batch)
-      next += batch.size
-      batch_size = 2 * batch.size
-    } else if batch.size > 1 {
-      batch_size = batch.size / 2
+    is_spared = way == :alone or (way == :sparing_lenders and without > size)
+    if is_spared { trial.restore(candidates[rank]) } else { size = without }
+  }
+}
+
+// Tries the groups that a cut dropped by rank, and keeps each one that fits.
+fn refill(
+  take cut: Cut,
+  candidates: [Candidate],
+  entries: [Entry],
+  edit endings: Endings,
+  limit: Size,
+) -> Set<Int> {
+  var spared = List<Size>()
+  for rank in cut.rank..candidates.size {
+    if not cut.dropped.has(candidates[rank].id) { spared.push(rank) }
+  }
+
+  var trial = Trial(entries, cut.dropped, edit endings)
+  for rank in cut.rank..candidates.size {
+    candidate = candidates[rank]
+    if not trial.dropped.has(candidate.id) { continue }
+    trial.restore(candidate)
+    if trial.fits(limit, entries, edit endings) { continue }
+
+    // Lesser groups that were spared mustn't crowd this one out.
+    spared.retain(other => other > rank)
+    for other in spared { trial.drop(candidates[other]) }
+    if trial.fits(limit, entries, edit endings) {
+      spared.clear()
     } else {
-      dropped.add(batch[0].id)
-      prove groups_in(batch) == [ranked[next]]
-      proof dropping_is_fair(progress, rows, ranked, before, limit, dropped)
-      next += 1
+      for other in spared { trial.restore(candidates[other]) }
+      trial.drop(candidate)
     }
   }
 
-  proof fair_is_good(Progress { tried: next, kept }, rows, ranked, dropped, limit)
-  dropped
+  take trial.dropped
 }
 
-// The positions of the entries that are kept so far, in order, and where the first few of them end.
-// Only the rest have to be placed again to measure them all.
-type Trial { kept: List<u32>, ends: List<Size> }
+// The groups that are dropped so far, the positions of the other entries in order, and where the
+// first few of those end. Only the rest have to be placed again to measure them all.
+type Trial { dropped: Set<Int>, kept: List<u32>, ends: List<Size> }
+
+fn Trial.new(entries: [Entry], take dropped: Set<Int>, edit endings: Endings) -> Trial {
+  var kept = List<u32>()
+  kept.reserve(entries.size)
+  for position, entry in entries {
+    if entry.group.need == :required or not dropped.has(entry.group.id) { kept.push(u32(position)) }
+  }
+
+  endings.forget_from(0)
+  Trial { dropped, kept, ends: [] }
+}
+
+fn Trial.drop(edit self, candidate: Candidate) {
+  if @dropped.add(candidate.id) { @remove(candidate.positions) }
+}
+
+fn Trial.restore(edit self, candidate: Candidate) {
+  if @dropped.swap_remove(candidate.id) { @add(candidate.positions) }
+}
 
 spec fn Trial.plan_after(self, rows: [Row], count: Int) -> Plan {
   plan_of(items_at(rows, @kept[..count.clamp(0, @kept.size)]))
@@ -311,82 +358,6 @@ proof fn cut_back_is_measured(
   items = items_at(rows, earlier.kept[..earlier.ends.size])
   prove items[..count] == items_at(rows, trial.kept[..count])
   more_items_extend(items, count)
-}
-
-fn Trial.keep_if_room(
-  edit self,
-  batch: [Candidate],
-  entries: [Entry],
-  edit endings: Endings,
-  limit: Size,
-  groups: ProofOnly<List<Group>>,
-) -> Bool {
-  spec rows = rows_of(entries)
-  spec more = groups + groups_in(batch)
-
-  proved require can_place(entries, endings.wires)
-    and @is_measured(rows, endings, limit)
-    and header_size <= limit <= 65_535
-  proved require are_positions(@kept, rows, group => is_chosen(group, groups))
-  proved require every candidate in batch {
-    candidate.is_in(rows) and not groups.has(candidate.group())
-  }
-
-  proved require every j in 0..batch.size {
-    every i in 0..j { batch[i].id != batch[j].id }
-  }
-
-  claim endings.wires == old endings.wires and @is_measured(rows, endings, limit)
-  claim result == (size_of(chosen(rows, more)) <= limit)
-  claim if result {
-    are_positions(@kept, rows, group => is_chosen(group, more))
-  } else {
-    are_positions(@kept, rows, group => is_chosen(group, groups))
-  }
-
-  for done, candidate in batch {
-    invariant @is_cut_back_from(old self)
-    invariant are_positions(
-      @kept,
-      rows,
-      group => is_chosen(group, groups + groups_in(batch[..done])),
-    )
-
-    prove groups + groups_in(batch[..done + 1])
-      == groups + groups_in(batch[..done]) + [candidate.group()]
-    @add(candidate.positions)
-  }
-
-  proof {
-    cut_back_is_measured(self, old self, rows, endings, limit)
-    positions_pick_rows(@kept, rows, group => is_chosen(group, more))
-  }
-
-  if @fits(entries, edit endings, limit) { return true }
-  spec tried = self
-  for left in reverse 0..batch.size {
-    invariant @is_cut_back_from(tried)
-    invariant are_positions(
-      @kept,
-      rows,
-      group => is_chosen(group, groups + groups_in(batch[..left])),
-    )
-
-    prove groups + groups_in(batch[..left + 1])
-      == groups + groups_in(batch[..left]) + [batch[left].group()]
-    prove not is_chosen(batch[left].group(), groups + groups_in(batch[..left]))
-    spec before = @kept
-    @remove(batch[left].positions)
-    prove every i, row in rows {
-      not is_chosen(row.group, groups + groups_in(batch[..left]))
-        or (any position in before {
-          position == i and not batch[left].positions.has(position) and @kept.has(position)
-        })
-    }
-  }
-
-  prove groups + groups_in(batch[..0]) == groups
-  false
 }
 
 inline fn Trial.add(edit self, positions: [u32]) {
@@ -429,37 +400,21 @@ fn Trial.prepare_change(edit self, position: u32) -> Size {
   index
 }
 
-fn Trial.fits(edit self, entries: [Entry], edit endings: Endings, limit: Size) -> Bool {
-  spec rows = rows_of(entries)
+fn Trial.fits(edit self, limit: Size, entries: [Entry], edit endings: Endings) -> Bool {
+  @size_up_to(limit, entries, edit endings) <= limit
+}
 
-  proved require can_place(entries, endings.wires)
-    and @is_measured(rows, endings, limit)
-    and header_size <= limit <= 65_535
-  proved require every position in @kept { position < entries.size }
-  claim endings.wires == old endings.wires and @is_measured(rows, endings, limit)
-  claim result == (plan_of(items_at(rows, @kept)).end <= limit)
-
-  spec items = items_at(rows, @kept)
+// Returns the message's size, or one more than `bound` if it's larger.
+fn Trial.size_up_to(edit self, bound: Size, entries: [Entry], edit endings: Endings) -> Size {
   var at: Size = @ends.last() else header_size
   endings.forget_from(at)
   for index in @ends.size..@kept.size {
-    invariant endings.wires == old endings.wires and @ends.size == index and at <= limit
-    invariant endings.plan_at(at) == @plan_after(rows, index)
-    invariant every i, end in @ends { end == @plan_after(rows, i + 1).end and end <= limit }
-
-    proof {
-      prove items[..index + 1] == items_at(rows, @kept[..index + 1])
-      prove items[..index + 1][..index] == items_at(rows, @kept[..index])
-      more_items_extend(items, index + 1)
-    }
-
+    if at > bound { break }
     at = entries[@kept[index]].place(edit endings, at)
-    if at > limit { return false }
     @ends.push(at)
   }
 
-  prove @kept[..@kept.size] == @kept
-  true
+  min(at, bound + 1)
 }
 
 // Splits the entries into those that stay and those that go.
