@@ -11,6 +11,7 @@ import ./core/name
 import ./core/reader
 import ./core/record
 import ./proofs/laid_out { end_of, laid_out_around }
+import ./proofs/lesser_first { new_group_is_an_offer, offer_keeps_its_betters }
 import ./proofs/round_trip { message_reads_back }
 import ./specs/meaning { Content, read_message }
 import ./specs/outcome { is_outcome, is_refusal, outcome_is_orderly, rows_of_some }
@@ -520,9 +521,15 @@ fn Message.insert_at(
   proof {
     splice_is_orderly(before, part, at, at, rows_of(fresh), group)
     prove every i, entry in fresh { rows_of(fresh)[i].group == group }
+    rows_give_items(@buffer.entries)
+    new_group_is_an_offer(before, at, rows_of(fresh), group, @limit())
+    prove before[..at] + rows_of(fresh) + before[at..] == wanted
   }
 
-  @splice(position, position, fresh, proof_only(before[..at] + rows_of(fresh) + before[at..]))
+  report = @splice(position, position, fresh, proof_only(wanted))
+  proof offer_keeps_its_betters(wanted, group, @limit(), @rows(), report)
+  prove every row in before { wanted.has(row) }
+  report
 }
 
 fn Message.rename_at(edit self, position: Size, name: Name) -> List<LeftOut> fails NoRoom {

@@ -3,12 +3,16 @@
 // Shared endings make a group's size depend on what else is kept, so each choice is measured.
 
 import ../proofs/any_order { order_is_ignored }
-import ../proofs/ranking {
-  Progress, are_positions, are_ranked, are_rising, chosen, dropping_is_fair, fair_is_good,
-  group_can_come_last, is_chosen, is_dropped, is_good_choice, items_at, keeping_is_fair,
-  positions_pick_rows,
+import ../proofs/lesser_first {
+  cut_is_measured, drops_just, good_above_cut, good_within_reach, makes_room, next_is_measured,
+  same_rows,
 }
-import ../specs/outcome { start_of }
+import ../proofs/ranking {
+  Progress, agree_on, are_positions, are_ranked, are_rising, chosen, dropping_is_fair,
+  fair_follows_priority, group_can_come_last, is_chosen, is_dropped, is_good_choice, items_at,
+  keeping_is_fair, positions_pick_rows, undropped,
+}
+import ../specs/outcome { fits_above, fits_without, follows_priority, start_of }
 import ../specs/plan { Item, Plan, item_of, more_items_extend, plan_of }
 import ../specs/rows { Row, are_orderly, plain_items, rows_give_items, rows_of, size_of }
 import ./buffer { max_message_size }
@@ -30,8 +34,11 @@ spec fn groups_in(candidates: [Candidate]) -> [Group] {
 
 // Whether these have the positions of all the rows, with the candidates in the order to try them.
 spec fn are_sorted_out(rows: [Row], required: [u32], candidates: [Candidate]) -> Bool {
-  are_positions(required, rows, group => is_chosen(group, []))
-    and (every candidate in candidates { candidate.is_in(rows) })
+  are_positions(required, rows, group => is_chosen(group, [])) and are_candidates(rows, candidates)
+}
+
+spec fn are_candidates(rows: [Row], candidates: [Candidate]) -> Bool {
+  (every candidate in candidates { candidate.is_in(rows) })
     and are_ranked(rows, groups_in(candidates))
 }
 
@@ -42,9 +49,8 @@ spec fn can_place(entries: [Entry], wires: [[u8]]) -> Bool {
   }
 }
 
-// Takes the optional groups by priority, and then in the message's order, and keeps each one that
-// fits beside the required groups and those kept so far. Returns the others' ids. It leaves the
-// names placed in no useful way.
+// Ranks the optional groups by priority, and then in the message's order, and returns the ids of
+// those that have to go. It leaves the names placed in no useful way.
 pub fn choose_groups_to_drop(entries: [Entry], edit endings: Endings, limit: Size) -> Set<Int> {
   proved require are_named_by(entries, endings.wires) and are_orderly(rows_of(entries))
   proved require entries.size < 1 << 32 and header_size <= limit <= 65_535
@@ -158,6 +164,8 @@ fn choose_within_reach(
   var size = place_up_to(limit, required, entries, edit endings, header_size, proof_only([]))
   for tried, candidate in candidates {
     invariant Progress { tried, kept }.is_fair(rows, ranked, dropped, limit)
+    invariant every i in tried..ranked.size { not dropped.has(ranked[i].id) }
+    invariant kept.size == 0 or size_of(chosen(rows, kept)) <= limit
 
     // The groups kept so far were placed out of order, which doesn't change whether they fit.
     invariant is_permutation(placed, plain_items(chosen(rows, kept)))
@@ -175,7 +183,7 @@ fn choose_within_reach(
     end = place_up_to(limit, candidate.positions, entries, edit endings, size, proof_only(placed))
     if end <= limit {
       size = end
-      proof keeping_is_fair(Progress { tried, kept }, rows, ranked, dropped, limit, 1)
+      proof keeping_is_fair(Progress { tried, kept }, rows, ranked, dropped, limit, dropped)
       spec kept = kept + [group]
       spec placed = placed + members
     } else {
@@ -186,7 +194,11 @@ fn choose_within_reach(
     }
   }
 
-  proof fair_is_good(Progress { tried: candidates.size, kept }, rows, ranked, dropped, limit)
+  proof {
+    fair_follows_priority(Progress { tried: candidates.size, kept }, rows, ranked, dropped, limit)
+    good_within_reach(rows, dropped, limit)
+  }
+
   dropped
 }
 
@@ -230,17 +242,48 @@ fn choose_beyond_reach(
   edit endings: Endings,
   limit: Size,
 ) -> Set<Int> {
+  spec rows = rows_of(entries)
+  spec ranked = groups_in(candidates)
+
+  proved require can_choose(candidates, entries, endings.wires, limit)
+  claim endings.wires == old endings.wires and is_good_choice(rows, result, limit)
+
   var cut = Cut { rank: 0, dropped: Set.of(candidates.map(candidate => candidate.id)) }
-  for way in Way.all { cut.raise(way, candidates, entries, edit endings, limit) }
-  refill(cut, candidates, entries, edit endings, limit)
+
+  // A later way wins a tie, since it drops fewer.
+  cut.raise(:with_all_below, candidates, entries, edit endings, limit)
+  cut.raise(:sparing_lenders, candidates, entries, edit endings, limit)
+  cut.raise(:alone, candidates, entries, edit endings, limit)
+  dropped = refill(cut, candidates, entries, edit endings, limit)
+  proof good_above_cut(rows, ranked, cut.rank, dropped, limit)
+  dropped
 }
 
-// Some groups to drop, none of which is among the first `rank` candidates.
+spec fn can_choose(candidates: [Candidate], entries: [Entry], wires: [[u8]], limit: Int) -> Bool {
+  can_place(entries, wires)
+    and entries.size < 1 << 32
+    and are_candidates(rows_of(entries), candidates)
+    and header_size <= limit <= max_message_size
+}
+
+// Some groups to drop, none of which is among the first `rank` candidates. Until a cut is found
+// that makes room, they're all of them.
 type Cut { rank: Size, dropped: Set<Int> }
 
+spec fn Cut.is_sound(self, rows: [Row], ranked: [Group], limit: Int) -> Bool {
+  @rank <= ranked.size
+    and (every i in 0..@rank { not @dropped.has(ranked[i].id) })
+    and (makes_room(rows, @dropped, limit) or every group in ranked { @dropped.has(group.id) })
+}
+
 // Trying every set of groups would take too long, so these say which lesser groups go with each
-// one. A later way wins a tie, since it drops fewer.
+// one. A lender is a group that the message would be larger without.
 type Way = with_all_below | sparing_lenders | alone
+
+spec fn Way.must_find(self, rows: [Row], group: Group, limit: Int) -> Bool {
+  (self == :with_all_below and fits_above(rows, group, limit))
+    or (self == :alone and fits_without(rows, group, limit))
+}
 
 // Measuring stops here, so that one huge group doesn't make every other slow to measure.
 const max_compared_size = 2 * max_message_size
@@ -254,87 +297,260 @@ fn Cut.raise(
   edit endings: Endings,
   limit: Size,
 ) {
+  spec rows = rows_of(entries)
+  spec ranked = groups_in(candidates)
+
+  proved require can_choose(candidates, entries, endings.wires, limit)
+  proved require @is_sound(rows, ranked, limit)
+  claim endings.wires == old endings.wires and @is_sound(rows, ranked, limit)
+  claim @rank >= old @rank
+    and (makes_room(rows, @dropped, limit) or not makes_room(rows, old @dropped, limit))
+  claim every i, group in ranked {
+    if way.must_find(rows, group, limit) { i <= @rank and makes_room(rows, @dropped, limit) }
+  }
+
   var trial = Trial(entries, Set(), edit endings)
-  bound = if way == :sparing_lenders { max_compared_size } else { limit }
+  bound: Size = if way == :sparing_lenders { max_compared_size } else { limit }
   var size = trial.size_up_to(bound, entries, edit endings)
   for rank in reverse @rank..candidates.size {
-    trial.drop(candidates[rank])
+    invariant endings.wires == old endings.wires and trial.is_sound(rows, endings)
+    invariant every i in 0..rank { not trial.dropped.has(ranked[i].id) }
+    invariant way != :alone or drops_just(ranked, 0, 0, trial.dropped)
+    invariant way != :with_all_below or drops_just(ranked, rank, ranked.size, trial.dropped)
+    invariant every i in rank..ranked.size { not way.must_find(rows, ranked[i], limit) }
+
+    trial.drop(candidates[rank], proof_only(rows), proof_only(endings))
     without = trial.size_up_to(bound, entries, edit endings)
+    proof cut_is_measured(rows, ranked, rank, trial.dropped, limit)
     if without <= limit {
       self = Cut { rank, dropped: take trial.dropped }
       return
     }
 
-    is_spared = way == :alone or (way == :sparing_lenders and without > size)
-    if is_spared { trial.restore(candidates[rank]) } else { size = without }
+    if way == :alone or (way == :sparing_lenders and without > size) {
+      trial.restore(candidates[rank], proof_only(rows), proof_only(endings))
+    } else {
+      size = without
+    }
   }
 }
 
 // Tries the groups that a cut dropped by rank, and keeps each one that fits.
 fn refill(
-  take cut: Cut,
+  cut: Cut,
   candidates: [Candidate],
   entries: [Entry],
   edit endings: Endings,
   limit: Size,
 ) -> Set<Int> {
+  spec rows = rows_of(entries)
+  spec ranked = groups_in(candidates)
+
+  proved require can_choose(candidates, entries, endings.wires, limit)
+  proved require cut.is_sound(rows, ranked, limit)
+  claim endings.wires == old endings.wires
+  claim follows_priority(rows, undropped(rows, result), limit)
+  claim every i in 0..cut.rank { not result.has(ranked[i].id) }
+  claim makes_room(rows, result, limit) or agree_on(ranked, ranked.size, cut.dropped, result)
+  claim makes_room(rows, result, limit) or not makes_room(rows, cut.dropped, limit)
+
   var spared = List<Size>()
-  for rank in cut.rank..candidates.size {
-    if not cut.dropped.has(candidates[rank].id) { spared.push(rank) }
+  for rank, candidate in candidates {
+    invariant every other: Size {
+      spared.has(other) == (other < rank and not cut.dropped.has(ranked[other].id))
+    }
+
+    if not cut.dropped.has(candidate.id) { spared.push(rank) }
   }
 
+  spec var kept: [Group] = []
   var trial = Trial(entries, cut.dropped, edit endings)
-  for rank in cut.rank..candidates.size {
-    candidate = candidates[rank]
-    if not trial.dropped.has(candidate.id) { continue }
-    trial.restore(candidate)
-    if trial.fits(limit, entries, edit endings) { continue }
+  for tried, candidate in candidates {
+    invariant endings.wires == old endings.wires and trial.is_sound(rows, endings)
+    invariant Progress { tried, kept }.is_fair(rows, ranked, trial.dropped, limit)
+    invariant are_spared(spared, tried, ranked, trial.dropped)
+    invariant every i in 0..cut.rank { not trial.dropped.has(ranked[i].id) }
+    invariant makes_room(rows, trial.dropped, limit)
+      or agree_on(ranked, ranked.size, cut.dropped, trial.dropped)
 
-    // Lesser groups that were spared mustn't crowd this one out.
-    spared.retain(other => other > rank)
-    for other in spared { trial.drop(candidates[other]) }
-    if trial.fits(limit, entries, edit endings) {
-      spared.clear()
-    } else {
-      for other in spared { trial.restore(candidates[other]) }
-      trial.drop(candidate)
+    spec (progress, before) = (Progress { tried, kept }, trial.dropped)
+    if trial.dropped.has(candidate.id) {
+      trial.offer(tried, edit spared, candidates, entries, edit endings, limit, proof_only(kept))
     }
+
+    proof {
+      same_rows(rows, ranked, before, trial.dropped)
+      if trial.dropped.has(candidate.id) {
+        dropping_is_fair(progress, rows, ranked, before, limit, trial.dropped)
+      } else {
+        keeping_is_fair(progress, rows, ranked, before, limit, trial.dropped)
+      }
+    }
+
+    spec kept = if trial.dropped.has(candidate.id) { kept } else { kept + [candidate.group()] }
+  }
+
+  proof {
+    fair_follows_priority(Progress { tried: ranked.size, kept }, rows, ranked, trial.dropped, limit)
+    same_rows(rows, ranked, cut.dropped, trial.dropped)
   }
 
   take trial.dropped
+}
+
+// Whether these ranks include those of the groups from `start` on that aren't dropped, and no
+// other.
+spec fn are_spared(ranks: [Size], start: Int, ranked: [Group], dropped: Set<Int>) -> Bool {
+  (every rank in ranks {
+    rank < ranked.size and (rank < start or not dropped.has(ranked[rank].id))
+  })
+    and every i in max(start, 0)..ranked.size {
+      dropped.has(ranked[i].id) or any rank in ranks { rank == i }
+    }
 }
 
 // The groups that are dropped so far, the positions of the other entries in order, and where the
 // first few of those end. Only the rest have to be placed again to measure them all.
 type Trial { dropped: Set<Int>, kept: List<u32>, ends: List<Size> }
 
+spec fn Trial.is_sound(self, rows: [Row], endings: Endings) -> Bool {
+  are_positions(@kept, rows, group => not is_dropped(group, @dropped))
+    and @is_measured(rows, endings)
+}
+
 fn Trial.new(entries: [Entry], take dropped: Set<Int>, edit endings: Endings) -> Trial {
+  spec rows = rows_of(entries)
+
+  proved require entries.size < 1 << 32
+  claim endings.wires == old endings.wires and result.is_sound(rows, endings)
+  claim identical(result.dropped, dropped)
+
   var kept = List<u32>()
   kept.reserve(entries.size)
   for position, entry in entries {
+    invariant are_positions(kept, rows[..position], group => not is_dropped(group, dropped))
+
     if entry.group.need == :required or not dropped.has(entry.group.id) { kept.push(u32(position)) }
   }
 
+  prove rows[..entries.size] == rows
   endings.forget_from(0)
   Trial { dropped, kept, ends: [] }
 }
 
-fn Trial.drop(edit self, candidate: Candidate) {
-  if @dropped.add(candidate.id) { @remove(candidate.positions) }
+// Keeps a dropped group if it fits beside the lesser groups that were spared, or in their place.
+fn Trial.offer(
+  edit self,
+  rank: Size,
+  edit spared: List<Size>,
+  candidates: [Candidate],
+  entries: [Entry],
+  edit endings: Endings,
+  limit: Size,
+  kept: ProofOnly<List<Group>>,
+) {
+  spec rows = rows_of(entries)
+  spec ranked = groups_in(candidates)
+
+  proved require can_choose(candidates, entries, endings.wires, limit) and @is_sound(rows, endings)
+  proved require rank < ranked.size and @dropped.has(ranked[rank].id)
+  proved require are_spared(spared, rank, ranked, @dropped)
+  proved require Progress { tried: rank, kept }.is_fair(rows, ranked, @dropped, limit)
+  claim endings.wires == old endings.wires and @is_sound(rows, endings)
+  claim are_spared(spared, rank + 1, ranked, @dropped)
+  claim if @dropped.has(ranked[rank].id) {
+    agree_on(ranked, ranked.size, old @dropped, @dropped)
+      and size_of(chosen(rows, kept + [ranked[rank]])) > limit
+  } else {
+    agree_on(ranked, rank, old @dropped, @dropped) and makes_room(rows, @dropped, limit)
+  }
+
+  @restore(candidates[rank], proof_only(rows), proof_only(endings))
+  if @size_up_to(limit, entries, edit endings) <= limit { return }
+  spared.retain(other => other > rank)
+  spec with_spared = @dropped
+  for done, other in spared {
+    invariant @is_sound(rows, endings)
+    invariant every i, group in ranked {
+      @dropped.has(group.id) == (with_spared.has(group.id) or any j in 0..done { spared[j] == i })
+    }
+
+    @drop(candidates[other], proof_only(rows), proof_only(endings))
+  }
+
+  proof next_is_measured(
+    Progress { tried: rank, kept },
+    rows,
+    ranked,
+    old @dropped,
+    limit,
+    @dropped,
+  )
+  if @size_up_to(limit, entries, edit endings) <= limit {
+    spared.clear()
+    return
+  }
+
+  spec without_spared = @dropped
+  for done, other in spared {
+    invariant @is_sound(rows, endings)
+    invariant every i, group in ranked {
+      @dropped.has(group.id)
+        == (without_spared.has(group.id) and not any j in 0..done { spared[j] == i })
+    }
+
+    @restore(candidates[other], proof_only(rows), proof_only(endings))
+  }
+
+  @drop(candidates[rank], proof_only(rows), proof_only(endings))
 }
 
-fn Trial.restore(edit self, candidate: Candidate) {
+fn Trial.drop(
+  edit self,
+  candidate: Candidate,
+  rows: ProofOnly<List<Row>>,
+  endings: ProofOnly<Endings>,
+) {
+  proved require @is_sound(rows, endings) and candidate.owns_id(rows)
+  claim @is_sound(rows, endings)
+  claim every id: Int {
+    @dropped.has(id) == ((old @dropped).has(id) or id == candidate.id)
+  }
+
+  if @dropped.add(candidate.id) { @remove(candidate.positions) }
+  proof cut_back_is_measured(self, old self, rows, endings)
+}
+
+fn Trial.restore(
+  edit self,
+  candidate: Candidate,
+  rows: ProofOnly<List<Row>>,
+  endings: ProofOnly<Endings>,
+) {
+  proved require @is_sound(rows, endings) and candidate.owns_id(rows)
+  claim @is_sound(rows, endings)
+  claim every id: Int {
+    @dropped.has(id) == ((old @dropped).has(id) and id != candidate.id)
+  }
+
   if @dropped.swap_remove(candidate.id) { @add(candidate.positions) }
+  proof cut_back_is_measured(self, old self, rows, endings)
+}
+
+spec fn Candidate.owns_id(self, rows: [Row]) -> Bool {
+  @is_in(rows) and every row in rows {
+    row.group.need == :required or row.group.id != @id or row.group == @group()
+  }
 }
 
 spec fn Trial.plan_after(self, rows: [Row], count: Int) -> Plan {
   plan_of(items_at(rows, @kept[..count.clamp(0, @kept.size)]))
 }
 
-spec fn Trial.is_measured(self, rows: [Row], endings: Endings, limit: Int) -> Bool {
+spec fn Trial.is_measured(self, rows: [Row], endings: Endings) -> Bool {
   @ends.size <= @kept.size
     and endings.has_placed(@plan_after(rows, @ends.size))
-    and every i, end in @ends { end == @plan_after(rows, i + 1).end and end <= limit }
+    and every i, end in @ends { end == @plan_after(rows, i + 1).end }
 }
 
 // Whether each end that's left is as it was, along with the position that it's for.
@@ -344,15 +560,9 @@ spec fn Trial.is_cut_back_from(self, earlier: Trial) -> Bool {
     and every i, end in @ends { end == earlier.ends[i] and @kept[i] == earlier.kept[i] }
 }
 
-proof fn cut_back_is_measured(
-  trial: Trial,
-  earlier: Trial,
-  rows: [Row],
-  endings: Endings,
-  limit: Int,
-) {
-  require earlier.is_measured(rows, endings, limit), trial.is_cut_back_from(earlier)
-  claim trial.is_measured(rows, endings, limit)
+proof fn cut_back_is_measured(trial: Trial, earlier: Trial, rows: [Row], endings: Endings) {
+  require earlier.is_measured(rows, endings), trial.is_cut_back_from(earlier)
+  claim trial.is_measured(rows, endings)
 
   count = trial.ends.size
   items = items_at(rows, earlier.kept[..earlier.ends.size])
@@ -400,18 +610,39 @@ fn Trial.prepare_change(edit self, position: u32) -> Size {
   index
 }
 
-fn Trial.fits(edit self, limit: Size, entries: [Entry], edit endings: Endings) -> Bool {
-  @size_up_to(limit, entries, edit endings) <= limit
-}
-
 // Returns the message's size, or one more than `bound` if it's larger.
 fn Trial.size_up_to(edit self, bound: Size, entries: [Entry], edit endings: Endings) -> Size {
+  spec rows = rows_of(entries)
+
+  proved require can_place(entries, endings.wires) and @is_sound(rows, endings)
+  proved require bound <= max_compared_size
+  claim endings.wires == old endings.wires and @is_sound(rows, endings)
+  claim result == min(size_of(undropped(rows, @dropped)), bound + 1)
+
+  spec items = items_at(rows, @kept)
   var at: Size = @ends.last() else header_size
   endings.forget_from(at)
-  for index in @ends.size..@kept.size {
-    if at > bound { break }
+  while at <= bound and @ends.size < @kept.size {
+    invariant endings.wires == old endings.wires and @ends.size <= @kept.size
+    invariant endings.plan_at(at) == @plan_after(rows, @ends.size)
+    invariant every i, end in @ends { end == @plan_after(rows, i + 1).end }
+    decreases @kept.size - @ends.size
+
+    index = @ends.size
+    proof {
+      prove items[..index + 1] == items_at(rows, @kept[..index + 1])
+      prove items[..index + 1][..index] == items_at(rows, @kept[..index])
+    }
+
     at = entries[@kept[index]].place(edit endings, at)
     @ends.push(at)
+  }
+
+  proof {
+    positions_pick_rows(@kept, rows, group => not is_dropped(group, @dropped))
+    prove items[..@ends.size] == items_at(rows, @kept[..@ends.size])
+    more_items_extend(items, @ends.size)
+    prove @kept[..@kept.size] == @kept
   }
 
   min(at, bound + 1)

@@ -3,7 +3,8 @@
 
 import ../core/group { Group }
 import ../specs/outcome {
-  follows_priority, has_group, has_no_room, is_rival, outranks, required_rows,
+  drops_lesser_first, follows_priority, has_group, has_no_room, is_enough_to_drop, is_rival,
+  outranks, required_rows,
 }
 import ../specs/plan { Item, item_of }
 import ../specs/rows { Row, plain_items, size_of }
@@ -12,10 +13,19 @@ pub spec fn is_dropped(group: Group, dropped: Set<Int>) -> Bool {
   group.need != :required and dropped.has(group.id)
 }
 
-// Whether dropping the groups with these ids follows the priorities, and makes room if any is kept.
+pub spec fn undropped(rows: [Row], dropped: Set<Int>) -> [Row] {
+  rows.filter(row => not is_dropped(row.group, dropped))
+}
+
+// Whether dropping the groups with these ids follows the priorities, and either makes room or shows
+// that the edit may be refused.
 pub spec fn is_good_choice(rows: [Row], dropped: Set<Int>, limit: Int) -> Bool {
-  kept = rows.filter(row => not is_dropped(row.group, dropped))
-  follows_priority(rows, kept, limit) and (size_of(kept) <= limit or kept == required_rows(rows))
+  kept = undropped(rows, dropped)
+  follows_priority(rows, kept, limit)
+    and drops_lesser_first(rows, kept, limit)
+    and (size_of(kept) <= limit
+      or (kept == required_rows(rows)
+        and every row in rows { not is_enough_to_drop(rows, row.group, limit) }))
 }
 
 // Whether these are the rows' optional groups, from the most important down.
@@ -52,13 +62,16 @@ pub spec fn Progress.is_fair(
     and (every group in @kept {
       any i in 0..@tried { ranked[i] == group }
     })
-    and (every i, group in ranked {
-      dropped.has(group.id) == (i < @tried and not @kept.has(group))
-    })
-    and (every i in 0..@tried {
+    and (every i in 0..@tried { dropped.has(ranked[i].id) == not @kept.has(ranked[i]) })
+    and every i in 0..@tried {
       @kept.has(ranked[i]) or has_no_room(rows, @kept, ranked[i], limit)
-    })
-    and (@kept.size == 0 or size_of(chosen(rows, @kept)) <= limit)
+    }
+}
+
+// Whether two sets drop the same ones of these groups.
+pub spec fn agree_on(groups: [Group], count: Int, dropped: Set<Int>, others: Set<Int>) -> Bool {
+  count <= groups.size
+    and every i in 0..count { dropped.has(groups[i].id) == others.has(groups[i].id) }
 }
 
 pub proof fn keeping_is_fair(
@@ -67,15 +80,16 @@ pub proof fn keeping_is_fair(
   ranked: [Group],
   dropped: Set<Int>,
   limit: Int,
-  count: Int,
+  later: Set<Int>,
 ) {
-  spec tried = progress.tried + count
-  spec kept = progress.kept + ranked[progress.tried..tried]
+  spec group = ranked[progress.tried]
+  spec kept = progress.kept + [group]
 
   require are_ranked(rows, ranked), progress.is_fair(rows, ranked, dropped, limit)
-  require count >= 0, tried <= ranked.size, size_of(chosen(rows, kept)) <= limit
+  require progress.tried < ranked.size, agree_on(ranked, progress.tried, dropped, later)
+  require not later.has(group.id)
 
-  claim Progress { tried, kept }.is_fair(rows, ranked, dropped, limit)
+  claim Progress { tried: progress.tried + 1, kept }.is_fair(rows, ranked, later, limit)
 
   prove every i in 0..progress.tried {
     progress.kept.has(ranked[i]) or has_no_room(rows, kept, ranked[i], limit)
@@ -90,7 +104,7 @@ pub proof fn dropping_is_fair(
   ranked: [Group],
   dropped: Set<Int>,
   limit: Int,
-  more: Set<Int>,
+  later: Set<Int>,
 ) {
   spec group = ranked[progress.tried]
 
@@ -98,12 +112,10 @@ pub proof fn dropping_is_fair(
     progress.is_fair(rows, ranked, dropped, limit),
     progress.tried < ranked.size
   require size_of(chosen(rows, progress.kept + [group])) > limit
-  require every other in ranked {
-    more.has(other.id) == (dropped.has(other.id) or other.id == group.id)
-  }
+  require agree_on(ranked, progress.tried, dropped, later), later.has(group.id)
 
   claim Progress { tried: progress.tried + 1, kept: progress.kept }.is_fair(
-    rows, ranked, more, limit,
+    rows, ranked, later, limit,
   )
 
   filter_same(
@@ -113,7 +125,7 @@ pub proof fn dropping_is_fair(
   )
 }
 
-pub proof fn fair_is_good(
+pub proof fn fair_follows_priority(
   progress: Progress,
   rows: [Row],
   ranked: [Group],
@@ -123,9 +135,11 @@ pub proof fn fair_is_good(
   require are_ranked(rows, ranked),
     progress.is_fair(rows, ranked, dropped, limit),
     progress.tried == ranked.size
-  claim is_good_choice(rows, dropped, limit)
+  claim follows_priority(rows, undropped(rows, dropped), limit)
+  claim undropped(rows, dropped) == chosen(rows, progress.kept)
+  claim progress.kept.size > 0 or undropped(rows, dropped) == required_rows(rows)
 
-  kept = rows.filter(row => not is_dropped(row.group, dropped))
+  kept = undropped(rows, dropped)
   groups = kept.map(row => row.group)
   prove every row in rows {
     is_chosen(row.group, progress.kept) == not is_dropped(row.group, dropped)
@@ -137,6 +151,11 @@ pub proof fn fair_is_good(
     same_rivals(rows, progress.kept, groups, row.group, limit)
   }
 
+  filter_same(
+    rows,
+    row => is_chosen(row.group, progress.kept),
+    row => not is_dropped(row.group, dropped),
+  )
   if progress.kept.size == 0 {
     filter_same(
       rows,

@@ -75,17 +75,26 @@ pub spec fn start_of(rows: [Row], group: Group) -> Int {
 
 // Whether it would make room to drop an optional group, alone or with all the less important ones.
 pub spec fn is_enough_to_drop(rows: [Row], group: Group, limit: Int) -> Bool {
+  group.need != :required and (fits_without(rows, group, limit) or fits_above(rows, group, limit))
+}
+
+pub spec fn fits_without(rows: [Row], group: Group, limit: Int) -> Bool {
   opaque
 
-  group.need != :required
-    and (size_of(rows.filter(row => row.group != group)) <= limit
-      or size_of(rows.filter(row => row.group != group and not outranks(rows, group, row.group)))
-        <= limit)
+  size_of(rows.filter(row => row.group != group)) <= limit
+}
+
+pub spec fn fits_above(rows: [Row], group: Group, limit: Int) -> Bool {
+  opaque
+
+  size_of(rows.filter(row => row.group != group and not outranks(rows, group, row.group))) <= limit
 }
 
 // No group is dropped if a less important one would have been enough. `follows_priority` doesn't
 // say that, since a message can be larger without a group that lends an ending to the others.
 pub spec fn drops_lesser_first(wanted: [Row], kept: [Row], limit: Int) -> Bool {
+  opaque
+
   every row in wanted {
     has_group(kept, row.group) or every lesser in wanted {
       not (outranks(wanted, row.group, lesser.group)
@@ -122,6 +131,8 @@ pub spec fn is_refusal(wanted: [Row], limit: Int, refusal: NoRoom) -> Bool {
 
 pub proof fn keeping_all_is_an_outcome(rows: [Row], limit: Int) {
   claim is_outcome(rows, limit, rows, [])
+
+  unfold drops_lesser_first(rows, rows, limit)
 }
 
 pub proof fn outcome_is_orderly(wanted: [Row], limit: Int, kept: [Row], report: [LeftOut]) {
