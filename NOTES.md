@@ -5,6 +5,7 @@
 - **What is a group?** The records that a caller adds in one call. In a message that was parsed, it's the records with one section, name, type and class, with their signatures.
 - **May a caller remove one record of a group?** Yes, since the spec's relay does. "Kept or dropped whole" is taken to be about what the package does for lack of space.
 - **Is a small group kept when a more important one is too large?** Yes. Dropping it too would gain nothing.
+- **How hard should an edit search for room, with a limit over 16,384?** There a lesser group can lend a name to a more important one, and finding the best set would mean trying them all. The package tries three sets for each group (README.md). So it can still drop a group that would have fitted, or refuse an edit that some set of lenders would allow, and a hostile packet can cost 0.7 s. A longer search would miss fewer, and cost more.
 
 ## Rules that must always hold
 1. After any edit, every name that's left reads exactly as I gave it, down to its capital letters, and the rest of each record is unchanged.
@@ -12,7 +13,7 @@
 3. My message is never larger than its limit.
 4. When space runs short, a group is kept or dropped whole, and I'm told of each one that's dropped.
 5. A required group is never dropped. If it can't fit, the edit is refused and my message is as it was.
-6. An optional group is dropped only if it doesn't fit beside the required groups and the more important ones that are kept.
+6. An optional group is dropped only if it doesn't fit beside the required groups and the more important ones that are kept. It's never dropped if it would make room to drop a less important group, alone or with all below it, and nor is the edit refused.
 7. No packet that someone sends me can crash or hang my program.
 
 ## Other rules

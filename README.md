@@ -49,6 +49,8 @@ A record is named by its section (`:answer`, `:authority` or `:additional`) and 
 
 **When an edit doesn't fit,** the required groups stay. Then each optional group is kept if it still fits, from the highest priority down, and in the message's order within a priority. The edit returns a `LeftOut` for each of the others, with its records, and that may include the group that was just added. If the required groups don't fit, the edit fails with `NoRoom` and changes nothing. An index outside its section fails with `BadIndex`.
 
+A message of over 16,384 bytes can be larger without a group, if that group spells a name out for others that are beyond a pointer's reach. So with such a limit, an edit first looks for room from the least important group up, and a lesser group may stay because it lends a name. Trying every set of groups would take too long, so it can still miss one that fits.
+
 **In a parsed message,** a group is the records with one section, name, type and class, with their RRSIG signatures. Additional groups are `:optional(0)`, except for OPT, SIG, TKEY and TSIG records and the addresses inside a referral's zone. All the rest are required.
 
 Parsing and editing compress the names afresh, so check a TSIG or SIG(0) signature on the original packet, and sign last.
@@ -60,7 +62,8 @@ These hold for every message, whether it was built or parsed, after any edits. T
 - **Each edit makes just the change that it's asked for,** apart from the groups that it drops. After the header, the bytes depend only on the questions and records, and not on the edits that led to them.
 - **A message is never larger than its limit.**
 - **Groups are kept or dropped whole, and a required one is never dropped.** The edit returns each dropped group once, with its section, its priority and all its records, and returns no other.
-- **Priorities are followed.** Nothing is dropped if everything fits. A group is dropped only if it doesn't fit beside the required groups and the more important ones that are kept.
+- **Priorities are followed.** Nothing is dropped if everything fits. A group is dropped only if it doesn't fit beside the required groups and the more important ones that are kept. If it would make room to drop some group, alone or with all below it, then the edit isn't refused and drops nothing more important.
+- **Adding an optional group is never refused for lack of room,** and never drops a group of a higher priority.
 - **An edit is refused only for a bad index, or if the required groups alone don't fit.** It then leaves the bytes, the limit, the groups and their needs as they were.
 - **No packet can crash `parse` or make it loop forever.** If it accepts one, the message has the packet's id and flags, and the questions and records that a reader which follows the pointers would find.
 - **Nor can reading or editing a message,** with one exception. An edit that adds a record or a name panics if it's given gigabytes of records at once, or after 2^63 groups have been added.
@@ -73,6 +76,7 @@ The proofs assume that memory doesn't run out. They show that each call ends, bu
 - How `parse` groups records, and which groups it makes required. The proofs take those groups as given.
 - Where the names are in the data of types outside RFC 1035. The parser and its claim share one table for that, in core/layout.stet.
 - That `Name(text)` and a name's text convert correctly, that `matches`, `is_within` and `data_names()` give the right answers, and that `Record.a` and the other short forms make the right data. The proofs start from a name's and a record's wire bytes.
+- That a group which lends a name stays when several more important ones have to go.
 - That dropped groups are reported in the message's order, and the numbers in a `BadIndex`.
 - That a message's memory doesn't grow with its edits.
 
@@ -84,6 +88,6 @@ An edit rewrites the message only from the record that it changes, unless it has
 | Message | Build | Parse | Remove the first record | Cut by a fifth |
 |-|-|-|-|-|
 | 20 records, 487 bytes | 2.1 µs | 1.4 µs | 0.3 µs | 1.7 µs |
-| 1,680 records, 41 KB | 290 µs | 130 µs | 20 µs | 2 ms |
+| 1,680 records, 41 KB | 290 µs | 130 µs | 20 µs | 5 ms |
 
-With a limit over 16,384, choosing what to drop can take time in proportion to the groups times the records. The slowest of the benchmark's hostile messages takes 42 ms. With a smaller limit, each record is measured only once while choosing.
+With a limit over 16,384, choosing what to drop can take time in proportion to the groups times the records. The slowest of the benchmark's hostile messages takes 0.7 s. With a smaller limit, each record is measured only once while choosing.

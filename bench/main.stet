@@ -61,6 +61,19 @@ fn crowded_and_deep() -> Message {
   Message.parse(message.bytes())
 }
 
+// Thousands of sets, and then a long name that's spelled out 850 times once the first record goes.
+fn swelling() -> Message {
+  var message = Message(1, 0, 65_535)
+  long = Name("a.".repeat(127))
+  _ = message.add(:additional, [Record(long, kinds.opt, 0, [])], :required)
+  for kind in 1000..6000 {
+    _ = message.add(:additional, [Record(Name("."), u16(kind), 0, [])], :required)
+  }
+
+  _ = message.add(:additional, List.filled(850, Record(long, kinds.opt, 0, [])), :required)
+  Message.parse(message.bytes())
+}
+
 fn time_edits(edit bench: timing.Bench, title: Str, message: Message, limit: Limit) {
   inputs = timing.inputs([message])
   name = "{title}, {message.bytes().size} B"
@@ -103,6 +116,7 @@ fn main() {
     time_edits(edit bench, "crowded", crowded(), 40_000)
     time_edits(edit bench, "deep", deep(), 32_768)
     time_edits(edit bench, "both", crowded_and_deep(), 50_000)
+    time_edits(edit bench, "swelling", swelling(), 50_000)
   })
 
   Console.print(report.text())
