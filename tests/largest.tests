@@ -1,8 +1,9 @@
 // Messages that are as large as the format allows.
 
-import backnames { Message, Name, NoRoom, Question, Record }
+import backnames { Message, Name, Need, NoRoom, Question, Record }
+import tasks
 import ./plain { Item }
-import ./samples { asking, filler }
+import ./samples { address, asking, filler }
 
 test "one record can fill 65,535 bytes" {
   var message = Message(0, 0, 65_535)
@@ -50,4 +51,29 @@ test "thousands of groups are edited and cut down, on either side of a pointer's
 
   // The first 20 of the highest priority are left, and one with a short name that fills the gap.
   expect items[1..].map(item => Int(item.ttl)) == [8] + List.filled_by(20, i => 10 * i + 9)
+}
+
+// Offers far too much to each of 60 small messages, and returns how many bytes they have in the
+// end.
+fn offer_too_much(need: Need, is_in_names: Bool) -> Size {
+  records = if is_in_names {
+    List.filled_by(3000, i => address("{"a".repeat(63)}.".repeat(3) + "{i}"))
+  } else {
+    List.filled(50, filler(60_000))
+  }
+
+  var messages = List<Message>()
+  for _ in 0..60 {
+    var message = Message(0, 0, 512)
+    _ = message.add(:answer, records, need) catch NoRoom(_) { [] }
+    messages.push(message)
+  }
+
+  messages.sum(message => message.bytes().size)
+}
+
+test "a message doesn't hold on to the memory of an edit that was too large" {
+  (need, is_in_names) = (each(Need.required, Need.optional(0)), each(false, true))
+  limits = tasks.Limits { memory: 24 << 20 }
+  expect tasks.isolated(limits: limits, () => offer_too_much(need, is_in_names)) == 60 * 12
 }
