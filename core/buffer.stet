@@ -555,7 +555,10 @@ fn Buffer.finish_edit(edit self) {
   proved require @is_written() and @is_placed()
   claim @is_ready() and are_like(@entries, old @entries)
 
+  // An edit may stage any amount, and the message shouldn't hold on to that memory.
+  was_oversized = @source.size > 2 * @limit
   resize(edit @source, @bytes.size)
+  if was_oversized { @source.shrink_to_fit() }
   if @endings.count() >= @sweep_at { @sweep() }
 }
 
