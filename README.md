@@ -57,7 +57,7 @@ Parsing and editing compress the names afresh, so check a TSIG or SIG(0) signatu
 
 ## What's proved
 These hold for every message, whether it was built or parsed, after any edits. The claims are on the calls in backnames.stet, and the words that they use are defined in specs/.
-- **Names read back.** A separate, slow reader finds exactly the message's questions and records in `bytes()`: each name down to its capital letters, and each type, class, time to live and byte of data. `questions()`, `records()` and the other calls that read a message agree with it.
+- **Names read back.** A separate, slow reader finds exactly the message's questions and records in `bytes()`: each name down to its capital letters, and each type, class, time to live and byte of data. `questions()`, `records()`, `id()`, `flags()` and the other calls that read a message agree with it.
 - **Pointers are right.** That reader refuses any pointer that doesn't lead backward, to the start of a part of an earlier name.
 - **Each edit makes just the change that it's asked for,** apart from the groups that it drops. After the header, the bytes depend only on the questions and records, and not on the edits that led to them.
 - **A message is never larger than its limit.**

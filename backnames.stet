@@ -13,7 +13,7 @@ import ./core/record
 import ./proofs/laid_out { end_of, laid_out_around }
 import ./proofs/lesser_first { new_group_is_an_offer, offer_keeps_its_betters }
 import ./proofs/round_trip { message_reads_back }
-import ./specs/meaning { Content, read_message }
+import ./specs/meaning { Content, read_message, word_at }
 import ./specs/outcome { is_outcome, is_refusal, outcome_is_orderly, rows_of_some }
 import ./specs/plan { body_of }
 import ./specs/received { packet_contents }
@@ -161,6 +161,7 @@ pub fn Message.set_limit(edit self, limit: Limit) -> List<LeftOut> fails NoRoom 
 pub fn Message.id(self) -> u16 {
   claim never panics
   claim terminates
+  claim result == word_at(@bytes(), 0)
 
   @buffer.bytes.load_be16(0)
 }
@@ -177,6 +178,7 @@ pub fn Message.set_id(edit self, id: u16) {
 pub fn Message.flags(self) -> u16 {
   claim never panics
   claim terminates
+  claim result == word_at(@bytes(), 2)
 
   @buffer.bytes.load_be16(2)
 }
