@@ -14,8 +14,8 @@ import ../proofs/ranking { is_dropped }
 import ../specs/labels { joined, wire_is_labels }
 import ../specs/meaning { Content, count_before }
 import ../specs/outcome {
-  adds_up, dropping_is_an_outcome, is_outcome, is_refusal, keeping_all_is_an_outcome,
-  reports_the_rest, rows_of_some, tells_of,
+  dropping_is_an_outcome, has_group, is_outcome, is_refusal, is_report_of,
+  keeping_all_is_an_outcome, reports_the_rest, rows_of_some, tells_of,
 }
 import ../specs/plan { Item, empty_plan, items_in_turn, more_items_extend, plan_of }
 import ../specs/rows { Row, are_orderly, rows_give_items, rows_of, size_of, some_are_orderly }
@@ -368,13 +368,10 @@ fn Buffer.report(self, left_out: [Entry]) -> List<LeftOut> {
   proved require are_orderly(rows_of(left_out))
     and every entry in left_out { entry.group.need != :required }
   claim result.is_empty() == left_out.is_empty()
-  claim reports_the_rest(rows_of(left_out), [], result) and adds_up(rows_of(left_out), [], result)
+  claim reports_the_rest(rows_of(left_out), [], result)
 
   spec rows = rows_of(left_out)
-  by_group = left_out.group_by(entry => entry.group)
-  proof sum_by_groups(left_out, entry => entry.group, by_group, _ => 1)
-  groups = by_group.into_list()
-  prove groups.sum(pair => pair.1.size) == left_out.size
+  groups = left_out.group_by(entry => entry.group).into_list()
   prove every pair in groups {
     pair.1.size > 0 and pair.1 == left_out.filter(entry => entry.group == pair.0)
   }
@@ -387,7 +384,6 @@ fn Buffer.report(self, left_out: [Entry]) -> List<LeftOut> {
   report.reserve(groups.size)
   for done, (group, members) in groups {
     invariant report.size == done and every i in 0..done { tells_of(report[i], groups[i].0, rows) }
-    invariant report.sum(told => told.records.size) == groups[..done].sum(pair => pair.1.size)
 
     proof rows_of_some(left_out, other => other == group)
     prove every entry in members { left_out.has(entry) and entry.group == group }
@@ -398,6 +394,12 @@ fn Buffer.report(self, left_out: [Entry]) -> List<LeftOut> {
   }
 
   prove every pair in groups { left_out.has(pair.1[0]) and pair.1[0].group == pair.0 }
+  prove every j in 0..groups.size {
+    every i in 0..j { groups[i].0 != groups[j].0 }
+  }
+
+  prove every pair in groups { has_group(rows, pair.0) }
+  prove is_report_of(groups.map(pair => pair.0), rows, [], report)
   report
 }
 

@@ -16,21 +16,17 @@ pub spec fn keeps_whole_groups(wanted: [Row], kept: [Row]) -> Bool {
     and every row in wanted { row.group.need != :required or has_group(kept, row.group) }
 }
 
-// The report tells of each group that was dropped, and of no other.
+// The report tells once of each dropped group, even if two have the same records, and of no other.
 pub spec fn reports_the_rest(wanted: [Row], kept: [Row], report: [LeftOut]) -> Bool {
-  (every row in wanted {
-    has_group(kept, row.group) or any left_out in report { tells_of(left_out, row.group, wanted) }
-  })
-    and every left_out in report {
-      any row in wanted {
-        not has_group(kept, row.group) and tells_of(left_out, row.group, wanted)
-      }
-    }
+  any groups: [Group] { is_report_of(groups, wanted, kept, report) }
 }
 
-// Each dropped record is in the report once, even if another group has the same records.
-pub spec fn adds_up(wanted: [Row], kept: [Row], report: [LeftOut]) -> Bool {
-  kept.size + report.sum(left_out => left_out.records.size) == wanted.size
+pub spec fn is_report_of(groups: [Group], wanted: [Row], kept: [Row], report: [LeftOut]) -> Bool {
+  groups.size == report.size
+    and (every row in wanted { has_group(kept, row.group) != groups.has(row.group) })
+    and every j, group in groups {
+      has_group(wanted, group) and tells_of(report[j], group, wanted) and not groups[..j].has(group)
+    }
 }
 
 // Whether this has the group's section and priority, and all its records in order.
@@ -111,7 +107,6 @@ pub spec fn is_outcome(wanted: [Row], limit: Int, kept: [Row], report: [LeftOut]
 
   keeps_whole_groups(wanted, kept)
     and reports_the_rest(wanted, kept, report)
-    and adds_up(wanted, kept, report)
     and follows_priority(wanted, kept, limit)
     and drops_lesser_first(wanted, kept, limit)
     and (size_of(wanted) > limit or kept == wanted)
@@ -133,6 +128,7 @@ pub proof fn keeping_all_is_an_outcome(rows: [Row], limit: Int) {
   claim is_outcome(rows, limit, rows, [])
 
   unfold drops_lesser_first(rows, rows, limit)
+  prove is_report_of([], rows, rows, [])
 }
 
 pub proof fn outcome_is_orderly(wanted: [Row], limit: Int, kept: [Row], report: [LeftOut]) {
@@ -162,10 +158,9 @@ pub proof fn dropping_is_an_outcome(wanted: [Row], goes: fn(Group) -> Bool, repo
   spec gone = wanted.filter(row => goes(row.group))
 
   require every row in wanted { row.group.need != :required or not goes(row.group) }
-  require reports_the_rest(gone, [], report), adds_up(gone, [], report)
+  require reports_the_rest(gone, [], report)
 
   claim keeps_whole_groups(wanted, kept) and reports_the_rest(wanted, kept, report)
-  claim adds_up(wanted, kept, report)
 
   prove every row in wanted { has_group(kept, row.group) == not goes(row.group) }
   filter_same(wanted, row => not goes(row.group), row => has_group(kept, row.group))
@@ -174,6 +169,10 @@ pub proof fn dropping_is_an_outcome(wanted: [Row], goes: fn(Group) -> Bool, repo
       == wanted.filter(other => other.group == row.group)
   } by {
     members_stay_together(wanted, goes, row.group)
+  }
+
+  prove every groups: [Group] {
+    not is_report_of(groups, gone, [], report) or is_report_of(groups, wanted, kept, report)
   }
 }
 

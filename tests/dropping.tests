@@ -67,6 +67,15 @@ test "a rename can push out its own group, which is reported with the new name" 
   expect message.count(:additional) == 0
 }
 
+test "two groups with the same records are both reported" {
+  var message = asking("q")
+  for host in [u8(1), 1, 2] {
+    expect message.add(:additional, [address("q", host)], :optional(1)) == []
+  }
+
+  expect message.set_limit(19) == [u8(1), 1, 2].map(host => left_out(1, [address("q", host)]))
+}
+
 test "an empty group adds nothing" {
   var message = asking("q", 19)
   expect message.add(:answer, [], each(:required, :optional(0))) == []
