@@ -6,6 +6,8 @@
 - **May a caller remove one record of a group?** Yes, since the spec's relay does. "Kept or dropped whole" is taken to be about what the package does for lack of space.
 - **Is a small group kept when a more important one is too large?** Yes. Dropping it too would gain nothing.
 - **How hard should an edit search for room, with a limit over 16,384?** There a lesser group can lend a name to a more important one, and finding the best set would mean trying them all. The package tries three sets for each group (README.md). So it can still drop a group that would have fitted, or refuse an edit that some set of lenders would allow, and a hostile packet can cost 0.7 s. A longer search would miss fewer, and cost more.
+- **Should `parse` refuse a pointer that it can't keep right?** The data of A6, IPSECKEY, HIP and AMTRELAY records can hold a name, which their standards say mustn't have a pointer. The package takes that data as plain bytes, so if a sender put a pointer there anyway, it's passed on unchanged and may then lead to the wrong place. The alternative is to learn those four layouts, as was done for SRV.
+- **Is a referral still one after a CNAME?** The package says no, since the message has an answer, so its servers' addresses are optional. Making them required would turn some drops into `NoRoom`.
 
 ## Rules that must always hold
 1. After any edit, every name that's left reads exactly as I gave it, down to its capital letters, and the rest of each record is unchanged.
@@ -30,4 +32,4 @@
 - Dropped groups are reported in the message's order.
 - Removing a required record or group on purpose is allowed, and isn't reported.
 - An edit panics if it's given more than 2^31 records, or about 4 GB of different name parts, at once. No packet is that large.
-- A name's text is ASCII with zone-file escapes. Other characters are stored as their UTF-8 bytes, with no IDNA conversion.
+- A name's text is ASCII with zone-file escapes, though only for dots, backslashes, spaces and unprintable bytes. So `;` and `"` are shown as they are. Other characters are stored as their UTF-8 bytes, with no IDNA conversion.

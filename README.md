@@ -66,7 +66,7 @@ These hold for every message, whether it was built or parsed, after any edits. T
 - **Adding an optional group is never refused for lack of room,** and never drops a group of a higher priority.
 - **An edit is refused only for a bad index, or if the required groups alone don't fit.** It then leaves the bytes, the limit, the groups and their needs as they were.
 - **No packet can crash `parse` or make it loop forever.** If it accepts one, the message has the packet's id and flags, and the questions and records that a reader which follows the pointers would find.
-- **Nor can reading or editing a message,** with one exception. An edit that adds a record or a name panics if it's given gigabytes of records at once, or after 2^63 groups have been added.
+- **Nor can reading or editing a message,** with one exception. An edit that adds a record or a name may reach the panic `too_much`.
 - No input can crash `Name(text)`, `Name.from_wire`, `Record(…)`, `data_names()`, or comparing and printing names.
 
 The proofs assume that memory doesn't run out. They show that each call ends, but not how soon.
@@ -78,7 +78,8 @@ The proofs assume that memory doesn't run out. They show that each call ends, bu
 - That `Name(text)` and a name's text convert correctly, that `matches`, `is_within` and `data_names()` give the right answers, and that `Record.a` and the other short forms make the right data. The proofs start from a name's and a record's wire bytes.
 - That a group which lends a name stays when several more important ones have to go.
 - That dropped groups are reported in the message's order, and the numbers in a `BadIndex`.
-- That a message's memory doesn't grow with its edits.
+- That a message's memory doesn't grow with its edits, even those that are far too large for it.
+- That ordinary edits don't reach `too_much`. It's meant for gigabytes of records in one call, or 2^63 added groups, but the proofs would allow it at any time.
 
 The slow reader and writer in the claims never run. So the tests also compare random edits, byte for byte, with another plain writer and reader, both in small messages and across the end of a pointer's reach.
 
