@@ -522,15 +522,12 @@ fn Message.insert_at(
   fresh = @buffer.stage_records(part, group, records)
   proof {
     splice_is_orderly(before, part, at, at, rows_of(fresh), group)
-    prove every i, entry in fresh { rows_of(fresh)[i].group == group }
     rows_give_items(@buffer.entries)
     new_group_is_an_offer(before, at, rows_of(fresh), group, @limit())
-    prove before[..at] + rows_of(fresh) + before[at..] == wanted
   }
 
   report = @splice(position, position, fresh, proof_only(wanted))
   proof offer_keeps_its_betters(wanted, group, @limit(), @rows(), report)
-  prove every row in before { wanted.has(row) }
   report
 }
 

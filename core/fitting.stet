@@ -335,7 +335,7 @@ fn Cut.raise(
   }
 }
 
-// Tries the groups that a cut dropped by rank, and keeps each one that fits.
+// Tries the groups that a cut dropped, from the most important down, and keeps each one that fits.
 fn refill(
   cut: Cut,
   candidates: [Candidate],
@@ -366,10 +366,10 @@ fn refill(
   spec var kept: [Group] = []
   var trial = Trial(entries, cut.dropped, edit endings)
   for tried, candidate in candidates {
-    invariant endings.wires == old endings.wires and trial.is_sound(rows, endings)
     invariant Progress { tried, kept }.is_fair(rows, ranked, trial.dropped, limit)
     invariant are_spared(spared, tried, ranked, trial.dropped)
-    invariant every i in 0..cut.rank { not trial.dropped.has(ranked[i].id) }
+
+    // The cut only changes for a set of groups that fits.
     invariant makes_room(rows, trial.dropped, limit)
       or agree_on(ranked, ranked.size, cut.dropped, trial.dropped)
 
@@ -392,14 +392,12 @@ fn refill(
 
   proof {
     fair_follows_priority(Progress { tried: ranked.size, kept }, rows, ranked, trial.dropped, limit)
-    same_rows(rows, ranked, cut.dropped, trial.dropped)
   }
 
   take trial.dropped
 }
 
-// Whether these ranks include those of the groups from `start` on that aren't dropped, and no
-// other.
+// Whether, from `start` on, these are the ranks of just the groups that aren't dropped.
 spec fn are_spared(ranks: [Size], start: Int, ranked: [Group], dropped: Set<Int>) -> Bool {
   (every rank in ranks {
     rank < ranked.size and (rank < start or not dropped.has(ranked[rank].id))
@@ -428,12 +426,9 @@ fn Trial.new(entries: [Entry], take dropped: Set<Int>, edit endings: Endings) ->
   var kept = List<u32>()
   kept.reserve(entries.size)
   for position, entry in entries {
-    invariant are_positions(kept, rows[..position], group => not is_dropped(group, dropped))
-
     if entry.group.need == :required or not dropped.has(entry.group.id) { kept.push(u32(position)) }
   }
 
-  prove rows[..entries.size] == rows
   endings.forget_from(0)
   Trial { dropped, kept, ends: [] }
 }
@@ -470,7 +465,6 @@ fn Trial.offer(
   spared.retain(other => other > rank)
   spec with_spared = @dropped
   for done, other in spared {
-    invariant @is_sound(rows, endings)
     invariant every i, group in ranked {
       @dropped.has(group.id) == (with_spared.has(group.id) or any j in 0..done { spared[j] == i })
     }
@@ -493,7 +487,6 @@ fn Trial.offer(
 
   spec without_spared = @dropped
   for done, other in spared {
-    invariant @is_sound(rows, endings)
     invariant every i, group in ranked {
       @dropped.has(group.id)
         == (without_spared.has(group.id) and not any j in 0..done { spared[j] == i })
@@ -566,7 +559,6 @@ proof fn cut_back_is_measured(trial: Trial, earlier: Trial, rows: [Row], endings
 
   count = trial.ends.size
   items = items_at(rows, earlier.kept[..earlier.ends.size])
-  prove items[..count] == items_at(rows, trial.kept[..count])
   more_items_extend(items, count)
 }
 

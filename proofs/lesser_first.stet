@@ -33,18 +33,6 @@ pub proof fn new_group_is_an_offer(rows: [Row], at: Int, fresh: [Row], group: Gr
   claim group.need == :required or every refusal: NoRoom { not is_refusal(wanted, limit, refusal) }
 
   filter_join(rows[..at] + fresh, rows[at..], row => row.group != group)
-  filter_join(rows[..at], fresh, row => row.group != group)
-  filter_all(rows[..at], row => row.group != group)
-  filter_all(rows[at..], row => row.group != group)
-  filter_none(fresh, row => row.group != group)
-  prove wanted.filter(row => row.group != group) == rows
-  unfold fits_without(wanted, group, limit)
-  prove if fresh.size == 0 { wanted == rows } else { wanted[at].group == group }
-  prove every refusal: NoRoom {
-    group.need == :required or not is_refusal(wanted, limit, refusal)
-  } by {
-    unfold is_refusal(wanted, limit, refusal)
-  }
 }
 
 pub proof fn offer_keeps_its_betters(
@@ -57,9 +45,6 @@ pub proof fn offer_keeps_its_betters(
   require is_outcome(wanted, limit, kept, report)
   claim not is_offer(wanted, group, limit)
     or every row in wanted { kept.has(row) or not outranks(wanted, row.group, group) }
-
-  unfold is_outcome(wanted, limit, kept, report)
-  unfold drops_lesser_first(wanted, kept, limit)
 }
 
 // Within a pointer's reach, leaving rows out never makes a message too large.
@@ -71,7 +56,6 @@ proof fn fewer_rows_fit(rows: [Row], fewer: fn(Row) -> Bool, more: fn(Row) -> Bo
   (first, rest) = (all.filter(fewer), all.filter(row => not fewer(row)))
   permutation_partition(all, fewer, row => not fewer(row))
   filter_twice(rows, fewer, more)
-  prove is_permutation(plain_items(first + rest), plain_items(all))
   order_is_ignored(plain_items(first + rest), plain_items(all), limit)
   prove plain_items(first + rest)[..first.size] == plain_items(first)
   more_items_extend(plain_items(first + rest), first.size)
@@ -92,8 +76,6 @@ proof fn betters_fit(rows: [Row], lesser: Group, test: fn(Row) -> Bool, limit: I
   claim not is_enough_to_drop(rows, lesser, limit) or size_of(rows.filter(test)) <= limit
 
   if lesser.need != :required {
-    unfold fits_without(rows, lesser, limit)
-    unfold fits_above(rows, lesser, limit)
     fewer_rows_fit(rows, test, row => row.group != lesser, limit)
     fewer_rows_fit(
       rows,
@@ -111,7 +93,6 @@ proof fn better_has_room(rows: [Row], kept: [Group], group: Group, lesser: Group
     and has_no_room(rows, kept, group, limit))
 
   if outranks(rows, group, lesser) {
-    unfold has_no_room(rows, kept, group, limit)
     betters_fit(rows, lesser, row => is_rival(rows, kept, row.group, group), limit)
   }
 }
@@ -147,7 +128,6 @@ pub proof fn good_within_reach(rows: [Row], dropped: Set<Int>, limit: Int) {
     kept_within_reach(rows, kept.map(other => other.group), row.group, limit)
   }
 
-  unfold drops_lesser_first(rows, kept, limit)
   prove every row in rows {
     not is_enough_to_drop(rows, row.group, limit) or size_of(required_rows(rows)) <= limit
   } by {
@@ -200,12 +180,10 @@ pub proof fn cut_is_measured(
   }
 
   if drops_just(ranked, rank, rank + 1, dropped) {
-    unfold fits_without(rows, group, limit)
     filter_same(rows, row => not is_dropped(row.group, dropped), row => row.group != group)
   }
 
   if drops_just(ranked, rank, ranked.size, dropped) {
-    unfold fits_above(rows, group, limit)
     filter_same(
       rows,
       row => not is_dropped(row.group, dropped),
@@ -233,7 +211,6 @@ pub proof fn next_is_measured(
 
   claim undropped(rows, measured) == chosen(rows, rivals)
 
-  prove every group in ranked { rivals.has(group) == not measured.has(group.id) }
   filter_same(rows, row => not is_dropped(row.group, measured), row => is_chosen(row.group, rivals))
 }
 
@@ -259,6 +236,8 @@ pub proof fn good_above_cut(
 
   prove every row in rows { is_dropped(row.group, dropped) or has_group(kept, row.group) }
   unfold drops_lesser_first(rows, kept, limit)
+
+  // If nothing made room, just the required rows are left.
   if not makes_room(rows, dropped, limit) {
     filter_same(rows, row => not is_dropped(row.group, dropped), row => row.group.need == :required)
   }

@@ -151,11 +151,6 @@ pub proof fn fair_follows_priority(
     same_rivals(rows, progress.kept, groups, row.group, limit)
   }
 
-  filter_same(
-    rows,
-    row => is_chosen(row.group, progress.kept),
-    row => not is_dropped(row.group, dropped),
-  )
   if progress.kept.size == 0 {
     filter_same(
       rows,
@@ -210,13 +205,10 @@ pub proof fn positions_pick_rows(positions: [u32], rows: [Row], test: fn(Group) 
   if rows.last() is some(last) {
     earlier = rows[..rows.size - 1]
     if test(last.group) {
-      prove positions.size > 0 and positions[positions.size - 1] == earlier.size
       others = positions[..positions.size - 1]
       positions_pick_rows(others, earlier, test)
-      prove items_at(rows, positions) == items_at(earlier, others) + [item_of(last.content)]
     } else {
       positions_pick_rows(positions, earlier, test)
-      prove items_at(rows, positions) == items_at(earlier, positions)
     }
   }
 }

@@ -126,9 +126,6 @@ pub spec fn is_refusal(wanted: [Row], limit: Int, refusal: NoRoom) -> Bool {
 
 pub proof fn keeping_all_is_an_outcome(rows: [Row], limit: Int) {
   claim is_outcome(rows, limit, rows, [])
-
-  unfold drops_lesser_first(rows, rows, limit)
-  prove is_report_of([], rows, rows, [])
 }
 
 pub proof fn outcome_is_orderly(wanted: [Row], limit: Int, kept: [Row], report: [LeftOut]) {
@@ -147,8 +144,6 @@ pub proof fn rows_of_some(entries: [Entry], keeps: fn(Group) -> Bool) {
     earlier = entries[..entries.size - 1]
     rows_of_some(earlier, keeps)
     prove entries == earlier + [last] and rows_of(entries) == rows_of(earlier) + rows_of([last])
-    filter_join(earlier, [last], entry => keeps(entry.group))
-    filter_join(rows_of(earlier), rows_of([last]), row => keeps(row.group))
   }
 }
 
@@ -163,16 +158,11 @@ pub proof fn dropping_is_an_outcome(wanted: [Row], goes: fn(Group) -> Bool, repo
   claim keeps_whole_groups(wanted, kept) and reports_the_rest(wanted, kept, report)
 
   prove every row in wanted { has_group(kept, row.group) == not goes(row.group) }
-  filter_same(wanted, row => not goes(row.group), row => has_group(kept, row.group))
   prove every row in gone {
     gone.filter(other => other.group == row.group)
       == wanted.filter(other => other.group == row.group)
   } by {
     members_stay_together(wanted, goes, row.group)
-  }
-
-  prove every groups: [Group] {
-    not is_report_of(groups, gone, [], report) or is_report_of(groups, wanted, kept, report)
   }
 }
 
