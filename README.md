@@ -49,7 +49,7 @@ A record is named by its section (`:answer`, `:authority` or `:additional`) and 
 
 **When an edit doesn't fit,** the required groups stay. Then each optional group is kept if it still fits, from the highest priority down, and in the message's order within a priority. The edit returns a `LeftOut` for each of the others, with its records, and that may include the group that was just added. If the required groups don't fit, the edit fails with `NoRoom` and changes nothing. An index outside its section fails with `BadIndex`.
 
-A message of over 16,384 bytes can be larger without a group, if that group spells a name out for others that are beyond a pointer's reach. So with such a limit, an edit first looks for room from the least important group up, and a lesser group may stay because it lends a name. Trying every set of groups would take too long, so it can still miss one that fits.
+A message of over 16,384 bytes can be larger without a group, if that group spells a name out for others that are beyond a pointer's reach. So with such a limit, an edit first looks for room from the least important group up, and a lesser group may stay because it lends a name. Trying every set of groups would take too long, so it can still miss a set that fits.
 
 **In a parsed message,** a group is the records with one section, name, type and class, with their RRSIG signatures. Additional groups are `:optional(0)`, except for OPT, SIG, TKEY and TSIG records and the addresses inside a referral's zone. All the rest are required.
 
@@ -62,7 +62,7 @@ These hold for every message, whether it was built or parsed, after any edits. T
 - **Each edit makes just the change that it's asked for,** apart from the groups that it drops. After the header, the bytes depend only on the questions and records, and not on the edits that led to them.
 - **A message is never larger than its limit.**
 - **Groups are kept or dropped whole, and a required one is never dropped.** The edit returns each dropped group once, with its section, its priority and all its records, and returns no other.
-- **Priorities are followed.** Nothing is dropped if everything fits. A group is dropped only if it doesn't fit beside the required groups and the more important ones that are kept. If it would make room to drop some group, alone or with all below it, then the edit isn't refused and drops nothing more important.
+- **Priorities are followed.** Nothing is dropped if everything fits. A group is dropped only if it doesn't fit beside the required groups and the more important ones that are kept. If it would make room to drop some optional group, alone or with all below it, then the edit isn't refused and drops nothing more important.
 - **Adding an optional group is never refused for lack of room,** and never drops a group of a higher priority.
 - **An edit is refused only for a bad index, or if the required groups alone don't fit.** It then leaves the bytes, the limit, the groups and their needs as they were.
 - **No packet can crash `parse` or make it loop forever.** If it accepts one, the message has the packet's id and flags, and the questions and records that a reader which follows the pointers would find.
