@@ -1,11 +1,6 @@
 # Notes
 
 ## Open questions about the spec
-- **Which format?** The spec describes DNS without naming it. The package uses DNS messages (RFC 1035), so a pointer reaches the first 16,384 bytes and a message has at most 65,535.
-- **What is a group?** The records that a caller adds in one call. In a message that was parsed, it's the records with one section, name, type and class, with their signatures.
-- **May a caller remove one record of a group?** Yes, since the spec's relay does. "Kept or dropped whole" is taken to be about what the package does for lack of space.
-- **Is a small group kept when a more important one is too large?** Yes. Dropping it too would gain nothing.
-- **How hard should an edit search for room, with a limit over 16,384?** There a lesser group can lend a name to a more important one, and finding the best set would mean trying them all. The package tries three sets for each group (README.md). So it can still drop a group that would have fitted, or refuse an edit that some set of lenders would allow, and a hostile packet can cost 0.7 s. A longer search would miss fewer, and cost more.
 - **Should `parse` refuse a pointer that it can't keep right?** The data of A6, IPSECKEY, HIP and AMTRELAY records can hold a name, which their standards say mustn't have a pointer. The package takes that data as plain bytes, so if a sender put a pointer there anyway, it's passed on unchanged and may then lead to the wrong place. The alternative is to learn those four layouts, as was done for SRV.
 - **Is a referral still one after a CNAME?** The package says no, since the message has an answer, so its servers' addresses are optional. Making them required would turn some drops into `NoRoom`.
 
@@ -19,6 +14,11 @@
 7. No packet that someone sends me can crash or hang my program.
 
 ## Other rules
+- The format is DNS messages (RFC 1035), so a pointer reaches the first 16,384 bytes and a message has at most 65,535.
+- A group is the records that a caller adds in one call, or a set of records in a parsed message.
+- A caller may remove one record of a group. "Kept or dropped whole" is about what the package does for lack of space.
+- A small group is kept when a more important one is too large.
+- With a limit over 16,384, the search for room tries three sets for each group, at the cost that README.md gives. So it can drop a group that would have fitted, or refuse an edit that some set of lenders would allow.
 - Endings are shared only if their bytes are equal, so `Example.com` doesn't point to `example.com`. Grouping ignores case.
 - The bytes depend only on the header and the records, and not on the edits that led to them.
 - Only owners, questions and the data of RFC 1035's types are written with pointers, or pointed to. Pointers in and into the data of the other types in core/layout.stet are read, and then spelled out.
