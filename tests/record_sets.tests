@@ -1,4 +1,4 @@
-import backnames { Message, Name, Need, Record, Section }
+import backnames { Message, Name, Need, NoRoom, Record, Section }
 import random { Rng }
 import backnames/kinds
 import ./samples { address, asking }
@@ -44,6 +44,21 @@ test "answers, authority and records about the message itself are required" {
   message = received([address("w.ex")], [server], [address("n.ex")] + about)
   expect needs(message, :answer) == [:required] and needs(message, :authority) == [:required]
   expect needs(message, :additional) == [:optional(0), :required, :required, :required, :required]
+}
+
+test "a real OPT, TKEY, TSIG or SIG(0) record isn't dropped to make room" {
+  key = Name("k").wire
+  (kind, data, needed) = each(
+    (41, List<u8>(), 40),
+    (each(249, 250), concat([key, [u8(0); 16]]), 59),
+    (24, concat([[u8(0); 18], key, [u8(1), 2, 3, 4]]), 65),
+  )
+  var sent = asking("example.com")
+  expect sent.add(:additional, [Record(Name("."), u16(kind), 0, data)], :optional(0)) == []
+
+  var message = Message.parse(sent.bytes())
+  expect needs(message, :additional) == [:required]
+  expect message.set_limit(29) fails NoRoom { needed, limit: 29 }
 }
 
 test "a referral requires the addresses of servers inside its zone" {
