@@ -1,11 +1,18 @@
-import backnames { Message, Name, Need, NoRoom, Record, Section }
+import backnames { Message, Name, Need, NoRoom, Question, Record, Section }
 import random { Rng }
 import backnames/kinds
 import ./samples { address, asking }
 
 // Returns the message as a relay would get it, with no trace of the groups that it was built with.
-fn received(answer: [Record], authority: [Record], additional: [Record]) -> Message {
-  var message = asking("w.ex")
+fn received(
+  answer: [Record],
+  authority: [Record],
+  additional: [Record],
+  asked: Str = "w.ex",
+  kind: u16 = kinds.a,
+) -> Message {
+  var message = Message(0x1234, 0x8180, 65_535)
+  expect message.add_question(Question { name: Name(asked), kind }) == []
   expect message.add(:answer, answer, :required) == []
   expect message.add(:authority, authority, :required) == []
   expect message.add(:additional, additional, :required) == []
@@ -69,6 +76,13 @@ test "a referral requires the addresses of servers inside its zone" {
   expect needs(message, :additional) == [:required, :required, :optional(0), :optional(0)]
 }
 
+test "a referral's zone comes from its authority section, and not from a question of type NS" {
+  server = Record.ns(Name("shop.example.com"), 60, Name("ns1.shop.example.com"))
+  glue = address("ns1.shop.example.com")
+  message = received([], [server], [glue], asked: "a.shop.example.com", kind: kinds.ns)
+  expect needs(message, :additional) == [:required]
+}
+
 test "a group that's added after parsing is a new one" {
   var message = received([], [], [address("a"), address("b")])
   for host in 0..4 {
@@ -81,10 +95,17 @@ test "a group that's added after parsing is a new one" {
 }
 
 // There are few names and types, so sets often have several records.
+fn any_name(edit rng: Rng) -> Text {
+  names: List<Text> = ["ex", "EX", "n.ex", "N.ex", "nex", "n.other", "."]
+  names[rng.below(names.size)]
+}
+
+fn any_kind(edit rng: Rng) -> u16 {
+  [kinds.a, kinds.aaaa, kinds.ns, kinds.txt, kinds.opt][rng.below(5)]
+}
+
 fn any_record(edit rng: Rng) -> Record {
-  owners: List<Text> = ["ex", "EX", "n.ex", "N.ex", "nex", "n.other", "."]
-  owner = owners[rng.below(owners.size)]
-  kind = [kinds.a, kinds.aaaa, kinds.ns, kinds.txt, kinds.opt][rng.below(5)]
+  (owner, kind) = (any_name(edit rng), any_kind(edit rng))
   if rng.below(5) == 0 { return signature(owner, kind) }
   Record(Name(owner), kind, u32(rng.below(100)), [], class: [u16(1), 1, 4][rng.below(3)])
 }
@@ -98,7 +119,7 @@ test "random records get the groups and needs that the README gives" (seed: u64)
   answer = List.filled_by(rng.below(2), _ => any_record(edit rng))
   authority = List.filled_by(rng.below(4), _ => any_record(edit rng))
   additional = List.filled_by(8, _ => any_record(edit rng))
-  message = received(answer, authority, additional)
+  message = received(answer, authority, additional, any_name(edit rng), any_kind(edit rng))
   zone = if answer.is_empty() {
     authority.first_where(record => record.kind == kinds.ns)?.owner
   } else {
