@@ -1,7 +1,7 @@
 import backnames { Message, Name, Need, NoRoom, Question, Record, Section }
 import random { Rng }
 import backnames/kinds
-import ./samples { address, asking }
+import ./samples { address, alias, asking }
 
 // Returns the message as a relay would get it, with no trace of the groups that it was built with.
 fn received(
@@ -81,6 +81,46 @@ test "a referral's zone comes from its authority section, and not from a questio
   glue = address("ns1.shop.example.com")
   message = received([], [server], [glue], asked: "a.shop.example.com", kind: kinds.ns)
   expect needs(message, :additional) == [:required]
+}
+
+// A reply that names eight servers for `zone`, and has two addresses for each.
+fn shop_reply(answer: [Record], zone: Str) -> Message {
+  hosts = List.filled_by(8, i => Name("ns{i + 1}.shop.example.com"))
+  servers = hosts.map(host => Record.ns(Name(zone), 60, host))
+  glue = hosts.map(host => Record.a(host, 60, [192, 0, 2, 1]))
+    + hosts.map(host => Record.aaaa(host, 60, [1; 16]))
+  received(answer, servers, glue, asked: "www.example.com")
+}
+
+test "a referral after a CNAME is refused a limit that would cost its glue" {
+  var message = shop_reply([alias("www.example.com", "www.shop.example.com")], "shop.example.com")
+  before = copy message.bytes()
+  expect before.size == 552
+  expect message.set_limit(512) fails NoRoom { needed: 552, limit: 512 }
+  expect message.bytes() == before and message.limit() == 65_535
+  expect needs(message, :additional) == List.filled(16, :required)
+}
+
+test "a reply is no referral if its alias starts inside the zone, ends outside it or is answered" {
+  into_shop = alias("www.example.com", "www.shop.example.com")
+  message = each(
+    shop_reply([into_shop], "example.com"),
+    shop_reply([alias("www.example.com", "cdn.example.net")], "shop.example.com"),
+    shop_reply([into_shop, address("www.shop.example.com")], "shop.example.com"),
+  )
+  expect needs(message, :additional) == List.filled(16, :optional(0))
+}
+
+test "a referral may follow a signed DNAME, in any case" {
+  answer = [
+    Record(Name("old.example"), 39, 60, Name("SHOP.example.com").wire),
+    signature("old.example", 39),
+    alias("www.old.example", "www.SHOP.example.com"),
+  ]
+  hosts = ["ns1.shop.example.com", "ns.example.net"]
+  servers = hosts.map(host => Record.ns(Name("shop.example.com"), 60, Name(host)))
+  message = received(answer, servers, hosts.map(host => address(host)), asked: "www.old.example")
+  expect needs(message, :additional) == [:required, :optional(0)]
 }
 
 test "a group that's added after parsing is a new one" {
