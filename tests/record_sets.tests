@@ -150,21 +150,55 @@ fn any_record(edit rng: Rng) -> Record {
   Record(Name(owner), kind, u32(rng.below(100)), [], class: [u16(1), 1, 4][rng.below(3)])
 }
 
+// Returns an alias or a signature of one, or now and then a record that only looks like those.
+fn any_alias(edit rng: Rng) -> Record {
+  (owner, target) = (any_name(edit rng), Name(any_name(edit rng)).wire)
+  match rng.below(12) {
+    0 | 1 => Record(Name(owner), 39, 60, target)
+    2 | 3 => signature(owner, [kinds.cname, 39][rng.below(2)])
+    4 => Record(Name(owner), [kinds.cname, kinds.rrsig][rng.below(2)], 60, [])
+    5 => Record(Name(owner), kinds.sig, 60, signature(owner, kinds.cname).data)
+    6 => any_record(edit rng)
+    else => Record(Name(owner), kinds.cname, 60, target)
+  }
+}
+
 fn set_kind(record: Record) -> u16 {
-  if record.kind == kinds.rrsig { record.data.load_be16(0) } else { record.kind }
+  if record.kind == kinds.rrsig and record.data.be16(0) is some(signed) {
+    signed
+  } else {
+    record.kind
+  }
+}
+
+fn referral_zone(answer: [Record], authority: [Record]) -> Name? {
+  zone = (try authority.first_where(record => record.kind == kinds.ns)).owner
+  has_only_aliases = answer.all(record => set_kind(record) is 5 | 39)
+  leads_in = answer.any(record => {
+    record.kind == kinds.cname
+      and record.data_names().any(target => target.is_within(zone))
+      and not record.owner.is_within(zone)
+  })
+
+  if answer.is_empty() or (has_only_aliases and leads_in) { zone } else { none }
 }
 
 test "random records get the groups and needs that the README gives" (seed: u64) {
   var rng = random.new(seed)
-  answer = List.filled_by(rng.below(2), _ => any_record(edit rng))
+  for _ in 0..20 { check_any_message(edit rng) }
+}
+
+fn check_any_message(edit rng: Rng) {
+  answer = if rng.below(3) == 0 {
+    List.filled_by(rng.below(2), _ => any_record(edit rng))
+  } else {
+    List.filled_by(1 + rng.below(3), _ => any_alias(edit rng))
+  }
+
   authority = List.filled_by(rng.below(4), _ => any_record(edit rng))
   additional = List.filled_by(8, _ => any_record(edit rng))
   message = received(answer, authority, additional, any_name(edit rng), any_kind(edit rng))
-  zone = if answer.is_empty() {
-    authority.first_where(record => record.kind == kinds.ns)?.owner
-  } else {
-    none
-  }
+  zone = referral_zone(answer, authority)
 
   expect (needs(message, :answer) + needs(message, :authority)).all(need => need == :required)
   for index, record in additional {
@@ -183,5 +217,53 @@ test "random records get the groups and needs that the README gives" (seed: u64)
         and set_kind(other) == kind
         and other.class == record.class)
     })
+  }
+}
+
+fn in_any_case(name: Str, edit rng: Rng) -> Text {
+  name.split('.')
+    .map(label => if rng.below(3) == 0 { label.upper_ascii() } else { label })
+    .join(".")
+}
+
+// Returns what a server answers as it follows up to three aliases, the last of them into shop.ex.
+fn any_way_into_shop(edit rng: Rng) -> List<Record> {
+  var answer = List<Record>()
+  steps = rng.below(4)
+  for step in 0..steps {
+    from = in_any_case("z{step}.ex", edit rng)
+    to = in_any_case(if step + 1 < steps { "z{step + 1}.ex" } else { "shop.ex" }, edit rng)
+    if rng.below(2) == 0 { answer.push(Record(Name(from), 39, 60, Name(to).wire)) }
+    answer.push(alias("w.{from}", "w.{to}"))
+  }
+
+  if rng.below(2) == 0 {
+    answer += answer.map(record => signature(record.owner.text(), record.kind))
+  }
+
+  rng.shuffle(edit answer)
+  answer
+}
+
+test "no limit costs a referral its glue, however the server came to the zone" (seed: u64) {
+  var rng = random.new(seed), servers = List<Record>(), glue = List<Record>()
+  for i in 0..1 + rng.below(4) {
+    host = in_any_case(if i == 3 { "shop.ex" } else { "n{i}.shop.ex" }, edit rng)
+    servers.push(Record.ns(Name(in_any_case("shop.ex", edit rng)), 60, Name(host)))
+    glue += [address(host), Record.aaaa(Name(host), 60, [1; 16])]
+  }
+
+  servers.push(Record.ns(Name("shop.ex"), 60, Name("n.other")))
+  whole = received(any_way_into_shop(edit rng), servers, [address("n.other")] + glue)
+
+  // Only the outside server's address can go, which saves 16 bytes.
+  needed = whole.bytes().size - 16
+  for limit in 12..whole.bytes().size {
+    var message = copy whole
+    if limit < needed {
+      expect message.set_limit(limit) fails NoRoom { needed, limit }
+    } else {
+      expect message.set_limit(limit).size == 1 and message.records(:additional) == glue
+    }
   }
 }
