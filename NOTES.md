@@ -2,7 +2,6 @@
 
 ## Open questions about the spec
 - **Should `parse` refuse a pointer that it can't keep right?** The data of A6, IPSECKEY, HIP and AMTRELAY records can hold a name, which their standards say mustn't have a pointer. The package takes that data as plain bytes, so if a sender put a pointer there anyway, it's passed on unchanged and may then lead to the wrong place. The alternative is to learn those four layouts, as was done for SRV.
-- **Is a referral still one after a CNAME?** The package says no, since the message has an answer, so its servers' addresses are optional. Making them required would turn some drops into `NoRoom`.
 
 ## Rules that must always hold
 1. After any edit, every name that's left reads exactly as I gave it, down to its capital letters, and the rest of each record is unchanged.
@@ -12,6 +11,7 @@
 5. A required group is never dropped. If it can't fit, the edit is refused and my message is as it was.
 6. An optional group is dropped only if it doesn't fit beside the required groups and the more important ones that are kept. It's never dropped if it would make room to drop a less important group, alone or with all below it, and nor is the edit refused.
 7. No packet that someone sends me can crash or hang my program.
+8. The addresses of servers inside a parsed referral's zone are required, whether or not an alias led there.
 
 ## Other rules
 - The format is DNS messages (RFC 1035), so a pointer reaches the first 16,384 bytes and a message has at most 65,535.
@@ -25,7 +25,7 @@
 - The data of any other type is plain bytes. A packet with a pointer into such data is refused, as is one with a pointer forward, into the header or into the middle of a label.
 - A packet may point to a name's final zero or to another pointer. The package never writes either.
 - A packet is refused if it's cut short, even with the TC flag set, or has bytes after its last record. So is one that would pass 65,535 bytes once it's compressed by these rules.
-- A referral is a message with no answer and an NS record in its authority section. Its zone is the first such record's owner.
+- A referral has an NS record in its authority section, and its zone is the first such record's owner. Its answer is empty, or else has only CNAME and DNAME records and the RRSIG records that sign those types. One of those CNAMEs then has to lead into the zone from outside: its target is at or below the zone, and its owner isn't, ignoring case.
 - The package never sets the TC flag. A caller that gets `NoRoom` decides what to send.
 - In a message of over 16,384 bytes, even a removal can need room, and so drop groups or be refused.
 - A dropped group doesn't come back when there's room again. The caller can add it from the report.

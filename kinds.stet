@@ -13,6 +13,7 @@ pub const sig: u16 = 24
 pub const aaaa: u16 = 28
 pub const srv: u16 = 33
 pub const naptr: u16 = 35
+pub const dname: u16 = 39
 pub const opt: u16 = 41
 pub const rrsig: u16 = 46
 pub const tkey: u16 = 249

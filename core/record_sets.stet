@@ -12,7 +12,7 @@ type SetKey { part: Part, owner: Ending, kind: u16, class: u16 }
 // Gives each set of records a group, with an id from 1 up to the number of entries.
 pub fn assign_groups(edit entries: [Entry], edit endings: Endings, source: [u8]) {
   proved require every entry in entries {
-    entry.owner < endings.wires.size and entry.is_in(source) and entry.item.is_sound()
+    entry.is_named_by(endings.wires) and entry.is_in(source) and entry.item.is_sound()
   }
 
   proved require entries.size <= 65_535 and endings.used() <= 65_535
@@ -26,9 +26,7 @@ pub fn assign_groups(edit entries: [Entry], edit endings: Endings, source: [u8])
     }
   }
 
-  var zone = referral_zone(entries, source)
-  if zone is some(name) { zone = endings.lower_case(name) }
-
+  zone = referral_zone(entries, edit endings, source)
   var groups = Map<SetKey, Group>()
   groups.reserve(entries.size)
   for position, edit entry in entries {
@@ -45,7 +43,7 @@ pub fn assign_groups(edit entries: [Entry], edit endings: Endings, source: [u8])
       }
     }
 
-    invariant endings.used() <= 65_535 + (position + 1) * max_name_size
+    invariant endings.used() <= 65_535 + (2 * entries.size + 1 + position) * max_name_size
     invariant every key, group in groups { has_leader(entries, key.part, group, position) }
 
     if entry.part == :question { continue }
@@ -81,11 +79,43 @@ fn set_kind(entry: Entry, source: [u8]) -> u16 {
   }
 }
 
-// If the message has no answer and names other servers to ask, returns the zone that they serve.
-fn referral_zone(entries: [Entry], source: [u8]) -> Ending? {
-  if entries.any(entry => entry.part == :answer) { return none }
-  entries.first_where(entry => entry.part == :authority and entry.kind(source) == kinds.ns)?.owner
+// If the message names other servers to ask, and has no answer but the aliases that led to their
+// zone, returns that zone in lower case.
+fn referral_zone(entries: [Entry], edit endings: Endings, source: [u8]) -> Ending? {
+  proved require every entry in entries {
+    entry.is_named_by(endings.wires) and entry.is_in(source) and entry.item.is_sound()
+  }
+
+  proved require entries.size <= 65_535 and endings.used() <= 65_535
+  claim endings.grew_from(old endings)
+  claim endings.used() <= 65_535 + (2 * entries.size + 1) * max_name_size
+
+  if entries.any(entry => entry.part == :answer and not is_alias(set_kind(entry, source))) {
+    return none
+  }
+
+  server =
+    try entries.first_where(entry => entry.part == :authority and entry.kind(source) == kinds.ns)
+  zone = endings.lower_case(server.owner)
+  if not entries.any(entry => entry.part == :answer) { return zone }
+
+  // A server that answers for its own zone may list that zone's servers too. So it's only a
+  // referral if an alias leads in from outside. A CNAME with empty data leads nowhere.
+  for position, entry in entries {
+    invariant endings.grew_from(old endings)
+    invariant endings.used() <= 65_535 + (2 * position + 1) * max_name_size
+
+    if entry.part == :answer and entry.kind(source) == kinds.cname and entry.name_count > 0 {
+      owner = endings.lower_case(entry.owner)
+      target = endings.lower_case(entry.names[0])
+      if endings.is_within(target, zone) and not endings.is_within(owner, zone) { return zone }
+    }
+  }
+
+  none
 }
+
+fn is_alias(kind: u16) -> Bool { kind == kinds.cname or kind == kinds.dname }
 
 fn need_of(part: Part, kind: u16, is_in_referral_zone: Bool) -> Need {
   is_about_message = [kinds.opt, kinds.sig, kinds.tkey, kinds.tsig].has(kind)

@@ -13,6 +13,7 @@ test "each type has the number that IANA gives it" {
   expect kinds.aaaa == 28
   expect kinds.srv == 33
   expect kinds.naptr == 35
+  expect kinds.dname == 39
   expect kinds.opt == 41
   expect kinds.rrsig == 46
   expect kinds.tkey == 249
