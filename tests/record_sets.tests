@@ -111,6 +111,13 @@ test "a reply is no referral if its alias starts inside the zone, ends outside i
   expect needs(message, :additional) == List.filled(16, :optional(0))
 }
 
+test "an alias outside the answer doesn't make a referral" {
+  (away, into) = (alias("w.ex", "w.other"), alias("w.other", "w.shop.ex"))
+  server = Record.ns(Name("shop.ex"), 60, Name("n.shop.ex"))
+  message = received([away], [server, into], [address("n.shop.ex"), into])
+  expect needs(message, :additional) == [:optional(0), :optional(0)]
+}
+
 test "a referral may follow a signed DNAME, in any case" {
   answer = [
     Record(Name("old.example"), 39, 60, Name("SHOP.example.com").wire),
