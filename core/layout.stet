@@ -2,6 +2,7 @@
 //
 // In every type here, the data is some leading bytes, then its names, and then some trailing bytes.
 
+import ../specs/forbidden { forbidden_pointer }
 import ../specs/labels { is_wire, joined }
 
 pub const internet_class: u16 = 1
@@ -66,11 +67,12 @@ pub fn Layout.allows_trailing(self, size: Int) -> Bool {
   if @trailing_bytes is some(exact) { size == exact } else { true }
 }
 
-// Whether the data has whole names where its type calls for them.
+// Whether the data has whole names where its type calls for them, and no forbidden pointer.
 pub spec fn is_sound_data(kind: Int, class: Int, data: [u8]) -> Bool {
   opaque
 
   if not (0 <= kind < 65_536 and 0 <= class < 65_536) { return false }
+  if forbidden_pointer(kind, data) is not none { return false }
   layout = layout_of(u16(kind), u16(class))
   if layout.names == 0 or data.size == 0 { return true }
   start = strings_end(data, layout.fixed_bytes, layout.strings)

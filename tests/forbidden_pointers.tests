@@ -2,6 +2,7 @@
 
 import backnames { BadRecord, Malformed, Message, Name, Record }
 import codec
+import random { Rng }
 import ./samples { address }
 
 const a6: u16 = 38
@@ -57,4 +58,74 @@ test "bytes that only look like a pointer pass unchanged" {
     (each(a6, ipseckey, hip, amtrelay), ""),
   )
   expect_kept(kind, from_hex(hex))
+}
+
+// Writes a record's data field by field, and notes where it first put a pointer in a name.
+type Sender { rng: Rng, data: List<u8> = [], pointer_at: Size? = none }
+
+// Most of these bytes look like parts of a name.
+fn Sender.write_bytes(edit self, count: Int) {
+  for _ in 0..count {
+    @data.push([u8(0), 1, 3, 12, 0x40, 0xc0, 0xc0, 0xff][@rng.below(8)])
+  }
+}
+
+// The name may be longer than 255 bytes, which doesn't hide a pointer in it or after it.
+fn Sender.write_name(edit self) {
+  for _ in 0..@rng.below(7) {
+    size = [1, 2, 63][@rng.below(3)]
+    @data.push(u8(size))
+    @write_bytes(size)
+  }
+
+  if @rng.below(2) == 0 {
+    @data.push(0)
+  } else {
+    if @pointer_at is none { @pointer_at = @data.size }
+    @data.put_be16([u16(0xc00c), 0xc000, 0xffff][@rng.below(3)])
+  }
+}
+
+fn Sender.write_data(edit self, kind: u16) {
+  if kind == hip {
+    (tag_size, key_size) = (@rng.below(256), @rng.below(600))
+    @data.push(u8(tag_size))
+    @write_bytes(1)
+    @data.put_be16(u16(key_size))
+    @write_bytes(tag_size + key_size)
+    for _ in 0..@rng.below(5) { @write_name() }
+    return
+  }
+
+  if kind == a6 {
+    prefix_bits = [0, 1, 128, 129, @rng.below(256)][@rng.below(5)]
+    @data.push(u8(prefix_bits))
+    @write_bytes(max(16 - prefix_bits / 8, 0))
+    if 1 <= prefix_bits <= 128 { @write_name() }
+  } else {
+    host_kind = [u8(3), 0x83, u8(@rng.below(4)), u8(@rng.below(256))][@rng.below(4)]
+    @write_bytes(1)
+    @data.push(host_kind)
+    if kind == ipseckey { @write_bytes(1) }
+    if host_kind == 3 or (kind == amtrelay and host_kind == 0x83) { @write_name() }
+  }
+
+  @write_bytes(@rng.below(6))
+}
+
+test "data is refused if one of its names has a pointer, and else survives an edit" (seed: u64) {
+  var rng = random.new(seed)
+  for kind in [a6, ipseckey, hip, amtrelay] {
+    for _ in 0..20 {
+      var sender = Sender { rng: random.new(u64(rng.below(1 << 48))) }
+      sender.write_data(kind)
+      if rng.below(3) == 0 { sender.data.truncate(rng.below(sender.data.size + 1)) }
+      class = [u16(1), 3, 254][rng.below(3)]
+      if sender.pointer_at is some(at) and at < sender.data.size {
+        expect_refused(kind, sender.data, at, class)
+      } else {
+        expect_kept(kind, sender.data, class)
+      }
+    }
+  }
 }
