@@ -1,8 +1,5 @@
 # Notes
 
-## Open questions about the spec
-- **Should `parse` refuse a pointer that it can't keep right?** The data of A6, IPSECKEY, HIP and AMTRELAY records can hold a name, which their standards say mustn't have a pointer. The package takes that data as plain bytes, so if a sender put a pointer there anyway, it's passed on unchanged and may then lead to the wrong place. The alternative is to learn those four layouts, as was done for SRV.
-
 ## Rules that must always hold
 1. After any edit, every name that's left reads exactly as I gave it, down to its capital letters, and the rest of each record is unchanged.
 2. Every pointer leads backward, to the start of a name part, within its reach.
@@ -12,6 +9,7 @@
 6. An optional group is dropped only if it doesn't fit beside the required groups and the more important ones that are kept. It's never dropped if it would make room to drop a less important group, alone or with all below it, and nor is the edit refused.
 7. No packet that someone sends me can crash or hang my program.
 8. The addresses of servers inside a parsed referral's zone are required, whether or not an alias led there.
+9. In every type whose names the package knows, a name reads the same after any edit, or else the packet was refused.
 
 ## Other rules
 - The format is DNS messages (RFC 1035), so a pointer reaches the first 16,384 bytes and a message has at most 65,535.
@@ -21,8 +19,13 @@
 - With a limit over 16,384, the search for room tries three sets for each group, at the cost that README.md gives. So it can drop a group that would have fitted, or refuse an edit that some set of lenders would allow.
 - Endings are shared only if their bytes are equal, so `Example.com` doesn't point to `example.com`. Grouping ignores case.
 - The bytes depend only on the header and the records, and not on the edits that led to them.
-- Only owners, questions and the data of RFC 1035's types are written with pointers, or pointed to. Pointers in and into the data of the other types in core/layout.stet are read, and then spelled out.
+- Only owners, questions and the data of RFC 1035's types are written with pointers, or pointed to. Pointers in and into the data of the other types that have a `Layout` in core/layout.stet are read, and then spelled out.
 - The data of any other type is plain bytes. A packet with a pointer into such data is refused, as is one with a pointer forward, into the header or into the middle of a label.
+- A pointer in one of these names is refused, in any class and wherever it leads, even if the data ends after its first byte:
+  - A6: the name after the address suffix, if the prefix length is from 1 to 128.
+  - IPSECKEY and AMTRELAY: the gateway or relay, if its type is 3. AMTRELAY's top bit isn't part of the type.
+  - HIP: every rendezvous server after the key.
+- All other data of those four types passes byte for byte, even if a name is cut short or too long. After a name part of an unknown kind, nothing counts as a pointer.
 - A packet may point to a name's final zero or to another pointer. The package never writes either.
 - A packet is refused if it's cut short, even with the TC flag set, or has bytes after its last record. So is one that would pass 65,535 bytes once it's compressed by these rules.
 - A referral has an NS record in its authority section, and its zone is the first such record's owner. Its answer is empty, or else has only CNAME and DNAME records and the RRSIG records that sign those types. One of those CNAMEs then has to lead into the zone from outside: its target is at or below the zone, and its owner isn't, ignoring case.

@@ -47,6 +47,8 @@ A record is named by its section (`:answer`, `:authority` or `:additional`) and 
 
 `Record(owner, kind, ttl, data)` makes a record of any type from its wire data, with names spelled out, as in `Name("a.b").wire`. `Record.a`, `aaaa`, `ns`, `cname` and `mx` are short forms, and `data_names()` returns the names in a record's data.
 
+**Some data is passed on as plain bytes,** and `data_names()` finds no names in it. That's so for A6, IPSECKEY, HIP and AMTRELAY records, whose standards forbid a pointer in their names. `parse` refuses one there as `bad_pointer`, and `Record(…)` as `bad_data`. It's also so for any type that the package doesn't know. A pointer in such a type's data can't be kept right: it isn't noticed, and may lead somewhere else once the message is parsed or edited.
+
 **When an edit doesn't fit,** the required groups stay. Then each optional group is kept if it still fits, from the highest priority down, and in the message's order within a priority. The edit returns a `LeftOut` for each of the others, with its records, and that may include the group that was just added. If the required groups don't fit, the edit fails with `NoRoom` and changes nothing. An index outside its section fails with `BadIndex`.
 
 A message of over 16,384 bytes can be larger without a group, if that group spells a name out for others that are beyond a pointer's reach. So with such a limit, an edit first looks for room from the least important group up, and a lesser group may stay because it lends a name. Trying every set of groups would take too long, so it can still miss a set that fits.
@@ -59,6 +61,7 @@ Parsing and editing compress the names afresh, so check a TSIG or SIG(0) signatu
 These hold for every message, whether it was built or parsed, after any edits. The claims are on the calls in backnames.stet, and the words that they use are defined in specs/.
 - **Names read back.** A separate, slow reader finds exactly the message's questions and records in `bytes()`: each name down to its capital letters, and each type, class, time to live and byte of data. `questions()`, `records()`, `id()`, `flags()` and the other calls that read a message agree with it.
 - **Pointers are right.** That reader refuses any pointer that doesn't lead backward, to the start of a part of an earlier name.
+- **No A6, IPSECKEY, HIP or AMTRELAY record has a pointer in one of its names,** whether it came from `parse` or from `Record(…)`.
 - **Each edit makes just the change that it's asked for,** apart from the groups that it drops. After the header, the bytes depend only on the questions and records, and not on the edits that led to them.
 - **A message is never larger than its limit.**
 - **Groups are kept or dropped whole, and a required one is never dropped.** The edit returns each dropped group once, with its section, its priority and all its records, and returns no other.
@@ -73,8 +76,8 @@ The proofs assume that memory doesn't run out. They show that each call ends, bu
 
 ## What's only tested
 - Which packets `parse` accepts, and what it says of the others. The proofs would allow it to refuse them all.
-- How `parse` groups records, and which groups it makes required. The proofs take those groups as given.
-- Where the names are in the data of types outside RFC 1035. The parser and its claim share one table for that, in core/layout.stet.
+- How `parse` groups records, and which groups it makes required, such as a referral's glue. The proofs take those groups as given.
+- Where the names are in the data of types outside RFC 1035. The parser and its claim share one table for that, in core/layout.stet. For A6, IPSECKEY, HIP and AMTRELAY, the claim takes the names' places from specs/forbidden.stet.
 - That `Name(text)` and a name's text convert correctly, that `matches`, `is_within` and `data_names()` give the right answers, and that `Record.a` and the other short forms make the right data. The proofs start from a name's and a record's wire bytes.
 - That a group which lends a name stays when several more important ones have to go.
 - That dropped groups are reported in the message's order, and the numbers in a `BadIndex`.

@@ -1,9 +1,11 @@
 // Says where the names are in each type of record's data.
 //
-// In every type here, the data is some leading bytes, then its names, and then some trailing bytes.
+// In a Layout, the data is some leading bytes, then its names, and then some trailing bytes.
 
-import ../specs/forbidden { forbidden_pointer }
+import ../specs/forbidden { forbidden_pointer, pointer_in_names }
 import ../specs/labels { is_wire, joined }
+import ./endings { pointer_bits }
+import ./name { max_label_size }
 
 pub const internet_class: u16 = 1
 const chaos_class: u16 = 3
@@ -65,6 +67,43 @@ pub fn Layout.names_start(self, data: [u8]) -> Size? {
 
 pub fn Layout.allows_trailing(self, size: Int) -> Bool {
   if @trailing_bytes is some(exact) { size == exact } else { true }
+}
+
+// A6, IPSECKEY, HIP and AMTRELAY data has no Layout and is passed on as plain bytes, so a pointer
+// in one of its names would go stale. Returns the offset of the first, and ignores other damage.
+pub fn find_forbidden_pointer(kind: u16, data: [u8]) -> Size? {
+  claim result == forbidden_pointer(kind, data)
+  claim if result is some(at) { at < data.size }
+
+  proof unfold forbidden_pointer(kind, data)
+  match (kind, data) {
+    // A6's address suffix leaves out the prefix's whole bytes.
+    (38, [prefix_bits, ..]) if 1 <= prefix_bits <= 128 => find_pointer(data, 17 - prefix_bits / 8)
+    (45, [_, 3, ..]) => find_pointer(data, 3)          // IPSECKEY
+    (260, [_, 3 | 0x83, ..]) => find_pointer(data, 2)  // AMTRELAY
+    (55, [tag_size, _, _, _, ..]) => {                 // HIP
+      find_pointer(data, 4 + Int(tag_size) + data.load_be16(2), is_list: true)
+    }
+    else => none
+  }
+}
+
+// Looks through the name at `start`, or through a list of names that fills the rest of the data.
+fn find_pointer(data: [u8], start: Size, is_list: Bool = false) -> Size? {
+  claim result == pointer_in_names(data, start, is_list)
+  claim if result is some(at) { at < data.size }
+
+  var at = start
+  while at < data.size {
+    invariant pointer_in_names(data, at, is_list) == pointer_in_names(data, start, is_list)
+
+    size = data[at]
+    if size >= pointer_bits >> 8 { return at }
+    if size > max_label_size or (size == 0 and not is_list) { return none }
+    at += 1 + Int(size)
+  }
+
+  none
 }
 
 // Whether the data has whole names where its type calls for them, and no forbidden pointer.

@@ -5,7 +5,7 @@
 
 import ../specs/labels { are_labels, is_wire, one_more_label, wire_is_labels }
 
-const max_label_size = 63
+pub const max_label_size = 63
 pub const max_name_size = 255  // This counts the size bytes and the final zero.
 
 pub type BadName = empty_label | long_label | long_name | bad_escape | bad_wire

@@ -13,7 +13,7 @@ import ./buffer { Buffer, NoRoom, count_at, max_message_size }
 import ./endings { Ending, max_target, pointer_bits, root }
 import ./entry { Entry, Part, header_size, question_head_size, record_head_size }
 import ./group { Group, questions }
-import ./layout { layout_of, spelled_data_is_sound }
+import ./layout { find_forbidden_pointer, layout_of, spelled_data_is_sound }
 import ./name { labels_end, max_name_size }
 import ./record_sets
 
@@ -31,7 +31,9 @@ Malformed is Shown {
     match self {
       :truncated(at) => "the item at byte {at} is cut short"
       :bad_label(at) => "the name part at byte {at} is of an unknown kind"
-      :bad_pointer(at) => "the pointer at byte {at} doesn't lead to a part of an earlier name"
+      :bad_pointer(at) => {
+        "the pointer at byte {at} doesn't lead to a part of an earlier name, or isn't allowed there"
+      }
       :long_name(at) => "the name at byte {at} takes more than 255 bytes"
       :bad_data(at) => "the data at byte {at} doesn't suit its record's type"
       :trailing_bytes(at) => "there's more after the last record, at byte {at}"
@@ -167,6 +169,7 @@ fn Reader.record(edit self, packet: [u8], part: Part) -> Entry fails Malformed {
   (kind, class) = (packet.load_be16(head_at), packet.load_be16(head_at + 2))
   layout = layout_of(kind, class)
   if not layout.has_names(data) {
+    if find_forbidden_pointer(kind, data) is some(at) { fail Malformed.bad_pointer(data_at + at) }
     prove read_data(packet, kind, class, data_at, end) == data
     @at = end
     return @buffer.stage(part, ungrouped, owner, packet[head_at..end])

@@ -1,7 +1,7 @@
 // Questions and records, as values that stand apart from any message.
 
 import ../kinds
-import ./layout { internet_class, is_sound_data, layout_of }
+import ./layout { find_forbidden_pointer, internet_class, is_sound_data, layout_of }
 import ./name { Name, whole_name_end }
 
 const max_data_size = 65_535
@@ -57,7 +57,7 @@ fn has_sound_names(kind: u16, class: u16, data: [u8]) -> Bool {
   claim result == is_sound_data(kind, class, data)
 
   layout = layout_of(kind, class)
-  if not layout.has_names(data) { return true }
+  if not layout.has_names(data) { return find_forbidden_pointer(kind, data) is none }
   var at = layout.names_start(data) else return false
   for done in 0..layout.names {
     invariant at <= data.size

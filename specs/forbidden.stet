@@ -28,7 +28,7 @@ pub spec fn forbidden_pointer(kind: Int, data: [u8]) -> Int? {
   none
 }
 
-// Reads one name, or a list that fills the data. Nothing can be read past a part of an unknown kind.
+// Reads one name, or a list that fills the data. A part of an unknown kind ends the reading.
 pub spec fn pointer_in_names(data: [u8], at: Int, is_list: Bool) -> Int? {
   decreases data.size - at
 
