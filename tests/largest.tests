@@ -1,9 +1,9 @@
 // Messages that are as large as the format allows.
 
-import backnames { Message, Name, Need, NoRoom, Question, Record }
+import backnames { Malformed, Message, Name, Need, NoRoom, Question, Record }
 import tasks
 import ./plain { Item }
-import ./samples { address, asking, filler }
+import ./samples { address, alias, asking, filler }
 
 test "one record can fill 65,535 bytes" {
   var message = Message(0, 0, 65_535)
@@ -76,4 +76,27 @@ test "a message doesn't hold on to the memory of an edit that was too large" {
   (need, is_in_names) = (each(Need.required, Need.optional(0)), each(false, true))
   limits = tasks.Limits { memory: 24 << 20 }
   expect tasks.isolated(limits: limits, () => offer_too_much(need, is_in_names)) == 60 * 12
+}
+
+test "a pointer is found at the end of the longest list of HIP servers" {
+  roots = List.filled(65_512, u8(0))
+  var message = Message(0, 0, 65_535)
+  expect message.add(:answer, [Record(Name("."), 55, 0, roots)], :required) == []
+  expect Message.parse(message.bytes()).bytes() == message.bytes()
+
+  var packet = copy message.bytes()
+  packet.store_be16(65_533, 0xc00c)
+  expect Message.parse(packet) fails Malformed.bad_pointer(65_533)
+}
+
+test "a referral is found after thousands of aliases between the longest names" {
+  long = "A.".repeat(123)
+  aliases = List.filled_by(500, i => alias("{i}.{long}", "{i + 1}.{long}"))
+  var sent = Message(0, 0, 65_535)
+  expect sent.add(:answer, aliases + List.filled(3800, aliases[0]), :required) == []
+  expect sent.add(:answer, [alias("500.{long}", "w.shop")], :required) == []
+  expect sent.add(:authority, [Record.ns(Name("shop"), 60, Name("n.shop"))], :required) == []
+  expect sent.add(:additional, [address("n.shop")], :optional(0)) == []
+  expect sent.bytes().size > 62_000
+  expect Message.parse(sent.bytes()).need(:additional, 0) == :required
 }
