@@ -75,7 +75,6 @@ pub fn find_forbidden_pointer(kind: u16, data: [u8]) -> Size? {
   claim result == forbidden_pointer(kind, data)
   claim if result is some(at) { at < data.size }
 
-  proof unfold forbidden_pointer(kind, data)
   match (kind, data) {
     // A6's address suffix leaves out the prefix's whole bytes.
     (38, [prefix_bits, ..]) if 1 <= prefix_bits <= 128 => find_pointer(data, 17 - prefix_bits / 8)
@@ -95,6 +94,7 @@ fn find_pointer(data: [u8], start: Size, is_list: Bool = false) -> Size? {
 
   var at = start
   while at < data.size {
+    // No pointer has been passed, so the first from here is the first of all.
     invariant pointer_in_names(data, at, is_list) == pointer_in_names(data, start, is_list)
 
     size = data[at]
