@@ -47,13 +47,13 @@ A record is named by its section (`:answer`, `:authority` or `:additional`) and 
 
 `Record(owner, kind, ttl, data)` makes a record of any type from its wire data, with names spelled out, as in `Name("a.b").wire`. `Record.a`, `aaaa`, `ns`, `cname` and `mx` are short forms, and `data_names()` returns the names in a record's data.
 
-**Some data is passed on as plain bytes,** and `data_names()` finds no names in it. That's so for A6, IPSECKEY, HIP and AMTRELAY records, whose standards forbid a pointer in their names. `parse` refuses one there as `bad_pointer`, and `Record(…)` as `bad_data`. It's also so for any type that the package doesn't know. A pointer in such a type's data can't be kept right: it isn't noticed, and may lead somewhere else once the message is parsed or edited.
+**Some data is passed on as plain bytes,** and `data_names()` finds no names in it. That's so for A6, IPSECKEY, HIP and AMTRELAY records, whose standards forbid a pointer in their names. `parse` refuses one there as `bad_pointer`, and `Record(…)` as `bad_data`. The data of a type that the package doesn't know is plain bytes too, and a pointer in that can't be kept right: it isn't noticed, and may lead somewhere else once the message is parsed or edited.
 
 **When an edit doesn't fit,** the required groups stay. Then each optional group is kept if it still fits, from the highest priority down, and in the message's order within a priority. The edit returns a `LeftOut` for each of the others, with its records, and that may include the group that was just added. If the required groups don't fit, the edit fails with `NoRoom` and changes nothing. An index outside its section fails with `BadIndex`.
 
 A message of over 16,384 bytes can be larger without a group, if that group spells a name out for others that are beyond a pointer's reach. So with such a limit, an edit first looks for room from the least important group up, and a lesser group may stay because it lends a name. Trying every set of groups would take too long, so it can still miss a set that fits.
 
-**In a parsed message,** a group is the records with one section, name, type and class, with their RRSIG signatures. Additional groups are `:optional(0)`, except for OPT, SIG, TKEY and TSIG records and the addresses inside a referral's zone. All the rest are required. A referral has NS records in its authority section, and either no answer or only aliases that lead into their zone from outside (NOTES.md has the exact rule).
+**In a parsed message,** a group is the records with one section, name, type and class, with their RRSIG signatures. Additional groups are `:optional(0)`, except for OPT, SIG, TKEY and TSIG records and the addresses inside a referral's zone. All the rest are required. A referral has NS records in its authority section, and either no answer, or only aliases and their signatures, with a CNAME that leads into the zone from outside. NOTES.md has the exact rule.
 
 Parsing and editing compress the names afresh, so check a TSIG or SIG(0) signature on the original packet, and sign last.
 
