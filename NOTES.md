@@ -1,15 +1,22 @@
 # Notes
 
+## Open questions
+- Should a reply be SERVFAIL when an *optional* OPT with an extended response code is left out for lack of room? The ticket only asks for that when the query has no OPT. So the OPT is reported like any other group, and the client sees just the code's low four bits. A parsed OPT is required, so this takes a caller who made it optional.
+- Should any answer to a question of type ANY (255) make the name servers beside it optional? No real record has that type, so they stay required.
+
 ## Rules that must always hold
 1. After any edit, every name that's left reads exactly as I gave it, down to its capital letters, and the rest of each record is unchanged.
 2. Every pointer leads backward, to the start of a name part, within its reach.
 3. My message is never larger than its limit.
 4. When space runs short, a group is kept or dropped whole, and I'm told of each one that's dropped.
-5. A required group is never dropped. If it can't fit, the edit is refused and my message is as it was.
-6. An optional group is dropped only if it doesn't fit beside the required groups and the more important ones that are kept. It's never dropped if it would make room to drop a less important group, alone or with all below it, and nor is the edit refused.
+5. An edit never drops a required group, and never sets TC. If the group can't fit, the edit is refused and my message is as it was.
+6. Unless a reply is truncated, an optional group is dropped only if it doesn't fit beside the required groups and the more important ones that are kept. It's never dropped if it would make room to drop a less important group, alone or with all below it, and nor is the edit refused.
 7. No packet that someone sends me can crash or hang my program.
 8. The addresses of servers inside a parsed referral's zone are required, whether or not an alias led there.
 9. In every type whose names the package knows, a name reads the same after any edit, or else the packet was refused.
+10. A reply that lacks a required group always has TC set, and making a reply sets TC for no other reason.
+11. A reply and its spare bytes never exceed the size that the client and I both take.
+12. Every record in a reply reads exactly as in my message, which stays as it was.
 
 ## Other rules
 - The format is DNS messages (RFC 1035), so a pointer reaches the first 16,384 bytes and a message has at most 65,535.
@@ -29,7 +36,12 @@
 - A packet may point to a name's final zero or to another pointer. The package never writes either.
 - A packet is refused if it's cut short, even with the TC flag set, or has bytes after its last record. So is one that would pass 65,535 bytes once it's compressed by these rules.
 - A referral has an NS record in its authority section, and its zone is the first such record's owner. Its answer is empty, or else has only CNAME and DNAME records and the RRSIG records that sign those types. One of those CNAMEs then has to lead into the zone from outside: its target is at or below the zone, and its owner isn't, ignoring case.
-- The package never sets the TC flag. A caller that gets `NoRoom` decides what to send.
+- A parsed set of NS records in the authority section, with its signatures, is `:optional(1)` if the packet is a response with opcode 0 and exactly one question, its answer has a record of the type asked for, and it isn't a referral. That record may have any name and class, and a signature counts only as an RRSIG. Signatures whose NS records aren't there stay required.
+- Only an OPT in the additional section counts for a reply. One in another section is an ordinary record.
+- If the query has no OPT, mine are taken out before anything else, and the rest of their groups stay. A group that loses its OPT is then ranked and reported by the records that are left, and doesn't stay in a truncated reply. If any of those OPTs had an extended response code, the reply is SERVFAIL.
+- A reply is truncated where an edit would be refused. It keeps the questions and each required group that holds an OPT, whole. An optional OPT is left out and reported.
+- Of a query's header, only the id is used. Its flags and its other records aren't looked at.
+- The spare bytes are only kept free as the reply is made. A later edit may use them.
 - In a message of over 16,384 bytes, even a removal can need room, and so drop groups or be refused.
 - A dropped group doesn't come back when there's room again. The caller can add it from the report.
 - Dropped groups are reported in the message's order.
