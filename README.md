@@ -53,7 +53,7 @@ A record is named by its section (`:answer`, `:authority` or `:additional`) and 
 
 A message of over 16,384 bytes can be larger without a group, if that group spells a name out for others that are beyond a pointer's reach. So with such a limit, an edit first looks for room from the least important group up, and a lesser group may stay because it lends a name. Trying every set of groups would take too long, so it can still miss a set that fits.
 
-**In a parsed message,** a group is the records with one section, name, type and class, with their RRSIG signatures. Additional groups are `:optional(0)`, except for OPT, SIG, TKEY and TSIG records and the addresses inside a referral's zone. All the rest are required. A referral has NS records in its authority section, and either no answer, or only aliases and their signatures, with a CNAME that leads into the zone from outside. NOTES.md has the exact rule.
+**In a parsed message,** a group is the records with one section, name, type and class, with their RRSIG signatures. Additional groups are `:optional(0)`, except for OPT, SIG, TKEY and TSIG records and the addresses inside a referral's zone. A set of NS records in the authority section is `:optional(1)` if the packet is a standard response to one question, has an answer of the type asked for, and isn't a referral. All the rest are required. A referral has NS records in its authority section, and either no answer, or only aliases and their signatures, with a CNAME that leads into the zone from outside. NOTES.md has the exact rule.
 
 Parsing and editing compress the names afresh, so check a TSIG or SIG(0) signature on the original packet, and sign last.
 

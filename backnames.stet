@@ -99,7 +99,8 @@ pub fn Message.new(id: u16, flags: u16, limit: Limit) -> Message {
 }
 
 // Reads a packet, and compresses its names afresh. The limit starts at 65,535, and nothing is
-// dropped. Each set of records becomes a group, and most additional ones are `:optional(0)`.
+// dropped. Each set of records becomes a group, and most additional ones are `:optional(0)`. The
+// name servers beside an answer are `:optional(1)`.
 pub fn Message.parse(packet: [u8]) -> Message fails Malformed | NoRoom {
   claim never panics
   claim terminates

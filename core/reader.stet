@@ -85,8 +85,9 @@ pub fn read_packet(packet: [u8]) -> Buffer fails Malformed | NoRoom {
 
   if packet.size < header_size { fail Malformed.truncated(0) }
   if packet.size > max_message_size { fail NoRoom { needed: packet.size, limit: max_message_size } }
+  flags = packet.load_be16(2)
   var reader = Reader {
-    buffer: Buffer(packet.load_be16(0), packet.load_be16(2), max_message_size),
+    buffer: Buffer(packet.load_be16(0), flags, max_message_size),
     ending_at: List.filled(min(packet.size, max_target + 1), none),
   }
 
@@ -117,7 +118,7 @@ pub fn read_packet(packet: [u8]) -> Buffer fails Malformed | NoRoom {
 
   if reader.at < packet.size { fail Malformed.trailing_bytes(reader.at) }
   spec contents = contents_of(rows_of(entries))
-  record_sets.assign_groups(edit entries, edit reader.buffer.endings, reader.buffer.source)
+  record_sets.assign_groups(edit entries, edit reader.buffer.endings, reader.buffer.source, flags)
   spec rows = rows_of(entries)
   prove are_orderly(rows) and contents_of(rows) == contents
   reader.buffer.fill(entries)

@@ -6,11 +6,15 @@ import ./entry { Entry, Part, record_head_size }
 import ./group { Group, Need }
 import ./name { max_name_size }
 
+// A standard response has the QR flag, and an opcode of 0.
+const response_flag: u16 = 0x8000
+const opcode_bits: u16 = 0x7800
+
 // A set has to be sent whole or not at all (RFC 2181, section 9). Its owner is in lower case.
 type SetKey { part: Part, owner: Ending, kind: u16, class: u16 }
 
 // Gives each set of records a group, with an id from 1 up to the number of entries.
-pub fn assign_groups(edit entries: [Entry], edit endings: Endings, source: [u8]) {
+pub fn assign_groups(edit entries: [Entry], edit endings: Endings, source: [u8], flags: u16) {
   proved require every entry in entries {
     entry.is_named_by(endings.wires) and entry.is_in(source) and entry.item.is_sound()
   }
@@ -60,6 +64,35 @@ pub fn assign_groups(edit entries: [Entry], edit endings: Endings, source: [u8])
       Group { id: position + 1, need: need_of(entry.part, key.kind, is_in_zone) }
     })
   }
+
+  if zone is none and answers_its_question(entries, source, flags) {
+    make_servers_optional(edit entries, source)
+  }
+}
+
+// Whether this is a standard response to one question, with an answer of the type asked for.
+fn answers_its_question(entries: [Entry], source: [u8], flags: u16) -> Bool {
+  if (flags & (response_flag | opcode_bits)) != response_flag { return false }
+  if entries.count(entry => entry.part == :question) != 1 { return false }
+  asked = entries[0].kind(source)
+  entries.any(entry => entry.part == :answer and entry.kind(source) == asked)
+}
+
+// A client that has its answer can do without the zone's servers, but they're worth more than their
+// addresses. This goes by the NS records themselves, since a set may have only signatures.
+fn make_servers_optional(edit entries: [Entry], source: [u8]) {
+  var ids = Set<Int>()
+  for entry in entries {
+    if is_server(entry, source) { ids.add(entry.group.id) }
+  }
+
+  for edit entry in entries {
+    if ids.has(entry.group.id) { entry.group.need = :optional(1) }
+  }
+}
+
+fn is_server(entry: Entry, source: [u8]) -> Bool {
+  entry.part == :authority and entry.kind(source) == kinds.ns
 }
 
 // A group's id is one more than the position of its first entry, which is among the first few.
@@ -94,8 +127,7 @@ fn referral_zone(entries: [Entry], edit endings: Endings, source: [u8]) -> Endin
     return none
   }
 
-  server =
-    try entries.first_where(entry => entry.part == :authority and entry.kind(source) == kinds.ns)
+  server = try entries.first_where(entry => is_server(entry, source))
   zone = endings.lower_case(server.owner)
   if not entries.any(entry => entry.part == :answer) { return zone }
 

@@ -1,23 +1,7 @@
 import backnames { Message, Name, Need, NoRoom, Question, Record, Section }
 import random { Rng }
 import backnames/kinds
-import ./samples { address, alias, asking }
-
-// Returns the message as a relay would get it, with no trace of the groups that it was built with.
-fn received(
-  answer: [Record],
-  authority: [Record],
-  additional: [Record],
-  asked: Str = "w.ex",
-  kind: u16 = kinds.a,
-) -> Message {
-  var message = Message(0x1234, 0x8180, 65_535)
-  expect message.add_question(Question { name: Name(asked), kind }) == []
-  expect message.add(:answer, answer, :required) == []
-  expect message.add(:authority, authority, :required) == []
-  expect message.add(:additional, additional, :required) == []
-  Message.parse(message.bytes())
-}
+import ./samples { address, alias, asking, full, received }
 
 fn needs(message: Message, section: Section) -> List<Need?> {
   List.filled_by(message.count(section), index => message.need(section, index))
@@ -45,11 +29,11 @@ test "a group is the records with one section, name, type and class, and their s
   expect groups == [set, [others[0], others[2]], [others[1]], [others[3]]]
 }
 
-test "answers, authority and records about the message itself are required" {
+test "answers and records about the message itself are required" {
   about = [kinds.opt, kinds.sig, kinds.tkey, kinds.tsig].map(kind => Record(Name("."), kind, 0, []))
   server = Record.ns(Name("ex"), 60, Name("n.ex"))
   message = received([address("w.ex")], [server], [address("n.ex")] + about)
-  expect needs(message, :answer) == [:required] and needs(message, :authority) == [:required]
+  expect needs(message, :answer) == [:required] and needs(message, :authority) == [:optional(1)]
   expect needs(message, :additional) == [:optional(0), :required, :required, :required, :required]
 }
 
@@ -130,6 +114,61 @@ test "a referral may follow a signed DNAME, in any case" {
   expect needs(message, :additional) == [:required, :optional(0)]
 }
 
+test "the name servers beside an answer go to make room" {
+  var message = full()
+  expect message.bytes().size == 796
+  expect message.set_limit(512).map(left_out => left_out.priority) == [1, 0, 0, 0, 0, 0, 0]
+  expect message.bytes().size == 506 and message.flags() == 0x8180
+}
+
+test "they stay if the type asked for isn't answered, or in an update or a query" {
+  var message = each(full(kind: kinds.aaaa), full(flags: 0xa800), full(flags: 0x0100))
+  expect message.set_limit(512) fails NoRoom { needed: 588, limit: 512 }
+}
+
+test "of the flags, only QR and the opcode matter to the name servers" {
+  bit = each(0..16)
+  message = full(flags: 0x8000 ^ (u16(1) << bit))
+  expect message.need(:authority, 0) == if bit >= 11 { :required } else { :optional(1) }
+}
+
+test "the name servers stay unless there's exactly one question" {
+  var sent = Message(1, 0x8180, 512)
+  count = each(0..3)
+  for _ in 0..count {
+    expect sent.add_question(Question { name: Name("w.ex"), kind: kinds.a }) == []
+  }
+
+  expect sent.add(:answer, [address("w.ex")], :required) == []
+  expect sent.add(:authority, [Record.ns(Name("ex"), 60, Name("n.ex"))], :required) == []
+  expect Message.parse(sent.bytes()).need(:authority, 0)
+    == if count == 1 { :optional(1) } else { :required }
+}
+
+test "name servers take their signatures with them, and the rest of the authority is required" {
+  set = [signature("EX", kinds.ns), Record.ns(Name("ex"), 60, Name("n.ex"))]
+  others = [signature("other", kinds.ns), address("ex"), signature("ex", kinds.a)]
+  var message = received([address("w.ex"), set[1]], set[..] + others, [set[1]])
+  expect needs(message, :answer) == [:required, :required]
+  expect needs(message, :authority) == [:optional(1), :optional(1), :required, :required, :required]
+  expect needs(message, :additional) == [:optional(0)]
+  expect message.remove_group(:authority, 0) == [] and message.records(:authority) == others
+}
+
+test "a signature only answers a question for signatures" {
+  server = Record.ns(Name("ex"), 60, Name("n.ex"))
+  (kind, need) = each((kinds.a, Need.required), (kinds.rrsig, Need.optional(1)))
+  message = received([signature("w.ex", kinds.a)], [server], [], kind: kind)
+  expect needs(message, :authority) == [need]
+}
+
+test "a referral keeps its name servers, even if its alias is of the type asked for" {
+  server = Record.ns(Name("shop.ex"), 60, Name("n.shop.ex"))
+  (target, need) = each(("w.shop.ex", Need.required), ("w.other", Need.optional(1)))
+  message = received([alias("w.ex", target)], [server], [], kind: kinds.cname)
+  expect needs(message, :authority) == [need]
+}
+
 test "a group that's added after parsing is a new one" {
   var message = received([], [], [address("a"), address("b")])
   for host in 0..4 {
@@ -178,6 +217,10 @@ fn set_kind(record: Record) -> u16 {
   }
 }
 
+fn are_in_one_set(one: Record, other: Record) -> Bool {
+  one.owner.matches(other.owner) and set_kind(one) == set_kind(other) and one.class == other.class
+}
+
 fn referral_zone(answer: [Record], authority: [Record]) -> Name? {
   zone = (try authority.first_where(record => record.kind == kinds.ns)).owner
   has_only_aliases = answer.all(record => set_kind(record) is 5 | 39)
@@ -204,10 +247,18 @@ fn check_any_message(edit rng: Rng) {
 
   authority = List.filled_by(rng.below(4), _ => any_record(edit rng))
   additional = List.filled_by(8, _ => any_record(edit rng))
-  message = received(answer, authority, additional, any_name(edit rng), any_kind(edit rng))
+  asked = [any_kind(edit rng), kinds.cname][rng.below(2)]
+  message = received(answer, authority, additional, any_name(edit rng), asked)
   zone = referral_zone(answer, authority)
 
-  expect (needs(message, :answer) + needs(message, :authority)).all(need => need == :required)
+  expect needs(message, :answer).all(need => need == :required)
+  is_answered = zone is none and answer.any(record => record.kind == asked)
+  for index, record in authority {
+    has_server = authority.any(other => other.kind == kinds.ns and are_in_one_set(other, record))
+    expect message.need(:authority, index)
+      == if is_answered and has_server { :optional(1) } else { :required }
+  }
+
   for index, record in additional {
     kind = set_kind(record)
     is_glue = (kind == kinds.a or kind == kinds.aaaa)
@@ -219,11 +270,8 @@ fn check_any_message(edit rng: Rng) {
     var rest = copy message
     expect rest.remove_group(:additional, index) == []
     expect rest.records(:answer) == answer and rest.records(:authority) == authority
-    expect rest.records(:additional) == additional.filter(other => {
-      not (other.owner.matches(record.owner)
-        and set_kind(other) == kind
-        and other.class == record.class)
-    })
+    expect rest.records(:additional)
+      == additional.filter(other => not are_in_one_set(other, record))
   }
 }
 

@@ -10,6 +10,39 @@ pub fn alias(owner: Str, target: Str) -> Record { Record.cname(Name(owner), 60, 
 // A record that takes 11 bytes more than `size`, and shares no ending.
 pub fn filler(size: Size) -> Record { Record(Name("."), kinds.txt, 0, List.filled(size, u8(0xc0))) }
 
+// Returns the message as a relay would get it, with no trace of the groups that it was built with.
+pub fn received(
+  answer: [Record],
+  authority: [Record],
+  additional: [Record],
+  asked: Str = "w.ex",
+  kind: u16 = kinds.a,
+  flags: u16 = 0x8180,
+) -> Message {
+  var message = Message(1, flags, 65_535)
+  expect message.add_question(Question { name: Name(asked), kind }) == []
+  expect message.add(:answer, answer, :required) == []
+  expect message.add(:authority, authority, :required) == []
+  expect message.add(:additional, additional, :required) == []
+  Message.parse(message.bytes())
+}
+
+// An OPT record has its sender's largest size in place of a class. This one takes 11 bytes.
+pub fn opt(size: u16 = 1232, ttl: u32 = 0) -> Record {
+  Record(Name("."), kinds.opt, ttl, [], class: size)
+}
+
+pub const www = "www.example.com"
+
+pub fn www_addresses(count: u8) -> List<Record> { List.filled_by(count, i => address(www, u8(i))) }
+
+// An answer of 796 bytes, with 20 addresses, 13 name servers, an address for each, and an OPT.
+pub fn full(kind: u16 = kinds.a, flags: u16 = 0x8180) -> Message {
+  hosts = List.filled_by(13, i => "{Char(u8('a' + i))}.gtld-servers.net")
+  servers = hosts.map(host => Record.ns(Name("example.com"), 60, Name(host)))
+  received(www_addresses(20), servers, hosts.map(host => address(host)) + [opt()], www, kind, flags)
+}
+
 pub fn asking(name: Str, limit: Limit = 512) -> Message {
   var message = Message(0x1234, 0x8180, limit)
   expect message.add_question(Question { name: Name(name), kind: kinds.a }) == []
