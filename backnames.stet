@@ -10,6 +10,7 @@ import ./core/group { Group, questions }
 import ./core/name
 import ./core/reader
 import ./core/record
+import ./core/reply { make_reply }
 import ./proofs/laid_out { end_of, laid_out_around }
 import ./proofs/lesser_first { new_group_is_an_offer, offer_keeps_its_betters }
 import ./proofs/round_trip { message_reads_back }
@@ -33,6 +34,12 @@ pub type LeftOut = buffer.LeftOut
 pub type Limit = buffer.Limit
 pub type NoRoom = buffer.NoRoom
 pub type Malformed = reader.Malformed
+pub type Transport = reply.Transport
+pub type BadQuery = reply.BadQuery
+pub type Omitted = buffer.Omitted
+
+// A message for one client, and the groups that it lacks, in the full message's order.
+pub data Reply { message: Message, left_out: List<Omitted> }
 
 pub data BadIndex { index: Int, count: Size }
 
@@ -480,6 +487,19 @@ pub fn Message.replace(edit self, section: Section, index: Int, record: Record) 
   }
 
   @splice(position, position + 1, [entry], proof_only(wanted))
+}
+
+// Makes the reply to a client's query, in a size that both sides take, with `spare` bytes of that
+// left free for a signature.
+pub fn Message.reply_to(
+  self,
+  query: Message,
+  transport: Transport,
+  largest: Limit,
+  spare: u16 = 0,
+) -> Reply fails BadQuery | NoRoom {
+  (buffer, left_out) = make_reply(@buffer, query.buffer, transport, largest, spare)
+  Reply { message: Message { buffer, last_group_id: @last_group_id }, left_out }
 }
 
 spec fn renamed(rows: [Row], at: Int, owner: Name) -> [Row] {

@@ -44,6 +44,9 @@ pub type Limit = Int where header_size <= it <= max_message_size
 // them.
 pub data LeftOut { section: Section, priority: Int, records: List<Record> }
 
+// A group that a reply lacks. Unlike an edit, a reply can leave out a required one.
+pub data Omitted { section: Section, need: Need, records: List<Record> }
+
 // The questions and the required groups alone would have needed this many bytes.
 pub data NoRoom { needed: Size, limit: Size }
 

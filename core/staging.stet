@@ -23,6 +23,22 @@ pub spec fn Buffer.is_staging(self, entry: Entry) -> Bool {
     and entry.head_at + entry.head_size == entry.end == @source.size
 }
 
+// Returns an empty buffer in which all of this one's entries are staged.
+pub fn Buffer.restaged(self, id: u16, flags: u16, limit: Limit) -> Buffer {
+  var buffer = Buffer {
+    bytes: empty_header(limit),
+    limit,
+    entries: [],
+    endings: @endings,
+    source: @bytes,
+  }
+
+  buffer.endings.forget_from(0)
+  buffer.set_id(id)
+  buffer.set_flags(flags)
+  buffer
+}
+
 // Returns an entry for the next splice, as do the other `stage` methods.
 pub fn Buffer.stage(edit self, part: Part, group: Group, owner: Ending, head: [u8]) -> Entry {
   proved require @bytes.size <= @source.size and owner < @endings.wires.size

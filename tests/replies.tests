@@ -1,0 +1,124 @@
+import backnames {
+  BadQuery, Message, Name, Need, NoRoom, Omitted, Question, Record, Section, Transport,
+}
+import backnames/kinds
+import ./samples { address, asking, filler, full, opt, received, www, www_addresses }
+
+// An answer of 684 bytes, none of which is optional.
+fn big() -> Message { received(www_addresses(40), [], [opt()], www) }
+
+fn query_of(questions: [Question], additional: [Record]) -> Message {
+  var query = Message(9, 0x0100, 65_535)
+  for question in questions { expect query.add_question(question) == [] }
+  expect query.add(:additional, additional, :required) == []
+  Message.parse(query.bytes())
+}
+
+fn query(additional: [Record], name: Str = www, kind: u16 = kinds.a, class: u16 = 1) -> Message {
+  query_of([Question { name: Name(name), kind, class }], additional)
+}
+
+fn each_omitted(need: Need, records: [Record]) -> List<Omitted> {
+  records.map(record => Omitted { section: :additional, need, records: [record] })
+}
+
+test "a client with room for everything gets it, under its own id" {
+  reply = full().reply_to(query([opt(4096)]), :udp, 1232)
+  expect reply.left_out == [] and reply.message.bytes().size == 796
+  expect reply.message.limit() == 1232 and reply.message.id() == 9
+  expect reply.message.flags() == 0x8180 and reply.message.bytes()[2..] == full().bytes()[2..]
+}
+
+test "a small client gets the answer and the addresses that fit, and my message stays as it was" {
+  mine = full()
+  reply = mine.reply_to(query([opt(100)]), :udp, 1232)
+  expect reply.message.bytes().size == 506 and reply.message.limit() == 512
+  expect reply.message.flags() == 0x8180 and reply.message.records(:answer) == www_addresses(20)
+  expect reply.message.count(:authority) == 0
+  expect reply.message.records(:additional) == mine.records(:additional)[..7] + [opt()]
+  expect reply.left_out
+    == [Omitted { section: :authority, need: :optional(1), records: mine.records(:authority) }]
+      + each_omitted(:optional(0), mine.records(:additional)[7..13])
+  expect mine.bytes().size == 796 and mine.id() == 1
+}
+
+test "by UDP the size is the smaller of mine and the client's, and by TCP it's mine" {
+  (transport, additional, largest, size) = each(
+    (Transport.udp, List<Record>(), 1232, 512),
+    (Transport.udp, List<Record>(), 100, 100),
+    (Transport.udp, [opt(each(0, 511, 512))].list(), 1232, 512),
+    (Transport.udp, [address("a"), opt(513)].list(), 1232, 513),
+    (Transport.udp, [opt(1233)].list(), 1232, 1232),
+    (Transport.udp, [opt(65_535)].list(), 65_535, 65_535),
+    (Transport.tcp, List<Record>(), 1232, 1232),
+    (Transport.tcp, [opt(600)].list(), 65_535, 65_535),
+  )
+  expect asking(www, 33).reply_to(query(additional), transport, largest).message.limit() == size
+}
+
+test "a query's OPT only counts in its additional section" {
+  var asked = query([])
+  expect asked.add(each(Section.answer, Section.authority), [opt(4096), opt(4096)], :required) == []
+  expect asking(www).reply_to(asked, :udp, 1232).message.limit() == 512
+}
+
+test "an answer that just fits is whole" {
+  reply = big().reply_to(query([opt(684)]), :udp, 1232)
+  expect reply.left_out == [] and reply.message.bytes()[2..] == big().bytes()[2..]
+}
+
+test "the question has the client's capitals and the records their own, whatever my own limit" {
+  var mine = big()
+  expect mine.set_limit(each(684, 65_535)) == []
+  reply = mine.reply_to(query([opt(699)], "wWw.ExAmPle.cOm"), :udp, 1232)
+  expect reply.left_out == [] and reply.message.bytes().size == 699
+  expect reply.message.questions() == [Question { name: Name("wWw.ExAmPle.cOm"), kind: kinds.a }]
+  expect reply.message.records(:answer) == www_addresses(40)
+}
+
+test "the spare bytes are left free, and a later edit can use them" {
+  var reply = full().reply_to(query([opt(895)]), :udp, 1232, spare: 100)
+  expect reply.left_out == each_omitted(:optional(0), [address("m.gtld-servers.net")])
+  expect reply.message.bytes().size == 780 and reply.message.limit() == 895
+  expect reply.message.add(:additional, [filler(89)], :required) == []
+  expect reply.message.bytes().size == 880
+}
+
+test "a reply keeps my groups and their needs, and a group that's added to it is a new one" {
+  var mine = asking(www)
+  expect mine.add(:additional, [address("a"), address("b")], :optional(7)) == []
+  expect mine.insert(:additional, 1, [address("c")], :optional(7)) == []
+
+  var reply = mine.reply_to(query([]), :udp, 1232).message
+  expect reply.add(:additional, [address("d")], :optional(7)) == []
+  expect reply.need(:additional, 2) == :optional(7) and reply.remove_group(:additional, 0) == []
+  expect reply.records(:additional) == [address("c"), address("d")]
+}
+
+test "a query with other questions is refused for that, before its OPT records are counted" {
+  additional = List.filled(each(0..3), opt())
+  asked = each(
+    query(additional, kind: kinds.aaaa),
+    query(additional, "mail.example.com"),
+    query(additional, class: 3),
+    query_of([], additional),
+    query_of(full().questions().repeat(2), additional),
+  )
+  expect full().reply_to(asked, :udp, 1232) fails BadQuery.other_questions
+}
+
+test "several questions have to come in my order" {
+  questions = ["a", "b", "c"].map(name => Question { name: Name(name), kind: kinds.a })
+  mine = query_of(questions, [])
+  expect mine.reply_to(mine, :udp, 512).message.questions() == questions
+  expect mine.reply_to(
+    query_of([questions[0], questions[2], questions[1]], []),
+    :udp,
+    512,
+  ) fails BadQuery.other_questions
+}
+
+test "a query with two OPT records is refused, even by TCP" {
+  expect full()
+    .reply_to(query([opt(), opt()]), each(Transport.all), 1232) fails BadQuery.several_opts
+}
