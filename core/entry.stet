@@ -222,6 +222,8 @@ pub fn Entry.kind(self, source: [u8]) -> u16 { source.load_be16(@head_at) }
 
 pub fn Entry.class(self, source: [u8]) -> u16 { source.load_be16(@head_at + 2) }
 
+pub fn Entry.ttl(self, source: [u8]) -> u32 { source.load_be32(@head_at + 4) }
+
 pub fn Entry.question(self, endings: Endings, source: [u8]) -> Question {
   proved require @item.is_sound() and @is_named_by(endings.wires) and @is_in(source)
   claim if @part == :question { question_content(result) == @item.content() }

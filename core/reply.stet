@@ -10,6 +10,9 @@ import ./entry { Entry }
 // Every client takes this much by UDP (RFC 6891, section 6.2.5).
 const min_udp_size = 512
 
+const response_code_bits: u16 = 0x000f
+const server_failure: u16 = 2
+
 pub type Transport = udp | tcp
 
 pub type BadQuery = other_questions | several_opts
@@ -64,17 +67,32 @@ fn size_for(query: Buffer, transport: Transport, largest: Limit) -> Limit {
   min(largest, max(Int(opt.class(query.bytes)), min_udp_size))
 }
 
+// An OPT record has a response code's high bits in the top byte of its time to live. Without that
+// record, the low bits alone would tell of another outcome.
+fn flags_without_opts(full: Buffer) -> u16 {
+  flags = full.bytes.load_be16(2)
+  has_extended_code =
+    full.entries.any(entry => is_opt(entry, full.bytes) and entry.ttl(full.bytes) >> 24 != 0)
+  if has_extended_code { (flags & ~response_code_bits) | server_failure } else { flags }
+}
+
 // An empty reply, and the entries that it would have if there were room for them all.
 type Draft { buffer: Buffer, wanted: List<Entry> }
 
 fn Draft.new(full: Buffer, query: Buffer, limit: Limit) -> Draft {
-  var buffer = full.restaged(query.bytes.load_be16(0), full.bytes.load_be16(2), limit)
-  var wanted = copy full.entries
+  // A client that sent no OPT record mustn't get one (RFC 6891, section 7).
+  takes_opts = query.entries.any(entry => is_opt(entry, query.bytes))
+  flags = if takes_opts { full.bytes.load_be16(2) } else { flags_without_opts(full) }
+  var buffer = full.restaged(query.bytes.load_be16(0), flags, limit)
+  var questions = List<Entry>()
   for position in 0..query.count(:question) {
-    wanted[position] = buffer.stage_question(query.question(position))
+    questions.push(buffer.stage_question(query.question(position)))
   }
 
-  Draft { buffer, wanted }
+  records = full.entries[full.count(:question)..].filter(
+    entry => takes_opts or not is_opt(entry, full.bytes)
+  )
+  Draft { buffer, wanted: questions + records }
 }
 
 // Keeps what fits the draft's limit, and then raises that to `size`.

@@ -31,11 +31,13 @@ test "a client with room for everything gets it, under its own id" {
 
 test "a small client gets the answer and the addresses that fit, and my message stays as it was" {
   mine = full()
-  reply = mine.reply_to(query([opt(100)]), :udp, 1232)
-  expect reply.message.bytes().size == 506 and reply.message.limit() == 512
+  (opts, client_opts, size) =
+    each((List<Record>(), List<Record>(), 495), ([opt()].list(), [opt(100)].list(), 506))
+  reply = mine.reply_to(query(client_opts), :udp, 1232)
+  expect reply.message.bytes().size == size and reply.message.limit() == 512
   expect reply.message.flags() == 0x8180 and reply.message.records(:answer) == www_addresses(20)
   expect reply.message.count(:authority) == 0
-  expect reply.message.records(:additional) == mine.records(:additional)[..7] + [opt()]
+  expect reply.message.records(:additional) == mine.records(:additional)[..7] + opts
   expect reply.left_out
     == [Omitted { section: :authority, need: :optional(1), records: mine.records(:authority) }]
       + each_omitted(:optional(0), mine.records(:additional)[7..13])
@@ -121,4 +123,46 @@ test "several questions have to come in my order" {
 test "a query with two OPT records is refused, even by TCP" {
   expect full()
     .reply_to(query([opt(), opt()]), each(Transport.all), 1232) fails BadQuery.several_opts
+}
+
+test "a client that sent no OPT gets none, and isn't told" {
+  reply = full().reply_to(query([]), :tcp, each(785, 65_535))
+  expect reply.left_out == [] and reply.message.bytes().size == 785
+  expect reply.message.flags() == 0x8180
+  expect reply.message.records(:additional) == full().records(:additional)[..13]
+}
+
+test "a client that sent an OPT gets mine as they are, or none if I have none" {
+  opts = List.filled_by(each(0..3), i => opt(u16(600 + i), 0x8000))
+  reply = received([], [], opts, www).reply_to(query([opt(4096)]), :udp, 1232)
+  expect reply.message.records(:additional) == opts
+}
+
+test "taking my OPT records out leaves the rest of their groups, and those in other sections" {
+  var mine = asking(www)
+  expect mine.add(:answer, [opt(ttl: 0x0100_0000)], :required) == []
+  expect mine.add(:additional, [opt(), address("a"), opt(), address("b")], :optional(3)) == []
+
+  reply = mine.reply_to(query([]), :udp, 1232)
+  expect reply.left_out == [] and reply.message.flags() == 0x8180
+  expect reply.message.records(:answer) == mine.records(:answer)
+  expect reply.message.records(:additional) == [address("a"), address("b")]
+  expect mine.reply_to(query([]), :udp, 60).left_out
+    == [Omitted { section: :additional, need: :optional(3), records: [address("a"), address("b")] }]
+}
+
+test "an extended response code becomes SERVFAIL for a client that can't be told it" {
+  mine = received([], [], [opt(ttl: 0x0100_0000)], www, flags: 0x8187)
+  plain = mine.reply_to(query([]), :udp, 1232).message
+  expect plain.bytes().size == 33 and plain.flags() == 0x8182
+
+  extended = mine.reply_to(query([opt(1232)]), :udp, 1232).message
+  expect extended.bytes().size == 44 and extended.flags() == 0x8187
+}
+
+test "only the top byte of an OPT's time to live is a response code, in any of my OPT records" {
+  bit = each(0..32)
+  mine = received([], [], [opt(), opt(ttl: u32(1) << bit), opt()], www, flags: 0xffff)
+  expect mine.reply_to(query([]), :udp, 1232).message.flags()
+    == if bit >= 24 { 0xfff2 } else { 0xffff }
 }
