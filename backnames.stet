@@ -490,7 +490,8 @@ pub fn Message.replace(edit self, section: Section, index: Int, record: Record) 
 }
 
 // Makes the reply to a client's query, in a size that both sides take, with `spare` bytes of that
-// left free for a signature.
+// left free for a signature. If the required groups don't fit, the reply is truncated and has TC
+// set.
 pub fn Message.reply_to(
   self,
   query: Message,

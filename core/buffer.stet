@@ -15,7 +15,7 @@ import ../specs/labels { joined, wire_is_labels }
 import ../specs/meaning { Content, count_before }
 import ../specs/outcome {
   dropping_is_an_outcome, has_group, is_outcome, is_refusal, is_report_of,
-  keeping_all_is_an_outcome, reports_the_rest, rows_of_some, tells_of,
+  keeping_all_is_an_outcome, reports_the_rest, rows_of_some, tells_of, with_needs,
 }
 import ../specs/plan { Item, empty_plan, items_in_turn, more_items_extend, plan_of }
 import ../specs/rows { Row, are_orderly, rows_give_items, rows_of, size_of, some_are_orderly }
@@ -47,7 +47,8 @@ pub data LeftOut { section: Section, priority: Int, records: List<Record> }
 // A group that a reply lacks. Unlike an edit, a reply can leave out a required one.
 pub data Omitted { section: Section, need: Need, records: List<Record> }
 
-// The questions and the required groups alone would have needed this many bytes.
+// The questions and the required groups alone would have needed this many bytes. For a reply, it's
+// what a truncated one would have needed, with its spare bytes.
 pub data NoRoom { needed: Size, limit: Size }
 
 NoRoom is Shown {
@@ -207,8 +208,8 @@ pub fn Buffer.kind(self, position: Size) -> u16 {
   @entries[position].kind(@bytes)
 }
 
-// Gives an empty buffer all these entries, or else fails.
-pub fn Buffer.fill(edit self, take entries: List<Entry>) fails NoRoom {
+// Gives an empty buffer all these entries, or fails if they wouldn't leave `spare` bytes free.
+pub fn Buffer.fill(edit self, take entries: List<Entry>, spare: u16 = 0) fails NoRoom {
   require @entries.is_empty()
   proved require @is_ready() and are_named_by(entries, @endings.wires)
   proved require every entry in entries { @can_move(entry, header_size) }
@@ -217,9 +218,9 @@ pub fn Buffer.fill(edit self, take entries: List<Entry>) fails NoRoom {
   claim @limit == old @limit and @keeps_id_and_flags(old self)
 
   size = place_all(entries, edit @endings, header_size)
-  if size > @limit {
+  if size + spare > @limit {
     @abandon_edit()
-    fail NoRoom { needed: size, limit: @limit }
+    fail NoRoom { needed: size + spare, limit: @limit }
   }
 
   add_to_counts(edit @bytes, entries, 1)
@@ -350,7 +351,7 @@ fn Buffer.refit(edit self, wanted: [Entry], limit: Limit) -> List<LeftOut> fails
 
   report = @report(left_out)
   prove is_outcome(rows_of(wanted), limit, rows_of(kept), report) by {
-    dropping_is_an_outcome(rows_of(wanted), group => is_dropped(group, dropped), report)
+    dropping_is_an_outcome(rows_of(wanted), group => is_dropped(group, dropped), with_needs(report))
   }
 
   @replace_entries(0, @entries.size, kept)
@@ -371,6 +372,27 @@ fn Buffer.report(self, left_out: [Entry]) -> List<LeftOut> {
   proved require are_orderly(rows_of(left_out))
     and every entry in left_out { entry.group.need != :required }
   claim result.is_empty() == left_out.is_empty()
+  claim reports_the_rest(rows_of(left_out), [], with_needs(result))
+
+  var report = List<LeftOut>()
+  for group in take @omissions(left_out) {
+    :optional(priority) = group.need else panic("an edit never drops a required group")
+    report.push(LeftOut { section: group.section, priority, records: take group.records })
+  }
+
+  report
+}
+
+// Sorts some staged entries into their groups, in the order in which those begin.
+pub fn Buffer.omissions(self, left_out: [Entry]) -> List<Omitted> {
+  proved require are_named_by(left_out, @endings.wires)
+  proved require every entry in left_out {
+    entry.is_in(@source) and entry.head_size <= max_record_head
+  }
+
+  proved require are_orderly(rows_of(left_out))
+    and every entry in left_out { entry.part != :question }
+  claim result.is_empty() == left_out.is_empty()
   claim reports_the_rest(rows_of(left_out), [], result)
 
   spec rows = rows_of(left_out)
@@ -383,7 +405,7 @@ fn Buffer.report(self, left_out: [Entry]) -> List<LeftOut> {
     any pair in groups { pair.0 == entry.group }
   }
 
-  var report = List<LeftOut>()
+  var report = List<Omitted>()
   report.reserve(groups.size)
   for done, (group, members) in groups {
     invariant report.size == done and every i in 0..done { tells_of(report[i], groups[i].0, rows) }
@@ -391,9 +413,12 @@ fn Buffer.report(self, left_out: [Entry]) -> List<LeftOut> {
     proof rows_of_some(left_out, other => other == group)
     prove every entry in members { left_out.has(entry) and entry.group == group }
     prove every entry in members { entry.part == members[0].part and entry.part != :question }
-    :optional(priority) = group.need else panic("a required group is never dropped")
     section = section_of(members[0].part)
-    report.push(LeftOut { section, priority, records: records_of(members, @endings, @source) })
+    report.push(Omitted {
+      section,
+      need: group.need,
+      records: records_of(members, @endings, @source),
+    })
   }
 
   prove every pair in groups { left_out.has(pair.1[0]) and pair.1[0].group == pair.0 }

@@ -6,10 +6,12 @@
 import ../kinds
 import ./buffer { Buffer, Limit, NoRoom, Omitted }
 import ./entry { Entry }
+import ./group { questions }
 
 // Every client takes this much by UDP (RFC 6891, section 6.2.5).
 const min_udp_size = 512
 
+const truncated_flag: u16 = 0x0200
 const response_code_bits: u16 = 0x000f
 const server_failure: u16 = 2
 
@@ -37,19 +39,19 @@ pub fn make_reply(
   if query.entries.count(entry => is_opt(entry, query.bytes)) > 1 { fail BadQuery.several_opts }
 
   size = size_for(query, transport, largest)
-  room = Limit.of(size - spare) else fail NoRoom { needed: full.bytes.size + spare, limit: size }
-  Draft(full, query, room).fit(size)
+  if Limit.of(size - spare) is some(room) and Draft(full, query, room).fit(size) is some(reply) {
+    return reply
+  }
+
+  Draft(full, query, size).truncate(spare)
 }
 
 fn have_same_questions(full: Buffer, query: Buffer) -> Bool {
   if full.count(:question) != query.count(:question) { return false }
   for position in 0..full.count(:question) {
     (ours, theirs) = (full.question(position), query.question(position))
-    if not (ours.name.matches(theirs.name)
-        and ours.kind == theirs.kind
-        and ours.class == theirs.class) {
-      return false
-    }
+    if not ours.name.matches(theirs.name) { return false }
+    if ours.kind != theirs.kind or ours.class != theirs.class { return false }
   }
 
   true
@@ -84,26 +86,42 @@ fn Draft.new(full: Buffer, query: Buffer, limit: Limit) -> Draft {
   takes_opts = query.entries.any(entry => is_opt(entry, query.bytes))
   flags = if takes_opts { full.bytes.load_be16(2) } else { flags_without_opts(full) }
   var buffer = full.restaged(query.bytes.load_be16(0), flags, limit)
-  var questions = List<Entry>()
+  var asked = List<Entry>()
   for position in 0..query.count(:question) {
-    questions.push(buffer.stage_question(query.question(position)))
+    asked.push(buffer.stage_question(query.question(position)))
   }
 
   records = full.entries[full.count(:question)..].filter(
     entry => takes_opts or not is_opt(entry, full.bytes)
   )
-  Draft { buffer, wanted: questions + records }
+  Draft { buffer, wanted: asked + records }
 }
 
-// Keeps what fits the draft's limit, and then raises that to `size`.
-fn Draft.fit(take self, size: Limit) -> (Buffer, List<Omitted>) fails NoRoom {
-  report = @buffer.splice(0, 0, @wanted)
+// Keeps what fits the draft's limit, and then raises that to `size`. Returns none if the required
+// groups don't fit.
+fn Draft.fit(take self, size: Limit) -> (Buffer, List<Omitted>)? {
+  report = @buffer.splice(0, 0, @wanted) catch NoRoom(_) { return none }
   _ = @buffer.set_limit(size)
-  omitted = report.map(group => Omitted {
-    section: group.section,
-    need: :optional(group.priority),
-    records: group.records,
+  omitted = report.map(left_out => Omitted {
+    section: left_out.section,
+    need: :optional(left_out.priority),
+    records: left_out.records,
   })
 
+  (take @buffer, omitted)
+}
+
+// Keeps just the questions and the required groups that hold an OPT record, and sets TC.
+fn Draft.truncate(take self, spare: u16) -> (Buffer, List<Omitted>) fails NoRoom {
+  var staying = Set.of([questions.id])
+  for entry in @wanted {
+    if entry.group.need == :required and is_opt(entry, @buffer.source) {
+      staying.add(entry.group.id)
+    }
+  }
+
+  omitted = @buffer.omissions(@wanted.filter(entry => not staying.has(entry.group.id)))
+  @buffer.fill(@wanted.filter(entry => staying.has(entry.group.id)), spare)
+  @buffer.set_flags(@buffer.bytes.load_be16(2) | truncated_flag)
   (take @buffer, omitted)
 }

@@ -1,7 +1,7 @@
 // What an edit may do when space runs short, for claims. `wanted` has the rows as the edit would
 // leave them if there were no limit, and `kept` has them as it does leave them.
 
-import ../core/buffer { LeftOut, NoRoom }
+import ../core/buffer { LeftOut, NoRoom, Omitted }
 import ../core/entry { Entry, part_of, record_content }
 import ../core/group { Group }
 import ./rows { Row, are_orderly, rows_of, size_of, some_are_orderly }
@@ -17,11 +17,11 @@ pub spec fn keeps_whole_groups(wanted: [Row], kept: [Row]) -> Bool {
 }
 
 // The report tells once of each dropped group, even if two have the same records, and of no other.
-pub spec fn reports_the_rest(wanted: [Row], kept: [Row], report: [LeftOut]) -> Bool {
+pub spec fn reports_the_rest(wanted: [Row], kept: [Row], report: [Omitted]) -> Bool {
   any groups: [Group] { is_report_of(groups, wanted, kept, report) }
 }
 
-pub spec fn is_report_of(groups: [Group], wanted: [Row], kept: [Row], report: [LeftOut]) -> Bool {
+pub spec fn is_report_of(groups: [Group], wanted: [Row], kept: [Row], report: [Omitted]) -> Bool {
   groups.size == report.size
     and (every row in wanted { has_group(kept, row.group) != groups.has(row.group) })
     and every j, group in groups {
@@ -29,14 +29,23 @@ pub spec fn is_report_of(groups: [Group], wanted: [Row], kept: [Row], report: [L
     }
 }
 
-// Whether this has the group's section and priority, and all its records in order.
-pub spec fn tells_of(left_out: LeftOut, group: Group, rows: [Row]) -> Bool {
+// Whether this has the group's section and need, and all its records in order.
+pub spec fn tells_of(left_out: Omitted, group: Group, rows: [Row]) -> Bool {
   members = rows.filter(row => row.group == group)
-  group.need == :optional(left_out.priority)
+  group.need == left_out.need
     and left_out.records.size == members.size
     and every i, member in members {
       record_content(part_of(left_out.section), left_out.records[i]) == member.content
     }
+}
+
+// An edit's report has just priorities, as all the groups in it are optional.
+pub spec fn with_needs(report: [LeftOut]) -> [Omitted] {
+  report.map(group => Omitted {
+    section: group.section,
+    need: :optional(group.priority),
+    records: group.records,
+  })
 }
 
 // A group is dropped only if it doesn't fit beside its rivals.
@@ -106,7 +115,7 @@ pub spec fn is_outcome(wanted: [Row], limit: Int, kept: [Row], report: [LeftOut]
   opaque
 
   keeps_whole_groups(wanted, kept)
-    and reports_the_rest(wanted, kept, report)
+    and reports_the_rest(wanted, kept, with_needs(report))
     and follows_priority(wanted, kept, limit)
     and drops_lesser_first(wanted, kept, limit)
     and (size_of(wanted) > limit or kept == wanted)
@@ -148,7 +157,7 @@ pub proof fn rows_of_some(entries: [Entry], keeps: fn(Group) -> Bool) {
 }
 
 // It's enough to choose some optional groups, and report the rows that are in them.
-pub proof fn dropping_is_an_outcome(wanted: [Row], goes: fn(Group) -> Bool, report: [LeftOut]) {
+pub proof fn dropping_is_an_outcome(wanted: [Row], goes: fn(Group) -> Bool, report: [Omitted]) {
   spec kept = wanted.filter(row => not goes(row.group))
   spec gone = wanted.filter(row => goes(row.group))
 

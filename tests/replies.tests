@@ -166,3 +166,77 @@ test "only the top byte of an OPT's time to live is a response code, in any of m
   expect mine.reply_to(query([]), :udp, 1232).message.flags()
     == if bit >= 24 { 0xfff2 } else { 0xffff }
 }
+
+test "an answer that's a byte too large is truncated, and reported as required" {
+  asked = each(query([opt(683)]), query([opt(698)], "wWw.ExAmPle.cOm"))
+  reply = big().reply_to(asked, :udp, 1232)
+  expect reply.message.bytes().size == 44 and reply.message.flags() == 0x8380
+  expect reply.message.id() == 9 and reply.message.questions() == asked.questions()
+  expect reply.message.records(:additional) == [opt()]
+  expect reply.left_out
+    == [Omitted { section: :answer, need: :required, records: www_addresses(40) }]
+}
+
+test "a truncated reply has to leave the spare bytes free too" {
+  reply = big().reply_to(query([opt(512)]), :udp, 1232, spare: 468).message
+  expect reply.bytes().size == 44 and reply.limit() == 512 and reply.flags() == 0x8380
+
+  spare = each(469, 500, 501, 512, 513, 65_535)
+  expect big().reply_to(query([opt(512)]), :udp, 1232, spare: u16(spare)) fails NoRoom {
+    needed: 44 + spare,
+    limit: 512,
+  }
+}
+
+test "so does a reply that's only a header" {
+  empty = query_of([], [])
+  expect empty.reply_to(empty, :udp, 512, spare: 500).message.bytes() == empty.bytes()
+  expect empty.reply_to(empty, :udp, 512, spare: 501) fails NoRoom { needed: 513, limit: 512 }
+}
+
+test "a referral that doesn't fit is truncated, and never sent without its glue" {
+  hosts = List.filled_by(8, i => Name("ns{i + 1}.shop.example.com"))
+  servers = hosts.map(host => Record.ns(Name("shop.example.com"), 60, host))
+  glue = hosts.flat_map(host => [Record.a(host, 60, [1; 4]), Record.aaaa(host, 60, [1; 16])].list())
+  mine = received([], servers, glue, "www.shop.example.com")
+  expect mine.bytes().size == 534
+
+  reply = mine.reply_to(query([], "www.shop.example.com"), :udp, 1232)
+  expect reply.message.bytes().size == 38 and reply.message.flags() == 0x8380
+  expect reply.left_out
+    == [Omitted { section: :authority, need: :required, records: servers }]
+      + each_omitted(:required, glue)
+}
+
+test "a truncated reply keeps a required OPT's whole group, and no other" {
+  var mine = asking(www, 1000)
+  expect mine.add(:answer, [filler(600), opt()], :required) == []
+  expect mine.add(:additional, [opt(1)], :optional(9)) == []
+  expect mine.add(:additional, [address("a"), opt(2), address("b")], :required) == []
+  expect mine.insert(:additional, 2, [address("c")], :optional(-1)) == []
+  answer = Omitted { section: :answer, need: :required, records: [filler(600), opt()] }
+
+  reply = mine.reply_to(query([opt(512)]), :udp, 1232)
+  expect reply.message.records(:additional) == [address("a"), opt(2), address("b")]
+  expect reply.left_out
+    == [answer] + each_omitted(:optional(9), [opt(1)]) + each_omitted(:optional(-1), [address("c")])
+
+  // Without its OPT, that group has no reason to stay.
+  plain = mine.reply_to(query([]), :udp, 1232)
+  expect plain.message.bytes().size == 33
+  expect plain.left_out
+    == [
+      answer,
+      Omitted { section: :additional, need: :required, records: [address("a"), address("b")] },
+    ] + each_omitted(:optional(-1), [address("c")])
+}
+
+test "a truncated reply can be SERVFAIL too" {
+  mine = received(www_addresses(40), [], [opt(ttl: 0x0100_0000)], www, flags: 0x8187)
+  expect mine.reply_to(query([]), :udp, 1232).message.flags() == 0x8382
+}
+
+test "my own TC flag stays set, and doesn't cost any records" {
+  reply = full(flags: 0x8380).reply_to(query([opt(4096)]), :udp, 1232)
+  expect reply.message.flags() == 0x8380 and reply.message.bytes().size == 796
+}
