@@ -99,6 +99,17 @@ fn time_edits(edit bench: timing.Bench, title: Str, message: Message, limit: Lim
     input => copy input,
     (take input) => { input.set_limit(limit).size },
   )
+
+  var query = Message(9, 0x0100, 512)
+  for question in message.questions() { _ = query.add_question(question) }
+  _ = query.add(:additional, [Record(Name("."), kinds.opt, 0, [], class: 65_535)], :required)
+  for size in [65_535, limit] {
+    bench.time(
+      "{name}: reply in {size}",
+      inputs,
+      input => input.reply_to(query, :udp, size).left_out.size,
+    )
+  }
 }
 
 fn main() {
