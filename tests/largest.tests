@@ -1,9 +1,9 @@
 // Messages that are as large as the format allows.
 
-import backnames { Malformed, Message, Name, Need, NoRoom, Question, Record }
+import backnames { Malformed, Message, Name, Need, NoRoom, Omitted, Question, Record }
 import tasks
 import ./plain { Item }
-import ./samples { address, alias, asking, filler }
+import ./samples { address, alias, asking, filler, opt, received }
 
 test "one record can fill 65,535 bytes" {
   var message = Message(0, 0, 65_535)
@@ -99,4 +99,65 @@ test "a referral is found after thousands of aliases between the longest names" 
   expect sent.add(:additional, [address("n.shop")], :optional(0)) == []
   expect sent.bytes().size > 62_000
   expect Message.parse(sent.bytes()).need(:additional, 0) == :required
+}
+
+// Returns the message as a client would send it, in its own capitals.
+fn query_for(message: Message) -> Message {
+  var query = Message(9, 0x0100, 65_535)
+  for question in message.questions() {
+    name = Name(question.name.text().upper_ascii())
+    expect query.add_question(Question { ..question, name }) == []
+  }
+
+  query
+}
+
+test "a reply can have 13,104 questions" {
+  var message = Message(0, 0, 65_535)
+  for kind in 0..13_104 {
+    expect message.add_question(Question { name: Name.root(), kind: u16(kind) }) == []
+  }
+
+  query = query_for(message)
+  expect message.reply_to(query, :tcp, 65_535, spare: 3).message.bytes()[4..]
+    == message.bytes()[4..]
+  expect message.reply_to(query, :udp, 65_535, spare: 65_535) fails NoRoom {
+    needed: 65_532 + 65_535,
+    limit: 512,
+  }
+}
+
+test "a client's capitals can take a reply past 65,535 bytes" {
+  var message = asking("www.example.com", 65_535)
+  need = each(Need.required, Need.optional(0))
+  records = [address("www.example.com"), filler(65_475)]
+  expect message.add(:answer, records, need) == [] and message.bytes().size == 65_535
+
+  reply = message.reply_to(query_for(message), :tcp, 65_535)
+  expect reply.left_out == [Omitted { section: :answer, need, records }]
+  expect reply.message.flags() == if need == :required { 0x8380 } else { 0x8180 }
+}
+
+test "a truncated reply can keep thousands of OPT groups, and report thousands of others" {
+  var message = asking("ex", 65_535)
+  for i in 0..2975 {
+    expect message.add(:additional, [opt(u16(i))], :required) == []
+    expect message.add(:additional, [filler(0)], :required) == []
+  }
+
+  var query = query_for(message)
+  expect query.add(:additional, [opt(40_000)], :required) == []
+  reply = message.reply_to(query, :udp, 65_535)
+  expect reply.message.records(:additional) == List.filled_by(2975, i => opt(u16(i)))
+  expect reply.left_out.size == 2975 and reply.message.flags() == 0x8380
+}
+
+test "thousands of sets of name servers are optional beside an answer" {
+  servers = List.filled_by(3200, i => Record.ns(Name("{i}.ex"), 60, Name("ex")))
+  message = received([address("w.ex")], servers, [])
+  expect message.bytes().size > 59_000
+  reply = message.reply_to(query_for(message), :udp, 1232)
+  expect reply.message.flags() == 0x8180 and reply.left_out.all(group => group.need == :optional(1))
+  expect reply.message.records(:authority) + reply.left_out.flat_map(group => group.records)
+    == servers
 }
