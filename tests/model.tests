@@ -1,6 +1,8 @@
 // Makes random edits to a message and to a plain list, and checks every rule after each one.
 
-import backnames { LeftOut, Limit, Message, Name, Need, NoRoom, Question, Record, Section }
+import backnames {
+  LeftOut, Limit, Message, Name, Need, NoRoom, Omitted, Question, Record, Section, Transport,
+}
 import random { Rng }
 import ./plain { Item, Labels }
 
@@ -218,7 +220,9 @@ fn check_message(message: Message, model: Model) {
 // Offers a group that can't fit. That changes nothing, but leaves so many unused endings behind
 // that they're swept out, by a refused edit or by one that drops the group.
 fn cause_sweep(edit message: Message, edit rng: Rng) {
-  records = List.filled_by(15, i => Record.a(Name("x.".repeat(120) + "n{i}"), 0, [0; 4]))
+  // A truncated reply may have lost the filler, and so have much more room.
+  count = 15 + (message.limit() - message.bytes().size) / 1000 * 5
+  records = List.filled_by(count, i => Record.a(Name("x.".repeat(120) + "n{i}"), 0, [0; 4]))
   if rng.below(2) == 0 {
     expect message.add(:additional, records, :required) fails NoRoom { .. }
   } else {
@@ -230,8 +234,8 @@ fn cause_sweep(edit message: Message, edit rng: Rng) {
 const filler_group = -1
 
 // With a `base` above 0, the message has a record of that size, which moves the rest along.
-fn run_edits(seed: u64, base: Int, steps: Int) {
-  var rng = random.new(seed), message = Message(0, 0, base + 500)
+fn start(base: Int) -> (Model, Message) {
+  var message = Message(0, 0, base + 500)
   question = Row { item: Item { part: 0, owner: ["ex"], kind: 1 }, group: 0, need: :required }
   var model = Model { rows: [question], limit: base + 500 }
   expect message.add_question(Question { name: Name("ex"), kind: 1 }) == []
@@ -241,6 +245,10 @@ fn run_edits(seed: u64, base: Int, steps: Int) {
     expect message.add(:answer, [to_record(item)], :required) == []
   }
 
+  (model, message)
+}
+
+fn check_edits(edit model: Model, edit message: Message, base: Int, steps: Int, edit rng: Rng) {
   for _ in 0..steps {
     before = copy model
     var is_refused = false
@@ -259,6 +267,12 @@ fn run_edits(seed: u64, base: Int, steps: Int) {
     if rng.below(16) == 0 { cause_sweep(edit message, edit rng) }
     check_message(message, model)
   }
+}
+
+fn run_edits(seed: u64, base: Int, steps: Int) {
+  var rng = random.new(seed)
+  var (model, message) = start(base)
+  check_edits(edit model, edit message, base, steps, edit rng)
 }
 
 test "a small message agrees with a plain list" (seed: u64) { run_edits(seed, 0, 80) }
@@ -306,4 +320,133 @@ test "a message that's cut down keeps the important groups, whichever lend them 
 
     check_message(message, Model { rows: check_report(rows, limit, report), limit })
   }
+}
+
+fn is_opt(row: Row) -> Bool { row.item.part == 3 and row.item.kind == 41 }
+
+// Turns a few records of any section into OPT records, some with an extended response code.
+fn make_opts(edit model: Model, edit message: Message, edit rng: Rng) {
+  expect message.set_limit(65_535) == []
+  for at in 0..model.rows.size {
+    row = model.rows[at]
+    if row.item.part == 0 or row.group == filler_group or rng.below(3) > 0 { continue }
+    ttl = row.item.ttl & [u32(0x00ff_ffff), 0xffff_ffff][rng.below(2)]
+    item = Item { part: row.item.part, owner: row.item.owner, kind: 41, class: row.item.class, ttl }
+    index = model.rows[..at].count(other => other.item.part == item.part)
+    expect message.replace(Section.all[item.part - 1], index, to_record(item)) == []
+    model.rows[at].item = item
+  }
+
+  model.limit = max(model.limit, message.bytes().size)
+  expect message.set_limit(model.limit) == []
+}
+
+// A client, and how the relay calls for its reply.
+data Client { questions: List<Row>, opt: u16?, transport: Transport, largest: Limit, spare: u16 }
+
+fn any_client(rows: [Row], base: Int, edit rng: Rng) -> Client {
+  var questions = rows.filter(row => row.item.part == 0)
+  for edit row in questions {
+    row.item.owner =
+      row.item.owner.map(label => [label, label.upper_ascii(), label.lower_ascii()][rng.below(3)])
+  }
+
+  Client {
+    questions,
+    opt: if rng.below(3) == 0 { none } else { u16(base + pick(edit rng, 400, 700)) },
+    transport: Transport.all[rng.below(2)],
+    largest: base + pick(edit rng, 12, 700),
+    spare: u16(rng.below([1, 100, 500][rng.below(3)])),
+  }
+}
+
+fn Client.query(self) -> Message {
+  var items = @questions.map(row => row.item)
+  if @opt is some(class) { items.push(Item { part: 3, owner: [], kind: 41, class }) }
+  Message.parse(plain.write(items))
+}
+
+// Makes a reply by single edits, as a relay would have to, and returns what the last one drops.
+fn fit_by_hand(take message: Message, client: Client, room: Limit) -> List<LeftOut>? {
+  expect message.set_limit(65_535) == []
+  for index, row in client.questions {
+    expect message.rename_question(index, to_name(row.item.owner)) == []
+  }
+
+  for index in reverse 0..message.count(:additional) {
+    if client.opt is none and message.kind(:additional, index) == 41 {
+      expect message.remove(:additional, index) == []
+    }
+  }
+
+  message.set_limit(room) catch NoRoom(_) { return none }
+}
+
+fn omitted(rows: [Row]) -> List<Omitted> {
+  rows.group_by(row => row.group).values().map(members => Omitted {
+    section: Section.all[members[0].item.part - 1],
+    need: members[0].need,
+    records: members.map(row => to_record(row.item)),
+  })
+}
+
+fn check_reply(model: Model, take message: Message, base: Int, edit rng: Rng) {
+  client = any_client(model.rows, base, edit rng)
+  size: Limit = if client.transport == :tcp {
+    client.largest
+  } else {
+    min(client.largest, max(512, Int(client.opt else 0)))
+  }
+
+  (opts, others) = (
+    model.rows.filter(row => is_opt(row)),
+    model.rows.filter(row => client.opt is not none or not is_opt(row)),
+  )
+  wanted = client.questions + others.filter(row => row.item.part > 0)
+  var flags = any_word(edit rng)
+  message.set_flags(flags)
+  if client.opt is none and opts.any(row => row.item.ttl > 0x00ff_ffff) {
+    flags = flags / 16 * 16 + 2
+  }
+
+  var kept = wanted.filter(row => {
+    row.item.part == 0
+      or (row.need == :required and wanted.any(other => other.group == row.group and is_opt(other)))
+  })
+
+  if Limit.of(size - client.spare) is some(room)
+      and fit_by_hand(message, client, room) is some(report) {
+    kept = check_report(wanted, room, report)
+  }
+
+  needed = size_of(kept) + client.spare
+  var reply = message.reply_to(
+    client.query(),
+    client.transport,
+    client.largest,
+    client.spare,
+  ) catch NoRoom(refusal) {
+    expect needed > size and refusal == NoRoom { needed, limit: size }
+    return
+  }
+
+  left_out = wanted.filter(row => not kept.has(row))
+  if left_out.any(row => row.need == :required) { flags |= 0x0200 }
+  expect needed <= size and reply.message.flags() == flags and reply.left_out == omitted(left_out)
+
+  // The reply then has to behave like any other message.
+  var replied = Model { rows: kept, limit: size, serial: model.serial }
+  reply.message.set_flags(0)
+  check_message(reply.message, replied)
+  check_edits(edit replied, edit reply.message, base, 2, edit rng)
+}
+
+test "a reply agrees with a plain list, on either side of a pointer's reach" (seed: u64) {
+  base = each(0, 16_100 + Int(seed % 250))
+  var rng = random.new(seed)
+  var (model, message) = start(base)
+  check_edits(edit model, edit message, base, 20, edit rng)
+  make_opts(edit model, edit message, edit rng)
+  for _ in 0..10 { check_reply(model, message, base, edit rng) }
+  check_message(message, model)
 }
