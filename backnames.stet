@@ -15,9 +15,16 @@ import ./proofs/laid_out { end_of, laid_out_around }
 import ./proofs/lesser_first { new_group_is_an_offer, offer_keeps_its_betters }
 import ./proofs/round_trip { message_reads_back }
 import ./specs/meaning { Content, read_message, word_at }
-import ./specs/outcome { is_outcome, is_refusal, outcome_is_orderly, rows_of_some }
+import ./specs/outcome {
+  has_group, is_outcome, is_refusal, outcome_is_orderly, reports_the_rest, rows_of_some,
+}
 import ./specs/plan { body_of }
 import ./specs/received { packet_contents }
+import ./specs/replies {
+  agreed_size, ask_the_same, fitted_has_all_required, flags_for, has_no_fit, has_tc, is_fitted,
+  lacks_required, only_truncating_sets_tc, opt_count, truncated, truncated_lacks_required,
+  wanted_by, wanted_rows_are_ours, with_tc,
+}
 import ./specs/rows {
   Row, are_orderly, contents_of, count_of, header_finds_parts, plain_items, position_of,
   rows_give_items, rows_of, size_of, some_are_orderly, splice_is_orderly,
@@ -499,7 +506,62 @@ pub fn Message.reply_to(
   largest: Limit,
   spare: u16 = 0,
 ) -> Reply fails BadQuery | NoRoom {
+  spec wanted = wanted_by(query.rows(), @rows())
+  spec size = agreed_size(query.rows(), transport, largest)
+  spec flags = flags_for(query.rows(), @rows(), @flags())
+  spec is_ours = ask_the_same(@rows(), query.rows())
+
+  claim never panics except [too_much]
+  claim terminates
+  claim (fails BadQuery.other_questions) == not is_ours
+  claim (fails BadQuery.several_opts) == (is_ours and opt_count(query.rows()) > 1)
+  claim if fails NoRoom(refusal) {
+    has_no_fit(wanted, size - spare)
+      and refusal.limit == size
+      and refusal.needed == size_of(truncated(wanted)) + spare > size
+  }
+
+  claim if succeeds {
+    result.message.id() == query.id() and result.message.limit() == size
+  }
+
+  claim if succeeds {
+    reports_the_rest(wanted, result.message.rows(), result.left_out)
+  }
+
+  // It's what an edit would leave, or it's truncated because an edit would be refused.
+  claim if succeeds {
+    kept = result.message.rows()
+    (is_fitted(wanted, size - spare, kept) and result.message.flags() == flags)
+      or (has_no_fit(wanted, size - spare)
+        and kept == truncated(wanted)
+        and result.message.flags() == with_tc(flags))
+  }
+
+  // A client never takes part of an answer for all of it, or is sent to TCP for nothing.
+  claim if succeeds {
+    has_tc(result.message.flags())
+      == (has_tc(@flags()) or lacks_required(wanted, result.message.rows()))
+  }
+
+  // It never gets more than it can take, or a record that this message doesn't have.
+  claim if succeeds { result.message.bytes().size + spare <= size <= largest }
+  claim if succeeds {
+    every row in result.message.rows() { row.content.part == :question or @rows().has(row) }
+  }
+
   (buffer, left_out) = make_reply(@buffer, query.buffer, transport, largest, spare)
+  proof {
+    kept = rows_of(buffer.entries)
+    rows_give_items(buffer.entries)
+    fitted_has_all_required(wanted, size - spare, kept)
+    truncated_lacks_required(wanted, size - spare)
+    only_truncating_sets_tc(query.rows(), @rows(), @flags())
+    wanted_rows_are_ours(query.rows(), @rows())
+    prove every row in kept { wanted.has(row) }
+    prove every i in 0..buffer.entries.size { kept[i].group.id <= @last_group_id }
+  }
+
   Reply { message: Message { buffer, last_group_id: @last_group_id }, left_out }
 }
 

@@ -214,7 +214,14 @@ pub fn Buffer.fill(edit self, take entries: List<Entry>, spare: u16 = 0) fails N
   proved require @is_ready() and are_named_by(entries, @endings.wires)
   proved require every entry in entries { @can_move(entry, header_size) }
   proved require entries.size <= max_edit_size
-  claim if succeeds { @is_ready() and are_like(@entries, entries) }
+  claim if succeeds {
+    @is_ready() and are_like(@entries, entries) and @bytes.size + spare <= @limit
+  }
+
+  claim if fails NoRoom(refusal) {
+    refusal.limit == @limit and refusal.needed == plan_of(items_of(entries)).end + spare > @limit
+  }
+
   claim @limit == old @limit and @keeps_id_and_flags(old self)
 
   size = place_all(entries, edit @endings, header_size)
@@ -305,6 +312,12 @@ pub fn Buffer.set_limit(edit self, limit: Limit) -> List<LeftOut> fails NoRoom {
   if @bytes.size > limit { return @refit(copy @entries, limit) }
   @limit = limit
   []
+}
+
+pub fn Buffer.raise_limit(edit self, limit: Limit) {
+  proved require limit >= @limit
+
+  @limit = limit
 }
 
 // Replaces all the entries with as many of `wanted` as fit a new limit.

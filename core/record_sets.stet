@@ -81,13 +81,28 @@ fn answers_its_question(entries: [Entry], source: [u8], flags: u16) -> Bool {
 // A client that has its answer can do without the zone's servers, but they're worth more than their
 // addresses. This goes by the NS records themselves, since a set may have only signatures.
 fn make_servers_optional(edit entries: [Entry], source: [u8]) {
+  proved require every entry in entries {
+    entry.part == :question or has_leader(entries, entry.part, entry.group, entries.size)
+  }
+
+  proved require every entry in entries { entry.is_in(source) and entry.item.is_sound() }
+  claim entries.size == old entries.size
+  claim every i, entry in entries { entry == Entry { ..(old entries)[i], group: entry.group } }
+  claim every i, entry in entries {
+    if entry.part == :question {
+      entry.group == (old entries)[i].group
+    } else {
+      has_leader(entries, entry.part, entry.group, entries.size)
+    }
+  }
+
   var ids = Set<Int>()
   for entry in entries {
     if is_server(entry, source) { ids.add(entry.group.id) }
   }
 
   for edit entry in entries {
-    if ids.has(entry.group.id) { entry.group.need = :optional(1) }
+    if entry.part == :authority and ids.has(entry.group.id) { entry.group.need = :optional(1) }
   }
 }
 

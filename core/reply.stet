@@ -4,8 +4,22 @@
 // edit would, and nothing is lost to a step on the way.
 
 import ../kinds
-import ./buffer { Buffer, Limit, NoRoom, Omitted }
-import ./entry { Entry }
+import ../proofs/laid_out { laid_out_around }
+import ../specs/outcome {
+  cut_is_reported, has_group, keeps_whole_groups, outcome_is_orderly, reports_the_rest,
+  rows_of_some, with_needs,
+}
+import ../specs/replies {
+  agreed_size, ask_the_same, flags_for, has_no_fit, is_fitted, is_opt_row,
+  nothing_fits_below_a_header, opt_count, survives, truncated, wanted_by, wanted_is_orderly,
+  with_tc,
+}
+import ../specs/rows {
+  Row, are_orderly, count_of, header_finds_parts, rows_give_items, rows_of, size_of,
+  some_are_orderly,
+}
+import ./buffer { Buffer, Limit, NoRoom, Omitted, max_edit_size }
+import ./entry { Entry, header_size, max_record_head }
 import ./group { questions }
 
 // Every client takes this much by UDP (RFC 6891, section 6.2.5).
@@ -28,6 +42,10 @@ BadQuery is Shown {
   }
 }
 
+spec fn is_sound(buffer: Buffer) -> Bool {
+  buffer.is_ready() and are_orderly(rows_of(buffer.entries))
+}
+
 pub fn make_reply(
   full: Buffer,
   query: Buffer,
@@ -35,10 +53,41 @@ pub fn make_reply(
   largest: Limit,
   spare: u16,
 ) -> (Buffer, List<Omitted>) fails BadQuery | NoRoom {
+  spec ours = rows_of(full.entries)
+  spec theirs = rows_of(query.entries)
+  spec wanted = wanted_by(theirs, ours)
+  spec limit = agreed_size(theirs, transport, largest)
+  spec flags = flags_for(theirs, ours, full.bytes.load_be16(2))
+
+  proved require is_sound(full) and is_sound(query)
+  claim (fails BadQuery.other_questions) == not ask_the_same(ours, theirs)
+  claim (fails BadQuery.several_opts) == (ask_the_same(ours, theirs) and opt_count(theirs) > 1)
+  claim if fails NoRoom(refusal) {
+    has_no_fit(wanted, limit - spare)
+      and refusal.limit == limit
+      and refusal.needed == size_of(truncated(wanted)) + spare > limit
+  }
+
+  claim if succeeds {
+    is_cut_from(result.0, result.1, wanted)
+      and result.0.limit == limit
+      and result.0.bytes.size + spare <= limit
+  }
+
+  claim if succeeds { result.0.bytes.load_be16(0) == query.bytes.load_be16(0) }
+  claim if succeeds {
+    kept = rows_of(result.0.entries)
+    (is_fitted(wanted, limit - spare, kept) and result.0.bytes.load_be16(2) == flags)
+      or (has_no_fit(wanted, limit - spare)
+        and kept == truncated(wanted)
+        and result.0.bytes.load_be16(2) == with_tc(flags))
+  }
+
   if not have_same_questions(full, query) { fail BadQuery.other_questions }
-  if query.entries.count(entry => is_opt(entry, query.bytes)) > 1 { fail BadQuery.several_opts }
+  if count_opts(query) > 1 { fail BadQuery.several_opts }
 
   size = size_for(query, transport, largest)
+  proof nothing_fits_below_a_header(wanted, size - spare)
   if Limit.of(size - spare) is some(room) and Draft(full, query, room).fit(size) is some(reply) {
     return reply
   }
@@ -46,7 +95,23 @@ pub fn make_reply(
   Draft(full, query, size).truncate(spare)
 }
 
+// Whether the reply has whole groups of the wanted rows, and the report has the others.
+pub spec fn is_cut_from(reply: Buffer, omitted: [Omitted], wanted: [Row]) -> Bool {
+  kept = rows_of(reply.entries)
+  is_sound(reply)
+    and kept == wanted.filter(row => has_group(kept, row.group))
+    and reports_the_rest(wanted, kept, omitted)
+}
+
 fn have_same_questions(full: Buffer, query: Buffer) -> Bool {
+  proved require is_sound(full) and is_sound(query)
+  claim result == ask_the_same(rows_of(full.entries), rows_of(query.entries))
+
+  proof {
+    header_finds_parts(full.entries, full.bytes)
+    header_finds_parts(query.entries, query.bytes)
+  }
+
   if full.count(:question) != query.count(:question) { return false }
   for position in 0..full.count(:question) {
     (ours, theirs) = (full.question(position), query.question(position))
@@ -58,11 +123,33 @@ fn have_same_questions(full: Buffer, query: Buffer) -> Bool {
 }
 
 fn is_opt(entry: Entry, source: [u8]) -> Bool {
+  proved require entry.is_in(source) and entry.item.is_sound() and entry.part == entry.item.part
+  claim result == is_opt_row(Row { content: entry.item.content(), group: entry.group })
+
   entry.part == :additional and entry.kind(source) == kinds.opt
+}
+
+fn count_opts(buffer: Buffer) -> Size {
+  proved require buffer.is_ready()
+  claim result == opt_count(rows_of(buffer.entries))
+
+  proof laid_out_around(buffer.entries, buffer.bytes, 0)
+  var count: Size = 0
+  for done, entry in buffer.entries {
+    invariant count == opt_count(rows_of(buffer.entries)[..done]) and count <= done
+
+    if is_opt(entry, buffer.bytes) { count += 1 }
+  }
+
+  count
 }
 
 // An OPT record has its sender's largest size in place of a class.
 fn size_for(query: Buffer, transport: Transport, largest: Limit) -> Limit {
+  proved require query.is_ready()
+  claim result == agreed_size(rows_of(query.entries), transport, largest)
+
+  proof laid_out_around(query.entries, query.bytes, 0)
   if transport == :tcp { return largest }
   opt = query.entries.first_where(entry => is_opt(entry, query.bytes))
     else return min(largest, min_udp_size)
@@ -72,6 +159,10 @@ fn size_for(query: Buffer, transport: Transport, largest: Limit) -> Limit {
 // An OPT record has a response code's high bits in the top byte of its time to live. Without that
 // record, the low bits alone would tell of another outcome.
 fn flags_without_opts(full: Buffer) -> u16 {
+  proved require full.is_ready()
+  claim result == flags_for([], rows_of(full.entries), full.bytes.load_be16(2))
+
+  proof laid_out_around(full.entries, full.bytes, 0)
   flags = full.bytes.load_be16(2)
   has_extended_code =
     full.entries.any(entry => is_opt(entry, full.bytes) and entry.ttl(full.bytes) >> 24 != 0)
@@ -81,27 +172,112 @@ fn flags_without_opts(full: Buffer) -> u16 {
 // An empty reply, and the entries that it would have if there were room for them all.
 type Draft { buffer: Buffer, wanted: List<Entry> }
 
+spec fn Draft.is_sound(self) -> Bool {
+  @buffer.is_ready()
+    and @buffer.entries == []
+    and @buffer.bytes.size == header_size
+    and are_orderly(rows_of(@wanted))
+    and @wanted.size <= max_edit_size
+    and every entry in @wanted { is_waiting(entry, @buffer) }
+}
+
+spec fn is_waiting(entry: Entry, buffer: Buffer) -> Bool {
+  buffer.has_staged(entry) and entry.item.is_sound() and entry.head_size <= max_record_head
+}
+
 fn Draft.new(full: Buffer, query: Buffer, limit: Limit) -> Draft {
+  spec ours = rows_of(full.entries)
+  spec theirs = rows_of(query.entries)
+
+  proved require is_sound(full) and is_sound(query)
+  claim result.is_sound() and rows_of(result.wanted) == wanted_by(theirs, ours)
+  claim result.buffer.limit == limit
+    and result.buffer.bytes.load_be16(0) == query.bytes.load_be16(0)
+  claim result.buffer.bytes.load_be16(2) == flags_for(theirs, ours, full.bytes.load_be16(2))
+
   // A client that sent no OPT record mustn't get one (RFC 6891, section 7).
-  takes_opts = query.entries.any(entry => is_opt(entry, query.bytes))
+  takes_opts = count_opts(query) > 0
   flags = if takes_opts { full.bytes.load_be16(2) } else { flags_without_opts(full) }
   var buffer = full.restaged(query.bytes.load_be16(0), flags, limit)
-  var asked = List<Entry>()
-  for position in 0..query.count(:question) {
-    asked.push(buffer.stage_question(query.question(position)))
+  asked = stage_questions(edit buffer, query)
+  records = records_to_send(full, takes_opts)
+  proof {
+    wanted_is_orderly(theirs, ours)
+    prove rows_of(asked + records) == rows_of(asked) + rows_of(records)
+    prove rows_of(asked + records) == wanted_by(theirs, ours)
   }
 
-  records = full.entries[full.count(:question)..].filter(
-    entry => takes_opts or not is_opt(entry, full.bytes)
-  )
   Draft { buffer, wanted: asked + records }
+}
+
+fn stage_questions(edit buffer: Buffer, query: Buffer) -> List<Entry> {
+  spec rows = rows_of(query.entries)
+
+  proved require buffer.is_ready() and is_sound(query)
+  claim buffer.only_staged(old buffer) and result.size <= 65_535
+  claim rows_of(result) == rows[..count_of(rows, :question)]
+  claim every entry in result { is_waiting(entry, buffer) }
+
+  proof header_finds_parts(query.entries, query.bytes)
+  var staged = List<Entry>()
+  for position in 0..query.count(:question) {
+    invariant buffer.only_staged(old buffer) and staged.size == position
+    invariant every i, entry in staged {
+      is_waiting(entry, buffer) and rows_of(staged)[i] == rows[i]
+    }
+
+    staged.push(buffer.stage_question(query.question(position)))
+  }
+
+  staged
+}
+
+fn records_to_send(full: Buffer, takes_opts: Bool) -> List<Entry> {
+  spec rows = rows_of(full.entries)
+
+  proved require is_sound(full)
+  claim rows_of(result)
+    == rows[count_of(rows, :question)..].filter(row => takes_opts or not is_opt_row(row))
+  claim result.size <= 65_535 and every entry in result { full.entries.has(entry) }
+
+  proof {
+    laid_out_around(full.entries, full.bytes, 0)
+    header_finds_parts(full.entries, full.bytes)
+  }
+
+  records = full.entries[full.count(:question)..]
+  prove rows_of(records) == rows[count_of(rows, :question)..]
+  var sent = List<Entry>()
+  sent.reserve(records.size)
+  for done, entry in records {
+    invariant rows_of(sent)
+      == rows_of(records)[..done].filter(row => takes_opts or not is_opt_row(row))
+    invariant sent.size <= done and every other in sent { full.entries.has(other) }
+
+    if takes_opts or not is_opt(entry, full.bytes) { sent.push(entry) }
+  }
+
+  sent
 }
 
 // Keeps what fits the draft's limit, and then raises that to `size`. Returns none if the required
 // groups don't fit.
 fn Draft.fit(take self, size: Limit) -> (Buffer, List<Omitted>)? {
+  spec wanted = rows_of((old self).wanted)
+  spec room = (old self).buffer.limit
+
+  proved require @is_sound() and @buffer.limit <= size
+  claim if result is none { has_no_fit(wanted, room) }
+  claim if result is some((reply, omitted)) {
+    is_cut_from(reply, omitted, wanted)
+      and is_fitted(wanted, room, rows_of(reply.entries))
+      and reply.bytes.size <= room
+      and reply.limit == size
+      and reply.keeps_id_and_flags((old self).buffer)
+  }
+
   report = @buffer.splice(0, 0, @wanted) catch NoRoom(_) { return none }
-  _ = @buffer.set_limit(size)
+  @buffer.raise_limit(size)
   omitted = report.map(left_out => Omitted {
     section: left_out.section,
     need: :optional(left_out.priority),
@@ -113,15 +289,64 @@ fn Draft.fit(take self, size: Limit) -> (Buffer, List<Omitted>)? {
 
 // Keeps just the questions and the required groups that hold an OPT record, and sets TC.
 fn Draft.truncate(take self, spare: u16) -> (Buffer, List<Omitted>) fails NoRoom {
+  spec wanted = rows_of((old self).wanted)
+  spec empty = (old self).buffer
+
+  proved require @is_sound()
+  claim if fails NoRoom(refusal) {
+    refusal.limit == empty.limit
+      and refusal.needed == size_of(truncated(wanted)) + spare > empty.limit
+  }
+
+  claim if succeeds {
+    is_cut_from(result.0, result.1, wanted) and rows_of(result.0.entries) == truncated(wanted)
+  }
+
+  claim if succeeds {
+    result.0.limit == empty.limit and result.0.bytes.size + spare <= empty.limit
+  }
+
+  claim if succeeds {
+    result.0.bytes.load_be16(0) == empty.bytes.load_be16(0)
+      and result.0.bytes.load_be16(2) == with_tc(empty.bytes.load_be16(2))
+  }
+
   var staying = Set.of([questions.id])
-  for entry in @wanted {
+  for done, entry in @wanted {
+    invariant every id: Int {
+      staying.has(id)
+        == (id == 0 or any row in wanted[..done] {
+          row.group.id == id and row.group.need == :required and is_opt_row(row)
+        })
+    }
+
     if entry.group.need == :required and is_opt(entry, @buffer.source) {
       staying.add(entry.group.id)
     }
   }
 
-  omitted = @buffer.omissions(@wanted.filter(entry => not staying.has(entry.group.id)))
-  @buffer.fill(@wanted.filter(entry => staying.has(entry.group.id)), spare)
+  prove every row in wanted { staying.has(row.group.id) == survives(wanted, row.group) }
+  kept = @wanted.filter(entry => staying.has(entry.group.id))
+  left_out = @wanted.filter(entry => not staying.has(entry.group.id))
+  proof {
+    rows_of_some(@wanted, group => staying.has(group.id))
+    rows_of_some(@wanted, group => not staying.has(group.id))
+    filter_same(wanted, row => staying.has(row.group.id), row => survives(wanted, row.group))
+    filter_same(
+      wanted,
+      row => not staying.has(row.group.id),
+      row => not survives(wanted, row.group),
+    )
+    some_are_orderly(wanted, row => survives(wanted, row.group))
+    some_are_orderly(wanted, row => not survives(wanted, row.group))
+    rows_give_items(kept)
+    prove rows_of(kept) == truncated(wanted)
+  }
+
+  omitted = @buffer.omissions(left_out)
+  proof cut_is_reported(wanted, group => not survives(wanted, group), omitted)
+  @buffer.fill(kept, spare)
+  prove rows_of(@buffer.entries) == truncated(wanted)
   @buffer.set_flags(@buffer.bytes.load_be16(2) | truncated_flag)
   (take @buffer, omitted)
 }

@@ -25,6 +25,16 @@ pub spec fn Buffer.is_staging(self, entry: Entry) -> Bool {
 
 // Returns an empty buffer in which all of this one's entries are staged.
 pub fn Buffer.restaged(self, id: u16, flags: u16, limit: Limit) -> Buffer {
+  proved require @is_ready()
+  claim result.is_ready() and result.entries == [] and result.limit == limit
+  claim result.bytes.size == header_size
+    and result.bytes.load_be16(0) == id
+    and result.bytes.load_be16(2) == flags
+  claim every entry in @entries {
+    result.has_staged(entry) and entry.item.is_sound() and entry.head_size <= max_record_head
+  }
+
+  proof laid_out_around(@entries, @bytes, 0)
   var buffer = Buffer {
     bytes: empty_header(limit),
     limit,

@@ -166,6 +166,19 @@ pub proof fn dropping_is_an_outcome(wanted: [Row], goes: fn(Group) -> Bool, repo
 
   claim keeps_whole_groups(wanted, kept) and reports_the_rest(wanted, kept, report)
 
+  cut_is_reported(wanted, goes, report)
+}
+
+// That report is right even if some of the groups are required.
+pub proof fn cut_is_reported(wanted: [Row], goes: fn(Group) -> Bool, report: [Omitted]) {
+  spec kept = wanted.filter(row => not goes(row.group))
+  spec gone = wanted.filter(row => goes(row.group))
+
+  require reports_the_rest(gone, [], report)
+
+  claim kept == wanted.filter(row => has_group(kept, row.group))
+  claim reports_the_rest(wanted, kept, report)
+
   prove every row in wanted { has_group(kept, row.group) == not goes(row.group) }
   prove every row in gone {
     gone.filter(other => other.group == row.group)

@@ -1,0 +1,135 @@
+// What a reply to a client has to be, for claims. `full` has the rows of the whole answer, and
+// `query` has the client's.
+
+import ../core/buffer { LeftOut }
+import ../core/group { Group }
+import ../core/reply { Transport }
+import ./outcome {
+  fits_above, fits_without, has_group, is_enough_to_drop, is_outcome, required_rows,
+}
+import ./rows { Row, are_orderly, count_of, parts_in_order, size_of, some_are_orderly }
+
+// The questions come first in both.
+pub spec fn ask_the_same(full: [Row], query: [Row]) -> Bool {
+  count = count_of(full, :question)
+  count == count_of(query, :question) and every i in 0..count {
+    (ours, theirs) = (full[i].content, query[i].content)
+    ours.owner.equals_no_case_ascii(theirs.owner)
+      and ours.kind == theirs.kind
+      and ours.class == theirs.class
+  }
+}
+
+pub spec fn is_opt_row(row: Row) -> Bool {
+  row.content.part == :additional and row.content.kind == 41
+}
+
+pub spec fn opt_count(rows: [Row]) -> Int { rows.count(row => is_opt_row(row)) }
+
+pub spec fn agreed_size(query: [Row], transport: Transport, largest: Int) -> Int {
+  offered = query.first_where(row => is_opt_row(row))?.content.class else 512
+  if transport == :tcp { largest } else { min(largest, max(offered, 512)) }
+}
+
+// Returns the rows that the reply would have if there were no limit.
+pub spec fn wanted_by(query: [Row], full: [Row]) -> [Row] {
+  records = full[count_of(full, :question)..]
+  query[..count_of(query, :question)]
+    + records.filter(row => opt_count(query) > 0 or not is_opt_row(row))
+}
+
+// Returns the reply's flags, unless it's truncated. The response code is their low four bits.
+pub spec fn flags_for(query: [Row], full: [Row], flags: u16) -> u16 {
+  has_extended_code = any row in full { is_opt_row(row) and row.content.ttl >= 0x0100_0000 }
+  if opt_count(query) == 0 and has_extended_code { (flags & 0xfff0) | 2 } else { flags }
+}
+
+pub spec fn with_tc(flags: u16) -> u16 { flags | 0x0200 }
+
+pub spec fn has_tc(flags: u16) -> Bool { (flags & 0x0200) != 0 }
+
+pub spec fn lacks_required(wanted: [Row], kept: [Row]) -> Bool {
+  any row in wanted {
+    row.group.need == :required and not has_group(kept, row.group)
+  }
+}
+
+// Whether an edit with this limit may keep just these rows.
+pub spec fn is_fitted(wanted: [Row], limit: Int, kept: [Row]) -> Bool {
+  any report: [LeftOut] { is_outcome(wanted, limit, kept, report) }
+}
+
+// Whether an edit with this limit may be refused. Here the limit can be less than a header.
+pub spec fn has_no_fit(wanted: [Row], limit: Int) -> Bool {
+  opaque
+
+  size_of(wanted) > limit
+    and size_of(required_rows(wanted)) > limit
+    and every row in wanted { not is_enough_to_drop(wanted, row.group, limit) }
+}
+
+pub spec fn truncated(wanted: [Row]) -> [Row] { wanted.filter(row => survives(wanted, row.group)) }
+
+// Only the questions stay, and the required groups that hold an OPT record.
+pub spec fn survives(wanted: [Row], group: Group) -> Bool {
+  group.need == :required and any row in wanted {
+    row.group == group and (row.content.part == :question or is_opt_row(row))
+  }
+}
+
+pub proof fn fitted_has_all_required(wanted: [Row], limit: Int, kept: [Row]) {
+  claim not (is_fitted(wanted, limit, kept) and lacks_required(wanted, kept))
+}
+
+// If the truncated rows fit and the required ones don't, they can't be the same rows.
+pub proof fn truncated_lacks_required(wanted: [Row], limit: Int) {
+  claim if has_no_fit(wanted, limit) and size_of(truncated(wanted)) <= limit {
+    lacks_required(wanted, truncated(wanted))
+  }
+
+  if not lacks_required(wanted, truncated(wanted)) {
+    filter_same(wanted, row => survives(wanted, row.group), row => row.group.need == :required)
+  }
+}
+
+pub proof fn wanted_rows_are_ours(query: [Row], full: [Row]) {
+  require are_orderly(query), are_orderly(full)
+  claim every row in wanted_by(query, full) {
+    if row.content.part == :question { row.group.id == 0 } else { full.has(row) }
+  }
+
+  parts_in_order(query, 1)
+  parts_in_order(full, 1)
+}
+
+pub proof fn wanted_is_orderly(query: [Row], full: [Row]) {
+  require are_orderly(query), are_orderly(full)
+  claim are_orderly(wanted_by(query, full))
+
+  parts_in_order(query, 1)
+  parts_in_order(full, 1)
+  some_are_orderly(
+    full[count_of(full, :question)..],
+    row => opt_count(query) > 0 or not is_opt_row(row),
+  )
+}
+
+pub proof fn nothing_fits_below_a_header(wanted: [Row], limit: Int) {
+  claim limit >= 12 or has_no_fit(wanted, limit)
+
+  prove every row in wanted {
+    limit >= 12 or not is_enough_to_drop(wanted, row.group, limit)
+  } by {
+    unfold fits_without(wanted, row.group, limit)
+    unfold fits_above(wanted, row.group, limit)
+  }
+}
+
+pub proof fn only_truncating_sets_tc(query: [Row], full: [Row], flags: u16) {
+  spec untruncated = flags_for(query, full, flags)
+
+  claim has_tc(untruncated) == has_tc(flags) and has_tc(with_tc(untruncated))
+
+  prove (((flags & 0xfff0) | 2) & 0x0200) == (flags & 0x0200) by bits
+  prove ((untruncated | 0x0200) & 0x0200) != 0 by bits
+}
