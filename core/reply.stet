@@ -5,18 +5,14 @@
 
 import ../kinds
 import ../proofs/laid_out { laid_out_around }
-import ../specs/outcome {
-  cut_is_reported, has_group, keeps_whole_groups, outcome_is_orderly, reports_the_rest,
-  rows_of_some, with_needs,
-}
+import ../specs/outcome { has_group, reports_the_rest, rows_of_some }
 import ../specs/replies {
-  agreed_size, ask_the_same, flags_for, has_no_fit, is_fitted, is_opt_row,
-  nothing_fits_below_a_header, opt_count, survives, truncated, wanted_by, wanted_is_orderly,
-  with_tc,
+  agreed_size, ask_the_same, flags_for, has_no_fit, is_fitted, is_opt_row, lost_by_truncating,
+  nothing_fits_below_a_header, opt_count, survives, truncated, truncating_is_a_cut, wanted_by,
+  wanted_is_orderly, with_tc,
 }
 import ../specs/rows {
   Row, are_orderly, count_of, header_finds_parts, rows_give_items, rows_of, size_of,
-  some_are_orderly,
 }
 import ./buffer { Buffer, Limit, NoRoom, Omitted, max_edit_size }
 import ./entry { Entry, header_size, max_record_head }
@@ -96,7 +92,7 @@ pub fn make_reply(
 }
 
 // Whether the reply has whole groups of the wanted rows, and the report has the others.
-pub spec fn is_cut_from(reply: Buffer, omitted: [Omitted], wanted: [Row]) -> Bool {
+spec fn is_cut_from(reply: Buffer, omitted: [Omitted], wanted: [Row]) -> Bool {
   kept = rows_of(reply.entries)
   is_sound(reply)
     and kept == wanted.filter(row => has_group(kept, row.group))
@@ -133,7 +129,6 @@ fn count_opts(buffer: Buffer) -> Size {
   proved require buffer.is_ready()
   claim result == opt_count(rows_of(buffer.entries))
 
-  proof laid_out_around(buffer.entries, buffer.bytes, 0)
   var count: Size = 0
   for done, entry in buffer.entries {
     invariant count == opt_count(rows_of(buffer.entries)[..done]) and count <= done
@@ -162,7 +157,6 @@ fn flags_without_opts(full: Buffer) -> u16 {
   proved require full.is_ready()
   claim result == flags_for([], rows_of(full.entries), full.bytes.load_be16(2))
 
-  proof laid_out_around(full.entries, full.bytes, 0)
   flags = full.bytes.load_be16(2)
   has_extended_code =
     full.entries.any(entry => is_opt(entry, full.bytes) and entry.ttl(full.bytes) >> 24 != 0)
@@ -203,7 +197,6 @@ fn Draft.new(full: Buffer, query: Buffer, limit: Limit) -> Draft {
   records = records_to_send(full, takes_opts)
   proof {
     wanted_is_orderly(theirs, ours)
-    prove rows_of(asked + records) == rows_of(asked) + rows_of(records)
     prove rows_of(asked + records) == wanted_by(theirs, ours)
   }
 
@@ -311,6 +304,25 @@ fn Draft.truncate(take self, spare: u16) -> (Buffer, List<Omitted>) fails NoRoom
       and result.0.bytes.load_be16(2) == with_tc(empty.bytes.load_be16(2))
   }
 
+  (kept, left_out) = @split_for_truncation()
+  proof truncating_is_a_cut(wanted)
+  omitted = @buffer.omissions(left_out)
+  proof rows_give_items(kept)
+  @buffer.fill(kept, spare)
+  prove rows_of(@buffer.entries) == truncated(wanted)
+  @buffer.set_flags(@buffer.bytes.load_be16(2) | truncated_flag)
+  (take @buffer, omitted)
+}
+
+// Returns the entries that stay, and those that go.
+fn Draft.split_for_truncation(self) -> (List<Entry>, List<Entry>) {
+  spec wanted = rows_of(@wanted)
+
+  proved require @is_sound()
+  claim rows_of(result.0) == truncated(wanted) and rows_of(result.1) == lost_by_truncating(wanted)
+  claim result.0.size <= @wanted.size and every entry in result.0 { is_waiting(entry, @buffer) }
+  claim every entry in result.1 { is_waiting(entry, @buffer) and entry.part != :question }
+
   var staying = Set.of([questions.id])
   for done, entry in @wanted {
     invariant every id: Int {
@@ -326,8 +338,6 @@ fn Draft.truncate(take self, spare: u16) -> (Buffer, List<Omitted>) fails NoRoom
   }
 
   prove every row in wanted { staying.has(row.group.id) == survives(wanted, row.group) }
-  kept = @wanted.filter(entry => staying.has(entry.group.id))
-  left_out = @wanted.filter(entry => not staying.has(entry.group.id))
   proof {
     rows_of_some(@wanted, group => staying.has(group.id))
     rows_of_some(@wanted, group => not staying.has(group.id))
@@ -337,16 +347,10 @@ fn Draft.truncate(take self, spare: u16) -> (Buffer, List<Omitted>) fails NoRoom
       row => not staying.has(row.group.id),
       row => not survives(wanted, row.group),
     )
-    some_are_orderly(wanted, row => survives(wanted, row.group))
-    some_are_orderly(wanted, row => not survives(wanted, row.group))
-    rows_give_items(kept)
-    prove rows_of(kept) == truncated(wanted)
   }
 
-  omitted = @buffer.omissions(left_out)
-  proof cut_is_reported(wanted, group => not survives(wanted, group), omitted)
-  @buffer.fill(kept, spare)
-  prove rows_of(@buffer.entries) == truncated(wanted)
-  @buffer.set_flags(@buffer.bytes.load_be16(2) | truncated_flag)
-  (take @buffer, omitted)
+  (
+    @wanted.filter(entry => staying.has(entry.group.id)),
+    @wanted.filter(entry => not staying.has(entry.group.id)),
+  )
 }

@@ -34,7 +34,6 @@ pub fn Buffer.restaged(self, id: u16, flags: u16, limit: Limit) -> Buffer {
     result.has_staged(entry) and entry.item.is_sound() and entry.head_size <= max_record_head
   }
 
-  proof laid_out_around(@entries, @bytes, 0)
   var buffer = Buffer {
     bytes: empty_header(limit),
     limit,

@@ -1,11 +1,11 @@
 // What a reply to a client has to be, for claims. `full` has the rows of the whole answer, and
 // `query` has the client's.
 
-import ../core/buffer { LeftOut }
+import ../core/buffer { LeftOut, Omitted }
 import ../core/group { Group }
 import ../core/reply { Transport }
 import ./outcome {
-  fits_above, fits_without, has_group, is_enough_to_drop, is_outcome, required_rows,
+  cut_is_reported, has_group, is_enough_to_drop, is_outcome, reports_the_rest, required_rows,
 }
 import ./rows { Row, are_orderly, count_of, parts_in_order, size_of, some_are_orderly }
 
@@ -70,6 +70,10 @@ pub spec fn has_no_fit(wanted: [Row], limit: Int) -> Bool {
 
 pub spec fn truncated(wanted: [Row]) -> [Row] { wanted.filter(row => survives(wanted, row.group)) }
 
+pub spec fn lost_by_truncating(wanted: [Row]) -> [Row] {
+  wanted.filter(row => not survives(wanted, row.group))
+}
+
 // Only the questions stay, and the required groups that hold an OPT record.
 pub spec fn survives(wanted: [Row], group: Group) -> Bool {
   group.need == :required and any row in wanted {
@@ -79,6 +83,33 @@ pub spec fn survives(wanted: [Row], group: Group) -> Bool {
 
 pub proof fn fitted_has_all_required(wanted: [Row], limit: Int, kept: [Row]) {
   claim not (is_fitted(wanted, limit, kept) and lacks_required(wanted, kept))
+}
+
+pub proof fn truncating_is_a_cut(wanted: [Row]) {
+  spec kept = truncated(wanted)
+  spec lost = lost_by_truncating(wanted)
+
+  require are_orderly(wanted)
+
+  claim are_orderly(kept) and are_orderly(lost)
+  claim kept == wanted.filter(row => has_group(kept, row.group))
+  claim every report: [Omitted] {
+    if reports_the_rest(lost, [], report) { reports_the_rest(wanted, kept, report) }
+  }
+
+  some_are_orderly(wanted, row => survives(wanted, row.group))
+  some_are_orderly(wanted, row => not survives(wanted, row.group))
+  prove every row in wanted { has_group(kept, row.group) == survives(wanted, row.group) }
+  filter_same(
+    wanted,
+    row => not (not survives(wanted, row.group)),
+    row => survives(wanted, row.group),
+  )
+  prove every report: [Omitted] {
+    if reports_the_rest(lost, [], report) { reports_the_rest(wanted, kept, report) }
+  } by {
+    cut_is_reported(wanted, group => not survives(wanted, group), report)
+  }
 }
 
 // If the truncated rows fit and the required ones don't, they can't be the same rows.
@@ -97,9 +128,6 @@ pub proof fn wanted_rows_are_ours(query: [Row], full: [Row]) {
   claim every row in wanted_by(query, full) {
     if row.content.part == :question { row.group.id == 0 } else { full.has(row) }
   }
-
-  parts_in_order(query, 1)
-  parts_in_order(full, 1)
 }
 
 pub proof fn wanted_is_orderly(query: [Row], full: [Row]) {
@@ -107,7 +135,6 @@ pub proof fn wanted_is_orderly(query: [Row], full: [Row]) {
   claim are_orderly(wanted_by(query, full))
 
   parts_in_order(query, 1)
-  parts_in_order(full, 1)
   some_are_orderly(
     full[count_of(full, :question)..],
     row => opt_count(query) > 0 or not is_opt_row(row),
@@ -116,20 +143,10 @@ pub proof fn wanted_is_orderly(query: [Row], full: [Row]) {
 
 pub proof fn nothing_fits_below_a_header(wanted: [Row], limit: Int) {
   claim limit >= 12 or has_no_fit(wanted, limit)
-
-  prove every row in wanted {
-    limit >= 12 or not is_enough_to_drop(wanted, row.group, limit)
-  } by {
-    unfold fits_without(wanted, row.group, limit)
-    unfold fits_above(wanted, row.group, limit)
-  }
 }
 
 pub proof fn only_truncating_sets_tc(query: [Row], full: [Row], flags: u16) {
   spec untruncated = flags_for(query, full, flags)
 
   claim has_tc(untruncated) == has_tc(flags) and has_tc(with_tc(untruncated))
-
-  prove (((flags & 0xfff0) | 2) & 0x0200) == (flags & 0x0200) by bits
-  prove ((untruncated | 0x0200) & 0x0200) != 0 by bits
 }
