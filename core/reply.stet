@@ -130,9 +130,7 @@ fn count_opts(buffer: Buffer) -> Size {
   claim result == opt_count(rows_of(buffer.entries))
 
   var count: Size = 0
-  for done, entry in buffer.entries {
-    invariant count == opt_count(rows_of(buffer.entries)[..done]) and count <= done
-
+  for entry in buffer.entries {
     if is_opt(entry, buffer.bytes) { count += 1 }
   }
 

@@ -97,14 +97,8 @@ pub proof fn truncating_is_a_cut(wanted: [Row]) {
     if reports_the_rest(lost, [], report) { reports_the_rest(wanted, kept, report) }
   }
 
-  some_are_orderly(wanted, row => survives(wanted, row.group))
   some_are_orderly(wanted, row => not survives(wanted, row.group))
   prove every row in wanted { has_group(kept, row.group) == survives(wanted, row.group) }
-  filter_same(
-    wanted,
-    row => not (not survives(wanted, row.group)),
-    row => survives(wanted, row.group),
-  )
   prove every report: [Omitted] {
     if reports_the_rest(lost, [], report) { reports_the_rest(wanted, kept, report) }
   } by {
@@ -135,10 +129,6 @@ pub proof fn wanted_is_orderly(query: [Row], full: [Row]) {
   claim are_orderly(wanted_by(query, full))
 
   parts_in_order(query, 1)
-  some_are_orderly(
-    full[count_of(full, :question)..],
-    row => opt_count(query) > 0 or not is_opt_row(row),
-  )
 }
 
 pub proof fn nothing_fits_below_a_header(wanted: [Row], limit: Int) {
