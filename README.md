@@ -1,5 +1,5 @@
 # backnames
-Builds and edits DNS messages inside a size limit. A name in one can finish with a pointer to an earlier ending, so removing a record can destroy bytes that others rely on. This package hands such an ending to its next user, and keeps the message ready to send after every edit. When space runs short, it drops optional groups of records by priority, and returns them.
+Builds and edits DNS messages inside a size limit. A name in one can finish with a pointer to an earlier ending, so removing a record can destroy bytes that others rely on. This package hands such an ending to its next user, and keeps the message ready to send after every edit. When space runs short, it drops optional groups of records by priority, and returns them. It also cuts a full answer down to the reply that one client can take.
 
 Add it to a program with `stet add PATH/TO/THIS/FOLDER dns/backnames`.
 
@@ -41,6 +41,7 @@ A record is named by its section (`:answer`, `:authority` or `:additional`) and 
 | `rename(section, index, owner)`, `replace(section, index, record)` | Changes one record's owner, or all of it. It stays in its group. |
 | `add_question(question)`, `rename_question(index, name)` | Questions are always required. |
 | `set_limit(limit)` | Changes the limit. |
+| `reply_to(query, transport, largest, spare)` | Returns a new message for one client, and the groups that it lacks. See below. |
 | `set_need(section, index, need)`, `set_id(id)`, `set_flags(flags)` | These take no space, so they return nothing. |
 | `bytes()`, `limit()`, `id()`, `flags()`, `questions()`, `count(section)`, `records(section)` | Read the message. |
 | `record(section, index)`, `kind(section, index)`, `need(section, index)` | Read one record, or return none. |
@@ -57,32 +58,52 @@ A message of over 16,384 bytes can be larger without a group, if that group spel
 
 Parsing and editing compress the names afresh, so check a TSIG or SIG(0) signature on the original packet, and sign last.
 
+## A reply for one client
+```stet
+query = Message.parse(request)
+reply = answer.reply_to(query, :udp, largest: 1232, spare: 100)
+for group in reply.left_out { Console.print("left out {group.records[0].owner}") }
+send(reply.message.bytes())
+```
+`answer` stays as it was, and its own limit plays no part. The reply has the query's id and questions, with the client's capital letters, and can be edited like any other message.
+- **Its limit is the size that both sides take.** By `:tcp` that's `largest`. By `:udp` it's the smaller of that and the class of the query's OPT record, which counts as 512 if it's less or there's none. The reply leaves `spare` bytes of it free for a signature, or none by default.
+- **A client that sent no OPT gets none,** and that isn't reported. If one that's taken out had an extended response code, the reply is SERVFAIL. Only an OPT in the additional section counts, in either message, and none is ever added or changed.
+- **Optional groups are left out as an edit would drop them,** with a limit of the size less the spare bytes.
+- **Where that edit would be refused, the reply is truncated.** It has TC set, and only the questions and any required group that holds an OPT. If even that is too large, the call fails with `NoRoom`, whose `needed` counts the spare bytes. Nothing else in the package sets TC, and one that `answer` has stays set.
+- **`left_out` has an `Omitted` for each group that's missing,** with its section, its need and its records, in the message's order.
+- **A bad query fails with `BadQuery`.** That's `other_questions` unless it has the answer's questions, in order and ignoring case, and otherwise `several_opts` if it has more than one OPT.
+
 ## What's proved
-These hold for every message, whether it was built or parsed, after any edits. The claims are on the calls in backnames.stet, and the words that they use are defined in specs/.
+These hold for every message, whether it was built, parsed or made as a reply, after any edits. The claims are on the calls in backnames.stet, and the words that they use are defined in specs/.
 - **Names read back.** A separate, slow reader finds exactly the message's questions and records in `bytes()`: each name down to its capital letters, and each type, class, time to live and byte of data. `questions()`, `records()`, `id()`, `flags()` and the other calls that read a message agree with it.
 - **Pointers are right.** That reader refuses any pointer that doesn't lead backward, to the start of a part of an earlier name.
 - **No A6, IPSECKEY, HIP or AMTRELAY record has a pointer in one of its names,** whether it came from `parse` or from `Record(…)`.
 - **Each edit makes just the change that it's asked for,** apart from the groups that it drops. After the header, the bytes depend only on the questions and records, and not on the edits that led to them.
 - **A message is never larger than its limit.**
-- **Groups are kept or dropped whole, and a required one is never dropped.** The edit returns each dropped group once, with its section, its priority and all its records, and returns no other.
+- **An edit keeps or drops groups whole, and never drops a required one.** It returns each dropped group once, with its section, its priority and all its records, and returns no other.
 - **Priorities are followed.** Nothing is dropped if everything fits. A group is dropped only if it doesn't fit beside the required groups and the more important ones that are kept. If it would make room to drop some optional group, alone or with all below it, then the edit isn't refused and drops nothing more important.
 - **Adding an optional group is never refused for lack of room,** and never drops a group of a higher priority.
 - **An edit is refused only for a bad index, or if the required groups alone don't fit.** It then leaves the bytes, the limit, the groups and their needs as they were.
+- **A reply and its spare bytes never exceed the size,** which is its limit. It has the query's id and questions, and each of its records is the message's, with the same group and need.
+- **A reply has TC set exactly if it lacks a required group or the message had TC set.** An OPT that's taken out for a client without one doesn't count as lacking. The other flags are the message's, apart from SERVFAIL as above.
+- **A reply keeps groups by the rules above for an edit, or else is truncated.** It's truncated only if the required groups don't fit, and refused for lack of room only if the truncated reply doesn't either. Each group that it lacks is reported once, with its section, its need and its records, and no other is.
+- **A query is refused as bad exactly when it is,** and for the first reason that's true.
 - **No packet can crash `parse` or make it loop forever.** If it accepts one, the message has the packet's id and flags, and the questions and records that a reader which follows the pointers would find.
-- **Nor can reading or editing a message,** with one exception. An edit that adds a record or a name may reach the panic `too_much`.
+- **Nor can reading, editing or replying with a message,** with one exception. A reply, or an edit that adds a record or a name, may reach the panic `too_much`.
 - No input can crash `Name(text)`, `Name.from_wire`, `Record(…)`, `data_names()`, or comparing and printing names.
 
 The proofs assume that memory doesn't run out. They show that each call ends, but not how soon.
 
 ## What's only tested
 - Which packets `parse` accepts, and what it says of the others. The proofs would allow it to refuse them all.
-- How `parse` groups records, and which groups it makes required, such as a referral's glue. The proofs take those groups as given.
+- How `parse` groups records, and which groups it makes required, such as a referral's glue, or optional, such as the name servers beside an answer. The proofs take those groups as given.
 - Where the names are in the data of types outside RFC 1035. The parser and its claim share one table for that, in core/layout.stet. For A6, IPSECKEY, HIP and AMTRELAY, the claim takes the names' places from specs/forbidden.stet.
 - That `Name(text)` and a name's text convert correctly, that `matches`, `is_within` and `data_names()` give the right answers, and that `Record.a` and the other short forms make the right data. The proofs start from a name's and a record's wire bytes.
 - That a group which lends a name stays when several more important ones have to go.
-- That dropped groups are reported in the message's order, and the numbers in a `BadIndex`.
+- That a reply makes the very choice that an edit would, where the proved rules allow more than one.
+- That an edit's and a reply's groups are reported in the message's order, and the numbers in a `BadIndex`.
 - That a message's memory doesn't grow with its edits, even those that are far too large for it.
-- That ordinary edits don't reach `too_much`. It's meant for gigabytes of records in one call, or 2^63 added groups, but the proofs would allow it at any time.
+- That ordinary edits and replies don't reach `too_much`. It's meant for gigabytes of records in one call, or 2^63 added groups, but the proofs would allow it at any time.
 
 The slow reader and writer in the claims never run. So the tests also compare random edits, byte for byte, with another plain writer and reader, both in small messages and across the end of a pointer's reach.
 
@@ -93,5 +114,7 @@ An edit rewrites the message only from the record that it changes, unless it has
 |-|-|-|-|-|
 | 20 records, 487 bytes | 2.1 µs | 1.4 µs | 0.3 µs | 1.7 µs |
 | 1,680 records, 41 KB | 290 µs | 130 µs | 20 µs | 5 ms |
+
+A reply to those two takes 0.6 µs and 160 µs if everything fits. If not, it takes a little longer than the cut.
 
 With a limit over 16,384, choosing what to drop can take time in proportion to the groups times the records. The slowest of the benchmark's hostile messages takes 0.7 s. With a smaller limit, each record is measured only once while choosing.
