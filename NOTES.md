@@ -1,8 +1,8 @@
 # Notes
 
 ## Open questions
-- Should a reply be SERVFAIL when an *optional* OPT with an extended response code is left out for lack of room? The ticket only asks for that when the query has no OPT. So the OPT is reported like any other group, and the client sees just the code's low four bits. A parsed OPT is required, so this takes a caller who made it optional.
-- Should any answer to a question of type ANY (255) make the name servers beside it optional? No real record has that type, so they stay required.
+- Should a brief reply keep an extra that lends a name? Past 16,384 bytes, what's left can be larger without that extra. The ticket says that the extras go before anything is fitted, so it goes. A brief reply can then lose a group, or be truncated, where one that isn't brief would be whole.
+- If the query has no OPT, should a brief reply keep the rest of an optional group that held mine? My OPTs are taken out before anything else, so that group no longer holds one, as in a truncated reply. It's left out as an extra, and reported. A parsed OPT shares its group only with other OPTs and their signatures, and is required, so this takes a group that a caller made optional.
 
 ## Rules that must always hold
 1. After any edit, every name that's left reads exactly as I gave it, down to its capital letters, and the rest of each record is unchanged.
@@ -10,13 +10,16 @@
 3. My message is never larger than its limit.
 4. When space runs short, a group is kept or dropped whole, and I'm told of each one that's dropped.
 5. An edit never drops a required group, and never sets TC. If the group can't fit, the edit is refused and my message is as it was.
-6. Unless a reply is truncated, an optional group is dropped only if it doesn't fit beside the required groups and the more important ones that are kept. It's never dropped if it would make room to drop a less important group, alone or with all below it, and nor is the edit refused.
+6. Apart from a truncated reply and a brief reply's extras, an optional group is dropped only if it doesn't fit beside the required groups and the more important ones that are kept. It's never dropped if it would make room to drop a less important group, alone or with all below it, and nor is the edit refused.
 7. No packet that someone sends me can crash or hang my program.
 8. The addresses of servers inside a parsed referral's zone are required, whether or not an alias led there.
 9. In every type whose names the package knows, a name reads the same after any edit, or else the packet was refused.
 10. A reply that lacks a required group always has TC set, and making a reply sets TC for no other reason.
 11. A reply and its spare bytes never exceed the size that the client and I both take.
 12. Every record in a reply reads exactly as in my message, which stays as it was.
+13. A reply is brief only if I ask. Any other reply, and its report, treats the extras like all optional groups.
+14. The extras that a brief reply leaves out take no room from its answer.
+15. I'm told of every extra group that's left out.
 
 ## Other rules
 - The format is DNS messages (RFC 1035), so a pointer reaches the first 16,384 bytes and a message has at most 65,535.
@@ -40,6 +43,7 @@
 - Only an OPT in the additional section counts for a reply. One in another section is an ordinary record.
 - If the query has no OPT, mine are taken out before anything else, and the rest of their groups stay. A group that loses its OPT is then ranked and reported by the records that are left, and doesn't stay in a truncated reply. If any of those OPTs had an extended response code, the reply is SERVFAIL.
 - A reply is truncated where an edit would be refused. It keeps the questions and each required group that holds an OPT, whole. An optional OPT is left out and reported.
+- An extra is an optional group in the authority or additional section, of any priority. A brief reply leaves out each one that holds no OPT, before anything is fitted. Required groups, such as a referral's servers and glue or a negative answer's SOA, aren't extras, and nor is any group in the answer.
 - Of a query's header, only the id is used. Its flags and its other records aren't looked at.
 - The spare bytes are only kept free as the reply is made. A later edit may use them.
 - In a message of over 16,384 bytes, even a removal can need room, and so drop groups or be refused.
