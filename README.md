@@ -54,7 +54,7 @@ A record is named by its section (`:answer`, `:authority` or `:additional`) and 
 
 A message of over 16,384 bytes can be larger without a group, if that group spells a name out for others that are beyond a pointer's reach. So with such a limit, an edit first looks for room from the least important group up, and a lesser group may stay because it lends a name. Trying every set of groups would take too long, so it can still miss a set that fits.
 
-**In a parsed message,** a group is the records with one section, name, type and class, with their RRSIG signatures. Additional groups are `:optional(0)`, except for OPT, SIG, TKEY and TSIG records and the addresses inside a referral's zone. A set of NS records in the authority section is `:optional(1)` if the packet is a standard response to one question, has an answer of the type asked for, and isn't a referral. All the rest are required. A referral has NS records in its authority section, and either no answer, or only aliases and their signatures, with a CNAME that leads into the zone from outside. NOTES.md has the exact rule.
+**In a parsed message,** a group is the records with one section, name, type and class, with their RRSIG signatures. Additional groups are `:optional(0)`, except for OPT, SIG, TKEY and TSIG records and the addresses inside a referral's zone. A set of NS records in the authority section is `:optional(1)` if the packet is a standard response to one question, has an answer of the type asked for, and isn't a referral. All the rest are required. A referral has NS records in its authority section, and either no answer, or only aliases and their signatures, with a CNAME that leads into the zone from outside. NOTES.md has the exact rule. A question of type ANY gets no special treatment, so the name servers beside its answer stay required unless a record there has the type 255.
 
 Parsing and editing compress the names afresh, so check a TSIG or SIG(0) signature on the original packet, and sign last.
 
@@ -68,7 +68,7 @@ send(reply.message.bytes())
 `answer` stays as it was, and its own limit plays no part. The reply has the query's id and questions, with the client's capital letters, and can be edited like any other message.
 - **Its limit is the size that both sides take.** By `:tcp` that's `largest`. By `:udp` it's the smaller of that and the class of the query's OPT record, which counts as 512 if it's less or there's none. The reply leaves `spare` bytes of it free for a signature, or none by default.
 - **A client that sent no OPT gets none,** and that isn't reported. If one that's taken out had an extended response code, the reply is SERVFAIL. Only an OPT in the additional section counts, in either message, and none is ever added or changed.
-- **Optional groups are left out as an edit would drop them,** with a limit of the size less the spare bytes.
+- **Optional groups are left out as an edit would drop them,** with a limit of the size less the spare bytes. If you make an OPT optional and it's left out for lack of room, its extended response code is lost: the report tells you, and the reply isn't SERVFAIL.
 - **Where that edit would be refused, the reply is truncated.** It has TC set, and only the questions and any required group that holds an OPT. If even that is too large, the call fails with `NoRoom`, whose `needed` counts the spare bytes. Nothing else in the package sets TC, and one that `answer` has stays set.
 - **`left_out` has an `Omitted` for each group that's missing,** with its section, its need and its records, in the message's order.
 - **A bad query fails with `BadQuery`.** That's `other_questions` unless it has the answer's questions, in order and ignoring case, and otherwise `several_opts` if it has more than one OPT.

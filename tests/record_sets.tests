@@ -162,6 +162,13 @@ test "a signature only answers a question for signatures" {
   expect needs(message, :authority) == [need]
 }
 
+test "a question of type ANY is like any other, so only a record of that type answers it" {
+  server = Record.ns(Name("ex"), 60, Name("n.ex"))
+  (kind, need) = each((kinds.a, Need.required), (u16(255), Need.optional(1)))
+  message = received([Record(Name("w.ex"), kind, 60, [1; 4])], [server], [], kind: 255)
+  expect needs(message, :authority) == [need]
+}
+
 test "a referral keeps its name servers, even if its alias is of the type asked for" {
   server = Record.ns(Name("shop.ex"), 60, Name("n.shop.ex"))
   (target, need) = each(("w.shop.ex", Need.required), ("w.other", Need.optional(1)))

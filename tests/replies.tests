@@ -160,6 +160,14 @@ test "an extended response code becomes SERVFAIL for a client that can't be told
   expect extended.bytes().size == 44 and extended.flags() == 0x8187
 }
 
+test "an optional OPT that has no room is reported, and its extended response code is lost" {
+  var mine = received([], [], [opt(ttl: 0x0100_0000)], www, flags: 0x8187)
+  mine.set_need(:additional, 0, :optional(0))
+  reply = mine.reply_to(query([opt(512)]), :udp, 1232, spare: 469)
+  expect reply.message.bytes().size == 33 and reply.message.flags() == 0x8187
+  expect reply.left_out == each_omitted(:optional(0), [opt(ttl: 0x0100_0000)])
+}
+
 test "only the top byte of an OPT's time to live is a response code, in any of my OPT records" {
   bit = each(0..32)
   mine = received([], [], [opt(), opt(ttl: u32(1) << bit), opt()], www, flags: 0xffff)
