@@ -498,13 +498,15 @@ pub fn Message.replace(edit self, section: Section, index: Int, record: Record) 
 
 // Makes the reply to a client's query, in a size that both sides take, with `spare` bytes of that
 // left free for a signature. If the required groups don't fit, the reply is truncated and has TC
-// set.
+// set. A brief reply first leaves out the optional groups of the authority and additional sections,
+// apart from those that hold an OPT record.
 pub fn Message.reply_to(
   self,
   query: Message,
   transport: Transport,
   largest: Limit,
   spare: u16 = 0,
+  brief: Bool = false,
 ) -> Reply fails BadQuery | NoRoom {
   spec wanted = wanted_by(query.rows(), @rows())
   spec size = agreed_size(query.rows(), transport, largest)
@@ -550,7 +552,7 @@ pub fn Message.reply_to(
     every row in result.message.rows() { row.content.part == :question or @rows().has(row) }
   }
 
-  (buffer, left_out) = make_reply(@buffer, query.buffer, transport, largest, spare)
+  (buffer, left_out) = make_reply(@buffer, query.buffer, transport, largest, spare, brief)
   proof {
     kept = rows_of(buffer.entries)
     rows_give_items(buffer.entries)

@@ -48,6 +48,7 @@ pub fn make_reply(
   transport: Transport,
   largest: Limit,
   spare: u16,
+  brief: Bool,
 ) -> (Buffer, List<Omitted>) fails BadQuery | NoRoom {
   spec ours = rows_of(full.entries)
   spec theirs = rows_of(query.entries)
@@ -84,10 +85,13 @@ pub fn make_reply(
 
   size = size_for(query, transport, largest)
   proof nothing_fits_below_a_header(wanted, size - spare)
-  if Limit.of(size - spare) is some(room) and Draft(full, query, room).fit(size) is some(reply) {
-    return reply
+  if Limit.of(size - spare) is some(room) {
+    draft = Draft(full, query, room)
+    fitted = if brief { draft.fit_briefly(size) } else { draft.fit(size) }
+    if take fitted is some(reply) { return reply }
   }
 
+  // Truncating leaves out every optional group, so it's the same for a brief reply.
   Draft(full, query, size).truncate(spare)
 }
 
@@ -276,6 +280,25 @@ fn Draft.fit(take self, size: Limit) -> (Buffer, List<Omitted>)? {
   })
 
   (take @buffer, omitted)
+}
+
+// Fits all but the extras. The report is made afresh, since a group that had no room may stand
+// between two of them.
+fn Draft.fit_briefly(self, size: Limit) -> (Buffer, List<Omitted>)? {
+  (reply, _) = try Draft { buffer: @buffer, wanted: @without_extras() }.fit(size)
+  kept = Set.of(reply.entries.map(entry => entry.group.id))
+  (reply, @buffer.omissions(@wanted.filter(entry => not kept.has(entry.group.id))))
+}
+
+fn Draft.without_extras(self) -> List<Entry> {
+  var with_opts = Set<Int>()
+  for entry in @wanted {
+    if is_opt(entry, @buffer.source) { with_opts.add(entry.group.id) }
+  }
+
+  @wanted.filter(entry => {
+    entry.group.need == :required or entry.part == :answer or with_opts.has(entry.group.id)
+  })
 }
 
 // Keeps just the questions and the required groups that hold an OPT record, and sets TC.
