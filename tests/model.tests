@@ -342,9 +342,16 @@ fn make_opts(edit model: Model, edit message: Message, edit rng: Rng) {
 }
 
 // A client, and how the relay calls for its reply.
-data Client { questions: List<Row>, opt: u16?, transport: Transport, largest: Limit, spare: u16 }
+data Client {
+  questions: List<Row>,
+  opt: u16?,
+  transport: Transport,
+  largest: Limit,
+  spare: u16,
+  brief: Bool,
+}
 
-fn any_client(rows: [Row], base: Int, edit rng: Rng) -> Client {
+fn any_client(rows: [Row], base: Int, brief: Bool, edit rng: Rng) -> Client {
   var questions = rows.filter(row => row.item.part == 0)
   for edit row in questions {
     row.item.owner =
@@ -357,6 +364,7 @@ fn any_client(rows: [Row], base: Int, edit rng: Rng) -> Client {
     transport: Transport.all[rng.below(2)],
     largest: base + pick(edit rng, 12, 700),
     spare: u16(rng.below([1, 100, 500][rng.below(3)])),
+    brief,
   }
 }
 
@@ -367,7 +375,12 @@ fn Client.query(self) -> Message {
 }
 
 // Makes a reply by single edits, as a relay would have to, and returns what the last one drops.
-fn fit_by_hand(take message: Message, client: Client, room: Limit) -> List<LeftOut>? {
+fn fit_by_hand(
+  take message: Message,
+  client: Client,
+  extras: [Row],
+  room: Limit,
+) -> List<LeftOut>? {
   expect message.set_limit(65_535) == []
   for index, row in client.questions {
     expect message.rename_question(index, to_name(row.item.owner)) == []
@@ -377,6 +390,12 @@ fn fit_by_hand(take message: Message, client: Client, room: Limit) -> List<LeftO
     if client.opt is none and message.kind(:additional, index) == 41 {
       expect message.remove(:additional, index) == []
     }
+  }
+
+  for row in extras {
+    section = Section.all[row.item.part - 1]
+    index = message.records(section).find(to_record(row.item)) else panic("unknown record")
+    expect message.remove(section, index) == []
   }
 
   message.set_limit(room) catch NoRoom(_) { return none }
@@ -390,8 +409,8 @@ fn omitted(rows: [Row]) -> List<Omitted> {
   })
 }
 
-fn check_reply(model: Model, take message: Message, base: Int, edit rng: Rng) {
-  client = any_client(model.rows, base, edit rng)
+fn check_reply(model: Model, take message: Message, base: Int, brief: Bool, edit rng: Rng) {
+  client = any_client(model.rows, base, brief, edit rng)
   size: Limit = if client.transport == :tcp {
     client.largest
   } else {
@@ -414,9 +433,16 @@ fn check_reply(model: Model, take message: Message, base: Int, edit rng: Rng) {
       or (row.need == :required and wanted.any(other => other.group == row.group and is_opt(other)))
   })
 
+  extras = wanted.filter(row => {
+    client.brief
+      and row.item.part >= 2
+      and row.need != :required
+      and not wanted.any(other => other.group == row.group and is_opt(other))
+  })
+
   if Limit.of(size - client.spare) is some(room)
-      and fit_by_hand(message, client, room) is some(report) {
-    kept = check_report(wanted, room, report)
+      and fit_by_hand(message, client, extras, room) is some(report) {
+    kept = check_report(wanted.filter(row => not extras.has(row)), room, report)
   }
 
   needed = size_of(kept) + client.spare
@@ -425,6 +451,7 @@ fn check_reply(model: Model, take message: Message, base: Int, edit rng: Rng) {
     client.transport,
     client.largest,
     client.spare,
+    client.brief,
   ) catch NoRoom(refusal) {
     expect needed > size and refusal == NoRoom { needed, limit: size }
     return
@@ -447,6 +474,9 @@ test "a reply agrees with a plain list, on either side of a pointer's reach" (se
   var (model, message) = start(base)
   check_edits(edit model, edit message, base, 20, edit rng)
   make_opts(edit model, edit message, edit rng)
-  for _ in 0..10 { check_reply(model, message, base, edit rng) }
+  for brief in [false, true] {
+    for _ in 0..10 { check_reply(model, message, base, brief, edit rng) }
+  }
+
   check_message(message, model)
 }
