@@ -161,3 +161,41 @@ test "thousands of sets of name servers are optional beside an answer" {
   expect reply.message.records(:authority) + reply.left_out.flat_map(group => group.records)
     == servers
 }
+
+test "a brief reply can leave out thousands of extras, from between thousands of OPT groups" {
+  var message = asking("ex", 65_535)
+  for i in 0..2975 {
+    expect message.add(:additional, [opt(u16(i))], :optional(0)) == []
+    expect message.add(:additional, [filler(0)], :optional(1)) == []
+  }
+
+  var query = query_for(message)
+  expect query.add(:additional, [opt()], :required) == []
+  count = each(1000, 2975)
+  reply = message.reply_to(query, :tcp, 20 + 11 * count, brief: true)
+  expect reply.message.records(:additional) == List.filled_by(count, i => opt(u16(i)))
+  expect reply.message.flags() == 0x8180 and reply.left_out.size == 2 * 2975 - count
+  expect reply.left_out.flat_map(group => group.records)
+    == List.filled(count, filler(0)) + message.records(:additional)[2 * count..]
+}
+
+// Without the extra, each record beyond a pointer's reach has to spell the long name out.
+test "an extra goes even if it lends a name, and what's left may then be truncated" {
+  borrower = address("a".repeat(63))
+  var message = asking("ex", 65_535)
+  expect message.add(:authority, [borrower], :optional(0)) == []
+  expect message.add(:additional, [filler(16_400)] + List.filled(60, borrower), :required) == []
+  extra = Omitted { section: :authority, need: :optional(0), records: [borrower] }
+  query = query_for(message)
+
+  roomy = message.reply_to(query, :tcp, 65_535, brief: true)
+  expect roomy.left_out == [extra] and roomy.message.bytes().size == 21_171
+  expect message.reply_to(query, :tcp, 20_000).left_out == []
+
+  tight = message.reply_to(query, :tcp, 20_000, brief: true)
+  expect tight.message.flags() == 0x8380
+    and tight.left_out == [
+      extra,
+      Omitted { section: :additional, need: :required, records: message.records(:additional) },
+    ]
+}
