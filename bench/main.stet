@@ -110,6 +110,12 @@ fn time_edits(edit bench: timing.Bench, title: Str, message: Message, limit: Lim
       input => input.reply_to(query, :udp, size).left_out.size,
     )
   }
+
+  bench.time(
+    "{name}: brief reply",
+    inputs,
+    input => input.reply_to(query, :udp, limit, brief: true).left_out.size,
+  )
 }
 
 fn main() {
