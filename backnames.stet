@@ -23,7 +23,8 @@ import ./specs/received { packet_contents }
 import ./specs/replies {
   agreed_size, ask_the_same, fitted_has_all_required, flags_for, has_no_fit, has_tc, is_fitted,
   lacks_required, only_truncating_sets_tc, opt_count, truncated, truncated_lacks_required,
-  wanted_by, wanted_rows_are_ours, with_tc,
+  wanted_by, wanted_rows_are_ours, with_tc, to_fit, all_stay_if_they_fit, kept_rows_were_offered,
+  without_extras, is_extra, extras_are_not_missed,
 }
 import ./specs/rows {
   Row, are_orderly, contents_of, count_of, header_finds_parts, plain_items, position_of,
@@ -509,6 +510,7 @@ pub fn Message.reply_to(
   brief: Bool = false,
 ) -> Reply fails BadQuery | NoRoom {
   spec wanted = wanted_by(query.rows(), @rows())
+  spec fitting = to_fit(wanted, brief)
   spec size = agreed_size(query.rows(), transport, largest)
   spec flags = flags_for(query.rows(), @rows(), @flags())
   spec is_ours = ask_the_same(@rows(), query.rows())
@@ -518,7 +520,7 @@ pub fn Message.reply_to(
   claim (fails BadQuery.other_questions) == not is_ours
   claim (fails BadQuery.several_opts) == (is_ours and opt_count(query.rows()) > 1)
   claim if fails NoRoom(refusal) {
-    has_no_fit(wanted, size - spare)
+    has_no_fit(fitting, size - spare)
       and refusal.limit == size
       and refusal.needed == size_of(truncated(wanted)) + spare > size
   }
@@ -534,8 +536,8 @@ pub fn Message.reply_to(
   // It's what an edit would leave, or it's truncated because an edit would be refused.
   claim if succeeds {
     kept = result.message.rows()
-    (is_fitted(wanted, size - spare, kept) and result.message.flags() == flags)
-      or (has_no_fit(wanted, size - spare)
+    (is_fitted(fitting, size - spare, kept) and result.message.flags() == flags)
+      or (has_no_fit(fitting, size - spare)
         and kept == truncated(wanted)
         and result.message.flags() == with_tc(flags))
   }
@@ -552,15 +554,29 @@ pub fn Message.reply_to(
     every row in result.message.rows() { row.content.part == :question or @rows().has(row) }
   }
 
+  // A brief reply has no extra, and loses nothing else if the rest fits on its own.
+  claim if succeeds and brief {
+    every row in result.message.rows() { not is_extra(wanted, row.group) }
+  }
+
+  claim if brief and size_of(without_extras(wanted)) + spare <= size {
+    (fails BadQuery) or (succeeds and result.message.rows() == without_extras(wanted))
+  }
+
   (buffer, left_out) = make_reply(@buffer, query.buffer, transport, largest, spare, brief)
   proof {
     kept = rows_of(buffer.entries)
     rows_give_items(buffer.entries)
-    fitted_has_all_required(wanted, size - spare, kept)
-    truncated_lacks_required(wanted, size - spare)
+    extras_are_not_missed(wanted, brief, kept)
+    fitted_has_all_required(fitting, size - spare, kept)
+    truncated_lacks_required(fitting, size - spare)
     only_truncating_sets_tc(query.rows(), @rows(), @flags())
     wanted_rows_are_ours(query.rows(), @rows())
+    all_stay_if_they_fit(fitting, size - spare, kept)
+    kept_rows_were_offered(wanted, brief, size - spare, kept)
     prove every row in kept { wanted.has(row) }
+    prove every row in @rows() { row.group.id <= @last_group_id }
+    prove every row in wanted { row.group.id <= @last_group_id }
     prove every i in 0..buffer.entries.size { kept[i].group.id <= @last_group_id }
   }
 

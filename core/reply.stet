@@ -9,10 +9,12 @@ import ../specs/outcome { has_group, reports_the_rest, rows_of_some }
 import ../specs/replies {
   agreed_size, ask_the_same, flags_for, has_no_fit, is_fitted, is_opt_row, lost_by_truncating,
   nothing_fits_below_a_header, opt_count, survives, truncated, truncating_is_a_cut, wanted_by,
-  wanted_is_orderly, with_tc,
+  wanted_is_orderly, with_tc, to_fit, lacks_required, extras_are_not_missed, without_extras,
+  is_extra, brief_fit_is_a_cut, fitted_has_all_required,
 }
 import ../specs/rows {
   Row, are_orderly, count_of, header_finds_parts, rows_give_items, rows_of, size_of,
+  some_are_orderly,
 }
 import ./buffer { Buffer, Limit, NoRoom, Omitted, max_edit_size }
 import ./entry { Entry, header_size, max_record_head }
@@ -53,6 +55,7 @@ pub fn make_reply(
   spec ours = rows_of(full.entries)
   spec theirs = rows_of(query.entries)
   spec wanted = wanted_by(theirs, ours)
+  spec fitting = to_fit(wanted, brief)
   spec limit = agreed_size(theirs, transport, largest)
   spec flags = flags_for(theirs, ours, full.bytes.load_be16(2))
 
@@ -60,7 +63,7 @@ pub fn make_reply(
   claim (fails BadQuery.other_questions) == not ask_the_same(ours, theirs)
   claim (fails BadQuery.several_opts) == (ask_the_same(ours, theirs) and opt_count(theirs) > 1)
   claim if fails NoRoom(refusal) {
-    has_no_fit(wanted, limit - spare)
+    has_no_fit(fitting, limit - spare)
       and refusal.limit == limit
       and refusal.needed == size_of(truncated(wanted)) + spare > limit
   }
@@ -74,8 +77,8 @@ pub fn make_reply(
   claim if succeeds { result.0.bytes.load_be16(0) == query.bytes.load_be16(0) }
   claim if succeeds {
     kept = rows_of(result.0.entries)
-    (is_fitted(wanted, limit - spare, kept) and result.0.bytes.load_be16(2) == flags)
-      or (has_no_fit(wanted, limit - spare)
+    (is_fitted(fitting, limit - spare, kept) and result.0.bytes.load_be16(2) == flags)
+      or (has_no_fit(fitting, limit - spare)
         and kept == truncated(wanted)
         and result.0.bytes.load_be16(2) == with_tc(flags))
   }
@@ -84,7 +87,7 @@ pub fn make_reply(
   if count_opts(query) > 1 { fail BadQuery.several_opts }
 
   size = size_for(query, transport, largest)
-  proof nothing_fits_below_a_header(wanted, size - spare)
+  proof nothing_fits_below_a_header(fitting, size - spare)
   if Limit.of(size - spare) is some(room) {
     draft = Draft(full, query, room)
     fitted = if brief { draft.fit_briefly(size) } else { draft.fit(size) }
@@ -285,20 +288,85 @@ fn Draft.fit(take self, size: Limit) -> (Buffer, List<Omitted>)? {
 // Fits all but the extras. The report is made afresh, since a group that had no room may stand
 // between two of them.
 fn Draft.fit_briefly(self, size: Limit) -> (Buffer, List<Omitted>)? {
+  spec wanted = rows_of(@wanted)
+
+  proved require @is_sound() and @buffer.limit <= size
+  claim if result is none { has_no_fit(without_extras(wanted), @buffer.limit) }
+  claim if result is some((reply, omitted)) {
+    is_cut_from(reply, omitted, wanted)
+      and is_fitted(without_extras(wanted), @buffer.limit, rows_of(reply.entries))
+      and reply.bytes.size <= @buffer.limit
+      and reply.limit == size
+      and reply.keeps_id_and_flags(@buffer)
+  }
+
+  proof some_are_orderly(wanted, row => not is_extra(wanted, row.group))
   (reply, _) = try Draft { buffer: @buffer, wanted: @without_extras() }.fit(size)
-  kept = Set.of(reply.entries.map(entry => entry.group.id))
-  (reply, @buffer.omissions(@wanted.filter(entry => not kept.has(entry.group.id))))
+  proof {
+    brief_fit_is_a_cut(wanted, rows_of(reply.entries))
+    extras_are_not_missed(wanted, true, rows_of(reply.entries))
+    fitted_has_all_required(without_extras(wanted), @buffer.limit, rows_of(reply.entries))
+  }
+
+  omitted = @report_all_but(reply.entries)
+  (reply, omitted)
+}
+
+fn Draft.report_all_but(self, kept: [Entry]) -> List<Omitted> {
+  spec wanted = rows_of(@wanted)
+  spec rows = rows_of(kept)
+
+  proved require @is_sound() and not lacks_required(wanted, rows)
+  proved require every row in rows { wanted.has(row) }
+  claim reports_the_rest(wanted.filter(row => not has_group(rows, row.group)), [], result)
+
+  var ids = Set<Int>()
+  for done, entry in kept {
+    invariant every id: Int {
+      ids.has(id) == any row in rows[..done] { row.group.id == id }
+    }
+
+    ids.add(entry.group.id)
+  }
+
+  prove every row in wanted { ids.has(row.group.id) == has_group(rows, row.group) }
+  proof {
+    some_are_orderly(wanted, row => not has_group(rows, row.group))
+    rows_of_some(@wanted, group => not ids.has(group.id))
+    filter_same(wanted, row => not ids.has(row.group.id), row => not has_group(rows, row.group))
+  }
+
+  @buffer.omissions(@wanted.filter(entry => not ids.has(entry.group.id)))
 }
 
 fn Draft.without_extras(self) -> List<Entry> {
-  var with_opts = Set<Int>()
-  for entry in @wanted {
-    if is_opt(entry, @buffer.source) { with_opts.add(entry.group.id) }
+  spec wanted = rows_of(@wanted)
+
+  proved require @is_sound()
+  claim rows_of(result) == without_extras(wanted)
+  claim result.size <= @wanted.size and every entry in result { is_waiting(entry, @buffer) }
+
+  var staying = Set<Int>()
+  for done, entry in @wanted {
+    invariant every id: Int {
+      staying.has(id) == any row in wanted[..done] {
+        row.group.id == id and (row.content.part == :answer or is_opt_row(row))
+      }
+    }
+
+    if entry.part == :answer or is_opt(entry, @buffer.source) { staying.add(entry.group.id) }
   }
 
-  @wanted.filter(entry => {
-    entry.group.need == :required or entry.part == :answer or with_opts.has(entry.group.id)
-  })
+  proof {
+    rows_of_some(@wanted, group => group.need == :required or staying.has(group.id))
+    filter_same(
+      wanted,
+      row => row.group.need == :required or staying.has(row.group.id),
+      row => not is_extra(wanted, row.group),
+    )
+  }
+
+  @wanted.filter(entry => entry.group.need == :required or staying.has(entry.group.id))
 }
 
 // Keeps just the questions and the required groups that hold an OPT record, and sets TC.

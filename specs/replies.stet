@@ -38,6 +38,24 @@ pub spec fn wanted_by(query: [Row], full: [Row]) -> [Row] {
     + records.filter(row => opt_count(query) > 0 or not is_opt_row(row))
 }
 
+// Returns the wanted rows that compete for room.
+pub spec fn to_fit(wanted: [Row], brief: Bool) -> [Row] {
+  if brief { without_extras(wanted) } else { wanted }
+}
+
+pub spec fn without_extras(wanted: [Row]) -> [Row] {
+  wanted.filter(row => not is_extra(wanted, row.group))
+}
+
+// Whether a brief reply leaves this group out, even if it would fit.
+pub spec fn is_extra(wanted: [Row], group: Group) -> Bool {
+  group.need != :required and every row in wanted {
+    if row.group == group {
+      row.content.part is :authority | :additional and not is_opt_row(row)
+    }
+  }
+}
+
 // Returns the reply's flags, unless it's truncated. The response code is their low four bits.
 pub spec fn flags_for(query: [Row], full: [Row], flags: u16) -> u16 {
   has_extended_code = any row in full { is_opt_row(row) and row.content.ttl >= 0x0100_0000 }
@@ -85,6 +103,19 @@ pub proof fn fitted_has_all_required(wanted: [Row], limit: Int, kept: [Row]) {
   claim not (is_fitted(wanted, limit, kept) and lacks_required(wanted, kept))
 }
 
+pub proof fn all_stay_if_they_fit(wanted: [Row], limit: Int, kept: [Row]) {
+  claim if size_of(wanted) <= limit {
+    not has_no_fit(wanted, limit) and (kept == wanted or not is_fitted(wanted, limit, kept))
+  }
+}
+
+pub proof fn kept_rows_were_offered(wanted: [Row], brief: Bool, limit: Int, kept: [Row]) {
+  require is_fitted(to_fit(wanted, brief), limit, kept) or kept == truncated(wanted)
+  claim every row in kept {
+    wanted.has(row) and not (brief and is_extra(wanted, row.group))
+  }
+}
+
 pub proof fn truncating_is_a_cut(wanted: [Row]) {
   spec kept = truncated(wanted)
   spec lost = lost_by_truncating(wanted)
@@ -115,6 +146,53 @@ pub proof fn truncated_lacks_required(wanted: [Row], limit: Int) {
   if not lacks_required(wanted, truncated(wanted)) {
     filter_same(wanted, row => survives(wanted, row.group), row => row.group.need == :required)
   }
+}
+
+// No extra is required, so a reply lacks the same required groups with or without them.
+pub proof fn extras_are_not_missed(wanted: [Row], brief: Bool, kept: [Row]) {
+  spec rest = to_fit(wanted, brief)
+
+  claim truncated(rest) == truncated(wanted)
+  claim lacks_required(rest, kept) == lacks_required(wanted, kept)
+
+  if brief {
+    prove every row in rest { survives(rest, row.group) == survives(wanted, row.group) }
+    filter_same(rest, row => survives(rest, row.group), row => survives(wanted, row.group))
+    narrower_filter_decides(
+      wanted,
+      group => not is_extra(wanted, group),
+      group => survives(wanted, group),
+    )
+  }
+}
+
+// Whole groups of what's left are whole groups of all the wanted rows.
+pub proof fn brief_fit_is_a_cut(wanted: [Row], kept: [Row]) {
+  spec lost = wanted.filter(row => not has_group(kept, row.group))
+
+  require kept == without_extras(wanted).filter(row => has_group(kept, row.group))
+
+  claim kept == wanted.filter(row => has_group(kept, row.group))
+  claim every report: [Omitted] {
+    if reports_the_rest(lost, [], report) { reports_the_rest(wanted, kept, report) }
+  }
+
+  narrower_filter_decides(
+    wanted,
+    group => not is_extra(wanted, group),
+    group => has_group(kept, group),
+  )
+  prove every report: [Omitted] {
+    if reports_the_rest(lost, [], report) { reports_the_rest(wanted, kept, report) }
+  } by {
+    cut_is_reported(wanted, group => not has_group(kept, group), report)
+  }
+}
+
+proof fn narrower_filter_decides(rows: [Row], wide: fn(Group) -> Bool, narrow: fn(Group) -> Bool) {
+  require every row in rows { wide(row.group) or not narrow(row.group) }
+  claim rows.filter(row => wide(row.group)).filter(row => narrow(row.group))
+    == rows.filter(row => narrow(row.group))
 }
 
 pub proof fn wanted_rows_are_ours(query: [Row], full: [Row]) {
