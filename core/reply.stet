@@ -9,8 +9,8 @@ import ../specs/outcome { has_group, reports_the_rest, rows_of_some }
 import ../specs/replies {
   agreed_size, ask_the_same, flags_for, has_no_fit, is_fitted, is_opt_row, lost_by_truncating,
   nothing_fits_below_a_header, opt_count, survives, truncated, truncating_is_a_cut, wanted_by,
-  wanted_is_orderly, with_tc, to_fit, lacks_required, extras_are_not_missed, without_extras,
-  is_extra, brief_fit_is_a_cut, fitted_has_all_required,
+  wanted_is_orderly, with_tc, to_fit, lacks_required, without_extras, is_extra, brief_fit_is_a_cut,
+  fitted_has_all_required,
 }
 import ../specs/rows {
   Row, are_orderly, count_of, header_finds_parts, rows_give_items, rows_of, size_of,
@@ -304,7 +304,6 @@ fn Draft.fit_briefly(self, size: Limit) -> (Buffer, List<Omitted>)? {
   (reply, _) = try Draft { buffer: @buffer, wanted: @without_extras() }.fit(size)
   proof {
     brief_fit_is_a_cut(wanted, rows_of(reply.entries))
-    extras_are_not_missed(wanted, true, rows_of(reply.entries))
     fitted_has_all_required(without_extras(wanted), @buffer.limit, rows_of(reply.entries))
   }
 

@@ -157,7 +157,6 @@ pub proof fn extras_are_not_missed(wanted: [Row], brief: Bool, kept: [Row]) {
 
   if brief {
     prove every row in rest { survives(rest, row.group) == survives(wanted, row.group) }
-    filter_same(rest, row => survives(rest, row.group), row => survives(wanted, row.group))
     narrower_filter_decides(
       wanted,
       group => not is_extra(wanted, group),
