@@ -41,7 +41,7 @@ A record is named by its section (`:answer`, `:authority` or `:additional`) and 
 | `rename(section, index, owner)`, `replace(section, index, record)` | Changes one record's owner, or all of it. It stays in its group. |
 | `add_question(question)`, `rename_question(index, name)` | Questions are always required. |
 | `set_limit(limit)` | Changes the limit. |
-| `reply_to(query, transport, largest, spare)` | Returns a new message for one client, and the groups that it lacks. See below. |
+| `reply_to(query, transport, largest, spare, brief)` | Returns a new message for one client, and the groups that it lacks. See below. |
 | `set_need(section, index, need)`, `set_id(id)`, `set_flags(flags)` | These take no space, so they return nothing. |
 | `bytes()`, `limit()`, `id()`, `flags()`, `questions()`, `count(section)`, `records(section)` | Read the message. |
 | `record(section, index)`, `kind(section, index)`, `need(section, index)` | Read one record, or return none. |
@@ -68,9 +68,10 @@ send(reply.message.bytes())
 `answer` stays as it was, and its own limit plays no part. The reply has the query's id and questions, with the client's capital letters, and can be edited like any other message.
 - **Its limit is the size that both sides take.** By `:tcp` that's `largest`. By `:udp` it's the smaller of that and the class of the query's OPT record, which counts as 512 if it's less or there's none. The reply leaves `spare` bytes of it free for a signature, or none by default.
 - **A client that sent no OPT gets none,** and that isn't reported. If one that's taken out had an extended response code, the reply is SERVFAIL. Only an OPT in the additional section counts, in either message, and none is ever added or changed.
+- **With `brief: true`, the extras go first,** by UDP or TCP and even if they'd fit. An extra is an optional group in the authority or additional section, such as the name servers beside an answer and their addresses. A group that still holds an OPT is treated as in any reply. What's left is fitted, truncated or refused as below, and leaving extras out doesn't itself set TC. Past 16,384 bytes, though, what's left can need more room if an extra lent it a name.
 - **Optional groups are left out as an edit would drop them,** with a limit of the size less the spare bytes. If you make an OPT optional and it's left out for lack of room, its extended response code is lost: the report tells you, and the reply isn't SERVFAIL.
 - **Where that edit would be refused, the reply is truncated.** It has TC set, and only the questions and any required group that holds an OPT. If even that is too large, the call fails with `NoRoom`, whose `needed` counts the spare bytes. Nothing else in the package sets TC, and one that `answer` has stays set.
-- **`left_out` has an `Omitted` for each group that's missing,** with its section, its need and its records, in the message's order.
+- **`left_out` has an `Omitted` for each group that's missing, extra or not,** with its section, its need and its records, in the message's order.
 - **A bad query fails with `BadQuery`.** That's `other_questions` unless it has the answer's questions, in order and ignoring case, and otherwise `several_opts` if it has more than one OPT.
 
 ## What's proved
@@ -86,7 +87,8 @@ These hold for every message, whether it was built, parsed or made as a reply, a
 - **An edit is refused only for a bad index, or if the required groups alone don't fit.** It then leaves the bytes, the limit, the groups and their needs as they were.
 - **A reply and its spare bytes never exceed the size,** which is its limit. It has the query's id and questions, and each of its records is the message's, with the same group and need.
 - **A reply has TC set exactly if it lacks a required group or the message had TC set.** An OPT that's taken out for a client without one doesn't count as lacking. The other flags are the message's, apart from SERVFAIL as above.
-- **A reply keeps groups by the rules above for an edit, or else is truncated.** It's truncated only if the required groups don't fit, and refused for lack of room only if the truncated reply doesn't either. Each group that it lacks is reported once, with its section, its need and its records, and no other is.
+- **A reply keeps groups by the rules above for an edit, or else is truncated.** It's truncated only if the required groups don't fit, and refused for lack of room only if the truncated reply doesn't either. Each group that it lacks is reported once, with its section, its need and its records, and no other is. For a brief reply, the groups that are fitted are those left once the extras have gone.
+- **A brief reply has no extra, unless it holds an OPT, and reports each one that it leaves out.** If the rest fits on its own, the reply has all of it.
 - **A query is refused as bad exactly when it is,** and for the first reason that's true.
 - **No packet can crash `parse` or make it loop forever.** If it accepts one, the message has the packet's id and flags, and the questions and records that a reader which follows the pointers would find.
 - **Nor can reading, editing or replying with a message,** with one exception. A reply, or an edit that adds a record or a name, may reach the panic `too_much`.
@@ -115,6 +117,6 @@ An edit rewrites the message only from the record that it changes, unless it has
 | 20 records, 487 bytes | 2.1 µs | 1.4 µs | 0.3 µs | 1.7 µs |
 | 1,680 records, 41 KB | 290 µs | 130 µs | 20 µs | 5 ms |
 
-A reply to those two takes 0.6 µs and 160 µs if everything fits. If not, it takes a little longer than the cut.
+A reply to those two takes 0.6 µs and 160 µs if everything fits. If not, it takes a little longer than the cut. A brief reply that reports every record takes 3 µs and 200 µs.
 
 With a limit over 16,384, choosing what to drop can take time in proportion to the groups times the records. The slowest of the benchmark's hostile messages takes 0.7 s. With a smaller limit, each record is measured only once while choosing.
