@@ -21,10 +21,10 @@ import ./specs/outcome {
 import ./specs/plan { body_of }
 import ./specs/received { packet_contents }
 import ./specs/replies {
-  agreed_size, ask_the_same, fitted_has_all_required, flags_for, has_no_fit, has_tc, is_fitted,
-  lacks_required, only_truncating_sets_tc, opt_count, truncated, truncated_lacks_required,
-  wanted_by, wanted_rows_are_ours, with_tc, to_fit, all_stay_if_they_fit, kept_rows_were_offered,
-  without_extras, is_extra, extras_are_not_missed,
+  agreed_size, all_stay_if_they_fit, ask_the_same, extras_are_not_missed, fitted_has_all_required,
+  flags_for, has_no_fit, has_tc, is_extra, is_fitted, kept_rows_were_offered, lacks_required,
+  only_truncating_sets_tc, opt_count, to_fit, truncated, truncated_lacks_required, wanted_by,
+  wanted_rows_are_ours, with_tc, without_extras,
 }
 import ./specs/rows {
   Row, are_orderly, contents_of, count_of, header_finds_parts, plain_items, position_of,

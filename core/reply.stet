@@ -7,10 +7,10 @@ import ../kinds
 import ../proofs/laid_out { laid_out_around }
 import ../specs/outcome { has_group, reports_the_rest, rows_of_some }
 import ../specs/replies {
-  agreed_size, ask_the_same, flags_for, has_no_fit, is_fitted, is_opt_row, lost_by_truncating,
-  nothing_fits_below_a_header, opt_count, survives, truncated, truncating_is_a_cut, wanted_by,
-  wanted_is_orderly, with_tc, to_fit, lacks_required, without_extras, is_extra, brief_fit_is_a_cut,
-  fitted_has_all_required,
+  agreed_size, ask_the_same, brief_fit_is_a_cut, fitted_has_all_required, flags_for, has_no_fit,
+  is_extra, is_fitted, is_opt_row, lacks_required, lost_by_truncating, nothing_fits_below_a_header,
+  opt_count, survives, to_fit, truncated, truncating_is_a_cut, wanted_by, wanted_is_orderly,
+  with_tc, without_extras,
 }
 import ../specs/rows {
   Row, are_orderly, count_of, header_finds_parts, rows_give_items, rows_of, size_of,
