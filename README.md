@@ -75,26 +75,44 @@ send(reply.message.bytes())
 - **A bad query fails with `BadQuery`.** That's `other_questions` unless it has the answer's questions, in order and ignoring case, and otherwise `several_opts` if it has more than one OPT.
 
 ## What's proved
-These hold for every message, whether it was built, parsed or made as a reply, after any edits. The claims are on the calls in backnames.stet, and the words that they use are defined in specs/.
+These hold for every message, whether it was built, parsed or made as a reply, after any edits. Most of the claims are on the calls in backnames.stet, and the words that they use are defined in specs/.
+
+### Names
 - **Names read back.** A separate, slow reader finds exactly the message's questions and records in `bytes()`: each name down to its capital letters, and each type, class, time to live and byte of data. `questions()`, `records()`, `id()`, `flags()` and the other calls that read a message agree with it.
-- **Pointers are right.** That reader refuses any pointer that doesn't lead backward, to the start of a part of an earlier name.
+- **Every pointer leads backward,** to the start of a part of an earlier name.
+- **`parse` reads a packet as its pointers say.** If it accepts one, the message has the packet's id, flags, questions and records.
 - **No A6, IPSECKEY, HIP or AMTRELAY record has a pointer in one of its names,** whether it came from `parse` or from `Record(…)`.
+
+These don't cover a name or a pointer in the data of a type that the package doesn't know. That data is only proved to keep its bytes.
+
+### Edits
+One optional group is more important than another if it has a higher priority, or has the same one and begins earlier.
 - **Each edit makes just the change that it's asked for,** apart from the groups that it drops. After the header, the bytes depend only on the questions and records, and not on the edits that led to them.
 - **A message is never larger than its limit.**
 - **An edit keeps or drops groups whole, and never drops a required one.** It returns each dropped group once, with its section, its priority and all its records, and returns no other.
-- **Priorities are followed.** Nothing is dropped if everything fits. A group is dropped only if it doesn't fit beside the required groups and the more important ones that are kept. If it would make room to drop some optional group, alone or with all below it, then the edit isn't refused and drops nothing more important.
+- **Nothing is dropped if everything fits.** A group is dropped only if it doesn't fit beside the required groups and the more important ones that are kept.
+- **Lesser groups go first.** If dropping one optional group would make room, alone or with all the less important ones, then the edit isn't refused and drops nothing more important than that group.
 - **Adding an optional group is never refused for lack of room,** and never drops a group of a higher priority.
 - **An edit is refused only for a bad index, or if the required groups alone don't fit.** It then leaves the bytes, the limit, the groups and their needs as they were.
-- **A reply and its spare bytes never exceed the size,** which is its limit. It has the query's id and questions, and each of its records is the message's, with the same group and need.
-- **A reply has TC set exactly if it lacks a required group or the message had TC set.** An OPT that's taken out for a client without one doesn't count as lacking. The other flags are the message's, apart from SERVFAIL as above.
-- **A reply keeps groups by the rules above for an edit, or else is truncated.** It's truncated only if the required groups don't fit, and refused for lack of room only if the truncated reply doesn't either. Each group that it lacks is reported once, with its section, its need and its records, and no other is. For a brief reply, the groups that are fitted are those left once the extras have gone.
-- **A brief reply has no extra, unless it holds an OPT, and reports each one that it leaves out.** If the rest fits on its own, the reply has all of it.
-- **A query is refused as bad exactly when it is,** and for the first reason that's true.
-- **No packet can crash `parse` or make it loop forever.** If it accepts one, the message has the packet's id and flags, and the questions and records that a reader which follows the pointers would find.
-- **Nor can reading, editing or replying with a message,** with one exception. A reply, or an edit that adds a record or a name, may reach the panic `too_much`.
-- No input can crash `Name(text)`, `Name.from_wire`, `Record(…)`, `data_names()`, or comparing and printing names.
 
-The proofs assume that memory doesn't run out. They show that each call ends, but not how soon.
+With a limit over 16,384, these rules can miss room. An edit or a reply may drop even its most important optional group, or lack room altogether, where keeping a lesser group that lends a name would have made it fit.
+
+### Replies
+An OPT that's taken out for a client that sent none doesn't count as missing here.
+- **A reply and its spare bytes never exceed the size that both sides take,** which is its limit.
+- **It has the query's id and questions.** Each of its records is the message's, with the same group and need.
+- **It keeps groups by the rules for an edit, or else is truncated.** It's truncated only if the required groups don't fit, and refused for lack of room only if the truncated reply doesn't either.
+- **It has TC set exactly if a required group is missing, or the message had TC set.** The other flags are the message's, apart from SERVFAIL as above.
+- **Each missing group is reported once,** with its section, its need and its records, and no other is.
+- **A brief reply has no extra, apart from a group that holds an OPT.** The rest is fitted as if the extras had never been there, so the reply has all of it if it fits on its own.
+- **A query fails with `BadQuery` exactly if it has other questions or several OPTs.** If both are true, the reason is `other_questions`.
+
+### Crashes and hangs
+- **No packet can crash `parse` or make it loop forever.**
+- **Reading, editing and replying never loop forever, and can crash in only one way.** A reply, or an edit that adds a record or a name, may reach the panic `too_much`, which is described below.
+- **No input can crash `Name(text)`, `Name.from_wire`, `Record(…)`, `data_names()`, or comparing and printing names.** That the first three always end is only tested.
+
+The proofs assume that memory doesn't run out, and don't say how long a call takes. They also assume that each argument is in its type's range. Passing a limit or a `largest` outside 12 to 65,535 panics in the caller, so check it with `Limit.of(n)`.
 
 ## What's only tested
 - Which packets `parse` accepts, and what it says of the others. The proofs would allow it to refuse them all.
