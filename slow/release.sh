@@ -26,3 +26,21 @@ fn main() {
   Console.print("{reply.message.bytes().size}")
 }
 END
+
+awk '/^```stet/ { inside = 1; next } /^```/ { exit } inside' "$package/README.md" |
+  release readme "left out host.example.net
+65 bytes to send"
+
+# Which claims a release needs depends on the calls that it makes, so none may be missing here.
+for call in $(sed -n 's/^pub fn \(Message\|Name\|Record\)\.\([a-z_0-9]*\).*/\2/p' \
+  "$package/backnames.stet" "$package/core/name.stet" "$package/core/record.stet"); do
+  [ "$call" = new ] || grep -q "\.$call(" "$package/slow/every_call.stet" ||
+    { echo "every_call.stet doesn't call $call" >&2; exit 1; }
+done
+
+sed 's|^import backnames|import dns/backnames|' "$package/slow/every_call.stet" |
+  release every_call "68 2"
+
+# A user may also have all of the package's claims proved.
+cd "$work/every_call"
+stet prove deps
