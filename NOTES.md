@@ -20,6 +20,7 @@
 13. A reply is brief only if I ask. Any other reply, and its report, treats the extras like all optional groups.
 14. The extras that a brief reply leaves out take no room from its answer.
 15. I'm told of every extra group that's left out.
+16. A program that uses the package as README.md shows can be released.
 
 ## Other rules
 - The format is DNS messages (RFC 1035), so a pointer reaches the first 16,384 bytes and a message has at most 65,535.

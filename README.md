@@ -124,6 +124,7 @@ The proofs assume that memory doesn't run out, and don't say how long a call tak
 - That an edit's and a reply's groups are reported in the message's order, and the numbers in a `BadIndex`.
 - That a message's memory doesn't grow with its edits, even those that are far too large for it.
 - That ordinary edits and replies don't reach `too_much`. It's meant for gigabytes of records in one call, or 2^63 added groups, but the proofs would allow it at any time.
+- That a program which adds the package can be released. Its release proves the claims again, without anything saved in proofs/found/, so no proof here should need a long search. Run slow/release.sh after a change, since `stet test` doesn't.
 
 The slow reader and writer in the claims never run. So the tests also compare random edits, byte for byte, with another plain writer and reader, both in small messages and across the end of a pointer's reach.
 

@@ -448,12 +448,17 @@ pub fn Message.remove_group(edit self, section: Section, index: Int) -> List<Lef
   others = @buffer.entries[start..].filter(entry => entry.group != group)
   proof {
     laid_out_around(@buffer.entries, @buffer.bytes, start)
+    prove every entry in @buffer.entries { entry.head_size <= max_record_head }
     some_are_orderly(before, row => row.group != group)
     rows_of_some(@buffer.entries[start..], other => other != group)
     prove before == before[..start] + rows_of(@buffer.entries[start..])
     filter_join(before[..start], rows_of(@buffer.entries[start..]), row => row.group != group)
     filter_all(before[..start], row => row.group != group)
     filter_same(before, row => row.group != group, row => row.group != before[at].group)
+    prove wanted == before[..start] + rows_of(others)
+    prove every entry in others { @buffer.entries[start..].has(entry) }
+    prove every entry in others { @buffer.can_move(entry, end_of(@buffer.entries[..start])) }
+    prove are_named_by(others, @buffer.endings.wires)
   }
 
   @splice(start, @buffer.entries.size, others, proof_only(wanted))

@@ -10,12 +10,12 @@ import ../proofs/laid_out {
   are_counted, are_laid_out, are_unmoved, count_in, end_of, first_stay_laid_out, header_count,
   laid_out_around, none_are_laid_out, one_more_is_laid_out, unmoved_stay_laid_out,
 }
-import ../proofs/ranking { is_dropped }
+import ../proofs/ranking { good_choice_is_an_outcome, is_dropped }
 import ../specs/labels { joined, wire_is_labels }
 import ../specs/meaning { Content, count_before }
 import ../specs/outcome {
-  dropping_is_an_outcome, has_group, is_outcome, is_refusal, is_report_of,
-  keeping_all_is_an_outcome, reports_the_rest, rows_of_some, tells_of, with_needs,
+  has_group, is_outcome, is_refusal, is_report_of, keeping_all_is_an_outcome, reports_the_rest,
+  rows_of_some, tells_of, with_needs,
 }
 import ../specs/plan { Item, empty_plan, items_in_turn, more_items_extend, plan_of }
 import ../specs/rows { Row, are_orderly, rows_give_items, rows_of, size_of, some_are_orderly }
@@ -99,6 +99,11 @@ pub spec fn are_like(entries: [Entry], earlier: [Entry]) -> Bool {
   entries.size == earlier.size and every i, entry in entries {
     entry.item == earlier[i].item and entry.group == earlier[i].group
   }
+}
+
+proof fn like_entries_have_same_rows(entries: [Entry], earlier: [Entry]) {
+  require are_like(entries, earlier)
+  claim rows_of(entries) == rows_of(earlier)
 }
 
 pub spec fn Buffer.keeps_id_and_flags(self, earlier: Buffer) -> Bool {
@@ -282,8 +287,10 @@ pub fn Buffer.splice(edit self, start: Size, end: Size, fresh: [Entry]) -> List<
     return @refit(@entries[..start] + fresh + @entries[end..], @limit)
   }
 
+  spec staged = self
   @replace_entries(start, end, fresh)
   proof {
+    recounting_moves_nothing(self, staged, wanted[start..], offset)
     first_stay_laid_out(old @entries, old @bytes, start, @bytes)
     prove @entries[..start] == (old @entries)[..start]
     prove every entry in @entries[start..] { @can_move(entry, offset) }
@@ -355,23 +362,25 @@ fn Buffer.refit(edit self, wanted: [Entry], limit: Limit) -> List<LeftOut> fails
     fail NoRoom { needed: size, limit }
   }
 
+  spec placed = self
   @copy_to_source(0)
-  prove every entry in wanted { entry.is_in(@source) and @can_move(entry, header_size) }
   proof {
+    source_has_all(self, placed, wanted)
     rows_of_some(wanted, group => is_dropped(group, dropped))
     some_are_orderly(rows_of(wanted), row => is_dropped(row.group, dropped))
   }
 
   report = @report(left_out)
-  prove is_outcome(rows_of(wanted), limit, rows_of(kept), report) by {
-    dropping_is_an_outcome(rows_of(wanted), group => is_dropped(group, dropped), with_needs(report))
-  }
+  proof good_choice_is_an_outcome(rows_of(wanted), dropped, limit, report)
+  prove is_outcome(rows_of(wanted), limit, rows_of(kept), report)
 
+  spec staged = self
   @replace_entries(0, @entries.size, kept)
   prove @entries == kept
+  proof recounting_moves_nothing(self, staged, kept, header_size)
   proof none_are_laid_out(@entries[..0], @bytes)
   @write_from(0, size)
-  prove rows_of(@entries) == rows_of(kept)
+  proof like_entries_have_same_rows(@entries, kept)
   @limit = limit
   report
 }
@@ -489,6 +498,12 @@ spec fn differ_only_in_counts(bytes: [u8], earlier: [u8]) -> Bool {
     and every i in 0..bytes.size { 4 <= i < header_size or bytes[i] == earlier[i] }
 }
 
+proof fn recounting_moves_nothing(buffer: Buffer, earlier: Buffer, entries: [Entry], offset: Int) {
+  require differ_only_in_counts(buffer.bytes, earlier.bytes), buffer.source == earlier.source
+  require header_size <= offset, every entry in entries { earlier.can_move(entry, offset) }
+  claim every entry in entries { buffer.can_move(entry, offset) }
+}
+
 inline fn add_to_counts(edit header: [u8], entries: [Entry], change: Int) {
   proved require header.size >= header_size and (change == 1 or change == -1)
   proved require every entry in entries { entry.part == entry.item.part }
@@ -523,6 +538,19 @@ inline fn Buffer.copy_to_source(edit self, offset: Size) {
   }
 
   @source[offset..@bytes.size].copy_from(@bytes[offset..])
+}
+
+proof fn source_has_all(buffer: Buffer, earlier: Buffer, entries: [Entry]) {
+  require buffer.bytes == earlier.bytes,
+    buffer.bytes.size <= buffer.source.size == earlier.source.size
+  require every i, byte in buffer.source {
+    byte == if i < buffer.bytes.size { buffer.bytes[i] } else { earlier.source[i] }
+  }
+
+  require every entry in entries { earlier.can_move(entry, header_size) }
+  claim every entry in entries {
+    entry.is_in(buffer.source) and buffer.can_move(entry, header_size)
+  }
 }
 
 // Writes the entries from `start` on, which have been placed and end at `size`.

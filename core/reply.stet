@@ -5,7 +5,7 @@
 
 import ../kinds
 import ../proofs/laid_out { laid_out_around }
-import ../specs/outcome { has_group, reports_the_rest, rows_of_some }
+import ../specs/outcome { has_group, outcome_is_orderly, reports_the_rest, rows_of_some }
 import ../specs/replies {
   agreed_size, ask_the_same, brief_fit_is_a_cut, fitted_has_all_required, flags_for, has_no_fit,
   is_extra, is_fitted, is_opt_row, lacks_required, lost_by_truncating, nothing_fits_below_a_header,
@@ -275,6 +275,9 @@ fn Draft.fit(take self, size: Limit) -> (Buffer, List<Omitted>)? {
   }
 
   report = @buffer.splice(0, 0, @wanted) catch NoRoom(_) { return none }
+
+  // Without this step the proof is so long that it can fail in a user's release.
+  proof outcome_is_orderly(wanted, room, rows_of(@buffer.entries), report)
   @buffer.raise_limit(size)
   omitted = report.map(left_out => Omitted {
     section: left_out.section,

@@ -1,10 +1,11 @@
 // Proves that trying the optional groups in order of rank, and keeping each that fits, follows
 // their priorities. core/fitting.stet has two ways of doing that, which share these lemmas.
 
+import ../core/buffer { LeftOut }
 import ../core/group { Group }
 import ../specs/outcome {
-  drops_lesser_first, follows_priority, has_group, has_no_room, is_enough_to_drop, is_rival,
-  outranks, required_rows,
+  dropping_is_an_outcome, drops_lesser_first, follows_priority, has_group, has_no_room,
+  is_enough_to_drop, is_outcome, is_rival, outranks, reports_the_rest, required_rows, with_needs,
 }
 import ../specs/plan { Item, item_of }
 import ../specs/rows { Row, plain_items, size_of }
@@ -26,6 +27,26 @@ pub spec fn is_good_choice(rows: [Row], dropped: Set<Int>, limit: Int) -> Bool {
     and (size_of(kept) <= limit
       or (kept == required_rows(rows)
         and every row in rows { not is_enough_to_drop(rows, row.group, limit) }))
+}
+
+pub proof fn good_choice_is_an_outcome(
+  rows: [Row],
+  dropped: Set<Int>,
+  limit: Int,
+  report: [LeftOut],
+) {
+  spec kept = undropped(rows, dropped)
+
+  require is_good_choice(rows, dropped, limit), size_of(kept) <= limit < size_of(rows)
+  require reports_the_rest(
+    rows.filter(row => is_dropped(row.group, dropped)),
+    [],
+    with_needs(report),
+  )
+
+  claim is_outcome(rows, limit, kept, report)
+
+  dropping_is_an_outcome(rows, group => is_dropped(group, dropped), with_needs(report))
 }
 
 // Whether these are the rows' optional groups, from the most important down.
