@@ -27,9 +27,10 @@ pub fn received(
   Message.parse(message.bytes())
 }
 
-// An OPT record has its sender's largest size in place of a class. This one takes 11 bytes.
-pub fn opt(size: u16 = 1232, ttl: u32 = 0) -> Record {
-  Record(Name("."), kinds.opt, ttl, [], class: size)
+// An OPT record has its sender's largest size in place of a class. This one takes 11 bytes, and
+// those of its options.
+pub fn opt(size: u16 = 1232, ttl: u32 = 0, options: [u8] = []) -> Record {
+  Record(Name("."), kinds.opt, ttl, options, class: size)
 }
 
 pub const www = "www.example.com"
