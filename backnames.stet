@@ -21,10 +21,11 @@ import ./specs/outcome {
 import ./specs/plan { body_of }
 import ./specs/received { packet_contents }
 import ./specs/replies {
-  agreed_size, all_stay_if_they_fit, ask_the_same, extras_are_not_missed, fitted_has_all_required,
-  flags_for, has_no_fit, has_tc, is_extra, is_fitted, kept_rows_were_offered, lacks_required,
-  only_truncating_sets_tc, opt_count, to_fit, truncated, truncated_lacks_required, wanted_by,
-  wanted_rows_are_ours, with_tc, without_extras,
+  agreed_size, all_stay_if_they_fit, ask_the_same, comes_from, extras_are_not_missed,
+  fitted_has_all_required, flags_for, has_no_fit, has_tc, is_extra, is_fitted,
+  kept_rows_were_offered, lacks_required, only_truncating_sets_tc, opt_count, tells_of_another,
+  to_fit, truncated, truncated_lacks_required, wanted_by, wanted_rows_are_ours,
+  wanted_tells_of_nobody_else, with_tc, without_extras,
 }
 import ./specs/rows {
   Row, are_orderly, contents_of, count_of, header_finds_parts, plain_items, position_of,
@@ -556,8 +557,13 @@ pub fn Message.reply_to(
   // It never gets more than it can take, or a record that this message doesn't have.
   claim if succeeds { result.message.bytes().size + spare <= size <= largest }
   claim if succeeds {
-    every row in result.message.rows() { row.content.part == :question or @rows().has(row) }
+    every row in result.message.rows() {
+      row.content.part == :question or comes_from(row, @rows(), query.rows())
+    }
   }
+
+  // Nor does it get another client's cookie or subnet.
+  claim if succeeds { not tells_of_another(result.message.rows(), query.rows()) }
 
   // A brief reply has no extra, and loses nothing else if the rest fits on its own.
   claim if succeeds and brief {
@@ -577,6 +583,7 @@ pub fn Message.reply_to(
     truncated_lacks_required(fitting, size - spare)
     only_truncating_sets_tc(query.rows(), @rows(), @flags())
     wanted_rows_are_ours(query.rows(), @rows())
+    wanted_tells_of_nobody_else(query.rows(), @rows())
     all_stay_if_they_fit(fitting, size - spare, kept)
     kept_rows_were_offered(wanted, brief, size - spare, kept)
     prove every row in kept { wanted.has(row) }

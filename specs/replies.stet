@@ -4,6 +4,8 @@
 import ../core/buffer { LeftOut, Omitted }
 import ../core/group { Group }
 import ../core/reply { Transport }
+import ./meaning { Content }
+import ./options { Option, may_be_sent, options_for, options_in, sent_options_read_back }
 import ./outcome {
   cut_is_reported, has_group, is_enough_to_drop, is_outcome, reports_the_rest, required_rows,
 }
@@ -31,11 +33,40 @@ pub spec fn agreed_size(query: [Row], transport: Transport, largest: Int) -> Int
   if transport == :tcp { largest } else { min(largest, max(offered, 512)) }
 }
 
+pub spec fn options_asked(query: [Row]) -> [Option] {
+  if query.first_where(row => is_opt_row(row)) is some(opt) {
+    options_in(opt.content.data)
+  } else {
+    []
+  }
+}
+
+// Returns a row as it goes to a client that sent these options.
+pub spec fn as_sent(row: Row, asked: [Option]) -> Row {
+  if not is_opt_row(row) { return row }
+  Row { ..row, content: Content { ..row.content, data: options_for(row.content.data, asked) } }
+}
+
+pub spec fn comes_from(row: Row, full: [Row], query: [Row]) -> Bool {
+  any ours in full { row == as_sent(ours, options_asked(query)) }
+}
+
+// Whether an OPT record among these has a cookie or a subnet that isn't this client's.
+pub spec fn tells_of_another(rows: [Row], query: [Row]) -> Bool {
+  any row in rows {
+    is_opt_row(row) and any option in options_in(row.content.data) {
+      not may_be_sent(option, options_asked(query))
+    }
+  }
+}
+
 // Returns the rows that the reply would have if there were no limit.
 pub spec fn wanted_by(query: [Row], full: [Row]) -> [Row] {
   records = full[count_of(full, :question)..]
   query[..count_of(query, :question)]
-    + records.filter(row => opt_count(query) > 0 or not is_opt_row(row))
+    + records
+      .filter(row => opt_count(query) > 0 or not is_opt_row(row))
+      .map(row => as_sent(row, options_asked(query)))
 }
 
 // Returns the wanted rows that compete for room.
@@ -197,7 +228,22 @@ proof fn narrower_filter_decides(rows: [Row], wide: fn(Group) -> Bool, narrow: f
 pub proof fn wanted_rows_are_ours(query: [Row], full: [Row]) {
   require are_orderly(query), are_orderly(full)
   claim every row in wanted_by(query, full) {
-    if row.content.part == :question { row.group.id == 0 } else { full.has(row) }
+    if row.content.part == :question { row.group.id == 0 } else { comes_from(row, full, query) }
+  }
+}
+
+pub proof fn wanted_tells_of_nobody_else(query: [Row], full: [Row]) {
+  require are_orderly(query), are_orderly(full)
+  claim not tells_of_another(wanted_by(query, full), query)
+
+  wanted_rows_are_ours(query, full)
+  prove every row in full {
+    not is_opt_row(row)
+      or every option in options_in(options_for(row.content.data, options_asked(query))) {
+        may_be_sent(option, options_asked(query))
+      }
+  } by {
+    sent_options_read_back(row.content.data, options_asked(query))
   }
 }
 
@@ -206,6 +252,9 @@ pub proof fn wanted_is_orderly(query: [Row], full: [Row]) {
   claim are_orderly(wanted_by(query, full))
 
   parts_in_order(query, 1)
+  parts_in_order(full, 1)
+  records = full[count_of(full, :question)..]
+  some_are_orderly(records, row => opt_count(query) > 0 or not is_opt_row(row))
 }
 
 pub proof fn nothing_fits_below_a_header(wanted: [Row], limit: Int) {

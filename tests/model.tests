@@ -324,6 +324,22 @@ test "a message that's cut down keeps the important groups, whichever lend them 
 
 fn is_opt(row: Row) -> Bool { row.item.part == 3 and row.item.kind == 41 }
 
+// Most of these are cookies and subnets of nearly the same bytes, so they often agree, or only just
+// don't. The last may be cut short.
+fn any_options(edit rng: Rng) -> List<u8> {
+  var bytes = List<u8>()
+  for _ in 0..rng.below(5) {
+    code = [u16(8), 8, 8, 10, 10, 10, 15, 0x0108, 0x0a00][rng.below(9)]
+    var data = List.filled([0, 3, 4, 4, 7, 8, 8, 9][rng.below(8)], u8(0))
+    at = rng.below(18)
+    if at < data.size { data[at] = 1 }
+    bytes.extend(concat([code.be_bytes(), u16(data.size).be_bytes(), data]))
+  }
+
+  if rng.below(4) == 0 { bytes.truncate(rng.below(bytes.size + 1)) }
+  bytes
+}
+
 // Turns a few records of any section into OPT records, some with an extended response code.
 fn make_opts(edit model: Model, edit message: Message, edit rng: Rng) {
   expect message.set_limit(65_535) == []
@@ -331,7 +347,15 @@ fn make_opts(edit model: Model, edit message: Message, edit rng: Rng) {
     row = model.rows[at]
     if row.item.part == 0 or row.group == filler_group or rng.below(3) > 0 { continue }
     ttl = row.item.ttl & [u32(0x00ff_ffff), 0xffff_ffff][rng.below(2)]
-    item = Item { part: row.item.part, owner: row.item.owner, kind: 41, class: row.item.class, ttl }
+    item = Item {
+      part: row.item.part,
+      owner: row.item.owner,
+      kind: 41,
+      class: row.item.class,
+      ttl,
+      leading: any_options(edit rng),
+    }
+
     index = model.rows[..at].count(other => other.item.part == item.part)
     expect message.replace(Section.all[item.part - 1], index, to_record(item)) == []
     model.rows[at].item = item
@@ -345,6 +369,7 @@ fn make_opts(edit model: Model, edit message: Message, edit rng: Rng) {
 data Client {
   questions: List<Row>,
   opt: u16?,
+  options: List<u8>,
   transport: Transport,
   largest: Limit,
   spare: u16,
@@ -361,6 +386,7 @@ fn any_client(rows: [Row], base: Int, brief: Bool, edit rng: Rng) -> Client {
   Client {
     questions,
     opt: if rng.below(3) == 0 { none } else { u16(base + pick(edit rng, 400, 700)) },
+    options: any_options(edit rng) + any_options(edit rng),
     transport: Transport.all[rng.below(2)],
     largest: base + pick(edit rng, 12, 700),
     spare: u16(rng.below([1, 100, 500][rng.below(3)])),
@@ -370,8 +396,36 @@ fn any_client(rows: [Row], base: Int, brief: Bool, edit rng: Rng) -> Client {
 
 fn Client.query(self) -> Message {
   var items = @questions.map(row => row.item)
-  if @opt is some(class) { items.push(Item { part: 3, owner: [], kind: 41, class }) }
+  if @opt is some(class) {
+    items.push(Item { part: 3, owner: [], kind: 41, class, leading: @options })
+  }
+
   Message.parse(plain.write(items))
+}
+
+// Returns the bytes of each whole option.
+fn options_in(bytes: [u8]) -> List<List<u8>> {
+  size = bytes.be16(2) else return []
+  option = bytes.slice(0, 4 + Int(size)) else return []
+  [copy option].list() + options_in(bytes[option.size..])
+}
+
+fn Client.may_get(self, option: [u8]) -> Bool {
+  code = option.load_be16(0)
+  ours = option[4..]
+  asked =
+    options_in(@options).filter(other => other.load_be16(0) == code).map(other => copy other[4..])
+  match code {
+    10 => ours.size >= 8 and asked.any(theirs => theirs.starts_with(ours[..8]))
+    8 => ours.size >= 4 and asked.any(theirs => {
+      theirs.size == ours.size and theirs.starts_with(ours[..3]) and theirs.ends_with(ours[4..])
+    })
+    else => true
+  }
+}
+
+fn Client.options_from(self, bytes: [u8]) -> List<u8> {
+  options_in(bytes).filter(option => @may_get(option)).flat_map(option => option)
 }
 
 // Makes a reply by single edits, as a relay would have to, and returns what the last one drops.
@@ -387,8 +441,13 @@ fn fit_by_hand(
   }
 
   for index in reverse 0..message.count(:additional) {
-    if client.opt is none and message.kind(:additional, index) == 41 {
+    record = message.record(:additional, index) else panic("unknown record")
+    if record.kind != 41 { continue }
+    if client.opt is none {
       expect message.remove(:additional, index) == []
+    } else {
+      sent = Record(record.owner, 41, record.ttl, client.options_from(record.data), record.class)
+      expect message.replace(:additional, index, sent) == []
     }
   }
 
@@ -421,7 +480,11 @@ fn check_reply(model: Model, take message: Message, base: Int, brief: Bool, edit
     model.rows.filter(row => is_opt(row)),
     model.rows.filter(row => client.opt is not none or not is_opt(row)),
   )
-  wanted = client.questions + others.filter(row => row.item.part > 0)
+  var wanted = client.questions + others.filter(row => row.item.part > 0)
+  for edit row in wanted {
+    if is_opt(row) { row.item.leading = client.options_from(row.item.leading) }
+  }
+
   var flags = any_word(edit rng)
   message.set_flags(flags)
   if client.opt is none and opts.any(row => row.item.ttl > 0x00ff_ffff) {
@@ -479,4 +542,15 @@ test "a reply agrees with a plain list, on either side of a pointer's reach" (se
   }
 
   check_message(message, model)
+}
+
+test "so do the options that each client gets" (seed: u64) {
+  var rng = random.new(seed)
+  for _ in 0..200 {
+    client = Client { ..any_client([], 0, false, edit rng), opt: 512 }
+    ours = any_options(edit rng)
+    message = Message.parse(plain.write([Item { part: 3, owner: [], kind: 41, leading: ours }]))
+    reply = message.reply_to(client.query(), :tcp, 512).message
+    expect reply.records(:additional).map(record => record.data) == [client.options_from(ours)]
+  }
 }
