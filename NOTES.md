@@ -16,11 +16,12 @@
 9. In every type whose names the package knows, a name reads the same after any edit, or else the packet was refused.
 10. A reply that lacks a required group always has TC set, and making a reply sets TC for no other reason.
 11. A reply and its spare bytes never exceed the size that the client and I both take.
-12. Every record in a reply reads exactly as in my message, which stays as it was.
+12. Every record in a reply reads exactly as in my message, apart from what's taken out of an OPT's data. My message stays as it was.
 13. A reply is brief only if I ask. Any other reply, and its report, treats the extras like all optional groups.
 14. The extras that a brief reply leaves out take no room from its answer.
 15. I'm told of every extra group that's left out.
 16. A program that uses the package as README.md shows can be released.
+17. A reply's OPT never has a cookie or subnet that isn't that client's.
 
 ## Other rules
 - The format is DNS messages (RFC 1035), so a pointer reaches the first 16,384 bytes and a message has at most 65,535.
@@ -43,9 +44,10 @@
 - A parsed set of NS records in the authority section, with its signatures, is `:optional(1)` if the packet is a response with opcode 0 and exactly one question, its answer has a record of the type asked for, and it isn't a referral. That record may have any name and class, and a signature counts only as an RRSIG. Signatures whose NS records aren't there stay required.
 - Only an OPT in the additional section counts for a reply. One in another section is an ordinary record.
 - If the query has no OPT, mine are taken out before anything else, and the rest of their groups stay. A group that loses its OPT is then ranked and reported by the records that are left, and doesn't stay in a truncated reply. If any of those OPTs had an extended response code, the reply is SERVFAIL.
+- Each of my OPTs and each of their options is judged alone, and may agree with any of the query's options. So two that agree with the same one both stay. One that's too short to agree is taken out even if the query has the same bytes.
 - A reply is truncated where an edit would be refused. It keeps the questions and each required group that holds an OPT, whole. An optional OPT is left out and reported.
 - An extra is an optional group in the authority or additional section, of any priority. A brief reply leaves out each one that holds no OPT, before anything is fitted. Required groups, such as a referral's servers and glue or a negative answer's SOA, aren't extras, and nor is any group in the answer.
-- Of a query's header, only the id is used. Its flags and its other records aren't looked at.
+- Of a query's header, only the id is used. Its flags aren't looked at, and nor are its records, apart from its OPT's class and options.
 - The spare bytes are only kept free as the reply is made. A later edit may use them.
 - In a message of over 16,384 bytes, even a removal can need room, and so drop groups or be refused.
 - A dropped group doesn't come back when there's room again. The caller can add it from the report.

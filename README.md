@@ -67,7 +67,8 @@ send(reply.message.bytes())
 ```
 `answer` stays as it was, and its own limit plays no part. The reply has the query's id and questions, with the client's capital letters, and can be edited like any other message.
 - **Its limit is the size that both sides take.** By `:tcp` that's `largest`. By `:udp` it's the smaller of that and the class of the query's OPT record, which counts as 512 if it's less or there's none. The reply leaves `spare` bytes of it free for a signature, or none by default.
-- **A client that sent no OPT gets none,** and that isn't reported. If one that's taken out had an extended response code, the reply is SERVFAIL. Only an OPT in the additional section counts, in either message, and none is ever added or changed.
+- **A client that sent no OPT gets none,** and that isn't reported. If one that's taken out had an extended response code, the reply is SERVFAIL. Only an OPT in the additional section counts, in either message, and none is ever added.
+- **A client gets only its own cookie and subnet.** Those options of your OPT stay only if the query's OPT has one with the same code that agrees. Two cookies (code 10) agree if both have at least 8 bytes of data, and the first 8 are equal. Two client subnets (code 8) agree if both have at least 4, and they're equal apart from the fourth, the scope. The others with those codes are taken out before anything is fitted or reported, and so are any last bytes that aren't a whole option, which in the query are ignored. That isn't reported and doesn't set TC. The rest of the OPT keeps its bytes and order.
 - **With `brief: true`, the extras go first,** by UDP or TCP and even if they'd fit. An extra is an optional group in the authority or additional section, such as the name servers beside an answer and their addresses. A group that still holds an OPT is treated as in any reply. What's left is fitted, truncated or refused as below, and leaving extras out doesn't itself set TC. Past 16,384 bytes, though, what's left can need more room if an extra lent it a name.
 - **Optional groups are left out as an edit would drop them,** with a limit of the size less the spare bytes. If you make an OPT optional and it's left out for lack of room, its extended response code is lost: the report tells you, and the reply isn't SERVFAIL.
 - **Where that edit would be refused, the reply is truncated.** It has TC set, and only the questions and any required group that holds an OPT. If even that is too large, the call fails with `NoRoom`, whose `needed` counts the spare bytes. Nothing else in the package sets TC, and one that `answer` has stays set.
@@ -100,7 +101,8 @@ With a limit over 16,384, these rules can miss room. An edit or a reply may drop
 ### Replies
 An OPT that's taken out for a client that sent none doesn't count as missing here.
 - **A reply and its spare bytes never exceed the size that both sides take,** which is its limit.
-- **It has the query's id and questions.** Each of its records is the message's, with the same group and need.
+- **It has the query's id and questions.** Each of its records is the message's, with the same group and need, apart from an OPT's options.
+- **Its OPT has no cookie or subnet that doesn't agree with one of the query's.** It has all the other whole options, with their bytes and in their order, and nothing else.
 - **It keeps groups by the rules for an edit, or else is truncated.** It's truncated only if the required groups don't fit, and refused for lack of room only if the truncated reply doesn't either.
 - **It has TC set exactly if a required group is missing, or the message had TC set.** The other flags are the message's, apart from SERVFAIL as above.
 - **Each missing group is reported once,** with its section, its need and its records, and no other is.

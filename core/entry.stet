@@ -5,7 +5,7 @@
 // The head and the tail are plain bytes, which an edit only moves. The names are written afresh.
 
 import ../specs/labels { joined }
-import ../specs/meaning { Content }
+import ../specs/meaning { Content, names_in }
 import ../specs/plan { Item, Plan, more_names_extend, word_bytes }
 import ./endings { Ending, Endings, placed_earlier, root }
 import ./group { Group }
@@ -223,6 +223,15 @@ pub fn Entry.kind(self, source: [u8]) -> u16 { source.load_be16(@head_at) }
 pub fn Entry.class(self, source: [u8]) -> u16 { source.load_be16(@head_at + 2) }
 
 pub fn Entry.ttl(self, source: [u8]) -> u32 { source.load_be32(@head_at + 4) }
+
+// Returns the data of a record whose type is never written with pointers, such as OPT.
+pub fn Entry.plain_data(self, source: [u8]) -> [u8] {
+  proved require @item.is_sound() and @is_in(source)
+  proved require @item.part != :question and names_in(@item.content().kind) == 0
+  claim result == @item.content().data
+
+  @head(source)[record_head_size..]
+}
 
 pub fn Entry.question(self, endings: Endings, source: [u8]) -> Question {
   proved require @item.is_sound() and @is_named_by(endings.wires) and @is_in(source)

@@ -5,20 +5,24 @@
 
 import ../kinds
 import ../proofs/laid_out { laid_out_around }
+import ../specs/options { Option, options_in }
 import ../specs/outcome { has_group, outcome_is_orderly, reports_the_rest, rows_of_some }
 import ../specs/replies {
-  agreed_size, ask_the_same, brief_fit_is_a_cut, fitted_has_all_required, flags_for, has_no_fit,
-  is_extra, is_fitted, is_opt_row, lacks_required, lost_by_truncating, nothing_fits_below_a_header,
-  opt_count, survives, to_fit, truncated, truncating_is_a_cut, wanted_by, wanted_is_orderly,
-  with_tc, without_extras,
+  agreed_size, as_sent, ask_the_same, brief_fit_is_a_cut, fitted_has_all_required, flags_for,
+  has_no_fit, is_extra, is_fitted, is_opt_row, lacks_required, lost_by_truncating,
+  nothing_fits_below_a_header, opt_count, options_asked, survives, to_fit, truncated,
+  truncating_is_a_cut, wanted_by, wanted_is_orderly, with_tc, without_extras,
 }
 import ../specs/rows {
   Row, are_orderly, count_of, header_finds_parts, rows_give_items, rows_of, size_of,
   some_are_orderly,
 }
 import ./buffer { Buffer, Limit, NoRoom, Omitted, max_edit_size }
+import ./client_options { ClientOptions }
 import ./entry { Entry, header_size, max_record_head }
 import ./group { questions }
+import ./layout { is_sound_data }
+import ./record { Record }
 
 // Every client takes this much by UDP (RFC 6891, section 6.2.5).
 const min_udp_size = 512
@@ -156,6 +160,15 @@ fn size_for(query: Buffer, transport: Transport, largest: Limit) -> Limit {
   min(largest, max(Int(opt.class(query.bytes)), min_udp_size))
 }
 
+fn options_of(query: Buffer) -> [u8] {
+  proved require query.is_ready()
+  claim options_in(result) == options_asked(rows_of(query.entries))
+
+  proof laid_out_around(query.entries, query.bytes, 0)
+  opt = query.entries.first_where(entry => is_opt(entry, query.bytes)) else return []
+  opt.plain_data(query.bytes)
+}
+
 // An OPT record has a response code's high bits in the top byte of its time to live. Without that
 // record, the low bits alone would tell of another outcome.
 fn flags_without_opts(full: Buffer) -> u16 {
@@ -199,7 +212,8 @@ fn Draft.new(full: Buffer, query: Buffer, limit: Limit) -> Draft {
   flags = if takes_opts { full.bytes.load_be16(2) } else { flags_without_opts(full) }
   var buffer = full.restaged(query.bytes.load_be16(0), flags, limit)
   asked = stage_questions(edit buffer, query)
-  records = records_to_send(full, takes_opts)
+  var records = records_to_send(full, takes_opts)
+  keep_clients_options(edit records, edit buffer, query)
   proof {
     wanted_is_orderly(theirs, ours)
     prove rows_of(asked + records) == wanted_by(theirs, ours)
@@ -256,6 +270,55 @@ fn records_to_send(full: Buffer, takes_opts: Bool) -> List<Entry> {
   }
 
   sent
+}
+
+// Replaces each OPT record with one that has just the options that this client may be sent.
+fn keep_clients_options(edit records: List<Entry>, edit buffer: Buffer, query: Buffer) {
+  spec asked = options_asked(rows_of(query.entries))
+
+  proved require buffer.is_ready() and query.is_ready()
+  proved require every entry in records { is_waiting(entry, buffer) }
+  claim buffer.only_staged(old buffer) and every entry in records { is_waiting(entry, buffer) }
+  claim rows_of(records) == rows_of(old records).map(row => as_sent(row, asked))
+
+  client = ClientOptions(options_of(query))
+  for position in 0..records.size {
+    invariant buffer.only_staged(old buffer) and records.size == old records.size
+    invariant every entry in records { is_waiting(entry, buffer) }
+    invariant every i in position..records.size { records[i] == (old records)[i] }
+    invariant every i in 0..position {
+      rows_of(records)[i] == as_sent(rows_of(old records)[i], asked)
+    }
+
+    if is_opt(records[position], buffer.source) {
+      records[position] = stage_opt(edit buffer, records[position], client, proof_only(asked))
+    }
+  }
+}
+
+fn stage_opt(
+  edit buffer: Buffer,
+  opt: Entry,
+  client: ClientOptions,
+  asked: ProofOnly<List<Option>>,
+) -> Entry {
+  spec row = Row { content: opt.item.content(), group: opt.group }
+
+  proved require buffer.bytes.size <= buffer.source.size and client.are(asked)
+  proved require is_waiting(opt, buffer) and is_opt_row(row)
+  claim buffer.only_staged(old buffer) and is_waiting(result, buffer)
+  claim Row { content: result.item.content(), group: result.group } == as_sent(row, asked)
+
+  ours = opt.plain_data(buffer.source)
+  kept = client.pick_from(ours, asked)
+  if kept == ours { return opt }
+  (ttl, class) = (opt.ttl(buffer.source), opt.class(buffer.source))
+  proof unfold is_sound_data(kinds.opt, class, kept)
+  record = Record(buffer.endings.name(opt.owner), kinds.opt, ttl, kept, class) catch _ {
+    panic("an OPT record's data has no names")
+  }
+
+  buffer.stage_record(:additional, opt.group, record)
 }
 
 // Keeps what fits the draft's limit, and then raises that to `size`. Returns none if the required

@@ -179,6 +179,22 @@ test "a brief reply can leave out thousands of extras, from between thousands of
     == List.filled(count, filler(0)) + message.records(:additional)[2 * count..]
 }
 
+// Returns subnets of five bytes, which are numbered from `first`.
+fn subnets(first: Int, count: Size, scope: u8) -> List<u8> {
+  numbers = List.filled_by(count, i => first + i)
+  numbers.flat_map(
+    number => [u8(0), 8, 0, 5, 0, 1, u8(number / 256), scope, u8(number % 256)].list()
+  )
+}
+
+test "thousands of my options are matched with thousands of the client's" {
+  mine = received([], [], [opt(options: subnets(0, 7277, 24))], "ex")
+  query = received([], [], [opt(options: subnets(4000, 7277, 0))], "ex")
+  expect mine.bytes().size == 65_524
+  expect mine.reply_to(query, :tcp, 65_535).message.records(:additional)
+    == [opt(options: subnets(4000, 3277, 24))]
+}
+
 // Without the extra, each record beyond a pointer's reach has to spell the long name out.
 test "an extra goes even if it lends a name, and what's left may then be truncated" {
   borrower = address("a".repeat(63))
