@@ -1,0 +1,48 @@
+// A message with a TSIG or a SIG(0), which signs the packet that it came in and no other.
+
+import backnames { BadQuery, Message, Name, Record }
+import backnames/kinds
+import ./samples { address, received, www }
+
+fn tsig() -> Record {
+  Record(Name("key"), kinds.tsig, 0, Name("hmac-sha256").wire + List.filled(16, u8(0)), class: 255)
+}
+
+// Its data begins with the type that it signs, which is 0 for a whole packet.
+fn sig(signed_kind: u16) -> Record {
+  bytes = concat([signed_kind.be_bytes(), [u8(0); 16], Name("k").wire, [u8(1); 4]])
+  Record(Name("."), kinds.sig, 0, bytes, class: 255)
+}
+
+fn answer_with(record: Record) -> Message { received([address(www)], [], [record], www) }
+
+fn query(kind: u16 = kinds.a) -> Message { received([], [], [], www, kind, flags: 0x0100) }
+
+fn refusal_of(message: Message, spare: u16, brief: Bool) -> Text {
+  _ = message.reply_to(query(), :udp, 1232, spare, brief) catch e { return "{e}" }
+  "none"
+}
+
+test "a signed message is refused as that, whatever its need, and before lack of room" {
+  var mine = answer_with(each(tsig(), sig(0)))
+  mine.set_need(:additional, 0, each(:required, :optional(0)))
+  expect refusal_of(mine, each(0, 500), each(false, true)).starts_with("the message is signed")
+}
+
+test "a bad query is named before a signature" {
+  expect answer_with(tsig()).reply_to(query(kinds.aaaa), :udp, 1232) fails BadQuery.other_questions
+}
+
+test "once its signature is removed, a message has a reply, and that can be signed" {
+  var mine = answer_with(tsig())
+  expect mine.remove(:additional, 0) == []
+
+  var reply = mine.reply_to(query(), :udp, 1232, spare: 100).message
+  expect reply.bytes().size == 49 and reply.add(:additional, [tsig()], :required) == []
+  expect reply.records(:additional) == [tsig()]
+}
+
+test "a SIG of some records stays" {
+  reply = answer_with(sig(kinds.a)).reply_to(query(), :udp, 1232).message
+  expect reply.records(:additional) == [sig(kinds.a)] and reply.bytes().size == 85
+}
