@@ -22,10 +22,10 @@ import ./specs/plan { body_of }
 import ./specs/received { packet_contents }
 import ./specs/replies {
   agreed_size, all_stay_if_they_fit, ask_the_same, comes_from, extras_are_not_missed,
-  fitted_has_all_required, flags_for, has_no_fit, has_tc, is_extra, is_fitted,
+  fitted_has_all_required, flags_for, has_no_fit, has_tc, is_extra, is_fitted, is_signed,
   kept_rows_were_offered, lacks_required, only_truncating_sets_tc, opt_count, tells_of_another,
-  to_fit, truncated, truncated_lacks_required, wanted_by, wanted_rows_are_ours,
-  wanted_tells_of_nobody_else, with_tc, without_extras,
+  to_fit, truncated, truncated_lacks_required, unsigned_stays_unsigned, wanted_by,
+  wanted_rows_are_ours, wanted_tells_of_nobody_else, with_tc, without_extras,
 }
 import ./specs/rows {
   Row, are_orderly, contents_of, count_of, header_finds_parts, plain_items, position_of,
@@ -45,6 +45,7 @@ pub type NoRoom = buffer.NoRoom
 pub type Malformed = reader.Malformed
 pub type Transport = reply.Transport
 pub type BadQuery = reply.BadQuery
+pub type Signed = reply.Signed
 pub type Omitted = buffer.Omitted
 
 // A message for one client, and the groups that it lacks, in the full message's order.
@@ -516,7 +517,7 @@ pub fn Message.reply_to(
   largest: Limit,
   spare: u16 = 0,
   brief: Bool = false,
-) -> Reply fails BadQuery | NoRoom {
+) -> Reply fails BadQuery | Signed | NoRoom {
   spec wanted = wanted_by(query.rows(), @rows())
   spec fitting = to_fit(wanted, brief)
   spec size = agreed_size(query.rows(), transport, largest)
@@ -527,6 +528,7 @@ pub fn Message.reply_to(
   claim terminates
   claim (fails BadQuery.other_questions) == not is_ours
   claim (fails BadQuery.several_opts) == (is_ours and opt_count(query.rows()) > 1)
+  claim (fails Signed) == (is_signed(@rows()) and not (fails BadQuery))
   claim if fails NoRoom(refusal) {
     has_no_fit(fitting, size - spare)
       and refusal.limit == size
@@ -564,8 +566,9 @@ pub fn Message.reply_to(
     }
   }
 
-  // Nor does it get another client's cookie or subnet.
+  // Nor does it get another client's cookie or subnet, or another packet's signature.
   claim if succeeds { not tells_of_another(result.message.rows(), query.rows()) }
+  claim if succeeds { not is_signed(result.message.rows()) }
 
   // A brief reply has no extra, and loses nothing else if the rest fits on its own.
   claim if succeeds and brief {
@@ -573,7 +576,9 @@ pub fn Message.reply_to(
   }
 
   claim if brief and size_of(without_extras(wanted)) + spare <= size {
-    (fails BadQuery) or (succeeds and result.message.rows() == without_extras(wanted))
+    (fails BadQuery)
+      or (fails Signed)
+      or (succeeds and result.message.rows() == without_extras(wanted))
   }
 
   (buffer, left_out) = make_reply(@buffer, query.buffer, transport, largest, spare, brief)
@@ -586,6 +591,7 @@ pub fn Message.reply_to(
     only_truncating_sets_tc(query.rows(), @rows(), @flags())
     wanted_rows_are_ours(query.rows(), @rows())
     wanted_tells_of_nobody_else(query.rows(), @rows())
+    unsigned_stays_unsigned(query.rows(), @rows())
     all_stay_if_they_fit(fitting, size - spare, kept)
     kept_rows_were_offered(wanted, brief, size - spare, kept)
     prove every row in kept { wanted.has(row) }

@@ -9,7 +9,7 @@ import ../specs/options { Option, options_in }
 import ../specs/outcome { has_group, outcome_is_orderly, reports_the_rest, rows_of_some }
 import ../specs/replies {
   agreed_size, as_sent, ask_the_same, brief_fit_is_a_cut, fitted_has_all_required, flags_for,
-  has_no_fit, is_extra, is_fitted, is_opt_row, lacks_required, lost_by_truncating,
+  has_no_fit, is_extra, is_fitted, is_opt_row, is_signed, lacks_required, lost_by_truncating,
   nothing_fits_below_a_header, opt_count, options_asked, survives, to_fit, truncated,
   truncating_is_a_cut, wanted_by, wanted_is_orderly, with_tc, without_extras,
 }
@@ -44,6 +44,15 @@ BadQuery is Shown {
   }
 }
 
+// The message has a TSIG or a SIG(0), which no client could verify in a reply.
+pub data Signed {}
+
+Signed is Shown {
+  fn text(self) -> Text {
+    "the message is signed, so check its TSIG or SIG(0) record and remove it before making a reply"
+  }
+}
+
 spec fn is_sound(buffer: Buffer) -> Bool {
   buffer.is_ready() and are_orderly(rows_of(buffer.entries))
 }
@@ -55,7 +64,7 @@ pub fn make_reply(
   largest: Limit,
   spare: u16,
   brief: Bool,
-) -> (Buffer, List<Omitted>) fails BadQuery | NoRoom {
+) -> (Buffer, List<Omitted>) fails BadQuery | Signed | NoRoom {
   spec ours = rows_of(full.entries)
   spec theirs = rows_of(query.entries)
   spec wanted = wanted_by(theirs, ours)
@@ -66,6 +75,7 @@ pub fn make_reply(
   proved require is_sound(full) and is_sound(query)
   claim (fails BadQuery.other_questions) == not ask_the_same(ours, theirs)
   claim (fails BadQuery.several_opts) == (ask_the_same(ours, theirs) and opt_count(theirs) > 1)
+  claim (fails Signed) == (is_signed(ours) and not (fails BadQuery))
   claim if fails NoRoom(refusal) {
     has_no_fit(fitting, limit - spare)
       and refusal.limit == limit

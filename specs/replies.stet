@@ -28,6 +28,16 @@ pub spec fn is_opt_row(row: Row) -> Bool {
 
 pub spec fn opt_count(rows: [Row]) -> Int { rows.count(row => is_opt_row(row)) }
 
+// A TSIG signs a whole packet, and so does a SIG whose data begins with the type 0.
+pub spec fn signs_packet(content: Content) -> Bool {
+  content.part == :additional
+    and (content.kind == 250 or (content.kind == 24 and appears_at(content.data, [0, 0], 0)))
+}
+
+pub spec fn is_signed(rows: [Row]) -> Bool {
+  any row in rows { signs_packet(row.content) }
+}
+
 pub spec fn agreed_size(query: [Row], transport: Transport, largest: Int) -> Int {
   offered = query.first_where(row => is_opt_row(row))?.content.class else 512
   if transport == :tcp { largest } else { min(largest, max(offered, 512)) }
@@ -245,6 +255,13 @@ pub proof fn wanted_tells_of_nobody_else(query: [Row], full: [Row]) {
   } by {
     sent_options_read_back(row.content.data, options_asked(query))
   }
+}
+
+pub proof fn unsigned_stays_unsigned(query: [Row], full: [Row]) {
+  require are_orderly(query), are_orderly(full)
+  claim is_signed(full) or not is_signed(wanted_by(query, full))
+
+  wanted_rows_are_ours(query, full)
 }
 
 pub proof fn wanted_is_orderly(query: [Row], full: [Row]) {

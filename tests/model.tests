@@ -1,7 +1,8 @@
 // Makes random edits to a message and to a plain list, and checks every rule after each one.
 
 import backnames {
-  LeftOut, Limit, Message, Name, Need, NoRoom, Omitted, Question, Record, Section, Transport,
+  LeftOut, Limit, Message, Name, Need, NoRoom, Omitted, Question, Record, Section, Signed,
+  Transport,
 }
 import random { Rng }
 import ./plain { Item, Labels }
@@ -365,6 +366,27 @@ fn make_opts(edit model: Model, edit message: Message, edit rng: Rng) {
   expect message.set_limit(model.limit) == []
 }
 
+fn is_signature(row: Row) -> Bool {
+  row.item.part == 3
+    and (row.item.kind == 250 or (row.item.kind == 24 and row.item.leading.be16(0) == 0))
+}
+
+// Adds a SIG, RRSIG, TKEY or TSIG record anywhere, whose data may be empty or begin with zeros.
+fn add_signature(edit model: Model, edit message: Message, edit rng: Rng) {
+  part = [1, 2, 3, 3, 3][rng.below(5)]
+  kind = [u16(24), 24, 24, 46, 249, 250][rng.below(6)]
+  var leading = List.filled([0, 19, 19, 19][rng.below(4)], u8(0))
+  at = rng.below(5)
+  if at < leading.size { leading[at] = 1 }
+  item = Item { ..model.any_item(part, edit rng), kind, leading, names: [], trailing: [] }
+  index = rng.below(model.rows.count(row => row.item.part == part) + 1)
+  row = Row { item, group: model.serial, need: any_need(edit rng) }
+  model.rows.insert(model.rows.count(other => other.item.part < part) + index, row)
+  expect message.set_limit(65_535) == []
+  expect message.insert(Section.all[part - 1], index, [to_record(item)], row.need) == []
+  model.limit = 65_535
+}
+
 // A client, and how the relay calls for its reply.
 data Client {
   questions: List<Row>,
@@ -470,6 +492,17 @@ fn omitted(rows: [Row]) -> List<Omitted> {
 
 fn check_reply(model: Model, take message: Message, base: Int, brief: Bool, edit rng: Rng) {
   client = any_client(model.rows, base, brief, edit rng)
+  if model.rows.any(row => is_signature(row)) {
+    expect message.reply_to(
+      client.query(),
+      client.transport,
+      client.largest,
+      client.spare,
+      brief,
+    ) fails Signed {}
+    return
+  }
+
   size: Limit = if client.transport == :tcp {
     client.largest
   } else {
@@ -542,6 +575,10 @@ test "a reply agrees with a plain list, on either side of a pointer's reach" (se
   }
 
   check_message(message, model)
+  for brief in [false, true] {
+    add_signature(edit model, edit message, edit rng)
+    check_reply(model, message, base, brief, edit rng)
+  }
 }
 
 test "so do the options that each client gets" (seed: u64) {
