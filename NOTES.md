@@ -22,6 +22,7 @@
 15. I'm told of every extra group that's left out.
 16. A program that uses the package as README.md shows can be released.
 17. A reply's OPT never has a cookie or subnet that isn't that client's.
+18. No reply is made with another packet's TSIG or SIG(0).
 
 ## Other rules
 - The format is DNS messages (RFC 1035), so a pointer reaches the first 16,384 bytes and a message has at most 65,535.
@@ -42,7 +43,7 @@
 - A packet is refused if it's cut short, even with the TC flag set, or has bytes after its last record. So is one that would pass 65,535 bytes once it's compressed by these rules.
 - A referral has an NS record in its authority section, and its zone is the first such record's owner. Its answer is empty, or else has only CNAME and DNAME records and the RRSIG records that sign those types. One of those CNAMEs then has to lead into the zone from outside: its target is at or below the zone, and its owner isn't, ignoring case.
 - A parsed set of NS records in the authority section, with its signatures, is `:optional(1)` if the packet is a response with opcode 0 and exactly one question, its answer has a record of the type asked for, and it isn't a referral. That record may have any name and class, and a signature counts only as an RRSIG. Signatures whose NS records aren't there stay required.
-- Only an OPT in the additional section counts for a reply. One in another section is an ordinary record.
+- Only an OPT, a TSIG or a SIG(0) in the additional section counts for a reply. One in another section is an ordinary record.
 - If the query has no OPT, mine are taken out before anything else, and the rest of their groups stay. A group that loses its OPT is then ranked and reported by the records that are left, and doesn't stay in a truncated reply. If any of those OPTs had an extended response code, the reply is SERVFAIL.
 - Each of my OPTs and each of their options is judged alone, and may agree with any of the query's options. So two that agree with the same one both stay. One that's too short to agree is taken out even if the query has the same bytes.
 - A reply is truncated where an edit would be refused. It keeps the questions and each required group that holds an OPT, whole. An optional OPT is left out and reported.

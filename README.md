@@ -74,6 +74,7 @@ send(reply.message.bytes())
 - **Where that edit would be refused, the reply is truncated.** It has TC set, and only the questions and any required group that holds an OPT. If even that is too large, the call fails with `NoRoom`, whose `needed` counts the spare bytes. Nothing else in the package sets TC, and one that `answer` has stays set.
 - **`left_out` has an `Omitted` for each group that's missing, extra or not,** with its section, its need and its records, in the message's order.
 - **A bad query fails with `BadQuery`.** That's `other_questions` unless it has the answer's questions, in order and ignoring case, and otherwise `several_opts` if it has more than one OPT.
+- **A signed message fails with `Signed`.** That's one whose additional section has a TSIG, or a SIG whose data begins with two zero bytes, whatever its need. It signs another packet, so check it and remove it first. A bad query is named before this, and lack of room after it. You can still sign the finished reply.
 
 ## What's proved
 These hold for every message, whether it was built, parsed or made as a reply, after any edits. Most of the claims are on the calls in backnames.stet, and the words that they use are defined in specs/.
@@ -108,6 +109,7 @@ An OPT that's taken out for a client that sent none doesn't count as missing her
 - **Each missing group is reported once,** with its section, its need and its records, and no other is.
 - **A brief reply has no extra, apart from a group that holds an OPT.** The rest is fitted as if the extras had never been there, so the reply has all of it if it fits on its own.
 - **A query fails with `BadQuery` exactly if it has other questions or several OPTs.** If both are true, the reason is `other_questions`.
+- **No reply is made with a TSIG or a SIG(0) in its additional section.** The call fails with `Signed` exactly if the message has one there and the query is good.
 
 ### Crashes and hangs
 - **No packet can crash `parse` or make it loop forever.**

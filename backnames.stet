@@ -506,7 +506,8 @@ pub fn Message.replace(edit self, section: Section, index: Int, record: Record) 
 
 // Makes the reply to a client's query, in a size that both sides take, with `spare` bytes of that
 // left free for a signature. If the required groups don't fit, the reply is truncated and has TC
-// set. An OPT record's cookies and subnets stay only if they agree with the query's.
+// set. An OPT record's cookies and subnets stay only if they agree with the query's. A message with
+// a TSIG or a SIG(0) is refused, so check that and remove it first.
 //
 // A brief reply first leaves out the optional groups of the authority and additional sections,
 // apart from those that hold an OPT record.

@@ -10,7 +10,7 @@ import ../specs/outcome { has_group, outcome_is_orderly, reports_the_rest, rows_
 import ../specs/replies {
   agreed_size, as_sent, ask_the_same, brief_fit_is_a_cut, fitted_has_all_required, flags_for,
   has_no_fit, is_extra, is_fitted, is_opt_row, is_signed, lacks_required, lost_by_truncating,
-  nothing_fits_below_a_header, opt_count, options_asked, survives, to_fit, truncated,
+  nothing_fits_below_a_header, opt_count, options_asked, signs_packet, survives, to_fit, truncated,
   truncating_is_a_cut, wanted_by, wanted_is_orderly, with_tc, without_extras,
 }
 import ../specs/rows {
@@ -99,6 +99,7 @@ pub fn make_reply(
 
   if not have_same_questions(full, query) { fail BadQuery.other_questions }
   if count_opts(query) > 1 { fail BadQuery.several_opts }
+  if has_signature(full) { fail Signed {} }
 
   size = size_for(query, transport, largest)
   proof nothing_fits_below_a_header(fitting, size - spare)
@@ -144,6 +145,24 @@ fn is_opt(entry: Entry, source: [u8]) -> Bool {
   claim result == is_opt_row(Row { content: entry.item.content(), group: entry.group })
 
   entry.part == :additional and entry.kind(source) == kinds.opt
+}
+
+fn has_signature(buffer: Buffer) -> Bool {
+  proved require buffer.is_ready()
+  claim result == is_signed(rows_of(buffer.entries))
+
+  proof laid_out_around(buffer.entries, buffer.bytes, 0)
+  buffer.entries.any(entry => is_signature(entry, buffer.bytes))
+}
+
+// A SIG record's data begins with the type that it signs, or with 0 for a whole packet (RFC 2931).
+fn is_signature(entry: Entry, source: [u8]) -> Bool {
+  proved require entry.is_in(source) and entry.item.is_sound() and entry.part == entry.item.part
+  claim result == signs_packet(entry.item.content())
+
+  if entry.part != :additional { return false }
+  kind = entry.kind(source)
+  kind == kinds.tsig or (kind == kinds.sig and entry.plain_data(source).be16(0) == 0)
 }
 
 fn count_opts(buffer: Buffer) -> Size {

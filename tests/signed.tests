@@ -1,8 +1,8 @@
 // A message with a TSIG or a SIG(0), which signs the packet that it came in and no other.
 
-import backnames { BadQuery, Message, Name, Record }
+import backnames { BadQuery, Message, Name, Record, Signed }
 import backnames/kinds
-import ./samples { address, received, www }
+import ./samples { address, opt, received, www }
 
 fn tsig() -> Record {
   Record(Name("key"), kinds.tsig, 0, Name("hmac-sha256").wire + List.filled(16, u8(0)), class: 255)
@@ -18,19 +18,17 @@ fn answer_with(record: Record) -> Message { received([address(www)], [], [record
 
 fn query(kind: u16 = kinds.a) -> Message { received([], [], [], www, kind, flags: 0x0100) }
 
-fn refusal_of(message: Message, spare: u16, brief: Bool) -> Text {
-  _ = message.reply_to(query(), :udp, 1232, spare, brief) catch e { return "{e}" }
-  "none"
-}
-
 test "a signed message is refused as that, whatever its need, and before lack of room" {
   var mine = answer_with(each(tsig(), sig(0)))
   mine.set_need(:additional, 0, each(:required, :optional(0)))
-  expect refusal_of(mine, each(0, 500), each(false, true)).starts_with("the message is signed")
+  expect mine.reply_to(query(), :udp, 1232, each(0, 500), each(false, true)) fails Signed {}
+  expect "{Signed {}}".starts_with("the message is signed")
 }
 
 test "a bad query is named before a signature" {
   expect answer_with(tsig()).reply_to(query(kinds.aaaa), :udp, 1232) fails BadQuery.other_questions
+  expect answer_with(tsig())
+    .reply_to(received([], [], [opt(), opt()], www), :udp, 1232) fails BadQuery.several_opts
 }
 
 test "once its signature is removed, a message has a reply, and that can be signed" {
@@ -45,4 +43,9 @@ test "once its signature is removed, a message has a reply, and that can be sign
 test "a SIG of some records stays" {
   reply = answer_with(sig(kinds.a)).reply_to(query(), :udp, 1232).message
   expect reply.records(:additional) == [sig(kinds.a)] and reply.bytes().size == 85
+}
+
+test "a signed query gets its reply" {
+  reply = answer_with(address("a")).reply_to(answer_with(each(tsig(), sig(0))), :udp, 1232).message
+  expect reply.records(:additional) == [address("a")]
 }
