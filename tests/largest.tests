@@ -1,7 +1,8 @@
 // Messages that are as large as the format allows.
 
-import backnames { Malformed, Message, Name, Need, NoRoom, Omitted, Question, Record }
+import backnames { Malformed, Message, Name, Need, NoRoom, Omitted, Question, Record, Transport }
 import tasks
+import backnames/kinds
 import ./plain { Item }
 import ./samples { address, alias, asking, filler, opt, received }
 
@@ -195,23 +196,53 @@ test "thousands of my options are matched with thousands of the client's" {
     == [opt(options: subnets(4000, 3277, 24))]
 }
 
-// Without the extra, each record beyond a pointer's reach has to spell the long name out.
-test "an extra goes even if it lends a name, and what's left may then be truncated" {
+// Without the extra, each record beyond a pointer's reach has to spell the long name out. With an
+// OPT in their group, even a truncated reply would be too large.
+test "an extra that lends a name goes, unless the rest wouldn't fit without it" {
   borrower = address("a".repeat(63))
+  opts = List.filled(each(0, 1), opt())
   var message = asking("ex", 65_535)
   expect message.add(:authority, [borrower], :optional(0)) == []
-  expect message.add(:additional, [filler(16_400)] + List.filled(60, borrower), :required) == []
-  extra = Omitted { section: :authority, need: :optional(0), records: [borrower] }
-  query = query_for(message)
+  required = opts + [filler(16_400)] + List.filled(60, borrower)
+  expect message.add(:additional, required, :required) == []
+  query = received([], [], opts, "ex")
 
   roomy = message.reply_to(query, :tcp, 65_535, brief: true)
-  expect roomy.left_out == [extra] and roomy.message.bytes().size == 21_171
-  expect message.reply_to(query, :tcp, 20_000).left_out == []
+  expect roomy.left_out
+    == [Omitted { section: :authority, need: :optional(0), records: [borrower] }]
+  expect roomy.message.bytes().size == 21_171 + 11 * opts.size
 
   tight = message.reply_to(query, :tcp, 20_000, brief: true)
-  expect tight.message.flags() == 0x8380
-    and tight.left_out == [
-      extra,
-      Omitted { section: :additional, need: :required, records: message.records(:additional) },
-    ]
+  expect tight.left_out == [] and tight.message.bytes()[2..] == message.bytes()[2..]
+}
+
+// Its one extra is a TXT record, which lends a long name to some glue beyond a pointer's reach.
+fn lending_referral(borrowers: Size) -> Message {
+  host = "h".repeat(60) + ".sub.example.com"
+  additional = [Record(Name(host), kinds.txt, 60, [1, 'x'])].list()
+    + List.filled(1030, address("ns.sub.example.com"))
+    + List.filled(borrowers, address(host))
+  server = Record.ns(Name("sub.example.com"), 60, Name("ns.sub.example.com"))
+  received([], [server], additional, "www.sub.example.com")
+}
+
+test "a brief reply that would be truncated is the full one, if that fits" {
+  (mine, query) = (lending_referral(700), received([], [], [opt(65_535)], "www.sub.example.com"))
+  (asked, transport) = each((asking("www.sub.example.com"), Transport.tcp), (query, Transport.udp))
+  reply = mine.reply_to(asked, transport, each(65_535, 27_809), brief: true)
+  expect reply.message.bytes().size == 27_809 and reply.message.flags() == 0x8180
+  expect reply.message.bytes()[2..] == mine.bytes()[2..] and reply.left_out == []
+}
+
+test "it's still truncated if neither fits, and still brief if it can be" {
+  query = asking("www.sub.example.com")
+  cut = lending_referral(700).reply_to(query, :tcp, 27_808, brief: true)
+  expect cut.message.bytes().size == 37 and cut.message.flags() == 0x8380 and cut.left_out.size == 4
+
+  mine = lending_referral(600)
+  brief = mine.reply_to(query, :tcp, 65_535, brief: true)
+  expect brief.message.bytes().size == 62_734 and brief.message.flags() == 0x8180
+  expect brief.left_out == [
+    Omitted { section: :additional, need: :optional(0), records: mine.records(:additional)[..1] },
+  ]
 }

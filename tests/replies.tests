@@ -348,6 +348,18 @@ test "a brief reply keeps an OPT's whole group, unless the OPT is misplaced or t
   ]
 }
 
+test "an optional group whose OPT is taken out is an extra" {
+  var mine = received([address(www)], [], [], www)
+  expect mine.add(:additional, [opt(), address("ns.example.com")], :optional(0)) == []
+
+  plain = mine.reply_to(query([]), :udp, 1232, brief: true)
+  expect plain.message.bytes().size == 49
+  expect plain.left_out == each_omitted(:optional(0), [address("ns.example.com")])
+
+  extended = mine.reply_to(query([opt()]), :udp, 1232, brief: true)
+  expect extended.message.bytes().size == 79 and extended.left_out == []
+}
+
 test "the extras and the groups that had no room are reported in one order" {
   var mine = asking(www, 2000)
   expect mine.add(:answer, [filler(600)], :optional(9)) == []
