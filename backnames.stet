@@ -21,10 +21,10 @@ import ./specs/outcome {
 import ./specs/plan { body_of }
 import ./specs/received { packet_contents }
 import ./specs/replies {
-  agreed_size, all_stay_if_they_fit, ask_the_same, comes_from, extras_are_not_missed,
-  fitted_has_all_required, flags_for, has_no_fit, has_tc, is_extra, is_fitted, is_signed,
-  kept_rows_were_offered, lacks_required, only_truncating_sets_tc, opt_count, tells_of_another,
-  to_fit, truncated, truncated_lacks_required, unsigned_stays_unsigned, wanted_by,
+  agreed_size, all_stay_if_they_fit, ask_the_same, comes_from, extras_are_not_missed, falls_back,
+  fitted_has_all_required, flags_for, has_no_whole_reply, has_tc, is_extra, is_signed,
+  is_whole_reply, kept_rows_were_offered, lacks_required, only_truncating_sets_tc, opt_count,
+  tells_of_another, to_fit, truncated, truncated_lacks_required, unsigned_stays_unsigned, wanted_by,
   wanted_rows_are_ours, wanted_tells_of_nobody_else, with_tc, without_extras,
 }
 import ./specs/rows {
@@ -531,7 +531,7 @@ pub fn Message.reply_to(
   claim (fails BadQuery.several_opts) == (is_ours and opt_count(query.rows()) > 1)
   claim (fails Signed) == (is_signed(@rows()) and not (fails BadQuery))
   claim if fails NoRoom(refusal) {
-    has_no_fit(fitting, size - spare)
+    has_no_whole_reply(wanted, brief, size - spare)
       and refusal.limit == size
       and refusal.needed == size_of(truncated(wanted)) + spare > size
   }
@@ -547,8 +547,8 @@ pub fn Message.reply_to(
   // It's what an edit would leave, or it's truncated because an edit would be refused.
   claim if succeeds {
     kept = result.message.rows()
-    (is_fitted(fitting, size - spare, kept) and result.message.flags() == flags)
-      or (has_no_fit(fitting, size - spare)
+    (is_whole_reply(wanted, brief, size - spare, kept) and result.message.flags() == flags)
+      or (has_no_whole_reply(wanted, brief, size - spare)
         and kept == truncated(wanted)
         and result.message.flags() == with_tc(flags))
   }
@@ -571,8 +571,8 @@ pub fn Message.reply_to(
   claim if succeeds { not tells_of_another(result.message.rows(), query.rows()) }
   claim if succeeds { not is_signed(result.message.rows()) }
 
-  // A brief reply has no extra, and loses nothing else if the rest fits on its own.
-  claim if succeeds and brief {
+  // A brief reply has no extra unless it needs one, and loses nothing else if the rest fits.
+  claim if succeeds and brief and not falls_back(wanted, size - spare, result.message.rows()) {
     every row in result.message.rows() { not is_extra(wanted, row.group) }
   }
 
@@ -588,7 +588,8 @@ pub fn Message.reply_to(
     rows_give_items(buffer.entries)
     extras_are_not_missed(wanted, brief, kept)
     fitted_has_all_required(fitting, size - spare, kept)
-    truncated_lacks_required(fitting, size - spare)
+    fitted_has_all_required(wanted, size - spare, kept)
+    truncated_lacks_required(wanted, size - spare)
     only_truncating_sets_tc(query.rows(), @rows(), @flags())
     wanted_rows_are_ours(query.rows(), @rows())
     wanted_tells_of_nobody_else(query.rows(), @rows())

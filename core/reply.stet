@@ -9,9 +9,10 @@ import ../specs/options { Option, options_in }
 import ../specs/outcome { has_group, outcome_is_orderly, reports_the_rest, rows_of_some }
 import ../specs/replies {
   agreed_size, as_sent, ask_the_same, brief_fit_is_a_cut, fitted_has_all_required, flags_for,
-  has_no_fit, is_extra, is_fitted, is_opt_row, is_signed, lacks_required, lost_by_truncating,
-  nothing_fits_below_a_header, opt_count, options_asked, signs_packet, survives, to_fit, truncated,
-  truncating_is_a_cut, wanted_by, wanted_is_orderly, with_tc, without_extras,
+  has_no_fit, has_no_whole_reply, is_extra, is_fitted, is_opt_row, is_signed, is_whole_reply,
+  lacks_required, lost_by_truncating, nothing_fits_below_a_header, opt_count, options_asked,
+  signs_packet, survives, to_fit, truncated, truncating_is_a_cut, wanted_by, wanted_is_orderly,
+  with_tc, without_extras,
 }
 import ../specs/rows {
   Row, are_orderly, count_of, header_finds_parts, rows_give_items, rows_of, size_of,
@@ -68,7 +69,6 @@ pub fn make_reply(
   spec ours = rows_of(full.entries)
   spec theirs = rows_of(query.entries)
   spec wanted = wanted_by(theirs, ours)
-  spec fitting = to_fit(wanted, brief)
   spec limit = agreed_size(theirs, transport, largest)
   spec flags = flags_for(theirs, ours, full.bytes.load_be16(2))
 
@@ -77,7 +77,7 @@ pub fn make_reply(
   claim (fails BadQuery.several_opts) == (ask_the_same(ours, theirs) and opt_count(theirs) > 1)
   claim (fails Signed) == (is_signed(ours) and not (fails BadQuery))
   claim if fails NoRoom(refusal) {
-    has_no_fit(fitting, limit - spare)
+    has_no_whole_reply(wanted, brief, limit - spare)
       and refusal.limit == limit
       and refusal.needed == size_of(truncated(wanted)) + spare > limit
   }
@@ -91,8 +91,8 @@ pub fn make_reply(
   claim if succeeds { result.0.bytes.load_be16(0) == query.bytes.load_be16(0) }
   claim if succeeds {
     kept = rows_of(result.0.entries)
-    (is_fitted(fitting, limit - spare, kept) and result.0.bytes.load_be16(2) == flags)
-      or (has_no_fit(fitting, limit - spare)
+    (is_whole_reply(wanted, brief, limit - spare, kept) and result.0.bytes.load_be16(2) == flags)
+      or (has_no_whole_reply(wanted, brief, limit - spare)
         and kept == truncated(wanted)
         and result.0.bytes.load_be16(2) == with_tc(flags))
   }
@@ -102,7 +102,11 @@ pub fn make_reply(
   if has_signature(full) { fail Signed {} }
 
   size = size_for(query, transport, largest)
-  proof nothing_fits_below_a_header(fitting, size - spare)
+  proof {
+    nothing_fits_below_a_header(wanted, size - spare)
+    nothing_fits_below_a_header(to_fit(wanted, brief), size - spare)
+  }
+
   if Limit.of(size - spare) is some(room) {
     draft = Draft(full, query, room)
     fitted = if brief { draft.fit_briefly(size) } else { draft.fit(size) }

@@ -127,6 +127,21 @@ pub spec fn has_no_fit(wanted: [Row], limit: Int) -> Bool {
     and every row in wanted { not is_enough_to_drop(wanted, row.group, limit) }
 }
 
+// Whether a brief reply may have these rows because only the full one fits.
+pub spec fn falls_back(wanted: [Row], limit: Int, kept: [Row]) -> Bool {
+  has_no_fit(without_extras(wanted), limit) and is_fitted(wanted, limit, kept)
+}
+
+// Whether a reply that isn't truncated may have just these rows.
+pub spec fn is_whole_reply(wanted: [Row], brief: Bool, limit: Int, kept: [Row]) -> Bool {
+  is_fitted(to_fit(wanted, brief), limit, kept) or (brief and falls_back(wanted, limit, kept))
+}
+
+// Whether a reply may be truncated. For a brief one, the full one mustn't fit either.
+pub spec fn has_no_whole_reply(wanted: [Row], brief: Bool, limit: Int) -> Bool {
+  has_no_fit(to_fit(wanted, brief), limit) and has_no_fit(wanted, limit)
+}
+
 pub spec fn truncated(wanted: [Row]) -> [Row] { wanted.filter(row => survives(wanted, row.group)) }
 
 pub spec fn lost_by_truncating(wanted: [Row]) -> [Row] {
@@ -151,9 +166,10 @@ pub proof fn all_stay_if_they_fit(wanted: [Row], limit: Int, kept: [Row]) {
 }
 
 pub proof fn kept_rows_were_offered(wanted: [Row], brief: Bool, limit: Int, kept: [Row]) {
-  require is_fitted(to_fit(wanted, brief), limit, kept) or kept == truncated(wanted)
-  claim every row in kept {
-    wanted.has(row) and not (brief and is_extra(wanted, row.group))
+  require is_whole_reply(wanted, brief, limit, kept) or kept == truncated(wanted)
+  claim every row in kept { wanted.has(row) }
+  claim if brief and not falls_back(wanted, limit, kept) {
+    every row in kept { not is_extra(wanted, row.group) }
   }
 }
 

@@ -283,7 +283,7 @@ test "so does one that crosses the end of a pointer's reach" (seed: u64) {
 }
 
 // A few groups stand before the filler, and spell out long names for the groups after it.
-fn any_lending_rows(edit rng: Rng) -> List<Row> {
+fn any_lending_rows(lenders_part: Size, edit rng: Rng) -> List<Row> {
   var rows = List<Row>()
   for group in 0..9 {
     if group == 4 {
@@ -295,7 +295,13 @@ fn any_lending_rows(edit rng: Rng) -> List<Row> {
     owner: Labels = [["a", "b", "c", "d"][rng.below(4)].repeat(40)]
     need = any_need(edit rng)
     for _ in 0..if group < 4 { 1 } else { pick(edit rng, 1, 4) } {
-      item = Item { part: if group < 4 { 1 } else { 3 }, owner, kind: 16, ttl: u32(rows.size) }
+      item = Item {
+        part: if group < 4 { lenders_part } else { 3 },
+        owner,
+        kind: 16,
+        ttl: u32(rows.size),
+      }
+
       rows.push(Row { item, group, need })
     }
   }
@@ -303,14 +309,20 @@ fn any_lending_rows(edit rng: Rng) -> List<Row> {
   rows
 }
 
-test "a message that's cut down keeps the important groups, whichever lend them names" (seed: u64) {
-  var rng = random.new(seed), whole = Message(0, 0, 65_535)
-  rows = any_lending_rows(edit rng)
+fn message_of(rows: [Row]) -> Message {
+  var message = Message(0, 0, 65_535)
   for _, members in rows.group_by(row => row.group) {
     records = members.map(row => to_record(row.item))
-    expect whole.add(Section.all[members[0].item.part - 1], records, members[0].need) == []
+    expect message.add(Section.all[members[0].item.part - 1], records, members[0].need) == []
   }
 
+  message
+}
+
+test "a message that's cut down keeps the important groups, whichever lend them names" (seed: u64) {
+  var rng = random.new(seed)
+  rows = any_lending_rows(1, edit rng)
+  whole = message_of(rows)
   for _ in 0..10 {
     var message = copy whole
     limit: Limit = whole.bytes().size - pick(edit rng, 1, 200)
@@ -536,9 +548,12 @@ fn check_reply(model: Model, take message: Message, base: Int, brief: Bool, edit
       and not wanted.any(other => other.group == row.group and is_opt(other))
   })
 
-  if Limit.of(size - client.spare) is some(room)
-      and fit_by_hand(message, client, extras, room) is some(report) {
-    kept = check_report(wanted.filter(row => not extras.has(row)), room, report)
+  if Limit.of(size - client.spare) is some(room) {
+    if fit_by_hand(message, client, extras, room) is some(report) {
+      kept = check_report(wanted.filter(row => not extras.has(row)), room, report)
+    } else if fit_by_hand(message, client, [], room) is some(report) {
+      kept = check_report(wanted, room, report)
+    }
   }
 
   needed = size_of(kept) + client.spare
@@ -589,5 +604,22 @@ test "so do the options that each client gets" (seed: u64) {
     message = Message.parse(plain.write([Item { part: 3, owner: [], kind: 41, leading: ours }]))
     reply = message.reply_to(client.query(), :tcp, 512).message
     expect reply.records(:additional).map(record => record.data) == [client.options_from(ours)]
+  }
+}
+
+test "a brief reply is only truncated if the full one is, whichever extras lend names" (seed: u64) {
+  var rng = random.new(seed)
+  query = Message(0, 0, 512)
+  for _ in 0..10 {
+    rows = any_lending_rows(2, edit rng)
+    (message, required) = (message_of(rows), rows.filter(row => row.need == :required))
+    largest: Limit = size_of(required) - pick(edit rng, -20, 100)
+    full = message.reply_to(query, :tcp, largest)
+    brief = message.reply_to(query, :tcp, largest, brief: true)
+    if size_of(required) <= largest {
+      expect brief.message.bytes() == message_of(required).bytes()
+    } else {
+      expect brief.message.bytes() == full.message.bytes() and brief.left_out == full.left_out
+    }
   }
 }
