@@ -1,8 +1,7 @@
 # Notes
 
 ## Open questions
-- Should a brief reply keep an extra that lends a name? Past 16,384 bytes, what's left can be larger without that extra. The ticket says that the extras go before anything is fitted, so it goes. A brief reply can then lose a group, or be truncated, where one that isn't brief would be whole.
-- If the query has no OPT, should a brief reply keep the rest of an optional group that held mine? My OPTs are taken out before anything else, so that group no longer holds one, as in a truncated reply. It's left out as an extra, and reported. A parsed OPT shares its group only with other OPTs and their signatures, and is required, so this takes a group that a caller made optional.
+None.
 
 ## Rules that must always hold
 1. After any edit, every name that's left reads exactly as I gave it, down to its capital letters, and the rest of each record is unchanged.
@@ -23,6 +22,7 @@
 16. A program that uses the package as README.md shows can be released.
 17. A reply's OPT never has a cookie or subnet that isn't that client's.
 18. No reply is made with another packet's TSIG or SIG(0).
+19. Asking for a brief reply never truncates one that would otherwise have all its required groups.
 
 ## Other rules
 - The format is DNS messages (RFC 1035), so a pointer reaches the first 16,384 bytes and a message has at most 65,535.
@@ -44,10 +44,10 @@
 - A referral has an NS record in its authority section, and its zone is the first such record's owner. Its answer is empty, or else has only CNAME and DNAME records and the RRSIG records that sign those types. One of those CNAMEs then has to lead into the zone from outside: its target is at or below the zone, and its owner isn't, ignoring case.
 - A parsed set of NS records in the authority section, with its signatures, is `:optional(1)` if the packet is a response with opcode 0 and exactly one question, its answer has a record of the type asked for, and it isn't a referral. That record may have any name and class, and a signature counts only as an RRSIG. Signatures whose NS records aren't there stay required.
 - Only an OPT, a TSIG or a SIG(0) in the additional section counts for a reply. One in another section is an ordinary record.
-- If the query has no OPT, mine are taken out before anything else, and the rest of their groups stay. A group that loses its OPT is then ranked and reported by the records that are left, and doesn't stay in a truncated reply. If any of those OPTs had an extended response code, the reply is SERVFAIL.
+- If the query has no OPT, mine are taken out before anything else, and the rest of their groups stay. A group that loses its OPT is then ranked and reported by the records that are left. It doesn't stay in a truncated reply, and is an extra if it's optional. If any of those OPTs had an extended response code, the reply is SERVFAIL.
 - Each of my OPTs and each of their options is judged alone, and may agree with any of the query's options. So two that agree with the same one both stay. One that's too short to agree is taken out even if the query has the same bytes.
 - A reply is truncated where an edit would be refused. It keeps the questions and each required group that holds an OPT, whole. An optional OPT is left out and reported.
-- An extra is an optional group in the authority or additional section, of any priority. A brief reply leaves out each one that holds no OPT, before anything is fitted. Required groups, such as a referral's servers and glue or a negative answer's SOA, aren't extras, and nor is any group in the answer.
+- An extra is an optional group in the authority or additional section, of any priority. A brief reply leaves out each one that holds no OPT, before anything is fitted. If it would then be truncated or refused for lack of room, and one that isn't brief would be neither, I get the latter, with its report. Required groups, such as a referral's servers and glue or a negative answer's SOA, aren't extras, and nor is any group in the answer.
 - Of a query's header, only the id is used. Its flags aren't looked at, and nor are its records, apart from its OPT's class and options.
 - The spare bytes are only kept free as the reply is made. A later edit may use them.
 - In a message of over 16,384 bytes, even a removal can need room, and so drop groups or be refused.

@@ -69,7 +69,7 @@ send(reply.message.bytes())
 - **Its limit is the size that both sides take.** By `:tcp` that's `largest`. By `:udp` it's the smaller of that and the class of the query's OPT record, which counts as 512 if it's less or there's none. The reply leaves `spare` bytes of it free for a signature, or none by default.
 - **A client that sent no OPT gets none,** and that isn't reported. If one that's taken out had an extended response code, the reply is SERVFAIL. Only an OPT in the additional section counts, in either message, and none is ever added.
 - **A client gets only its own cookie and subnet.** Those options of your OPT stay only if the query's OPT has one with the same code that agrees. Two cookies (code 10) agree if both have at least 8 bytes of data, and the first 8 are equal. Two client subnets (code 8) agree if both have at least 4, and they're equal apart from the fourth, the scope. The others with those codes are taken out before anything is fitted or reported, and so are any last bytes that aren't a whole option, which in the query are ignored. That isn't reported and doesn't set TC. The rest of the OPT keeps its bytes and order.
-- **With `brief: true`, the extras go first,** by UDP or TCP and even if they'd fit. An extra is an optional group in the authority or additional section, such as the name servers beside an answer and their addresses. A group that still holds an OPT is treated as in any reply. What's left is fitted, truncated or refused as below, and leaving extras out doesn't itself set TC. Past 16,384 bytes, though, what's left can need more room if an extra lent it a name.
+- **With `brief: true`, the extras go first,** by UDP or TCP and even if they'd fit. An extra is an optional group in the authority or additional section, such as the name servers beside an answer and their addresses. A group that still holds an OPT is treated as in any reply. What's left is fitted, truncated or refused as below, and leaving extras out doesn't itself set TC. Past 16,384 bytes, though, what's left can need more room if an extra lent it a name. So where a brief reply would be truncated or refused for lack of room, and one that isn't brief would be neither, you get the latter, with its report.
 - **Optional groups are left out as an edit would drop them,** with a limit of the size less the spare bytes. If you make an OPT optional and it's left out for lack of room, its extended response code is lost: the report tells you, and the reply isn't SERVFAIL.
 - **Where that edit would be refused, the reply is truncated.** It has TC set, and only the questions and any required group that holds an OPT. If even that is too large, the call fails with `NoRoom`, whose `needed` counts the spare bytes. Nothing else in the package sets TC, and one that `answer` has stays set.
 - **`left_out` has an `Omitted` for each group that's missing, extra or not,** with its section, its need and its records, in the message's order.
@@ -107,7 +107,8 @@ An OPT that's taken out for a client that sent none doesn't count as missing her
 - **It keeps groups by the rules for an edit, or else is truncated.** It's truncated only if the required groups don't fit, and refused for lack of room only if the truncated reply doesn't either.
 - **It has TC set exactly if a required group is missing, or the message had TC set.** The other flags are the message's, apart from SERVFAIL as above.
 - **Each missing group is reported once,** with its section, its need and its records, and no other is.
-- **A brief reply has no extra, apart from a group that holds an OPT.** The rest is fitted as if the extras had never been there, so the reply has all of it if it fits on its own.
+- **A brief reply has no extra, apart from a group that holds an OPT.** The rest is fitted as if the extras had never been there, so the reply has all of it if it fits on its own. The one exception is where the required groups don't fit on their own. It may then keep groups by the rules for a reply that isn't brief.
+- **A brief reply is truncated or refused only where the rules for one that isn't brief allow that too.** So it has every required group if the whole message fits, or would fit without one optional group, alone or with all the less important ones.
 - **A query fails with `BadQuery` exactly if it has other questions or several OPTs.** If both are true, the reason is `other_questions`.
 - **No reply is made with a TSIG or a SIG(0) in its additional section.** The call fails with `Signed` exactly if the message has one there and the query is good.
 
@@ -124,7 +125,7 @@ The proofs assume that memory doesn't run out, and don't say how long a call tak
 - Where the names are in the data of types outside RFC 1035. The parser and its claim share one table for that, in core/layout.stet. For A6, IPSECKEY, HIP and AMTRELAY, the claim takes the names' places from specs/forbidden.stet.
 - That `Name(text)` and a name's text convert correctly, that `matches`, `is_within` and `data_names()` give the right answers, and that `Record.a` and the other short forms make the right data. The proofs start from a name's and a record's wire bytes.
 - That a group which lends a name stays when several more important ones have to go.
-- That a reply makes the very choice that an edit would, where the proved rules allow more than one.
+- That a reply makes the very choice that an edit would, where the proved rules allow more than one. Likewise, that a brief reply which needs an extra is the very reply that you'd get without `brief`, and so is never truncated where that one isn't.
 - That an edit's and a reply's groups are reported in the message's order, and the numbers in a `BadIndex`.
 - That a message's memory doesn't grow with its edits, even those that are far too large for it.
 - That ordinary edits and replies don't reach `too_much`. It's meant for gigabytes of records in one call, or 2^63 added groups, but the proofs would allow it at any time.

@@ -510,7 +510,8 @@ pub fn Message.replace(edit self, section: Section, index: Int, record: Record) 
 // a TSIG or a SIG(0) is refused, so check that and remove it first.
 //
 // A brief reply first leaves out the optional groups of the authority and additional sections,
-// apart from those that hold an OPT record.
+// apart from those that hold an OPT record. If only the full reply has room for the required
+// groups, it's given instead.
 pub fn Message.reply_to(
   self,
   query: Message,
@@ -571,7 +572,7 @@ pub fn Message.reply_to(
   claim if succeeds { not tells_of_another(result.message.rows(), query.rows()) }
   claim if succeeds { not is_signed(result.message.rows()) }
 
-  // A brief reply has no extra unless it needs one, and loses nothing else if the rest fits.
+  // A brief reply has no extra unless only the full one fits. It has all the rest if that fits.
   claim if succeeds and brief and not falls_back(wanted, size - spare, result.message.rows()) {
     every row in result.message.rows() { not is_extra(wanted, row.group) }
   }

@@ -8,11 +8,11 @@ import ../proofs/laid_out { laid_out_around }
 import ../specs/options { Option, options_in }
 import ../specs/outcome { has_group, outcome_is_orderly, reports_the_rest, rows_of_some }
 import ../specs/replies {
-  agreed_size, as_sent, ask_the_same, brief_fit_is_a_cut, fitted_has_all_required, flags_for,
-  has_no_fit, has_no_whole_reply, is_extra, is_fitted, is_opt_row, is_signed, is_whole_reply,
-  lacks_required, lost_by_truncating, nothing_fits_below_a_header, opt_count, options_asked,
-  signs_packet, survives, to_fit, truncated, truncating_is_a_cut, wanted_by, wanted_is_orderly,
-  with_tc, without_extras,
+  agreed_size, as_sent, ask_the_same, brief_fit_is_a_cut, extras_make_no_room_within_reach,
+  fitted_has_all_required, flags_for, has_no_fit, has_no_whole_reply, is_extra, is_fitted,
+  is_opt_row, is_signed, is_whole_reply, lacks_required, lost_by_truncating,
+  nothing_fits_below_a_header, opt_count, options_asked, signs_packet, survives, to_fit, truncated,
+  truncating_is_a_cut, wanted_by, wanted_is_orderly, with_tc, without_extras,
 }
 import ../specs/rows {
   Row, are_orderly, count_of, header_finds_parts, rows_give_items, rows_of, size_of,
@@ -20,6 +20,7 @@ import ../specs/rows {
 }
 import ./buffer { Buffer, Limit, NoRoom, Omitted, max_edit_size }
 import ./client_options { ClientOptions }
+import ./endings { max_target }
 import ./entry { Entry, header_size, max_record_head }
 import ./group { questions }
 import ./layout { is_sound_data }
@@ -111,6 +112,12 @@ pub fn make_reply(
     draft = Draft(full, query, room)
     fitted = if brief { draft.fit_briefly(size) } else { draft.fit(size) }
     if take fitted is some(reply) { return reply }
+
+    // Beyond a pointer's reach, the required groups may only fit if an extra lends them a name.
+    proof extras_make_no_room_within_reach(wanted, room)
+    if brief and room > max_target + 1 and Draft(full, query, room).fit(size) is some(reply) {
+      return reply
+    }
   }
 
   // Truncating leaves out every optional group, so it's the same for a brief reply.

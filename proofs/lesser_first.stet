@@ -13,7 +13,7 @@ import ./ranking {
   Progress, agree_on, are_ranked, chosen, is_chosen, is_dropped, is_good_choice, undropped,
 }
 
-const reach = 16_384
+pub const reach = 16_384
 
 // Whether `wanted` has rows that fit, and otherwise just this optional group.
 pub spec fn is_offer(wanted: [Row], group: Group, limit: Int) -> Bool {
@@ -83,6 +83,18 @@ proof fn betters_fit(rows: [Row], lesser: Group, test: fn(Row) -> Bool, limit: I
       row => row.group != lesser and not outranks(rows, lesser, row.group),
       limit,
     )
+  }
+}
+
+pub proof fn required_rows_decide(rows: [Row], limit: Int) {
+  require limit <= reach, size_of(required_rows(rows)) > limit
+  claim size_of(rows) > limit
+    and every row in rows { not is_enough_to_drop(rows, row.group, limit) }
+
+  fewer_rows_fit(rows, row => row.group.need == :required, _ => true, limit)
+  filter_all(rows, _ => true)
+  prove every row in rows { not is_enough_to_drop(rows, row.group, limit) } by {
+    betters_fit(rows, row.group, other => other.group.need == :required, limit)
   }
 }
 

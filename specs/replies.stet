@@ -4,6 +4,7 @@
 import ../core/buffer { LeftOut, Omitted }
 import ../core/group { Group }
 import ../core/reply { Transport }
+import ../proofs/lesser_first { reach, required_rows_decide }
 import ./meaning { Content }
 import ./options { Option, may_be_sent, options_for, options_in, sent_options_read_back }
 import ./outcome {
@@ -219,6 +220,21 @@ pub proof fn extras_are_not_missed(wanted: [Row], brief: Bool, kept: [Row]) {
       group => not is_extra(wanted, group),
       group => survives(wanted, group),
     )
+  }
+}
+
+pub proof fn extras_make_no_room_within_reach(wanted: [Row], limit: Int) {
+  claim if limit <= reach and has_no_fit(without_extras(wanted), limit) {
+    has_no_fit(wanted, limit)
+  }
+
+  if limit <= reach and has_no_fit(without_extras(wanted), limit) {
+    narrower_filter_decides(
+      wanted,
+      group => not is_extra(wanted, group),
+      group => group.need == :required,
+    )
+    required_rows_decide(wanted, limit)
   }
 }
 
