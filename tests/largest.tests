@@ -79,6 +79,27 @@ test "a message doesn't hold on to the memory of an edit that was too large" {
   expect tasks.isolated(limits: limits, () => offer_too_much(need, is_in_names)) == 60 * 12
 }
 
+// Adds a record to a small message, and replaces that by its truncated reply, over and over.
+fn truncate_again(rounds: Size) -> (Size, u16) {
+  var query = Message(9, 0x0100, 512), message = Message(1, 0x8180, 512)
+  question = Question { name: Name("www.example.com"), kind: kinds.txt }
+  _ = query.add_question(question)
+  _ = message.add_question(question)
+  for round in 0..rounds {
+    record = Record(Name("h{round}.example.com"), kinds.txt, 60, List.filled(200, u8(0)))
+    _ = message.add(:answer, [record], :required)
+    message = message.reply_to(query, :udp, 512, spare: 400).message
+  }
+
+  (message.bytes().size, message.flags())
+}
+
+test "nor does one that's replaced by its truncated reply, again and again" {
+  set_time_limit(120s)
+  limits = tasks.Limits { memory: 1 << 20 }
+  expect tasks.isolated(limits: limits, () => truncate_again(200_000)) == (33, 0x8380)
+}
+
 test "a pointer is found at the end of the longest list of HIP servers" {
   roots = List.filled(65_512, u8(0))
   var message = Message(0, 0, 65_535)
