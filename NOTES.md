@@ -51,6 +51,7 @@ None.
 - Of a query's header, only the id is used. Its flags aren't looked at, and nor are its records, apart from its OPT's class and options.
 - The spare bytes are only kept free as the reply is made. A later edit may use them.
 - In a message of over 16,384 bytes, even a removal can need room, and so drop groups or be refused.
+- An edit's or a reply's time and memory don't grow with the number of edits and replies that led to the message.
 - A dropped group doesn't come back when there's room again. The caller can add it from the report.
 - Dropped groups are reported in the message's order.
 - Removing a required record or group on purpose is allowed, and isn't reported.

@@ -127,7 +127,7 @@ The proofs assume that memory doesn't run out, and don't say how long a call tak
 - That a group which lends a name stays when several more important ones have to go.
 - That a reply makes the very choice that an edit would, where the proved rules allow more than one. Likewise, that a brief reply which needs an extra is the very reply that you'd get without `brief`, and so is never truncated where that one isn't.
 - That an edit's and a reply's groups are reported in the message's order, and the numbers in a `BadIndex`.
-- That a message's memory doesn't grow with its edits, even those that are far too large for it.
+- That a message's memory doesn't grow with its edits, even those that are far too large for it, or when it's replaced by its own reply.
 - That ordinary edits and replies don't reach `too_much`. It's meant for gigabytes of records in one call, or 2^63 added groups, but the proofs would allow it at any time.
 - That a program which adds the package can be released. Its release proves the claims again, without anything saved in proofs/found/, so no proof here should need a long search. Run slow/release.sh after a change, since `stet test` doesn't.
 

@@ -237,7 +237,6 @@ pub fn Buffer.fill(edit self, take entries: List<Entry>, spare: u16 = 0) fails N
 
   add_to_counts(edit @bytes, entries, 1)
   @entries = entries
-  @postpone_sweep()
   proof none_are_laid_out(@entries[..0], @bytes)
   @write_from(0, size)
 }
@@ -652,8 +651,9 @@ fn Buffer.sweep(edit self) {
   @postpone_sweep()
 }
 
-// A sweep visits every entry, so the next one waits longer if there are many.
-fn Buffer.postpone_sweep(edit self) {
+// A sweep visits every entry, so the next one waits longer if there are many. Only call this when
+// no endings are left over from earlier edits, or they may never be swept.
+pub fn Buffer.postpone_sweep(edit self) {
   @sweep_at = 2 * @endings.count() + @entries.size + min_sweep_count
 }
 

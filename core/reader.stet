@@ -121,6 +121,7 @@ pub fn read_packet(packet: [u8]) -> Buffer fails Malformed | NoRoom {
   record_sets.assign_groups(edit entries, edit reader.buffer.endings, reader.buffer.source, flags)
   spec rows = rows_of(entries)
   prove are_orderly(rows) and contents_of(rows) == contents
+  reader.buffer.postpone_sweep()
   reader.buffer.fill(entries)
   take reader.buffer
 }
