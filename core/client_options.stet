@@ -1,9 +1,7 @@
 // Takes other clients' cookies (RFC 7873) and subnets (RFC 7871) out of an OPT record's data.
 
 import ../specs/meaning { word_at }
-import ../specs/options {
-  Option, agree, first_option, has_option, may_be_sent, options_for, options_in,
-}
+import ../specs/options { Option, first_option, has_option, may_be_sent, options_for, options_in }
 
 const option_head_size = 4  // A code, and the data's size.
 const subnet_code = 8
@@ -80,23 +78,7 @@ fn ClientOptions.may_get(self, code: u16, bytes: [u8], asked: ProofOnly<List<Opt
 
   if code != subnet_code and code != cookie_code { return true }
   key = key_of(code, bytes) else return false
-  prove every theirs in asked {
-    key.is_of(theirs) == agree(Option { code, data: bytes }, theirs)
-  } by {
-    keys_agree(key, Option { code, data: bytes }, theirs)
-  }
-
   @keys.has(key)
-}
-
-proof fn keys_agree(key: OptionKey, ours: Option, theirs: Option) {
-  require key.is_of(ours)
-  claim key.is_of(theirs) == agree(ours, theirs)
-
-  if key.code == 8 and key.is_of(theirs) {
-    prove key.client_part[..3] == ours.data[..3] and key.client_part[..3] == theirs.data[..3]
-    prove key.client_part[3..] == ours.data[4..] and key.client_part[3..] == theirs.data[4..]
-  }
 }
 
 // Returns the size of the option that the bytes begin with, or none if they don't have all of one.

@@ -11,7 +11,7 @@ import ../specs/replies {
   agreed_size, as_sent, ask_the_same, brief_fit_is_a_cut, extras_make_no_room_within_reach,
   fitted_has_all_required, flags_for, has_no_fit, has_no_whole_reply, is_extra, is_fitted,
   is_opt_row, is_signed, is_whole_reply, lacks_required, lost_by_truncating,
-  nothing_fits_below_a_header, opt_count, options_asked, signs_packet, survives, to_fit, truncated,
+  nothing_fits_below_a_header, opt_count, options_asked, signs_packet, survives, truncated,
   truncating_is_a_cut, wanted_by, wanted_is_orderly, with_tc, without_extras,
 }
 import ../specs/rows {
@@ -23,7 +23,6 @@ import ./client_options { ClientOptions }
 import ./endings { max_target }
 import ./entry { Entry, header_size, max_record_head }
 import ./group { questions }
-import ./layout { is_sound_data }
 import ./record { Record }
 
 // Every client takes this much by UDP (RFC 6891, section 6.2.5).
@@ -103,11 +102,7 @@ pub fn make_reply(
   if has_signature(full) { fail Signed {} }
 
   size = size_for(query, transport, largest)
-  proof {
-    nothing_fits_below_a_header(wanted, size - spare)
-    nothing_fits_below_a_header(to_fit(wanted, brief), size - spare)
-  }
-
+  proof nothing_fits_below_a_header(wanted, size - spare)
   if Limit.of(size - spare) is some(room) {
     draft = Draft(full, query, room)
     fitted = if brief { draft.fit_briefly(size) } else { draft.fit(size) }
@@ -162,7 +157,6 @@ fn has_signature(buffer: Buffer) -> Bool {
   proved require buffer.is_ready()
   claim result == is_signed(rows_of(buffer.entries))
 
-  proof laid_out_around(buffer.entries, buffer.bytes, 0)
   buffer.entries.any(entry => is_signature(entry, buffer.bytes))
 }
 
@@ -353,7 +347,6 @@ fn stage_opt(
   kept = client.pick_from(ours, asked)
   if kept == ours { return opt }
   (ttl, class) = (opt.ttl(buffer.source), opt.class(buffer.source))
-  proof unfold is_sound_data(kinds.opt, class, kept)
   record = Record(buffer.endings.name(opt.owner), kinds.opt, ttl, kept, class) catch _ {
     panic("an OPT record's data has no names")
   }

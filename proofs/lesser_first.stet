@@ -92,7 +92,6 @@ pub proof fn required_rows_decide(rows: [Row], limit: Int) {
     and every row in rows { not is_enough_to_drop(rows, row.group, limit) }
 
   fewer_rows_fit(rows, row => row.group.need == :required, _ => true, limit)
-  filter_all(rows, _ => true)
   prove every row in rows { not is_enough_to_drop(rows, row.group, limit) } by {
     betters_fit(rows, row.group, other => other.group.need == :required, limit)
   }

@@ -55,15 +55,6 @@ pub proof fn sent_options_read_back(bytes: [u8], asked: [Option]) {
 
   if has_option(bytes) {
     end = 4 + word_at(bytes, 2)
-    rest = options_for(bytes[end..], asked)
     sent_options_read_back(bytes[end..], asked)
-    prove (bytes[..end] + rest)[end..] == rest
-    prove has_option(bytes[..end] + rest)
-      and first_option(bytes[..end] + rest) == first_option(bytes)
-    filter_join(
-      [first_option(bytes)],
-      options_in(bytes[end..]),
-      option => may_be_sent(option, asked),
-    )
   }
 }

@@ -183,12 +183,9 @@ pub proof fn cut_is_reported(wanted: [Row], goes: fn(Group) -> Bool, report: [Om
   prove every groups: [Group] {
     if is_report_of(groups, gone, [], report) { is_report_of(groups, wanted, kept, report) }
   } by {
-    prove every group in groups { goes(group) and has_group(wanted, group) }
     prove every j, group in groups { tells_of(report[j], group, wanted) } by {
       members_stay_together(wanted, goes, group)
     }
-
-    prove every row in wanted { has_group(kept, row.group) != groups.has(row.group) }
   }
 }
 

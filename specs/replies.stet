@@ -301,7 +301,6 @@ pub proof fn wanted_is_orderly(query: [Row], full: [Row]) {
   claim are_orderly(wanted_by(query, full))
 
   parts_in_order(query, 1)
-  parts_in_order(full, 1)
   records = full[count_of(full, :question)..]
   some_are_orderly(records, row => opt_count(query) > 0 or not is_opt_row(row))
 }
