@@ -100,7 +100,7 @@ One optional group is more important than another if it has a higher priority, o
 With a limit over 16,384, these rules can miss room. An edit or a reply may drop even its most important optional group, or lack room altogether, where keeping a lesser group that lends a name would have made it fit.
 
 ### Replies
-An OPT that's taken out for a client that sent none doesn't count as missing here.
+An OPT that's taken out for a client that sent none doesn't count as missing here. One that stays is measured and reported with just the options that the client may get.
 - **A reply and its spare bytes never exceed the size that both sides take,** which is its limit.
 - **It has the query's id and questions.** Each of its records is the message's, with the same group and need, apart from an OPT's options.
 - **Its OPT has no cookie or subnet that doesn't agree with one of the query's.** It has all the other whole options, with their bytes and in their order, and nothing else.
@@ -108,7 +108,7 @@ An OPT that's taken out for a client that sent none doesn't count as missing her
 - **It has TC set exactly if a required group is missing, or the message had TC set.** The other flags are the message's, apart from SERVFAIL as above.
 - **Each missing group is reported once,** with its section, its need and its records, and no other is.
 - **A brief reply has no extra, apart from a group that holds an OPT.** The rest is fitted as if the extras had never been there, so the reply has all of it if it fits on its own. The one exception is where the required groups don't fit on their own. It may then keep groups by the rules for a reply that isn't brief.
-- **A brief reply is truncated or refused only where the rules for one that isn't brief allow that too.** So it has every required group if the whole message fits, or would fit without one optional group, alone or with all the less important ones.
+- **A brief reply is truncated or refused only where the rules for one that isn't brief allow that too.** So it has every required group if a reply with every group would fit, or one without one optional group, alone or with all the less important ones.
 - **A query fails with `BadQuery` exactly if it has other questions or several OPTs.** If both are true, the reason is `other_questions`.
 - **No reply is made with a TSIG or a SIG(0) in its additional section.** The call fails with `Signed` exactly if the message has one there and the query is good.
 
