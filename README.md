@@ -108,7 +108,7 @@ An OPT that's taken out for a client that sent none doesn't count as missing her
 - **It has TC set exactly if a required group is missing, or the message had TC set.** The other flags are the message's, apart from SERVFAIL as above.
 - **Each missing group is reported once,** with its section, its need and its records, and no other is.
 - **A brief reply has no extra, apart from a group that holds an OPT.** The rest is fitted as if the extras had never been there, so the reply has all of it if it fits on its own. The one exception is where the required groups don't fit on their own. It may then keep groups by the rules for a reply that isn't brief.
-- **A brief reply is truncated or refused only where the rules for one that isn't brief allow that too.** So it has every required group if a reply with every group would fit, or one without one optional group, alone or with all the less important ones.
+- **A brief reply is truncated or refused only where the rules for one that isn't brief allow that too.** So it has every required group if all the groups would fit, or if it would make room to drop one optional group, alone or with all the less important ones.
 - **A query fails with `BadQuery` exactly if it has other questions or several OPTs.** If both are true, the reason is `other_questions`.
 - **No reply is made with a TSIG or a SIG(0) in its additional section.** The call fails with `Signed` exactly if the message has one there and the query is good.
 
