@@ -267,3 +267,48 @@ test "it's still truncated if neither fits, and still brief if it can be" {
     Omitted { section: :additional, need: :optional(0), records: mine.records(:additional)[..1] },
   ]
 }
+
+test "the full reply that stands in for a brief one leaves the spare bytes free" {
+  (mine, query) = (lending_referral(700), asking("www.sub.example.com"))
+  whole = mine.reply_to(query, :tcp, 27_909, spare: 100, brief: true)
+  expect whole.message.bytes()[2..] == mine.bytes()[2..] and whole.left_out == []
+  expect whole.message.bytes().size == 27_809 and whole.message.limit() == 27_909
+
+  cut = mine.reply_to(query, :tcp, 27_909, spare: 101, brief: true)
+  expect cut.message.bytes().size == 37 and cut.message.flags() == 0x8380 and cut.left_out.size == 4
+}
+
+test "it keeps the other extras too, if they fit" {
+  var mine = lending_referral(700)
+  expect mine.add(:additional, [filler(100)], :optional(-1)) == []
+  query = asking("www.sub.example.com")
+  whole = mine.reply_to(query, :tcp, 27_920, brief: true)
+  expect whole.message.bytes()[2..] == mine.bytes()[2..] and whole.left_out == []
+  expect whole.message.bytes().size == 27_920
+
+  tight = mine.reply_to(query, :tcp, 27_919, brief: true)
+  expect tight.message.bytes().size == 27_809 and tight.message.flags() == 0x8180
+  expect tight.left_out
+    == [Omitted { section: :additional, need: :optional(-1), records: [filler(100)] }]
+}
+
+test "as the room shrinks, a brief reply gives way to the full one, and that to a truncated one" {
+  borrower = Record(Name("n".repeat(63)), kinds.txt, 60, [])
+  required = [filler(16_340), borrower, borrower, borrower]
+  var mine = received([], [], [], "www.example.com")
+  expect mine.add(:authority, [borrower], :optional(0)) == []
+  expect mine.add(:additional, required, :required) == []
+  groups = [
+    Omitted { section: :authority, need: :optional(0), records: [borrower] },
+    Omitted { section: :additional, need: :required, records: required },
+  ]
+
+  (largest, size, flags, missing) = each(
+    (16_609, 16_609, 0x8180, 1),
+    (each(16_608, 16_495), 16_495, 0x8180, 0),
+    (16_494, 33, 0x8380, 2),
+  )
+  reply = mine.reply_to(asking("www.example.com"), :tcp, largest, brief: true)
+  expect reply.message.bytes().size == size and reply.message.flags() == flags
+  expect reply.left_out == groups[..missing]
+}

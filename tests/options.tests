@@ -77,3 +77,26 @@ test "nor are they in the report of an optional OPT that had no room" {
   expect mine.reply_to(query_with([], 512), :udp, 1232, spare: 447).left_out
     == [Omitted { section: :additional, need: :optional(0), records: [opt(options: error())] }]
 }
+
+test "an option that one reply loses doesn't come back in that reply's own replies" {
+  (both, one) = (query_with(asked_cookie() + asked_subnet()), query_with(asked_subnet()))
+  first = tailored().reply_to(both, :udp, 1232)
+  expect first.message.bytes().size == 105 and first.left_out == []
+
+  second = first.message.reply_to(one, :udp, 1232)
+  third = second.message.reply_to(both, :udp, 1232)
+  for reply in [second, third] {
+    expect reply.message.records(:additional) == [opt(options: subnet() + error())]
+    expect reply.message.bytes().size == 77 and reply.left_out == []
+  }
+}
+
+test "each option of each of my OPTs is judged alone, and one that's too short never agrees" {
+  short = hex("000a 0007" + "aa".repeat(7))
+  opts = [opt(1232, 0x8000, cookie() + short + cookie()), opt(4096, 0, subnet() + error())]
+  mine = received([address(www)], [], opts, www)
+  reply = mine.reply_to(query_with(short + asked_cookie()), :udp, 1232)
+  expect reply.message.bytes().size == 133 and reply.left_out == []
+  expect reply.message.records(:additional)
+    == [opt(1232, 0x8000, cookie() + cookie()), opt(4096, 0, error())]
+}

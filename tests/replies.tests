@@ -1,5 +1,5 @@
 import backnames {
-  BadQuery, Message, Name, Need, NoRoom, Omitted, Question, Record, Section, Transport,
+  BadQuery, LeftOut, Message, Name, Need, NoRoom, Omitted, Question, Record, Section, Transport,
 }
 import backnames/kinds
 import ./samples { address, asking, filler, full, opt, received, www, www_addresses }
@@ -375,4 +375,34 @@ test "the extras and the groups that had no room are reported in one order" {
     Omitted { section: :additional, need: :optional(2), records: [opt(), filler(600)] },
     Omitted { section: :additional, need: :optional(3), records: [address("c")] },
   ]
+}
+
+test "an edit and a reply report the same groups in the same order, even one that's split" {
+  server = Record.ns(Name("example.com"), 60, Name("ns.example.com"))
+  (pair, last) = ([address("a.example.com"), address("b.example.com")], address("c.example.com"))
+  var mine = received([address(www)], [], [], www)
+  expect mine.add(:authority, [server], :optional(-1)) == []
+  expect mine.add(:additional, pair, :optional(-5)) == []
+  expect mine.insert(:additional, 1, [filler(100)], :optional(7)) == []
+  expect mine.add(:additional, [last], :optional(-9)) == [] and mine.bytes().size == 231
+
+  reply = mine.reply_to(query([]), :udp, 90)
+  expect reply.message.bytes().size == 84
+  expect reply.left_out == [
+    Omitted { section: :additional, need: :optional(-5), records: pair },
+    Omitted { section: :additional, need: :optional(7), records: [filler(100)] },
+  ]
+
+  brief = mine.reply_to(query([]), :udp, 90, brief: true)
+  expect brief.message.bytes().size == 49
+  expect brief.left_out
+    == [Omitted { section: :authority, need: :optional(-1), records: [server] }]
+      + reply.left_out
+      + each_omitted(:optional(-9), [last])
+
+  expect mine.set_limit(90) == [
+    LeftOut { section: :additional, priority: -5, records: pair },
+    LeftOut { section: :additional, priority: 7, records: [filler(100)] },
+  ]
+  expect mine.bytes().size == 84
 }

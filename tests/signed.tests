@@ -1,6 +1,6 @@
 // A message with a TSIG or a SIG(0), which signs the packet that it came in and no other.
 
-import backnames { BadQuery, Message, Name, Record, Signed }
+import backnames { BadQuery, Message, Name, Record, Section, Signed }
 import backnames/kinds
 import ./samples { address, opt, received, www }
 
@@ -13,6 +13,8 @@ fn sig(signed_kind: u16) -> Record {
   bytes = concat([signed_kind.be_bytes(), [u8(0); 16], Name("k").wire, [u8(1); 4]])
   Record(Name("."), kinds.sig, 0, bytes, class: 255)
 }
+
+fn empty_sig() -> Record { Record(Name("."), kinds.sig, 0, []) }
 
 fn answer_with(record: Record) -> Message { received([address(www)], [], [record], www) }
 
@@ -48,4 +50,14 @@ test "a SIG of some records stays" {
 test "a signed query gets its reply" {
   reply = answer_with(address("a")).reply_to(answer_with(each(tsig(), sig(0))), :udp, 1232).message
   expect reply.records(:additional) == [address("a")]
+}
+
+test "a TSIG outside the additional section stays, and so does a SIG with no data" {
+  (mine, section, record, size) = each(
+    (received([address(www), tsig()], [], [], www), Section.answer, tsig(), 93),
+    (received([address(www)], [tsig()], [], www), Section.authority, tsig(), 93),
+    (answer_with(empty_sig()), Section.additional, empty_sig(), 60),
+  )
+  reply = mine.reply_to(query(), :udp, 1232).message
+  expect reply.records(section).last() == record and reply.bytes().size == size
 }
