@@ -8,6 +8,7 @@ import ./core/entry {
 }
 import ./core/group { Group, questions }
 import ./core/name
+import ./core/opt
 import ./core/reader
 import ./core/record
 import ./core/reply { make_reply }
@@ -16,7 +17,7 @@ import ./proofs/lesser_first { new_group_is_an_offer, offer_keeps_its_betters }
 import ./proofs/round_trip { message_reads_back }
 import ./specs/meaning { Content, read_message, word_at }
 import ./specs/outcome {
-  has_group, is_outcome, is_refusal, outcome_is_orderly, reports_the_rest, rows_of_some,
+  is_outcome, is_refusal, outcome_is_orderly, reports_the_rest, rows_of_some,
 }
 import ./specs/plan { body_of }
 import ./specs/received { packet_contents }
@@ -43,7 +44,7 @@ pub type LeftOut = buffer.LeftOut
 pub type Limit = buffer.Limit
 pub type NoRoom = buffer.NoRoom
 pub type Malformed = reader.Malformed
-pub type Transport = reply.Transport
+pub type Transport = opt.Transport
 pub type BadQuery = reply.BadQuery
 pub type Signed = reply.Signed
 pub type Omitted = buffer.Omitted

@@ -4,35 +4,25 @@
 // edit would, and nothing is lost to a step on the way.
 
 import ../kinds
-import ../proofs/laid_out { laid_out_around }
-import ../specs/options { Option, options_in }
 import ../specs/outcome { has_group, outcome_is_orderly, reports_the_rest, rows_of_some }
 import ../specs/replies {
-  agreed_size, as_sent, ask_the_same, brief_fit_is_a_cut, extras_make_no_room_within_reach,
+  agreed_size, ask_the_same, brief_fit_is_a_cut, extras_make_no_room_within_reach,
   fitted_has_all_required, flags_for, has_no_fit, has_no_whole_reply, is_extra, is_fitted,
   is_opt_row, is_signed, is_whole_reply, lacks_required, lost_by_truncating,
-  nothing_fits_below_a_header, opt_count, options_asked, signs_packet, survives, truncated,
-  truncating_is_a_cut, wanted_by, wanted_is_orderly, with_tc, without_extras,
+  nothing_fits_below_a_header, opt_count, signs_packet, survives, truncated, truncating_is_a_cut,
+  wanted_by, wanted_is_orderly, with_tc, without_extras,
 }
 import ../specs/rows {
   Row, are_orderly, count_of, header_finds_parts, rows_give_items, rows_of, size_of,
   some_are_orderly,
 }
 import ./buffer { Buffer, Limit, NoRoom, Omitted, max_edit_size }
-import ./client_options { ClientOptions }
 import ./endings { max_target }
-import ./entry { Entry, header_size, max_record_head }
+import ./entry { Entry, header_size }
 import ./group { questions }
-import ./record { Record }
-
-// Every client takes this much by UDP (RFC 6891, section 6.2.5).
-const min_udp_size = 512
+import ./opt { Client, Transport, is_opt }
 
 const truncated_flag: u16 = 0x0200
-const response_code_bits: u16 = 0x000f
-const server_failure: u16 = 2
-
-pub type Transport = udp | tcp
 
 pub type BadQuery = other_questions | several_opts
 
@@ -98,25 +88,27 @@ pub fn make_reply(
   }
 
   if not have_same_questions(full, query) { fail BadQuery.other_questions }
-  if count_opts(query) > 1 { fail BadQuery.several_opts }
+  client = Client.of(query) else fail BadQuery.several_opts
   if has_signature(full) { fail Signed {} }
 
-  size = size_for(query, transport, largest)
+  size = client.agreed_size(transport, largest)
   proof nothing_fits_below_a_header(wanted, size - spare)
   if Limit.of(size - spare) is some(room) {
-    draft = Draft(full, query, room)
+    draft = Draft(full, query, client, room)
     fitted = if brief { draft.fit_briefly(size) } else { draft.fit(size) }
     if take fitted is some(reply) { return reply }
 
     // Beyond a pointer's reach, the required groups may only fit if an extra lends them a name.
     proof extras_make_no_room_within_reach(wanted, room)
-    if brief and room > max_target + 1 and Draft(full, query, room).fit(size) is some(reply) {
+    if brief
+        and room > max_target + 1
+        and Draft(full, query, client, room).fit(size) is some(reply) {
       return reply
     }
   }
 
   // Truncating leaves out every optional group, so it's the same for a brief reply.
-  Draft(full, query, size).truncate(spare)
+  Draft(full, query, client, size).truncate(spare)
 }
 
 // Whether the reply has whole groups of the wanted rows, and the report has the others.
@@ -146,13 +138,6 @@ fn have_same_questions(full: Buffer, query: Buffer) -> Bool {
   true
 }
 
-fn is_opt(entry: Entry, source: [u8]) -> Bool {
-  proved require entry.is_in(source) and entry.item.is_sound() and entry.part == entry.item.part
-  claim result == is_opt_row(Row { content: entry.item.content(), group: entry.group })
-
-  entry.part == :additional and entry.kind(source) == kinds.opt
-}
-
 fn has_signature(buffer: Buffer) -> Bool {
   proved require buffer.is_ready()
   claim result == is_signed(rows_of(buffer.entries))
@@ -170,51 +155,6 @@ fn is_signature(entry: Entry, source: [u8]) -> Bool {
   kind == kinds.tsig or (kind == kinds.sig and entry.plain_data(source).be16(0) == 0)
 }
 
-fn count_opts(buffer: Buffer) -> Size {
-  proved require buffer.is_ready()
-  claim result == opt_count(rows_of(buffer.entries))
-
-  var count: Size = 0
-  for entry in buffer.entries {
-    if is_opt(entry, buffer.bytes) { count += 1 }
-  }
-
-  count
-}
-
-// An OPT record has its sender's largest size in place of a class.
-fn size_for(query: Buffer, transport: Transport, largest: Limit) -> Limit {
-  proved require query.is_ready()
-  claim result == agreed_size(rows_of(query.entries), transport, largest)
-
-  proof laid_out_around(query.entries, query.bytes, 0)
-  if transport == :tcp { return largest }
-  opt = query.entries.first_where(entry => is_opt(entry, query.bytes))
-    else return min(largest, min_udp_size)
-  min(largest, max(Int(opt.class(query.bytes)), min_udp_size))
-}
-
-fn options_of(query: Buffer) -> [u8] {
-  proved require query.is_ready()
-  claim options_in(result) == options_asked(rows_of(query.entries))
-
-  proof laid_out_around(query.entries, query.bytes, 0)
-  opt = query.entries.first_where(entry => is_opt(entry, query.bytes)) else return []
-  opt.plain_data(query.bytes)
-}
-
-// An OPT record has a response code's high bits in the top byte of its time to live. Without that
-// record, the low bits alone would tell of another outcome.
-fn flags_without_opts(full: Buffer) -> u16 {
-  proved require full.is_ready()
-  claim result == flags_for([], rows_of(full.entries), full.bytes.load_be16(2))
-
-  flags = full.bytes.load_be16(2)
-  has_extended_code =
-    full.entries.any(entry => is_opt(entry, full.bytes) and entry.ttl(full.bytes) >> 24 != 0)
-  if has_extended_code { (flags & ~response_code_bits) | server_failure } else { flags }
-}
-
 // An empty reply, and the entries that it would have if there were room for them all.
 type Draft { buffer: Buffer, wanted: List<Entry> }
 
@@ -224,30 +164,22 @@ spec fn Draft.is_sound(self) -> Bool {
     and @buffer.bytes.size == header_size
     and are_orderly(rows_of(@wanted))
     and @wanted.size <= max_edit_size
-    and every entry in @wanted { is_waiting(entry, @buffer) }
+    and every entry in @wanted { @buffer.is_waiting(entry) }
 }
 
-spec fn is_waiting(entry: Entry, buffer: Buffer) -> Bool {
-  buffer.has_staged(entry) and entry.item.is_sound() and entry.head_size <= max_record_head
-}
-
-fn Draft.new(full: Buffer, query: Buffer, limit: Limit) -> Draft {
+fn Draft.new(full: Buffer, query: Buffer, client: Client, limit: Limit) -> Draft {
   spec ours = rows_of(full.entries)
   spec theirs = rows_of(query.entries)
 
-  proved require is_sound(full) and is_sound(query)
+  proved require is_sound(full) and is_sound(query) and client.sent(theirs)
   claim result.is_sound() and rows_of(result.wanted) == wanted_by(theirs, ours)
   claim result.buffer.limit == limit
     and result.buffer.bytes.load_be16(0) == query.bytes.load_be16(0)
   claim result.buffer.bytes.load_be16(2) == flags_for(theirs, ours, full.bytes.load_be16(2))
 
-  // A client that sent no OPT record mustn't get one (RFC 6891, section 7).
-  takes_opts = count_opts(query) > 0
-  flags = if takes_opts { full.bytes.load_be16(2) } else { flags_without_opts(full) }
-  var buffer = full.restaged(query.bytes.load_be16(0), flags, limit)
+  var buffer = full.restaged(query.bytes.load_be16(0), client.flags_from(full), limit)
   asked = stage_questions(edit buffer, query)
-  var records = records_to_send(full, takes_opts)
-  keep_clients_options(edit records, edit buffer, query)
+  records = client.stage_records(full, edit buffer)
   proof {
     wanted_is_orderly(theirs, ours)
     prove rows_of(asked + records) == wanted_by(theirs, ours)
@@ -262,96 +194,20 @@ fn stage_questions(edit buffer: Buffer, query: Buffer) -> List<Entry> {
   proved require buffer.is_ready() and is_sound(query)
   claim buffer.only_staged(old buffer) and result.size <= 65_535
   claim rows_of(result) == rows[..count_of(rows, :question)]
-  claim every entry in result { is_waiting(entry, buffer) }
+  claim every entry in result { buffer.is_waiting(entry) }
 
   proof header_finds_parts(query.entries, query.bytes)
   var staged = List<Entry>()
   for position in 0..query.count(:question) {
     invariant buffer.only_staged(old buffer) and staged.size == position
     invariant every i, entry in staged {
-      is_waiting(entry, buffer) and rows_of(staged)[i] == rows[i]
+      buffer.is_waiting(entry) and rows_of(staged)[i] == rows[i]
     }
 
     staged.push(buffer.stage_question(query.question(position)))
   }
 
   staged
-}
-
-fn records_to_send(full: Buffer, takes_opts: Bool) -> List<Entry> {
-  spec rows = rows_of(full.entries)
-
-  proved require is_sound(full)
-  claim rows_of(result)
-    == rows[count_of(rows, :question)..].filter(row => takes_opts or not is_opt_row(row))
-  claim result.size <= 65_535 and every entry in result { full.entries.has(entry) }
-
-  proof {
-    laid_out_around(full.entries, full.bytes, 0)
-    header_finds_parts(full.entries, full.bytes)
-  }
-
-  records = full.entries[full.count(:question)..]
-  prove rows_of(records) == rows[count_of(rows, :question)..]
-  var sent = List<Entry>()
-  sent.reserve(records.size)
-  for done, entry in records {
-    invariant rows_of(sent)
-      == rows_of(records)[..done].filter(row => takes_opts or not is_opt_row(row))
-    invariant sent.size <= done and every other in sent { full.entries.has(other) }
-
-    if takes_opts or not is_opt(entry, full.bytes) { sent.push(entry) }
-  }
-
-  sent
-}
-
-// Replaces each OPT record with one that has just the options that this client may be sent.
-fn keep_clients_options(edit records: List<Entry>, edit buffer: Buffer, query: Buffer) {
-  spec asked = options_asked(rows_of(query.entries))
-
-  proved require buffer.is_ready() and query.is_ready()
-  proved require every entry in records { is_waiting(entry, buffer) }
-  claim buffer.only_staged(old buffer) and every entry in records { is_waiting(entry, buffer) }
-  claim rows_of(records) == rows_of(old records).map(row => as_sent(row, asked))
-
-  client = ClientOptions(options_of(query))
-  for position in 0..records.size {
-    invariant buffer.only_staged(old buffer) and records.size == old records.size
-    invariant every entry in records { is_waiting(entry, buffer) }
-    invariant every i in position..records.size { records[i] == (old records)[i] }
-    invariant every i in 0..position {
-      rows_of(records)[i] == as_sent(rows_of(old records)[i], asked)
-    }
-
-    if is_opt(records[position], buffer.source) {
-      records[position] = stage_opt(edit buffer, records[position], client, proof_only(asked))
-    }
-  }
-}
-
-fn stage_opt(
-  edit buffer: Buffer,
-  opt: Entry,
-  client: ClientOptions,
-  asked: ProofOnly<List<Option>>,
-) -> Entry {
-  spec row = Row { content: opt.item.content(), group: opt.group }
-
-  proved require buffer.bytes.size <= buffer.source.size and client.are(asked)
-  proved require is_waiting(opt, buffer) and is_opt_row(row)
-  claim buffer.only_staged(old buffer) and is_waiting(result, buffer)
-  claim Row { content: result.item.content(), group: result.group } == as_sent(row, asked)
-
-  ours = opt.plain_data(buffer.source)
-  kept = client.pick_from(ours, asked)
-  if kept == ours { return opt }
-  (ttl, class) = (opt.ttl(buffer.source), opt.class(buffer.source))
-  record = Record(buffer.endings.name(opt.owner), kinds.opt, ttl, kept, class) catch _ {
-    panic("an OPT record's data has no names")
-  }
-
-  buffer.stage_record(:additional, opt.group, record)
 }
 
 // Keeps what fits the draft's limit, and then raises that to `size`. Returns none if the required
@@ -442,7 +298,7 @@ fn Draft.without_extras(self) -> List<Entry> {
 
   proved require @is_sound()
   claim rows_of(result) == without_extras(wanted)
-  claim result.size <= @wanted.size and every entry in result { is_waiting(entry, @buffer) }
+  claim result.size <= @wanted.size and every entry in result { @buffer.is_waiting(entry) }
 
   var staying = Set<Int>()
   for done, entry in @wanted {
@@ -507,8 +363,8 @@ fn Draft.split_for_truncation(self) -> (List<Entry>, List<Entry>) {
 
   proved require @is_sound()
   claim rows_of(result.0) == truncated(wanted) and rows_of(result.1) == lost_by_truncating(wanted)
-  claim result.0.size <= @wanted.size and every entry in result.0 { is_waiting(entry, @buffer) }
-  claim every entry in result.1 { is_waiting(entry, @buffer) and entry.part != :question }
+  claim result.0.size <= @wanted.size and every entry in result.0 { @buffer.is_waiting(entry) }
+  claim every entry in result.1 { @buffer.is_waiting(entry) and entry.part != :question }
 
   var staying = Set.of([questions.id])
   for done, entry in @wanted {

@@ -16,6 +16,11 @@ pub spec fn Buffer.has_staged(self, entry: Entry) -> Bool {
   entry.is_named_by(@endings.wires) and entry.is_in(@source) and @bytes.size <= entry.head_at
 }
 
+// Whether the entry is staged and whole, so that it can be written or reported.
+pub spec fn Buffer.is_waiting(self, entry: Entry) -> Bool {
+  @has_staged(entry) and entry.item.is_sound() and entry.head_size <= max_record_head
+}
+
 // Whether the entry was staged last, and has nothing after its head.
 pub spec fn Buffer.is_staging(self, entry: Entry) -> Bool {
   @has_staged(entry)
@@ -30,9 +35,7 @@ pub fn Buffer.restaged(self, id: u16, flags: u16, limit: Limit) -> Buffer {
   claim result.bytes.size == header_size
     and result.bytes.load_be16(0) == id
     and result.bytes.load_be16(2) == flags
-  claim every entry in @entries {
-    result.has_staged(entry) and entry.item.is_sound() and entry.head_size <= max_record_head
-  }
+  claim every entry in @entries { result.is_waiting(entry) }
 
   var buffer = Buffer {
     bytes: empty_header(limit),

@@ -3,7 +3,7 @@
 
 import ../core/buffer { LeftOut, Omitted }
 import ../core/group { Group }
-import ../core/reply { Transport }
+import ../core/opt { Transport }
 import ../proofs/lesser_first { reach, required_rows_decide }
 import ./meaning { Content }
 import ./options { Option, may_be_sent, options_for, options_in, sent_options_read_back }
