@@ -9,9 +9,11 @@ import ./core/entry {
 import ./core/group { Group, questions }
 import ./core/name
 import ./core/opt
+import ./core/query
 import ./core/reader
 import ./core/record
 import ./core/reply { make_reply }
+import ./core/signatures
 import ./proofs/laid_out { end_of, laid_out_around }
 import ./proofs/lesser_first { new_group_is_an_offer, offer_keeps_its_betters }
 import ./proofs/round_trip { message_reads_back }
@@ -45,8 +47,8 @@ pub type Limit = buffer.Limit
 pub type NoRoom = buffer.NoRoom
 pub type Malformed = reader.Malformed
 pub type Transport = opt.Transport
-pub type BadQuery = reply.BadQuery
-pub type Signed = reply.Signed
+pub type BadQuery = query.BadQuery
+pub type Signed = signatures.Signed
 pub type Omitted = buffer.Omitted
 
 // A message for one client, and the groups that it lacks, in the full message's order.

@@ -86,6 +86,9 @@ pub spec fn Buffer.is_ready(self) -> Bool {
   @is_written() and @is_placed() and @bytes.size <= @source.size
 }
 
+// Whether it's ready, and has its entries in order and in groups, as a whole message does.
+pub spec fn Buffer.is_sound(self) -> Bool { @is_ready() and are_orderly(rows_of(@entries)) }
+
 spec fn Buffer.is_placed(self) -> Bool { @endings.spots == plan_of(items_of(@entries)).spots }
 
 // Whether an edit that begins at `offset` can take the entry's head and tail from where they are.

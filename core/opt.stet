@@ -6,7 +6,7 @@ import ../proofs/laid_out { laid_out_around }
 import ../specs/meaning { word_at }
 import ../specs/options { Option, first_option, has_option, may_be_sent, options_for, options_in }
 import ../specs/replies { agreed_size, as_sent, flags_for, is_opt_row, opt_count, options_asked }
-import ../specs/rows { Row, are_orderly, count_of, header_finds_parts, rows_of }
+import ../specs/rows { Row, count_of, header_finds_parts, rows_of }
 import ./buffer { Buffer, Limit }
 import ./entry { Entry }
 import ./record { Record }
@@ -96,7 +96,7 @@ pub fn Client.flags_from(self, full: Buffer) -> u16 {
 pub fn Client.stage_records(self, full: Buffer, edit buffer: Buffer) -> List<Entry> {
   spec rows = rows_of(full.entries)
 
-  proved require full.is_ready() and are_orderly(rows) and buffer.is_ready()
+  proved require full.is_sound() and buffer.is_ready()
   proved require every entry in full.entries { buffer.is_waiting(entry) }
   claim buffer.only_staged(old buffer) and every entry in result { buffer.is_waiting(entry) }
   claim result.size <= 65_535
@@ -114,7 +114,7 @@ pub fn Client.stage_records(self, full: Buffer, edit buffer: Buffer) -> List<Ent
 fn records_to_send(full: Buffer, takes_opts: Bool) -> List<Entry> {
   spec rows = rows_of(full.entries)
 
-  proved require full.is_ready() and are_orderly(rows)
+  proved require full.is_sound()
   claim rows_of(result)
     == rows[count_of(rows, :question)..].filter(row => takes_opts or not is_opt_row(row))
   claim result.size <= 65_535 and every entry in result { full.entries.has(entry) }

@@ -3,14 +3,13 @@
 // A reply starts as an empty buffer, and gets all its entries in one edit. So it drops what any
 // edit would, and nothing is lost to a step on the way.
 
-import ../kinds
 import ../specs/outcome { has_group, outcome_is_orderly, reports_the_rest, rows_of_some }
 import ../specs/replies {
   agreed_size, ask_the_same, brief_fit_is_a_cut, extras_make_no_room_within_reach,
   fitted_has_all_required, flags_for, has_no_fit, has_no_whole_reply, is_extra, is_fitted,
   is_opt_row, is_signed, is_whole_reply, lacks_required, lost_by_truncating,
-  nothing_fits_below_a_header, opt_count, signs_packet, survives, truncated, truncating_is_a_cut,
-  wanted_by, wanted_is_orderly, with_tc, without_extras,
+  nothing_fits_below_a_header, opt_count, survives, truncated, truncating_is_a_cut, wanted_by,
+  wanted_is_orderly, with_tc, without_extras,
 }
 import ../specs/rows {
   Row, are_orderly, count_of, header_finds_parts, rows_give_items, rows_of, size_of,
@@ -21,32 +20,10 @@ import ./endings { max_target }
 import ./entry { Entry, header_size }
 import ./group { questions }
 import ./opt { Client, Transport, is_opt }
+import ./query { BadQuery, accept_query }
+import ./signatures { Signed, has_signature }
 
 const truncated_flag: u16 = 0x0200
-
-pub type BadQuery = other_questions | several_opts
-
-BadQuery is Shown {
-  fn text(self) -> Text {
-    match self {
-      :other_questions => "the query's questions aren't the message's"
-      :several_opts => "the query has more than one OPT record"
-    }
-  }
-}
-
-// The message has a TSIG or a SIG(0), which no client could verify in a reply.
-pub data Signed {}
-
-Signed is Shown {
-  fn text(self) -> Text {
-    "the message is signed, so check its TSIG or SIG(0) record and remove it before making a reply"
-  }
-}
-
-spec fn is_sound(buffer: Buffer) -> Bool {
-  buffer.is_ready() and are_orderly(rows_of(buffer.entries))
-}
 
 pub fn make_reply(
   full: Buffer,
@@ -62,7 +39,7 @@ pub fn make_reply(
   spec limit = agreed_size(theirs, transport, largest)
   spec flags = flags_for(theirs, ours, full.bytes.load_be16(2))
 
-  proved require is_sound(full) and is_sound(query)
+  proved require full.is_sound() and query.is_sound()
   claim (fails BadQuery.other_questions) == not ask_the_same(ours, theirs)
   claim (fails BadQuery.several_opts) == (ask_the_same(ours, theirs) and opt_count(theirs) > 1)
   claim (fails Signed) == (is_signed(ours) and not (fails BadQuery))
@@ -87,8 +64,7 @@ pub fn make_reply(
         and result.0.bytes.load_be16(2) == with_tc(flags))
   }
 
-  if not have_same_questions(full, query) { fail BadQuery.other_questions }
-  client = Client.of(query) else fail BadQuery.several_opts
+  client = accept_query(full, query)
   if has_signature(full) { fail Signed {} }
 
   size = client.agreed_size(transport, largest)
@@ -114,45 +90,9 @@ pub fn make_reply(
 // Whether the reply has whole groups of the wanted rows, and the report has the others.
 spec fn is_cut_from(reply: Buffer, omitted: [Omitted], wanted: [Row]) -> Bool {
   kept = rows_of(reply.entries)
-  is_sound(reply)
+  reply.is_sound()
     and kept == wanted.filter(row => has_group(kept, row.group))
     and reports_the_rest(wanted, kept, omitted)
-}
-
-fn have_same_questions(full: Buffer, query: Buffer) -> Bool {
-  proved require is_sound(full) and is_sound(query)
-  claim result == ask_the_same(rows_of(full.entries), rows_of(query.entries))
-
-  proof {
-    header_finds_parts(full.entries, full.bytes)
-    header_finds_parts(query.entries, query.bytes)
-  }
-
-  if full.count(:question) != query.count(:question) { return false }
-  for position in 0..full.count(:question) {
-    (ours, theirs) = (full.question(position), query.question(position))
-    if not ours.name.matches(theirs.name) { return false }
-    if ours.kind != theirs.kind or ours.class != theirs.class { return false }
-  }
-
-  true
-}
-
-fn has_signature(buffer: Buffer) -> Bool {
-  proved require buffer.is_ready()
-  claim result == is_signed(rows_of(buffer.entries))
-
-  buffer.entries.any(entry => is_signature(entry, buffer.bytes))
-}
-
-// A SIG record's data begins with the type that it signs, or with 0 for a whole packet (RFC 2931).
-fn is_signature(entry: Entry, source: [u8]) -> Bool {
-  proved require entry.is_in(source) and entry.item.is_sound() and entry.part == entry.item.part
-  claim result == signs_packet(entry.item.content())
-
-  if entry.part != :additional { return false }
-  kind = entry.kind(source)
-  kind == kinds.tsig or (kind == kinds.sig and entry.plain_data(source).be16(0) == 0)
 }
 
 // An empty reply, and the entries that it would have if there were room for them all.
@@ -171,7 +111,7 @@ fn Draft.new(full: Buffer, query: Buffer, client: Client, limit: Limit) -> Draft
   spec ours = rows_of(full.entries)
   spec theirs = rows_of(query.entries)
 
-  proved require is_sound(full) and is_sound(query) and client.sent(theirs)
+  proved require full.is_sound() and query.is_sound() and client.sent(theirs)
   claim result.is_sound() and rows_of(result.wanted) == wanted_by(theirs, ours)
   claim result.buffer.limit == limit
     and result.buffer.bytes.load_be16(0) == query.bytes.load_be16(0)
@@ -191,7 +131,7 @@ fn Draft.new(full: Buffer, query: Buffer, client: Client, limit: Limit) -> Draft
 fn stage_questions(edit buffer: Buffer, query: Buffer) -> List<Entry> {
   spec rows = rows_of(query.entries)
 
-  proved require buffer.is_ready() and is_sound(query)
+  proved require buffer.is_ready() and query.is_sound()
   claim buffer.only_staged(old buffer) and result.size <= 65_535
   claim rows_of(result) == rows[..count_of(rows, :question)]
   claim every entry in result { buffer.is_waiting(entry) }
