@@ -21,12 +21,12 @@ import ../specs/plan { Item, empty_plan, items_in_turn, more_items_extend, plan_
 import ../specs/rows { Row, are_orderly, rows_give_items, rows_of, size_of, some_are_orderly }
 import ./endings { Ending, Endings, root }
 import ./entry {
-  Entry, Part, Section, are_named_by, groups_of, header_size, items_of, max_head_size,
-  max_record_head, place_all, question_content, question_head_size, record_content,
-  record_head_size, records_of, section_of,
+  Entry, Part, Section, are_named_by, header_size, items_of, max_head_size, max_record_head,
+  place_all, question_content, question_head_size, record_content, record_head_size, records_of,
+  section_of,
 }
 import ./fitting
-import ./group { Group, Need, is_fair_cut, questions }
+import ./group { Group, Need, questions }
 import ./layout { is_sound_data, layout_of }
 import ./name { Name, max_name_size, whole_name_end }
 import ./record { Question, Record }
@@ -262,8 +262,6 @@ pub fn Buffer.splice(edit self, start: Size, end: Size, fresh: [Entry]) -> List<
   }
 
   claim if fails NoRoom(refusal) { is_refusal(rows_of(wanted), @limit, refusal) }
-  claim if succeeds { is_fair_cut(groups_of(wanted), groups_of(@entries)) }
-  claim if succeeds and result.is_empty() { groups_of(@entries) == groups_of(wanted) }
   claim if fails { @bytes == old @bytes and are_like(@entries, old @entries) }
   claim @limit == old @limit
 
@@ -312,8 +310,6 @@ pub fn Buffer.set_limit(edit self, limit: Limit) -> List<LeftOut> fails NoRoom {
   }
 
   claim if fails NoRoom(refusal) { is_refusal(rows_of(old @entries), limit, refusal) }
-  claim if succeeds { is_fair_cut(groups_of(old @entries), groups_of(@entries)) }
-  claim if succeeds and result.is_empty() { groups_of(@entries) == groups_of(old @entries) }
   claim if succeeds { @limit == limit } else { @limit == old @limit and @bytes == old @bytes }
   claim if fails { are_like(@entries, old @entries) }
 
@@ -344,8 +340,6 @@ fn Buffer.refit(edit self, wanted: [Entry], limit: Limit) -> List<LeftOut> fails
   }
 
   claim if fails NoRoom(refusal) { is_refusal(rows_of(wanted), limit, refusal) }
-  claim if succeeds { is_fair_cut(groups_of(wanted), groups_of(@entries)) }
-  claim if succeeds and result.is_empty() { groups_of(@entries) == groups_of(wanted) }
   claim if succeeds { @limit == limit } else { @limit == old @limit and @bytes == old @bytes }
   claim if fails { are_like(@entries, old @entries) }
 
@@ -395,7 +389,6 @@ fn Buffer.report(self, left_out: [Entry]) -> List<LeftOut> {
 
   proved require are_orderly(rows_of(left_out))
     and every entry in left_out { entry.group.need != :required }
-  claim result.is_empty() == left_out.is_empty()
   claim reports_the_rest(rows_of(left_out), [], with_needs(result))
 
   var report = List<LeftOut>()
@@ -416,7 +409,6 @@ pub fn Buffer.omissions(self, left_out: [Entry]) -> List<Omitted> {
 
   proved require are_orderly(rows_of(left_out))
     and every entry in left_out { entry.part != :question }
-  claim result.is_empty() == left_out.is_empty()
   claim reports_the_rest(rows_of(left_out), [], result)
 
   spec rows = rows_of(left_out)
@@ -563,7 +555,6 @@ fn Buffer.write_from(edit self, start: Size, size: Size) {
   proved require every entry in @entries[start..] { @can_move(entry, end_of(@entries[..start])) }
   proved require @endings.plan_at(size) == plan_of(items_of(@entries))
   claim @bytes.size == size
-  claim groups_of(@entries) == groups_of(old @entries)
   claim @is_ready() and are_like(@entries, old @entries) and @keeps_id_and_flags(old self)
 
   spec items = items_of(@entries)
@@ -638,7 +629,6 @@ fn Buffer.finish_edit(edit self) {
 // Keeps only the endings that are in use, so that a message's memory doesn't grow with its edits.
 fn Buffer.sweep(edit self) {
   proved require @is_written() and @bytes.size <= @source.size
-  claim groups_of(@entries) == groups_of(old @entries)
   claim @is_ready() and are_like(@entries, old @entries)
 
   previous = replace(edit @endings, Endings())

@@ -83,8 +83,6 @@ pub spec fn are_named_by(entries: [Entry], wires: [[u8]]) -> Bool {
   every entry in entries { entry.item.is_sound() and entry.is_named_by(wires) }
 }
 
-pub spec fn groups_of(entries: [Entry]) -> [Group] { entries.map(entry => entry.group) }
-
 // Places the entries one after another from `start`, and returns where the last one will end.
 pub fn place_all(entries: [Entry], edit endings: Endings, start: Size) -> Size {
   spec before = (old endings).plan_at(start)

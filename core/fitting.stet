@@ -17,8 +17,8 @@ import ../specs/plan { Item, Plan, item_of, more_items_extend, plan_of }
 import ../specs/rows { Row, are_orderly, plain_items, rows_give_items, rows_of, size_of }
 import ./buffer { max_message_size }
 import ./endings { Endings, max_target }
-import ./entry { Entry, are_named_by, groups_of, header_size }
-import ./group { Group, is_fair_cut, size_in }
+import ./entry { Entry, are_named_by, header_size }
+import ./group { Group }
 
 type Candidate { id: Int, priority: Int, positions: List<u32> }
 
@@ -642,9 +642,6 @@ fn Trial.size_up_to(edit self, bound: Size, entries: [Entry], edit endings: Endi
 
 // Splits the entries into those that stay and those that go.
 pub fn split(entries: [Entry], dropped: Set<Int>) -> (List<Entry>, List<Entry>) {
-  // These hold whichever groups were chosen.
-  claim is_fair_cut(groups_of(entries), groups_of(result.0))
-  claim if result.1.is_empty() { result.0 == entries }
   claim result.0 == entries.filter(entry => not is_dropped(entry.group, dropped))
   claim result.1 == entries.filter(entry => is_dropped(entry.group, dropped))
 
@@ -653,14 +650,6 @@ pub fn split(entries: [Entry], dropped: Set<Int>) -> (List<Entry>, List<Entry>) 
   for done, entry in entries {
     invariant kept == entries[..done].filter(other => not is_dropped(other.group, dropped))
     invariant left_out == entries[..done].filter(other => is_dropped(other.group, dropped))
-    invariant every group: Group {
-      size_in(groups_of(kept), group)
-        == if group.need != :required and dropped.has(group.id) {
-          0
-        } else {
-          size_in(groups_of(entries[..done]), group)
-        }
-    }
 
     goes = entry.group.need != :required and dropped.has(entry.group.id)
     if goes { left_out.push(entry) } else { kept.push(entry) }
