@@ -13,13 +13,14 @@ import ./core/query
 import ./core/reader
 import ./core/record
 import ./core/reply { make_reply }
+import ./core/reports { with_priorities }
 import ./core/signatures
 import ./proofs/laid_out { end_of, laid_out_around }
 import ./proofs/lesser_first { new_group_is_an_offer, offer_keeps_its_betters }
 import ./proofs/round_trip { message_reads_back }
 import ./specs/meaning { Content, read_message, word_at }
 import ./specs/outcome {
-  is_outcome, is_refusal, outcome_is_orderly, reports_the_rest, rows_of_some,
+  fit_is_an_outcome, fitted_is_orderly, is_outcome, is_refusal, reports_the_rest, rows_of_some,
 }
 import ./specs/plan { body_of }
 import ./specs/received { packet_contents }
@@ -42,14 +43,14 @@ pub type Record = record.Record
 pub type BadRecord = record.BadRecord
 pub type Section = entry.Section
 pub type Need = group.Need
-pub type LeftOut = buffer.LeftOut
+pub type LeftOut = reports.LeftOut
 pub type Limit = buffer.Limit
 pub type NoRoom = buffer.NoRoom
 pub type Malformed = reader.Malformed
 pub type Transport = opt.Transport
 pub type BadQuery = query.BadQuery
 pub type Signed = signatures.Signed
-pub type Omitted = buffer.Omitted
+pub type Omitted = reports.Omitted
 
 // A message for one client, and the groups that it lacks, in the full message's order.
 pub data Reply { message: Message, left_out: List<Omitted> }
@@ -171,12 +172,16 @@ pub fn Message.set_limit(edit self, limit: Limit) -> List<LeftOut> fails NoRoom 
   claim if fails NoRoom(refusal) { is_refusal((old self).rows(), limit, refusal) }
 
   report = @buffer.set_limit(limit)
-  proof outcome_is_orderly((old self).rows(), limit, rows_of(@buffer.entries), report)
+  proof {
+    fitted_is_orderly((old self).rows(), limit, rows_of(@buffer.entries))
+    fit_is_an_outcome((old self).rows(), limit, rows_of(@buffer.entries), report)
+  }
+
   prove every i in 0..@buffer.entries.size {
     rows_of(@buffer.entries)[i].group.id <= @last_group_id
   }
 
-  report
+  with_priorities(report)
 }
 
 pub fn Message.id(self) -> u16 {
@@ -694,12 +699,16 @@ fn Message.splice(
 
   prove rows_of(@buffer.entries[..start] + fresh + @buffer.entries[end..]) == wanted
   report = @buffer.splice(start, end, fresh)
-  proof outcome_is_orderly(wanted, @buffer.limit, rows_of(@buffer.entries), report)
+  proof {
+    fitted_is_orderly(wanted, @buffer.limit, rows_of(@buffer.entries))
+    fit_is_an_outcome(wanted, @buffer.limit, rows_of(@buffer.entries), report)
+  }
+
   prove every i in 0..@buffer.entries.size {
     rows_of(@buffer.entries)[i].group.id <= @last_group_id
   }
 
-  report
+  with_priorities(report)
 }
 
 fn Message.position(self, part: Part, index: Int) -> Size fails BadIndex {

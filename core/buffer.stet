@@ -14,22 +14,21 @@ import ../proofs/ranking { good_choice_is_an_outcome, is_dropped }
 import ../specs/labels { joined, wire_is_labels }
 import ../specs/meaning { Content, count_before }
 import ../specs/outcome {
-  has_group, is_outcome, is_refusal, is_report_of, keeping_all_is_an_outcome, reports_the_rest,
-  rows_of_some, tells_of, with_needs,
+  is_fitted, is_refusal, keeping_all_is_an_outcome, reports_the_rest, rows_of_some,
 }
 import ../specs/plan { Item, empty_plan, items_in_turn, more_items_extend, plan_of }
 import ../specs/rows { Row, are_orderly, rows_give_items, rows_of, size_of, some_are_orderly }
 import ./endings { Ending, Endings, root }
 import ./entry {
-  Entry, Part, Section, are_named_by, header_size, items_of, max_head_size, max_record_head,
-  place_all, question_content, question_head_size, record_content, record_head_size, records_of,
-  section_of,
+  Entry, Part, are_named_by, header_size, items_of, max_head_size, max_record_head, place_all,
+  question_content, question_head_size, record_content, record_head_size, records_of,
 }
 import ./fitting
 import ./group { Group, Need, questions }
 import ./layout { is_sound_data, layout_of }
 import ./name { Name, max_name_size, whole_name_end }
 import ./record { Question, Record }
+import ./reports { Omitted, report_on }
 
 pub const max_message_size = 65_535
 const min_sweep_count = 1024
@@ -39,13 +38,6 @@ pub const max_edit_size = 1 << 31
 
 // The most bytes that a message may have, counting its header.
 pub type Limit = Int where header_size <= it <= max_message_size
-
-// A group that was dropped for lack of space, with all its records as the edit would have left
-// them.
-pub data LeftOut { section: Section, priority: Int, records: List<Record> }
-
-// A group that a reply lacks. Unlike an edit, a reply can leave out a required one.
-pub data Omitted { section: Section, need: Need, records: List<Record> }
 
 // The questions and the required groups alone would have needed this many bytes. For a reply, it's
 // what a truncated one would have needed, with its spare bytes.
@@ -246,7 +238,7 @@ pub fn Buffer.fill(edit self, take entries: List<Entry>, spare: u16 = 0) fails N
 
 // Replaces the entries from `start` up to `end` with `fresh`, and drops optional groups if it has
 // to. If the required groups don't fit, it fails and changes nothing.
-pub fn Buffer.splice(edit self, start: Size, end: Size, fresh: [Entry]) -> List<LeftOut>
+pub fn Buffer.splice(edit self, start: Size, end: Size, fresh: [Entry]) -> List<Omitted>
     fails NoRoom {
   require start <= end <= @entries.size
   spec wanted = (old @entries)[..start] + fresh + (old @entries)[end..]
@@ -258,7 +250,8 @@ pub fn Buffer.splice(edit self, start: Size, end: Size, fresh: [Entry]) -> List<
     and every entry in fresh { entry.head_size <= max_record_head }
   claim @is_ready() and @keeps_id_and_flags(old self)
   claim if succeeds {
-    is_outcome(rows_of(wanted), @limit, rows_of(@entries), result)
+    is_fitted(rows_of(wanted), @limit, rows_of(@entries))
+      and reports_the_rest(rows_of(wanted), rows_of(@entries), result)
   }
 
   claim if fails NoRoom(refusal) { is_refusal(rows_of(wanted), @limit, refusal) }
@@ -302,11 +295,12 @@ pub fn Buffer.splice(edit self, start: Size, end: Size, fresh: [Entry]) -> List<
   []
 }
 
-pub fn Buffer.set_limit(edit self, limit: Limit) -> List<LeftOut> fails NoRoom {
+pub fn Buffer.set_limit(edit self, limit: Limit) -> List<Omitted> fails NoRoom {
   proved require @is_ready() and are_orderly(rows_of(@entries))
   claim @is_ready() and @keeps_id_and_flags(old self)
   claim if succeeds {
-    is_outcome(rows_of(old @entries), limit, rows_of(@entries), result)
+    is_fitted(rows_of(old @entries), limit, rows_of(@entries))
+      and reports_the_rest(rows_of(old @entries), rows_of(@entries), result)
   }
 
   claim if fails NoRoom(refusal) { is_refusal(rows_of(old @entries), limit, refusal) }
@@ -326,7 +320,7 @@ pub fn Buffer.raise_limit(edit self, limit: Limit) {
 }
 
 // Replaces all the entries with as many of `wanted` as fit a new limit.
-fn Buffer.refit(edit self, wanted: [Entry], limit: Limit) -> List<LeftOut> fails NoRoom {
+fn Buffer.refit(edit self, wanted: [Entry], limit: Limit) -> List<Omitted> fails NoRoom {
   proved require limit <= @limit and @is_written() and are_named_by(wanted, @endings.wires)
   proved require every entry in wanted {
     @can_move(entry, header_size) and entry.head_size <= max_record_head
@@ -336,7 +330,8 @@ fn Buffer.refit(edit self, wanted: [Entry], limit: Limit) -> List<LeftOut> fails
   proved require wanted.size <= max_edit_size + max_message_size and @bytes.size <= @source.size
   claim @is_ready() and @keeps_id_and_flags(old self)
   claim if succeeds {
-    is_outcome(rows_of(wanted), limit, rows_of(@entries), result)
+    is_fitted(rows_of(wanted), limit, rows_of(@entries))
+      and reports_the_rest(rows_of(wanted), rows_of(@entries), result)
   }
 
   claim if fails NoRoom(refusal) { is_refusal(rows_of(wanted), limit, refusal) }
@@ -366,9 +361,10 @@ fn Buffer.refit(edit self, wanted: [Entry], limit: Limit) -> List<LeftOut> fails
     some_are_orderly(rows_of(wanted), row => is_dropped(row.group, dropped))
   }
 
-  report = @report(left_out)
+  report = report_on(left_out, @endings, @source)
   proof good_choice_is_an_outcome(rows_of(wanted), dropped, limit, report)
-  prove is_outcome(rows_of(wanted), limit, rows_of(kept), report)
+  prove is_fitted(rows_of(wanted), limit, rows_of(kept))
+    and reports_the_rest(rows_of(wanted), rows_of(kept), report)
 
   spec staged = self
   @replace_entries(0, @entries.size, kept)
@@ -378,72 +374,6 @@ fn Buffer.refit(edit self, wanted: [Entry], limit: Limit) -> List<LeftOut> fails
   @write_from(0, size)
   proof like_entries_have_same_rows(@entries, kept)
   @limit = limit
-  report
-}
-
-fn Buffer.report(self, left_out: [Entry]) -> List<LeftOut> {
-  proved require are_named_by(left_out, @endings.wires)
-  proved require every entry in left_out {
-    entry.is_in(@source) and entry.head_size <= max_record_head
-  }
-
-  proved require are_orderly(rows_of(left_out))
-    and every entry in left_out { entry.group.need != :required }
-  claim reports_the_rest(rows_of(left_out), [], with_needs(result))
-
-  var report = List<LeftOut>()
-  for group in take @omissions(left_out) {
-    :optional(priority) = group.need else panic("an edit never drops a required group")
-    report.push(LeftOut { section: group.section, priority, records: take group.records })
-  }
-
-  report
-}
-
-// Sorts some staged entries into their groups, in the order in which those begin.
-pub fn Buffer.omissions(self, left_out: [Entry]) -> List<Omitted> {
-  proved require are_named_by(left_out, @endings.wires)
-  proved require every entry in left_out {
-    entry.is_in(@source) and entry.head_size <= max_record_head
-  }
-
-  proved require are_orderly(rows_of(left_out))
-    and every entry in left_out { entry.part != :question }
-  claim reports_the_rest(rows_of(left_out), [], result)
-
-  spec rows = rows_of(left_out)
-  groups = left_out.group_by(entry => entry.group).into_list()
-  prove every pair in groups {
-    pair.1.size > 0 and pair.1 == left_out.filter(entry => entry.group == pair.0)
-  }
-
-  prove every entry in left_out {
-    any pair in groups { pair.0 == entry.group }
-  }
-
-  var report = List<Omitted>()
-  report.reserve(groups.size)
-  for done, (group, members) in groups {
-    invariant report.size == done and every i in 0..done { tells_of(report[i], groups[i].0, rows) }
-
-    proof rows_of_some(left_out, other => other == group)
-    prove every entry in members { left_out.has(entry) and entry.group == group }
-    prove every entry in members { entry.part == members[0].part and entry.part != :question }
-    section = section_of(members[0].part)
-    report.push(Omitted {
-      section,
-      need: group.need,
-      records: records_of(members, @endings, @source),
-    })
-  }
-
-  prove every pair in groups { left_out.has(pair.1[0]) and pair.1[0].group == pair.0 }
-  prove every j in 0..groups.size {
-    every i in 0..j { groups[i].0 != groups[j].0 }
-  }
-
-  prove every pair in groups { has_group(rows, pair.0) }
-  prove is_report_of(groups.map(pair => pair.0), rows, [], report)
   report
 }
 

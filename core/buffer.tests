@@ -2,7 +2,7 @@ import ./name { Name }
 
 fn alias(number: Int) -> Record { Record.cname(Name("a{number}.ex"), 0, Name("b{number}.ex")) }
 
-fn put(edit buffer: Buffer, start: Size, end: Size, record: Record) -> List<LeftOut> {
+fn put(edit buffer: Buffer, start: Size, end: Size, record: Record) -> List<Omitted> {
   entry = buffer.stage_record(:answer, Group { id: 1, need: :required }, record)
   buffer.splice(start, end, [entry])
 }

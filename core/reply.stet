@@ -3,24 +3,25 @@
 // A reply starts as an empty buffer, and gets all its entries in one edit. So it drops what any
 // edit would, and nothing is lost to a step on the way.
 
-import ../specs/outcome { has_group, outcome_is_orderly, reports_the_rest, rows_of_some }
+import ../specs/outcome { fitted_is_orderly, has_group, is_fitted, reports_the_rest, rows_of_some }
 import ../specs/replies {
   agreed_size, ask_the_same, brief_fit_is_a_cut, extras_make_no_room_within_reach,
-  fitted_has_all_required, flags_for, has_no_fit, has_no_whole_reply, is_extra, is_fitted,
-  is_opt_row, is_signed, is_whole_reply, lacks_required, lost_by_truncating,
-  nothing_fits_below_a_header, opt_count, survives, truncated, truncating_is_a_cut, wanted_by,
-  wanted_is_orderly, with_tc, without_extras,
+  fitted_has_all_required, flags_for, has_no_fit, has_no_whole_reply, is_extra, is_opt_row,
+  is_signed, is_whole_reply, lacks_required, lost_by_truncating, nothing_fits_below_a_header,
+  opt_count, survives, truncated, truncating_is_a_cut, wanted_by, wanted_is_orderly, with_tc,
+  without_extras,
 }
 import ../specs/rows {
   Row, are_orderly, count_of, header_finds_parts, rows_give_items, rows_of, size_of,
   some_are_orderly,
 }
-import ./buffer { Buffer, Limit, NoRoom, Omitted, max_edit_size }
+import ./buffer { Buffer, Limit, NoRoom, max_edit_size }
 import ./endings { max_target }
 import ./entry { Entry, header_size }
 import ./group { questions }
 import ./opt { Client, Transport, is_opt }
 import ./query { BadQuery, accept_query }
+import ./reports { Omitted, report_on }
 import ./signatures { Signed, has_signature }
 
 const truncated_flag: u16 = 0x0200
@@ -169,15 +170,9 @@ fn Draft.fit(take self, size: Limit) -> (Buffer, List<Omitted>)? {
   report = @buffer.splice(0, 0, @wanted) catch NoRoom(_) { return none }
 
   // Without this step the proof is so long that it can fail in a user's release.
-  proof outcome_is_orderly(wanted, room, rows_of(@buffer.entries), report)
+  proof fitted_is_orderly(wanted, room, rows_of(@buffer.entries))
   @buffer.raise_limit(size)
-  omitted = report.map(left_out => Omitted {
-    section: left_out.section,
-    need: :optional(left_out.priority),
-    records: left_out.records,
-  })
-
-  (take @buffer, omitted)
+  (take @buffer, report)
 }
 
 // Fits all but the extras. The report is made afresh, since a group that had no room may stand
@@ -230,7 +225,7 @@ fn Draft.report_all_but(self, kept: [Entry]) -> List<Omitted> {
     filter_same(wanted, row => not ids.has(row.group.id), row => not has_group(rows, row.group))
   }
 
-  @buffer.omissions(@wanted.filter(entry => not ids.has(entry.group.id)))
+  report_on(@wanted.filter(entry => not ids.has(entry.group.id)), @buffer.endings, @buffer.source)
 }
 
 fn Draft.without_extras(self) -> List<Entry> {
@@ -289,7 +284,7 @@ fn Draft.truncate(take self, spare: u16) -> (Buffer, List<Omitted>) fails NoRoom
 
   (kept, left_out) = @split_for_truncation()
   proof truncating_is_a_cut(wanted)
-  omitted = @buffer.omissions(left_out)
+  omitted = report_on(left_out, @buffer.endings, @buffer.source)
   proof rows_give_items(kept)
   @buffer.fill(kept, spare)
   prove rows_of(@buffer.entries) == truncated(wanted)

@@ -1,7 +1,8 @@
 // Proves that neither of core/fitting.stet's choices drops a group if a lesser one would be enough.
 
-import ../core/buffer { LeftOut, NoRoom }
+import ../core/buffer { NoRoom }
 import ../core/group { Group }
+import ../core/reports { LeftOut }
 import ../specs/outcome {
   drops_lesser_first, fits_above, fits_without, follows_priority, has_group, has_no_room,
   is_enough_to_drop, is_outcome, is_refusal, is_rival, outranks, required_rows,

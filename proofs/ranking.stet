@@ -1,11 +1,11 @@
 // Proves that trying the optional groups in order of rank, and keeping each that fits, follows
 // their priorities. core/fitting.stet has two ways of doing that, which share these lemmas.
 
-import ../core/buffer { LeftOut }
 import ../core/group { Group }
+import ../core/reports { Omitted }
 import ../specs/outcome {
   dropping_is_an_outcome, drops_lesser_first, follows_priority, has_group, has_no_room,
-  is_enough_to_drop, is_outcome, is_rival, outranks, reports_the_rest, required_rows, with_needs,
+  is_enough_to_drop, is_fitted, is_rival, outranks, reports_the_rest, required_rows,
 }
 import ../specs/plan { Item, item_of }
 import ../specs/rows { Row, plain_items, size_of }
@@ -33,20 +33,16 @@ pub proof fn good_choice_is_an_outcome(
   rows: [Row],
   dropped: Set<Int>,
   limit: Int,
-  report: [LeftOut],
+  report: [Omitted],
 ) {
   spec kept = undropped(rows, dropped)
 
   require is_good_choice(rows, dropped, limit), size_of(kept) <= limit < size_of(rows)
-  require reports_the_rest(
-    rows.filter(row => is_dropped(row.group, dropped)),
-    [],
-    with_needs(report),
-  )
+  require reports_the_rest(rows.filter(row => is_dropped(row.group, dropped)), [], report)
 
-  claim is_outcome(rows, limit, kept, report)
+  claim is_fitted(rows, limit, kept) and reports_the_rest(rows, kept, report)
 
-  dropping_is_an_outcome(rows, group => is_dropped(group, dropped), with_needs(report))
+  dropping_is_an_outcome(rows, group => is_dropped(group, dropped), report)
 }
 
 // Whether these are the rows' optional groups, from the most important down.

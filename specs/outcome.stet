@@ -1,9 +1,10 @@
 // What an edit may do when space runs short, for claims. `wanted` has the rows as the edit would
 // leave them if there were no limit, and `kept` has them as it does leave them.
 
-import ../core/buffer { LeftOut, NoRoom, Omitted }
+import ../core/buffer { NoRoom }
 import ../core/entry { Entry, part_of, record_content }
 import ../core/group { Group }
+import ../core/reports { LeftOut, Omitted }
 import ./rows { Row, are_orderly, rows_of, size_of, some_are_orderly }
 
 pub spec fn has_group(rows: [Row], group: Group) -> Bool {
@@ -110,15 +111,21 @@ pub spec fn drops_lesser_first(wanted: [Row], kept: [Row], limit: Int) -> Bool {
 
 pub spec fn required_rows(rows: [Row]) -> [Row] { rows.filter(row => row.group.need == :required) }
 
-// This is all that an edit which succeeds promises. It drops nothing if everything fits.
-pub spec fn is_outcome(wanted: [Row], limit: Int, kept: [Row], report: [LeftOut]) -> Bool {
+// Whether an edit with this limit may keep just these rows. It drops nothing if everything fits.
+pub spec fn is_fitted(wanted: [Row], limit: Int, kept: [Row]) -> Bool {
   opaque
 
   keeps_whole_groups(wanted, kept)
-    and reports_the_rest(wanted, kept, with_needs(report))
     and follows_priority(wanted, kept, limit)
     and drops_lesser_first(wanted, kept, limit)
     and (size_of(wanted) > limit or kept == wanted)
+}
+
+// This is all that an edit which succeeds promises.
+pub spec fn is_outcome(wanted: [Row], limit: Int, kept: [Row], report: [LeftOut]) -> Bool {
+  opaque
+
+  is_fitted(wanted, limit, kept) and reports_the_rest(wanted, kept, with_needs(report))
 }
 
 // An edit is refused only if it doesn't fit, nor would its required groups alone, and no group is
@@ -134,14 +141,23 @@ pub spec fn is_refusal(wanted: [Row], limit: Int, refusal: NoRoom) -> Bool {
 }
 
 pub proof fn keeping_all_is_an_outcome(rows: [Row], limit: Int) {
-  claim is_outcome(rows, limit, rows, [])
+  claim is_fitted(rows, limit, rows) and reports_the_rest(rows, rows, [])
 }
 
-pub proof fn outcome_is_orderly(wanted: [Row], limit: Int, kept: [Row], report: [LeftOut]) {
-  require are_orderly(wanted), is_outcome(wanted, limit, kept, report)
+pub proof fn fitted_is_orderly(wanted: [Row], limit: Int, kept: [Row]) {
+  require are_orderly(wanted), is_fitted(wanted, limit, kept)
   claim are_orderly(kept) and every row in kept { wanted.has(row) }
 
   some_are_orderly(wanted, row => has_group(kept, row.group))
+}
+
+// A fit's report has only optional groups, so it says as much with just their priorities.
+pub proof fn fit_is_an_outcome(wanted: [Row], limit: Int, kept: [Row], report: [Omitted]) {
+  require is_fitted(wanted, limit, kept), reports_the_rest(wanted, kept, report)
+  claim every group in report { group.need != :required }
+  claim every left_out: [LeftOut] {
+    if with_needs(left_out) == report { is_outcome(wanted, limit, kept, left_out) }
+  }
 }
 
 pub proof fn rows_of_some(entries: [Entry], keeps: fn(Group) -> Bool) {

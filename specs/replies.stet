@@ -1,14 +1,14 @@
 // What a reply to a client has to be, for claims. `full` has the rows of the whole answer, and
 // `query` has the client's.
 
-import ../core/buffer { LeftOut, Omitted }
 import ../core/group { Group }
 import ../core/opt { Transport }
+import ../core/reports { Omitted }
 import ../proofs/lesser_first { reach, required_rows_decide }
 import ./meaning { Content }
 import ./options { Option, may_be_sent, options_for, options_in, sent_options_read_back }
 import ./outcome {
-  cut_is_reported, has_group, is_enough_to_drop, is_outcome, reports_the_rest, required_rows,
+  cut_is_reported, has_group, is_enough_to_drop, is_fitted, reports_the_rest, required_rows,
 }
 import ./rows { Row, are_orderly, count_of, parts_in_order, size_of, some_are_orderly }
 
@@ -112,11 +112,6 @@ pub spec fn lacks_required(wanted: [Row], kept: [Row]) -> Bool {
   any row in wanted {
     row.group.need == :required and not has_group(kept, row.group)
   }
-}
-
-// Whether an edit with this limit may keep just these rows.
-pub spec fn is_fitted(wanted: [Row], limit: Int, kept: [Row]) -> Bool {
-  any report: [LeftOut] { is_outcome(wanted, limit, kept, report) }
 }
 
 // Whether an edit with this limit may be refused. Here the limit can be less than a header.
