@@ -208,27 +208,29 @@ pub fn Buffer.kind(self, position: Size) -> u16 {
   @entries[position].kind(@bytes)
 }
 
-// Gives an empty buffer all these entries, or fails if they wouldn't leave `spare` bytes free.
-pub fn Buffer.fill(edit self, take entries: List<Entry>, spare: u16 = 0) fails NoRoom {
+// Places the names as if these were the only entries, and returns the size that they'd need.
+pub inline fn Buffer.measure(edit self, entries: [Entry]) -> Size {
+  proved require are_named_by(entries, @endings.wires)
+  proved require entries.size <= max_edit_size + max_message_size
+  claim @endings.wires == old @endings.wires and @has_measured(entries, result)
+
+  @endings.forget_from(0)
+  place_all(entries, edit @endings, header_size)
+}
+
+pub spec fn Buffer.has_measured(self, entries: [Entry], size: Int) -> Bool {
+  @endings.plan_at(size) == plan_of(items_of(entries))
+}
+
+// Gives an empty buffer the entries that it has just measured.
+pub fn Buffer.fill(edit self, take entries: List<Entry>, size: Size) {
   require @entries.is_empty()
-  proved require @is_ready() and are_named_by(entries, @endings.wires)
+  proved require @is_written() and @bytes.size <= @source.size
+  proved require are_named_by(entries, @endings.wires)
   proved require every entry in entries { @can_move(entry, header_size) }
-  proved require entries.size <= max_edit_size
-  claim if succeeds {
-    @is_ready() and are_like(@entries, entries) and @bytes.size + spare <= @limit
-  }
-
-  claim if fails NoRoom(refusal) {
-    refusal.limit == @limit and refusal.needed == plan_of(items_of(entries)).end + spare > @limit
-  }
-
+  proved require @has_measured(entries, size) and size <= @limit
+  claim @is_ready() and are_like(@entries, entries) and @bytes.size == size
   claim @limit == old @limit and @keeps_id_and_flags(old self)
-
-  size = place_all(entries, edit @endings, header_size)
-  if size + spare > @limit {
-    @abandon_edit()
-    fail NoRoom { needed: size + spare, limit: @limit }
-  }
 
   add_to_counts(edit @bytes, entries, 1)
   @entries = entries
@@ -313,12 +315,6 @@ pub fn Buffer.set_limit(edit self, limit: Limit) -> List<Omitted> fails NoRoom {
   []
 }
 
-pub fn Buffer.raise_limit(edit self, limit: Limit) {
-  proved require limit >= @limit
-
-  @limit = limit
-}
-
 // Replaces all the entries with as many of `wanted` as fit a new limit.
 fn Buffer.refit(edit self, wanted: [Entry], limit: Limit) -> List<Omitted> fails NoRoom {
   proved require limit <= @limit and @is_written() and are_named_by(wanted, @endings.wires)
@@ -339,9 +335,8 @@ fn Buffer.refit(edit self, wanted: [Entry], limit: Limit) -> List<Omitted> fails
   claim if fails { are_like(@entries, old @entries) }
 
   dropped = fitting.choose_groups_to_drop(wanted, edit @endings, limit)
-  (kept, left_out) = fitting.split(wanted, dropped)
-  @endings.forget_from(0)
-  size = place_all(kept, edit @endings, header_size)
+  (kept, left_out) = fitting.split(wanted, group => fitting.must_go(group, dropped))
+  size = @measure(kept)
   proof {
     rows_of_some(wanted, group => not is_dropped(group, dropped))
     rows_give_items(kept)

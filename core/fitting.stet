@@ -640,19 +640,25 @@ fn Trial.size_up_to(edit self, bound: Size, entries: [Entry], edit endings: Endi
   min(at, bound + 1)
 }
 
+// Whether a group is among those that `choose_groups_to_drop` returned.
+pub inline fn must_go(group: Group, dropped: Set<Int>) -> Bool {
+  claim result == is_dropped(group, dropped)
+
+  group.need != :required and dropped.has(group.id)
+}
+
 // Splits the entries into those that stay and those that go.
-pub fn split(entries: [Entry], dropped: Set<Int>) -> (List<Entry>, List<Entry>) {
-  claim result.0 == entries.filter(entry => not is_dropped(entry.group, dropped))
-  claim result.1 == entries.filter(entry => is_dropped(entry.group, dropped))
+pub inline fn split(entries: [Entry], goes: pure fn(Group) -> Bool) -> (List<Entry>, List<Entry>) {
+  claim result.0 == entries.filter(entry => not goes(entry.group))
+  claim result.1 == entries.filter(entry => goes(entry.group))
 
   var kept = List<Entry>(), left_out = List<Entry>()
   kept.reserve(entries.size)
   for done, entry in entries {
-    invariant kept == entries[..done].filter(other => not is_dropped(other.group, dropped))
-    invariant left_out == entries[..done].filter(other => is_dropped(other.group, dropped))
+    invariant kept == entries[..done].filter(other => not goes(other.group))
+    invariant left_out == entries[..done].filter(other => goes(other.group))
 
-    goes = entry.group.need != :required and dropped.has(entry.group.id)
-    if goes { left_out.push(entry) } else { kept.push(entry) }
+    if goes(entry.group) { left_out.push(entry) } else { kept.push(entry) }
   }
 
   (kept, left_out)

@@ -65,7 +65,7 @@ pub fn report_on(left_out: [Entry], endings: Endings, source: [u8]) -> List<Omit
 }
 
 // An edit only drops optional groups, so its caller gets each one's priority.
-pub fn with_priorities(take report: List<Omitted>) -> List<LeftOut> {
+pub inline fn with_priorities(take report: List<Omitted>) -> List<LeftOut> {
   proved require every group in report { group.need != :required }
   claim with_needs(result) == old report
 
