@@ -105,38 +105,16 @@ pub fn Client.stage_records(self, full: Buffer, edit buffer: Buffer) -> List<Ent
       .filter(row => @takes_opts or not is_opt_row(row))
       .map(row => as_sent(row, options_in(@options)))
 
-  var records = records_to_send(full, @takes_opts)
-  @keep_own_options(edit records, edit buffer)
+  proof header_finds_parts(full.entries, full.bytes)
+  var records = copy full.entries[full.count(:question)..]
+  if @takes_opts {
+    @keep_own_options(edit records, edit buffer)
+  } else {
+    // A client that sent no OPT record mustn't get one (RFC 6891, section 7).
+    records.retain(entry => not is_opt(entry, full.bytes))
+  }
+
   records
-}
-
-// A client that sent no OPT record mustn't get one (RFC 6891, section 7).
-fn records_to_send(full: Buffer, takes_opts: Bool) -> List<Entry> {
-  spec rows = rows_of(full.entries)
-
-  proved require full.is_sound()
-  claim rows_of(result)
-    == rows[count_of(rows, :question)..].filter(row => takes_opts or not is_opt_row(row))
-  claim result.size <= 65_535 and every entry in result { full.entries.has(entry) }
-
-  proof {
-    laid_out_around(full.entries, full.bytes, 0)
-    header_finds_parts(full.entries, full.bytes)
-  }
-
-  records = full.entries[full.count(:question)..]
-  prove rows_of(records) == rows[count_of(rows, :question)..]
-  var sent = List<Entry>()
-  sent.reserve(records.size)
-  for done, entry in records {
-    invariant rows_of(sent)
-      == rows_of(records)[..done].filter(row => takes_opts or not is_opt_row(row))
-    invariant sent.size <= done and every other in sent { full.entries.has(other) }
-
-    if takes_opts or not is_opt(entry, full.bytes) { sent.push(entry) }
-  }
-
-  sent
 }
 
 // Replaces each OPT record with one that has just the options that this client may be sent.
