@@ -12,9 +12,11 @@ import ./name { Name, max_name_size }
 
 // A pointer is two bytes: two set bits, and then 14 bits of offset.
 pub const pointer_bits: u16 = 0xc000
-pub const max_target = 0x3fff
 
-type Target = u16 where it <= max_target
+// A pointer can only lead to one of a message's first 16,384 bytes.
+pub const pointer_reach = 1 << 14
+
+type Target = u16 where it < pointer_reach
 
 // A position in `Endings.nodes`.
 pub type Ending = u32
@@ -478,7 +480,7 @@ pub fn Endings.place(edit self, ending: Ending, start: Size) -> Size {
     proof spot_is_known(old self, current)
     edit node = @nodes[current]
     if node.spelled_at is not none { return at + 2 }
-    if at <= max_target {
+    if at < pointer_reach {
       node.spelled_at = Target(at)
       @spelled.push(current)
       @spots = proof_only(@spots + [Spot { wire: @wires[current], at }])

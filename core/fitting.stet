@@ -16,7 +16,7 @@ import ../specs/outcome { fits_above, fits_without, follows_priority, start_of }
 import ../specs/plan { Item, Plan, item_of, more_items_extend, plan_of }
 import ../specs/rows { Row, are_orderly, plain_items, rows_give_items, rows_of, size_of }
 import ./buffer { max_message_size }
-import ./endings { Endings, max_target }
+import ./endings { Endings, pointer_reach }
 import ./entry { Entry, are_named_by, header_size }
 import ./group { Group }
 
@@ -59,7 +59,7 @@ pub fn choose_groups_to_drop(entries: [Entry], edit endings: Endings, limit: Siz
 
   proof rows_give_items(entries)
   (required, candidates) = sort_out(entries)
-  if limit <= max_target + 1 {
+  if limit <= pointer_reach {
     choose_within_reach(required, candidates, entries, edit endings, limit)
   } else {
     choose_beyond_reach(candidates, entries, edit endings, limit)
@@ -152,7 +152,7 @@ fn choose_within_reach(
   spec rows = rows_of(entries)
 
   proved require can_place(entries, endings.wires) and are_sorted_out(rows, required, candidates)
-  proved require limit <= max_target + 1
+  proved require limit <= pointer_reach
   claim endings.wires == old endings.wires and is_good_choice(rows, result, limit)
 
   spec ranked = groups_in(candidates)

@@ -10,7 +10,7 @@ import ../specs/received {
 }
 import ../specs/rows { are_orderly, contents_of, rows_of }
 import ./buffer { Buffer, NoRoom, count_at, max_message_size }
-import ./endings { Ending, max_target, pointer_bits, root }
+import ./endings { Ending, pointer_bits, pointer_reach, root }
 import ./entry { Entry, Part, header_size, question_head_size, record_head_size }
 import ./group { Group, questions }
 import ./layout { find_forbidden_pointer, layout_of, spelled_data_is_sound }
@@ -53,7 +53,7 @@ type Reader {
 spec fn Reader.is_sound(self, packet: [u8]) -> Bool {
   @buffer.bytes.size <= @buffer.source.size
     and @buffer.endings.used() <= @at <= packet.size <= max_message_size
-    and @ending_at.size == min(packet.size, max_target + 1)
+    and @ending_at.size == min(packet.size, pointer_reach)
     and every offset, noted in @ending_at {
       if noted is some(ending) { offset < @at and @has_ending_at(packet, offset, ending) }
     }
@@ -88,7 +88,7 @@ pub fn read_packet(packet: [u8]) -> Buffer fails Malformed | NoRoom {
   flags = packet.load_be16(2)
   var reader = Reader {
     buffer: Buffer(packet.load_be16(0), flags, max_message_size),
-    ending_at: List.filled(min(packet.size, max_target + 1), none),
+    ending_at: List.filled(min(packet.size, pointer_reach), none),
   }
 
   // The header's counts aren't trusted further than the packet's size can bear them out.

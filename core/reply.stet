@@ -10,7 +10,7 @@ import ../specs/replies {
 import ../specs/rows { rows_of, size_of }
 import ./buffer { Buffer, Limit, NoRoom }
 import ./draft { Draft, is_cut_from }
-import ./endings { max_target }
+import ./endings { pointer_reach }
 import ./group { questions }
 import ./opt { Transport, is_opt }
 import ./query { BadQuery, accept_query }
@@ -89,7 +89,7 @@ fn choose_whole(edit draft: Draft, room: Limit, brief: Bool) -> Bool {
     // The full reply can only do better if an extra lends a name to records beyond a pointer's
     // reach.
     proof extras_make_no_room_within_reach(wanted, room)
-    if room <= max_target + 1 { return false }
+    if room <= pointer_reach { return false }
   }
 
   draft.fit(room, _ => false)
