@@ -4,7 +4,7 @@
 // byte. Only if that fits does it write them. The bytes before the edit are left alone, so adding
 // to the end costs the same however long the message is.
 
-part staging
+part staging, sweeping
 
 import ../proofs/laid_out {
   are_counted, are_laid_out, are_unmoved, count_in, end_of, first_stay_laid_out, header_count,
@@ -31,7 +31,6 @@ import ./record { Question, Record }
 import ./reports { Omitted, report_on }
 
 pub const max_message_size = 65_535
-const min_sweep_count = 1024
 
 // Positions in an edit's entries have 32 bits.
 pub const max_edit_size = 1 << 31
@@ -59,8 +58,8 @@ pub type Buffer {
   // offsets, and those of new entries are staged after them.
   pub readonly source: List<u8>,
 
-  // Removed names leave their endings behind, which are swept out once there are this many in all.
-  sweep_at: Size = min_sweep_count,
+  // Unused endings are swept out once there are this many endings in all. See sweeping.stet.
+  sweep_at: Size,
 }
   claim @bytes.size <= @limit
 
@@ -116,6 +115,7 @@ pub fn Buffer.new(id: u16, flags: u16, limit: Limit) -> Buffer {
     entries: [],
     endings: Endings(),
     source: empty_header(limit),
+    sweep_at: first_sweep_at,
   }
 
   buffer.set_id(id)
@@ -236,6 +236,27 @@ pub fn Buffer.fill(edit self, take entries: List<Entry>, size: Size) {
   @entries = entries
   proof none_are_laid_out(@entries[..0], @bytes)
   @write_from(0, size)
+}
+
+// Fills a new buffer that has staged nothing but these entries, or fails if they don't fit.
+pub fn Buffer.load(edit self, take entries: List<Entry>) fails NoRoom {
+  require @entries.is_empty()
+  proved require @is_ready() and are_named_by(entries, @endings.wires)
+  proved require every entry in entries { @can_move(entry, header_size) }
+  proved require entries.size <= max_edit_size
+  claim if succeeds { @is_ready() and are_like(@entries, entries) }
+  claim if fails NoRoom(refusal) {
+    refusal.limit == @limit and refusal.needed == plan_of(items_of(entries)).end > @limit
+  }
+
+  claim @limit == old @limit and @keeps_id_and_flags(old self)
+
+  size = @measure(entries)
+  if size > @limit { fail NoRoom { needed: size, limit: @limit } }
+
+  // No earlier edit has left endings behind, so this is as good as having just been swept.
+  @sweep_at = next_sweep_at(@endings.count(), 0)
+  @fill(entries, size)
 }
 
 // Replaces the entries from `start` up to `end` with `fresh`, and drops optional groups if it has
@@ -549,30 +570,6 @@ fn Buffer.finish_edit(edit self) {
   resize(edit @source, @bytes.size)
   if was_oversized { @source.shrink_to_fit() }
   if @endings.count() >= @sweep_at { @sweep() }
-}
-
-// Keeps only the endings that are in use, so that a message's memory doesn't grow with its edits.
-fn Buffer.sweep(edit self) {
-  proved require @is_written() and @bytes.size <= @source.size
-  claim @is_ready() and are_like(@entries, old @entries)
-
-  previous = replace(edit @endings, Endings())
-  for position in 0..@entries.size {
-    invariant every i in 0..position { @entries[i].is_named_by(@endings.wires) }
-    invariant @endings.used() <= position * 3 * max_name_size
-
-    @entries[position].carry_over(previous, edit @endings)
-  }
-
-  proof unmoved_stay_laid_out(@entries, old @entries, @bytes)
-  @place_again()
-  @postpone_sweep()
-}
-
-// A sweep visits every entry, so the next one waits longer if there are many. Only call this when
-// no endings are left over from earlier edits, or they may never be swept.
-pub fn Buffer.postpone_sweep(edit self) {
-  @sweep_at = 2 * @endings.count() + @entries.size + min_sweep_count
 }
 
 fn resize(edit bytes: List<u8>, size: Size) {

@@ -121,10 +121,7 @@ pub fn read_packet(packet: [u8]) -> Buffer fails Malformed | NoRoom {
   record_sets.assign_groups(edit entries, edit reader.buffer.endings, reader.buffer.source, flags)
   spec rows = rows_of(entries)
   prove are_orderly(rows) and contents_of(rows) == contents
-  size = reader.buffer.measure(entries)
-  if size > max_message_size { fail NoRoom { needed: size, limit: max_message_size } }
-  reader.buffer.postpone_sweep()
-  reader.buffer.fill(entries, size)
+  reader.buffer.load(entries)
   take reader.buffer
 }
 

@@ -43,6 +43,10 @@ pub fn Buffer.restaged(self, id: u16, flags: u16, limit: Limit) -> Buffer {
     entries: [],
     endings: @endings,
     source: @bytes,
+
+    // It inherits every ending, but may keep few of the entries. So it doesn't inherit `sweep_at`,
+    // which would let a small reply hold on to all of a large message's endings.
+    sweep_at: first_sweep_at,
   }
 
   buffer.endings.forget_from(0)
