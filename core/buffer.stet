@@ -10,11 +10,11 @@ import ../proofs/laid_out {
   are_counted, are_laid_out, are_unmoved, count_in, end_of, first_stay_laid_out, header_count,
   laid_out_around, none_are_laid_out, one_more_is_laid_out, unmoved_stay_laid_out,
 }
-import ../proofs/ranking { good_choice_is_an_outcome, is_dropped }
+import ../proofs/ranking { good_choice_is_fitted, is_dropped }
 import ../specs/labels { joined, wire_is_labels }
 import ../specs/meaning { Content, count_before }
 import ../specs/outcome {
-  is_fitted, is_refusal, keeping_all_is_an_outcome, reports_the_rest, rows_of_some,
+  cut_is_reported, is_fitted, is_refusal, keeping_all_is_an_outcome, reports_the_rest, rows_of_some,
 }
 import ../specs/plan { Item, empty_plan, items_in_turn, more_items_extend, plan_of }
 import ../specs/rows { Row, are_orderly, rows_give_items, rows_of, size_of, some_are_orderly }
@@ -213,6 +213,7 @@ pub inline fn Buffer.measure(edit self, entries: [Entry]) -> Size {
   proved require are_named_by(entries, @endings.wires)
   proved require entries.size <= max_edit_size + max_message_size
   claim @endings.wires == old @endings.wires and @has_measured(entries, result)
+  claim result <= 1 << 55
 
   @endings.forget_from(0)
   place_all(entries, edit @endings, header_size)
@@ -378,7 +379,11 @@ fn Buffer.refit(edit self, wanted: [Entry], limit: Limit) -> List<Omitted> fails
   }
 
   report = report_on(left_out, @endings, @source)
-  proof good_choice_is_an_outcome(rows_of(wanted), dropped, limit, report)
+  proof {
+    good_choice_is_fitted(rows_of(wanted), dropped, limit)
+    cut_is_reported(rows_of(wanted), group => is_dropped(group, dropped), report)
+  }
+
   prove is_fitted(rows_of(wanted), limit, rows_of(kept))
     and reports_the_rest(rows_of(wanted), rows_of(kept), report)
 

@@ -3,9 +3,16 @@
 // Its entries are staged once, in an empty buffer. A choice of them is only measured, so any number
 // can be tried, and nothing is lost to one that doesn't fit. The last one is written and reported.
 
-import ../specs/outcome { has_group, is_fitted, reports_the_rest }
-import ../specs/replies { flags_for, has_no_fit, wanted_by, wanted_is_orderly }
-import ../specs/rows { Row, are_orderly, count_of, header_finds_parts, rows_of, size_of }
+import ../proofs/ranking { good_choice_is_fitted, is_dropped }
+import ../specs/outcome {
+  cut_is_reported, groups_stay_whole, has_group, has_no_fit, is_fitted, keeping_all_is_an_outcome,
+  leaving_out_twice, reports_the_rest, rows_of_some,
+}
+import ../specs/replies { flags_for, wanted_by, wanted_is_orderly }
+import ../specs/rows {
+  Row, are_orderly, count_of, header_finds_parts, rows_give_items, rows_of, size_of,
+  some_are_orderly,
+}
 import ./buffer { Buffer, Limit, max_edit_size }
 import ./entry { Entry, header_size }
 import ./fitting
@@ -42,13 +49,34 @@ pub spec fn Draft.only_chose(self, earlier: Draft) -> Bool {
 
 // Whether the last choice is of whole groups, and has been measured.
 pub spec fn Draft.has_choice(self) -> Bool {
-  (wanted, kept) = (rows_of(@wanted), rows_of(@kept))
-  kept == wanted.filter(row => has_group(kept, row.group))
-    and rows_of(@left_out) == wanted.filter(row => not has_group(kept, row.group))
+  is_split(rows_of(@wanted), rows_of(@kept), rows_of(@left_out))
     and (every entry in @kept { @buffer.is_waiting(entry) })
     and (every entry in @left_out { @buffer.is_waiting(entry) })
     and @buffer.has_measured(@kept, @size)
-    and @size == size_of(kept)
+    and @size == size_of(rows_of(@kept)) <= 1 << 55
+}
+
+spec fn is_split(wanted: [Row], kept: [Row], left_out: [Row]) -> Bool {
+  opaque
+
+  kept == wanted.filter(row => has_group(kept, row.group))
+    and left_out == wanted.filter(row => not has_group(kept, row.group))
+}
+
+proof fn whole_groups_are_split(wanted: [Entry], goes: fn(Group) -> Bool) {
+  spec rows = rows_of(wanted)
+  spec kept = rows_of(wanted.filter(entry => not goes(entry.group)))
+  spec left_out = rows_of(wanted.filter(entry => goes(entry.group)))
+
+  claim kept == rows.filter(row => not goes(row.group)) and is_split(rows, kept, left_out)
+
+  prove kept == rows.filter(row => not goes(row.group)) by {
+    rows_of_some(wanted, group => not goes(group))
+  }
+
+  prove left_out == rows.filter(row => goes(row.group)) by { rows_of_some(wanted, goes) }
+  groups_stay_whole(rows, goes, kept)
+  unfold is_split(rows, kept, left_out)
 }
 
 pub fn Draft.new(full: Buffer, query: Buffer, client: Client, limit: Limit) -> Draft {
@@ -94,19 +122,22 @@ fn stage_questions(edit buffer: Buffer, query: Buffer) -> List<Entry> {
   staged
 }
 
-// Returns the ids of the groups that have an entry which passes a test.
-pub fn Draft.ids_where(self, test: pure fn(Entry) -> Bool) -> Set<Int> {
+// Returns the ids of the groups that have an entry which passes a test, given it and its source.
+pub fn Draft.ids_where(self, test: pure fn(Entry, [u8]) -> Bool) -> Set<Int> {
+  proved require @is_sound()
   claim every id: Int {
-    result.has(id) == any entry in @wanted { entry.group.id == id and test(entry) }
+    result.has(id) == any entry in @wanted { entry.group.id == id and test(entry, @buffer.source) }
   }
 
   var ids = Set<Int>()
   for done, entry in @wanted {
     invariant every id: Int {
-      ids.has(id) == any earlier in @wanted[..done] { earlier.group.id == id and test(earlier) }
+      ids.has(id) == any earlier in @wanted[..done] {
+        earlier.group.id == id and test(earlier, @buffer.source)
+      }
     }
 
-    if test(entry) { ids.add(entry.group.id) }
+    if test(entry, @buffer.source) { ids.add(entry.group.id) }
   }
 
   ids
@@ -120,8 +151,17 @@ pub fn Draft.leave_out(edit self, goes: pure fn(Group) -> Bool) {
   claim @only_chose(old self) and @has_choice()
   claim rows_of(@kept) == wanted.filter(row => not goes(row.group))
 
-  (@kept, @left_out) = fitting.split(@wanted, goes)
-  @size = @buffer.measure(@kept)
+  (kept, left_out) = fitting.split(@wanted, goes)
+  proof {
+    whole_groups_are_split(@wanted, goes)
+    prove is_split(wanted, rows_of(kept), rows_of(left_out))
+    prove rows_of(kept) == wanted.filter(row => not goes(row.group))
+    rows_give_items(kept)
+  }
+
+  @size = @buffer.measure(kept)
+  @kept = kept
+  @left_out = left_out
 }
 
 // Leaves out some groups, and then any that an edit would drop if its limit were `room`. Returns
@@ -138,9 +178,17 @@ pub fn Draft.fit(edit self, room: Limit, goes_first: pure fn(Group) -> Bool) -> 
   }
 
   @leave_out(goes_first)
+  proof keeping_all_is_an_outcome(offered, room)
   if @size <= room { return true }
+
+  proof some_are_orderly(rows_of(@wanted), row => not goes_first(row.group))
   dropped = fitting.choose_groups_to_drop(@kept, edit @buffer.endings, room)
+  proof good_choice_is_fitted(offered, dropped, room)
   @leave_out(group => goes_first(group) or fitting.must_go(group, dropped))
+  prove rows_of(@kept) == offered.filter(row => not is_dropped(row.group, dropped)) by {
+    leaving_out_twice(rows_of(@wanted), goes_first, group => is_dropped(group, dropped))
+  }
+
   @size <= room
 }
 
@@ -166,7 +214,18 @@ pub fn Draft.finish(take self) -> (Buffer, List<Omitted>) {
   claim result.0.limit == draft.buffer.limit and result.0.keeps_id_and_flags(draft.buffer)
 
   // Writing the reply discards what's staged, so the report comes first.
+  spec (wanted, kept) = (rows_of(@wanted), rows_of(@kept))
+  proof {
+    unfold is_split(wanted, kept, rows_of(@left_out))
+    some_are_orderly(wanted, row => has_group(kept, row.group))
+    some_are_orderly(wanted, row => not has_group(kept, row.group))
+    prove every i, entry in @left_out { rows_of(@left_out)[i].content.part != :question }
+  }
+
   omitted = report_on(@left_out, @buffer.endings, @buffer.source)
-  @buffer.fill(take @kept, @size)
-  (take @buffer, omitted)
+  proof cut_is_reported(wanted, group => not has_group(kept, group), omitted)
+  var reply = take @buffer
+  reply.fill(take @kept, @size)
+  prove rows_of(reply.entries) == kept
+  (reply, omitted)
 }

@@ -5,8 +5,10 @@ import ../kinds
 import ../proofs/laid_out { laid_out_around }
 import ../specs/meaning { word_at }
 import ../specs/options { Option, first_option, has_option, may_be_sent, options_for, options_in }
-import ../specs/replies { agreed_size, as_sent, flags_for, is_opt_row, opt_count, options_asked }
-import ../specs/rows { Row, count_of, header_finds_parts, rows_of }
+import ../specs/replies {
+  agreed_size, as_sent, flags_for, is_opt_row, opt_count, options_asked, opts_count_from_the_first,
+}
+import ../specs/rows { Row, count_of, header_finds_parts, row_of, rows_of }
 import ./buffer { Buffer, Limit }
 import ./entry { Entry }
 import ./record { Record }
@@ -29,7 +31,7 @@ pub type Transport = udp | tcp
 
 pub fn is_opt(entry: Entry, source: [u8]) -> Bool {
   proved require entry.is_in(source) and entry.item.is_sound() and entry.part == entry.item.part
-  claim result == is_opt_row(Row { content: entry.item.content(), group: entry.group })
+  claim result == is_opt_row(row_of(entry))
 
   entry.part == :additional and entry.kind(source) == kinds.opt
 }
@@ -54,6 +56,7 @@ pub fn Client.of(query: Buffer) -> Client? {
   proof laid_out_around(query.entries, query.bytes, 0)
   at = query.entries.find_where(entry => is_opt(entry, query.bytes))
     else return Client { takes_opts: false, udp_size: min_udp_size, options: [] }
+  proof opts_count_from_the_first(rows, at)
   if query.entries[at + 1..].any(entry => is_opt(entry, query.bytes)) { return none }
 
   // An OPT record has its sender's largest size in place of a class.
@@ -106,15 +109,43 @@ pub fn Client.stage_records(self, full: Buffer, edit buffer: Buffer) -> List<Ent
       .map(row => as_sent(row, options_in(@options)))
 
   proof header_finds_parts(full.entries, full.bytes)
-  var records = copy full.entries[full.count(:question)..]
-  if @takes_opts {
-    @keep_own_options(edit records, edit buffer)
-  } else {
-    // A client that sent no OPT record mustn't get one (RFC 6891, section 7).
-    records.retain(entry => not is_opt(entry, full.bytes))
+  ours = full.entries[full.count(:question)..]
+  prove rows_of(ours) == rows[count_of(rows, :question)..]
+
+  // A client that sent no OPT record mustn't get one (RFC 6891, section 7).
+  if not @takes_opts {
+    proof filter_same(
+      rows_of(ours),
+      row => @takes_opts or not is_opt_row(row),
+      row => not is_opt_row(row),
+    )
+    return without_opts(ours, full.bytes)
   }
 
+  var records = copy ours
+  proof filter_all(rows_of(ours), row => @takes_opts or not is_opt_row(row))
+  @keep_own_options(edit records, edit buffer)
   records
+}
+
+fn without_opts(records: [Entry], source: [u8]) -> List<Entry> {
+  proved require every entry in records {
+    entry.is_in(source) and entry.item.is_sound() and entry.part == entry.item.part
+  }
+
+  claim rows_of(result) == rows_of(records).filter(row => not is_opt_row(row))
+  claim result.size <= records.size and every entry in result { records.has(entry) }
+
+  var others = List<Entry>()
+  others.reserve(records.size)
+  for done, entry in records {
+    invariant rows_of(others) == rows_of(records)[..done].filter(row => not is_opt_row(row))
+    invariant others.size <= done and every other in others { records.has(other) }
+
+    if not is_opt(entry, source) { others.push(entry) }
+  }
+
+  others
 }
 
 // Replaces each OPT record with one that has just the options that this client may be sent.
@@ -147,12 +178,12 @@ fn stage_opt(
   own: ClientOptions,
   asked: ProofOnly<List<Option>>,
 ) -> Entry {
-  spec row = Row { content: opt.item.content(), group: opt.group }
+  spec row = row_of(opt)
 
   proved require buffer.bytes.size <= buffer.source.size and own.are(asked)
   proved require buffer.is_waiting(opt) and is_opt_row(row)
   claim buffer.only_staged(old buffer) and buffer.is_waiting(result)
-  claim Row { content: result.item.content(), group: result.group } == as_sent(row, asked)
+  claim row_of(result) == as_sent(row, asked)
 
   ours = opt.plain_data(buffer.source)
   kept = own.pick_from(ours, asked)

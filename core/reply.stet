@@ -1,11 +1,11 @@
 // Makes the reply that one client can take, from a full answer. A reply is brief, full or
 // truncated, and this says which groups each of those has, and when it's the one to give.
 
-import ../specs/outcome { is_fitted }
+import ../specs/outcome { has_group, has_no_fit, is_fitted }
 import ../specs/replies {
-  agreed_size, ask_the_same, extras_make_no_room_within_reach, flags_for, has_no_fit,
+  agreed_size, ask_the_same, extras_make_no_room_within_reach, flags_for, is_extra, survives,
   has_no_whole_reply, is_signed, is_whole_reply, nothing_fits_below_a_header, opt_count, truncated,
-  wanted_by, with_tc, without_extras,
+  wanted_by, whole_reply_has_questions, with_tc, without_extras,
 }
 import ../specs/rows { rows_of, size_of }
 import ./buffer { Buffer, Limit, NoRoom }
@@ -65,6 +65,7 @@ pub fn make_reply(
   var draft = Draft(full, query, client, size)
   proof nothing_fits_below_a_header(wanted, size - spare)
   if Limit.of(size - spare) is some(room) and choose_whole(edit draft, room, brief) {
+    proof whole_reply_has_questions(wanted, brief, room, rows_of(draft.kept))
     return draft.finish()
   }
 
@@ -108,7 +109,16 @@ fn choose_brief(edit draft: Draft, room: Limit) -> Bool {
     has_no_fit(without_extras(wanted), room)
   }
 
-  staying = draft.ids_where(entry => entry.part == :answer or is_opt(entry, draft.buffer.source))
+  staying = draft.ids_where((entry, source) => entry.part == :answer or is_opt(entry, source))
+  prove every row in wanted {
+    is_extra(wanted, row.group) == (row.group.need != :required and not staying.has(row.group.id))
+  }
+
+  proof filter_same(
+    wanted,
+    row => not (row.group.need != :required and not staying.has(row.group.id)),
+    row => not is_extra(wanted, row.group),
+  )
   draft.fit(room, group => group.need != :required and not staying.has(group.id))
 }
 
@@ -137,8 +147,22 @@ fn truncate(take draft: Draft, spare: u16) -> (Buffer, List<Omitted>) fails NoRo
   }
 
   staying =
-    draft.ids_where(entry => entry.group.need == :required and is_opt(entry, draft.buffer.source))
+    draft.ids_where((entry, source) => entry.group.need == :required and is_opt(entry, source))
+  prove every row in wanted {
+    survives(wanted, row.group) == (row.group == questions or staying.has(row.group.id))
+  }
+
+  proof filter_same(
+    wanted,
+    row => not (row.group != questions and not staying.has(row.group.id)),
+    row => survives(wanted, row.group),
+  )
   draft.leave_out(group => group != questions and not staying.has(group.id))
+  prove rows_of(draft.kept) == truncated(wanted)
+  prove every row in wanted {
+    row.content.part != :question or has_group(truncated(wanted), row.group)
+  }
+
   (needed, limit) = (draft.size + spare, draft.buffer.limit)
   if needed > limit { fail NoRoom { needed, limit } }
 

@@ -1,9 +1,9 @@
 // Sweeps out the endings that no name uses, so that a message's memory doesn't grow with its edits.
 //
 // A name that's removed, dropped or refused leaves its endings behind. So each edit ends with a
-// sweep if the endings have reached `sweep_at`. That starts at `first_sweep_at`, and is only raised
+// sweep if the endings have reached `sweep_at`. That starts at `first_sweep_at`, and is only moved
 // when none are left over from earlier edits: after a sweep, and as a parsed packet is loaded. If
-// it were raised at any other time, the leftovers might never be swept.
+// it were moved at any other time, the leftovers might never be swept.
 
 part of buffer
 

@@ -2,10 +2,9 @@
 // their priorities. core/fitting.stet has two ways of doing that, which share these lemmas.
 
 import ../core/group { Group }
-import ../core/reports { Omitted }
 import ../specs/outcome {
-  dropping_is_an_outcome, drops_lesser_first, follows_priority, has_group, has_no_room,
-  is_enough_to_drop, is_fitted, is_rival, outranks, reports_the_rest, required_rows,
+  groups_stay_whole, has_no_fit, keeps_whole_groups, drops_lesser_first, follows_priority,
+  has_group, has_no_room, is_enough_to_drop, is_fitted, is_rival, outranks, required_rows,
 }
 import ../specs/plan { Item, item_of }
 import ../specs/rows { Row, plain_items, size_of }
@@ -29,20 +28,15 @@ pub spec fn is_good_choice(rows: [Row], dropped: Set<Int>, limit: Int) -> Bool {
         and every row in rows { not is_enough_to_drop(rows, row.group, limit) }))
 }
 
-pub proof fn good_choice_is_an_outcome(
-  rows: [Row],
-  dropped: Set<Int>,
-  limit: Int,
-  report: [Omitted],
-) {
+pub proof fn good_choice_is_fitted(rows: [Row], dropped: Set<Int>, limit: Int) {
   spec kept = undropped(rows, dropped)
 
-  require is_good_choice(rows, dropped, limit), size_of(kept) <= limit < size_of(rows)
-  require reports_the_rest(rows.filter(row => is_dropped(row.group, dropped)), [], report)
+  require is_good_choice(rows, dropped, limit), size_of(rows) > limit
 
-  claim is_fitted(rows, limit, kept) and reports_the_rest(rows, kept, report)
+  claim if size_of(kept) <= limit { is_fitted(rows, limit, kept) } else { has_no_fit(rows, limit) }
 
-  dropping_is_an_outcome(rows, group => is_dropped(group, dropped), report)
+  groups_stay_whole(rows, group => is_dropped(group, dropped), kept)
+  prove keeps_whole_groups(rows, kept)
 }
 
 // Whether these are the rows' optional groups, from the most important down.

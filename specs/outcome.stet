@@ -140,6 +140,15 @@ pub spec fn is_refusal(wanted: [Row], limit: Int, refusal: NoRoom) -> Bool {
     and every row in wanted { not is_enough_to_drop(wanted, row.group, limit) }
 }
 
+// Whether an edit with this limit may be refused. Here the limit can be less than a header.
+pub spec fn has_no_fit(wanted: [Row], limit: Int) -> Bool {
+  opaque
+
+  size_of(wanted) > limit
+    and size_of(required_rows(wanted)) > limit
+    and every row in wanted { not is_enough_to_drop(wanted, row.group, limit) }
+}
+
 pub proof fn keeping_all_is_an_outcome(rows: [Row], limit: Int) {
   claim is_fitted(rows, limit, rows) and reports_the_rest(rows, rows, [])
 }
@@ -172,20 +181,25 @@ pub proof fn rows_of_some(entries: [Entry], keeps: fn(Group) -> Bool) {
   }
 }
 
-// It's enough to choose some optional groups, and report the rows that are in them.
-pub proof fn dropping_is_an_outcome(wanted: [Row], goes: fn(Group) -> Bool, report: [Omitted]) {
-  spec kept = wanted.filter(row => not goes(row.group))
-  spec gone = wanted.filter(row => goes(row.group))
-
-  require every row in wanted { row.group.need != :required or not goes(row.group) }
-  require reports_the_rest(gone, [], report)
-
-  claim keeps_whole_groups(wanted, kept) and reports_the_rest(wanted, kept, report)
-
-  cut_is_reported(wanted, goes, report)
+pub proof fn leaving_out_twice(rows: [Row], first: fn(Group) -> Bool, second: fn(Group) -> Bool) {
+  claim rows.filter(row => not first(row.group)).filter(row => not second(row.group))
+    == rows.filter(row => not (first(row.group) or second(row.group)))
 }
 
-// That report is right even if some of the groups are required.
+// Leaving some groups out cuts the rows between whole groups.
+pub proof fn groups_stay_whole(wanted: [Row], goes: fn(Group) -> Bool, kept: [Row]) {
+  require kept == wanted.filter(row => not goes(row.group))
+  claim kept == wanted.filter(row => has_group(kept, row.group))
+  claim wanted.filter(row => goes(row.group))
+    == wanted.filter(row => not has_group(kept, row.group))
+
+  prove every row in wanted { has_group(kept, row.group) == not goes(row.group) }
+
+  filter_same(wanted, row => not goes(row.group), row => has_group(kept, row.group))
+  filter_same(wanted, row => goes(row.group), row => not has_group(kept, row.group))
+}
+
+// It's enough to choose some groups, and report the rows that are in them.
 pub proof fn cut_is_reported(wanted: [Row], goes: fn(Group) -> Bool, report: [Omitted]) {
   spec kept = wanted.filter(row => not goes(row.group))
   spec gone = wanted.filter(row => goes(row.group))

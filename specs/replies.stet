@@ -3,13 +3,10 @@
 
 import ../core/group { Group }
 import ../core/opt { Transport }
-import ../core/reports { Omitted }
 import ../proofs/lesser_first { reach, required_rows_decide }
 import ./meaning { Content }
 import ./options { Option, may_be_sent, options_for, options_in, sent_options_read_back }
-import ./outcome {
-  cut_is_reported, has_group, is_enough_to_drop, is_fitted, reports_the_rest, required_rows,
-}
+import ./outcome { has_group, has_no_fit, is_fitted }
 import ./rows { Row, are_orderly, count_of, parts_in_order, size_of, some_are_orderly }
 
 // The questions come first in both.
@@ -114,15 +111,6 @@ pub spec fn lacks_required(wanted: [Row], kept: [Row]) -> Bool {
   }
 }
 
-// Whether an edit with this limit may be refused. Here the limit can be less than a header.
-pub spec fn has_no_fit(wanted: [Row], limit: Int) -> Bool {
-  opaque
-
-  size_of(wanted) > limit
-    and size_of(required_rows(wanted)) > limit
-    and every row in wanted { not is_enough_to_drop(wanted, row.group, limit) }
-}
-
 // Whether a brief reply may have these rows because only the full one fits.
 pub spec fn falls_back(wanted: [Row], limit: Int, kept: [Row]) -> Bool {
   has_no_fit(without_extras(wanted), limit) and is_fitted(wanted, limit, kept)
@@ -140,10 +128,6 @@ pub spec fn has_no_whole_reply(wanted: [Row], brief: Bool, limit: Int) -> Bool {
 
 pub spec fn truncated(wanted: [Row]) -> [Row] { wanted.filter(row => survives(wanted, row.group)) }
 
-pub spec fn lost_by_truncating(wanted: [Row]) -> [Row] {
-  wanted.filter(row => not survives(wanted, row.group))
-}
-
 // Only the questions stay, and the required groups that hold an OPT record.
 pub spec fn survives(wanted: [Row], group: Group) -> Bool {
   group.need == :required and any row in wanted {
@@ -151,8 +135,25 @@ pub spec fn survives(wanted: [Row], group: Group) -> Bool {
   }
 }
 
+pub proof fn opts_count_from_the_first(rows: [Row], at: Int) {
+  require 0 <= at < rows.size, is_opt_row(rows[at]), every i in 0..at { not is_opt_row(rows[i]) }
+  claim opt_count(rows) > 0
+  claim (opt_count(rows) > 1) == any i in at + 1..rows.size { is_opt_row(rows[i]) }
+
+  prove rows == rows[..at] + [rows[at]] + rows[at + 1..]
+  prove opt_count(rows[..at]) == 0 and opt_count(rows) == 1 + opt_count(rows[at + 1..])
+}
+
 pub proof fn fitted_has_all_required(wanted: [Row], limit: Int, kept: [Row]) {
   claim not (is_fitted(wanted, limit, kept) and lacks_required(wanted, kept))
+}
+
+pub proof fn whole_reply_has_questions(wanted: [Row], brief: Bool, limit: Int, kept: [Row]) {
+  require are_orderly(wanted), is_whole_reply(wanted, brief, limit, kept)
+  claim every row in wanted { row.content.part != :question or has_group(kept, row.group) }
+
+  fitted_has_all_required(wanted, limit, kept)
+  fitted_has_all_required(without_extras(wanted), limit, kept)
 }
 
 pub proof fn all_stay_if_they_fit(wanted: [Row], limit: Int, kept: [Row]) {
@@ -166,27 +167,6 @@ pub proof fn kept_rows_were_offered(wanted: [Row], brief: Bool, limit: Int, kept
   claim every row in kept { wanted.has(row) }
   claim if brief and not falls_back(wanted, limit, kept) {
     every row in kept { not is_extra(wanted, row.group) }
-  }
-}
-
-pub proof fn truncating_is_a_cut(wanted: [Row]) {
-  spec kept = truncated(wanted)
-  spec lost = lost_by_truncating(wanted)
-
-  require are_orderly(wanted)
-
-  claim are_orderly(kept) and are_orderly(lost)
-  claim kept == wanted.filter(row => has_group(kept, row.group))
-  claim every report: [Omitted] {
-    if reports_the_rest(lost, [], report) { reports_the_rest(wanted, kept, report) }
-  }
-
-  some_are_orderly(wanted, row => not survives(wanted, row.group))
-  prove every row in wanted { has_group(kept, row.group) == survives(wanted, row.group) }
-  prove every report: [Omitted] {
-    if reports_the_rest(lost, [], report) { reports_the_rest(wanted, kept, report) }
-  } by {
-    cut_is_reported(wanted, group => not survives(wanted, group), report)
   }
 }
 
@@ -230,29 +210,6 @@ pub proof fn extras_make_no_room_within_reach(wanted: [Row], limit: Int) {
       group => group.need == :required,
     )
     required_rows_decide(wanted, limit)
-  }
-}
-
-// Whole groups of what's left are whole groups of all the wanted rows.
-pub proof fn brief_fit_is_a_cut(wanted: [Row], kept: [Row]) {
-  spec lost = wanted.filter(row => not has_group(kept, row.group))
-
-  require kept == without_extras(wanted).filter(row => has_group(kept, row.group))
-
-  claim kept == wanted.filter(row => has_group(kept, row.group))
-  claim every report: [Omitted] {
-    if reports_the_rest(lost, [], report) { reports_the_rest(wanted, kept, report) }
-  }
-
-  narrower_filter_decides(
-    wanted,
-    group => not is_extra(wanted, group),
-    group => has_group(kept, group),
-  )
-  prove every report: [Omitted] {
-    if reports_the_rest(lost, [], report) { reports_the_rest(wanted, kept, report) }
-  } by {
-    cut_is_reported(wanted, group => not has_group(kept, group), report)
   }
 }
 

@@ -8,9 +8,11 @@ import ./plan { Item, content_gives_item, item_of, plan_of }
 
 pub spec data Row { content: Content, group: Group }
 
-pub spec fn rows_of(entries: [Entry]) -> [Row] {
-  entries.map(entry => Row { content: entry.item.content(), group: entry.group })
+pub spec fn row_of(entry: Entry) -> Row {
+  Row { content: entry.item.content(), group: entry.group }
 }
+
+pub spec fn rows_of(entries: [Entry]) -> [Row] { entries.map(entry => row_of(entry)) }
 
 pub spec fn contents_of(rows: [Row]) -> [Content] { rows.map(row => row.content) }
 
