@@ -357,7 +357,7 @@ fn Buffer.refit(edit self, wanted: [Entry], limit: Limit) -> List<Omitted> fails
   claim if fails { are_like(@entries, old @entries) }
 
   dropped = fitting.choose_groups_to_drop(wanted, edit @endings, limit)
-  (kept, left_out) = fitting.split(wanted, group => fitting.must_go(group, dropped))
+  (kept, left_out) = fitting.split(wanted, dropped)
   size = @measure(kept)
   proof {
     rows_of_some(wanted, group => not is_dropped(group, dropped))

@@ -3,7 +3,7 @@
 // Its entries are staged once, in an empty buffer. A choice of them is only measured, so any number
 // can be tried, and nothing is lost to one that doesn't fit. The last one is written and reported.
 
-import ../proofs/ranking { good_choice_is_fitted, is_dropped }
+import ../proofs/ranking { good_choice_is_fitted, is_dropped, undropped }
 import ../specs/outcome {
   cut_is_reported, groups_stay_whole, has_group, has_no_fit, is_fitted, keeping_all_is_an_outcome,
   leaving_out_twice, reports_the_rest, rows_of_some,
@@ -16,6 +16,7 @@ import ../specs/rows {
 import ./buffer { Buffer, Limit, max_edit_size }
 import ./entry { Entry, header_size }
 import ./fitting
+import ./forms { Form, Selection }
 import ./group { Group }
 import ./opt { Client }
 import ./reports { Omitted, report_on }
@@ -63,22 +64,6 @@ spec fn is_split(wanted: [Row], kept: [Row], left_out: [Row]) -> Bool {
     and left_out == wanted.filter(row => not has_group(kept, row.group))
 }
 
-proof fn whole_groups_are_split(wanted: [Entry], goes: fn(Group) -> Bool) {
-  spec rows = rows_of(wanted)
-  spec kept = rows_of(wanted.filter(entry => not goes(entry.group)))
-  spec left_out = rows_of(wanted.filter(entry => goes(entry.group)))
-
-  claim kept == rows.filter(row => not goes(row.group)) and is_split(rows, kept, left_out)
-
-  prove kept == rows.filter(row => not goes(row.group)) by {
-    rows_of_some(wanted, group => not goes(group))
-  }
-
-  prove left_out == rows.filter(row => goes(row.group)) by { rows_of_some(wanted, goes) }
-  groups_stay_whole(rows, goes, kept)
-  unfold is_split(rows, kept, left_out)
-}
-
 pub fn Draft.new(full: Buffer, query: Buffer, client: Client, limit: Limit) -> Draft {
   spec ours = rows_of(full.entries)
   spec theirs = rows_of(query.entries)
@@ -122,52 +107,22 @@ fn stage_questions(edit buffer: Buffer, query: Buffer) -> List<Entry> {
   staged
 }
 
-// Returns the ids of the groups that have an entry which passes a test, given it and its source.
-pub fn Draft.ids_where(self, test: pure fn(Entry, [u8]) -> Bool) -> Set<Int> {
-  proved require @is_sound()
-  claim every id: Int {
-    result.has(id) == any entry in @wanted { entry.group.id == id and test(entry, @buffer.source) }
-  }
-
-  var ids = Set<Int>()
-  for done, entry in @wanted {
-    invariant every id: Int {
-      ids.has(id) == any earlier in @wanted[..done] {
-        earlier.group.id == id and test(earlier, @buffer.source)
-      }
-    }
-
-    if test(entry, @buffer.source) { ids.add(entry.group.id) }
-  }
-
-  ids
-}
-
-// Chooses all but some groups, whether or not they fit.
-pub fn Draft.leave_out(edit self, goes: pure fn(Group) -> Bool) {
+// Chooses all the groups that a form has, whether or not they fit.
+pub fn Draft.choose(edit self, form: Form) {
   spec wanted = rows_of((old self).wanted)
 
   proved require @is_sound()
   claim @only_chose(old self) and @has_choice()
-  claim rows_of(@kept) == wanted.filter(row => not goes(row.group))
+  claim rows_of(@kept) == wanted.filter(row => form.has(wanted, row.group))
 
-  (kept, left_out) = fitting.split(@wanted, goes)
-  proof {
-    whole_groups_are_split(@wanted, goes)
-    prove is_split(wanted, rows_of(kept), rows_of(left_out))
-    prove rows_of(kept) == wanted.filter(row => not goes(row.group))
-    rows_give_items(kept)
-  }
-
-  @size = @buffer.measure(kept)
-  @kept = kept
-  @left_out = left_out
+  @keep(Selection(form, @wanted, @buffer.source), Set())
 }
 
-// Leaves out some groups, and then any that an edit would drop if its limit were `room`. Returns
-// false if that edit would be refused.
-pub fn Draft.fit(edit self, room: Limit, goes_first: pure fn(Group) -> Bool) -> Bool {
-  spec offered = rows_of((old self).wanted).filter(row => not goes_first(row.group))
+// Chooses those of a form's groups that an edit would keep if its limit were `room`. Returns false
+// if that edit would be refused.
+pub fn Draft.fit(edit self, form: Form, room: Limit) -> Bool {
+  spec wanted = rows_of((old self).wanted)
+  spec offered = wanted.filter(row => form.has(wanted, row.group))
 
   proved require @is_sound()
   claim @only_chose(old self) and @has_choice()
@@ -177,19 +132,102 @@ pub fn Draft.fit(edit self, room: Limit, goes_first: pure fn(Group) -> Bool) -> 
     has_no_fit(offered, room)
   }
 
-  @leave_out(goes_first)
+  selection = Selection(form, @wanted, @buffer.source)
+  @keep(selection, Set())
+  prove rows_of(@kept) == offered
   proof keeping_all_is_an_outcome(offered, room)
   if @size <= room { return true }
 
-  proof some_are_orderly(rows_of(@wanted), row => not goes_first(row.group))
+  proof some_are_orderly(wanted, row => form.has(wanted, row.group))
   dropped = fitting.choose_groups_to_drop(@kept, edit @buffer.endings, room)
   proof good_choice_is_fitted(offered, dropped, room)
-  @leave_out(group => goes_first(group) or fitting.must_go(group, dropped))
-  prove rows_of(@kept) == offered.filter(row => not is_dropped(row.group, dropped)) by {
-    leaving_out_twice(rows_of(@wanted), goes_first, group => is_dropped(group, dropped))
+  @keep(selection, dropped)
+  @size <= room
+}
+
+// Keeps the selected groups that aren't dropped, and measures them.
+fn Draft.keep(edit self, selection: Selection, dropped: Set<Int>) {
+  spec wanted = rows_of((old self).wanted)
+  spec offered = wanted.filter(row => selection.form.has(wanted, row.group))
+
+  proved require @is_sound() and selection.is_for(wanted)
+  claim @only_chose(old self) and @has_choice()
+  claim rows_of(@kept) == undropped(offered, dropped)
+  claim dropped.size > 0 or rows_of(@kept) == offered
+
+  (kept, left_out) = split(@wanted, selection, dropped)
+  proof {
+    rows_give_items(kept)
+    if dropped.size == 0 {
+      filter_all(offered, row => not is_dropped(row.group, dropped))
+    }
   }
 
-  @size <= room
+  @size = @buffer.measure(kept)
+  @kept = kept
+  @left_out = left_out
+}
+
+// Returns the entries that stay, and those that go.
+fn split(entries: [Entry], selection: Selection, dropped: Set<Int>) -> (List<Entry>, List<Entry>) {
+  spec rows = rows_of(entries)
+  spec form = selection.form
+
+  proved require selection.is_for(rows) and every entry in entries { entry.part == entry.item.part }
+  claim rows_of(result.0) == undropped(rows.filter(row => form.has(rows, row.group)), dropped)
+  claim is_split(rows, rows_of(result.0), rows_of(result.1)) and result.0.size <= entries.size
+  claim every entry in result.0 { entries.has(entry) }
+  claim every entry in result.1 { entries.has(entry) }
+
+  proof {
+    whole_groups_are_split(entries, group => goes(rows, form, dropped, group))
+    leaving_out_twice(rows, group => not form.has(rows, group), group => is_dropped(group, dropped))
+  }
+
+  // Most replies have everything, and one copy is faster than the loop.
+  if selection.form == :full and dropped.is_empty() {
+    proof {
+      filter_all(entries, entry => not goes(rows, form, dropped, entry.group))
+      filter_none(entries, entry => goes(rows, form, dropped, entry.group))
+    }
+
+    return (copy entries, [])
+  }
+
+  var kept = List<Entry>(), left_out = List<Entry>()
+  kept.reserve(entries.size)
+  for done, entry in entries {
+    invariant kept == entries[..done].filter(other => not goes(rows, form, dropped, other.group))
+    invariant left_out == entries[..done].filter(other => goes(rows, form, dropped, other.group))
+
+    prove selection.includes(entry.part, entry.group) == form.has(rows, rows[done].group)
+    stays =
+      selection.includes(entry.part, entry.group) and not fitting.must_go(entry.group, dropped)
+    if stays { kept.push(entry) } else { left_out.push(entry) }
+  }
+
+  prove entries[..entries.size] == entries
+  (kept, left_out)
+}
+
+spec fn goes(wanted: [Row], form: Form, dropped: Set<Int>, group: Group) -> Bool {
+  not form.has(wanted, group) or is_dropped(group, dropped)
+}
+
+proof fn whole_groups_are_split(wanted: [Entry], leaves: fn(Group) -> Bool) {
+  spec rows = rows_of(wanted)
+  spec kept = rows_of(wanted.filter(entry => not leaves(entry.group)))
+  spec left_out = rows_of(wanted.filter(entry => leaves(entry.group)))
+
+  claim kept == rows.filter(row => not leaves(row.group)) and is_split(rows, kept, left_out)
+
+  prove kept == rows.filter(row => not leaves(row.group)) by {
+    rows_of_some(wanted, group => not leaves(group))
+  }
+
+  prove left_out == rows.filter(row => leaves(row.group)) by { rows_of_some(wanted, leaves) }
+  groups_stay_whole(rows, leaves, kept)
+  unfold is_split(rows, kept, left_out)
 }
 
 // Whether the reply has whole groups of the wanted rows, and the report has the others.
@@ -213,7 +251,6 @@ pub fn Draft.finish(take self) -> (Buffer, List<Omitted>) {
   claim rows_of(result.0.entries) == rows_of(draft.kept) and result.0.bytes.size == draft.size
   claim result.0.limit == draft.buffer.limit and result.0.keeps_id_and_flags(draft.buffer)
 
-  // Writing the reply discards what's staged, so the report comes first.
   spec (wanted, kept) = (rows_of(@wanted), rows_of(@kept))
   proof {
     unfold is_split(wanted, kept, rows_of(@left_out))
@@ -222,6 +259,7 @@ pub fn Draft.finish(take self) -> (Buffer, List<Omitted>) {
     prove every i, entry in @left_out { rows_of(@left_out)[i].content.part != :question }
   }
 
+  // Writing the reply discards what's staged, so the report comes first.
   omitted = report_on(@left_out, @buffer.endings, @buffer.source)
   proof cut_is_reported(wanted, group => not has_group(kept, group), omitted)
   var reply = take @buffer

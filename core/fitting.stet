@@ -648,17 +648,17 @@ pub inline fn must_go(group: Group, dropped: Set<Int>) -> Bool {
 }
 
 // Splits the entries into those that stay and those that go.
-pub inline fn split(entries: [Entry], goes: pure fn(Group) -> Bool) -> (List<Entry>, List<Entry>) {
-  claim result.0 == entries.filter(entry => not goes(entry.group))
-  claim result.1 == entries.filter(entry => goes(entry.group))
+pub fn split(entries: [Entry], dropped: Set<Int>) -> (List<Entry>, List<Entry>) {
+  claim result.0 == entries.filter(entry => not is_dropped(entry.group, dropped))
+  claim result.1 == entries.filter(entry => is_dropped(entry.group, dropped))
 
   var kept = List<Entry>(), left_out = List<Entry>()
   kept.reserve(entries.size)
   for done, entry in entries {
-    invariant kept == entries[..done].filter(other => not goes(other.group))
-    invariant left_out == entries[..done].filter(other => goes(other.group))
+    invariant kept == entries[..done].filter(other => not is_dropped(other.group, dropped))
+    invariant left_out == entries[..done].filter(other => is_dropped(other.group, dropped))
 
-    if goes(entry.group) { left_out.push(entry) } else { kept.push(entry) }
+    if must_go(entry.group, dropped) { left_out.push(entry) } else { kept.push(entry) }
   }
 
   (kept, left_out)

@@ -1,18 +1,18 @@
-// Makes the reply that one client can take, from a full answer. A reply is brief, full or
-// truncated, and this says which groups each of those has, and when it's the one to give.
+// Makes the reply that one client can take, from a full answer. It tries the forms in turn: the
+// brief one if that's asked for, then the full one, and last the truncated one.
 
-import ../specs/outcome { has_group, has_no_fit, is_fitted }
+import ../specs/outcome { has_group }
 import ../specs/replies {
-  agreed_size, ask_the_same, extras_make_no_room_within_reach, flags_for, is_extra, survives,
-  has_no_whole_reply, is_signed, is_whole_reply, nothing_fits_below_a_header, opt_count, truncated,
-  wanted_by, whole_reply_has_questions, with_tc, without_extras,
+  agreed_size, ask_the_same, extras_make_no_room_within_reach, flags_for, has_no_whole_reply,
+  is_signed, is_whole_reply, nothing_fits_below_a_header, opt_count, truncated, wanted_by,
+  whole_reply_has_questions, with_tc, without_extras,
 }
 import ../specs/rows { rows_of, size_of }
 import ./buffer { Buffer, Limit, NoRoom }
 import ./draft { Draft, is_cut_from }
 import ./endings { pointer_reach }
-import ./group { questions }
-import ./opt { Transport, is_opt }
+import ./forms { Form }
+import ./opt { Transport }
 import ./query { BadQuery, accept_query }
 import ./reports { Omitted }
 import ./signatures { Signed, has_signature }
@@ -84,42 +84,20 @@ fn choose_whole(edit draft: Draft, room: Limit, brief: Bool) -> Bool {
     has_no_whole_reply(wanted, brief, room)
   }
 
-  if brief {
-    if choose_brief(edit draft, room) { return true }
+  proof {
+    filter_all(wanted, row => Form.full.has(wanted, row.group))
+    prove wanted.filter(row => Form.brief.has(wanted, row.group)) == without_extras(wanted)
+  }
 
-    // The full reply can only do better if an extra lends a name to records beyond a pointer's
-    // reach.
+  if brief {
+    if draft.fit(:brief, room) { return true }
+
+    // The full reply can only do better if an extra lends a name beyond a pointer's reach.
     proof extras_make_no_room_within_reach(wanted, room)
     if room <= pointer_reach { return false }
   }
 
-  draft.fit(room, _ => false)
-}
-
-// Fits all but the extras, which are the optional groups outside the answer that hold no OPT
-// record.
-fn choose_brief(edit draft: Draft, room: Limit) -> Bool {
-  spec wanted = rows_of((old draft).wanted)
-
-  proved require draft.is_sound()
-  claim draft.only_chose(old draft) and draft.has_choice()
-  claim if result {
-    is_fitted(without_extras(wanted), room, rows_of(draft.kept)) and draft.size <= room
-  } else {
-    has_no_fit(without_extras(wanted), room)
-  }
-
-  staying = draft.ids_where((entry, source) => entry.part == :answer or is_opt(entry, source))
-  prove every row in wanted {
-    is_extra(wanted, row.group) == (row.group.need != :required and not staying.has(row.group.id))
-  }
-
-  proof filter_same(
-    wanted,
-    row => not (row.group.need != :required and not staying.has(row.group.id)),
-    row => not is_extra(wanted, row.group),
-  )
-  draft.fit(room, group => group.need != :required and not staying.has(group.id))
+  draft.fit(:full, room)
 }
 
 // Keeps just the questions and the required groups that hold an OPT record, and sets TC.
@@ -146,18 +124,7 @@ fn truncate(take draft: Draft, spare: u16) -> (Buffer, List<Omitted>) fails NoRo
       and result.0.bytes.load_be16(2) == with_tc(empty.bytes.load_be16(2))
   }
 
-  staying =
-    draft.ids_where((entry, source) => entry.group.need == :required and is_opt(entry, source))
-  prove every row in wanted {
-    survives(wanted, row.group) == (row.group == questions or staying.has(row.group.id))
-  }
-
-  proof filter_same(
-    wanted,
-    row => not (row.group != questions and not staying.has(row.group.id)),
-    row => survives(wanted, row.group),
-  )
-  draft.leave_out(group => group != questions and not staying.has(group.id))
+  draft.choose(:truncated)
   prove rows_of(draft.kept) == truncated(wanted)
   prove every row in wanted {
     row.content.part != :question or has_group(truncated(wanted), row.group)
