@@ -206,6 +206,8 @@ fn split(entries: [Entry], selection: Selection, dropped: Set<Int>) -> (List<Ent
     if stays { kept.push(entry) } else { left_out.push(entry) }
   }
 
+  // The reply takes this list over, and may be kept for a long time.
+  if 2 * kept.size < entries.size { kept.shrink_to_fit() }
   prove entries[..entries.size] == entries
   (kept, left_out)
 }

@@ -312,3 +312,20 @@ test "as the room shrinks, a brief reply gives way to the full one, and that to 
   expect reply.message.bytes().size == size and reply.message.flags() == flags
   expect reply.left_out == groups[..missing]
 }
+
+// Keeps 200 small replies to one large message, and returns how many bytes they have in all.
+fn keep_small_replies(need: Need, brief: Bool) -> Size {
+  var message = asking("ex", 65_535), replies = List<Message>()
+  _ = message.add(:additional, List.filled(5000, filler(0)), need)
+  for _ in 0..200 {
+    replies.push(message.reply_to(message, :udp, 512, brief: brief).message)
+  }
+
+  replies.sum(reply => reply.bytes().size)
+}
+
+test "a small reply doesn't hold on to the memory of the records that it lacks" {
+  (need, brief) = (each(Need.required, Need.optional(0)), each(false, true))
+  limits = tasks.Limits { memory: 8 << 20 }
+  expect tasks.isolated(limits: limits, () => keep_small_replies(need, brief)) == 200 * 20
+}
