@@ -1,16 +1,13 @@
 // The names in A6, IPSECKEY, HIP and AMTRELAY data mustn't have pointers.
 
 import backnames { BadRecord, Malformed, Message, Name, Record }
-import codec
 import random { Rng }
-import ./samples { address }
+import ./samples { address, hex }
 
 const a6: u16 = 38
 const ipseckey: u16 = 45
 const hip: u16 = 55
 const amtrelay: u16 = 260
-
-fn from_hex(hex: Str) -> List<u8> { codec.from_hex(hex.replace(" ", "")) else panic("not hex") }
 
 // Returns a packet that ends with this data. Byte 12 is gw.good.example, and once the first record
 // is removed it's gw.other.example.
@@ -39,17 +36,17 @@ fn expect_kept(kind: u16, data: [u8], class: u16 = 1) {
 }
 
 test "a pointer in a prefix name, a gateway, a relay or a rendezvous server is refused" {
-  (kind, hex, pointer_at) = each(
+  (kind, data, pointer_at) = each(
     (ipseckey, "0a 03 02 c00c 01020304", 3),
     (a6, "40 0000000000000000 c00c", 9),
     (amtrelay, "0a 83 c00c", 2),
     (hip, "01 02 0001 aa bb 016100 0162c00c", 11),
   )
-  expect_refused(kind, from_hex(hex), pointer_at)
+  expect_refused(kind, hex(data), pointer_at)
 }
 
 test "bytes that only look like a pointer pass unchanged" {
-  (kind, hex) = each(
+  (kind, data) = each(
     (ipseckey, "0a 01 02 c00c0201"),
     (ipseckey, "0a 03 02 016100 c00c"),
     (a6, "00 c0c0c0c0 c0c0c0c0 c0c0c0c0 c0c0c0c0"),
@@ -57,7 +54,7 @@ test "bytes that only look like a pointer pass unchanged" {
     (hip, "02 02 0002 c00c c00c 016100 016200 016300"),
     (each(a6, ipseckey, hip, amtrelay), ""),
   )
-  expect_kept(kind, from_hex(hex))
+  expect_kept(kind, hex(data))
 }
 
 // Writes a record's data field by field, and notes where it first put a pointer in a name.

@@ -4,7 +4,7 @@ import backnames { Malformed, Message, Name, Need, NoRoom, Omitted, Question, Re
 import tasks
 import backnames/kinds
 import ./plain { Item }
-import ./samples { address, alias, asking, filler, opt, received }
+import ./samples { address, alias, asking, filler, opt, query, query_of, received }
 
 test "one record can fill 65,535 bytes" {
   var message = Message(0, 0, 65_535)
@@ -81,14 +81,14 @@ test "a message doesn't hold on to the memory of an edit that was too large" {
 
 // Adds a record to a small message, and replaces that by its truncated reply, over and over.
 fn truncate_again(rounds: Size) -> (Size, u16) {
-  var query = Message(9, 0x0100, 512), message = Message(1, 0x8180, 512)
+  var message = Message(1, 0x8180, 512)
   question = Question { name: Name("www.example.com"), kind: kinds.txt }
-  _ = query.add_question(question)
+  asked = query_of([question])
   _ = message.add_question(question)
   for round in 0..rounds {
     record = Record(Name("h{round}.example.com"), kinds.txt, 60, List.filled(200, u8(0)))
     _ = message.add(:answer, [record], :required)
-    message = message.reply_to(query, :udp, 512, spare: 400).message
+    message = message.reply_to(asked, :udp, 512, spare: 400).message
   }
 
   (message.bytes().size, message.flags())
@@ -123,15 +123,10 @@ test "a referral is found after thousands of aliases between the longest names" 
   expect Message.parse(sent.bytes()).need(:additional, 0) == :required
 }
 
-// Returns the message as a client would send it, in its own capitals.
-fn query_for(message: Message) -> Message {
-  var query = Message(9, 0x0100, 65_535)
-  for question in message.questions() {
-    name = Name(question.name.text().upper_ascii())
-    expect query.add_question(Question { ..question, name }) == []
-  }
-
-  query
+// Returns the message's questions as a client might ask them.
+fn in_capitals(message: Message) -> List<Question> {
+  message.questions()
+    .map(question => Question { ..question, name: Name(question.name.text().upper_ascii()) })
 }
 
 test "a reply can have 13,104 questions" {
@@ -140,10 +135,10 @@ test "a reply can have 13,104 questions" {
     expect message.add_question(Question { name: Name.root(), kind: u16(kind) }) == []
   }
 
-  query = query_for(message)
-  expect message.reply_to(query, :tcp, 65_535, spare: 3).message.bytes()[4..]
+  asked = query_of(in_capitals(message))
+  expect message.reply_to(asked, :tcp, 65_535, spare: 3).message.bytes()[4..]
     == message.bytes()[4..]
-  expect message.reply_to(query, :udp, 65_535, spare: 65_535) fails NoRoom {
+  expect message.reply_to(asked, :udp, 65_535, spare: 65_535) fails NoRoom {
     needed: 65_532 + 65_535,
     limit: 512,
   }
@@ -155,7 +150,7 @@ test "a client's capitals can take a reply past 65,535 bytes" {
   records = [address("www.example.com"), filler(65_475)]
   expect message.add(:answer, records, need) == [] and message.bytes().size == 65_535
 
-  reply = message.reply_to(query_for(message), :tcp, 65_535)
+  reply = message.reply_to(query_of(in_capitals(message)), :tcp, 65_535)
   expect reply.left_out == [Omitted { section: :answer, need, records }]
   expect reply.message.flags() == if need == :required { 0x8380 } else { 0x8180 }
 }
@@ -167,9 +162,8 @@ test "a truncated reply can keep thousands of OPT groups, and report thousands o
     expect message.add(:additional, [filler(0)], :required) == []
   }
 
-  var query = query_for(message)
-  expect query.add(:additional, [opt(40_000)], :required) == []
-  reply = message.reply_to(query, :udp, 65_535)
+  asked = query_of(in_capitals(message), [opt(40_000)])
+  reply = message.reply_to(asked, :udp, 65_535)
   expect reply.message.records(:additional) == List.filled_by(2975, i => opt(u16(i)))
   expect reply.left_out.size == 2975 and reply.message.flags() == 0x8380
 }
@@ -178,7 +172,7 @@ test "thousands of sets of name servers are optional beside an answer" {
   servers = List.filled_by(3200, i => Record.ns(Name("{i}.ex"), 60, Name("ex")))
   message = received([address("w.ex")], servers, [])
   expect message.bytes().size > 59_000
-  reply = message.reply_to(query_for(message), :udp, 1232)
+  reply = message.reply_to(query_of(in_capitals(message)), :udp, 1232)
   expect reply.message.flags() == 0x8180 and reply.left_out.all(group => group.need == :optional(1))
   expect reply.message.records(:authority) + reply.left_out.flat_map(group => group.records)
     == servers
@@ -191,10 +185,9 @@ test "a brief reply can leave out thousands of extras, from between thousands of
     expect message.add(:additional, [filler(0)], :optional(1)) == []
   }
 
-  var query = query_for(message)
-  expect query.add(:additional, [opt()], :required) == []
+  asked = query_of(in_capitals(message), [opt()])
   count = each(1000, 2975)
-  reply = message.reply_to(query, :tcp, 20 + 11 * count, brief: true)
+  reply = message.reply_to(asked, :tcp, 20 + 11 * count, brief: true)
   expect reply.message.records(:additional) == List.filled_by(count, i => opt(u16(i)))
   expect reply.message.flags() == 0x8180 and reply.left_out.size == 2 * 2975 - count
   expect reply.left_out.flat_map(group => group.records)
@@ -211,9 +204,9 @@ fn subnets(first: Int, count: Size, scope: u8) -> List<u8> {
 
 test "thousands of my options are matched with thousands of the client's" {
   mine = received([], [], [opt(options: subnets(0, 7277, 24))], "ex")
-  query = received([], [], [opt(options: subnets(4000, 7277, 0))], "ex")
+  asked = query([opt(options: subnets(4000, 7277, 0))], "ex")
   expect mine.bytes().size == 65_524
-  expect mine.reply_to(query, :tcp, 65_535).message.records(:additional)
+  expect mine.reply_to(asked, :tcp, 65_535).message.records(:additional)
     == [opt(options: subnets(4000, 3277, 24))]
 }
 
@@ -226,14 +219,14 @@ test "an extra that lends a name goes, unless the rest wouldn't fit without it" 
   expect message.add(:authority, [borrower], :optional(0)) == []
   required = opts + [filler(16_400)] + List.filled(60, borrower)
   expect message.add(:additional, required, :required) == []
-  query = received([], [], opts, "ex")
+  asked = query(opts, "ex")
 
-  roomy = message.reply_to(query, :tcp, 65_535, brief: true)
+  roomy = message.reply_to(asked, :tcp, 65_535, brief: true)
   expect roomy.left_out
     == [Omitted { section: :authority, need: :optional(0), records: [borrower] }]
   expect roomy.message.bytes().size == 21_171 + 11 * opts.size
 
-  tight = message.reply_to(query, :tcp, 20_000, brief: true)
+  tight = message.reply_to(asked, :tcp, 20_000, brief: true)
   expect tight.left_out == [] and tight.message.bytes()[2..] == message.bytes()[2..]
 }
 
@@ -248,20 +241,21 @@ fn lending_referral(borrowers: Size) -> Message {
 }
 
 test "a brief reply that would be truncated is the full one, if that fits" {
-  (mine, query) = (lending_referral(700), received([], [], [opt(65_535)], "www.sub.example.com"))
-  (asked, transport) = each((asking("www.sub.example.com"), Transport.tcp), (query, Transport.udp))
+  mine = lending_referral(700)
+  (opts, transport) = each((List<Record>(), Transport.tcp), ([opt(65_535)].list(), Transport.udp))
+  asked = query(opts, "www.sub.example.com")
   reply = mine.reply_to(asked, transport, each(65_535, 27_809), brief: true)
   expect reply.message.bytes().size == 27_809 and reply.message.flags() == 0x8180
   expect reply.message.bytes()[2..] == mine.bytes()[2..] and reply.left_out == []
 }
 
 test "it's still truncated if neither fits, and still brief if it can be" {
-  query = asking("www.sub.example.com")
-  cut = lending_referral(700).reply_to(query, :tcp, 27_808, brief: true)
+  asked = query([], "www.sub.example.com")
+  cut = lending_referral(700).reply_to(asked, :tcp, 27_808, brief: true)
   expect cut.message.bytes().size == 37 and cut.message.flags() == 0x8380 and cut.left_out.size == 4
 
   mine = lending_referral(600)
-  brief = mine.reply_to(query, :tcp, 65_535, brief: true)
+  brief = mine.reply_to(asked, :tcp, 65_535, brief: true)
   expect brief.message.bytes().size == 62_734 and brief.message.flags() == 0x8180
   expect brief.left_out == [
     Omitted { section: :additional, need: :optional(0), records: mine.records(:additional)[..1] },
@@ -269,24 +263,24 @@ test "it's still truncated if neither fits, and still brief if it can be" {
 }
 
 test "the full reply that stands in for a brief one leaves the spare bytes free" {
-  (mine, query) = (lending_referral(700), asking("www.sub.example.com"))
-  whole = mine.reply_to(query, :tcp, 27_909, spare: 100, brief: true)
+  (mine, asked) = (lending_referral(700), query([], "www.sub.example.com"))
+  whole = mine.reply_to(asked, :tcp, 27_909, spare: 100, brief: true)
   expect whole.message.bytes()[2..] == mine.bytes()[2..] and whole.left_out == []
   expect whole.message.bytes().size == 27_809 and whole.message.limit() == 27_909
 
-  cut = mine.reply_to(query, :tcp, 27_909, spare: 101, brief: true)
+  cut = mine.reply_to(asked, :tcp, 27_909, spare: 101, brief: true)
   expect cut.message.bytes().size == 37 and cut.message.flags() == 0x8380 and cut.left_out.size == 4
 }
 
 test "it keeps the other extras too, if they fit" {
   var mine = lending_referral(700)
   expect mine.add(:additional, [filler(100)], :optional(-1)) == []
-  query = asking("www.sub.example.com")
-  whole = mine.reply_to(query, :tcp, 27_920, brief: true)
+  asked = query([], "www.sub.example.com")
+  whole = mine.reply_to(asked, :tcp, 27_920, brief: true)
   expect whole.message.bytes()[2..] == mine.bytes()[2..] and whole.left_out == []
   expect whole.message.bytes().size == 27_920
 
-  tight = mine.reply_to(query, :tcp, 27_919, brief: true)
+  tight = mine.reply_to(asked, :tcp, 27_919, brief: true)
   expect tight.message.bytes().size == 27_809 and tight.message.flags() == 0x8180
   expect tight.left_out
     == [Omitted { section: :additional, need: :optional(-1), records: [filler(100)] }]
@@ -308,7 +302,7 @@ test "as the room shrinks, a brief reply gives way to the full one, and that to 
     (each(16_608, 16_495), 16_495, 0x8180, 0),
     (16_494, 33, 0x8380, 2),
   )
-  reply = mine.reply_to(asking("www.example.com"), :tcp, largest, brief: true)
+  reply = mine.reply_to(query(), :tcp, largest, brief: true)
   expect reply.message.bytes().size == size and reply.message.flags() == flags
   expect reply.left_out == groups[..missing]
 }

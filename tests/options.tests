@@ -1,10 +1,7 @@
 // Which of my OPT's options a client gets.
 
 import backnames { Message, NoRoom, Omitted }
-import codec
-import ./samples { address, opt, received, www }
-
-fn hex(text: Str) -> List<u8> { codec.from_hex(text.replace(" ", "")) else panic("bad hex") }
+import ./samples { address, answer_with, hex, opt, query, www }
 
 fn subnet() -> List<u8> { hex("0008 0007 0001 18 18 c63364") }
 
@@ -17,24 +14,14 @@ fn asked_subnet() -> List<u8> { hex("0008 0007 0001 18 00 c63364") }
 
 fn asked_cookie() -> List<u8> { hex("000a 0008" + "aa".repeat(8)) }
 
-fn answer_with(options: [u8]) -> Message {
-  received([address(www)], [], [opt(options: options)], www)
-}
-
-fn tailored() -> Message { answer_with(subnet() + error() + cookie()) }
-
-fn query_with(options: [u8], size: u16 = 1232) -> Message {
-  var query = received([], [], [opt(size, options: options)], www, flags: 0x0100)
-  query.set_id(9)
-  query
-}
+fn tailored() -> Message { answer_with([opt(options: subnet() + error() + cookie())]) }
 
 fn cut_short(bytes: [u8]) -> List<u8> { bytes[..bytes.size - 1] }
 
 test "a client isn't sent another's subnet and cookie, or told, and my message stays as it was" {
   mine = tailored()
   options = each(hex("0008 0007 0001 18 00 cb0071 000a 0008" + "bb".repeat(8)), List<u8>())
-  reply = mine.reply_to(query_with(options), :udp, 1232, brief: each(false, true))
+  reply = mine.reply_to(query([opt(options: options)]), :udp, 1232, brief: each(false, true))
   expect reply.message.bytes().size == 66 and reply.message.flags() == 0x8180
   expect reply.message.records(:additional) == [opt(options: error())] and reply.left_out == []
   expect mine.bytes().size == 105 and mine.bytes() == tailored().bytes()
@@ -47,39 +34,40 @@ test "the options that agree with the query's stay, with my bytes and in my orde
     (asked_subnet(), subnet() + error(), 77),
     (cut_short(asked_cookie()), error(), 66),
   )
-  reply = tailored().reply_to(query_with(asked), :udp, 1232).message
+  reply = tailored().reply_to(query([opt(options: asked)]), :udp, 1232).message
   expect reply.records(:additional) == [opt(options: kept)] and reply.bytes().size == size
 }
 
 test "last bytes of my own that aren't a whole option are taken out" {
-  mine = answer_with(cut_short(subnet() + error() + cookie()))
-  reply = mine.reply_to(query_with(asked_cookie() + asked_subnet()), :udp, 1232).message
+  mine = answer_with([opt(options: cut_short(subnet() + error() + cookie()))])
+  reply = mine.reply_to(query([opt(options: asked_cookie() + asked_subnet())]), :udp, 1232).message
   expect reply.records(:additional) == [opt(options: subnet() + error())]
   expect reply.bytes().size == 77
 }
 
 test "the options that are taken out need no room" {
-  query = query_with([], 512)
-  whole = tailored().reply_to(query, :udp, 1232, spare: 446)
-  expect whole.message.bytes() == tailored().reply_to(query, :udp, 1232).message.bytes()
+  asked = query([opt(512)])
+  whole = tailored().reply_to(asked, :udp, 1232, spare: 446)
+  expect whole.message.bytes() == tailored().reply_to(asked, :udp, 1232).message.bytes()
   expect whole.message.bytes().size == 66 and whole.left_out == []
 
-  cut = tailored().reply_to(query, :udp, 1232, spare: 447)
+  cut = tailored().reply_to(asked, :udp, 1232, spare: 447)
   expect cut.message.bytes().size == 50 and cut.message.flags() == 0x8380
   expect cut.message.records(:additional) == [opt(options: error())]
   expect cut.left_out == [Omitted { section: :answer, need: :required, records: [address(www)] }]
-  expect tailored().reply_to(query, :udp, 1232, spare: 463) fails NoRoom { needed: 513, limit: 512 }
+  expect tailored().reply_to(asked, :udp, 1232, spare: 463) fails NoRoom { needed: 513, limit: 512 }
 }
 
 test "nor are they in the report of an optional OPT that had no room" {
   var mine = tailored()
   mine.set_need(:additional, 0, :optional(0))
-  expect mine.reply_to(query_with([], 512), :udp, 1232, spare: 447).left_out
+  expect mine.reply_to(query([opt(512)]), :udp, 1232, spare: 447).left_out
     == [Omitted { section: :additional, need: :optional(0), records: [opt(options: error())] }]
 }
 
 test "an option that one reply loses doesn't come back in that reply's own replies" {
-  (both, one) = (query_with(asked_cookie() + asked_subnet()), query_with(asked_subnet()))
+  (both, one) =
+    (query([opt(options: asked_cookie() + asked_subnet())]), query([opt(options: asked_subnet())]))
   first = tailored().reply_to(both, :udp, 1232)
   expect first.message.bytes().size == 105 and first.left_out == []
 
@@ -94,8 +82,8 @@ test "an option that one reply loses doesn't come back in that reply's own repli
 test "each option of each of my OPTs is judged alone, and one that's too short never agrees" {
   short = hex("000a 0007" + "aa".repeat(7))
   opts = [opt(1232, 0x8000, cookie() + short + cookie()), opt(4096, 0, subnet() + error())]
-  mine = received([address(www)], [], opts, www)
-  reply = mine.reply_to(query_with(short + asked_cookie()), :udp, 1232)
+  mine = answer_with(opts)
+  reply = mine.reply_to(query([opt(options: short + asked_cookie())]), :udp, 1232)
   expect reply.message.bytes().size == 133 and reply.left_out == []
   expect reply.message.records(:additional)
     == [opt(1232, 0x8000, cookie() + cookie()), opt(4096, 0, error())]

@@ -1,12 +1,9 @@
 import backnames { Malformed, Message, Name, NoRoom, Question, Record, Section }
-import codec
 import random
 import backnames/kinds
-import ./samples { address, alias }
+import ./samples { address, alias, hex }
 
-fn parse_hex(hex: Str) -> Message {
-  Message.parse(codec.from_hex(hex.replace(" ", "")) else fail Malformed.truncated(0))
-}
+fn parsed(text: Str) -> Message { Message.parse(hex(text)) }
 
 // A header for one question and one answer, and then a question for "w.ex". The answer is at
 // byte 22.
@@ -14,26 +11,26 @@ const start = "1234 8180 0001 0001 0000 0000  0177 026578 00 0001 0001"
 const address_rest = "0001 0001 0000003c 0004 c0000201"
 
 test "a packet's header, question and records are read" {
-  message = parse_hex("{start}  c00c 0005 0001 0000003c 0004 0163 c00e")
+  message = parsed("{start}  c00c 0005 0001 0000003c 0004 0163 c00e")
   expect (message.id(), message.flags(), message.limit()) == (0x1234, 0x8180, 65_535)
   expect message.questions() == [Question { name: Name("w.ex"), kind: kinds.a }]
   expect message.records(:answer) == [alias("w.ex", "c.ex")]
 }
 
 test "names that were spelled out come to be shared" {
-  message = parse_hex("{start}  0177 026578 00 {address_rest}")
-  expect message.bytes() == parse_hex("{start}  c00c {address_rest}").bytes()
+  message = parsed("{start}  0177 026578 00 {address_rest}")
+  expect message.bytes() == parsed("{start}  c00c {address_rest}").bytes()
   expect message.bytes().size == 38
 }
 
 test "a pointer may lead to a final zero, or to another pointer" {
-  expect parse_hex("{start}  0161 c011 {address_rest}").records(:answer) == [address("a")]
-  expect parse_hex("{start}  c00c 0005 0001 0000003c 0002 c016").records(:answer)
+  expect parsed("{start}  0161 c011 {address_rest}").records(:answer) == [address("a")]
+  expect parsed("{start}  c00c 0005 0001 0000003c 0002 c016").records(:answer)
     == [alias("w.ex", "w.ex")]
 }
 
 test "pointers in a newer type's data, and into it, survive an edit" {
-  var message = parse_hex(
+  var message = parsed(
     "0000 0000 0000 0003 0000 0000  026578 00 {address_rest}"
       + "c00c 0021 0001 0000003c 000a 000000000000 0173 c00c"
       + "c030 {address_rest}"
@@ -46,34 +43,34 @@ test "pointers in a newer type's data, and into it, survive an edit" {
 test "a pointer to anything but an earlier name's part is refused" {
   // The header, the middle of a label, the question's type, its own label, itself, and onward.
   target = each("c000", "c00d", "c012", "c016", "c018", "c01a", "ffff")
-  expect parse_hex("{start}  0161 {target} {address_rest}") fails Malformed.bad_pointer(24)
+  expect parsed("{start}  0161 {target} {address_rest}") fails Malformed.bad_pointer(24)
 }
 
 test "other damage is refused, with its offset" {
-  expect parse_hex("1234 8180 0000 0000 0000 00") fails Malformed.truncated(0)
-  expect parse_hex(start) fails Malformed.truncated(22)
-  expect parse_hex("{start}  c0") fails Malformed.truncated(22)
-  expect parse_hex("{start}  c00c 0001") fails Malformed.truncated(24)
-  expect parse_hex("{start}  c00c 0001 0001 0000003c 0004 c0") fails Malformed.truncated(34)
-  expect parse_hex("{start}  {each("40", "bf")}00 {address_rest}") fails Malformed.bad_label(22)
-  expect parse_hex("{start}  c00c {address_rest} 00") fails Malformed.trailing_bytes(38)
-  expect parse_hex("{start}  c00c 000f 0001 0000003c 0002 000a") fails Malformed.bad_data(34)
-  expect parse_hex("{start}  c00c 0005 0001 0000003c 0003 c00c00") fails Malformed.bad_data(34)
+  expect parsed("1234 8180 0000 0000 0000 00") fails Malformed.truncated(0)
+  expect parsed(start) fails Malformed.truncated(22)
+  expect parsed("{start}  c0") fails Malformed.truncated(22)
+  expect parsed("{start}  c00c 0001") fails Malformed.truncated(24)
+  expect parsed("{start}  c00c 0001 0001 0000003c 0004 c0") fails Malformed.truncated(34)
+  expect parsed("{start}  {each("40", "bf")}00 {address_rest}") fails Malformed.bad_label(22)
+  expect parsed("{start}  c00c {address_rest} 00") fails Malformed.trailing_bytes(38)
+  expect parsed("{start}  c00c 000f 0001 0000003c 0002 000a") fails Malformed.bad_data(34)
+  expect parsed("{start}  c00c 0005 0001 0000003c 0003 c00c00") fails Malformed.bad_data(34)
 
   // The name would end if it could run past its record's data.
-  expect parse_hex("{start}  c00c 0005 0001 0000003c 0002 0163 00") fails Malformed.truncated(34)
+  expect parsed("{start}  c00c 0005 0001 0000003c 0002 0163 00") fails Malformed.truncated(34)
 }
 
 test "a name has up to 255 bytes, counting what it points to" {
   labels = "0161".repeat(123)
-  expect parse_hex("{start}  {labels} 026161 c00c {address_rest}") succeeds
-  expect parse_hex("{start}  {labels} 03616161 c00c {address_rest}") fails Malformed.long_name(22)
+  expect parsed("{start}  {labels} 026161 c00c {address_rest}") succeeds
+  expect parsed("{start}  {labels} 03616161 c00c {address_rest}") fails Malformed.long_name(22)
 }
 
 test "a packet that would be too large without its improper pointers is refused" {
   service = "c00c 0021 0001 00000000 0008 000000000000 c00c".repeat(300)
   packet = "0000 0000 0001 012c 0000 0000 {"0161".repeat(127)} 00 0001 0001 {service}"
-  expect parse_hex(packet) fails NoRoom { needed: 82_171, limit: 65_535 }
+  expect parsed(packet) fails NoRoom { needed: 82_171, limit: 65_535 }
   expect Message.parse(List.filled(65_536, u8(0))) fails NoRoom { needed: 65_536, limit: 65_535 }
 }
 
@@ -93,7 +90,7 @@ test "every type that has names keeps them when their ending is removed" {
     (66, 5, 1, 0),
   )
   data = "00".repeat(before) + "c00c".repeat(count) + "c0".repeat(after)
-  var message = parse_hex(
+  var message = parsed(
     "0000 0000 0000 0002 0000 0000  026578 00 {address_rest}"
       + "00 {kind.hex(4)} 0001 00000000 {(data.size / 2).hex(4)} {data}"
   )
@@ -111,7 +108,7 @@ fn all_records(message: Message) -> List<List<Record>> {
 }
 
 test "a damaged packet is refused, or else can be edited like any other" (seed: u64) {
-  sample = parse_hex(
+  sample = parsed(
     "1234 8180 0001 0002 0001 0003  0177 026578 00 0001 0001"
       + "c00c 0005 0001 0000003c 0004 0143 c00e"
       + "c022 000f 0001 0000003c 0006 000a 016d c022"

@@ -2,21 +2,12 @@ import backnames {
   BadQuery, LeftOut, Message, Name, Need, NoRoom, Omitted, Question, Record, Section, Transport,
 }
 import backnames/kinds
-import ./samples { address, asking, filler, full, opt, received, www, www_addresses }
+import ./samples {
+  address, answer_with, asking, filler, full, opt, query, query_of, received, www, www_addresses,
+}
 
 // An answer of 684 bytes, none of which is optional.
 fn big() -> Message { received(www_addresses(40), [], [opt()], www) }
-
-fn query_of(questions: [Question], additional: [Record]) -> Message {
-  var query = Message(9, 0x0100, 65_535)
-  for question in questions { expect query.add_question(question) == [] }
-  expect query.add(:additional, additional, :required) == []
-  Message.parse(query.bytes())
-}
-
-fn query(additional: [Record], name: Str = www, kind: u16 = kinds.a, class: u16 = 1) -> Message {
-  query_of([Question { name: Name(name), kind, class }], additional)
-}
 
 fn each_omitted(need: Need, records: [Record]) -> List<Omitted> {
   records.map(record => Omitted { section: :additional, need, records: [record] })
@@ -59,7 +50,7 @@ test "by UDP the size is the smaller of mine and the client's, and by TCP it's m
 }
 
 test "a query's OPT only counts in its additional section" {
-  var asked = query([])
+  var asked = query()
   expect asked.add(each(Section.answer, Section.authority), [opt(4096), opt(4096)], :required) == []
   expect asking(www).reply_to(asked, :udp, 1232).message.limit() == 512
 }
@@ -91,7 +82,7 @@ test "a reply keeps my groups and their needs, and a group that's added to it is
   expect mine.add(:additional, [address("a"), address("b")], :optional(7)) == []
   expect mine.insert(:additional, 1, [address("c")], :optional(7)) == []
 
-  var reply = mine.reply_to(query([]), :udp, 1232).message
+  var reply = mine.reply_to(query(), :udp, 1232).message
   expect reply.add(:additional, [address("d")], :optional(7)) == []
   expect reply.need(:additional, 2) == :optional(7) and reply.remove_group(:additional, 0) == []
   expect reply.records(:additional) == [address("c"), address("d")]
@@ -126,7 +117,7 @@ test "a query with two OPT records is refused, even by TCP" {
 }
 
 test "a client that sent no OPT gets none, and isn't told" {
-  reply = full().reply_to(query([]), :tcp, each(785, 65_535))
+  reply = full().reply_to(query(), :tcp, each(785, 65_535))
   expect reply.left_out == [] and reply.message.bytes().size == 785
   expect reply.message.flags() == 0x8180
   expect reply.message.records(:additional) == full().records(:additional)[..13]
@@ -143,17 +134,17 @@ test "taking my OPT records out leaves the rest of their groups, and those in ot
   expect mine.add(:answer, [opt(ttl: 0x0100_0000)], :required) == []
   expect mine.add(:additional, [opt(), address("a"), opt(), address("b")], :optional(3)) == []
 
-  reply = mine.reply_to(query([]), :udp, 1232)
+  reply = mine.reply_to(query(), :udp, 1232)
   expect reply.left_out == [] and reply.message.flags() == 0x8180
   expect reply.message.records(:answer) == mine.records(:answer)
   expect reply.message.records(:additional) == [address("a"), address("b")]
-  expect mine.reply_to(query([]), :udp, 60).left_out
+  expect mine.reply_to(query(), :udp, 60).left_out
     == [Omitted { section: :additional, need: :optional(3), records: [address("a"), address("b")] }]
 }
 
 test "an extended response code becomes SERVFAIL for a client that can't be told it" {
   mine = received([], [], [opt(ttl: 0x0100_0000)], www, flags: 0x8187)
-  plain = mine.reply_to(query([]), :udp, 1232).message
+  plain = mine.reply_to(query(), :udp, 1232).message
   expect plain.bytes().size == 33 and plain.flags() == 0x8182
 
   extended = mine.reply_to(query([opt(1232)]), :udp, 1232).message
@@ -171,7 +162,7 @@ test "an optional OPT that has no room is reported, and its extended response co
 test "only the top byte of an OPT's time to live is a response code, in any of my OPT records" {
   bit = each(0..32)
   mine = received([], [], [opt(), opt(ttl: u32(1) << bit), opt()], www, flags: 0xffff)
-  expect mine.reply_to(query([]), :udp, 1232).message.flags()
+  expect mine.reply_to(query(), :udp, 1232).message.flags()
     == if bit >= 24 { 0xfff2 } else { 0xffff }
 }
 
@@ -230,7 +221,7 @@ test "a truncated reply keeps a required OPT's whole group, and no other" {
     == [answer] + each_omitted(:optional(9), [opt(1)]) + each_omitted(:optional(-1), [address("c")])
 
   // Without its OPT, that group has no reason to stay.
-  plain = mine.reply_to(query([]), :udp, 1232)
+  plain = mine.reply_to(query(), :udp, 1232)
   expect plain.message.bytes().size == 33
   expect plain.left_out
     == [
@@ -241,7 +232,7 @@ test "a truncated reply keeps a required OPT's whole group, and no other" {
 
 test "a truncated reply can be SERVFAIL too" {
   mine = received(www_addresses(40), [], [opt(ttl: 0x0100_0000)], www, flags: 0x8187)
-  expect mine.reply_to(query([]), :udp, 1232).message.flags() == 0x8382
+  expect mine.reply_to(query(), :udp, 1232).message.flags() == 0x8382
 }
 
 test "my own TC flag stays set, and doesn't cost any records" {
@@ -272,7 +263,7 @@ test "a brief reply has the answer and the OPT, of any need, and my message stay
 
 test "a reply is as brief by TCP, and for a client that sent no OPT" {
   (transport, largest) = each((Transport.udp, 1232), (Transport.tcp, 65_535))
-  reply = full().reply_to(query([]), transport, largest, brief: true)
+  reply = full().reply_to(query(), transport, largest, brief: true)
   expect reply.message.bytes().size == 353 and reply.message.flags() == 0x8180
   expect reply.left_out == extras()
 }
@@ -306,12 +297,12 @@ test "an extra takes no room from a brief reply's answer, even if it's more impo
   expect mine.add(:answer, www_addresses(20), :optional(0)) == []
   expect mine.add(:additional, [text], :optional(5)) == []
 
-  usual = mine.reply_to(query([]), :udp, 1232)
+  usual = mine.reply_to(query(), :udp, 1232)
   expect usual.message.bytes().size == 245 and usual.message.records(:additional) == [text]
   expect usual.left_out
     == [Omitted { section: :answer, need: :optional(0), records: www_addresses(20) }]
 
-  brief = mine.reply_to(query([]), :udp, 1232, brief: true)
+  brief = mine.reply_to(query(), :udp, 1232, brief: true)
   expect brief.message.bytes().size == 353 and brief.message.records(:answer) == www_addresses(20)
   expect brief.left_out == each_omitted(:optional(5), [text])
 }
@@ -327,7 +318,7 @@ test "with no extras a brief reply is whole, and a bad query is still refused" {
 test "a brief referral keeps its name servers and their glue" {
   servers = ["n.example.com", "n.other"].map(host => Record.ns(Name("example.com"), 60, Name(host)))
   mine = received([], servers, [address("n.other"), address("n.example.com")], www)
-  reply = mine.reply_to(query([]), :udp, 1232, brief: true)
+  reply = mine.reply_to(query(), :udp, 1232, brief: true)
   expect reply.message.flags() == 0x8180 and reply.message.records(:authority) == servers
   expect reply.message.records(:additional) == [address("n.example.com")]
   expect reply.left_out == each_omitted(:optional(0), [address("n.other")])
@@ -342,17 +333,17 @@ test "a brief reply keeps an OPT's whole group, unless the OPT is misplaced or t
   reply = mine.reply_to(query([opt()]), :udp, 1232, brief: true)
   expect reply.message.records(:additional) == mine.records(:additional)
   expect reply.left_out == [misplaced]
-  expect mine.reply_to(query([]), :udp, 1232, brief: true).left_out == [
+  expect mine.reply_to(query(), :udp, 1232, brief: true).left_out == [
     misplaced,
     Omitted { section: :additional, need: :optional(3), records: [address("a"), address("b")] },
   ]
 }
 
 test "an optional group whose OPT is taken out is an extra" {
-  var mine = received([address(www)], [], [], www)
+  var mine = answer_with([])
   expect mine.add(:additional, [opt(), address("ns.example.com")], :optional(0)) == []
 
-  plain = mine.reply_to(query([]), :udp, 1232, brief: true)
+  plain = mine.reply_to(query(), :udp, 1232, brief: true)
   expect plain.message.bytes().size == 49
   expect plain.left_out == each_omitted(:optional(0), [address("ns.example.com")])
 
@@ -380,20 +371,20 @@ test "the extras and the groups that had no room are reported in one order" {
 test "an edit and a reply report the same groups in the same order, even one that's split" {
   server = Record.ns(Name("example.com"), 60, Name("ns.example.com"))
   (pair, last) = ([address("a.example.com"), address("b.example.com")], address("c.example.com"))
-  var mine = received([address(www)], [], [], www)
+  var mine = answer_with([])
   expect mine.add(:authority, [server], :optional(-1)) == []
   expect mine.add(:additional, pair, :optional(-5)) == []
   expect mine.insert(:additional, 1, [filler(100)], :optional(7)) == []
   expect mine.add(:additional, [last], :optional(-9)) == [] and mine.bytes().size == 231
 
-  reply = mine.reply_to(query([]), :udp, 90)
+  reply = mine.reply_to(query(), :udp, 90)
   expect reply.message.bytes().size == 84
   expect reply.left_out == [
     Omitted { section: :additional, need: :optional(-5), records: pair },
     Omitted { section: :additional, need: :optional(7), records: [filler(100)] },
   ]
 
-  brief = mine.reply_to(query([]), :udp, 90, brief: true)
+  brief = mine.reply_to(query(), :udp, 90, brief: true)
   expect brief.message.bytes().size == 49
   expect brief.left_out
     == [Omitted { section: :authority, need: :optional(-1), records: [server] }]

@@ -1,7 +1,11 @@
 // Short ways to make records and messages for the other tests.
 
 import backnames { Limit, Message, Name, Question, Record }
+import codec
 import backnames/kinds
+
+// Decodes hex, which may have spaces in it.
+pub fn hex(text: Str) -> List<u8> { codec.from_hex(text.replace(" ", "")) else panic("bad hex") }
 
 pub fn address(owner: Str, host: u8 = 1) -> Record { Record.a(Name(owner), 60, [192, 0, 2, host]) }
 
@@ -37,6 +41,11 @@ pub const www = "www.example.com"
 
 pub fn www_addresses(count: u8) -> List<Record> { List.filled_by(count, i => address(www, u8(i))) }
 
+// An answer of 49 bytes with one address, and then these additional records.
+pub fn answer_with(additional: [Record]) -> Message {
+  received([address(www)], [], additional, www)
+}
+
 // An answer of 796 bytes, with 20 addresses, 13 name servers, an address for each, and an OPT.
 pub fn full(kind: u16 = kinds.a, flags: u16 = 0x8180) -> Message {
   hosts = List.filled_by(13, i => "{Char(u8('a' + i))}.gtld-servers.net")
@@ -44,8 +53,27 @@ pub fn full(kind: u16 = kinds.a, flags: u16 = 0x8180) -> Message {
   received(www_addresses(20), servers, hosts.map(host => address(host)) + [opt()], www, kind, flags)
 }
 
+// A message to build on, which has just one question.
 pub fn asking(name: Str, limit: Limit = 512) -> Message {
   var message = Message(0x1234, 0x8180, limit)
   expect message.add_question(Question { name: Name(name), kind: kinds.a }) == []
   message
+}
+
+// Returns a client's query as a relay would get it. Its id is 9.
+pub fn query_of(questions: [Question], additional: [Record] = []) -> Message {
+  var message = Message(9, 0x0100, 65_535)
+  for question in questions { expect message.add_question(question) == [] }
+  expect message.add(:additional, additional, :required) == []
+  Message.parse(message.bytes())
+}
+
+// The same, with one question.
+pub fn query(
+  additional: [Record] = [],
+  name: Str = www,
+  kind: u16 = kinds.a,
+  class: u16 = 1,
+) -> Message {
+  query_of([Question { name: Name(name), kind, class }], additional)
 }
