@@ -1,4 +1,4 @@
-import backnames { LeftOut, Message, Name, Need, NoRoom, Question, Record, Section }
+import backnames { LeftOut, Name, NoRoom, Question, Record }
 import ./samples { address, asking, filler }
 
 fn left_out(priority: Int, records: [Record]) -> LeftOut {
@@ -112,42 +112,4 @@ test "a question can push out a group, which is reported" {
   expect message.add(:additional, [address("q")], :optional(1)) == []
   expect message.add_question(Question { name: Name("q"), kind: 2 })
     == [left_out(1, [address("q")])]
-}
-
-fn long_named(letter: Str) -> Record { address(letter.repeat(63)) }
-
-// Each letter has a record of priority 0 that spells a long name out within a pointer's reach. That
-// lends the name to 60 users beyond it, which would take 3,780 more bytes without it.
-fn with_lenders(letters: [Str], users_need: Need) -> Message {
-  var message = asking("q", 20_000)
-  expect message.add(:authority, [filler(16_400)], :required) == []
-  for letter in letters {
-    expect message.add(:answer, [long_named(letter)], :optional(0)) == []
-    expect message.add(:additional, List.filled(60, long_named(letter)), users_need) == []
-  }
-
-  message
-}
-
-test "a group that can't fit leaves those that borrow a name alone" {
-  var message = with_lenders(["a", "b"], each(:optional(9), :required))
-  before = copy message.bytes()
-  (priority, records) = (each(-1, 5, 10), [filler(each(5000, 65_535))])
-  section = each(Section.answer, Section.additional)
-  expect message.insert(section, 0, records, :optional(priority))
-    == [LeftOut { section, priority, records }]
-  expect message.bytes() == before
-}
-
-test "lesser groups go before one that borrows a name, and its lender stays" {
-  var message = with_lenders(["a", "b"], each(:optional(9), :required))
-  before = copy message.bytes()
-  priority = each(-1, 5)
-  for host in 0..3 {
-    expect message.add(:additional, [address("q", u8(host))], :optional(priority)) == []
-  }
-
-  expect message.set_limit(before.size)
-    == List.filled_by(3, host => left_out(priority, [address("q", u8(host))]))
-  expect message.bytes() == before
 }

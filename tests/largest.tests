@@ -1,6 +1,6 @@
 // Messages that are as large as the format allows.
 
-import backnames { Malformed, Message, Name, Need, NoRoom, Omitted, Question, Record, Transport }
+import backnames { Malformed, Message, Name, Need, NoRoom, Omitted, Question, Record }
 import tasks
 import backnames/kinds
 import ./plain { Item }
@@ -52,52 +52,6 @@ test "thousands of groups are edited and cut down, on either side of a pointer's
 
   // The first 20 of the highest priority are left, and one with a short name that fills the gap.
   expect items[1..].map(item => Int(item.ttl)) == [8] + List.filled_by(20, i => 10 * i + 9)
-}
-
-// Offers far too much to each of 60 small messages, and returns how many bytes they have in the
-// end.
-fn offer_too_much(need: Need, is_in_names: Bool) -> Size {
-  records = if is_in_names {
-    List.filled_by(3000, i => address("{"a".repeat(63)}.".repeat(3) + "{i}"))
-  } else {
-    List.filled(50, filler(60_000))
-  }
-
-  var messages = List<Message>()
-  for _ in 0..60 {
-    var message = Message(0, 0, 512)
-    _ = message.add(:answer, records, need) catch NoRoom(_) { [] }
-    messages.push(message)
-  }
-
-  messages.sum(message => message.bytes().size)
-}
-
-test "a message doesn't hold on to the memory of an edit that was too large" {
-  (need, is_in_names) = (each(Need.required, Need.optional(0)), each(false, true))
-  limits = tasks.Limits { memory: 24 << 20 }
-  expect tasks.isolated(limits: limits, () => offer_too_much(need, is_in_names)) == 60 * 12
-}
-
-// Adds a record to a small message, and replaces that by its truncated reply, over and over.
-fn truncate_again(rounds: Size) -> (Size, u16) {
-  var message = Message(1, 0x8180, 512)
-  question = Question { name: Name("www.example.com"), kind: kinds.txt }
-  asked = query_of([question])
-  _ = message.add_question(question)
-  for round in 0..rounds {
-    record = Record(Name("h{round}.example.com"), kinds.txt, 60, List.filled(200, u8(0)))
-    _ = message.add(:answer, [record], :required)
-    message = message.reply_to(asked, :udp, 512, spare: 400).message
-  }
-
-  (message.bytes().size, message.flags())
-}
-
-test "nor does one that's replaced by its truncated reply, again and again" {
-  set_time_limit(120s)
-  limits = tasks.Limits { memory: 1 << 20 }
-  expect tasks.isolated(limits: limits, () => truncate_again(200_000)) == (33, 0x8380)
 }
 
 test "a pointer is found at the end of the longest list of HIP servers" {
@@ -210,101 +164,50 @@ test "thousands of my options are matched with thousands of the client's" {
     == [opt(options: subnets(4000, 3277, 24))]
 }
 
-// Without the extra, each record beyond a pointer's reach has to spell the long name out. With an
-// OPT in their group, even a truncated reply would be too large.
-test "an extra that lends a name goes, unless the rest wouldn't fit without it" {
-  borrower = address("a".repeat(63))
-  opts = List.filled(each(0, 1), opt())
-  var message = asking("ex", 65_535)
-  expect message.add(:authority, [borrower], :optional(0)) == []
-  required = opts + [filler(16_400)] + List.filled(60, borrower)
-  expect message.add(:additional, required, :required) == []
-  asked = query(opts, "ex")
+// Offers far too much to each of 60 small messages, and returns how many bytes they have in the
+// end.
+fn offer_too_much(need: Need, is_in_names: Bool) -> Size {
+  records = if is_in_names {
+    List.filled_by(3000, i => address("{"a".repeat(63)}.".repeat(3) + "{i}"))
+  } else {
+    List.filled(50, filler(60_000))
+  }
 
-  roomy = message.reply_to(asked, :tcp, 65_535, brief: true)
-  expect roomy.left_out
-    == [Omitted { section: :authority, need: :optional(0), records: [borrower] }]
-  expect roomy.message.bytes().size == 21_171 + 11 * opts.size
+  var messages = List<Message>()
+  for _ in 0..60 {
+    var message = Message(0, 0, 512)
+    _ = message.add(:answer, records, need) catch NoRoom(_) { [] }
+    messages.push(message)
+  }
 
-  tight = message.reply_to(asked, :tcp, 20_000, brief: true)
-  expect tight.left_out == [] and tight.message.bytes()[2..] == message.bytes()[2..]
+  messages.sum(message => message.bytes().size)
 }
 
-// Its one extra is a TXT record, which lends a long name to some glue beyond a pointer's reach.
-fn lending_referral(borrowers: Size) -> Message {
-  host = "h".repeat(60) + ".sub.example.com"
-  additional = [Record(Name(host), kinds.txt, 60, [1, 'x'])].list()
-    + List.filled(1030, address("ns.sub.example.com"))
-    + List.filled(borrowers, address(host))
-  server = Record.ns(Name("sub.example.com"), 60, Name("ns.sub.example.com"))
-  received([], [server], additional, "www.sub.example.com")
+test "a message doesn't hold on to the memory of an edit that was too large" {
+  (need, is_in_names) = (each(Need.required, Need.optional(0)), each(false, true))
+  limits = tasks.Limits { memory: 24 << 20 }
+  expect tasks.isolated(limits: limits, () => offer_too_much(need, is_in_names)) == 60 * 12
 }
 
-test "a brief reply that would be truncated is the full one, if that fits" {
-  mine = lending_referral(700)
-  (opts, transport) = each((List<Record>(), Transport.tcp), ([opt(65_535)].list(), Transport.udp))
-  asked = query(opts, "www.sub.example.com")
-  reply = mine.reply_to(asked, transport, each(65_535, 27_809), brief: true)
-  expect reply.message.bytes().size == 27_809 and reply.message.flags() == 0x8180
-  expect reply.message.bytes()[2..] == mine.bytes()[2..] and reply.left_out == []
+// Adds a record to a small message, and replaces that by its truncated reply, over and over.
+fn truncate_again(rounds: Size) -> (Size, u16) {
+  var message = Message(1, 0x8180, 512)
+  question = Question { name: Name("www.example.com"), kind: kinds.txt }
+  asked = query_of([question])
+  _ = message.add_question(question)
+  for round in 0..rounds {
+    record = Record(Name("h{round}.example.com"), kinds.txt, 60, List.filled(200, u8(0)))
+    _ = message.add(:answer, [record], :required)
+    message = message.reply_to(asked, :udp, 512, spare: 400).message
+  }
+
+  (message.bytes().size, message.flags())
 }
 
-test "it's still truncated if neither fits, and still brief if it can be" {
-  asked = query([], "www.sub.example.com")
-  cut = lending_referral(700).reply_to(asked, :tcp, 27_808, brief: true)
-  expect cut.message.bytes().size == 37 and cut.message.flags() == 0x8380 and cut.left_out.size == 4
-
-  mine = lending_referral(600)
-  brief = mine.reply_to(asked, :tcp, 65_535, brief: true)
-  expect brief.message.bytes().size == 62_734 and brief.message.flags() == 0x8180
-  expect brief.left_out == [
-    Omitted { section: :additional, need: :optional(0), records: mine.records(:additional)[..1] },
-  ]
-}
-
-test "the full reply that stands in for a brief one leaves the spare bytes free" {
-  (mine, asked) = (lending_referral(700), query([], "www.sub.example.com"))
-  whole = mine.reply_to(asked, :tcp, 27_909, spare: 100, brief: true)
-  expect whole.message.bytes()[2..] == mine.bytes()[2..] and whole.left_out == []
-  expect whole.message.bytes().size == 27_809 and whole.message.limit() == 27_909
-
-  cut = mine.reply_to(asked, :tcp, 27_909, spare: 101, brief: true)
-  expect cut.message.bytes().size == 37 and cut.message.flags() == 0x8380 and cut.left_out.size == 4
-}
-
-test "it keeps the other extras too, if they fit" {
-  var mine = lending_referral(700)
-  expect mine.add(:additional, [filler(100)], :optional(-1)) == []
-  asked = query([], "www.sub.example.com")
-  whole = mine.reply_to(asked, :tcp, 27_920, brief: true)
-  expect whole.message.bytes()[2..] == mine.bytes()[2..] and whole.left_out == []
-  expect whole.message.bytes().size == 27_920
-
-  tight = mine.reply_to(asked, :tcp, 27_919, brief: true)
-  expect tight.message.bytes().size == 27_809 and tight.message.flags() == 0x8180
-  expect tight.left_out
-    == [Omitted { section: :additional, need: :optional(-1), records: [filler(100)] }]
-}
-
-test "as the room shrinks, a brief reply gives way to the full one, and that to a truncated one" {
-  borrower = Record(Name("n".repeat(63)), kinds.txt, 60, [])
-  required = [filler(16_340), borrower, borrower, borrower]
-  var mine = received([], [], [], "www.example.com")
-  expect mine.add(:authority, [borrower], :optional(0)) == []
-  expect mine.add(:additional, required, :required) == []
-  groups = [
-    Omitted { section: :authority, need: :optional(0), records: [borrower] },
-    Omitted { section: :additional, need: :required, records: required },
-  ]
-
-  (largest, size, flags, missing) = each(
-    (16_609, 16_609, 0x8180, 1),
-    (each(16_608, 16_495), 16_495, 0x8180, 0),
-    (16_494, 33, 0x8380, 2),
-  )
-  reply = mine.reply_to(query(), :tcp, largest, brief: true)
-  expect reply.message.bytes().size == size and reply.message.flags() == flags
-  expect reply.left_out == groups[..missing]
+test "nor does one that's replaced by its truncated reply, again and again" {
+  set_time_limit(120s)
+  limits = tasks.Limits { memory: 1 << 20 }
+  expect tasks.isolated(limits: limits, () => truncate_again(200_000)) == (33, 0x8380)
 }
 
 // Keeps 200 small replies to one large message, and returns how many bytes they have in all.

@@ -1,6 +1,6 @@
 // Short ways to make records and messages for the other tests.
 
-import backnames { Limit, Message, Name, Question, Record }
+import backnames { Limit, Message, Name, Need, Omitted, Question, Record }
 import codec
 import backnames/kinds
 
@@ -53,6 +53,9 @@ pub fn full(kind: u16 = kinds.a, flags: u16 = 0x8180) -> Message {
   received(www_addresses(20), servers, hosts.map(host => address(host)) + [opt()], www, kind, flags)
 }
 
+// An answer of 684 bytes, none of which is optional.
+pub fn big() -> Message { received(www_addresses(40), [], [opt()], www) }
+
 // A message to build on, which has just one question.
 pub fn asking(name: Str, limit: Limit = 512) -> Message {
   var message = Message(0x1234, 0x8180, limit)
@@ -76,4 +79,9 @@ pub fn query(
   class: u16 = 1,
 ) -> Message {
   query_of([Question { name: Name(name), kind, class }], additional)
+}
+
+// The report of these records, if each is an additional group of its own.
+pub fn each_omitted(need: Need, records: [Record]) -> List<Omitted> {
+  records.map(record => Omitted { section: :additional, need, records: [record] })
 }
