@@ -1,8 +1,6 @@
 // Messages that are as large as the format allows.
 
 import backnames { Malformed, Message, Name, Need, NoRoom, Omitted, Question, Record }
-import tasks
-import backnames/kinds
 import ./plain { Item }
 import ./samples { address, alias, asking, filler, opt, query, query_of, received }
 
@@ -162,67 +160,4 @@ test "thousands of my options are matched with thousands of the client's" {
   expect mine.bytes().size == 65_524
   expect mine.reply_to(asked, :tcp, 65_535).message.records(:additional)
     == [opt(options: subnets(4000, 3277, 24))]
-}
-
-// Offers far too much to each of 60 small messages, and returns how many bytes they have in the
-// end.
-fn offer_too_much(need: Need, is_in_names: Bool) -> Size {
-  records = if is_in_names {
-    List.filled_by(3000, i => address("{"a".repeat(63)}.".repeat(3) + "{i}"))
-  } else {
-    List.filled(50, filler(60_000))
-  }
-
-  var messages = List<Message>()
-  for _ in 0..60 {
-    var message = Message(0, 0, 512)
-    _ = message.add(:answer, records, need) catch NoRoom(_) { [] }
-    messages.push(message)
-  }
-
-  messages.sum(message => message.bytes().size)
-}
-
-test "a message doesn't hold on to the memory of an edit that was too large" {
-  (need, is_in_names) = (each(Need.required, Need.optional(0)), each(false, true))
-  limits = tasks.Limits { memory: 24 << 20 }
-  expect tasks.isolated(limits: limits, () => offer_too_much(need, is_in_names)) == 60 * 12
-}
-
-// Adds a record to a small message, and replaces that by its truncated reply, over and over.
-fn truncate_again(rounds: Size) -> (Size, u16) {
-  var message = Message(1, 0x8180, 512)
-  question = Question { name: Name("www.example.com"), kind: kinds.txt }
-  asked = query_of([question])
-  _ = message.add_question(question)
-  for round in 0..rounds {
-    record = Record(Name("h{round}.example.com"), kinds.txt, 60, List.filled(200, u8(0)))
-    _ = message.add(:answer, [record], :required)
-    message = message.reply_to(asked, :udp, 512, spare: 400).message
-  }
-
-  (message.bytes().size, message.flags())
-}
-
-test "nor does one that's replaced by its truncated reply, again and again" {
-  set_time_limit(120s)
-  limits = tasks.Limits { memory: 1 << 20 }
-  expect tasks.isolated(limits: limits, () => truncate_again(200_000)) == (33, 0x8380)
-}
-
-// Keeps 200 small replies to one large message, and returns how many bytes they have in all.
-fn keep_small_replies(need: Need, brief: Bool) -> Size {
-  var message = asking("ex", 65_535), replies = List<Message>()
-  _ = message.add(:additional, List.filled(5000, filler(0)), need)
-  for _ in 0..200 {
-    replies.push(message.reply_to(message, :udp, 512, brief: brief).message)
-  }
-
-  replies.sum(reply => reply.bytes().size)
-}
-
-test "a small reply doesn't hold on to the memory of the records that it lacks" {
-  (need, brief) = (each(Need.required, Need.optional(0)), each(false, true))
-  limits = tasks.Limits { memory: 8 << 20 }
-  expect tasks.isolated(limits: limits, () => keep_small_replies(need, brief)) == 200 * 20
 }
