@@ -8,6 +8,28 @@ import ./model {
 }
 import ./plain { Item }
 
+type Edit = add_or_insert | insert | set_limit | of_question | of_record(RecordEdit)
+type RecordEdit = remove | remove_group | rename | replace | add_to_group | set_need
+
+// An edit that's listed more than once is drawn more often.
+const edits: List<Edit> = [
+  :add_or_insert,
+  :add_or_insert,
+  :add_or_insert,
+  :insert,
+  :insert,
+  :set_limit,
+  :of_question,
+  :of_record(:remove),
+  :of_record(:remove),
+  :of_record(:remove_group),
+  :of_record(:rename),
+  :of_record(:rename),
+  :of_record(:replace),
+  :of_record(:add_to_group),
+  :of_record(:set_need),
+]
+
 fn any_question_edit(edit model: Model, edit message: Message, edit rng: Rng) -> List<LeftOut> {
   count = model.rows.count(row => row.item.part == 0)
   owner = any_name(edit rng)
@@ -22,31 +44,34 @@ fn any_question_edit(edit model: Model, edit message: Message, edit rng: Rng) ->
   message.add_question(to_question(item))
 }
 
-// Makes one edit to the model, with no regard for space, and then the same one to the message.
-fn any_edit(edit model: Model, edit message: Message, base: Int, edit rng: Rng) -> List<LeftOut> {
-  part = pick(edit rng, 1, 3)
+// Inserts a new group anywhere in a part. At the end, it calls `add` if that's allowed.
+fn any_new_group(
+  edit model: Model,
+  edit message: Message,
+  part: Size,
+  edit rng: Rng,
+  may_add: Bool,
+) -> List<LeftOut> {
+  (first, count) = model.span(part)
+  index = rng.below(count + 1)
+  need = any_need(edit rng)
+  items = List.filled_by(pick(edit rng, 1, 3), _ => model.any_item(part, edit rng))
+  rows = items.map(item => Row { item, group: model.serial, need })
+  model.rows.replace_range(first + index, first + index, rows)
+  (section, records) = (Section.all[part - 1], items.map(item => to_record(item)))
+  if may_add and index == count { return message.add(section, records, need) }
+  message.insert(section, index, records, need)
+}
+
+fn any_record_edit(
+  edit model: Model,
+  edit message: Message,
+  part: Size,
+  choice: RecordEdit,
+  edit rng: Rng,
+) -> List<LeftOut> {
   section = Section.all[part - 1]
-  first = model.rows.count(row => row.item.part < part)
-  count = model.rows.count(row => row.item.part == part)
-  choice = rng.below(if count == 0 { 7 } else { 15 })
-  if choice < 5 {
-    index = rng.below(count + 1)
-    need = any_need(edit rng)
-    items = List.filled_by(pick(edit rng, 1, 3), _ => model.any_item(part, edit rng))
-    rows = items.map(item => Row { item, group: model.serial, need })
-    model.rows.replace_range(first + index, first + index, rows)
-    records = items.map(item => to_record(item))
-    if index == count and choice < 3 { return message.add(section, records, need) }
-    return message.insert(section, index, records, need)
-  }
-
-  if choice == 5 {
-    model.limit = base + pick(edit rng, 20, 900)
-    return message.set_limit(model.limit)
-  }
-
-  if choice == 6 { return any_question_edit(edit model, edit message, edit rng) }
-
+  (first, count) = model.span(part)
   index = rng.below(count)
   at = first + index
   row = model.rows[at]
@@ -54,29 +79,29 @@ fn any_edit(edit model: Model, edit message: Message, base: Int, edit rng: Rng) 
   // The filler stays, or the message would leave the end of a pointer's reach behind.
   if row.group == filler_group { return [] }
   match choice {
-    7 | 8 => {
+    :remove => {
       model.rows.remove(at)
       message.remove(section, index)
     }
-    9 => {
+    :remove_group => {
       model.rows.retain(other => other.group != row.group)
       message.remove_group(section, index)
     }
-    10 | 11 => {
+    :rename => {
       model.rows[at].item.owner = any_name(edit rng)
       message.rename(section, index, to_name(model.rows[at].item.owner))
     }
-    12 => {
+    :replace => {
       item = model.any_item(part, edit rng)
       model.rows[at].item = item
       message.replace(section, index, to_record(item))
     }
-    13 => {
+    :add_to_group => {
       item = model.any_item(part, edit rng)
       model.rows.insert(at + 1, Row { ..row, item })
       message.add_to_group(section, index, to_record(item))
     }
-    else => {
+    :set_need => {
       need = any_need(edit rng)
       for edit other in model.rows {
         if other.group == row.group { other.need = need }
@@ -85,6 +110,23 @@ fn any_edit(edit model: Model, edit message: Message, base: Int, edit rng: Rng) 
       message.set_need(section, index, need)
       []
     }
+  }
+}
+
+// Makes one edit to the model, with no regard for space, and then the same one to the message.
+fn any_edit(edit model: Model, edit message: Message, base: Int, edit rng: Rng) -> List<LeftOut> {
+  part = pick(edit rng, 1, 3)
+  (_, count) = model.span(part)
+  choices = edits.filter(choice => count > 0 or choice is not :of_record(_))
+  match choices[rng.below(choices.size)] {
+    :add_or_insert => any_new_group(edit model, edit message, part, edit rng, may_add: true)
+    :insert => any_new_group(edit model, edit message, part, edit rng, may_add: false)
+    :set_limit => {
+      model.limit = base + pick(edit rng, 20, 900)
+      message.set_limit(model.limit)
+    }
+    :of_question => any_question_edit(edit model, edit message, edit rng)
+    :of_record(choice) => any_record_edit(edit model, edit message, part, choice, edit rng)
   }
 }
 

@@ -10,6 +10,11 @@ pub data Row { item: Item, group: Int, need: Need }
 // The low half of each record's time to live is a serial number, and so identifies it.
 pub data Model { rows: List<Row>, limit: Limit, serial: u32 = 0 }
 
+// Returns where a part's rows begin, and how many it has.
+pub fn Model.span(self, part: Size) -> (Size, Size) {
+  (@rows.count(row => row.item.part < part), @rows.count(row => row.item.part == part))
+}
+
 pub fn pick(edit rng: Rng, low: Int, high: Int) -> Int { low + rng.below(high - low + 1) }
 
 // There are few labels, so endings are often shared.
