@@ -1,6 +1,8 @@
 // Makes replies for random clients, and works each one out again from a plain list.
 
-import backnames { LeftOut, Limit, Message, NoRoom, Omitted, Record, Section, Signed, Transport }
+import backnames {
+  LeftOut, Limit, Message, NoRoom, Omitted, Record, Reply, Section, Signed, Transport,
+}
 import random { Rng }
 import ./edit_model { check_edits }
 import ./model {
@@ -111,6 +113,20 @@ fn Client.query(self) -> Message {
   Message.parse(plain.write(items))
 }
 
+fn Client.reply_from(self, message: Message) -> Reply {
+  message.reply_to(@query(), @transport, @largest, @spare, @brief)
+}
+
+fn Client.size(self) -> Limit {
+  if @transport == :tcp { @largest } else { min(@largest, max(512, Int(@opt else 0))) }
+}
+
+// Returns the reply's flags, apart from the TC that truncating sets.
+fn Client.flags_from(self, rows: [Row], flags: u16) -> u16 {
+  has_extended_code = rows.any(row => is_opt(row) and row.item.ttl > 0x00ff_ffff)
+  if @opt is none and has_extended_code { flags / 16 * 16 + 2 } else { flags }
+}
+
 // Returns the bytes of each whole option.
 fn options_in(bytes: [u8]) -> List<List<u8>> {
   size = bytes.be16(2) else return []
@@ -134,6 +150,30 @@ fn Client.may_get(self, option: [u8]) -> Bool {
 
 fn Client.options_from(self, bytes: [u8]) -> List<u8> {
   options_in(bytes).filter(option => @may_get(option)).flat_map(option => option)
+}
+
+// Returns the rows that the reply would have if there were no limit.
+fn Client.rows_from(self, rows: [Row]) -> List<Row> {
+  var records = rows.filter(row => row.item.part > 0 and (@opt is not none or not is_opt(row)))
+  for edit row in records {
+    if is_opt(row) { row.item.leading = @options_from(row.item.leading) }
+  }
+
+  @questions + records
+}
+
+fn holds_opt(rows: [Row], group: Int) -> Bool {
+  rows.any(row => row.group == group and is_opt(row))
+}
+
+fn extras_in(rows: [Row]) -> List<Row> {
+  rows.filter(
+    row => row.item.part >= 2 and row.need != :required and not holds_opt(rows, row.group)
+  )
+}
+
+fn truncated(rows: [Row]) -> List<Row> {
+  rows.filter(row => row.item.part == 0 or (row.need == :required and holds_opt(rows, row.group)))
 }
 
 // Makes a reply by single edits, as a relay would have to, and returns what the last one drops.
@@ -168,6 +208,19 @@ fn fit_by_hand(
   message.set_limit(room) catch NoRoom(_) { return none }
 }
 
+// Returns the wanted rows that the reply should keep.
+fn rows_to_keep(message: Message, client: Client, wanted: [Row]) -> List<Row> {
+  room = Limit.of(client.size() - client.spare) else return truncated(wanted)
+  extras = if client.brief { extras_in(wanted) } else { List<Row>() }
+  if fit_by_hand(message, client, extras, room) is some(report) {
+    check_report(wanted.filter(row => not extras.has(row)), room, report)
+  } else if fit_by_hand(message, client, [], room) is some(report) {
+    check_report(wanted, room, report)
+  } else {
+    truncated(wanted)
+  }
+}
+
 fn omitted(rows: [Row]) -> List<Omitted> {
   rows.group_by(row => row.group).values().map(members => Omitted {
     section: Section.all[members[0].item.part - 1],
@@ -176,81 +229,37 @@ fn omitted(rows: [Row]) -> List<Omitted> {
   })
 }
 
-fn check_reply(model: Model, take message: Message, base: Int, brief: Bool, edit rng: Rng) {
-  client = any_client(model.rows, base, brief, edit rng)
+// Checks the reply that a client gets, and returns it with its model, or none if it's refused.
+fn check_reply(model: Model, message: Message, client: Client) -> (Model, Message)? {
   if model.rows.any(row => is_signature(row)) {
-    expect message.reply_to(
-      client.query(),
-      client.transport,
-      client.largest,
-      client.spare,
-      brief,
-    ) fails Signed {}
-    return
+    expect client.reply_from(message) fails Signed {}
+    return none
   }
 
-  size: Limit = if client.transport == :tcp {
-    client.largest
-  } else {
-    min(client.largest, max(512, Int(client.opt else 0)))
+  wanted = client.rows_from(model.rows)
+  kept = rows_to_keep(message, client, wanted)
+  (needed, limit) = (size_of(kept) + client.spare, client.size())
+  if needed > limit {
+    expect client.reply_from(message) fails NoRoom { needed, limit }
+    return none
   }
 
-  (opts, others) = (
-    model.rows.filter(row => is_opt(row)),
-    model.rows.filter(row => client.opt is not none or not is_opt(row)),
-  )
-  var wanted = client.questions + others.filter(row => row.item.part > 0)
-  for edit row in wanted {
-    if is_opt(row) { row.item.leading = client.options_from(row.item.leading) }
-  }
-
-  var flags = any_word(edit rng)
-  message.set_flags(flags)
-  if client.opt is none and opts.any(row => row.item.ttl > 0x00ff_ffff) {
-    flags = flags / 16 * 16 + 2
-  }
-
-  var kept = wanted.filter(row => {
-    row.item.part == 0
-      or (row.need == :required and wanted.any(other => other.group == row.group and is_opt(other)))
-  })
-
-  extras = wanted.filter(row => {
-    client.brief
-      and row.item.part >= 2
-      and row.need != :required
-      and not wanted.any(other => other.group == row.group and is_opt(other))
-  })
-
-  if Limit.of(size - client.spare) is some(room) {
-    if fit_by_hand(message, client, extras, room) is some(report) {
-      kept = check_report(wanted.filter(row => not extras.has(row)), room, report)
-    } else if fit_by_hand(message, client, [], room) is some(report) {
-      kept = check_report(wanted, room, report)
-    }
-  }
-
-  needed = size_of(kept) + client.spare
-  var reply = message.reply_to(
-    client.query(),
-    client.transport,
-    client.largest,
-    client.spare,
-    client.brief,
-  ) catch NoRoom(refusal) {
-    expect needed > size and refusal == NoRoom { needed, limit: size }
-    return
-  }
-
+  reply = client.reply_from(message)
   left_out = wanted.filter(row => not kept.has(row))
-  if left_out.any(row => row.need == :required) { flags |= 0x0200 }
-  expect needed <= size and reply.message.flags() == flags and reply.left_out == omitted(left_out)
+  tc: u16 = if left_out.any(row => row.need == :required) { 0x0200 } else { 0 }
+  expect reply.message.flags() == (client.flags_from(model.rows, message.flags()) | tc)
+  expect reply.left_out == omitted(left_out)
+  (Model { rows: kept, limit, serial: model.serial }, reply.message)
+}
 
-  // The reply then has to behave like any other message.
-  var replied = Model { rows: kept, limit: size, serial: model.serial }
-  reply.message.set_flags(0)
-  check_message(reply.message, replied)
-  check_edits(edit replied, edit reply.message, base, 2, edit rng)
+// Draws a client and the message's flags. The reply then has to behave like any other message.
+fn check_any_reply(model: Model, take message: Message, base: Int, brief: Bool, edit rng: Rng) {
+  client = any_client(model.rows, base, brief, edit rng)
+  message.set_flags(any_word(edit rng))
+  var (replied, reply) = check_reply(model, message, client) else return
+  reply.set_flags(0)
+  check_message(reply, replied)
+  check_edits(edit replied, edit reply, base, 2, edit rng)
 }
 
 test "a reply agrees with a plain list, on either side of a pointer's reach" (seed: u64) {
@@ -260,13 +269,13 @@ test "a reply agrees with a plain list, on either side of a pointer's reach" (se
   check_edits(edit model, edit message, base, 20, edit rng)
   make_opts(edit model, edit message, edit rng)
   for brief in [false, true] {
-    for _ in 0..10 { check_reply(model, message, base, brief, edit rng) }
+    for _ in 0..10 { check_any_reply(model, message, base, brief, edit rng) }
   }
 
   check_message(message, model)
   for brief in [false, true] {
     add_signature(edit model, edit message, edit rng)
-    check_reply(model, message, base, brief, edit rng)
+    check_any_reply(model, message, base, brief, edit rng)
   }
 }
 
