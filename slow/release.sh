@@ -27,9 +27,13 @@ fn main() {
 }
 END
 
-awk '/^```stet/ { inside = 1; next } /^```/ { exit } inside' "$package/README.md" |
-  release readme "left out host.example.net
-65 bytes to send"
+# Prints README.md's first block in a language.
+readme_block() {
+  awk -v fence="\`\`\`$1" '$0 == fence { inside = 1; next } inside && /^```/ { exit } inside' \
+    "$package/README.md"
+}
+
+readme_block stet | release readme "$(readme_block text)"
 
 # Which claims a release needs depends on the calls that it makes, so none may be missing here.
 for call in $(sed -n 's/^pub fn \(Message\|Name\|Record\)\.\([a-z_0-9]*\).*/\2/p' \
