@@ -416,7 +416,7 @@ fn Buffer.offset_of(self, position: Size) -> Size {
   if position == 0 { header_size } else { @entries[position - 1].end }
 }
 
-fn Buffer.replace_entries(edit self, start: Size, end: Size, fresh: [Entry]) {
+inline fn Buffer.replace_entries(edit self, start: Size, end: Size, fresh: [Entry]) {
   proved require are_counted(items_of(@entries), @bytes)
   proved require are_named_by(@entries, @endings.wires) and are_named_by(fresh, @endings.wires)
   proved require start <= end <= @entries.size
@@ -566,7 +566,7 @@ fn Buffer.place_again(edit self) {
   _ = place_all(@entries, edit @endings, header_size)
 }
 
-fn Buffer.finish_edit(edit self) {
+inline fn Buffer.finish_edit(edit self) {
   proved require @is_written() and @is_placed()
   claim @is_ready() and are_like(@entries, old @entries)
 

@@ -84,7 +84,7 @@ pub spec fn are_named_by(entries: [Entry], wires: [[u8]]) -> Bool {
 }
 
 // Places the entries one after another from `start`, and returns where the last one will end.
-pub fn place_all(entries: [Entry], edit endings: Endings, start: Size) -> Size {
+pub inline fn place_all(entries: [Entry], edit endings: Endings, start: Size) -> Size {
   spec before = (old endings).plan_at(start)
 
   proved require are_named_by(entries, endings.wires)
