@@ -19,9 +19,7 @@ import ./proofs/laid_out { end_of, laid_out_around }
 import ./proofs/lesser_first { new_group_is_an_offer, offer_keeps_its_betters }
 import ./proofs/round_trip { message_reads_back }
 import ./specs/meaning { Content, read_message, word_at }
-import ./specs/outcome {
-  fit_is_an_outcome, fitted_is_orderly, is_outcome, is_refusal, reports_the_rest, rows_of_some,
-}
+import ./specs/outcome { fitted_is_orderly, is_outcome, is_refusal, reports_the_rest, rows_of_some }
 import ./specs/plan { body_of }
 import ./specs/received { packet_contents }
 import ./specs/replies {
@@ -172,11 +170,7 @@ pub fn Message.set_limit(edit self, limit: Limit) -> List<LeftOut> fails NoRoom 
   claim if fails NoRoom(refusal) { is_refusal((old self).rows(), limit, refusal) }
 
   report = @buffer.set_limit(limit)
-  proof {
-    fitted_is_orderly((old self).rows(), limit, rows_of(@buffer.entries))
-    fit_is_an_outcome((old self).rows(), limit, rows_of(@buffer.entries), report)
-  }
-
+  proof fitted_is_orderly((old self).rows(), limit, rows_of(@buffer.entries))
   prove every i in 0..@buffer.entries.size {
     rows_of(@buffer.entries)[i].group.id <= @last_group_id
   }
@@ -699,11 +693,7 @@ fn Message.splice(
 
   prove rows_of(@buffer.entries[..start] + fresh + @buffer.entries[end..]) == wanted
   report = @buffer.splice(start, end, fresh)
-  proof {
-    fitted_is_orderly(wanted, @buffer.limit, rows_of(@buffer.entries))
-    fit_is_an_outcome(wanted, @buffer.limit, rows_of(@buffer.entries), report)
-  }
-
+  proof fitted_is_orderly(wanted, @buffer.limit, rows_of(@buffer.entries))
   prove every i in 0..@buffer.entries.size {
     rows_of(@buffer.entries)[i].group.id <= @last_group_id
   }

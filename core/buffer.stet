@@ -255,7 +255,7 @@ pub fn Buffer.load(edit self, take entries: List<Entry>) fails NoRoom {
   size = @measure(entries)
   if size > @limit { fail NoRoom { needed: size, limit: @limit } }
 
-  // No earlier edit has left endings behind, so this is as good as having just been swept.
+  // No earlier edit has left endings behind, so there's nothing to sweep yet.
   @sweep_at = next_sweep_at(@endings.count(), 0)
   @fill(entries, size)
 }

@@ -49,12 +49,6 @@ pub fn Selection.new(form: Form, wanted: [Entry], source: [u8]) -> Selection {
       == any other in rows { other.group == row.group and is_opt_row(other) }
   }
 
-  prove every row in rows {
-    every other in rows {
-      other.group != row.group or other.content.part == row.content.part
-    }
-  }
-
   Selection { form, opt_groups }
 }
 

@@ -113,17 +113,9 @@ pub fn Client.stage_records(self, full: Buffer, edit buffer: Buffer) -> List<Ent
   prove rows_of(ours) == rows[count_of(rows, :question)..]
 
   // A client that sent no OPT record mustn't get one (RFC 6891, section 7).
-  if not @takes_opts {
-    proof filter_same(
-      rows_of(ours),
-      row => @takes_opts or not is_opt_row(row),
-      row => not is_opt_row(row),
-    )
-    return without_opts(ours, full.bytes)
-  }
+  if not @takes_opts { return without_opts(ours, full.bytes) }
 
   var records = copy ours
-  proof filter_all(rows_of(ours), row => @takes_opts or not is_opt_row(row))
   @keep_own_options(edit records, edit buffer)
   records
 }

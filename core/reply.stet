@@ -84,6 +84,7 @@ fn choose_whole(edit draft: Draft, room: Limit, brief: Bool) -> Bool {
     has_no_whole_reply(wanted, brief, room)
   }
 
+  // These steps, and those in `truncate`, spare a user's release a long search.
   proof {
     filter_all(wanted, row => Form.full.has(wanted, row.group))
     prove wanted.filter(row => Form.brief.has(wanted, row.group)) == without_extras(wanted)

@@ -160,15 +160,6 @@ pub proof fn fitted_is_orderly(wanted: [Row], limit: Int, kept: [Row]) {
   some_are_orderly(wanted, row => has_group(kept, row.group))
 }
 
-// A fit's report has only optional groups, so it says as much with just their priorities.
-pub proof fn fit_is_an_outcome(wanted: [Row], limit: Int, kept: [Row], report: [Omitted]) {
-  require is_fitted(wanted, limit, kept), reports_the_rest(wanted, kept, report)
-  claim every group in report { group.need != :required }
-  claim every left_out: [LeftOut] {
-    if with_needs(left_out) == report { is_outcome(wanted, limit, kept, left_out) }
-  }
-}
-
 pub proof fn rows_of_some(entries: [Entry], keeps: fn(Group) -> Bool) {
   decreases entries.size
   claim rows_of(entries.filter(entry => keeps(entry.group)))
@@ -194,9 +185,6 @@ pub proof fn groups_stay_whole(wanted: [Row], goes: fn(Group) -> Bool, kept: [Ro
     == wanted.filter(row => not has_group(kept, row.group))
 
   prove every row in wanted { has_group(kept, row.group) == not goes(row.group) }
-
-  filter_same(wanted, row => not goes(row.group), row => has_group(kept, row.group))
-  filter_same(wanted, row => goes(row.group), row => not has_group(kept, row.group))
 }
 
 // It's enough to choose some groups, and report the rows that are in them.

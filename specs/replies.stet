@@ -151,9 +151,6 @@ pub proof fn fitted_has_all_required(wanted: [Row], limit: Int, kept: [Row]) {
 pub proof fn whole_reply_has_questions(wanted: [Row], brief: Bool, limit: Int, kept: [Row]) {
   require are_orderly(wanted), is_whole_reply(wanted, brief, limit, kept)
   claim every row in wanted { row.content.part != :question or has_group(kept, row.group) }
-
-  fitted_has_all_required(wanted, limit, kept)
-  fitted_has_all_required(without_extras(wanted), limit, kept)
 }
 
 pub proof fn all_stay_if_they_fit(wanted: [Row], limit: Int, kept: [Row]) {
