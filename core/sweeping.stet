@@ -1,9 +1,10 @@
 // Sweeps out the endings that no name uses, so that a message's memory doesn't grow with its edits.
 //
 // A name that's removed, dropped or refused leaves its endings behind. So each edit ends with a
-// sweep if the endings have reached `sweep_at`. That starts at `first_sweep_at`, and is only moved
-// when none are left over from earlier edits: after a sweep, and as a parsed packet is loaded. If
-// it were moved at any other time, the leftovers might never be swept.
+// sweep if the endings have reached `sweep_at`. Every new buffer, even a reply's, starts that at
+// `first_sweep_at`. It's only moved when no endings are left over from earlier edits, which is
+// after a sweep and in `Buffer.load`. If it were put off at any other time, they might never be
+// swept.
 
 part of buffer
 
